@@ -1,0 +1,65 @@
+// The text of the pattern, with its caret and its undo history.
+import extra/tui
+
+pub type Document { editor: tui.Editor }
+
+// `offset` counts bytes from the start of the line.
+pub data Caret { line: Size, offset: Size }
+
+// The caret starts at the top.
+pub fn Document.new(text: Str) -> Document {
+  var editor = tui.Editor.with_text(text.trim_prefix("\u{feff}").replace("\r\n", "\n"), [])
+  editor.set_cursor(0)
+  Document { editor }
+}
+
+pub fn Document.text(self) -> Text { @editor.text() }
+
+pub fn Document.caret(self) -> Caret {
+  before = @editor.before_cursor
+  (first_lines, last_line) = before.cut_last('\n')
+  Caret { line: before.count("\n"), offset: (last_line else first_lines).size }
+}
+
+// Returns false if the event isn't one that edits text or moves the caret.
+pub fn Document.handle(edit self, event: tui.Event) -> Bool {
+  match event {
+    :key(:enter, :plain) => _ = @editor.handle_event(:key(:enter, :shift))
+    :key(:char('z'), :ctrl) => _ = @editor.undo()
+    :key(:char('r'), :ctrl) => _ = @editor.redo()
+    :key(:page_up, :plain) => @move_by_lines(:up)
+    :key(:page_down, :plain) => @move_by_lines(:down)
+    :key(:home, :ctrl) => @editor.set_cursor(0)
+    :key(:end, :ctrl) => @editor.set_cursor(@text().size)
+    else => return @editor.handle_event(event)
+  }
+
+  true
+}
+
+const lines_per_page = 10
+
+fn Document.move_by_lines(edit self, arrow: tui.Key) {
+  for _ in 0..lines_per_page { _ = @editor.handle_event(:key(arrow, :plain)) }
+}
+
+test "Windows line ends and a byte-order mark are dropped" {
+  expect Document.new("\u{feff}a\r\nb\r\n").text() == "a\nb\n"
+}
+
+test "Enter splits a line, and undo and redo step over it" {
+  var document = Document.new("k2p2")
+  for key in [tui.Key.right, :right, :enter, :right] { _ = document.handle(:key(key, :plain)) }
+  expect document.text() == "k2\np2" and document.caret() == Caret { line: 1, offset: 1 }
+  expect document.handle(:key(:char('z'), :ctrl)) and document.text() == "k2p2"
+  expect document.handle(:key(:char('r'), :ctrl)) and document.text() == "k2\np2"
+}
+
+test "paging stops at each end of the text" {
+  var document = Document.new("row\n".repeat(14))
+  for (key, line) in [(tui.Key.page_down, 10), (:page_down, 14), (:page_up, 4), (:page_up, 0)] {
+    expect document.handle(:key(key, :plain)) and document.caret().line == line
+  }
+
+  expect document.text() == "row\n".repeat(14)
+}

@@ -1,0 +1,50 @@
+// knit FILE
+//
+// Edits a knitting pattern, and counts the stitches of each row in every size.
+import cli
+import io
+import screen_io { ScreenIo }
+import terminal
+import extra/term_ui as ui
+import ./app { App }
+import ./files { Files }
+import ./view
+
+// Edits the knitting pattern in FILE, and counts each row's stitches in every size.
+data Options { file: cli.File }
+
+Options is cli.Cli { file as "FILE" }
+
+// How long the program has to finish after a signal such as SIGTERM.
+const time_to_stop = 5s
+
+// With the mouse off, the terminal's own selecting and copying work.
+const screen_options = ui.Options { uses_mouse: false }
+
+fn run_on_screen(edit app: App, files: Files) -> ui.Ending {
+  (ending, received) = terminal.full_screen(time_to_stop, screen => with ScreenIo = screen.io() {
+    ui.run(edit app, screen_options, (edit draft, edit provider) => with ui.View = edit provider {
+      view.show(edit draft, (command, edit current) => match command {
+        :save => files.save(edit current)
+      })
+    })
+  })
+
+  // If a signal stopped the program, it exits by that signal once main has returned.
+  if received is some(signal) { Signals.exit_with_signal(signal) }
+  ending
+}
+
+fn main() -> u8 {
+  options = cli.read<Options>("knit") catch e { return cli.report(e) }
+  files = Files.new(options.file.path())
+  var app = files.open() catch e { return io.report(1, "knit: {e}") }
+  ending = run_on_screen(edit app, files) catch e {
+    return io.report(1, "knit: can't use the terminal: {e}")
+  }
+
+  match ending {
+    :quit => 0
+    :interrupted => 130
+  }
+}

@@ -1,0 +1,53 @@
+// These tests run the real main on a fake terminal and a fake disk.
+import sockets { FakeSignals }
+import system { FakeDisk, FakeEnv, FakeLog, FakeStdin, FakeStdout }
+import unix { FakeTerminal }
+
+with Env = FakeEnv { vars: Map(), arguments: ["hat.knit"] },
+  Fs, Disk, FileInfo, FileControl = FakeDisk.new(),
+  Log = FakeLog.new(),
+  Signals = FakeSignals.new(),
+  Stdin = FakeStdin { input: [], stays_open: true },
+  Stdout, Console = FakeStdout.new(),
+  Terminal = FakeTerminal.new()
+
+const save = "\x13"
+const quit = "\x11"
+const ctrl_c = "\x03"
+
+// Runs the editor on this file, and types a group of keys each second.
+fn edit_file(contents: Str, groups: [Str]) -> u8 {
+  run_as_written()  // If a key were lost, the program would rightly keep running.
+  Fs.files["hat.knit"] = copy contents.bytes
+  for second, keys in groups { Stdin.after(1s * (second + 1), keys) }
+  main()
+}
+
+test "an edit is saved, and the terminal is put back" {
+  expect edit_file("Cast on 4\n", ["# Hat\r", save, quit]) == 0
+  expect Fs.files["hat.knit"] == "# Hat\nCast on 4\n" and Terminal.mode is :normal
+}
+
+test "quitting with changes asks first" {
+  key = each(quit, ctrl_c)
+  (answer, kept) = each(("y", "ab"), ("n", "b"))
+  expect edit_file("b", ["a", key, key, answer]) == 0
+  expect Fs.files["hat.knit"] == kept
+}
+
+test "the editor stays open if the last save fails" {
+  Fs.free_bytes = 0
+  expect edit_file("b", ["a", quit, "y", quit, "n"]) == 0
+  expect Stdout.out.contains("Not saved") and Fs.files["hat.knit"] == "b"
+}
+
+test "a file that isn't text is refused" {
+  run_as_written()
+  Fs.files["hat.knit"] = [0xff]
+  expect main() == 1 and Log.lines.any(line => line.contains("hat.knit"))
+}
+
+test "it says so if there's no terminal" {
+  Terminal.attached = false
+  expect main() == 1 and Log.lines.any(line => line.contains("can't use the terminal"))
+}

@@ -1,0 +1,61 @@
+// What the screen shows, and what each key does.
+import extra/term_ui as ui
+import extra/tui { Style }
+import ./app { App }
+import ./page
+
+// What the view needs done to a file.
+pub type Command = save
+
+// This runs again after every key, so the text changes only inside a handler.
+pub fn show(edit app: App, perform: fn(Command, edit App)) {
+  ui.intercept_keys(_ => {
+    app.notice = none
+    false
+  })
+
+  title_bar(app)
+  ui.canvas((edit frame) => app.top_line = page.draw(edit frame, app))
+  status_line(app)
+
+  if ui.is_pressed(:char('s'), mods: :ctrl, help: "save") { perform(:save, edit app) }
+  if ui.is_pressed(:char('q'), mods: :ctrl, help: "quit")
+      or ui.is_pressed(:char('c'), mods: :ctrl) {
+    if app.has_changes() { app.dialog = :unsaved_changes } else { ui.quit() }
+  }
+
+  ui.on_event(event => app.handle(event))
+  match app.dialog {
+    some(:unsaved_changes) => quit_dialog(edit app, perform)
+    none => {}
+  }
+}
+
+fn title_bar(app: App) {
+  ui.row(style: Style { reverse: true }, () => {
+    changes = if app.has_changes() { " (not saved)" } else { "" }
+    ui.label(" {app.name}{changes}", style: Style { reverse: true, bold: true }, width: :fill)
+  })
+}
+
+fn status_line(app: App) {
+  notice = app.notice else return ui.key_help()
+  ui.text(notice.text, style: Style { color: if notice.is_failure { :red } else { :green } })
+}
+
+fn quit_dialog(edit app: App, perform: fn(Command, edit App)) {
+  ui.dialog("quit", "Save your changes before you quit?", () => {
+    ui.key_help()
+    if ui.is_pressed(:char('y'), help: "save") {
+      app.dialog = none
+      perform(:save, edit app)
+      if not app.has_changes() { ui.quit() }
+    }
+
+    if ui.is_pressed(:char('n'), help: "discard them") { ui.quit() }
+    if ui.is_pressed(:escape, help: "keep editing") { app.dialog = none }
+
+    // Otherwise a second Ctrl-C would end the program with the question unanswered.
+    _ = ui.is_pressed(:char('c'), mods: :ctrl)
+  })
+}
