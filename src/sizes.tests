@@ -1,0 +1,68 @@
+fn each_size(line: Str, size_count: Size) -> List<Text> {
+  List.filled_by(size_count, size => {
+    sized = line_for(split(line, size_count), size, size_count)
+    if sized.problem is some(problem) { "{problem}" } else { sized.text }
+  })
+}
+
+test "each way of writing a list is read" {
+  line =
+    each("Cast on 40 (44, 48)", "Cast on 40 [44,48]", "Cast on 40(44, 48)", "Cast on [40, 44, 48]")
+  expect each_size(line, 3) == ["Cast on 40", "Cast on 44", "Cast on 48"]
+}
+
+test each_size {
+  "k2 (3), (yo, k1 (2)) to end", 2  => ["k2, (yo, k1) to end", "k3, (yo, k2) to end"]
+  "k[2, 3]tog", 2                   => ["k2tog", "k3tog"]
+  "Row 1 (RS): knit (4 (6) sts)", 2 => ["Row 1 (RS): knit (4 sts)", "Row 1 (RS): knit (6 sts)"]
+  "Repeat rows 1-2 [3, 4] times", 2 => ["Repeat rows 1-2 3 times", "Repeat rows 1-2 4 times"]
+  "Repeat rows 1-2 3 (4) times", 2  => ["Repeat rows 1-2 3 times", "Repeat rows 1-2 4 times"]
+  "k2. [4, 6] sts", 2               => ["k2. 4 sts", "k2. 6 sts"]
+  "# Length 12.5 (13½) cm", 2       => ["# Length 12.5 cm", "# Length 13½ cm"]
+  "# By Ann (2026)", 3              => ["# By Ann (2026)", "# By Ann (2026)", "# By Ann (2026)"]
+  "# US 6 (4)", 1                   => ["# US 6 (4)"]
+}
+
+test "a list with too many numbers or too few is a problem for every size" {
+  (line, found) =
+    each(("k2 (3)", 2), ("k2 (3, 4, 5)", 4), ("k2(3, 4, 5) times", 4), ("[1, 2, 3, 4]", 4))
+  expect line_for(split(line, 3), each(0..3), 3).problem == :miscounted(found, 3)
+}
+
+test "a list in a pattern with one size is a problem" {
+  expect line_for(split("k2 (3, 4)", 1), 0, 1).problem == :miscounted(3, 1)
+}
+
+test "a missing number is a problem for its own size alone" {
+  expect each_size("k (3, 4)", 3) == ["missing_number", "k3", "k4"]
+  expect each_size("k2 (, 4)", 3) == ["k2", "missing_number", "k4"]
+  expect each_size("k2 ()", 2) == ["k2", "missing_number"]
+}
+
+type Number = u16?
+type Numbers = List<Number> where 2 <= it.size <= 5
+
+fn written(numbers: [Number], is_all_inside: Bool) -> Text {
+  texts = numbers.map(number => if number is some(n) { "{n}" } else { "" })
+  if is_all_inside { "[{texts.join(", ")}]" } else { "{texts[0]} ({texts[1..].join(", ")})" }
+}
+
+test "retyping or deleting a number leaves the other sizes' lines as they were" (
+  numbers: Numbers,
+  position: u8,
+  replacement: Number,
+  is_all_inside: Bool,
+) {
+  (before, after) =
+    each(("k", ", p1"), ("Repeat rows 1-2 ", " times"), ("(k1, p", ") to end"), ("", ""))
+  edited = position % numbers.size
+  var changed = numbers
+  changed[edited] = replacement
+
+  old_lines = each_size(before + written(numbers, is_all_inside) + after, numbers.size)
+  new_lines = each_size(before + written(changed, is_all_inside) + after, numbers.size)
+  for size, number in changed {
+    if size != edited { expect new_lines[size] == old_lines[size] }
+    if number is some(n) { expect new_lines[size] == "{before}{n}{after}" }
+  }
+}
