@@ -1,0 +1,89 @@
+import ./count { Effect, Repeat, Shape, TooLarge }
+
+fn shape(text: Str) -> Shape {
+  var words = Words.new(text)
+  parse(edit words, []).shape()
+}
+
+// Returns what the fixed part uses and makes, and then the same for the repeat.
+fn counts(text: Str) -> (Int, Int, Int, Int) {
+  found = shape(text)
+  (used, made) = if found.stretch is :repeat(each) {
+    (Int(each.used), Int(each.made))
+  } else {
+    (0, 0)
+  }
+
+  (found.fixed.used, found.fixed.made, used, made)
+}
+
+fn complaint(text: Str) -> Text {
+  _ = shape(text) catch Unreadable { message } { return message }
+  "none"
+}
+
+test counts {
+  "k2, (yo, k2tog) to last 2, k2"           => (4, 4, 2, 2)
+  "K1, kfb, knit to last 3 sts, ssk, k1."   => (5, 5, 1, 1)
+  "[k1, (yo, k1) twice, sk2p] 3 times, p 4" => (22, 22, 0, 0)
+  "(k2, m1) x3, k2tog 2 times, k2 3 times"  => (16, 17, 0, 0)
+  "purl"                                    => (0, 0, 1, 1)
+  "knit (40 sts)"                           => (0, 0, 1, 1)
+  "k1"                                      => (1, 1, 0, 0)
+  "k, p"                                    => (2, 2, 0, 0)
+  "bind off 3 sts, k to end, cast on 5"     => (3, 5, 1, 1)
+  "sl1 pwise wyif, (k1 tbl, p1) to last st, k1" => (2, 2, 2, 2)
+  "k0, (c4f, p2) to end of row"             => (0, 0, 6, 6)
+}
+
+test "every abbreviation counts as knitters expect" {
+  (names, used, made) = each(
+    ("k1 p1 sl1 knit purl slip", 1, 1),
+    ("yo yfwd yrn m1 m1l m1r m1p make co1", 0, 1),
+    ("kfb pfb", 1, 2),
+    ("k2tog p2tog ssk ssp skp skpo", 2, 1),
+    ("k3tog p3tog sssk sk2p s2kp cdd", 3, 1),
+    ("c4f c4b", 4, 4),
+    ("c6f c6b", 6, 6),
+    ("bo1", 1, 0),
+    ("pm sm", 0, 0),
+  )
+  for name in names.words() { expect counts("({name})") == (used, made, 0, 0) }
+}
+
+test "a short row may leave stitches unworked" {
+  ten = Effect { used: 10, made: 10 }
+  expect shape("k10, turn") == Shape { fixed: ten, stretch: :turn }
+  expect shape("k10, w&t") == Shape { fixed: ten, stretch: :turn, unworked: 1 }
+  expect shape("k to last 12, p10, wrap and turn")
+    == Shape { fixed: ten, stretch: :repeat(Repeat { used: 1, made: 1 }), unworked: 2 }
+}
+
+test "the designer's own count is read" {
+  var words =
+    Words.new("k4" + each(" (4 sts)", ". 4 sts.", " — 4 sts", " [4 stitches]", ", turn = 4 sts"))
+  expect parse(edit words, []).stated == 4
+}
+
+test complaint {
+  ""                      => "Expected a stitch, but the line ends."
+  "k2, zig"               => "“zig” isn't a stitch that the editor knows."
+  "(k1, p1"               => "Expected “)”, but the line ends."
+  "(k1, p1] twice"        => "Expected a stitch, but found “]”."
+  "k2tog 3"               => "Expected “sts” after the count 3, but the line ends."
+  "k to marker"           => "Expected “end” or “last”, but found “marker”."
+  "k3, turn, k2"          => "Expected the end of the line, but found “k”."
+  "k to last 2, k3"       => "The repeat stops with 2 sts to go, but the rest of the row uses 3 sts."
+  "k to last 2, k1"       => "The repeat stops with 2 sts to go, but the rest of the row uses 1 st."
+  "k to end, k1"          => "The repeat stops at the end, but the rest of the row uses 1 st."
+  "k to end, w&t"         => "There's no stitch left to wrap."
+  "yo to end"             => "The repeat uses no stitches, so it would never get to the end."
+  "k to last 4, p to end" => "Only one part of a row can run “to end” or “to last”."
+  "(k to end) twice"      => "“To end” and “to last” can't be used inside another repeat."
+  "k99999999999999999999" => "99999999999999999999 is too large to count."
+}
+
+test "absurd rows fail, and don't crash" {
+  expect shape("(k9999999999) 9999999999 times") fails TooLarge {}
+  expect shape("(".repeat(5000)) fails TooDeep {}
+}

@@ -1,0 +1,73 @@
+// The abbreviations, with the stitches that each uses and makes.
+import ./count { Effect }
+
+// A chart shows the right side of the work, so a stitch has another symbol in a wrong-side row.
+// `takes_count` is for those that are written with a number, as k2 is.
+pub data Stitch {
+  name: Text,
+  effect: Effect,
+  symbol: Char,
+  wrong_side_symbol: Char,
+  meaning: Text,
+  takes_count: Bool = false,
+}
+
+pub table Standard | used: Size | made: Size | front: Char | back: Char | meaning: Str {
+  k                | 1          | 1          | '│'         | '•'        | "knit"
+  p                | 1          | 1          | '•'         | '│'        | "purl"
+  sl               | 1          | 1          | 'V'         | 'V'        | "slip"
+  yo               | 0          | 1          | 'O'         | 'O'        | "yarn over"
+  m                | 0          | 1          | 'M'         | 'M'        | "make a stitch"
+  m1l              | 0          | 1          | 'M'         | 'M'        | "make one, leaning left"
+  m1r              | 0          | 1          | 'M'         | 'M'        | "make one, leaning right"
+  m1p              | 0          | 1          | 'M'         | 'M'        | "make one purlwise"
+  kfb              | 1          | 2          | 'Y'         | 'Y'        | "knit into the front and back"
+  pfb              | 1          | 2          | 'Y'         | 'Y'        | "purl into the front and back"
+  k2tog            | 2          | 1          | '/'         | '%'        | "knit 2 together"
+  p2tog            | 2          | 1          | '%'         | '/'        | "purl 2 together"
+  ssk              | 2          | 1          | '\\'        | '&'        | "slip, slip, knit those 2 together"
+  ssp              | 2          | 1          | '&'         | '\\'       | "slip, slip, purl those 2 together"
+  skp              | 2          | 1          | '\\'        | '&'        | "slip 1, knit 1, pass the slipped stitch over"
+  k3tog            | 3          | 1          | 'Λ'         | 'Λ'        | "knit 3 together"
+  p3tog            | 3          | 1          | 'Λ'         | 'Λ'        | "purl 3 together"
+  sssk             | 3          | 1          | 'Λ'         | 'Λ'        | "slip 3 singly, knit them together"
+  sk2p             | 3          | 1          | 'Λ'         | 'Λ'        | "slip 1, k2tog, pass the slipped stitch over"
+  s2kp             | 3          | 1          | 'Λ'         | 'Λ'        | "slip 2 together, knit 1, pass both over"
+  c4f              | 4          | 4          | '<'         | '<'        | "cross 4 stitches, holding 2 in front"
+  c4b              | 4          | 4          | '>'         | '>'        | "cross 4 stitches, holding 2 behind"
+  c6f              | 6          | 6          | '<'         | '<'        | "cross 6 stitches, holding 3 in front"
+  c6b              | 6          | 6          | '>'         | '>'        | "cross 6 stitches, holding 3 behind"
+  co               | 0          | 1          | '+'         | '+'        | "cast on"
+  bo               | 1          | 0          | '∩'         | '∩'        | "bind off"
+  pm               | 0          | 0          | ' '         | ' '        | "place a marker"
+  sm               | 0          | 0          | ' '         | ' '        | "slip the marker"
+}
+
+pub fn Standard.stitch(self) -> Stitch {
+  Stitch {
+    name: @name,
+    effect: Effect { used: @used, made: @made },
+    symbol: @front,
+    wrong_side_symbol: @back,
+    meaning: @meaning,
+    takes_count: self is :k | :p | :sl | :m | :co | :bo,
+  }
+}
+
+table alias(word: Str) -> Standard? {
+  "knit"          => :k
+  "purl"          => :p
+  "slip"          => :sl
+  "make"          => :m
+  "yfwd" or "yrn" => :yo
+  "skpo"          => :skp
+  "cdd"           => :s2kp
+  else            => none
+}
+
+// `word` is in lower case. A pattern's `own` abbreviations come first, and its latest before
+// others.
+pub fn find(word: Str, own: [Stitch]) -> Stitch? {
+  if own.last_where(stitch => stitch.name == word) is some(stitch) { return stitch }
+  (try (Standard.from_name(word) else alias(word))).stitch()
+}
