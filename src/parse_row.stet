@@ -1,6 +1,7 @@
 // Reads the steps of a row, such as "k2, (yo, k2tog) to last 2, k2".
 import ./count { to_count }
 import ./row { Action, OpenRepeat, Row, Step }
+import ./sizes { Span }
 import ./stitches { Stitch }
 import ./words { Unreadable, Words }
 
@@ -9,48 +10,50 @@ const manners: [Str] = ["tbl", "wyif", "wyib", "kwise", "pwise", "knitwise", "pu
 
 // Reads to the end of the line. `own` has the pattern's own abbreviations.
 pub fn parse(edit words: Words, own: [Stitch]) -> Row {
-  var row = Row {}
-  starts_with_name = words.sees(["k", "p", "knit", "purl"])
-  start = words.position()
-  var names_one_stitch = false
-  while not is_row_over(edit words, edit row) {
-    match step_or_repeat(edit words, own) {
-      :step(step) => if row.repeat is none { row.before.push(step) } else { row.after.push(step) }
-      :repeat(repeat) => {
-        if row.repeat is not none {
-          fail Unreadable { message: "Only one part of a row can run “to end” or “to last”." }
-        }
-
-        row.repeat = repeat
-      }
-    }
-
-    names_one_stitch = starts_with_name and words.position() == start + 1
-  }
-
-  if row == Row { stated: row.stated } { fail words.expected("a stitch") }
-  words.finish()
-
   // "Knit" by itself means the whole row.
-  if names_one_stitch and row.ending is :full and row.before.pop() is some(step) {
-    row.repeat = OpenRepeat { step, last: 0 }
+  start = words.position()
+  starts_with_name = words.sees(["k", "p", "knit", "purl"])
+  var parsed = Row {}, is_just_a_name = false
+  while not is_row_over(edit words, edit parsed) {
+    add_part(edit words, own, edit parsed)
+    is_just_a_name = starts_with_name and words.position() == start + 1
   }
 
-  row
+  if parsed == Row { stated: parsed.stated } { fail words.expected("a stitch") }
+  words.finish()
+  if is_just_a_name and parsed.ending is :full and parsed.before.pop() is some(step) {
+    parsed.repeat = OpenRepeat { step, last: 0 }
+  }
+
+  parsed
+}
+
+fn add_part(edit words: Words, own: [Stitch], edit parsed: Row) {
+  has_repeat = parsed.repeat is not none
+  edit steps = if has_repeat { parsed.after } else { parsed.before }
+  if eat_pass_over(edit words, edit steps) { return }
+
+  match step_or_repeat(edit words, own) {
+    :step(step) => steps.push(step)
+    :repeat(_) if has_repeat => fail Unreadable {
+      message: "Only one part of a row can run “to end” or “to last”.",
+    }
+    :repeat(repeat) => parsed.repeat = repeat
+  }
 }
 
 // Takes what may come between steps, and the turn and the count that may come after the last one.
-fn is_row_over(edit words: Words, edit row: Row) -> Bool {
+fn is_row_over(edit words: Words, edit parsed: Row) -> Bool {
   skip_separators(edit words)
   if words.eat(["turn"]) {
-    row.ending = :turn
+    parsed.ending = :turn
   } else if words.eat(["w&t"]) or words.eat_phrase(["wrap", "and", "turn"]) {
-    row.ending = :wrap_and_turn
+    parsed.ending = :wrap_and_turn
   }
 
   skip_separators(edit words)
-  row.stated = stated_count(edit words)
-  words.is_done() or row.ending is not :full or row.stated is not none
+  parsed.stated = stated_count(edit words)
+  words.is_done() or parsed.ending is not :full or parsed.stated is not none
 }
 
 fn skip_separators(edit words: Words) {
@@ -81,6 +84,8 @@ fn step_or_repeat(edit words: Words, own: [Stitch]) -> Part {
   max_depth 100  // Far beyond what a knitter could follow, and well within the stack.
 
   start = words.position()
+  if words.eat(["*"]) { return starred(edit words, own, start) }
+
   var once = if opened_bracket(edit words) is some(closer) {
     steps = group(edit words, own, [closer])
     words.need(closer)
@@ -99,6 +104,48 @@ fn step_or_repeat(edit words: Words, own: [Stitch]) -> Part {
   :step(Step { action, times, span: words.span_since(start) })
 }
 
+// Reads the rest of "*k1, p1; rep from * to end" or "*k1, p1* 3 times".
+fn starred(edit words: Words, own: [Stitch], start: Size) -> Part {
+  action: Action = :group(group(edit words, own, ["*", "rep", "repeat"]))
+  is_closed = words.eat(["*"])
+  skip_separators(edit words)
+  says_repeat = words.eat(["rep", "repeat"])
+  if not is_closed and not says_repeat { fail words.expected("“rep from *”") }
+  if words.eat_phrase(["from", "*"]) { _ = words.eat_phrase(["to", "*"]) }
+
+  if times_written(edit words, is_again: says_repeat) is some(times) {
+    in_all = if says_repeat { to_count(times + 1) } else { times }
+    return :step(Step { action, times: in_all, span: words.span_since(start) })
+  }
+
+  last = until_last(edit words) else 0
+  :repeat(OpenRepeat { step: Step { action, times: 1, span: words.span_since(start) }, last })
+}
+
+// "Psso" undoes a stitch that was slipped earlier, so it becomes one stitch with the steps since
+// then. Returns false if it doesn't come next.
+fn eat_pass_over(edit words: Words, edit steps: List<Step>) -> Bool {
+  if not words.sees(["psso", "p2sso"]) { return false }
+
+  start = words.position()
+  word = words.word("psso")
+  passed = if word == "psso" { 1 } else { 2 }
+  nothing_to_pass = Unreadable {
+    message: "“{word}” needs sl{passed} before it, and then a stitch to pass over.",
+  }
+
+  slip = steps.find_last_where(step => step.action is :stitch(stitch, _) and stitch.name == "sl")
+    else fail nothing_to_pass
+  merged = steps.split_off(slip)
+  if merged[0].times < passed or row.effect_of(merged[1..]).made == 0 { fail nothing_to_pass }
+
+  effect = row.effect_of(merged)
+  stitch = stitches.passed_over("{row.written(merged)}, {word}", effect, passed)
+  span = Span { start: merged[0].span.start, end: words.span_since(start).end }
+  steps.push(Step { action: :stitch(stitch, ""), times: 1, span })
+  true
+}
+
 // Reads steps up to one of `closers`, which it doesn't take.
 fn group(edit words: Words, own: [Stitch], closers: [Str]) -> List<Step> {
   var steps = List<Step>()
@@ -109,6 +156,7 @@ fn group(edit words: Words, own: [Stitch], closers: [Str]) -> List<Step> {
 
     steps.push(step)
     skip_separators(edit words)
+    while eat_pass_over(edit words, edit steps) { skip_separators(edit words) }
   }
 
   steps
@@ -167,14 +215,23 @@ fn until_last(edit words: Words) -> Size? {
   last
 }
 
-// Reads "3 times", "x3" or "twice".
-pub fn times_written(edit words: Words) -> Size? {
-  if words.eat(["once"]) { return 1 }
-  if words.eat(["twice"]) { return 2 }
-  if words.eat(["x", "×"]) { return words.number() }
-  if not (words.sees_number() and words.sees(["time", "times"], 1)) { return none }
+// Reads "3 times", "x3" or "twice". After the word "repeat", it may be "3 more times".
+pub fn times_written(edit words: Words, is_again: Bool = false) -> Size? {
+  times: Size = if words.eat(["once"]) {
+    1
+  } else if words.eat(["twice"]) {
+    2
+  } else if words.eat(["x", "×"]) {
+    words.number()
+  } else if words.sees_number() and (is_again or words.sees(["time", "times"], 1)) {
+    number = words.number()
+    _ = words.eat(["more"])
+    if not words.eat(["time", "times"]) { fail words.expected("“times”") }
+    number
+  } else {
+    return none
+  }
 
-  times = words.number()
-  _ = words.eat(["time", "times"])
+  if is_again { _ = words.eat(["more"]) }
   times
 }

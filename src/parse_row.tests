@@ -36,6 +36,37 @@ test counts {
   "k0, (c4f, p2) to end of row"             => (0, 0, 6, 6)
 }
 
+test "a repeat may be written with a star" {
+  expect shape(
+    each(
+      "k2, *yo, k2tog; rep from * to last 2 sts, k2",
+      "k2, *yo, k2tog*, repeat from * to * to last 2, k2",
+      "k2, *yo, k2tog* to last 2, k2",
+    )
+  ) == shape("k2, (yo, k2tog) to last 2, k2")
+  expect shape("*k1, p1; rep from *") == shape("(k1, p1) to end")
+}
+
+test "after “rep”, a number counts further times" {
+  expect shape(
+    each(
+      "*k1, p1; rep from * 2 more times",
+      "*k1, p1; rep from * 2 times",
+      "*k1, p1; rep from * twice more",
+      "*k1, p1* 3 times",
+    )
+  ) == shape("(k1, p1) 3 times")
+}
+
+test "passing a slipped stitch over takes it off the count" {
+  expect counts("sl1, k1, psso, (yo, sl 1, k2tog, psso, yo) to last 3, sl2, k1, p2sso")
+    == (5, 2, 3, 3)
+  expect counts("sl1, k2, yo, psso") == (3, 3, 0, 0)
+  expect complaint(each("k1, psso", "sl1, psso", "sl1, k to end, psso"))
+    == "“psso” needs sl1 before it, and then a stitch to pass over."
+  expect complaint("sl1, k1, p2sso").contains("needs sl2")
+}
+
 test "every abbreviation counts as knitters expect" {
   (names, used, made) = each(
     ("k1 p1 sl1 knit purl slip", 1, 1),
@@ -70,6 +101,7 @@ test complaint {
   "k2, zig"               => "“zig” isn't a stitch that the editor knows."
   "(k1, p1"               => "Expected “)”, but the line ends."
   "(k1, p1] twice"        => "Expected a stitch, but found “]”."
+  "*k1, p1"               => "Expected “rep from *”, but the line ends."
   "k2tog 3"               => "Expected “sts” after the count 3, but the line ends."
   "k to marker"           => "Expected “end” or “last”, but found “marker”."
   "k3, turn, k2"          => "Expected the end of the line, but found “k”."

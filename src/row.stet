@@ -73,6 +73,25 @@ pub fn Row.shape(self) -> Shape {
   Shape { fixed, stretch: :repeat(Repeat { used: each.used, made: each.made }), unworked }
 }
 
+// Writes steps in a standard form, which reads back the same.
+pub fn written(steps: [Step]) -> Text { steps.map(step => step.written()).join(", ") }
+
+fn Step.written(self) -> Text {
+  if @action is :stitch(stitch, manner) and stitch.takes_count {
+    return "{stitch.name}{@times}{manner}"
+  }
+
+  once = @action.written()
+  if @times == 1 { once } else if @times == 2 { "{once} twice" } else { "{once} {@times} times" }
+}
+
+fn Action.written(self) -> Text {
+  match self {
+    :stitch(stitch, manner) => "{stitch.name}{manner}"
+    :group(steps) => "({written(steps)})"
+  }
+}
+
 pub fn sts(count: Int) -> Text {
   if count == 1 { "1 st" } else { "{count} sts" }
 }

@@ -54,6 +54,20 @@ pub fn Standard.stitch(self) -> Stitch {
   }
 }
 
+// A stitch such as "sl1, k1, psso". `effect` is that of the steps before the slipped ones are
+// passed.
+pub fn passed_over(name: Str, effect: Effect, passed: Size) -> Stitch {
+  require passed < effect.made
+
+  looks_like = if effect.used > 2 { Standard.sk2p } else { Standard.skp }
+  Stitch {
+    ..looks_like.stitch(),
+    name,
+    effect: Effect { ..effect, made: effect.made - passed },
+    meaning: "work these, and then pass what was slipped over the rest",
+  }
+}
+
 table alias(word: Str) -> Standard? {
   "knit"          => :k
   "purl"          => :p
