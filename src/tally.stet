@@ -1,0 +1,132 @@
+// The running count of one size, from each line of the pattern to the next.
+import ./count { Misfit, Needles, Shape, TooLarge, comes_out_even, stitches_made, stitches_used }
+import ./passes { Block, Snag }
+
+// What a line does to the stitches. `stated` is the count that the designer wrote after it.
+pub type Task =
+  | nothing
+  | unknown  // The line can't be read.
+  | cast_on(Size)
+  | finish
+  | row(Shape, stated: Size?)
+  | passes(List<Block>, times: Size, stated: Size?)
+  | to_length(List<Block>)  // as often as it takes
+
+pub type Trouble =
+  | uneven(Shape, stitches: Size, Misfit)
+  | snag(Snag)
+  | misstated(stated: Size, actual: Int)
+  | no_stitches
+  | still_live(stitches: Int)
+  | length_changes_count
+  | too_large
+
+// The needles are none where the count has been lost. `repeats` is for a row's "to end" part.
+pub data Tally { before: Needles?, after: Needles?, repeats: Size = 0, trouble: Trouble? = none }
+
+const empty = Needles { ahead: 0 }
+
+pub fn tally_all(tasks: [Task]) -> List<Tally> {
+  // Each line starts with what the line before it left, and none is skipped.
+  claim result.size == tasks.size
+  claim every at in 0..tasks.size {
+    result[at] == tally(tasks[at], if at == 0 { empty } else { result[at - 1].after })
+  }
+
+  var tallies = List<Tally>()
+  for task in tasks {
+    before: Needles? = if tallies.last() is some(previous) { previous.after } else { empty }
+    tallies.push(tally(task, before))
+  }
+
+  tallies
+}
+
+pub fn tally(task: Task, before: Needles?) -> Tally {
+  claim result.before == before
+  claim if task is :nothing { result.after == before and result.trouble is none }
+
+  // A row that's accepted accounts for every stitch, and leaves what it made.
+  claim if task is :row(shape, stated) and before is some(start) and result.trouble is none {
+    comes_out_even(shape, start.ahead, result.repeats)
+      and result.after is some(end)
+      and end.ahead == start.behind + stitches_made(shape, result.repeats)
+      and end.behind == start.ahead - stitches_used(shape, result.repeats)
+      and (stated is none or stated == end.total())
+  }
+
+  // A row is refused only for a reason that's true of it.
+  claim if task is :row(shape, stated)
+      and before is some(start)
+      and result.trouble is some(trouble) {
+    match trouble {
+      :uneven(_, stitches, misfit) =>
+        stitches == start.ahead and misfit == count.misfit(shape, stitches)
+      :misstated(said, actual) =>
+        said == stated and said != actual and result.after?.total() == actual
+      :no_stitches => start.total() == 0
+      :too_large => true
+      else => false
+    }
+  }
+
+  match task {
+    :nothing => Tally { before, after: before }
+    :unknown => Tally { before, after: none }
+    :cast_on(stitches) => {
+      live = before?.total() else 0
+      Tally {
+        before,
+        after: Needles { ahead: stitches },
+        trouble: if live > 0 { :still_live(live) } else { none },
+      }
+    }
+    :finish => Tally { before, after: empty }
+    :row(shape, stated) => knit(before, stated, start => one_row(shape, start))
+    :passes(blocks, times, stated) =>
+      knit(before, stated, start => { Tally { before, after: passes.work(blocks, times, start) } })
+    :to_length(blocks) => knit(before, none, start => {
+      is_steady = passes.work(blocks, 1, start) == start
+      Tally {
+        before,
+        after: if is_steady { start } else { none },
+        trouble: if is_steady { none } else { :length_changes_count },
+      }
+    })
+  }
+}
+
+fn one_row(shape: Shape, start: Needles) -> Tally {
+  worked = count.work(shape, start)
+  Tally {
+    before: start,
+    after: worked.after,
+    repeats: worked.repeats,
+    trouble: worked.misfit.map(misfit => Trouble.uneven(shape, start.ahead, misfit)),
+  }
+}
+
+// Calls `work` if there are stitches to knit, and checks the designer's own count.
+fn knit(
+  before: Needles?,
+  stated: Size?,
+  work: fn(Needles) -> Tally fails Snag | TooLarge,
+) -> Tally {
+  start = before else return Tally { before, after: none }
+  if start.total() == 0 { return Tally { before, after: none, trouble: :no_stitches } }
+
+  var knitted = work(start) catch e {
+    trouble: Trouble = match e {
+      Snag(snag) => :snag(snag)
+      TooLarge(_) => :too_large
+    }
+
+    return Tally { before, after: none, trouble }
+  }
+
+  if knitted.trouble is none and stated is some(said) and knitted.after is some(end) {
+    if said != end.total() { knitted.trouble = :misstated(said, end.total()) }
+  }
+
+  knitted
+}
