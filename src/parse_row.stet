@@ -61,7 +61,7 @@ fn skip_separators(edit words: Words) {
 }
 
 // Reads "(38 sts)", "— 38 sts" and the like.
-fn stated_count(edit words: Words) -> Size? {
+pub fn stated_count(edit words: Words) -> Size? {
   has_opener = words.sees(["(", "[", "-", "–", "—", "="])
   if not words.sees_number(if has_opener { 1 } else { 0 }) { return none }
 

@@ -68,6 +68,14 @@ pub fn passed_over(name: Str, effect: Effect, passed: Size) -> Stitch {
   }
 }
 
+// A stitch that the pattern defines. It's charted as its initial.
+pub fn defined(name: Str, effect: Effect, meaning: Str) -> Stitch {
+  require name.size > 0
+
+  symbol = Char(name[0].upper_ascii())
+  Stitch { name, effect, symbol, wrong_side_symbol: symbol, meaning }
+}
+
 table alias(word: Str) -> Standard? {
   "knit"          => :k
   "purl"          => :p

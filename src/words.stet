@@ -15,8 +15,9 @@ const digits = ascii_set("0123456789")
 const word_bytes = ascii_set_where(byte => byte is 'a'..='z' | 'A'..='Z' | '0'..='9' | '&')
 
 // The digits that end a word are a number, so "k2" is two tokens and "k2tog" is one.
-pub fn Words.new(line: Str) -> Words {
-  var tokens = List<Token>(), start: Size = 0
+// Reading begins at the offset `from`.
+pub fn Words.new(line: Str, from: Size = 0) -> Words {
+  var tokens = List<Token>(), start = from
   while line[start..].first_chars(1).char_list() is [first] {
     rest = line[start..]
     (kind, text) = match first {
@@ -81,6 +82,18 @@ pub fn Words.number(edit self) -> Size {
   @at += 1
   if text.to_int() is some(number) and Size.of(number) is some(count) { return count }
   fail Unreadable { message: "{text} is too large to count." }
+}
+
+// Takes whatever comes next, and returns its text.
+pub fn Words.skip(edit self) -> Text? {
+  text = (try @tokens.get(@at)).text
+  @at += 1
+  text
+}
+
+// Whether at most a full stop is left.
+pub fn Words.is_at_full_stop(self) -> Bool {
+  @is_done() or (@sees(["."]) and @at + 1 == @tokens.size)
 }
 
 // A line may end in a full stop.

@@ -1,0 +1,179 @@
+// Reads one line of a pattern, after one size's numbers have been picked for it.
+import ./count { Effect, to_count }
+import ./parse_row
+import ./row { Row }
+import ./stitches { Stitch }
+import ./words { Unreadable, Words }
+
+pub type Side = right | wrong
+
+pub data Numbers { first: Size, last: Size }
+
+// What comes before a row's colon, which a row needn't have. `times` is 4 for "Rows 3-6".
+pub data Label {
+  text: Text = "",
+  numbers: Numbers? = none,
+  times: Size = 1,
+  is_round: Bool = false,
+  side: Side? = none,
+}
+
+pub type Passes = times(Size, stated: Size?) | to_length
+
+pub type Instruction =
+  | note
+  | define(Stitch)
+  | cast_on(Size)
+  | finish
+  | rows(Label, Row)
+  | repeat(Numbers, Passes, is_rounds: Bool)
+
+const row_words: [Str] = ["row", "rows"]
+const round_words: [Str] = ["round", "rounds", "rnd", "rnds"]
+
+// Returns a line's instruction, and the note that follows it, with its #.
+pub fn cut_note(line: Str) -> (Str, Str) {
+  at = line.bytes.find_or_end('#')
+  (line[..at], line[at..])
+}
+
+// `own` has the stitches that the pattern has defined so far.
+pub fn parse(line: Str, own: [Stitch]) -> Instruction {
+  (text, note) = cut_note(line)
+  var words = Words.new(text)
+  if words.is_done() { return :note }
+  if words.eat(["stitch"]) { return :define(definition(edit words, note)) }
+  if words.eat(["repeat", "rep"]) { return repeat(edit words) }
+  if cast_on(words) is some(stitches) { return :cast_on(stitches) }
+  if is_finish(words) { return :finish }
+
+  (label_text, steps) = text.cut(':')
+  if steps is none and not words.sees(row_words) and not words.sees(round_words) {
+    return :rows(Label {}, parse_row.parse(edit words, own))
+  }
+
+  if steps is none {
+    fail Unreadable { message: "A row's number needs a colon after it." }
+  }
+
+  label = parse_label(label_text)
+  words = Words.new(text, label_text.size + 1)
+  :rows(label, parse_row.parse(edit words, own))
+}
+
+// Reads the rest of "Stitch nupp: uses 1, makes 1".
+fn definition(edit words: Words, note: Str) -> Stitch {
+  name = words.word("the stitch's name")
+  if words.sees_number() {
+    fail Unreadable { message: "A stitch's name can't end in a digit." }
+  }
+
+  words.need(":")
+  words.need("uses")
+  used = words.number()
+  words.need(",")
+  words.need("makes")
+  made = words.number()
+  words.finish()
+  stitches.defined(name, Effect { used, made }, note.trim_prefix("#").trim())
+}
+
+// A line such as "Cast on 5, k to end" has more to it, and is a row.
+fn cast_on(take words: Words) -> Size? {
+  if not parse_row.eat_cast_on(edit words) { return none }
+  stitches = words.number()
+  _ = words.eat_unit()
+  if words.is_at_full_stop() { stitches } else { none }
+}
+
+const finishing_words: [Str] = ["all", "the", "remaining", "rem", "loosely", "knitwise", "purlwise"]
+
+fn is_finish(take words: Words) -> Bool {
+  if not (parse_row.eat_bind_off(edit words)
+      or words.eat_phrase(["fasten", "off"])
+      or words.eat(["hold"])) {
+    return false
+  }
+
+  while words.eat(finishing_words) or words.eat_unit() {}
+  _ = words.eat_phrase(["in", "pattern"]) or words.eat_phrase(["in", "rib"])
+  words.is_at_full_stop()
+}
+
+// Reads the rest of "Repeat rows 1-4 3 more times" or "Repeat row 2 for 10 cm".
+fn repeat(edit words: Words) -> Instruction {
+  is_rounds = eat_row_or_round(edit words)
+  numbers = parse_numbers(edit words)
+  _ = words.eat([","])
+  if words.eat(["for", "until"]) {
+    if not is_length(edit words) {
+      fail Unreadable {
+        message: "Give a length, as in “for 10 cm”, or a count, as in “5 more times (60 sts)”.",
+      }
+    }
+
+    return :repeat(numbers, :to_length, is_rounds)
+  }
+
+  times = parse_row.times_written(edit words, is_again: true) else 1
+  _ = words.eat([",", "."])
+  stated = parse_row.stated_count(edit words)
+  words.finish()
+  :repeat(numbers, :times(times, stated), is_rounds)
+}
+
+// Takes the rest of the line, which has to give a measurement and no number of stitches.
+fn is_length(edit words: Words) -> Bool {
+  var has_measurement = false
+  while not words.is_done() {
+    if words.eat_unit() { return false }
+    is_number = words.sees_number() or words.sees(["¼", "½", "¾"])
+    _ = words.skip()
+    if is_number and words.eat(["cm", "mm", "in", "inch", "inches", "\"", "”"]) {
+      has_measurement = true
+    }
+  }
+
+  has_measurement
+}
+
+// Returns true for a round.
+fn eat_row_or_round(edit words: Words) -> Bool {
+  if words.eat(round_words) { return true }
+  if not words.eat(row_words) { fail words.expected("“row” or “round”") }
+  false
+}
+
+fn parse_numbers(edit words: Words) -> Numbers {
+  first = words.number()
+  last = if words.eat(["-", "–", "to"]) { words.number() } else { first }
+  if last < first {
+    fail Unreadable { message: "Row {last} can't come after row {first}." }
+  }
+
+  Numbers { first, last }
+}
+
+// Other words, as in "Every other row", could mean that it's worked more than once.
+const row_names: [Str] = ["next", "setup", "last", "final", "increase", "inc", "decrease", "dec"]
+
+// Reads "Row 3 (RS)", "Rounds 1-6", "Next 2 rows" or "Set-up row".
+fn parse_label(text: Str) -> Label {
+  var words = Words.new(text), label = Label { text: text.trim() }
+  if words.eat(row_names) or words.eat_phrase(["set", "-", "up"]) {
+    if words.sees_number() { label.times = words.number() }
+    label.is_round = eat_row_or_round(edit words)
+  } else if words.sees(row_words) or words.sees(round_words) {
+    label.is_round = eat_row_or_round(edit words)
+    numbers = parse_numbers(edit words)
+    label.numbers = numbers
+    label.times = to_count(numbers.last - numbers.first + 1)
+  } else {
+    fail Unreadable { message: "“{label.text}” isn't a row's name. A note begins with #." }
+  }
+
+  if words.eat_phrase(["(", "rs", ")"]) { label.side = :right }
+  if words.eat_phrase(["(", "ws", ")"]) { label.side = :wrong }
+  if not words.is_done() { fail words.expected("“(RS)”, “(WS)” or a colon") }
+  label
+}
