@@ -1,0 +1,69 @@
+import ./instruction { Side }
+
+// Returns what each line leaves in this size.
+fn counts(lines: [Str], size: Size = 0) -> List<Int?> {
+  Pattern.new(lines.join("\n")).sizes[size].lines.map(line => line.tally.after?.total())
+}
+
+fn last_line(lines: [Str]) -> Line { Pattern.new(lines.join("\n")).sizes[0].lines[lines.size - 1] }
+
+test "every size is counted" {
+  lines = [
+    "Sizes: 32 (36, 40)",
+    "Cast on 40 (44, 48)",
+    "Row 1: k2, (yo, k2tog) to last 2, k2",
+    "Row 2: p1, p2tog 1 (2, 3) times, p to end",
+    "Row 3: k1, m1, k to last 1, m1, k1",
+    "# Keep going",
+    "Rows 4-6: k1, ssk, k to end",
+    "Repeat rows 3-5 [2, 0, 1] more times",
+    "Repeat row 6 twice",
+    "Bind off",
+  ]
+  expect counts(lines, 0) == [0, 40, 40, 39, 41, 41, 38, 38, 36, 0]
+  expect counts(lines, 2) == [0, 48, 48, 45, 47, 47, 44, 44, 42, 0]
+  expect Pattern.new(lines.join("\n")).sizes.all(size => size.first_problem() is none)
+}
+
+test "a row can be even in one size and not in another" {
+  sizes =
+    Pattern.new("Sizes: S, M, L\nCast on 40 (41, 42)\nk2, (yo, k2tog) to last 2, k2\nknit").sizes
+  expect sizes.map(size => size.first_problem()) == [none, 2, none]
+  expect sizes.map(size => size.lines[3].doubt) == [none, 2, none]
+}
+
+test "a mistake in a note doesn't lose the count, and one in a row does" {
+  expect counts(["Sizes: S, M", "Cast on 4", "# 1 (2, 3) cm", "knit"]) == [0, 4, 4, 4]
+  expect counts(["Sizes: S, M", "Cast on 4", "k1 (2, 3)", "knit"]) == [0, 4, none, none]
+}
+
+test "a stitch can be used once it's defined" {
+  expect counts(["Cast on 2", "Stitch fan: uses 1, makes 5", "fan to end"]) == [2, 2, 10]
+  expect last_line(["Cast on 2", "fan to end"]).has_problem()
+}
+
+test "a repeat takes the latest rows with its numbers" {
+  expect counts(["Cast on 9", "Row 1: kfb, k to end", "Row 1: ssk, k to end", "Repeat row 1"])
+    == [9, 10, 9, 8]
+}
+
+test "a repeat needs its rows in succession" {
+  expect last_line(["Cast on 2", "Row 2: knit", "Repeat rows 1-2"]).meaning
+    == :unreadable("There's no row 1 above to repeat, or it can't be read.")
+  expect last_line([
+    "Cast on 2", "Row 1: knit", "kfb, k1", "Row 2: knit", "Repeat rows 1-2",
+  ]).meaning == :unreadable("To be repeated, row 1 has to come just before row 2.")
+}
+
+test "rows turn the work over, and rounds don't" {
+  lines = [
+    "Cast on 2", "Row 1 (WS): purl", "Rows 2-4: knit", "Repeat row 2", "knit", "Rnd 1: knit",
+    "knit",
+  ]
+  expect Pattern.new(lines.join("\n")).sizes[0].lines.map(line => line.side)
+    == [Side.right, :wrong, :right, :wrong, :right, :right, :right]
+}
+
+test "any text can be read" (text: Text) {
+  expect Pattern.new(text).sizes.all(size => size.lines.size == text.count("\n") + 1)
+}
