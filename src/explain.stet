@@ -1,0 +1,99 @@
+// Puts what the count found into words for the designer.
+import ./count { Misfit, Shape }
+import ./pattern { Pattern }
+import ./reading { Line }
+import ./row { sts }
+import ./tally { Trouble }
+
+// What's true of a line in the sizes that are named.
+pub data Remark { sizes: List<Text>, text: Text, is_problem: Bool }
+
+// Problems come first, and among them or the rest, the size that's `chosen`.
+pub fn remarks(pattern: Pattern, line_number: Size, chosen: Size) -> List<Remark> {
+  var found = List<Remark>()
+  for size in pattern.sizes {
+    line = size.lines[line_number]
+    text = describe(line) else continue
+    if edit found.first_where(remark => remark.text == text) is some(remark) {
+      remark.sizes.push(size.name)
+    } else {
+      found.push(Remark { sizes: [size.name], text, is_problem: line.has_problem() })
+    }
+  }
+
+  found.sorted_by(
+    remark => (not remark.is_problem, not remark.sizes.has(pattern.sizes[chosen].name))
+  )
+}
+
+// Returns none for a line that has nothing to do with the count.
+pub fn describe(line: Line) -> Text? {
+  if line.meaning is :unreadable(message) { return message }
+  if line.meaning is :size_names | :understood(:note | :define(_)) { return none }
+
+  if line.tally.trouble is some(trouble) {
+    caveat = if line.doubt is some(at) { " Mend line {at + 1} first." } else { "" }
+    return describe_trouble(trouble) + caveat
+  }
+
+  match line.doubt {
+    some(at) if line.tally.before is none => "Can't be counted until line {at + 1} is mended."
+    some(at) => "{describe_counts(line)} That may change with line {at + 1}."
+    none => describe_counts(line)
+  }
+}
+
+// The line has no problem, and its count is known.
+fn describe_counts(line: Line) -> Text {
+  if line.meaning is :understood(:cast_on(stitches)) { return "Starts with {sts(stitches)}." }
+
+  before = line.tally.before else panic("only a cast-on is counted from an unknown start")
+  after = line.tally.after else panic("only a problem loses the count")
+  match line.meaning {
+    :understood(:finish) => "Ends with {sts(before.total())}."
+    :understood(:rows(label, written)) if label.times == 1 => {
+      used = before.ahead - after.behind
+      repeats = if written.repeat is some(repeat) and repeat.step.action is :group(_) {
+        " in {line.tally.repeats.with_noun("repeat", "repeats")}"
+      } else {
+        ""
+      }
+
+      unworked = if after.behind > 0 { " {after.behind} unworked." } else { "" }
+      "Uses {used}{repeats}, leaves {after.ahead - before.behind}.{unworked}"
+    }
+    else => "Goes from {before.total()} to {sts(after.total())}."
+  }
+}
+
+fn describe_trouble(trouble: Trouble) -> Text {
+  match trouble {
+    :uneven(shape, stitches, misfit) => describe_misfit(shape, stitches, misfit)
+    :snag(snag) => {
+      pass = if snag.pass > 1 { ", in repeat {snag.pass}" } else { "" }
+      "At row {snag.row}{pass}: {describe_misfit(snag.shape, snag.stitches, snag.misfit)}"
+    }
+    :misstated(stated, actual) => "It says {sts(stated)}, but leaves {actual}."
+    :no_stitches => "There are no stitches on the needles. Cast on first."
+    :still_live(stitches) =>
+      "There are still {sts(stitches)} on the needles. Bind off first, or cast on within a row."
+    :length_changes_count => "These rows change the count, so say how many times to repeat them."
+    :too_large => "The count is too large to work out."
+  }
+}
+
+fn describe_misfit(shape: Shape, stitches: Size, misfit: Misfit) -> Text {
+  nearest = [misfit.fewer, misfit.more].filter_map(count => count.map(n => "{n}")).join(" or ")
+  finding = if misfit.over < 0 {
+    least = if shape.stretch is :fixed { "" } else { "at least " }
+    "Needs {least}{sts(stitches - misfit.over)} but has {stitches}: {-misfit.over} short."
+  } else if shape.stretch is :repeat(each) {
+    edges = shape.fixed.used + shape.unworked
+    plus = if edges > 0 { " plus {edges}" } else { "" }
+    "{stitches} isn't a multiple of {each.used}{plus}: {misfit.over} left over."
+  } else {
+    "Uses {shape.fixed.used} of {sts(stitches)}: {misfit.over} left over."
+  }
+
+  if nearest.is_empty() { finding } else { "{finding} {nearest} would work." }
+}

@@ -1,0 +1,43 @@
+// Describes the last line of a pattern whose lines are separated by " / ".
+fn last(text: Str) -> Text {
+  lines = Pattern.new(text.replace(" / ", "\n")).sizes[0].lines
+  describe(lines[lines.size - 1]) else "nothing"
+}
+
+test "a row that doesn't come out even is explained" {
+  expect last("co 41 / k2, (yo, k2tog) to last 2, k2")
+    == "41 isn't a multiple of 2 plus 4: 1 left over. 40 or 42 would work."
+  expect last("co 3 / (k3, k2tog) to end") == "3 isn't a multiple of 5: 3 left over. 5 would work."
+  expect last("co 3 / k2, p to last 2, k2")
+    == "Needs at least 4 sts but has 3: 1 short. 4 would work."
+  expect last("co 12 / k5, p5") == "Uses 10 of 12 sts: 2 left over. 10 would work."
+  expect last("co 8 / k5, p5") == "Needs 10 sts but has 8: 2 short. 10 would work."
+  expect last("co 8 / ssk, k to end (8 sts)") == "It says 8 sts, but leaves 7."
+}
+
+test "a repeat says which row of which pass goes wrong" {
+  expect last("co 24 / Row 1: k2tog to end / Row 2: purl / Repeat rows 1-2 5 times")
+    == "At row 1, in repeat 3: 3 isn't a multiple of 2: 1 left over. 2 or 4 would work."
+  expect last("co 6 / Rows 7-9: k2tog to end").starts_with("At row 8: 3 isn't")
+}
+
+test "a line that works says what it does" {
+  expect last("co 40") == "Starts with 40 sts."
+  expect last("co 40 / (k3, k2tog) to end") == "Uses 40 in 8 repeats, leaves 32."
+  expect last("co 40 / k10, turn") == "Uses 10, leaves 10. 30 unworked."
+  expect last("co 40 / Rows 1-3: kfb, k to end") == "Goes from 40 to 43 sts."
+  expect last("co 40 / Bind off") == "Ends with 40 sts."
+  expect last("co 40 / # note") == "nothing"
+}
+
+test "a count that rests on a problem says so" {
+  expect last("co 4 / zig / knit") == "Can't be counted until line 2 is mended."
+  expect last("co 4 / k3 / knit") == "Uses 4, leaves 4. That may change with line 2."
+  expect last("co 4 / k3 / k3").ends_with("3 would work. Mend line 2 first.")
+  expect last("zig / co 4") == "Starts with 4 sts."
+}
+
+test "sizes that have the same remark share it, and problems come first" {
+  pattern = Pattern.new("Sizes: S, M, L, XL\nCast on [4, 5, 4, 6]\nk2tog to end")
+  expect remarks(pattern, 2, 3).map(remark => remark.sizes.join("+")) == ["M", "XL", "S+L"]
+}
