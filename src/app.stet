@@ -1,6 +1,8 @@
 // The state of the editor, and what the designer can do to it. Nothing here uses a port.
 import extra/tui
 import ./document { Document }
+import ./pattern { Pattern }
+import ./sizes
 
 pub type Dialog = unsaved_changes
 
@@ -10,6 +12,10 @@ pub data Notice { text: Text, is_failure: Bool = false }
 pub type App {
   pub readonly name: Text,
   pub readonly document: Document,
+  // The document's text, counted. It's Frozen because the App is copied at every key.
+  pub readonly pattern: Frozen<Pattern>,
+  // The size that's explained first.
+  pub readonly size: Size = 0,
   // The text as it was when it was opened or last saved.
   saved_text: Text,
   pub top_line: Size = 0,
@@ -19,7 +25,12 @@ pub type App {
 
 pub fn App.new(name: Str, text: Str) -> App {
   document = Document.new(text)
-  App { name, document, saved_text: document.text() }
+  App {
+    name,
+    document,
+    pattern: Frozen.of(Pattern.new(document.text())),
+    saved_text: document.text(),
+  }
 }
 
 pub fn App.has_changes(self) -> Bool { @document.text() != @saved_text }
@@ -27,4 +38,36 @@ pub fn App.has_changes(self) -> Bool { @document.text() != @saved_text }
 pub fn App.mark_saved(edit self) { @saved_text = @document.text() }
 
 // Returns false if the event isn't one that edits text or moves the caret.
-pub fn App.handle(edit self, event: tui.Event) -> Bool { @document.handle(event) }
+pub fn App.handle(edit self, event: tui.Event) -> Bool {
+  before = @document.text()
+  if not @document.handle(event) { return false }
+
+  after = @document.text()
+  if after != before { @pattern = Frozen.of(Pattern.new(after)) }
+
+  // The caret chooses the size whose number it's on. An edit may also have removed the chosen size.
+  caret = @document.caret()
+  size_count = @pattern.sizes.size
+  @size = sizes.size_at(@pattern.pieces[caret.line], caret.offset, size_count)
+    else min(@size, size_count - 1)
+  true
+}
+
+// Goes round from the last size to the first, or back if `step` is negative.
+pub fn App.choose_size(edit self, step: Int) {
+  @size = (@size + step).floor_mod(@pattern.sizes.size)
+}
+
+// Goes round to the first problem after the last, and chooses a size that has it.
+pub fn App.go_to_problem(edit self) {
+  lines = @pattern.problem_lines()
+  current = @document.caret().line
+  line = lines.first_where(at => at > current) else lines.first() else {
+    @notice = Notice { text: "Every row adds up, in every size." }
+    return
+  }
+
+  @document.go_to_line(line)
+  @size = @pattern.sizes.find_where(size => size.lines[line].has_problem())
+    else panic("some size has the problem")
+}

@@ -21,6 +21,11 @@ pub fn Document.caret(self) -> Caret {
   Caret { line: before.count("\n"), offset: (last_line else first_lines).size }
 }
 
+pub fn Document.go_to_line(edit self, line: Size) {
+  text = @text()
+  @editor.set_cursor(text.split_inclusive('\n').first_items(line).sum(above => above.size))
+}
+
 // Returns false if the event isn't one that edits text or moves the caret.
 pub fn Document.handle(edit self, event: tui.Event) -> Bool {
   match event {

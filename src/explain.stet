@@ -29,7 +29,7 @@ pub fn remarks(pattern: Pattern, line_number: Size, chosen: Size) -> List<Remark
 // Returns none for a line that has nothing to do with the count.
 pub fn describe(line: Line) -> Text? {
   if line.meaning is :unreadable(message) { return message }
-  if line.meaning is :size_names | :understood(:note | :define(_)) { return none }
+  if not line.is_knitted() { return none }
 
   if line.tally.trouble is some(trouble) {
     caveat = if line.doubt is some(at) { " Mend line {at + 1} first." } else { "" }

@@ -1,32 +1,45 @@
-// Draws the pattern's text, with long lines wrapped.
-import extra/tui { Frame, Run }
+// Draws the pattern's text beside its margin, with long lines wrapped.
+import extra/tui { Frame, Run, Style, StyledRange }
 import ./app { App }
+import ./instruction
+import ./margin { Margin }
+import ./sizes
 
 // Returns the line that the page now starts at, which keeps the caret in sight.
 pub fn draw(edit frame: Frame, app: App) -> Size {
   text = app.document.text()
   lines = text.split('\n').list()
   caret = app.document.caret()
+  counts = Margin.new(app.pattern, app.size, frame.columns)
 
-  // The last column is kept for a caret at the end of a full row.
-  width = max(frame.columns - 1, 1)
-  caret_rows = wrapped(lines[caret.line], width)
+  // The last column is kept for a caret at the end of a full row, and the top row for the sizes.
+  left = counts.width()
+  width = max(frame.columns - left - 1, 1)
+  height = frame.rows - 1
+  caret_rows = wrapped(lines, caret.line, app, width)
   (caret_column, caret_row) = position_in(caret_rows, caret.offset)
 
   var top = caret.line, rows_needed = caret_rows.size
   while top > app.top_line {
-    rows_needed += wrapped(lines[top - 1], width).size
-    if rows_needed > frame.rows { break }
+    rows_needed += wrapped(lines, top - 1, app, width).size
+    if rows_needed > height { break }
     top -= 1
   }
 
+  counts.draw_names(edit frame, 0, app.pattern, app.size)
+  for y in 1..frame.rows { counts.draw_rule(edit frame, y) }
+
   // Only a line that's taller than the page starts above it.
-  var y = min(frame.rows - 1 - caret_row, 0)
+  var y = 1 + min(height - 1 - caret_row, 0)
   for line in top..lines.size {
     if y >= frame.rows { break }
-    if line == caret.line { frame.cursor = (min(caret_column, width), y + caret_row) }
-    for row in wrapped(lines[line], width) {
-      frame.put_row(0, y, row)
+    if line == caret.line {
+      frame.cursor = (left + min(caret_column, width), y + caret_row)
+    }
+
+    counts.draw_counts(edit frame, max(y, 1), app.pattern, line)
+    for row in wrapped(lines, line, app, width) {
+      if y >= 1 { frame.put_row(left, y, row) }
       y += 1
     }
   }
@@ -34,8 +47,22 @@ pub fn draw(edit frame: Frame, app: App) -> Size {
   top
 }
 
-fn wrapped(line: Str, width: Size) -> List<List<Run>> {
-  rows = tui.wrap([Run { text: line.replace("\t", " ") }], width)
+// Notes are dim, and the chosen size's numbers stand out.
+fn wrapped(lines: [Str], line: Size, app: App, width: Size) -> List<List<Run>> {
+  text = lines[line]
+  note_start = instruction.cut_note(text).0.size
+  var styles: List<StyledRange> = [
+    StyledRange { start: note_start, end: text.size, style: Style { dim: true } },
+  ]
+  for span in sizes.spans_for(app.pattern.pieces[line], app.size) {
+    styles.push(StyledRange {
+      start: span.start,
+      end: span.end,
+      style: Style { color: :cyan, bold: true },
+    })
+  }
+
+  rows = tui.wrap(tui.styled_runs(text.replace("\t", " "), styles), width)
   if rows.is_empty() { [[]] } else { rows }
 }
 

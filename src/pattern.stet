@@ -29,6 +29,14 @@ pub fn Pattern.new(text: Str) -> Pattern {
   Pattern { pieces, sizes: sized }
 }
 
+pub fn Pattern.has_problem_at(self, line: Size) -> Bool {
+  @sizes.any(size => size.lines[line].has_problem())
+}
+
+pub fn Pattern.problem_lines(self) -> List<Size> {
+  List.filled_by(@pieces.size, line => Size(line)).filter(line => @has_problem_at(line))
+}
+
 fn read_size(pieces: [List<Piece>], size: Size, size_count: Size, heading: Heading?) -> List<Line> {
   reading.read(pieces.map(line => sizes.line_for(line, size, size_count)), heading)
 }

@@ -22,6 +22,11 @@ pub data Line {
 
 pub fn Line.has_problem(self) -> Bool { @meaning is :unreadable(_) or @tally.trouble is not none }
 
+// Whether it's understood, and does something to the stitches.
+pub fn Line.is_knitted(self) -> Bool {
+  @meaning is :understood(:cast_on(_) | :finish | :rows(..) | :repeat(..))
+}
+
 // The line that names the sizes, and what's wrong with this size's name.
 pub data Heading { line: Size, complaint: Text? }
 

@@ -108,6 +108,22 @@ pub fn line_for(pieces: [Piece], size: Size, size_count: Size) -> SizedLine {
   }
 }
 
+// The size whose number is at this offset in the line.
+pub fn size_at(pieces: [Piece], offset: Size, size_count: Size) -> Size? {
+  for piece in pieces {
+    :numbers(slots, _) = piece else continue
+    if slots.size != size_count { continue }
+    if slots.find_where(slot => slot.span.touches(offset)) is some(size) { return size }
+  }
+
+  none
+}
+
+// Where this size's numbers are in the line.
+pub fn spans_for(pieces: [Piece], size: Size) -> List<Span> {
+  pieces.filter_map(piece => if piece is :numbers(slots, _) { slots.get(size)?.span } else { none })
+}
+
 // Whether two pieces differ at most in the number for `edited`, and in where they are in the line.
 pub spec fn differs_only_for(a: Piece, b: Piece, edited: Size) -> Bool {
   match (a, b) {

@@ -1,11 +1,14 @@
 // What the screen shows, and what each key does.
 import extra/term_ui as ui
-import extra/tui { Style }
+import extra/tui { Run, Style }
 import ./app { App }
+import ./explain
 import ./page
 
 // What the view needs done to a file.
 pub type Command = save
+
+const panel_height = 9
 
 // This runs again after every key, so the text changes only inside a handler.
 pub fn show(edit app: App, perform: fn(Command, edit App)) {
@@ -16,8 +19,12 @@ pub fn show(edit app: App, perform: fn(Command, edit App)) {
 
   title_bar(app)
   ui.canvas((edit frame) => app.top_line = page.draw(edit frame, app))
+  ui.row(height: :fixed(panel_height), () => remarks_panel(app))
   status_line(app)
 
+  if ui.is_pressed(:tab, help: "size") { app.choose_size(1) }
+  if ui.is_pressed(:tab, mods: :shift) { app.choose_size(-1) }
+  if ui.is_pressed(:char('g'), mods: :ctrl, help: "problem") { app.go_to_problem() }
   if ui.is_pressed(:char('s'), mods: :ctrl, help: "save") { perform(:save, edit app) }
   if ui.is_pressed(:char('q'), mods: :ctrl, help: "quit")
       or ui.is_pressed(:char('c'), mods: :ctrl) {
@@ -35,6 +42,37 @@ fn title_bar(app: App) {
   ui.row(style: Style { reverse: true }, () => {
     changes = if app.has_changes() { " (not saved)" } else { "" }
     ui.label(" {app.name}{changes}", style: Style { reverse: true, bold: true }, width: :fill)
+
+    problems = app.pattern.problem_lines().size
+    verdict = if problems == 0 {
+      "Adds up"
+    } else {
+      "{problems.with_noun("line", "lines")} to mend"
+    }
+
+    color: tui.Color = if problems == 0 { :green } else { :red }
+    ui.label(" {verdict} ", style: Style { color, reverse: true, bold: true })
+  })
+}
+
+fn remarks_panel(app: App) {
+  line = app.document.caret().line
+  ui.panel("Line {line + 1}", width: :fill, () => {
+    for remark in explain.remarks(app.pattern, line, app.size) {
+      style = Style { color: if remark.is_problem { :red } else { :usual } }
+      names = if app.pattern.sizes.size == 1 {
+        ""
+      } else if remark.sizes.size == app.pattern.sizes.size {
+        "All sizes: "
+      } else {
+        "{remark.sizes.join(", ")}: "
+      }
+
+      ui.styled_text([
+        Run { text: names, style: Style { ..style, bold: true } },
+        Run { text: remark.text, style },
+      ])
+    }
   })
 }
 

@@ -2,6 +2,8 @@
 import extra/tui { Frame }
 
 const up = "\x1b[A"
+const down = "\x1b[B"
+const left = "\x1b[D"
 const end = "\x1b[F"
 const last_line = "\x1b[1;5F"
 
@@ -19,6 +21,42 @@ fn at_cursor(frame: Frame) -> Char? {
   frame.text().lines()[row].char_list().get(column)
 }
 
+const cowl = """
+  Sizes: S (M, L)
+  Cast on 40 (41, 42)
+  Row 1: k2, (yo, k2tog) to last 2, k2
+  Row 2: purl
+  """
+
+fn shows(frame: Frame, text: Str) -> Bool { frame.text().contains(text) }
+
+test "the margin has every size's count" {
+  expect frame_after(cowl, "").text().lines()[1..6].map(line => line.trim_end()) == [
+    "     S   M   L │",
+    " 1             │ Sizes: S (M, L)",
+    " 2  40  41  42 │ Cast on 40 (41, 42)",
+    " 3  40  41! 42 │ Row 1: k2, (yo, k2tog) to last 2, k2",
+    " 4  40  41? 42 │ Row 2: purl",
+  ]
+}
+
+test "Ctrl-G goes to a problem, which is explained" {
+  frame = frame_after(cowl, "\x07")
+  expect shows(frame, "1 line to mend") and shows(frame, "M: 41 isn't a multiple of 2")
+  expect at_cursor(frame) == 'R'
+}
+
+test "the counts follow each key" {
+  frame = frame_after(cowl, down + end + left.repeat(5) + "\x7f4")
+  expect shows(frame, " 3  40  44  42 │") and shows(frame, "Adds up")
+}
+
+test "sizes that don't fit in the margin are reached by Tab" {
+  text = "Sizes: A, B, C, D, E, F\nCast on [101, 102, 103, 104, 105, 106]"
+  expect shows(frame_after(text, "", (30, 24)), "101  102  103  104 │")
+  expect shows(frame_after(text, "\x1b[Z", (30, 24)), "103  104  105  106 │")
+}
+
 test "the title says when there's something to save" {
   expect not frame_after("# Hat", end).text().contains("not saved")
   expect frame_after("# Hat", "#").text().contains("hat.knit (not saved)")
@@ -31,5 +69,5 @@ test "the page scrolls to the caret" {
 
 test "the caret is found in a line that wraps, even one taller than the page" {
   text = "# " + "wörd\t".repeat(each(30, 900)) + "X"
-  expect at_cursor(frame_after(text, end + "\x1b[D")) == 'X'
+  expect at_cursor(frame_after(text, end + left)) == 'X'
 }
