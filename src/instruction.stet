@@ -68,6 +68,10 @@ fn definition(edit words: Words, note: Str) -> Stitch {
     fail Unreadable { message: "A stitch's name can't end in a digit." }
   }
 
+  if stitches.find(name, []) is not none {
+    fail Unreadable { message: "“{name}” is a standard stitch, so give yours another name." }
+  }
+
   words.need(":")
   words.need("uses")
   used = words.number()

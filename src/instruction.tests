@@ -55,6 +55,7 @@ test complaint {
   "Rows 6-3: knit"                             => "Row 3 can't come after row 6."
   "Decrease 4 sts evenly"                      => "“decrease” isn't a stitch that the editor knows."
   "Cast on"                                    => "Expected a number, but the line ends."
+  "Stitch k: uses 2, makes 2"                  => "“k” is a standard stitch, so give yours another name."
   "Stitch fan5: uses 1"                        => "A stitch's name can't end in a digit."
   "Repeat rows 1-2 3"                          => "Expected “times”, but the line ends."
   "Repeat rows 1-2 until 60 sts remain in all" => "Give a length, as in “for 10 cm”, or a count, as in “5 more times (60 sts)”."

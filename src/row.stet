@@ -23,6 +23,14 @@ pub data Row {
   stated: Size? = none,
 }
 
+// All of the row's steps, with its repeat worked this many times.
+pub fn Row.steps(self, repeats: Size = 1) -> List<Step> {
+  repeat = @repeat else return @before + @after
+  @before
+    + [Step { action: :group([repeat.step]), times: repeats, span: repeat.step.span }]
+    + @after
+}
+
 pub fn Action.effect(self) -> Effect {
   match self {
     :stitch(stitch, _) => stitch.effect
@@ -85,7 +93,7 @@ fn Step.written(self) -> Text {
   if @times == 1 { once } else if @times == 2 { "{once} twice" } else { "{once} {@times} times" }
 }
 
-fn Action.written(self) -> Text {
+pub fn Action.written(self) -> Text {
   match self {
     :stitch(stitch, manner) => "{stitch.name}{manner}"
     :group(steps) => "({written(steps)})"

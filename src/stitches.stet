@@ -87,8 +87,7 @@ table alias(word: Str) -> Standard? {
   else            => none
 }
 
-// `word` is in lower case. A pattern's `own` abbreviations come first, and its latest before
-// others.
+// `word` is in lower case. Of the pattern's `own` abbreviations, the latest counts.
 pub fn find(word: Str, own: [Stitch]) -> Stitch? {
   if own.last_where(stitch => stitch.name == word) is some(stitch) { return stitch }
   (try (Standard.from_name(word) else alias(word))).stitch()

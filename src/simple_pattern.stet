@@ -1,0 +1,131 @@
+// Writes one size's pattern for a knitter: one number everywhere, nothing that's worked no times, a
+// count after every row, and a key to the abbreviations. The editor can read it back.
+import ./instruction { Numbers }
+import ./pattern { SizedPattern }
+import ./reading { Line }
+import ./row { Row, Step, sts }
+
+// The first line that keeps a size from being exported.
+pub data NotReady { line: Size }
+
+pub fn write(size: SizedPattern) -> Text {
+  // Only a size with no problem on any line is exported, and every such size is.
+  claim succeeds == every line in size.lines {
+    line.meaning is not :unreadable(_) and line.tally.trouble is none
+  }
+
+  if size.first_problem() is some(line) { fail NotReady { line } }
+
+  lines = size.lines.filter_map(line => write_line(line, size.name))
+  "{lines.join("\n").trim_end()}\n{key(size.lines)}"
+}
+
+// Returns none for a line that this size doesn't work.
+fn write_line(line: Line, size_name: Str) -> Text? {
+  :understood(found) = line.meaning else return "# Size {size_name}"
+  count = sts(line.tally.after?.total() else panic("only a problem loses the count"))
+  text: Text = match found {
+    :note | :define(_) | :finish | :repeat(_, :to_length, _) => return line.text.trim_end()
+    :rows(label, _) if label.times == 0 => return none
+    :repeat(_, :times(0, _), _) => return none
+    :cast_on(_) => "Cast on {count}"
+    :rows(label, written) => {
+      heading = if label.text.is_empty() { "" } else { "{label.text}: " }
+      "{heading}{write_row(written)} ({count})"
+    }
+    :repeat(numbers, :times(times, _), is_rounds) => {
+      again = if times == 1 { "once more" } else { "{times} more times" }
+      "Repeat {write_numbers(numbers, is_rounds)}, {again} ({count})"
+    }
+  }
+
+  note = instruction.cut_note(line.text).1.trim_end()
+  if note.is_empty() { text } else { "{text}  {note}" }
+}
+
+fn write_numbers(numbers: Numbers, is_rounds: Bool) -> Text {
+  noun = if is_rounds { "round" } else { "row" }
+  if numbers.first == numbers.last { return "{noun} {numbers.first}" }
+  "{noun}s {numbers.first}-{numbers.last}"
+}
+
+// "To last 2" stays as it is, since the row may be worked again on another number of stitches.
+fn write_row(written: Row) -> Text {
+  var parts: List<Text> = [row.written(simplified(written.before))]
+  if written.repeat is some(repeat) {
+    once: Text = match simplified([repeat.step]) {
+      [step] if step.times == 1 => step.action.written()
+      steps => "({row.written(steps)})"
+    }
+
+    stop: Text = match repeat.last {
+      0 => "end"
+      1 => "last st"
+      last => "last {last} sts"
+    }
+
+    parts.push("{once} to {stop}")
+  }
+
+  parts.push(row.written(simplified(written.after)))
+  parts.push(match written.ending {
+    :full => ""
+    :turn => "turn"
+    :wrap_and_turn => "w&t"
+  })
+
+  parts.filter(part => not part.is_empty()).join(", ")
+}
+
+// Drops what's worked no times, unwraps what's worked once, and joins "k2, k3" into "k5".
+fn simplified(steps: [Step]) -> List<Step> {
+  var kept = List<Step>()
+  for step in steps.filter(step => step.times > 0) {
+    :group(inner) = step.action else {
+      push_joined(edit kept, step)
+      continue
+    }
+
+    inside = simplified(inner)
+    if step.times == 1 {
+      for part in inside { push_joined(edit kept, part) }
+    } else if not inside.is_empty() {
+      kept.push(Step { ..step, action: :group(inside) })
+    }
+  }
+
+  kept
+}
+
+fn push_joined(edit steps: List<Step>, step: Step) {
+  is_counted = step.action is :stitch(stitch, _) and stitch.takes_count
+  if is_counted and edit steps.last() is some(previous) and previous.action == step.action {
+    previous.times += step.times
+  } else {
+    steps.push(step)
+  }
+}
+
+fn key(lines: [Line]) -> Text {
+  var meanings = Map<Text, Text>()
+  for line in lines {
+    if line.meaning is :understood(:rows(label, written)) and label.times > 0 {
+      add_meanings(edit meanings, simplified(written.steps()))
+    }
+  }
+
+  if meanings.is_empty() { return "" }
+  entries = meanings.keys().sorted().map(name => "# {name}: {meanings[name]}\n")
+  "\n# Abbreviations\n{entries.join("")}"
+}
+
+fn add_meanings(edit meanings: Map<Text, Text>, steps: [Step]) {
+  for step in steps {
+    match step.action {
+      :stitch(stitch, _) => if not stitch.meaning.is_empty() {
+        meanings[stitch.name] = stitch.meaning
+      }
+      :group(inner) => add_meanings(edit meanings, inner)
+    }
+  }
+}

@@ -1,0 +1,63 @@
+import ./pattern { Pattern }
+
+const sleeve = """
+  # Sleeve, 40 (42.5) cm long
+  Sizes: S (M)
+  CO 8 (12)  # long tail
+  Row 1 (RS): K2, *YO, K2TOG; rep from * to last 2, k2
+  Row 2: p2, (p2tog, p1) 0 (1) times, p2, purl to last st, m0 (1), p1
+  Repeat rows 1-2 0 (3) times
+  Next 0 (2) rows: sl1 wyif, k to last 3, w&t
+  Bind off loosely.
+
+  """
+
+fn exported(text: Str, size: Size) -> Text { write(Pattern.new(text).sizes[size]) }
+
+test "the small size leaves out what it doesn't work" {
+  expect exported(sleeve, 0).lines()[..8] == [
+    "# Sleeve, 40 cm long",
+    "# Size S",
+    "Cast on 8 sts  # long tail",
+    "Row 1 (RS): k2, (yo, k2tog) to last 2 sts, k2 (8 sts)",
+    "Row 2: p4, p to last st, p1 (8 sts)",
+    "Bind off loosely.",
+    "",
+    "# Abbreviations",
+  ]
+  expect not exported(sleeve, 0).contains("p2tog") and not exported(sleeve, 0).contains("slip")
+}
+
+test "the larger size has its own numbers, and a key" {
+  expect exported(sleeve, 1) == """
+    # Sleeve, 42.5 cm long
+    # Size M
+    Cast on 12 sts  # long tail
+    Row 1 (RS): k2, (yo, k2tog) to last 2 sts, k2 (12 sts)
+    Row 2: p2, p2tog, p3, p to last st, m1, p1 (12 sts)
+    Repeat rows 1-2, 3 more times (12 sts)
+    Next 2 rows: sl1 wyif, k to last 3 sts, w&t (12 sts)
+    Bind off loosely.
+
+    # Abbreviations
+    # k: knit
+    # k2tog: knit 2 together
+    # m: make a stitch
+    # p: purl
+    # p2tog: purl 2 together
+    # sl: slip
+    # yo: yarn over
+
+    """
+}
+
+test "an exported pattern can be read back" {
+  once = exported(sleeve, each(0, 1))
+  expect exported(once, 0).starts_with(once.trim_end())
+}
+
+test "a size with a problem isn't exported, and the others are" {
+  text = "Sizes: S, M\nCast on 4 (5)\nk2tog to end"
+  expect exported(text, 0).contains("k2tog to end (2 sts)")
+  expect exported(text, 1) fails NotReady { line: 2 }
+}
