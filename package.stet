@@ -1,6 +1,6 @@
 stet 55 sha384:26ddffcae810c9e652173bd82c143449b901fbec22662ef3d37be99e9c436ea6b13803723d2f2c6d0cbd96cded67af8a
 
-// The pattern itself is the only file that the editor touches.
+// The editor touches the pattern, and the folder that it exports to.
 limits src/main.stet
-  may edit $1
+  may edit $1, $--out or .
   only src/files may use files

@@ -1,4 +1,4 @@
-// knit FILE
+// knit FILE [--out FOLDER]
 //
 // Edits a knitting pattern, and counts the stitches of each row in every size.
 import cli
@@ -11,9 +11,12 @@ import ./files { Files }
 import ./view
 
 // Edits the knitting pattern in FILE, and counts each row's stitches in every size.
-data Options { file: cli.File }
+data Options {
+  file: cli.File,
+  out: cli.File?,  // export to this folder, and not to the current one
+}
 
-Options is cli.Cli { file as "FILE" }
+Options is cli.Cli { file as "FILE", out as "--out FOLDER" }
 
 // How long the program has to finish after a signal such as SIGTERM.
 const time_to_stop = 5s
@@ -26,6 +29,7 @@ fn run_on_screen(edit app: App, files: Files) -> ui.Ending {
     ui.run(edit app, screen_options, (edit draft, edit provider) => with ui.View = edit provider {
       view.show(edit draft, (command, edit current) => match command {
         :save => files.save(edit current)
+        :export_sizes => files.export_sizes(edit current)
       })
     })
   })
@@ -37,7 +41,8 @@ fn run_on_screen(edit app: App, files: Files) -> ui.Ending {
 
 fn main() -> u8 {
   options = cli.read<Options>("knit") catch e { return cli.report(e) }
-  files = Files.new(options.file.path())
+  out: Path = if options.out is some(folder) { folder.path() } else { "." }
+  files = Files.new(options.file.path(), out)
   var app = files.open() catch e { return io.report(1, "knit: {e}") }
   ending = run_on_screen(edit app, files) catch e {
     return io.report(1, "knit: can't use the terminal: {e}")

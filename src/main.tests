@@ -12,6 +12,7 @@ with Env = FakeEnv { vars: Map(), arguments: ["hat.knit"] },
   Terminal = FakeTerminal.new()
 
 const save = "\x13"
+const export_sizes = "\x05"
 const quit = "\x11"
 const ctrl_c = "\x03"
 
@@ -39,6 +40,32 @@ test "the editor stays open if the last save fails" {
   Fs.free_bytes = 0
   expect edit_file("b", ["a", quit, "y", quit, "n"]) == 0
   expect Stdout.out.contains("Not saved") and Fs.files["hat.knit"] == "b"
+}
+
+const two_sizes = "Sizes: S, M/L\nCast on 4 (6)\nk2tog to end\n"
+
+test "each size is exported to a file of its own" {
+  expect edit_file(two_sizes, [export_sizes, quit]) == 0
+  expect Fs.files["hat-S.txt"].starts_with("# Size S\nCast on 4 sts\nk2tog to end (2 sts)\n")
+  expect Fs.files["hat-M-L.txt"].starts_with("# Size M/L\nCast on 6 sts\nk2tog to end (3 sts)\n")
+}
+
+test "--out chooses the folder, which is made" {
+  Env.arguments = ["hat.knit", "--out", "sizes"]
+  expect edit_file("Cast on 4", [export_sizes, quit]) == 0
+  expect Fs.files["sizes/hat-One-size.txt"] == "Cast on 4 sts\n"
+}
+
+test "a size that doesn't add up is named, and isn't exported" {
+  expect edit_file(two_sizes.replace("4", "5"), [export_sizes, quit]) == 0
+  expect Stdout.out.contains("Not exported: S (line 3). Exported hat-M-L.txt")
+  expect not Fs.files.has("hat-S.txt")
+}
+
+test "an export that can't be written is reported" {
+  Fs.free_bytes = 0
+  expect edit_file(two_sizes, [export_sizes, quit]) == 0
+  expect Stdout.out.contains("Not exported: S (") and not Stdout.out.contains("Exported")
 }
 
 test "a file that isn't text is refused" {

@@ -6,7 +6,7 @@ import ./explain
 import ./page
 
 // What the view needs done to a file.
-pub type Command = save
+pub type Command = save | export_sizes
 
 const panel_height = 9
 
@@ -26,6 +26,7 @@ pub fn show(edit app: App, perform: fn(Command, edit App)) {
   if ui.is_pressed(:tab, mods: :shift) { app.choose_size(-1) }
   if ui.is_pressed(:char('g'), mods: :ctrl, help: "problem") { app.go_to_problem() }
   if ui.is_pressed(:char('s'), mods: :ctrl, help: "save") { perform(:save, edit app) }
+  if ui.is_pressed(:char('e'), mods: :ctrl, help: "export") { perform(:export_sizes, edit app) }
   if ui.is_pressed(:char('q'), mods: :ctrl, help: "quit")
       or ui.is_pressed(:char('c'), mods: :ctrl) {
     if app.has_changes() { app.dialog = :unsaved_changes } else { ui.quit() }
