@@ -1,0 +1,49 @@
+import ./pattern { Pattern }
+
+fn last_row(text: Str) -> ChartRow? {
+  ChartRow.of(try Pattern.new(text.replace(" / ", "\n")).sizes[0].lines.last())
+}
+
+// Returns the last line's symbols, from left to right.
+fn symbols(text: Str) -> Text {
+  found = last_row(text) else return "none"
+  List
+    .filled_by(found.width(), column => "{found.cell(column)?.symbol else '?'}")
+    .reversed()
+    .join("")
+}
+
+test symbols {
+  "co 9 / k1, (yo, k2tog) to last 2, p2" => "••/O/O/O│"
+  "co 5 / Row 2 (WS): p1, p2tog, k2"     => "│/••"
+  "co 5 / knit / knit"                   => "•••••"
+  "co 5 / bo2, kfb, pm, k2"              => "││YY∩∩"
+  "co 5 / k2tog to end"                  => "!//"
+  "co 5 / k2, turn"                      => "···││"
+  "co 5 / k2, turn / p1, turn"           => "···│·"
+  "co 8 / Rows 1-2: k2tog to end"        => "////"
+  "co 5"                                 => "none"
+  "zig / knit"                           => "none"
+}
+
+test "the caret picks out the stitch that it's on" {
+  line = "Row 1: k2, (yo, k2tog) to last 2, k2 (10 sts)"
+  found = last_row("co 10 / {line}") else panic("it's a row")
+  (offset, written, column) = each(
+    (0, "", 0),
+    (8, "k2", 0),
+    (18, "k2tog", 3),
+    (25, "(yo, k2tog) to last 2", 2),
+    (35, "k2", 8),
+    (44, "", 9),
+  )
+
+  focus = found.focus(offset)
+  expect (focus.span.map(span => Text(line[span.start..span.end])) else "") == written
+  expect focus.column == column
+}
+
+test "a cell of a huge row is found at once" {
+  found = last_row("co 1000000000001 / (yo, k2tog) to last st, p1") else panic("it's a row")
+  expect found.cell(999_999_999_999)?.symbol == '/' and found.cell(1_000_000_000_000)?.symbol == '•'
+}
