@@ -10,7 +10,7 @@ import ./sizes { Span }
 pub data Cell { symbol: Char, span: Span? = none }
 
 const unworked = Cell { symbol: '·' }
-const left_over = Cell { symbol: '!' }
+pub const left_over = Cell { symbol: '!' }
 
 // A step and the cells that one working of it covers.
 type Block { shape: BlockShape, once: Int, times: Int, span: Span }

@@ -9,6 +9,12 @@ pub type Side = right | wrong
 
 pub data Numbers { first: Size, last: Size }
 
+pub Numbers is Shown {
+  fn text(self) -> Text {
+    if @first == @last { "{@first}" } else { "{@first}-{@last}" }
+  }
+}
+
 // What comes before a row's colon, which a row needn't have. `times` is 4 for "Rows 3-6".
 pub data Label {
   text: Text = "",

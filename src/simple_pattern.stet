@@ -45,8 +45,7 @@ fn write_line(line: Line, size_name: Str) -> Text? {
 
 fn write_numbers(numbers: Numbers, is_rounds: Bool) -> Text {
   noun = if is_rounds { "round" } else { "row" }
-  if numbers.first == numbers.last { return "{noun} {numbers.first}" }
-  "{noun}s {numbers.first}-{numbers.last}"
+  if numbers.first == numbers.last { "{noun} {numbers}" } else { "{noun}s {numbers}" }
 }
 
 // "To last 2" stays as it is, since the row may be worked again on another number of stitches.

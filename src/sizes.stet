@@ -119,6 +119,24 @@ pub fn size_at(pieces: [Piece], offset: Size, size_count: Size) -> Size? {
   none
 }
 
+// Converts an offset in the written line to one in this size's line. An offset inside a list goes
+// to the start of the size's number.
+pub fn offset_for(pieces: [Piece], size: Size, offset: Size) -> Size {
+  var written: Size = 0, sized: Size = 0
+  for piece in pieces {
+    match piece {
+      :shared(text) if offset <= written + text.size => return sized + offset - written
+      :shared(text) => written += text.size
+      :numbers(_, span) if offset < span.end => return sized
+      :numbers(_, span) => written = span.end
+    }
+
+    sized += piece.text_for(size).size
+  }
+
+  sized
+}
+
 // Where this size's numbers are in the line.
 pub fn spans_for(pieces: [Piece], size: Size) -> List<Span> {
   pieces.filter_map(piece => if piece is :numbers(slots, _) { slots.get(size)?.span } else { none })

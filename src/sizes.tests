@@ -66,3 +66,8 @@ test "retyping or deleting a number leaves the other sizes' lines as they were" 
     if number is some(n) { expect new_lines[size] == "{before}{n}{after}" }
   }
 }
+
+test "an offset in the written line is found in a size's line" {
+  (written, sized) = each((0, 0), (1, 1), (5, 1), (10, 3), (13, 6))
+  expect offset_for(split("k2 (3, 14), p1", 3), 2, written) == sized
+}

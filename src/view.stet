@@ -2,13 +2,15 @@
 import extra/term_ui as ui
 import extra/tui { Run, Style }
 import ./app { App }
+import ./chart_panel
 import ./explain
 import ./page
+import ./sizes
 
 // What the view needs done to a file.
 pub type Command = save | export_sizes
 
-const panel_height = 9
+const max_panel_height = 13
 
 // This runs again after every key, so the text changes only inside a handler.
 pub fn show(edit app: App, perform: fn(Command, edit App)) {
@@ -18,8 +20,14 @@ pub fn show(edit app: App, perform: fn(Command, edit App)) {
   })
 
   title_bar(app)
-  ui.canvas((edit frame) => app.top_line = page.draw(edit frame, app))
-  ui.row(height: :fixed(panel_height), () => remarks_panel(app))
+  ui.with_size((_, rows) => {
+    ui.canvas((edit frame) => app.top_line = page.draw(edit frame, app))
+    ui.row(height: :fixed(min(rows * 3 / 7, max_panel_height)), () => {
+      remarks_panel(app)
+      chart(app)
+    })
+  })
+
   status_line(app)
 
   if ui.is_pressed(:tab, help: "size") { app.choose_size(1) }
@@ -74,6 +82,15 @@ fn remarks_panel(app: App) {
         Run { text: remark.text, style },
       ])
     }
+  })
+}
+
+fn chart(app: App) {
+  size = app.pattern.sizes[app.size]
+  caret = app.document.caret()
+  offset = sizes.offset_for(app.pattern.pieces[caret.line], app.size, caret.offset)
+  ui.panel("Chart: {size.name}", width: :fill, () => {
+    ui.canvas((edit frame) => chart_panel.draw(edit frame, size.lines, caret.line, offset))
   })
 }
 

@@ -57,6 +57,32 @@ test "sizes that don't fit in the margin are reached by Tab" {
   expect shows(frame_after(text, "\x1b[Z", (30, 24)), "103  104  105  106 │")
 }
 
+test "the chart shows the size whose number the caret is on, or the one that Tab chose" {
+  expect shows(frame_after(cowl, ""), "Chart: S") and shows(frame_after(cowl, "\t"), "Chart: M")
+  expect shows(frame_after(cowl, down + end + left), "Chart: L")
+}
+
+test "the chart follows the caret along a row" {
+  at_start = frame_after(cowl, down + down)
+  expect shows(at_start, "/ O / O │ │ 1") and not shows(at_start, "│ │ / O")
+  at_end = frame_after(cowl, down + down + end)
+  expect shows(at_end, "│ │ / O / O") and not shows(at_end, "/ O │ │")
+}
+
+test "the stitches at the caret are highlighted in the chart" {
+  highlighted = ui.highlighted_text(frame_after(cowl, down + down + "\x1b[C".repeat(13)))
+  expect highlighted.contains("O") and not highlighted.contains("/")
+}
+
+test "the chart follows the caret down the pattern" {
+  text = "Cast on 2\n"
+    + List.filled_by(30, at => "Rnd {at + 1}: k1, p1\n").join("")
+    + "Repeat rnds 1-2 twice"
+  expect shows(frame_after(text, ""), "• │ 6") and not shows(frame_after(text, ""), "• │ 7")
+  expect shows(frame_after(text, last_line), "• │ 30")
+    and shows(frame_after(text, last_line), "1-2 again × 2")
+}
+
 test "the title says when there's something to save" {
   expect not frame_after("# Hat", end).text().contains("not saved")
   expect frame_after("# Hat", "#").text().contains("hat.knit (not saved)")
