@@ -4,7 +4,7 @@ import ./document { Document }
 import ./pattern { Pattern }
 import ./sizes
 
-pub type Dialog = unsaved_changes
+pub type Dialog = unsaved_changes | help
 
 // A message about the last command, which stays until the next key.
 pub data Notice { text: Text, is_failure: Bool = false }

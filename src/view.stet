@@ -4,6 +4,7 @@ import extra/tui { Run, Style }
 import ./app { App }
 import ./chart_panel
 import ./explain
+import ./help
 import ./page
 import ./sizes
 
@@ -11,6 +12,14 @@ import ./sizes
 pub type Command = save | export_sizes
 
 const max_panel_height = 13
+
+const hint = """
+  A pattern has lines like these:
+  Sizes: S (M, L)
+  Cast on 40 (44, 48)
+  k2, (yo, k2tog) to last 2, k2
+  F1 shows the rest.
+  """
 
 // This runs again after every key, so the text changes only inside a handler.
 pub fn show(edit app: App, perform: fn(Command, edit App)) {
@@ -30,6 +39,7 @@ pub fn show(edit app: App, perform: fn(Command, edit App)) {
 
   status_line(app)
 
+  if ui.is_pressed(:function(1), help: "help") { app.dialog = :help }
   if ui.is_pressed(:tab, help: "size") { app.choose_size(1) }
   if ui.is_pressed(:tab, mods: :shift) { app.choose_size(-1) }
   if ui.is_pressed(:char('g'), mods: :ctrl, help: "problem") { app.go_to_problem() }
@@ -43,6 +53,7 @@ pub fn show(edit app: App, perform: fn(Command, edit App)) {
   ui.on_event(event => app.handle(event))
   match app.dialog {
     some(:unsaved_changes) => quit_dialog(edit app, perform)
+    some(:help) => help_dialog(edit app)
     none => {}
   }
 }
@@ -67,7 +78,9 @@ fn title_bar(app: App) {
 fn remarks_panel(app: App) {
   line = app.document.caret().line
   ui.panel("Line {line + 1}", width: :fill, () => {
-    for remark in explain.remarks(app.pattern, line, app.size) {
+    remarks = explain.remarks(app.pattern, line, app.size)
+    if remarks.is_empty() { ui.text(hint, style: Style { dim: true }) }
+    for remark in remarks {
       style = Style { color: if remark.is_problem { :red } else { :usual } }
       names = if app.pattern.sizes.size == 1 {
         ""
@@ -97,6 +110,25 @@ fn chart(app: App) {
 fn status_line(app: App) {
   notice = app.notice else return ui.key_help()
   ui.text(notice.text, style: Style { color: if notice.is_failure { :red } else { :green } })
+}
+
+fn help_dialog(edit app: App) {
+  ui.dialog(
+    "help",
+    "Help: arrows scroll, Esc closes",
+    width: :fixed(74),
+    height: :percent(90),
+    () => {
+      ui.scroll("text", () => help.show())
+
+      // If nothing took Ctrl-C, it would end the program without asking about changes.
+      if ui.is_pressed(:escape)
+          or ui.is_pressed(:function(1))
+          or ui.is_pressed(:char('c'), mods: :ctrl) {
+        app.dialog = none
+      }
+    },
+  )
 }
 
 fn quit_dialog(edit app: App, perform: fn(Command, edit App)) {

@@ -4,6 +4,7 @@ import extra/tui { Frame }
 const up = "\x1b[A"
 const down = "\x1b[B"
 const left = "\x1b[D"
+const f1 = "\x1bOP"
 const end = "\x1b[F"
 const last_line = "\x1b[1;5F"
 
@@ -81,6 +82,13 @@ test "the chart follows the caret down the pattern" {
   expect shows(frame_after(text, ""), "• │ 6") and not shows(frame_after(text, ""), "• │ 7")
   expect shows(frame_after(text, last_line), "• │ 30")
     and shows(frame_after(text, last_line), "1-2 again × 2")
+}
+
+test "F1 shows the help, and keys don't reach the text behind it" {
+  expect shows(frame_after("", f1), "names the sizes")
+  expect shows(frame_after("", f1 + down.repeat(60)), "1 → 0   bind off")
+  closed = frame_after("", f1 + "zig" + f1)
+  expect shows(closed, "A pattern has lines like these") and not shows(closed, "not saved")
 }
 
 test "the title says when there's something to save" {
