@@ -4,7 +4,7 @@ import ./document { Document }
 import ./pattern { Pattern }
 import ./sizes
 
-pub type Dialog = unsaved_changes | help
+pub type Dialog = unsaved_changes | changed_on_disk | help
 
 // A message about the last command, which stays until the next key.
 pub data Notice { text: Text, is_failure: Bool = false }
@@ -17,7 +17,7 @@ pub type App {
   // The size that's explained first.
   pub readonly size: Size = 0,
   // The text as it was when it was opened or last saved.
-  saved_text: Text,
+  pub readonly saved_text: Text,
   pub top_line: Size = 0,
   pub notice: Notice? = none,
   pub dialog: Dialog? = none,

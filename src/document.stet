@@ -6,9 +6,12 @@ pub type Document { editor: tui.Editor }
 // `offset` counts bytes from the start of the line.
 pub data Caret { line: Size, offset: Size }
 
+// A file's text as the editor holds it.
+pub fn normalized(text: Str) -> Text { text.trim_prefix("\u{feff}").replace("\r\n", "\n") }
+
 // The caret starts at the top.
 pub fn Document.new(text: Str) -> Document {
-  var editor = tui.Editor.with_text(text.trim_prefix("\u{feff}").replace("\r\n", "\n"), [])
+  var editor = tui.Editor.with_text(normalized(text), [])
   editor.set_cursor(0)
   Document { editor }
 }

@@ -1,11 +1,12 @@
 // Reading, saving and exporting the pattern. No other module touches a file.
 import io
 import ./app { App, Notice }
+import ./document
 import ./pattern { SizedPattern }
 import ./simple_pattern { NotReady }
 import ./size_names
 
-// `out` is the folder for exported patterns.
+// `out` is the folder for exported patterns and rescued changes.
 pub type Files { pattern: Path, out: Path }
 
 pub fn Files.new(pattern: Path, out: Path) -> Files { Files { pattern, out } }
@@ -13,7 +14,19 @@ pub fn Files.new(pattern: Path, out: Path) -> Files { Files { pattern, out } }
 // A file that doesn't exist yet is opened empty, and is only made when it's saved.
 pub fn Files.open(self) -> App {
   text = io.read_text(@pattern) catch io.Error { reason: :missing, .. } { "" }
-  App.new(@name(), text)
+  var app = App.new(@name(), text)
+
+  // This is only a reminder, so a folder that can't be looked into doesn't stop the editor.
+  rescued = @rescue_path(1)
+  was_rescued = io.exists(rescued) catch _ { false }
+  if was_rescued {
+    app.notice = Notice {
+      text: "Changes that weren't saved are in {shown(rescued)}.",
+      is_failure: true,
+    }
+  }
+
+  app
 }
 
 fn Files.name(self) -> Text {
@@ -21,14 +34,52 @@ fn Files.name(self) -> Text {
   path.cut_last('/').1 else path
 }
 
-pub fn Files.save(self, edit app: App) {
-  io.save(@pattern, app.document.text()) catch e {
-    app.notice = Notice { text: "Not saved: {e}", is_failure: true }
+data ChangedOnDisk {}
+
+// Asks first if something else has changed the file, unless the designer has said to `overwrite`
+// it.
+pub fn Files.save(self, edit app: App, overwrite: Bool = false) {
+  io.update(@pattern, found => {
+    if found is some(bytes) and not overwrite and not holds(bytes, app.saved_text) {
+      fail ChangedOnDisk {}
+    }
+
+    app.document.text().into_bytes()
+  }) catch e {
+    match e {
+      ChangedOnDisk(_) => app.dialog = :changed_on_disk
+      io.Error(error) => app.notice = Notice { text: "Not saved: {error}", is_failure: true }
+    }
+
     return
   }
 
   app.mark_saved()
   app.notice = Notice { text: "Saved {app.name}." }
+}
+
+fn holds(bytes: [u8], text: Str) -> Bool {
+  bytes.utf8() is some(found) and (found == text or document.normalized(found) == text)
+}
+
+// Keeps changes that nobody can be asked about, as when the terminal has closed, and says where.
+// Neither the pattern nor an earlier rescue is replaced.
+pub fn Files.rescue(self, app: App) -> Text {
+  io.make_folders(@out)
+  var number = 1
+  while io.exists(@rescue_path(number)) { number += 1 }
+  io.save_new(@rescue_path(number), app.document.text())
+  shown(@rescue_path(number))
+}
+
+fn Files.rescue_path(self, number: Int) -> Path {
+  name = if number == 1 { "{@name()}.unsaved" } else { "{@name()}.unsaved-{number}" }
+  "{@out}/{name}"
+}
+
+fn shown(path: Path) -> Text {
+  text = path.display()
+  text.trim_prefix("./")
 }
 
 // Each size stands alone, so one that can't be exported doesn't hold up the others.

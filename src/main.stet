@@ -29,6 +29,7 @@ fn run_on_screen(edit app: App, files: Files) -> ui.Ending {
     ui.run(edit app, screen_options, (edit draft, edit provider) => with ui.View = edit provider {
       view.show(edit draft, (command, edit current) => match command {
         :save => files.save(edit current)
+        :overwrite => files.save(edit current, overwrite: true)
         :export_sizes => files.export_sizes(edit current)
       })
     })
@@ -45,11 +46,22 @@ fn main() -> u8 {
   files = Files.new(options.file.path(), out)
   var app = files.open() catch e { return io.report(1, "knit: {e}") }
   ending = run_on_screen(edit app, files) catch e {
+    rescue(app, files)
     return io.report(1, "knit: can't use the terminal: {e}")
   }
 
-  match ending {
-    :quit => 0
-    :interrupted => 130
+  if ending is :quit { return 0 }
+  rescue(app, files)
+  130
+}
+
+// The editor has ended without asking the designer about their changes.
+fn rescue(app: App, files: Files) {
+  if not app.has_changes() { return }
+  place = files.rescue(app) catch e {
+    Console.print(app.document.text())
+    return Log.line("knit: your changes are printed above, since they couldn't be saved: {e}")
   }
+
+  Log.line("knit: your unsaved changes are in {place}")
 }

@@ -42,6 +42,27 @@ test "the editor stays open if the last save fails" {
   expect Stdout.out.contains("Not saved") and Fs.files["hat.knit"] == "b"
 }
 
+test "changes are rescued after a signal, beside any that were rescued before" {
+  Fs.files["hat.knit.unsaved"] = copy "earlier".bytes
+  Signals.after(2s, each(:hup, :term))
+  _ = edit_file("b", ["a"])
+  expect Stdout.out.contains("Changes that weren't saved are in hat.knit.unsaved.")
+  expect Fs.files["hat.knit.unsaved-2"] == "ab" and Fs.files["hat.knit.unsaved"] == "earlier"
+  expect Fs.files["hat.knit"] == "b" and Terminal.mode is :normal
+}
+
+test "changes that can't be rescued are printed" {
+  Fs.free_bytes = 0
+  Signals.after(2s, :term)
+  _ = edit_file("b", ["a"])
+  expect Stdout.out.ends_with("ab\n") and Log.lines.any(line => line.contains("printed above"))
+}
+
+test "a file with Windows line ends can be saved twice" {
+  expect edit_file("b\r\n", ["a", save, "a", save, quit]) == 0
+  expect Fs.files["hat.knit"] == "aab\n"
+}
+
 const two_sizes = "Sizes: S, M/L\nCast on 4 (6)\nk2tog to end\n"
 
 test "each size is exported to a file of its own" {

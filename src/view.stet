@@ -9,7 +9,7 @@ import ./page
 import ./sizes
 
 // What the view needs done to a file.
-pub type Command = save | export_sizes
+pub type Command = save | overwrite | export_sizes
 
 const max_panel_height = 13
 
@@ -53,6 +53,7 @@ pub fn show(edit app: App, perform: fn(Command, edit App)) {
   ui.on_event(event => app.handle(event))
   match app.dialog {
     some(:unsaved_changes) => quit_dialog(edit app, perform)
+    some(:changed_on_disk) => overwrite_dialog(edit app, perform)
     some(:help) => help_dialog(edit app)
     none => {}
   }
@@ -141,9 +142,25 @@ fn quit_dialog(edit app: App, perform: fn(Command, edit App)) {
     }
 
     if ui.is_pressed(:char('n'), help: "discard them") { ui.quit() }
-    if ui.is_pressed(:escape, help: "keep editing") { app.dialog = none }
-
-    // Otherwise a second Ctrl-C would end the program with the question unanswered.
-    _ = ui.is_pressed(:char('c'), mods: :ctrl)
+    close_at_escape(edit app)
   })
+}
+
+fn overwrite_dialog(edit app: App, perform: fn(Command, edit App)) {
+  ui.dialog("overwrite", "Something else has changed this file", () => {
+    ui.key_help()
+    if ui.is_pressed(:char('o'), help: "overwrite it") {
+      app.dialog = none
+      perform(:overwrite, edit app)
+    }
+
+    close_at_escape(edit app)
+  })
+}
+
+fn close_at_escape(edit app: App) {
+  if ui.is_pressed(:escape, help: "keep editing") { app.dialog = none }
+
+  // Otherwise Ctrl-C would end the program with the question unanswered.
+  _ = ui.is_pressed(:char('c'), mods: :ctrl)
 }

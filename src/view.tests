@@ -91,6 +91,18 @@ test "F1 shows the help, and keys don't reach the text behind it" {
   expect shows(closed, "A pattern has lines like these") and not shows(closed, "not saved")
 }
 
+test "a file that has changed is overwritten only after o" {
+  keys = each("o", "y\x03")
+  var app = App.new("hat.knit", ""), session = ui.Session.new((80, 24)), commands = List<Command>()
+  app.dialog = :changed_on_disk
+  session.send_keys(keys)
+  _ = session.render((edit provider) => with ui.View = edit provider {
+    show(edit app, (command, edit _app) => commands.push(command))
+  })
+
+  expect commands == if keys == "o" { [Command.overwrite] } else { [] }
+}
+
 test "the title says when there's something to save" {
   expect not frame_after("# Hat", end).text().contains("not saved")
   expect frame_after("# Hat", "#").text().contains("hat.knit (not saved)")

@@ -1,0 +1,35 @@
+import system { FakeDisk }
+import tasks
+
+with Fs, Disk, FileInfo, FileControl = FakeDisk.new()
+
+fn hat() -> Files { Files.new("hat.knit", ".") }
+
+fn opened_and_typed(key: Char) -> App {
+  var app = hat().open()
+  _ = app.handle(:key(:char(key), :plain))
+  app
+}
+
+test "a change by another program is overwritten only when that's asked for" {
+  var app = opened_and_typed('a')
+  Fs.files["hat.knit"] = copy "theirs".bytes
+  hat().save(edit app)
+  expect app.dialog == :changed_on_disk and app.has_changes() and Fs.files["hat.knit"] == "theirs"
+
+  hat().save(edit app, overwrite: true)
+  expect not app.has_changes() and Fs.files["hat.knit"] == "a"
+}
+
+test "of three editors that save at once, one succeeds and the others ask" {
+  editors = "abc".char_list().map(key => opened_and_typed(key))
+  after = simulate(only: [], () => tasks.map(editors, editor => {
+    var app = copy editor
+    hat().save(edit app)
+    app
+  }))
+
+  [winner] = after.filter(app => not app.has_changes()) else panic("exactly one should save")
+  expect Fs.files["hat.knit"] == winner.document.text()
+  expect after.count(app => app.dialog == :changed_on_disk) == 2
+}
