@@ -29,6 +29,8 @@ const cowl = """
   Row 2: purl
   """
 
+const sample: [u8] = embed "../examples/hat.knit"
+
 fn shows(frame: Frame, text: Str) -> Bool { frame.text().contains(text) }
 
 test "the margin has every size's count" {
@@ -116,4 +118,61 @@ test "the page scrolls to the caret" {
 test "the caret is found in a line that wraps, even one taller than the page" {
   text = "# " + "wörd\t".repeat(each(30, 900)) + "X"
   expect at_cursor(frame_after(text, end + left)) == 'X'
+}
+
+// Pieces of patterns and keys, for typing at random.
+const typed: [Str] = [
+  "k2",
+  "(",
+  ")",
+  "[",
+  "]",
+  ", ",
+  "*",
+  " to last 2",
+  " to end",
+  " 3 times",
+  "99999999999",
+  "yo",
+  "psso",
+  "turn",
+  "# é",
+  ":",
+  "Row 1: ",
+  "Repeat rows 1-2",
+  "Sizes: ",
+  "Cast on 0",
+  "\r",
+  "\t",
+  "\x7f",
+  "\x0b",
+  "\x07",
+  "\x1a",
+  up,
+  down,
+  left,
+  end,
+  last_line,
+  "\x1b[C",
+  "\x1b[3~",
+  "\x1b[200~a\tb\r\n日本\x1b[201~",
+]
+
+type Keys = List<u8> where it.size <= 30
+
+test "any keys can be typed on any screen" (keys: Keys, columns: u8, rows: u8) {
+  set_time_limit(120s)
+  var app = App.new("hat.knit", cowl), session = ui.Session.new((columns % 100, rows % 30))
+  for key in keys {
+    session.send_keys(typed[key % typed.size])
+    _ = session.render((edit provider) => with ui.View = edit provider {
+      show(edit app, (_, edit _app) => {})
+    })
+
+    expect app.size < app.pattern.sizes.size
+  }
+}
+
+test "the sample pattern adds up" {
+  expect shows(frame_after(sample.utf8() else panic("it's text"), ""), "Adds up")
 }
