@@ -33,7 +33,7 @@ pub fn describe(line: Line) -> Text? {
 
   if line.tally.trouble is some(trouble) {
     caveat = if line.doubt is some(at) { " Mend line {at + 1} first." } else { "" }
-    return describe_trouble(trouble) + caveat
+    return describe_trouble(trouble, is_rounds(line)) + caveat
   }
 
   match line.doubt {
@@ -62,16 +62,26 @@ fn describe_counts(line: Line) -> Text {
       unworked = if after.behind > 0 { " {after.behind} unworked." } else { "" }
       "Uses {used}{repeats}, leaves {after.ahead - before.behind}.{unworked}"
     }
+    _ if before.total() == after.total() => "Stays at {sts(after.total())}."
     else => "Goes from {before.total()} to {sts(after.total())}."
   }
 }
 
-fn describe_trouble(trouble: Trouble) -> Text {
+fn is_rounds(line: Line) -> Bool {
+  match line.meaning {
+    :understood(:rows(label, _)) => label.is_round
+    :understood(:repeat(_, _, repeats_rounds)) => repeats_rounds
+    else => false
+  }
+}
+
+fn describe_trouble(trouble: Trouble, in_rounds: Bool) -> Text {
   match trouble {
     :uneven(shape, stitches, misfit) => describe_misfit(shape, stitches, misfit)
     :snag(snag) => {
       pass = if snag.pass > 1 { ", in repeat {snag.pass}" } else { "" }
-      "At row {snag.row}{pass}: {describe_misfit(snag.shape, snag.stitches, snag.misfit)}"
+      noun = if in_rounds { "round" } else { "row" }
+      "At {noun} {snag.row}{pass}: {describe_misfit(snag.shape, snag.stitches, snag.misfit)}"
     }
     :misstated(stated, actual) => "It says {sts(stated)}, but leaves {actual}."
     :no_stitches => "There are no stitches on the needles. Cast on first."

@@ -21,11 +21,26 @@ test "a repeat says which row of which pass goes wrong" {
   expect last("co 6 / Rows 7-9: k2tog to end").starts_with("At row 8: 3 isn't")
 }
 
+test "rounds are called rounds" {
+  expect last("co 6 / Rnds 1-2: k4").starts_with("At round 1:")
+  expect last("co 6 / Rnd 1: k2tog to end / Repeat rnd 1").starts_with("At round 1:")
+}
+
+test "other problems are explained" {
+  expect last("knit").contains("Cast on first")
+  expect last("co 6 / co 8").starts_with("There are still 6 sts on the needles.")
+  expect last("co 6 / Row 1: kfb, k to end / Repeat row 1 for 5 cm").contains("how many times")
+  expect last("co 6 / Rows 1-99: kfb across") == "The count is too large to work out."
+  expect last("co 6 / (k9999999999) 9999999999 times") == "These numbers are too large to count."
+  expect last("co 6 / yo") == "Uses 0 of 6 sts: 6 left over."
+}
+
 test "a line that works says what it does" {
   expect last("co 40") == "Starts with 40 sts."
   expect last("co 40 / (k3, k2tog) to end") == "Uses 40 in 8 repeats, leaves 32."
   expect last("co 40 / k10, turn") == "Uses 10, leaves 10. 30 unworked."
   expect last("co 40 / Rows 1-3: kfb, k to end") == "Goes from 40 to 43 sts."
+  expect last("co 40 / Row 1: k all sts / Repeat row 1 for 5 cm") == "Stays at 40 sts."
   expect last("co 40 / Bind off") == "Ends with 40 sts."
   expect last("co 40 / # note") == "nothing"
 }
