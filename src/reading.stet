@@ -35,10 +35,16 @@ pub data Heading { line: Size, complaint: Text? }
 data Parsed { meaning: Meaning, task: Task = :nothing, turns_over: Bool = false }
 
 pub fn read(lines: [SizedLine], heading: Heading?) -> List<Line> {
+  // No line is skipped, and each starts with the stitches that the one before it left.
+  claim result.size == lines.size
+  claim every at in 1..result.size { result[at].tally.before == result[at - 1].tally.after }
+
   parsed = parse_all(lines, heading)
   tallies = tally.tally_all(parsed.map(line => line.task))
   var counted = List<Line>(), side = Side.right, doubt: Size? = none
   for at, line in take parsed {
+    invariant counted.size == at and every done in 0..at { counted[done].tally == tallies[done] }
+
     if line.task is :cast_on(_) { (side, doubt) = (:right, none) }
     if line.meaning is :understood(:rows(label, _)) {
       side = label.side else if label.is_round { :right } else { side }
@@ -57,6 +63,8 @@ pub fn read(lines: [SizedLine], heading: Heading?) -> List<Line> {
 }
 
 fn parse_all(lines: [SizedLine], heading: Heading?) -> List<Parsed> {
+  claim result.size == lines.size
+
   var parsed = List<Parsed>(), own = List<Stitch>()
   for at, line in lines {
     if heading is some(found) and found.line == at {

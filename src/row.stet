@@ -31,16 +31,36 @@ pub fn Row.steps(self, repeats: Size = 1) -> List<Step> {
     + @after
 }
 
-pub fn Action.effect(self) -> Effect {
-  match self {
+// What a step uses and makes, however deep its repeats go.
+pub spec fn exact_effect(step: Step) -> (Int, Int) {
+  (used, made) = match step.action {
+    :stitch(stitch, _) => (Int(stitch.effect.used), Int(stitch.effect.made))
+    :group(steps) =>
+      (steps.sum(inner => exact_effect(inner).0), steps.sum(inner => exact_effect(inner).1))
+  }
+
+  (used * step.times, made * step.times)
+}
+
+pub fn Step.effect(self) -> Effect {
+  claim if succeeds {
+    result.used == exact_effect(self).0 and result.made == exact_effect(self).1
+  }
+
+  once = match @action {
     :stitch(stitch, _) => stitch.effect
     :group(steps) => effect_of(steps)
   }
+
+  once.times(@times)
 }
 
-pub fn Step.effect(self) -> Effect { @action.effect().times(@times) }
-
 pub fn effect_of(steps: [Step]) -> Effect {
+  claim if succeeds {
+    result.used == steps.sum(step => exact_effect(step).0)
+      and result.made == steps.sum(step => exact_effect(step).1)
+  }
+
   var total = Effect {}
   for step in steps { total = total.then(step.effect()) }
   total
@@ -50,6 +70,19 @@ pub fn effect_of(steps: [Step]) -> Effect {
 pub fn Row.shape(self) -> Shape {
   // A row that doesn't turn has to use every stitch.
   claim if succeeds and @ending is :full { result.unworked == 0 and result.stretch is not :turn }
+
+  // Every step is counted, and the repeat stops where the row says.
+  claim if succeeds {
+    result.fixed.used == (@before + @after).sum(step => exact_effect(step).0)
+      and result.fixed.made == (@before + @after).sum(step => exact_effect(step).1)
+  }
+
+  claim if succeeds { (result.stretch is :repeat(_)) == (@repeat is not none) }
+  claim if succeeds and @repeat is some(open) and result.stretch is :repeat(stride) {
+    stride.used == exact_effect(open.step).0
+      and stride.made == exact_effect(open.step).1
+      and open.last == result.unworked + @after.sum(step => exact_effect(step).0)
+  }
 
   after = effect_of(@after)
   fixed = effect_of(@before).then(after)

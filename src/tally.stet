@@ -29,6 +29,7 @@ const empty = Needles { ahead: 0 }
 pub fn tally_all(tasks: [Task]) -> List<Tally> {
   // Each line starts with what the line before it left, and none is skipped.
   claim result.size == tasks.size
+  claim every at in 1..result.size { result[at].before == result[at - 1].after }
   claim every at in 0..tasks.size {
     result[at] == tally(tasks[at], if at == 0 { empty } else { result[at - 1].after })
   }
