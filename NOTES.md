@@ -17,3 +17,34 @@
 4. An exported pattern adds up, and knits the same as that size of my pattern.
 5. A line that the editor can't understand is pointed out, and never skipped.
 6. What I've typed isn't lost without my say.
+
+## Other rules
+- Every line is an instruction or a `#` note. Any other prose is a problem.
+- A list needs one number for each size. A lone number in brackets is left as text, unless there are
+  two sizes, or it follows a number in a pattern with several.
+- A number that's deleted is a problem for its size alone. Anything but a number in a list, or a
+  changed comma, stops it being that list for every size. In `1-2 3 (4, 5)`, keep the space before
+  the bracket, or deleting the 3 makes the 2 look like the first size's number.
+- A pattern with no `Sizes:` line has one size. Size names have to differ in more than case and
+  punctuation, since they name files.
+- One part of a row, at most, runs "to end" or "to last", and it may fit no times. Markers are
+  accepted but not tracked, so "to marker" is a problem.
+- `bo3` uses 3 stitches and makes none. The stitch that's then on the right needle counts as the
+  first of the next step.
+- After a short row, the next row starts on the stitches just worked. The margin and a written count
+  are for all the stitches on both needles.
+- A `Cast on` line starts a new piece, so the last has to end in `Bind off`, `Fasten off` or `Hold`.
+  Within a row, `co5` adds stitches.
+- `Repeat rows` takes the latest rows with those numbers, which must have nothing knitted between
+  them. Rows that are repeated to a length mustn't change the count.
+- After an uneven row, counting goes on with its left-over stitches carried along. After a line that
+  can't be read, or a range or repeat that goes wrong, it stops until the next cast-on.
+- The first row of a piece is on the right side unless it's marked `(WS)`, and so is every round. A
+  range is charted as its first row, and a `Repeat` as a line of text.
+- Counts above 2^56, and repeats nested about 100 deep, are reported as problems.
+- If the sizes don't fit in three quarters of the screen, the margin shows those around the chosen one.
+- Export uses the text on the screen, and replaces earlier exports. A size with a problem is named
+  and skipped, and its earlier export is left as it was.
+- Saving asks first if another program has changed the file. Lines are saved with LF ends.
+- If the terminal closes or a signal ends the editor, unsaved changes go to NAME.unsaved in the
+  export folder, and the editor mentions that file whenever it opens the pattern.
