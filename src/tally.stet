@@ -66,7 +66,7 @@ pub fn tally(task: Task, before: Needles?) -> Tally {
       :misstated(said, actual) =>
         said == stated and said != actual and result.after?.total() == actual
       :no_stitches => start.total() == 0
-      :too_large => true
+      :too_large => start.total() + stitches_made(shape, start.ahead) > Size.largest()
       else => false
     }
   }
