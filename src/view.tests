@@ -176,3 +176,87 @@ test "any keys can be typed on any screen" (keys: Keys, columns: u8, rows: u8) {
 test "the sample pattern adds up" {
   expect shows(frame_after(sample.utf8() else panic("it's text"), ""), "Adds up")
 }
+
+// The panel that explains the caret's line. `rows` are what's inside its border.
+data Panel { title: Text, rows: List<Text>, columns: Size }
+
+fn Panel.of(frame: Frame) -> Panel {
+  text = frame.text()
+  lines = text.lines()
+  top = lines.find_where(line => line.starts_with("╭ Line")) else panic("there's a panel")
+  bottom = lines.find_where(line => line.starts_with("╰")) else panic("the panel ends")
+  border = lines[top].trim_prefix("╭").cut_text("╮").0
+  Panel {
+    title: border.replace("─", "").trim(),
+    rows: lines[top + 1..bottom].map(line => Text(line.trim_prefix("│").cut_text("│").0.trim())),
+    columns: border.char_count(),
+  }
+}
+
+fn Panel.text(self) -> Text { @rows.filter(row => not row.is_empty()).join(" ") }
+
+fn Panel.says_some_are_left_out(self) -> Bool { @title.ends_with("Tab for sizes not shown") }
+
+const nine_names: [Str] = ["XS", "S", "M", "L", "XL", "2X", "3X", "4X", "5X"]
+const nine_sizes = "Sizes: XS (S, M, L, XL, 2X, 3X, 4X, 5X)"
+const eyelet_row = "Row 1: k2, (yo, k2tog) to last 2, k2"
+const m_is_off = "M: 165 isn't a multiple of 2 plus 4: 1 left over. 164 or 166 would work."
+
+// Presses Ctrl-G and then Tab, in a pattern of nine sizes.
+fn eyelet_panel(cast_on: Str, tabs: Size, size: (Int, Int) = (80, 24)) -> Panel {
+  text = "{nine_sizes}\nCast on {cast_on}\n{eyelet_row}"
+  Panel.of(frame_after(text, "\x07" + "\t".repeat(tabs), size))
+}
+
+test "one uneven size in nine is explained whole, and the panel says that others are left out" {
+  panel = eyelet_panel("140 (152, 165, 176, 188, 200, 212, 224, 236)", 0)
+  expect panel.text().contains(m_is_off)
+  expect panel.says_some_are_left_out()
+}
+
+test "a chosen size that adds up is explained beside another's problem" {
+  text = eyelet_panel("140 (152, 165, 176, 188, 200, 212, 224, 236)", 6).text()
+  expect text.contains("5X: Uses 236 in 116 repeats, leaves 236.") and text.contains(m_is_off)
+}
+
+test "two uneven sizes in nine are both explained whole" {
+  text = eyelet_panel("140 (152, 165, 176, 188, 200, 212, 225, 236)", 0).text()
+  expect text.contains(m_is_off)
+  expect text.contains("4X: 225 isn't a multiple of 2 plus 4: 1 left over. 224 or 226 would work.")
+}
+
+test "when all nine sizes are uneven, Tab explains each whole, and none is cut part way" {
+  (screen, room_for) = each(((80, 24), 3), ((120, 40), 5))
+  chosen = each(0..9)
+  explanations = List.filled_by(9, size => {
+    count = 141 + 12 * size
+    "{nine_names[size]}: {count} isn't a multiple of 2 plus 4: 1 left over. {count - 1} or {count + 1} would work."
+  })
+
+  others = explanations.filter(text => text != explanations[chosen]).first_items(room_for - 1)
+  panel = eyelet_panel("141 (153, 165, 177, 189, 201, 213, 225, 237)", chosen, screen)
+  expect panel.text() == "{explanations[chosen]} {others.join(" ")}"
+  expect panel.says_some_are_left_out()
+}
+
+test "a repeat that goes wrong in one size of nine is explained whole" {
+  text = """
+    {nine_sizes}
+    Cast on 40 (44, 48, 52, 56, 60, 64, 68, 72)
+    Row 1: k1, ssk, k to last 3, k2tog, k1
+    Row 2: purl
+    Repeat rows 1-2 5 (5, 30, 5, 5, 5, 5, 5, 5) more times
+    """
+  expect Panel.of(frame_after(text, "\x07"))
+    .text()
+    .contains("M: At row 1, in repeat 22: Needs at least 6 sts but has 4: 2 short. 6 would work.")
+}
+
+test "when every explanation fits, nothing says that a size is left out" {
+  panel = Panel.of(frame_after("Sizes: S (M, L)\nCast on 41 (43, 45)\n{eyelet_row}", "\x07"))
+  expect panel.title == "Line 3"
+  expect panel.text()
+    == "S: 41 isn't a multiple of 2 plus 4: 1 left over. 40 or 42 would work. "
+      + "M: 43 isn't a multiple of 2 plus 4: 1 left over. 42 or 44 would work. "
+      + "L: 45 isn't a multiple of 2 plus 4: 1 left over. 44 or 46 would work."
+}
