@@ -1,5 +1,6 @@
 // A Session runs the view with no terminal.
 import extra/tui { Frame }
+import ./pattern { Pattern }
 
 const up = "\x1b[A"
 const down = "\x1b[B"
@@ -259,4 +260,117 @@ test "when every explanation fits, nothing says that a size is left out" {
     == "S: 41 isn't a multiple of 2 plus 4: 1 left over. 40 or 42 would work. "
       + "M: 43 isn't a multiple of 2 plus 4: 1 left over. 42 or 44 would work. "
       + "L: 45 isn't a multiple of 2 plus 4: 1 left over. 44 or 46 would work."
+}
+
+// Spaces are dropped before texts are compared, since a row may end inside a word.
+fn squeezed(text: Str) -> Text { text.replace(" ", "") }
+
+// Returns the sizes that the panel explains. It has to hold whole explanations and nothing else.
+fn Panel.explained(self, pattern: Pattern, line: Size) -> List<Int> {
+  names = pattern.sizes.map(size => squeezed(size.name))
+  var sizes = List<Int>(), unread = squeezed(@text())
+  while not unread.is_empty() {
+    (label, some(rest)) = unread.cut(':') else panic("“{unread}” names no size")
+    named = if label == "Allsizes" { names } else { label.split(',').map(name => Text(name)) }
+    var text = ""
+    for name in named {
+      size = names.find(name) else panic("“{name}” isn't a size")
+      text = squeezed(explanation(pattern, line, size))
+      expect rest.starts_with(text) and not sizes.has(size)
+      sizes.push(size)
+    }
+
+    unread = rest[text.size..]
+  }
+
+  sizes
+}
+
+fn explanation(pattern: Pattern, line: Size, size: Int) -> Text {
+  explain.describe(pattern.sizes[size].lines[line]) else panic("the line is knitted")
+}
+
+fn Panel.has_room_for(self, text: Str) -> Bool {
+  tui.wrap([Run { text }], @columns).size <= @rows.count(row => row.is_empty())
+}
+
+// Chooses each size in turn at the pattern's last line, and checks the rules for sharing the panel.
+// Every size's explanation has to be short enough to fit by itself.
+fn check_each_size(text: Str, screen: (Int, Int)) {
+  var app = App.new("hat.knit", text), session = ui.Session.new(screen)
+  pattern = Pattern.new(text)
+  line = pattern.pieces.size - 1
+  all = List.filled_by(pattern.sizes.size, size => Int(size))
+  problems = all.filter(size => pattern.sizes[size].lines[line].has_problem())
+  session.send_keys(last_line)
+  for chosen in all {
+    panel = Panel.of(session.render((edit provider) => with ui.View = edit provider {
+      show(edit app, (_, edit _app) => {})
+    }))
+
+    explained = panel.explained(pattern, line)
+    expect explained.has(chosen)
+    expect panel.says_some_are_left_out() == (explained.size < all.size)
+
+    // No room is wasted, and none goes to a size that adds up while a problem waits for it.
+    waiting = problems.filter(size => not explained.has(size))
+    if not waiting.is_empty() {
+      expect explained.all(size => size == chosen or problems.has(size))
+    }
+
+    for size in if waiting.is_empty() {
+      all.filter(size => not explained.has(size))
+    } else {
+      waiting
+    } {
+      expect not panel.has_room_for(
+        "{pattern.sizes[size].name}: {explanation(pattern, line, size)}"
+      )
+    }
+
+    session.send_keys("\t")
+  }
+}
+
+// With few counts, sizes often share an explanation. The names and counts vary its length.
+table Stem | text: Str {
+  letter   | "Z"
+  words    | "Child's 2-4 years no. "
+  wide     | "日本"
+}
+
+table Count | stitches: Int {
+  too_few   | 3
+  even      | 40
+  odd       | 41
+  more      | 152
+  more_odd  | 165
+  huge      | 2_000_000_000_000
+  huge_odd  | 2_000_000_000_001
+}
+
+data Graded { stem: Stem, count: Count }
+type Grading = List<Graded> where 2 <= it.size <= 24
+
+test "any sizes share the panel by its rules, on any screen of at least 80 by 24" (
+  grading: Grading,
+  is_repeated: Bool,
+  extra_columns: u8,
+  extra_rows: u8,
+) {
+  set_time_limit(120s)
+  names = List.filled_by(grading.size, size => "{grading[size].stem.text}{size}")
+  counts = grading.map(size => "{size.count.stitches}")
+  rows = if is_repeated { "Row 1: ssk, k to end\nRepeat row 1 100 times" } else { eyelet_row }
+  text = "Sizes: {names.join(", ")}\nCast on [{counts.join(", ")}]\n{rows}"
+  check_each_size(text, (80, 24))
+  check_each_size(text, (80 + Int(extra_columns) % 80, 24 + Int(extra_rows) % 20))
+}
+
+test "a size is explained even if it shares its explanation with more names than fit" {
+  set_time_limit(120s)
+  names = List.filled_by(20, size => "Size number {size}")
+  (shared, other) = each((41, 40), (40, 41))
+  text = "Sizes: {names.join(", ")}\nCast on [{"{shared}, ".repeat(19)}{other}]\n{eyelet_row}"
+  check_each_size(text, (80, 24))
 }
