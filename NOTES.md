@@ -17,6 +17,10 @@
 4. An exported pattern adds up, and knits the same as that size of my pattern.
 5. A line that the editor can't understand is pointed out, and never skipped.
 6. What I've typed isn't lost without my say.
+7. For any size of an uneven row, I can read its remainder and nearest counts in full by choosing
+   that size, on any terminal of at least 80 by 24.
+8. A size that adds up never pushes another size's problem off the screen, unless it's the one that
+   I chose.
 
 ## Other rules
 - Every line is an instruction or a `#` note. Any other prose is a problem.
@@ -43,6 +47,10 @@
   range is charted as its first row, and a `Repeat` as a line of text.
 - Counts above 2^56, and repeats nested about 100 deep, are reported as problems.
 - If the sizes don't fit in three quarters of the screen, the margin shows those around the chosen one.
+- Only the chosen size's explanation is ever cut, and only if it overflows the panel by itself. Its
+  name is then cut first.
+- While a problem is left out of the panel, so is every size that adds up, but for the chosen one.
+- Sizes with the same explanation share it, and it names as many of them as there's room for.
 - Export uses the text on the screen, and replaces earlier exports. A size with a problem is named
   and skipped, and its earlier export is left as it was.
 - Saving asks first if another program has changed the file. Lines are saved with LF ends.

@@ -5,25 +5,23 @@ import ./reading { Line }
 import ./row { sts }
 import ./tally { Trouble }
 
-// What's true of a line in the sizes that are named.
-pub data Remark { sizes: List<Text>, text: Text, is_problem: Bool }
+// What's true of a line in some sizes, which are given by their positions.
+pub data Remark { sizes: List<Size>, text: Text, is_problem: Bool }
 
 // Problems come first, and among them or the rest, the size that's `chosen`.
 pub fn remarks(pattern: Pattern, line_number: Size, chosen: Size) -> List<Remark> {
   var found = List<Remark>()
-  for size in pattern.sizes {
+  for at, size in pattern.sizes {
     line = size.lines[line_number]
     text = describe(line) else continue
     if edit found.first_where(remark => remark.text == text) is some(remark) {
-      remark.sizes.push(size.name)
+      remark.sizes.push(at)
     } else {
-      found.push(Remark { sizes: [size.name], text, is_problem: line.has_problem() })
+      found.push(Remark { sizes: [at], text, is_problem: line.has_problem() })
     }
   }
 
-  found.sorted_by(
-    remark => (not remark.is_problem, not remark.sizes.has(pattern.sizes[chosen].name))
-  )
+  found.sorted_by(remark => (not remark.is_problem, not remark.sizes.has(chosen)))
 }
 
 // Returns none for a line that has nothing to do with the count.

@@ -54,5 +54,5 @@ test "a count that rests on a problem says so" {
 
 test "sizes that have the same remark share it, and problems come first" {
   pattern = Pattern.new("Sizes: S, M, L, XL\nCast on [4, 5, 4, 6]\nk2tog to end")
-  expect remarks(pattern, 2, 3).map(remark => remark.sizes.join("+")) == ["M", "XL", "S+L"]
+  expect remarks(pattern, 2, 3).map(remark => remark.sizes) == [[1], [3], [0, 2]]
 }

@@ -1,25 +1,17 @@
 // What the screen shows, and what each key does.
 import extra/term_ui as ui
-import extra/tui { Run, Style }
+import extra/tui { Style }
 import ./app { App }
 import ./chart_panel
-import ./explain
 import ./help
 import ./page
+import ./remarks_panel
 import ./sizes
 
 // What the view needs done to a file.
 pub type Command = save | overwrite | export_sizes
 
 const max_panel_height = 13
-
-const hint = """
-  A pattern has lines like these:
-  Sizes: S (M, L)
-  Cast on 40 (44, 48)
-  k2, (yo, k2tog) to last 2, k2
-  F1 shows the rest.
-  """
 
 // This runs again after every key, so the text changes only inside a handler.
 pub fn show(edit app: App, perform: fn(Command, edit App)) {
@@ -32,7 +24,7 @@ pub fn show(edit app: App, perform: fn(Command, edit App)) {
   ui.with_size((_, rows) => {
     ui.canvas((edit frame) => app.top_line = page.draw(edit frame, app))
     ui.row(height: :fixed(min(rows * 3 / 7, max_panel_height)), () => {
-      remarks_panel(app)
+      remarks_panel.show(app)
       chart(app)
     })
   })
@@ -73,29 +65,6 @@ fn title_bar(app: App) {
 
     color: tui.Color = if problems == 0 { :green } else { :red }
     ui.label(" {verdict} ", style: Style { color, reverse: true, bold: true })
-  })
-}
-
-fn remarks_panel(app: App) {
-  line = app.document.caret().line
-  ui.panel("Line {line + 1}", width: :fill, () => {
-    remarks = explain.remarks(app.pattern, line, app.size)
-    if remarks.is_empty() { ui.text(hint, style: Style { dim: true }) }
-    for remark in remarks {
-      style = Style { color: if remark.is_problem { :red } else { :usual } }
-      names = if app.pattern.sizes.size == 1 {
-        ""
-      } else if remark.sizes.size == app.pattern.sizes.size {
-        "All sizes: "
-      } else {
-        "{remark.sizes.join(", ")}: "
-      }
-
-      ui.styled_text([
-        Run { text: names, style: Style { ..style, bold: true } },
-        Run { text: remark.text, style },
-      ])
-    }
   })
 }
 

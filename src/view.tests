@@ -1,5 +1,7 @@
 // A Session runs the view with no terminal.
-import extra/tui { Frame }
+import extra/tui { Frame, Run }
+import ./app { Notice }
+import ./explain
 import ./pattern { Pattern }
 
 const up = "\x1b[A"
@@ -373,4 +375,36 @@ test "a size is explained even if it shares its explanation with more names than
   (shared, other) = each((41, 40), (40, 41))
   text = "Sizes: {names.join(", ")}\nCast on [{"{shared}, ".repeat(19)}{other}]\n{eyelet_row}"
   check_each_size(text, (80, 24))
+}
+
+test "a very long name is cut, and not the remainder or the nearest counts" {
+  text = "Sizes: {"very ".repeat(60)}small, M\nCast on 41 (165)\n{eyelet_row}"
+  expect Panel.of(frame_after(text, "\x07")).text()
+    == "very ve…: 41 isn't a multiple of 2 plus 4: 1 left over. 40 or 42 would work. {m_is_off}"
+}
+
+test "a size that adds up takes no row from a problem, even by sharing the chosen explanation" {
+  text = "Sizes: S (M, L, XL, 2X)\nCast on 152 (165, 177, 189, 152)\n{eyelet_row}"
+  panel = Panel.of(frame_after(text, last_line))
+  expect panel.says_some_are_left_out()
+  expect panel.text()
+    == "{m_is_off} L: 177 isn't a multiple of 2 plus 4: 1 left over. 176 or 178 would work. "
+      + "XL: 189 isn't a multiple of 2 plus 4: 1 left over. 188 or 190 would work. "
+      + "S: Uses 152 in 74 repeats, leaves 152."
+}
+
+test "the panel is shared out again when the screen shrinks, or a long notice takes its rows" {
+  text = "{nine_sizes}\nCast on 141 (153, 165, 177, 189, 201, 213, 225, 237)\n{eyelet_row}"
+  var app = App.new("hat.knit", text), session = ui.Session.new((80, 24))
+  steps = [((160, 40), "\x07", 9), ((80, 24), "", 3), ((80, 24), "\x05", 2), ((80, 24), "\t", 3)]
+  for (screen, keys, room_for) in steps {
+    session.resize(screen)
+    session.send_keys(keys)
+    panel = Panel.of(session.render((edit provider) => with ui.View = edit provider {
+      show(edit app, (_, edit current) => current.notice = Notice { text: "word ".repeat(70) })
+    }))
+
+    expect panel.explained(app.pattern, 2).size == room_for
+    expect panel.says_some_are_left_out() == (room_for < 9)
+  }
 }
