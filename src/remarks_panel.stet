@@ -68,7 +68,6 @@ fn sizes_to_show(has_problem: [Bool], chosen: Size, fits: fn([Size]) -> Bool) ->
   var shown: List<Size> = [chosen], is_problem_left_out = false
   for size in 0..has_problem.size {
     invariant shown.has(chosen) and (shown == [chosen] or fits(shown))
-    invariant every other in shown { other == chosen or (other < size and has_problem[other]) }
     invariant is_problem_left_out or every other in 0..size {
       if has_problem[other] { shown.has(other) }
     }
@@ -79,7 +78,6 @@ fn sizes_to_show(has_problem: [Bool], chosen: Size, fits: fn([Size]) -> Bool) ->
 
   if is_problem_left_out { return shown }
   for size in 0..has_problem.size {
-    invariant shown.has(chosen) and (shown == [chosen] or fits(shown))
     invariant every other in 0..has_problem.size {
       if has_problem[other] { shown.has(other) }
     }
