@@ -1,12 +1,7 @@
 # Notes
 
 ## Open questions about the spec
-- **What is a "full" row?** It's taken to be any row that doesn't end in `turn` or `w&t`. Those are
-  short rows, which may leave stitches unworked but can't use more than there are.
-- **Which brackets hold sizes?** Designers write `40 (44, 48)`, `40 [44, 48]` and `[40, 44, 48]`, so
-  all are accepted. A bracket that holds only numbers is for sizes, and any other is a repeat.
-- **Does "repeat 3 times" include the first time?** `(k1, p1) 3 times` is worked 3 times in all.
-  After the word "repeat" the number counts further times, with or without "more".
+None.
 
 ## Rules that must always hold
 1. A full row is accepted only if it uses exactly the stitches that the row before left, in every
@@ -23,6 +18,12 @@
    I chose.
 
 ## Other rules
+- A full row is one that doesn't end in `turn` or `w&t`. Those are short rows, which may leave
+  stitches unworked but can't use more than there are.
+- Sizes are written as `40 (44, 48)`, `40 [44, 48]` or `[40, 44, 48]`. A bracket that holds only
+  numbers is for sizes, and any other is a repeat.
+- `(k1, p1) 3 times` is worked 3 times in all. After the word "repeat" the number counts further
+  times, with or without "more".
 - Every line is an instruction or a `#` note. Any other prose is a problem.
 - A list needs one number for each size. A lone number in brackets is left as text, unless there are
   two sizes, or it follows a number in a pattern with several.
