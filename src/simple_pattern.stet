@@ -52,8 +52,9 @@ fn write_numbers(numbers: Numbers, is_rounds: Bool) -> Text {
 fn write_row(written: Row) -> Text {
   var parts: List<Text> = [row.written(simplified(written.before))]
   if written.repeat is some(repeat) {
+    // "Sl1, k1, psso" is one step, but is written as several, so it keeps its brackets.
     once: Text = match simplified([repeat.step]) {
-      [step] if step.times == 1 => step.action.written()
+      [step] if step.times == 1 and not is_written_in_parts(step) => step.action.written()
       steps => "({row.written(steps)})"
     }
 
@@ -73,7 +74,13 @@ fn write_row(written: Row) -> Text {
     :wrap_and_turn => "w&t"
   })
 
-  parts.filter(part => not part.is_empty()).join(", ")
+  // A row that works nothing still turns the work, and may be repeated, so it can't be left out.
+  parts.retain(part => not part.is_empty())
+  if parts.is_empty() { "k0" } else { parts.join(", ") }
+}
+
+fn is_written_in_parts(step: Step) -> Bool {
+  step.action is :stitch(stitch, _) and stitch.name.has(',')
 }
 
 // Drops what's worked no times, unwraps what's worked once, and joins "k2, k3" into "k5".

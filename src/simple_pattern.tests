@@ -61,3 +61,11 @@ test "a size with a problem isn't exported, and the others are" {
   expect exported(text, 0).contains("k2tog to end (2 sts)")
   expect exported(text, 1) fails NotReady { line: 2 }
 }
+
+test "a repeat of one psso keeps its brackets" {
+  expect exported("co 4\n(sl1, k1, psso) to end", 0).lines()[1] == "(sl1, k1, psso) to end (2 sts)"
+}
+
+test "a row that works no stitches is still a row" {
+  expect exported("co 4\nk0, turn\nRow 2: p0", 0).lines()[2] == "Row 2: k0 (4 sts)"
+}
