@@ -34,6 +34,7 @@ None.
   punctuation, since they name files.
 - One part of a row, at most, runs "to end" or "to last", and it may fit no times. Markers are
   accepted but not tracked, so "to marker" is a problem.
+- A stitch of your own can't take a standard stitch's name, or a word such as `turn`, `rep` or `row`.
 - `bo3` uses 3 stitches and makes none. The stitch that's then on the right needle counts as the
   first of the next step.
 - After a short row, the next row starts on the stitches just worked. The margin and a written count

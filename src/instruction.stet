@@ -67,6 +67,13 @@ pub fn parse(line: Str, own: [Stitch]) -> Instruction {
   :rows(label, parse_row.parse(edit words, own))
 }
 
+// A stitch with such a name would be misread wherever an export put it first, or out of brackets.
+fn is_reserved(name: Str) -> Bool {
+  name is "stitch" | "rep" | "repeat" | "then" | "turn" | "w&t" | "psso" | "p2sso"
+    or row_words.has(name)
+    or round_words.has(name)
+}
+
 // Reads the rest of "Stitch nupp: uses 1, makes 1".
 fn definition(edit words: Words, note: Str) -> Stitch {
   name = words.word("the stitch's name")
@@ -76,6 +83,10 @@ fn definition(edit words: Words, note: Str) -> Stitch {
 
   if stitches.find(name, []) is not none {
     fail Unreadable { message: "“{name}” is a standard stitch, so give yours another name." }
+  }
+
+  if is_reserved(name) {
+    fail Unreadable { message: "“{name}” already has a meaning, so give your stitch another name." }
   }
 
   words.need(":")

@@ -47,6 +47,12 @@ test "a pattern can define a stitch" {
     and row.shape().fixed == Effect { used: 2, made: 10 }
 }
 
+test "a stitch can't be named by a word that would be read as something else" {
+  name = each("stitch", "rep", "repeat", "then", "turn", "w&t", "psso", "p2sso", "row", "rnds")
+  expect complaint("Stitch {name}: uses 1, makes 2")
+    == "“{name}” already has a meaning, so give your stitch another name."
+}
+
 test complaint {
   "Row 1 knit"                                 => "A row's number needs a colon after it."
   "Rwo 1: knit"                                => "“Rwo 1” isn't a row's name. A note begins with #."
