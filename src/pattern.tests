@@ -64,6 +64,11 @@ test "rows turn the work over, and rounds don't" {
     == [Side.right, :wrong, :right, :wrong, :right, :right, :right]
 }
 
+test "rows that a size doesn't work don't change the side that faces it" {
+  expect last_line(["Cast on 2", "Next 0 rows (WS): purl", "knit"]).side == :right
+  expect last_line(["Cast on 2", "knit", "Next 0 rnds: purl", "knit"]).side == :wrong
+}
+
 test "any text can be read" (text: Text) {
   expect Pattern.new(text).sizes.all(size => size.lines.size == text.count("\n") + 1)
 }

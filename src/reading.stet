@@ -46,7 +46,7 @@ pub fn read(lines: [SizedLine], heading: Heading?) -> List<Line> {
     invariant counted.size == at and every done in 0..at { counted[done].tally == tallies[done] }
 
     if line.task is :cast_on(_) { (side, doubt) = (:right, none) }
-    if line.meaning is :understood(:rows(label, _)) {
+    if line.meaning is :understood(:rows(label, _)) and label.times > 0 {
       side = label.side else if label.is_round { :right } else { side }
     }
 
