@@ -55,6 +55,11 @@ test "a repeat needs its rows in succession" {
   ]).meaning == :unreadable("To be repeated, row 1 has to come just before row 2.")
 }
 
+test "the rest of a range can't come between repeated rows" {
+  expect last_line(["Cast on 2", "Rows 1-4: knit", "Row 3: purl", "Repeat rows 1-3"]).meaning
+    == :unreadable("To be repeated, row 2 has to come just before row 3.")
+}
+
 test "rows turn the work over, and rounds don't" {
   lines = [
     "Cast on 2", "Row 1 (WS): purl", "Rows 2-4: knit", "Repeat row 2", "knit", "Rnd 1: knit",

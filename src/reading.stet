@@ -147,7 +147,8 @@ fn blocks_for(wanted: Numbers, above: [Parsed]) -> (List<Block>, Bool) {
         and label.numbers is some(numbers)
         and numbers.first <= last <= numbers.last {
       // If something else is knitted between them, it isn't clear whether that's repeated too.
-      if has_gap {
+      // That includes the rest of this range.
+      if has_gap or (not blocks.is_empty() and last < numbers.last) {
         fail Unreadable {
           message: "To be repeated, row {last} has to come just before row {last + 1}.",
         }
