@@ -35,6 +35,7 @@ None.
 - One part of a row, at most, runs "to end" or "to last", and it may fit no times. Markers are
   accepted but not tracked, so "to marker" is a problem.
 - A stitch of your own can't take a standard stitch's name, or a word such as `turn`, `rep` or `row`.
+- `psso` passes the latest slipped stitch that has another stitch after it.
 - `bo3` uses 3 stitches and makes none. The stitch that's then on the right needle counts as the
   first of the next step.
 - After a short row, the next row starts on the stitches just worked. The margin and a written count

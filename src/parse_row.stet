@@ -134,10 +134,13 @@ fn eat_pass_over(edit words: Words, edit steps: List<Step>) -> Bool {
     message: "“{word}” needs sl{passed} before it, and then a stitch to pass over.",
   }
 
-  slip = steps.find_last_where(step => step.action is :stitch(stitch, _) and stitch.name == "sl")
-    else fail nothing_to_pass
+  // The stitch that it goes over may have been slipped too, as in a buttonhole.
+  over = steps.find_last_where(step => step.effect().made > 0) else fail nothing_to_pass
+  slip = steps[..over].find_last_where(
+    step => step.action is :stitch(stitch, _) and stitch.name == "sl"
+  ) else fail nothing_to_pass
   merged = steps.split_off(slip)
-  if merged[0].times < passed or row.effect_of(merged[1..]).made == 0 { fail nothing_to_pass }
+  if merged[0].times < passed { fail nothing_to_pass }
 
   effect = row.effect_of(merged)
   stitch = stitches.passed_over("{row.written(merged)}, {word}", effect, passed)

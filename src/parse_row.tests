@@ -62,6 +62,7 @@ test "passing a slipped stitch over takes it off the count" {
   expect counts("sl1, k1, psso, (yo, sl 1, k2tog, psso, yo) to last 3, sl2, k1, p2sso")
     == (5, 2, 3, 3)
   expect counts("sl1, k2, yo, psso") == (3, 3, 0, 0)
+  expect counts("sl1, sl, psso") == (2, 1, 0, 0)
   expect complaint(each("k1, psso", "sl1, psso", "sl1, k to end, psso"))
     == "“psso” needs sl1 before it, and then a stitch to pass over."
   expect complaint("sl1, k1, p2sso").contains("needs sl2")
