@@ -1,7 +1,9 @@
 // Generated patterns are checked against a knitter who works one stitch at a time. The knitter
 // shares no code or table with the program.
 import ./chart { ChartRow }
+import ./count { Misfit, Needles }
 import ./pattern { Pattern, SizedPattern }
+import ./reading { Line }
 import ./simple_pattern
 
 table Name | takes: Int | gives: Int {
@@ -38,13 +40,75 @@ type Middle = knit | purl | repeat(Items, Marks) | nothing
 // A short row's repeat stops this many stitches early, and a wrap takes one more.
 type Ending = full | turn(Few) | wrap(Few)
 data WrittenRow { before: Parts, middle: Middle, after: Parts, ending: Ending }
-type WrittenRows = List<WrittenRow> where 1 <= it.size <= 4
+
+// Whether a count is written after a line.
+type Stated = no | rightly | wrongly_for(size: Few)
+
+type RangeSize = Int where 2 <= it <= 7
+type Passes = Int where 0 <= it <= 12
+data Numbered { row: WrittenRow, range: RangeSize?, stated: Stated }
+type NumberedLines = List<Numbered> where 1 <= it.size <= 3
+
+// Which of the numbered rows are repeated: all but a few at each end.
+data Choice { skips_first: Few, skips_last: Few }
+
+type Later =
+  | repeat(Choice, again: [Passes; max_sizes], Stated)
+  | to_length(Choice)
+  | next(WrittenRow, times: [Few; max_sizes], Stated)
+  | unlabelled(WrittenRow)
+
+type LaterLines = List<Later> where 1 <= it.size <= 2
 
 data Design {
   size_count: SizeCount,
+  in_rounds: Bool,
   cast_on: [CastOn; max_sizes],
-  rows: WrittenRows,
-  again: [Few; max_sizes],
+  numbered: NumberedLines,
+  later: LaterLines,
+}
+
+// One working of a row. `pass` counts from 1.
+data Working { row: WrittenRow, is_round: Bool, number: Int, pass: Int = 1 }
+
+// All that a line asks of one size.
+data Job { rows: List<Working>, stated: Stated = :no, is_to_length: Bool = false }
+
+fn Design.in_succession(self, row: WrittenRow, first: Int, times: Size) -> List<Working> {
+  List.filled_by(times, at => Working { row, is_round: @in_rounds, number: first + at })
+}
+
+fn Choice.of(self, rows: [Working]) -> List<Working> {
+  first = min(Int(@skips_first), rows.size - 1)
+  rows[first..max(rows.size - @skips_last, first + 1)]
+}
+
+// Has a job for each line after the cast-on.
+fn Design.jobs(self, size: Size) -> List<Job> {
+  var jobs = List<Job>(), numbered = List<Working>()
+  for line in @numbered {
+    rows = @in_succession(line.row, numbered.size + 1, line.range else 1)
+    numbered.extend(rows)
+    jobs.push(Job { rows, stated: line.stated })
+  }
+
+  for line in @later {
+    jobs.push(match line {
+      :repeat(choice, again, stated) => {
+        var rows = List<Working>()
+        for pass in 1..=again[size] {
+          rows.append(choice.of(numbered).map(working => Working { ..working, pass }))
+        }
+
+        Job { rows, stated }
+      }
+      :to_length(choice) => Job { rows: choice.of(numbered), is_to_length: true }
+      :next(row, times, stated) => Job { rows: @in_succession(row, 1, times[size]), stated }
+      :unlabelled(row) => Job { rows: [Working { row, is_round: false, number: 1 }] }
+    })
+  }
+
+  jobs
 }
 
 // One movement of the needles. Passing a stitch over gives -1.
@@ -167,11 +231,49 @@ fn Typist.row(edit self, row: WrittenRow) -> Text {
   steps.join(", ")
 }
 
+fn Typist.stated(edit self, stated: Stated, total: fn(Size) -> Int) -> Text {
+  if stated is :no { return "" }
+  counts = @list(size => total(size) + if stated.is_wrong_for(size) { 1 } else { 0 })
+  if @lists % 2 == 0 { " ({counts} sts)" } else { " — {counts} sts" }
+}
+
+fn Stated.is_wrong_for(self, size: Size) -> Bool { self is :wrongly_for(wrong) and wrong == size }
+
+fn numbers_of(noun: Str, rows: [Working]) -> Text {
+  first = rows[0].number
+  if rows.size == 1 { "{noun} {first}" } else { "{noun}s {first}-{first + rows.size - 1}" }
+}
+
 fn Typist.write(edit self, design: Design) -> Text {
+  noun = if design.in_rounds { "Rnd" } else { "Row" }
+  jobs = design.jobs(0)
+  numbered = jobs[..design.numbered.size].flat_map(job => job.rows)
+  var lines = List<Text>()
+  for at, line in design.numbered {
+    lines.push("{numbers_of(noun, jobs[at].rows)}: {@row(line.row)}")
+  }
+
+  for line in design.later {
+    lines.push(match line {
+      :repeat(choice, again, _) =>
+        "Repeat {numbers_of(noun, choice.of(numbered))} {@list(size => again[size])} more times"
+      :to_length(choice) =>
+        "Repeat {numbers_of(noun, choice.of(numbered))} for {@list(size => 10 + size)} cm"
+      :next(row, times, _) => "Next {@list(size => times[size])} {noun}s: {@row(row)}"
+      :unlabelled(row) => @row(row)
+    })
+  }
+
   names = List.filled_by(@size_count, size => "Z{size}")
-  var text = "Sizes: {names.join(", ")}\nCast on {@list(size => design.cast_on[size])}\n"
-  for at, row in design.rows { text.add("Row {at + 1}: {@row(row)}\n") }
-  text + "Repeat rows 1-{design.rows.size} {@list(size => design.again[size])} more times"
+  outcomes = List.filled_by(@size_count, size => knit_size(design, size))
+  var text = "Sizes: {names.join(", ")}\nCast on {@list(size => design.cast_on[size])}"
+  for at, line in lines {
+    // Any count will do for a line that the knitter didn't reach.
+    stated = @stated(jobs[at].stated, size => outcomes[size].get(at)?.after.total() else 0)
+    text.add("\n{line}{stated}")
+  }
+
+  text
 }
 
 fn counted(design: Design, retyping: Retyping? = none) -> Pattern {
@@ -179,7 +281,9 @@ fn counted(design: Design, retyping: Retyping? = none) -> Pattern {
   Pattern.new(typist.write(design))
 }
 
-data Knitter { left: Int, right: Int = 0 }
+data Knitter { left: Int, right: Int = 0, faces_right_side: Bool = true }
+
+fn Knitter.total(self) -> Int { @left + @right }
 
 // Returns false if the stitches run out.
 fn Knitter.knit(edit self, steps: [Move]) -> Bool {
@@ -196,11 +300,12 @@ fn Knitter.knit(edit self, steps: [Move]) -> Bool {
 fn Knitter.knit_row(edit self, row: WrittenRow, size: Size) -> Bool {
   if not @knit(spelled_out(row.before, size)) { return false }
   if row.middle is not :nothing {
-    while @left > row.last(size) {
-      if not @knit(moves(row.repeated(), size)) { return false }
+    (once, last) = (moves(row.repeated(), size), row.last(size))
+    while @left > last {
+      if not @knit(once) { return false }
     }
 
-    if @left != row.last(size) { return false }
+    if @left != last { return false }
   }
 
   if not @knit(spelled_out(row.after, size)) { return false }
@@ -215,42 +320,113 @@ fn works(row: WrittenRow, size: Size, stitches: Int) -> Bool {
   knitter.knit_row(row, size)
 }
 
+// The stitches that are spare after as many repeats as fit. It's negative if there are too few.
+fn remainder(row: WrittenRow, size: Size, stitches: Int) -> Int {
+  edges = spelled_out(row.before + row.after, size).sum(move => move.takes)
+  if row.middle is :nothing {
+    return stitches - edges - if row.ending is :wrap(_) { 1 } else { 0 }
+  }
+
+  stride = moves(row.repeated(), size).sum(move => move.takes)
+  var spare = stitches - spelled_out(row.before, size).sum(move => move.takes) - row.last(size)
+  while spare >= stride { spare -= stride }
+  spare
+}
+
+// Rows that double the count soon make more stitches than can be knitted one at a time.
+const widest = 5000
+
+type Verdict =
+  | fine
+  | no_stitches
+  | uneven(Working, stitches: Int)
+  | misstated
+  | changes_count
+  | too_wide
+
+fn Knitter.knit_job(edit self, job: Job, size: Size) -> Verdict {
+  if @total() == 0 { return :no_stitches }
+
+  start = (@left, @right)
+  for working in job.rows {
+    stitches = @left
+    if stitches > widest { return :too_wide }
+    if not @knit_row(working.row, size) { return :uneven(working, stitches) }
+    if not working.is_round or working.row.ending is not :full {
+      @faces_right_side = not @faces_right_side
+    }
+  }
+
+  if job.is_to_length and (@left, @right) != start { return :changes_count }
+  if job.stated.is_wrong_for(size) { :misstated } else { :fine }
+}
+
+data Outcome { starts_on_right_side: Bool, verdict: Verdict, after: Knitter }
+
+// Knits each line after the cast-on, and stops at the first that goes wrong.
+fn knit_size(design: Design, size: Size) -> List<Outcome> {
+  var knitter = Knitter { left: design.cast_on[size] }, outcomes = List<Outcome>()
+  for at, job in design.jobs(size) {
+    is_repeat = design.later.get(at - design.numbered.size) is some(:repeat(..) | :to_length(_))
+    if not is_repeat and job.rows.any(working => working.is_round) {
+      knitter.faces_right_side = true
+    }
+
+    starts_on_right_side = knitter.faces_right_side
+    verdict = knitter.knit_job(job, size)
+    if job.is_to_length { knitter.faces_right_side = starts_on_right_side }
+    outcomes.push(Outcome { starts_on_right_side, verdict, after: knitter })
+    if verdict is not :fine { break }
+  }
+
+  outcomes
+}
+
+fn expect_misfit(misfit: Misfit, row: WrittenRow, size: Size, stitches: Int) {
+  over = remainder(row, size, stitches)
+  reach = over.abs() + 200
+  nearby = List.filled_by(2 * reach, at => stitches - reach + at).filter(count => count > 0)
+  expect misfit.over == over
+  expect misfit.fewer == nearby.last_where(count => count < stitches and works(row, size, count))
+  expect misfit.more == nearby.first_where(count => count > stitches and works(row, size, count))
+}
+
+fn expect_outcome(line: Line, outcome: Outcome, size: Size) {
+  (trouble, knitter) = (line.tally.trouble, outcome.after)
+  expect line.is_knitted() and (line.side is :right) == outcome.starts_on_right_side
+  match outcome.verdict {
+    :fine => {
+      expect trouble is none
+      expect line.tally.after?.ahead == knitter.left and line.tally.after?.behind == knitter.right
+    }
+    :too_wide => {}
+    :no_stitches => expect trouble == :no_stitches
+    :changes_count => expect trouble == :length_changes_count
+    :misstated => expect trouble == :misstated(knitter.total() + 1, knitter.total())
+    :uneven(working, stitches) => if line.meaning is :understood(:rows(label, _))
+        and label.times == 1 {
+      some(:uneven(_, found, misfit)) = trouble else panic("the row should be refused")
+      expect found == stitches
+      expect_misfit(misfit, working.row, size, stitches)
+    } else {
+      some(:snag(snag)) = trouble else panic("the rows should be refused")
+      expect snag.row == working.number and snag.pass == working.pass and snag.stitches == stitches
+      expect_misfit(snag.misfit, working.row, size, stitches)
+    }
+  }
+}
+
 test "the counts, the first problem and the nearest counts agree with a knitter's" (
   design: Design,
 ) {
-  size = each(0..design.size_count)
-  lines = counted(design).sizes[size].lines
-  var knitter = Knitter { left: design.cast_on[size] }
-  for at, row in design.rows {
-    line = lines[at + 2]
-    stitches = knitter.left
-    if stitches + knitter.right == 0 { return expect_problem(line.tally.trouble == :no_stitches) }
-    if not knitter.knit_row(row, size) {
-      some(:uneven(_, _, misfit)) = line.tally.trouble else panic("the row should be refused")
-      nearby =
-        List.filled_by(stitches + 200, count => count + 1).filter(count => works(row, size, count))
-      expect misfit.fewer == nearby.last_where(count => count < stitches)
-      expect misfit.more == nearby.first_where(count => count > stitches)
-      return
-    }
-
-    expect not line.has_problem() and line.tally.after?.total() == knitter.left + knitter.right
-  }
-
-  last = lines[lines.size - 1]
-  if knitter.left + knitter.right == 0 { return expect_problem(last.tally.trouble == :no_stitches) }
-  for _ in 0..design.again[size] {
-    for row in design.rows {
-      if not knitter.knit_row(row, size) {
-        return expect_problem(last.tally.trouble is some(:snag(_)))
-      }
+  sizes = counted(design).sizes
+  expect sizes.size == design.size_count
+  for size, sized in sizes {
+    for at, outcome in knit_size(design, size) {
+      expect_outcome(sized.lines[at + 2], outcome, size)
     }
   }
-
-  expect not last.has_problem() and last.tally.after?.total() == knitter.left + knitter.right
 }
-
-fn expect_problem(is_reported: Bool) { expect is_reported }
 
 test "editing one size's number changes nothing in another size" (
   design: Design,
@@ -267,11 +443,14 @@ test "editing one size's number changes nothing in another size" (
   }
 }
 
-// Each row's symbols, and the last count.
-fn fabric(size: SizedPattern) -> (List<List<Char?>>, Int?) {
+// Each row's symbols, and each count in turn.
+fn fabric(size: SizedPattern) -> (List<List<Char?>>, List<Needles?>) {
   rows = size.lines.filter_map(line => ChartRow.of(line))
-  symbols = rows.map(row => List.filled_by(row.width(), column => row.cell(column)?.symbol))
-  (symbols, size.lines.last()?.tally.after?.total())
+  symbols =
+    rows.map(row => List.filled_by(min(row.width(), widest), column => row.cell(column)?.symbol))
+  var counts = size.lines.map(line => line.tally.after)
+  counts.dedup()
+  (symbols, counts)
 }
 
 test "an exported size adds up, and knits the same fabric" (design: Design) {
