@@ -1,6 +1,6 @@
 // The running count of one size, from each line of the pattern to the next.
 import ./count { Misfit, Needles, Shape, TooLarge, comes_out_even, stitches_made, stitches_used }
-import ./passes { Block, Snag }
+import ./passes { Block, Snag, after_passes, rows_of }
 
 // What a line does to the stitches. `stated` is the count that the designer wrote after it.
 pub type Task =
@@ -69,6 +69,31 @@ pub fn tally(task: Task, before: Needles?) -> Tally {
       :too_large => start.total() + stitches_made(shape, start.ahead) > Size.largest()
       else => false
     }
+  }
+
+  // A range or a repeat is accepted just when each of its rows accounts for every stitch that the
+  // row before left, and any written count is right.
+  claim if task is :passes(blocks, times, stated) and before is some(start) and start.total() > 0 {
+    match after_passes(rows_of(blocks), times, start) {
+      some(end) => result.after == end
+        and (result.trouble is none) == (stated is none or stated == end.total())
+      none => result.after is none and result.trouble is some(:snag(_) | :too_large)
+    }
+  }
+
+  claim if task is :passes(blocks, times, _) and result.trouble is some(:snag(snag)) {
+    passes.is_first_snag(snag, blocks, times, before)
+  }
+
+  // Rows that are repeated to a length are accepted just when a pass leaves the needles as they
+  // were.
+  claim if task is :to_length(blocks) and before is some(start) and start.total() > 0 {
+    (result.trouble is none) == (after_passes(rows_of(blocks), 1, start) == start)
+      and (result.trouble is not none or result.after == start)
+  }
+
+  claim if task is :to_length(blocks) and result.trouble is some(:snag(snag)) {
+    passes.is_first_snag(snag, blocks, 1, before)
   }
 
   match task {
