@@ -7,7 +7,7 @@ import ./words { Unreadable, Words }
 
 pub type Side = right | wrong
 
-pub data Numbers { first: Size, last: Size }
+pub data Numbers { first: Size, last: Size } where first <= last
 
 pub Numbers is Shown {
   fn text(self) -> Text {

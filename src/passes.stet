@@ -54,7 +54,9 @@ pub spec fn rows_of(blocks: [Block]) -> [Shape] {
   rows_of(blocks[..blocks.size - 1]) + copies(last.shape, last.times)
 }
 
-spec fn copies(shape: Shape, times: Int) -> [Shape] {
+pub spec fn copies(shape: Shape, times: Int) -> [Shape] {
+  claim result.size == max(times, 0)
+
   if times <= 0 { [] } else { copies(shape, times - 1) + [shape] }
 }
 

@@ -9,6 +9,10 @@ pub fn SizedPattern.first_problem(self) -> Size? { @lines.find_where(line => lin
 
 // `pieces` has each line as it was written.
 pub type Pattern { pub readonly pieces: List<List<Piece>>, pub readonly sizes: List<SizedPattern> }
+  // Every size has every line, counted as it was read.
+  claim every size in @sizes {
+    size.lines.size == @pieces.size and reading.is_counted(size.lines)
+  }
 
 pub fn Pattern.new(text: Str) -> Pattern {
   lines = text.split('\n').list()

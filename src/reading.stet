@@ -1,12 +1,14 @@
 // The pattern as one size reads it. This module never sees another size's numbers.
-import ./count { TooLarge }
+import ./count { Needles, Shape, TooLarge }
 import ./instruction { Instruction, Label, Numbers, Side }
-import ./passes { Block }
-import ./row { Row }
+import ./passes { Block, copies, rows_of }
+import ./row { Row, exact_shape }
 import ./sizes { SizedLine }
 import ./stitches { Stitch }
 import ./tally { Tally, Task }
 import ./words { Unreadable }
+
+part proofs/reading
 
 pub type Meaning = size_names | understood(Instruction) | unreadable(Text)
 
@@ -34,15 +36,86 @@ pub data Heading { line: Size, complaint: Text? }
 // the knitter afterwards.
 data Parsed { meaning: Meaning, task: Task = :nothing, turns_over: Bool = false }
 
+// The latest rows with the numbers `first` to `last`, in the order that they're worked.
+pub spec fn rows_numbered(first: Int, last: Int, above: [Meaning]) -> [Shape] {
+  decreases (above.size, max(last - first + 1, 0))
+
+  if last < first { return [] }
+  latest = above.last() else return []
+  if latest is :understood(:rows(label, written))
+      and label.numbers is some(numbers)
+      and numbers.first <= last <= numbers.last {
+    shape = exact_shape(written) else return []
+    rows_numbered(first, last - 1, above) + [shape]
+  } else {
+    rows_numbered(first, last, above[..above.size - 1])
+  }
+}
+
+// Whether a line's count is the one for what was read there.
+pub spec fn is_count_of(counted: Tally, meaning: Meaning, above: [Meaning]) -> Bool {
+  opaque
+
+  match meaning {
+    :unreadable(_) => counted.after is none or counted.after == counted.before
+    :size_names | :understood(:note | :define(_)) =>
+      counted.after == counted.before and counted.trouble is none
+    :understood(:cast_on(stitches)) => counted.after == Needles { ahead: stitches }
+    :understood(:finish) => counted.after == Needles { ahead: 0 }
+    :understood(:rows(label, written)) =>
+      exact_shape(written) is some(shape) and counted.knits([shape], label.times, written.stated)
+    :understood(:repeat(numbers, passes, _)) => {
+      rows = rows_numbered(numbers.first, numbers.last, above)
+      rows.size == numbers.last - numbers.first + 1 and match passes {
+        :times(times, stated) => counted.knits(rows, times, stated)
+        :to_length => counted.knits_to_length(rows)
+      }
+    }
+  }
+}
+
+pub spec fn is_read_from(meaning: Meaning, line: SizedLine) -> Bool {
+  opaque
+
+  :understood(found) = meaning else return meaning is :unreadable(_)
+  line.problem is none and any own: List<Stitch> {
+    instruction.parse(line.text, own) returns same and same == found
+  }
+}
+
+// Whether each line is counted as it was read, from the stitches that the one before it left.
+pub spec fn is_counted(lines: [Line]) -> Bool {
+  meanings = lines.map(line => line.meaning)
+  every at, line in lines {
+    line.tally.before == (if at == 0 { Needles { ahead: 0 } } else { lines[at - 1].tally.after })
+      and is_count_of(line.tally, line.meaning, meanings[..at])
+  }
+}
+
 pub fn read(lines: [SizedLine], heading: Heading?) -> List<Line> {
   // No line is skipped, and each starts with the stitches that the one before it left.
   claim result.size == lines.size
   claim every at in 1..result.size { result[at].tally.before == result[at - 1].tally.after }
+  claim is_counted(result)
+
+  // Each is read from its own text, and one that lacks a number is pointed out.
+  claim every at, line in result {
+    line.text == lines[at].text and (at == heading?.line or is_read_from(line.meaning, lines[at]))
+  }
 
   parsed = parse_all(lines, heading)
   tallies = tally.tally_all(parsed.map(line => line.task))
   var counted = List<Line>(), side = Side.right, doubt: Size? = none
+  spec meanings = parsed.map(line => line.meaning)
+  prove every at in 0..parsed.size { is_count_of(tallies[at], meanings[at], meanings[..at]) } by {
+    task_is_counted(parsed[at].task, meanings[at], meanings[..at], tallies[at])
+  }
+
   for at, line in take parsed {
+    invariant every done, earlier in counted {
+      done < at and earlier.meaning == meanings[done] and earlier.text == lines[done].text
+    }
+
     invariant counted.size == at and every done in 0..at { counted[done].tally == tallies[done] }
 
     if line.task is :cast_on(_) { (side, doubt) = (:right, none) }
@@ -59,14 +132,22 @@ pub fn read(lines: [SizedLine], heading: Heading?) -> List<Line> {
     if doubt is none and (tally.after is none or tally.trouble is some(:uneven(..))) { doubt = at }
   }
 
+  prove counted.map(line => line.meaning) == meanings
   counted
 }
 
 fn parse_all(lines: [SizedLine], heading: Heading?) -> List<Parsed> {
   claim result.size == lines.size
+  claim has_right_tasks(result)
+  claim every at, line in result { at == heading?.line or is_read_from(line.meaning, lines[at]) }
 
   var parsed = List<Parsed>(), own = List<Stitch>()
   for at, line in lines {
+    invariant parsed.size == at and has_right_tasks(parsed)
+    invariant every done, earlier in parsed {
+      done == heading?.line or is_read_from(earlier.meaning, lines[done])
+    }
+
     if heading is some(found) and found.line == at {
       parsed.push(Parsed {
         meaning: if found.complaint is some(text) { :unreadable(text) } else { :size_names },
@@ -95,6 +176,11 @@ fn parse_all(lines: [SizedLine], heading: Heading?) -> List<Parsed> {
 }
 
 fn parse(line: SizedLine, own: [Stitch], above: [Parsed]) -> Parsed {
+  claim if succeeds { is_read_from(result.meaning, line) }
+  claim if succeeds {
+    is_task_for(result.task, result.meaning, above.map(earlier => earlier.meaning))
+  }
+
   if line.problem is some(problem) { fail Unreadable { message: describe(problem) } }
 
   found = instruction.parse(line.text, own)
@@ -125,6 +211,8 @@ fn describe(problem: sizes.Problem) -> Text {
 }
 
 fn rows_task(label: Label, written: Row) -> Task {
+  claim if succeeds { is_rows_task(result, label, written) }
+
   shape = written.shape()
   if label.times == 1 { return :row(shape, written.stated) }
   :passes(
@@ -141,8 +229,16 @@ fn turns(label: Label, written: Row, times: Size) -> Bool {
 
 // Finds the latest rows with these numbers, and whether one pass of them turns the work over.
 fn blocks_for(wanted: Numbers, above: [Parsed]) -> (List<Block>, Bool) {
+  spec meanings = above.map(earlier => earlier.meaning)
+  claim if succeeds { are_blocks_for(result.0, wanted, meanings) }
+
   var blocks = List<Block>(), last = wanted.last, turns_over = false, has_gap = false
-  for line in reverse above {
+  for at, line in reverse above {
+    invariant wanted.first <= last and rows_of(blocks.reversed()).size == wanted.last - last
+    invariant rows_numbered(wanted.first, wanted.last, meanings)
+      == rows_numbered(wanted.first, last, meanings[..at]) + rows_of(blocks.reversed())
+    invariant is_numbered_from(blocks.reversed(), last + 1)
+
     if line.meaning is :understood(:rows(label, written))
         and label.numbers is some(numbers)
         and numbers.first <= last <= numbers.last {
@@ -156,7 +252,11 @@ fn blocks_for(wanted: Numbers, above: [Parsed]) -> (List<Block>, Bool) {
 
       first = max(numbers.first, wanted.first)
       times = last - first + 1
-      blocks.push(Block { number: first, shape: written.shape(), times })
+      block = Block { number: first, shape: written.shape(), times }
+      proof one_line_of_rows(wanted.first, block, meanings[..at + 1])
+      proof one_block_before(block, blocks.reversed())
+      prove (blocks + [block]).reversed() == [block] + blocks.reversed()
+      blocks.push(block)
       turns_over = turns_over != turns(label, written, times)
       if first == wanted.first { return (blocks.reversed(), turns_over) }
       last = first - 1

@@ -66,6 +66,33 @@ pub fn effect_of(steps: [Step]) -> Effect {
   total
 }
 
+// All that the row says about its count. It's none if a number is out of range.
+pub spec fn exact_shape(row: Row) -> Shape? {
+  opaque
+
+  edges = row.before + row.after
+  fixed = Effect {
+    used: try as_count(edges.sum(step => exact_effect(step).0)),
+    made: try as_count(edges.sum(step => exact_effect(step).1)),
+  }
+
+  repeat = row.repeat else return match row.ending {
+    :full => Shape { fixed }
+    :turn => Shape { fixed, stretch: :turn }
+    :wrap_and_turn => Shape { fixed, stretch: :turn, unworked: 1 }
+  }
+
+  (used, made) =
+    (try as_count(exact_effect(repeat.step).0), try as_count(exact_effect(repeat.step).1))
+  if used == 0 { return none }
+  unworked = try as_count(repeat.last - row.after.sum(step => exact_effect(step).0))
+  Shape { fixed, stretch: :repeat(Repeat { used, made }), unworked }
+}
+
+spec fn as_count(number: Int) -> Size? {
+  if 0 <= number <= Size.largest() { number } else { none }
+}
+
 // Fails with Unreadable if no number of stitches could suit the row.
 pub fn Row.shape(self) -> Shape {
   // A row that doesn't turn has to use every stitch.
@@ -82,6 +109,14 @@ pub fn Row.shape(self) -> Shape {
     stride.used == exact_effect(open.step).0
       and stride.made == exact_effect(open.step).1
       and open.last == result.unworked + @after.sum(step => exact_effect(step).0)
+  }
+
+  claim if succeeds { exact_shape(self) == result }
+
+  // A full row is refused only if its repeat never ends, or doesn't stop where the rest begins.
+  claim if @ending is :full and fails Unreadable {
+    @repeat is some(open)
+      and (exact_effect(open.step).0 == 0 or open.last != @after.sum(step => exact_effect(step).0))
   }
 
   after = effect_of(@after)

@@ -26,6 +26,25 @@ pub data Tally { before: Needles?, after: Needles?, repeats: Size = 0, trouble: 
 
 const empty = Needles { ahead: 0 }
 
+// Whether the line is accepted just when these passes come out even and any written count is right,
+// and then leaves what they do. It has a problem or no count if there's nothing to knit on.
+pub spec fn Tally.knits(self, rows: [Shape], times: Int, stated: Size?) -> Bool {
+  start = @before else return @after is none
+  if start.total() == 0 { return @trouble == :no_stitches }
+
+  end = after_passes(rows, times, start) else return @trouble is not none
+  @after == end and (@trouble is none) == (stated is none or stated == end.total())
+}
+
+// The same, for rows that are repeated to a length. A pass has to leave the needles as they were.
+pub spec fn Tally.knits_to_length(self, rows: [Shape]) -> Bool {
+  start = @before else return @after is none
+  if start.total() == 0 { return @trouble == :no_stitches }
+
+  is_steady = after_passes(rows, 1, start) == start
+  (@trouble is none) == is_steady and if is_steady { @after == start }
+}
+
 pub fn tally_all(tasks: [Task]) -> List<Tally> {
   // Each line starts with what the line before it left, and none is skipped.
   claim result.size == tasks.size
@@ -61,8 +80,8 @@ pub fn tally(task: Task, before: Needles?) -> Tally {
       and before is some(start)
       and result.trouble is some(trouble) {
     match trouble {
-      :uneven(_, stitches, misfit) =>
-        stitches == start.ahead and misfit == count.misfit(shape, stitches)
+      :uneven(named, stitches, misfit) =>
+        named == shape and stitches == start.ahead and misfit == count.misfit(shape, stitches)
       :misstated(said, actual) =>
         said == stated and said != actual and result.after?.total() == actual
       :no_stitches => start.total() == 0
@@ -71,29 +90,28 @@ pub fn tally(task: Task, before: Needles?) -> Tally {
     }
   }
 
-  // A range or a repeat is accepted just when each of its rows accounts for every stitch that the
-  // row before left, and any written count is right.
-  claim if task is :passes(blocks, times, stated) and before is some(start) and start.total() > 0 {
-    match after_passes(rows_of(blocks), times, start) {
-      some(end) => result.after == end
-        and (result.trouble is none) == (stated is none or stated == end.total())
-      none => result.after is none and result.trouble is some(:snag(_) | :too_large)
+  // Each row, even in a range or a repeat, has to account for every stitch that the one before
+  // left.
+  claim if task is :row(shape, stated) { result.knits([shape], 1, stated) }
+  claim if task is :passes(blocks, times, stated) { result.knits(rows_of(blocks), times, stated) }
+  claim if task is :to_length(blocks) { result.knits_to_length(rows_of(blocks)) }
+
+  // If one doesn't, the count is lost, and it's the first such row that's named.
+  claim if task is :passes(blocks, times, _) and before is some(start) and start.total() > 0 {
+    after_passes(rows_of(blocks), times, start) is not none
+      or (result.after is none and result.trouble is some(:snag(_) | :too_large))
+  }
+
+  claim if result.trouble is some(:snag(snag)) {
+    match task {
+      :passes(blocks, times, _) => passes.is_first_snag(snag, blocks, times, before)
+      :to_length(blocks) => passes.is_first_snag(snag, blocks, 1, before)
+      else => false
     }
   }
 
-  claim if task is :passes(blocks, times, _) and result.trouble is some(:snag(snag)) {
-    passes.is_first_snag(snag, blocks, times, before)
-  }
-
-  // Rows that are repeated to a length are accepted just when a pass leaves the needles as they
-  // were.
-  claim if task is :to_length(blocks) and before is some(start) and start.total() > 0 {
-    (result.trouble is none) == (after_passes(rows_of(blocks), 1, start) == start)
-      and (result.trouble is not none or result.after == start)
-  }
-
-  claim if task is :to_length(blocks) and result.trouble is some(:snag(snag)) {
-    passes.is_first_snag(snag, blocks, 1, before)
+  prove if task is :row(shape, _) {
+    after_passes([shape], 1, before) == passes.after_row(shape, before)
   }
 
   match task {

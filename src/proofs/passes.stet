@@ -27,7 +27,7 @@ proof fn rows_add_up(earlier: [Shape], later: [Shape], start: Needles?) {
   if later.size > 0 { rows_add_up(earlier, later[..later.size - 1], start) }
 }
 
-proof fn copies_are_passes(shape: Shape, times: Int, start: Needles?) {
+pub proof fn copies_are_passes(shape: Shape, times: Int, start: Needles?) {
   claim after_rows(copies(shape, times), start) == after_passes([shape], times, start)
 
   if times > 0 {
