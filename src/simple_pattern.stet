@@ -3,7 +3,9 @@
 import ./instruction { Numbers }
 import ./pattern { SizedPattern }
 import ./reading { Line }
-import ./row { Row, Step, sts }
+import ./row { Action, Row, Step, sts }
+
+part proofs/simple_pattern
 
 // The first line that keeps a size from being exported.
 pub data NotReady { line: Size }
@@ -83,10 +85,29 @@ fn is_written_in_parts(step: Step) -> Bool {
   step.action is :stitch(stitch, _) and stitch.name.has(',')
 }
 
+// Each stitch that's worked, in order, with how it's worked.
+spec fn spelled_out(steps: [Step]) -> [Action] {
+  last = steps.last() else return []
+  once = if last.action is :group(inner) { spelled_out(inner) } else { [last.action] }
+  spelled_out(steps[..steps.size - 1]) + over_and_over(once, last.times)
+}
+
+spec fn over_and_over(once: [Action], times: Int) -> [Action] {
+  claim if once.size == 0 { result.size == 0 }
+
+  if times <= 0 { [] } else { over_and_over(once, times - 1) + once }
+}
+
 // Drops what's worked no times, unwraps what's worked once, and joins "k2, k3" into "k5".
 fn simplified(steps: [Step]) -> List<Step> {
+  claim spelled_out(result) == spelled_out(steps)
+
   var kept = List<Step>()
-  for step in steps.filter(step => step.times > 0) {
+  for at, step in steps {
+    invariant spelled_out(kept) == spelled_out(steps[..at])
+
+    proof spelling_adds_up(steps[..at], [step])
+    if step.times == 0 { continue }
     :group(inner) = step.action else {
       push_joined(edit kept, step)
       continue
@@ -94,7 +115,12 @@ fn simplified(steps: [Step]) -> List<Step> {
 
     inside = simplified(inner)
     if step.times == 1 {
-      for part in inside { push_joined(edit kept, part) }
+      for done, part in inside {
+        invariant spelled_out(kept) == spelled_out(steps[..at]) + spelled_out(inside[..done])
+
+        proof spelling_adds_up(inside[..done], [part])
+        push_joined(edit kept, part)
+      }
     } else if not inside.is_empty() {
       kept.push(Step { ..step, action: :group(inside) })
     }
@@ -104,8 +130,11 @@ fn simplified(steps: [Step]) -> List<Step> {
 }
 
 fn push_joined(edit steps: List<Step>, step: Step) {
+  claim spelled_out(steps) == spelled_out(old steps) + spelled_out([step])
+
   is_counted = step.action is :stitch(stitch, _) and stitch.takes_count
   if is_counted and edit steps.last() is some(previous) and previous.action == step.action {
+    proof times_add_up([step.action], previous.times, step.times)
     previous.times += step.times
   } else {
     steps.push(step)
