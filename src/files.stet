@@ -84,6 +84,8 @@ fn shown(path: Path) -> Text {
 
 // Each size stands alone, so one that can't be exported doesn't hold up the others.
 pub fn Files.export_sizes(self, edit app: App) {
+  claim never uses files except [Files.export_size]
+
   var written = List<Text>(), refused = List<Text>()
   for size in app.pattern.sizes {
     name = @export_size(size) catch e {
@@ -115,6 +117,12 @@ fn Files.folder_name(self) -> Text {
 
 // Returns the file's name.
 fn Files.export_size(self, size: SizedPattern) -> Text {
+  claim before io.save(_, contents, _) {
+    simple_pattern.write(size) returns text and contents == text
+  }
+
+  claim if succeeds { io.save returned _ }
+
   text = simple_pattern.write(size)
   pattern_name = @name()
   name = "{pattern_name.cut_last('.').0}-{size_names.for_file(size.name)}.txt"

@@ -1,8 +1,8 @@
 // Writes one size's pattern for a knitter: one number everywhere, nothing that's worked no times, a
 // count after every row, and a key to the abbreviations. The editor can read it back.
-import ./instruction { Numbers }
+import ./instruction { Instruction, Numbers }
 import ./pattern { SizedPattern }
-import ./reading { Line }
+import ./reading { Line, Meaning }
 import ./row { Action, Row, Step, sts }
 
 part proofs/simple_pattern
@@ -16,14 +16,60 @@ pub fn write(size: SizedPattern) -> Text {
     line.meaning is not :unreadable(_) and line.tally.trouble is none
   }
 
+  // It begins with each line that's written for this size, in order.
+  claim if succeeds {
+    result.starts_with(
+      size.lines.filter_map(line => write_line(line, size.name)).join("\n").trim_end()
+    )
+  }
+
   if size.first_problem() is some(line) { fail NotReady { line } }
 
   lines = size.lines.filter_map(line => write_line(line, size.name))
   "{lines.join("\n").trim_end()}\n{key(size.lines)}"
 }
 
+spec fn is_worked_no_times(meaning: Meaning) -> Bool {
+  (meaning is :understood(:rows(label, _)) and label.times == 0)
+    or meaning is :understood(:repeat(_, :times(0, _), _))
+}
+
+// Whether an exported line gives what was `found` in the size's `own` line, and the count it
+// leaves.
+spec fn says(text: [u8], found: Instruction, own: Str, count: Int) -> Bool {
+  unit = if count == 1 { "st" } else { "sts" }
+  match found {
+    :note | :define(_) | :finish | :repeat(_, :to_length, _) => text == own.trim_end()
+    :cast_on(_) => text.starts_with("Cast on {count} {unit}")
+    :rows(label, written) => {
+      colon = if label.text.is_empty() { "" } else { ": " }
+      if write_row(written) returns steps {
+        text.starts_with("{label.text}{colon}{steps} ({count} {unit})")
+      }
+    }
+    :repeat(numbers, :times(times, _), is_rounds) => {
+      noun = if is_rounds { "round" } else { "row" }
+      rows = if numbers.first == numbers.last {
+        " {numbers.first}"
+      } else {
+        "s {numbers.first}-{numbers.last}"
+      }
+
+      again = if times == 1 { "once more" } else { "{times} more times" }
+      text.starts_with("Repeat {noun}{rows}, {again} ({count} {unit})")
+    }
+  }
+}
+
 // Returns none for a line that this size doesn't work.
 fn write_line(line: Line, size_name: Str) -> Text? {
+  claim (result is none) == is_worked_no_times(line.meaning)
+  claim if result is some(said)
+      and line.meaning is :understood(found)
+      and line.tally.after is some(left) {
+    says(said, found, line.text, left.total())
+  }
+
   :understood(found) = line.meaning else return "# Size {size_name}"
   count = sts(line.tally.after?.total() else panic("only a problem loses the count"))
   text: Text = match found {
