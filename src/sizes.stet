@@ -3,7 +3,7 @@
 // A line is split into shared text and lists of numbers before anything else reads it. Each size
 // then gets a line of its own, with only its numbers, and is parsed, counted and exported from that
 // alone. This is what keeps one size's edits away from the others.
-import unicode
+import ./size_lists { Place }
 
 // A range of bytes in a line.
 pub data Span { start: Size, end: Size }
@@ -18,18 +18,13 @@ pub type Piece = shared(Text) | numbers(List<Slot>, Span)
 
 pub type Problem = miscounted(found: Size, expected: Size) | missing_number
 
-// Fractions and decimals are for measurements in notes.
-fn is_number_char(char: Char) -> Bool { char is '0'..='9' | '.' | '/' | '¼'..='¾' | '⅐'..='⅞' }
-
-const openers = ascii_set("([")
-
 pub fn split(line: Str, size_count: Size) -> List<Piece> {
+  marks = size_lists.outline(line)
   var pieces = List<Piece>(), done: Size = 0
-  for at, byte in line.bytes {
-    if not openers.has(byte) { continue }
-    (slots, span) = list_at(line, done, at, size_count) else continue
+  while size_lists.first(marks[done..], size_count) is some(place) {
+    span = Span { start: done + place.start, end: done + place.end }
     pieces.push(:shared(line[done..span.start]))
-    pieces.push(:numbers(slots, span))
+    pieces.push(:numbers(slots_at(line[done..], place, done), span))
     done = span.end
   }
 
@@ -37,33 +32,12 @@ pub fn split(line: Str, size_count: Size) -> List<Piece> {
   pieces
 }
 
-// Reads the list whose bracket opens at `open`, with the number before it, which can't start before
-// `earliest`. Only the commas decide how it's read, so it stays a list while a number is retyped.
-fn list_at(line: Str, earliest: Size, open: Size, size_count: Size) -> (List<Slot>, Span)? {
-  closer = if line[open] == '(' { ")" } else { "]" }
-  (inside, rest) =
-    unicode.split_prefix_where(line[open + 1..], char => is_number_char(char) or char is ',' | ' ')
-  if not rest.starts_with(closer) { return none }
-
-  end = open + inside.size + 2
-  slots = slots_in(inside, open + 1)
-  lead = number_before(line, earliest, open)
-  has_lead = not lead.text.is_empty() and not lead.text.ends_with(".")
-
-  // A lone number in brackets, such as a year, is usually just text.
-  if slots.size == 1 and size_count != 2 and (size_count == 1 or not has_lead) { return none }
-
-  // In "rows 1-2 [3, 4, 5] times", the 2 isn't a size's number.
-  following = line[end..].trim_start()
-  counts_times = lead.span.end < open and ["time", "more"].any(word => following.starts_with(word))
-  takes_lead =
-    slots.size + 1 == size_count or (has_lead and not (slots.size == size_count and counts_times))
-
-  if takes_lead {
-    ([lead] + slots, Span { start: lead.span.start, end })
-  } else {
-    (slots, Span { start: open, end })
-  }
+// `rest` is the line from `offset` on.
+fn slots_at(rest: Str, place: Place, offset: Size) -> List<Slot> {
+  inside = slots_in(rest[place.open + 1..place.end - 1], offset + place.open + 1)
+  end = place.lead_end else return inside
+  span = Span { start: offset + place.start, end: offset + end }
+  [Slot { text: rest[place.start..end], span }] + inside
 }
 
 fn slots_in(inside: Str, offset: Size) -> List<Slot> {
@@ -74,15 +48,6 @@ fn slots_in(inside: Str, offset: Size) -> List<Slot> {
   }
 
   slots
-}
-
-// Only one space is skipped, so that deleting the number doesn't bring an earlier one into the
-// list.
-fn number_before(line: Str, earliest: Size, open: Size) -> Slot {
-  before = line[earliest..open].trim_suffix(" ")
-  (_, number) = unicode.split_suffix_where(before, is_number_char)
-  end = earliest + before.size
-  Slot { text: number, span: Span { start: end - number.size, end } }
 }
 
 fn Piece.text_for(self, size: Size) -> Text {

@@ -1,0 +1,100 @@
+// Finds a line's lists of sizes, such as "40 (44, 48)". A list has to be found in the same place
+// whatever its numbers are, or one size's edit would change the text around another's number.
+
+// Offsets of a list. Its lead is the first size's number, if that's written before the bracket.
+pub data Place { start: Size, lead_end: Size?, open: Size, end: Size }
+
+// Lists are found in this copy of a line, which is in lower case, and has a 0 for each byte of a
+// digit or a fraction. Fractions and decimals are for measurements in notes.
+pub fn outline(line: [u8]) -> List<u8> { List.filled_by(line.size, at => mark_at(line, at)) }
+
+fn mark_at(line: [u8], at: Size) -> u8 {
+  require at < line.size
+
+  if line[at] is '0'..='9' | '/' or is_in_fraction(line, at) { '0' } else { line[at].lower_ascii() }
+}
+
+fn is_in_fraction(line: [u8], at: Size) -> Bool {
+  fraction_size(line, at) > 0 or fraction_size(line, at - 1) > 1 or fraction_size(line, at - 2) > 2
+}
+
+// The number of bytes in the fraction that starts here, or 0 if none does.
+fn fraction_size(line: [u8], at: Int) -> Size {
+  if not 0 <= at < line.size { return 0 }
+  match line[at..] {
+    [0xc2, 0xbc..=0xbe, ..] => 2        // ¼ to ¾
+    [0xe2, 0x85, 0x90..=0x9e, ..] => 3  // ⅐ to ⅞
+    else => 0
+  }
+}
+
+fn is_in_number(mark: u8) -> Bool { mark is '0' | '.' }
+
+fn is_in_list(mark: u8) -> Bool { is_in_number(mark) or mark is ',' | ' ' }
+
+table closer_for(opener: u8) -> u8? {
+  '('  => ')'
+  '['  => ']'
+  else => none
+}
+
+// `marks` is an outline, from the end of the list before.
+pub fn first(marks: [u8], size_count: Size) -> Place? {
+  for open in 0..marks.size {
+    if list_at(marks, open, size_count) is some(place) { return place }
+  }
+
+  none
+}
+
+// Reads the list whose bracket opens at `open`.
+fn list_at(marks: [u8], open: Size, size_count: Size) -> Place? {
+  require open < marks.size
+
+  closer = try closer_for(marks[open])
+  close = open + 1 + try marks[open + 1..].find_where(mark => not is_in_list(mark))
+  if marks[close] != closer { return none }
+
+  entries = marks[open + 1..close].count(mark => mark == ',') + 1
+  is_times = counts_times(marks[close + 1..])
+  (start, lead_end) = try start_of(marks[..open], entries, is_times, size_count)
+  Place { start, lead_end, open, end: close + 1 }
+}
+
+// Returns where a list starts, and where its lead ends. If it has a number for each size, only the
+// commas decide whether it has a lead, so it stays a list while a number is retyped.
+fn start_of(before: [u8], entries: Int, is_times: Bool, size_count: Size) -> (Size, Size?)? {
+  lead = lead_of(before)
+  end = before.size - lead.gap
+  has_lead = lead.size > 0 and before[end - 1] != '.'
+
+  // A lone number in brackets, such as a year, is usually just text.
+  if entries == 1 and size_count != 2 and (size_count == 1 or not has_lead) { return none }
+
+  // In "rows 1-2 [3, 4, 5] times", the 2 isn't a size's number.
+  is_complete = entries == size_count and lead.gap > 0 and is_times
+  if entries == size_count - 1 or (has_lead and not is_complete) {
+    (end - lead.size, end)
+  } else {
+    (before.size, none)
+  }
+}
+
+// The bytes in the number before a bracket, and in the gap between the two.
+data Lead { size: Size, gap: Size }
+
+// Only one space is skipped, so that deleting the number doesn't bring an earlier one into the
+// list.
+fn lead_of(before: [u8]) -> Lead {
+  stem = before.strip_suffix(" ") else return Lead { size: number_size(before), gap: 0 }
+  Lead { size: number_size(stem), gap: 1 }
+}
+
+// The size of the number that `marks` ends in.
+fn number_size(marks: [u8]) -> Size {
+  marks.size - 1 - (marks.find_last_where(mark => not is_in_number(mark)) else -1)
+}
+
+fn counts_times(following: [u8]) -> Bool {
+  ["time", "more"].any(word => following.trim_start().starts_with(word))
+}
