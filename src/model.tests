@@ -165,14 +165,14 @@ data Retyping { size: Size, position: Int, text: Text }
 // `lists` counts the lists of numbers that have been written.
 data Typist { size_count: SizeCount, retyping: Retyping? = none, lists: Int = 0 }
 
-fn Typist.list(edit self, number: fn(Size) -> Int) -> Text {
+fn Typist.list(edit self, number: fn(Size) -> Int, gap: Str = " ") -> Text {
   var texts = List.filled_by(@size_count, size => "{number(size)}")
   if @retyping is some(change) and change.position == @lists { texts[change.size] = change.text }
   @lists += 1
   if @size_count == 1 { return texts[0] }
   match @lists % 3 {
     0 => "[{texts.join(", ")}]"
-    1 => "{texts[0]} ({texts[1..].join(", ")})"
+    1 => "{texts[0]}{gap}({texts[1..].join(", ")})"
     else => "{texts[0]} [{texts[1..].join(",")}]"
   }
 }
@@ -205,9 +205,9 @@ fn Typist.part(edit self, part: Part) -> Text {
   marks = if part.marks is :rep_from_star and part.times.has(0) { Marks.stars } else { part.marks }
   once = @items(part.items, marks)
   if marks is :rep_from_star {
-    "{once} {@list(size => part.times[size] - 1)} more times"
+    "{once} {@list(size => part.times[size] - 1, gap: "")} more times"
   } else {
-    "{once} {@list(size => part.times[size])} times"
+    "{once} {@list(size => part.times[size], gap: "")} times"
   }
 }
 
@@ -255,11 +255,10 @@ fn Typist.write(edit self, design: Design) -> Text {
 
   for line in design.later {
     lines.push(match line {
-      :repeat(choice, again, _) =>
-        "Repeat {numbers_of(noun, choice.of(numbered))} {@list(size => again[size])} more times"
+      :repeat(choice, again, _) => "Repeat {numbers_of(noun, choice.of(numbered))} {@list(size => again[size], gap: "")} more times"
       :to_length(choice) =>
-        "Repeat {numbers_of(noun, choice.of(numbered))} for {@list(size => 10 + size)} cm"
-      :next(row, times, _) => "Next {@list(size => times[size])} {noun}s: {@row(row)}"
+        "Repeat {numbers_of(noun, choice.of(numbered))} for {@list(size => 10 + size, gap: "")} cm"
+      :next(row, times, _) => "Next {@list(size => times[size], gap: "")} {noun}s: {@row(row)}"
       :unlabelled(row) => @row(row)
     })
   }

@@ -56,15 +56,15 @@ fn list_at(marks: [u8], open: Size, size_count: Size) -> Place? {
   if marks[close] != closer { return none }
 
   entries = marks[open + 1..close].count(mark => mark == ',') + 1
-  is_times = counts_times(marks[close + 1..])
-  (start, lead_end) = try start_of(marks[..open], entries, is_times, size_count)
+  unit = unit_in(marks[close + 1..])
+  (start, lead_end) = try start_of(marks[..open], entries, unit, size_count)
   Place { start, lead_end, open, end: close + 1 }
 }
 
 // Returns where a list starts, and where its lead ends. If it has a number for each size, only the
 // commas decide whether it has a lead, so it stays a list while a number is retyped.
-fn start_of(before: [u8], entries: Int, is_times: Bool, size_count: Size) -> (Size, Size?)? {
-  lead = lead_of(before)
+fn start_of(before: [u8], entries: Int, unit: Unit, size_count: Size) -> (Size, Size?)? {
+  lead = lead_of(before, unit)
   end = before.size - lead.gap
   has_lead = lead.size > 0 and before[end - 1] != '.'
 
@@ -72,7 +72,7 @@ fn start_of(before: [u8], entries: Int, is_times: Bool, size_count: Size) -> (Si
   if entries == 1 and size_count != 2 and (size_count == 1 or not has_lead) { return none }
 
   // In "rows 1-2 [3, 4, 5] times", the 2 isn't a size's number.
-  is_complete = entries == size_count and lead.gap > 0 and is_times
+  is_complete = entries == size_count and lead.gap > 0 and unit is :times
   if entries == size_count - 1 or (has_lead and not is_complete) {
     (end - lead.size, end)
   } else {
@@ -85,16 +85,48 @@ data Lead { size: Size, gap: Size }
 
 // Only one space is skipped, so that deleting the number doesn't bring an earlier one into the
 // list.
-fn lead_of(before: [u8]) -> Lead {
+fn lead_of(before: [u8], unit: Unit) -> Lead {
   stem = before.strip_suffix(" ") else return Lead { size: number_size(before), gap: 0 }
-  Lead { size: number_size(stem), gap: 1 }
+  if keeps_space(stem, unit) {
+    Lead { size: 0, gap: 0 }
+  } else {
+    Lead { size: number_size(stem), gap: 1 }
+  }
 }
+
+// Whether the space between `stem` and a bracket is a part of the text, and the lead is missing
+// after it. That's what is left when the 3 is deleted from "rows 1-2 3(4, 5) times".
+fn keeps_space(stem: [u8], unit: Unit) -> Bool {
+  size = number_size(stem)
+  if size > 0 {
+    return unit is :times and needs_number(stem[..stem.size - size])
+  }
+
+  unit is not :other and stem.last() is none | some('a'..='z' | ':' | ',' | ')' | ']' | '*' | '#')
+}
+
+// Whether a number that comes next belongs to a stitch, as in "k2", or names a row.
+fn needs_number(marks: [u8]) -> Bool {
+  marks.last() is some('a'..='z') or before_row_numbers.any(phrase => marks.ends_with(phrase))
+}
+
+const before_row_numbers: [Str] = [
+  "-", "–", "0 - ", "0 – ", "0 to ", "rep row ", "rep rnd ", "rep round ", "repeat row ",
+  "repeat rnd ", "repeat round ",
+]
 
 // The size of the number that `marks` ends in.
 fn number_size(marks: [u8]) -> Size {
   marks.size - 1 - (marks.find_last_where(mark => not is_in_number(mark)) else -1)
 }
 
-fn counts_times(following: [u8]) -> Bool {
-  ["time", "more"].any(word => following.trim_start().starts_with(word))
+// What a list's numbers count. A length may be in rows.
+type Unit = times | length | other
+
+const length_units: [Str] = ["cm", "mm", "in", "\"", "”", "row", "rnd", "round"]
+
+fn unit_in(following: [u8]) -> Unit {
+  word = following.trim_start()
+  if (word.strip_prefix("more") else word).trim_start().starts_with("time") { return :times }
+  if length_units.any(unit => word.starts_with(unit)) { :length } else { :other }
 }

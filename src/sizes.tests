@@ -39,6 +39,42 @@ test "a missing number is a problem for its own size alone" {
   expect each_size("k2 ()", 2) == ["k2", "missing_number"]
 }
 
+test "deleting a number that touches its bracket leaves the other sizes' lines as they were" {
+  (before, after) = each(
+    ("Repeat rows 1-2 ", " more times"),
+    ("REP ROWS 1 TO 2 ", " MORE TIMES"),
+    ("Repeat rnds 1–2, ", " times"),
+    ("Repeat row 6 ", " times"),
+    ("k2 ", " times"),
+    ("(k1, p1) ", " times"),
+    ("Next ", " rows: knit"),
+    ("Repeat row 6 for ", " cm"),
+    ("# Chest: ", "\""),
+    ("k", ", p1"),
+  )
+  others: List<Text> = ["{before}4{after}", "{before}5{after}"]
+  expect each_size("{before}3(4, 5){after}", 3) == ["{before}3{after}"] + others
+  expect each_size("{before}(4, 5){after}", 3) == [Text("missing_number")] + others
+}
+
+test "deleting a number doesn't join two lists' numbers" {
+  expect each_size("Repeat rows 1-2(4) (5) times", 2)
+    == ["missing_number", "Repeat rows 1-4 5 times"]
+}
+
+test "a note's number isn't taken for a row's or a stitch's" {
+  (before, after) =
+    each(("# Work this row ", " times"), ("# Wrap up to ", " times"), ("# co", " more"))
+  expect each_size("{before}3 (4){after}", 2) == ["{before}3{after}", "{before}4{after}"]
+}
+
+test "every fraction is a part of a number" {
+  for fraction in "¼½¾⅐⅓⅜⅞".chars {
+    expect each_size("# 1{fraction} (2{fraction}, 7/2) in", 3)
+      == ["# 1{fraction} in", "# 2{fraction} in", "# 7/2 in"]
+  }
+}
+
 type Number = u16?
 type Numbers = List<Number> where 2 <= it.size <= 5
 
