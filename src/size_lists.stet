@@ -1,12 +1,51 @@
 // Finds a line's lists of sizes, such as "40 (44, 48)". A list has to be found in the same place
 // whatever its numbers are, or one size's edit would change the text around another's number.
+part proofs/size_lists
 
 // Offsets of a list. Its lead is the first size's number, if that's written before the bracket.
 pub data Place { start: Size, lead_end: Size?, open: Size, end: Size }
 
+// Whether a list with a place for each size is written here, in the line that `marks` outlines. Any
+// of its numbers may be missing, except as `can_lead` says.
+pub spec fn is_list(marks: [u8], place: Place, size_count: Size) -> Bool {
+  if not place.start <= place.open < place.end - 1 < marks.size <= longest { return false }
+
+  (before, inside) = (marks[..place.start], marks[place.open + 1..place.end - 1])
+  if closer_for(marks[place.open]) != marks[place.end - 1] { return false }
+  if not inside.all(mark => is_in_list(mark)) { return false }
+
+  entries = inside.count(mark => mark == ',') + 1
+  unit = unit_in(marks[place.end..])
+  lead_end = place.lead_end else {
+    follows_number = before.ends_with("0") or (before.ends_with("0 ") and unit is not :times)
+    return place.start == place.open and entries == size_count >= 2 and not follows_number
+  }
+
+  entries == size_count - 1
+    and place.start <= lead_end <= place.open
+    and can_lead(before, marks[place.start..lead_end], marks[lead_end..place.open], unit)
+}
+
+// Whether `number` is the first size's, when a `gap` and a bracket follow it.
+spec fn can_lead(before: [u8], number: [u8], gap: [u8], unit: Unit) -> Bool {
+  if before.size > longest or number_size(before) > 0 { return false }
+  if not number.all(mark => is_in_number(mark)) or (gap != "" and gap != " ") { return false }
+  if number.size > 0 {
+    return not (gap == " " and unit is :times and needs_number(before))
+  }
+
+  // A missing number that has a space on just one side could have been on the other side of it.
+  if gap == " " { return not keeps_space(before, unit) }
+  not before.ends_with(" ") or keeps_space(before[..before.size - 1], unit)
+}
+
 // Lists are found in this copy of a line, which is in lower case, and has a 0 for each byte of a
 // digit or a fraction. Fractions and decimals are for measurements in notes.
-pub fn outline(line: [u8]) -> List<u8> { List.filled_by(line.size, at => mark_at(line, at)) }
+pub fn outline(line: [u8]) -> List<u8> {
+  claim result == outline_of(line)
+
+  List.filled_by(line.size, at => mark_at(line, at))
+}
 
 fn mark_at(line: [u8], at: Size) -> u8 {
   require at < line.size
@@ -40,7 +79,11 @@ table closer_for(opener: u8) -> u8? {
 
 // `marks` is an outline, from the end of the list before.
 pub fn first(marks: [u8], size_count: Size) -> Place? {
+  claim result == first_before(marks, marks.size, size_count)
+
   for open in 0..marks.size {
+    invariant first_before(marks, open, size_count) is none
+
     if list_at(marks, open, size_count) is some(place) { return place }
   }
 
@@ -50,6 +93,8 @@ pub fn first(marks: [u8], size_count: Size) -> Place? {
 // Reads the list whose bracket opens at `open`.
 fn list_at(marks: [u8], open: Size, size_count: Size) -> Place? {
   require open < marks.size
+  claim never panics
+  claim if result is some(place) { place.open == open and place.fits(marks.size) }
 
   closer = try closer_for(marks[open])
   close = open + 1 + try marks[open + 1..].find_where(mark => not is_in_list(mark))
