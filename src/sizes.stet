@@ -3,7 +3,9 @@
 // A line is split into shared text and lists of numbers before anything else reads it. Each size
 // then gets a line of its own, with only its numbers, and is parsed, counted and exported from that
 // alone. This is what keeps one size's edits away from the others.
-import ./size_lists { Place }
+import ./size_lists { Place, first_before, is_list, longest, outline_of, place_at }
+
+part proofs/sizes
 
 // A range of bytes in a line.
 pub data Span { start: Size, end: Size }
@@ -19,9 +21,15 @@ pub type Piece = shared(Text) | numbers(List<Slot>, Span)
 pub type Problem = miscounted(found: Size, expected: Size) | missing_number
 
 pub fn split(line: Str, size_count: Size) -> List<Piece> {
+  claim result.map(piece => cut_of(piece)) == cuts(line, outline_of(line), size_count)
+
   marks = size_lists.outline(line)
   var pieces = List<Piece>(), done: Size = 0
   while size_lists.first(marks[done..], size_count) is some(place) {
+    invariant done <= line.size
+    invariant cuts(line, marks, size_count)
+      == pieces.map(piece => cut_of(piece)) + cuts(line.bytes[done..], marks[done..], size_count)
+
     span = Span { start: done + place.start, end: done + place.end }
     pieces.push(:shared(line[done..span.start]))
     pieces.push(:numbers(slots_at(line[done..], place, done), span))
@@ -34,6 +42,9 @@ pub fn split(line: Str, size_count: Size) -> List<Piece> {
 
 // `rest` is the line from `offset` on.
 fn slots_at(rest: Str, place: Place, offset: Size) -> List<Slot> {
+  proved require place.fits(rest.size)
+  claim texts_of(result) == numbers_at(rest, place)
+
   inside = slots_in(rest[place.open + 1..place.end - 1], offset + place.open + 1)
   end = place.lead_end else return inside
   span = Span { start: offset + place.start, end: offset + end }
@@ -41,6 +52,8 @@ fn slots_at(rest: Str, place: Place, offset: Size) -> List<Slot> {
 }
 
 fn slots_in(inside: Str, offset: Size) -> List<Slot> {
+  claim texts_of(result) == entries_in(inside)
+
   var slots = List<Slot>(), start = offset
   for entry in inside.split(',') {
     slots.push(Slot { text: entry.trim(), span: Span { start, end: start + entry.size } })
@@ -130,4 +143,62 @@ pub proof fn other_sizes_are_unchanged(
   require every at in 0..a.size { differs_only_for(a[at], b[at], edited) }
 
   claim line_for(a, other, count) == line_for(b, other, count)
+}
+
+spec fn entries_in(inside: [u8]) -> [[u8]] { inside.parts(',').map(entry => entry.trim()) }
+
+// Each size's number in the list at this place.
+pub spec fn numbers_at(line: [u8], place: Place) -> [[u8]] {
+  if not place.fits(line.size) { return [] }
+  inside = entries_in(line[place.open + 1..place.end - 1])
+  if place.lead_end is some(end) { [line[place.start..end]] + inside } else { inside }
+}
+
+// Whether two written lines differ only in the number for `edited`, in the list at `in_a` and
+// `in_b`.
+pub spec fn is_retyped(
+  a: [u8],
+  in_a: Place,
+  b: [u8],
+  in_b: Place,
+  edited: Size,
+  count: Size,
+) -> Bool {
+  (was, now) = (numbers_at(a, in_a), numbers_at(b, in_b))
+  is_list(outline_of(a), in_a, count)
+    and is_list(outline_of(b), in_b, count)
+    and a[..in_a.start] == b[..in_b.start]
+    and a[in_a.end..] == b[in_b.end..]
+    and was.size == now.size
+    and every size in 0..was.size { size == edited or was[size] == now[size] }
+}
+
+// Retyping one size's number doesn't change the line that another size is given.
+pub proof fn retyping_keeps_other_lines(
+  a: Str,
+  in_a: Place,
+  b: Str,
+  in_b: Place,
+  edited: Size,
+  other: Size,
+  count: Size,
+) {
+  require other != edited and is_retyped(a, in_a, b, in_b, edited, count)
+  require a.is_boundary(in_a.start) and b.is_boundary(in_b.start)
+  require split(a, count) returns _ and split(b, count) returns _
+  require line_for(split(a, count), other, count) returns _
+  require line_for(split(b, count), other, count) returns _
+
+  claim line_for(split(a, count), other, count) == line_for(split(b, count), other, count)
+
+  line_is_cut_at_list(a, in_a, count)
+  line_is_cut_at_list(b, in_b, count)
+  (was, now) = (split(a, count), split(b, count))
+  prove was.size == now.size
+  prove every at in 0..was.size { differs_only_for(was[at], now[at], edited) } by {
+    prove cut_of(was[at]) == cuts(a, outline_of(a), count)[at]
+    prove cut_of(now[at]) == cuts(b, outline_of(b), count)[at]
+  }
+
+  other_sizes_are_unchanged(was, now, edited, other, count)
 }

@@ -99,6 +99,16 @@ pub proof fn list_is_found(marks: [u8], place: Place, size_count: Size) {
   }
 }
 
+// `is_list` leaves out no list that the editor accepts.
+pub proof fn only_lists_are_found(marks: [u8], place: Place, size_count: Size) {
+  require place_at(marks, place.open, size_count) == place
+  require marks[place.open + 1..place.end - 1].count(mark => mark == ',')
+    == size_count - if place.lead_end is none { 1 } else { 2 }
+  claim is_list(marks, place, size_count)
+
+  bracket_is_read(marks, place.open, place.end, size_count)
+}
+
 // Nothing before a closing bracket matters to a lead.
 proof fn lead_ignores_earlier(before: [u8], cut: Int, unit: Unit) {
   require 0 < cut <= before.size <= longest and before[cut - 1] is ')' | ']'
