@@ -1,7 +1,10 @@
 // A whole pattern, counted in every size.
 import ./reading { Heading, Line }
 import ./size_names
+import ./size_lists { Place }
 import ./sizes { Piece }
+
+part proofs/pattern
 
 pub data SizedPattern { name: Text, lines: List<Line> }
 
@@ -14,22 +17,14 @@ pub type Pattern { pub readonly pieces: List<List<Piece>>, pub readonly sizes: L
     size.lines.size == @pieces.size and reading.is_counted(size.lines)
   }
 
-pub fn Pattern.new(text: Str) -> Pattern {
-  lines = text.split('\n').list()
-  heading_line = lines.find_where(line => size_names.parse(line) is not none)
-  names: List<Text> = lines.filter_map(line => size_names.parse(line)).first() else ["One size"]
+pub fn Pattern.new(text: Str) -> Pattern { Pattern.of_lines(text.split('\n').list()) }
 
-  // Sizes may be named by numbers, which aren't a list to pick from.
-  pieces = List.filled_by(lines.size, at => {
-    if at == heading_line { [Piece.shared(lines[at])] } else { sizes.split(lines[at], names.size) }
-  })
+fn Pattern.of_lines(lines: [Str]) -> Pattern {
+  claim is_pattern_of(result, lines)
 
-  sized = List.filled_by(names.size, size => {
-    heading =
-      heading_line.map(line => Heading { line, complaint: size_names.complaint(names, size) })
-    SizedPattern { name: names[size], lines: read_size(pieces, size, names.size, heading) }
-  })
-
+  naming = naming_in(lines)
+  pieces = List.filled_by(lines.size, at => naming.split(lines[at], at))
+  sized = List.filled_by(naming.names.size, size => naming.read_size(pieces, size))
   Pattern { pieces, sizes: sized }
 }
 
@@ -41,6 +36,63 @@ pub fn Pattern.problem_lines(self) -> List<Size> {
   List.filled_by(@pieces.size, line => Size(line)).filter(line => @has_problem_at(line))
 }
 
-fn read_size(pieces: [List<Piece>], size: Size, size_count: Size, heading: Heading?) -> List<Line> {
-  reading.read(pieces.map(line => sizes.line_for(line, size, size_count)), heading)
+// The sizes' names, and the line that gives them.
+data Naming { names: List<Text>, line: Size? }
+
+fn naming_in(lines: [Str]) -> Naming {
+  for at, line in lines {
+    if size_names.parse(line) is some(names) { return Naming { names, line: at } }
+  }
+
+  Naming { names: ["One size"], line: none }
+}
+
+// Sizes may be named by numbers, which aren't a list to pick from.
+fn Naming.split(self, text: Str, at: Size) -> List<Piece> {
+  if at == @line { [Piece.shared(text)] } else { sizes.split(text, @names.size) }
+}
+
+fn Naming.read_size(self, pieces: [List<Piece>], size: Size) -> SizedPattern {
+  claim every line in pieces { sizes.line_for(line, size, @names.size) returns _ }
+
+  heading = @line.map(line => Heading { line, complaint: size_names.complaint(@names, size) })
+  lines = pieces.map(line => sizes.line_for(line, size, @names.size))
+  SizedPattern { name: @names[size], lines: reading.read(lines, heading) }
+}
+
+// Retyping one size's number, on any line but the one that names the sizes, changes nothing in
+// another size: not its lines, its counts or its problems, which are all that its chart and its
+// export are made from.
+pub proof fn retyping_keeps_other_sizes(
+  a: [Str],
+  in_a: Place,
+  b: [Str],
+  in_b: Place,
+  line: Size,
+  edited: Size,
+  other: Size,
+) {
+  require line < a.size == b.size and every at in 0..a.size { at == line or a[at] == b[at] }
+  require size_names.parse(a[line]) is none and size_names.parse(b[line]) is none
+  require Pattern.of_lines(a) returns _ and Pattern.of_lines(b) returns _
+
+  spec was = Pattern.of_lines(a)
+  spec now = Pattern.of_lines(b)
+
+  require other < was.sizes.size and other != edited
+  require sizes.is_retyped(a[line], in_a, b[line], in_b, edited, was.sizes.size)
+  require a[line].is_boundary(in_a.start) and b[line].is_boundary(in_b.start)
+
+  claim now.sizes.get(other) == was.sizes[other]
+
+  count = was.sizes.size
+  prove naming_in(a) == naming_in(b)
+  prove naming_in(a).line != line
+  prove sizes.split(a[line], count) returns _ and sizes.split(b[line], count) returns _
+  prove identical(was.pieces[line], sizes.split(a[line], count))
+  prove identical(now.pieces[line], sizes.split(b[line], count))
+  prove sizes.line_for(was.pieces[line], other, count) returns _
+  prove sizes.line_for(now.pieces[line], other, count) returns _
+  sizes.retyping_keeps_other_lines(a[line], in_a, b[line], in_b, edited, other, count)
+  size_reads_own_lines(naming_in(a), was.pieces, now.pieces, other)
 }
