@@ -22,6 +22,8 @@ pub type App {
   pub notice: Notice? = none,
   pub dialog: Dialog? = none,
 }
+  // The counts are never those of an earlier text.
+  claim @pattern == Frozen.of(Pattern.new(@document.text()))
 
 pub fn App.new(name: Str, text: Str) -> App {
   document = Document.new(text)

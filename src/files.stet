@@ -39,6 +39,10 @@ data ChangedOnDisk {}
 // Asks first if something else has changed the file, unless the designer has said to `overwrite`
 // it.
 pub fn Files.save(self, edit app: App, overwrite: Bool = false) {
+  // Changes only count as saved once the file has been written, all at once.
+  claim before App.mark_saved(_) { io.update returned _ }
+  claim never uses files except [io.update]
+
   io.update(@pattern, found => {
     if found is some(bytes) and not overwrite and not holds(bytes, app.saved_text) {
       fail ChangedOnDisk {}

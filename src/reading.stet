@@ -62,8 +62,13 @@ pub spec fn is_count_of(counted: Tally, meaning: Meaning, above: [Meaning]) -> B
       counted.after == counted.before and counted.trouble is none
     :understood(:cast_on(stitches)) => counted.after == Needles { ahead: stitches }
     :understood(:finish) => counted.after == Needles { ahead: 0 }
-    :understood(:rows(label, written)) =>
-      exact_shape(written) is some(shape) and counted.knits([shape], label.times, written.stated)
+    :understood(:rows(label, written)) => exact_shape(written) is some(shape)
+      and counted.knits([shape], label.times, written.stated)
+      and if counted.trouble is some(:uneven(named, stitches, misfit)) {
+        named == shape
+          and stitches == counted.before?.ahead
+          and misfit == count.misfit(shape, stitches)
+      }
     :understood(:repeat(numbers, passes, _)) => {
       rows = rows_numbered(numbers.first, numbers.last, above)
       rows.size == numbers.last - numbers.first + 1 and match passes {
