@@ -83,6 +83,12 @@ test "a size that doesn't add up is named, and isn't exported" {
   expect not Fs.files.has("hat-S.txt")
 }
 
+test "a size's export isn't replaced by that of a size with nearly its name" {
+  expect edit_file("Sizes: S/M, S-M\nCast on 4 (6)", [export_sizes, quit]) == 0
+  expect Fs.files["hat-S-M.txt"] == "# Size S/M\nCast on 4 sts\n"
+  expect Stdout.out.contains("Not exported: S-M (line 1).")
+}
+
 test "an export that can't be written is reported" {
   Fs.free_bytes = 0
   expect edit_file(two_sizes, [export_sizes, quit]) == 0

@@ -143,11 +143,10 @@ fn lead_of(before: [u8], unit: Unit) -> Lead {
 // after it. That's what is left when the 3 is deleted from "rows 1-2 3(4, 5) times".
 fn keeps_space(stem: [u8], unit: Unit) -> Bool {
   size = number_size(stem)
-  if size > 0 {
-    return unit is :times and needs_number(stem[..stem.size - size])
-  }
-
-  unit is not :other and stem.last() is none | some('a'..='z' | ':' | ',' | ')' | ']' | '*' | '#')
+  if unit is :times and needs_number(stem[..stem.size - size]) { return true }
+  size == 0
+    and unit is not :other
+    and stem.last() is none | some('a'..='z' | ':' | ',' | ')' | ']' | '*' | '#')
 }
 
 // Whether a number that comes next belongs to a stitch, as in "k2", or names a row.

@@ -62,6 +62,11 @@ test "deleting a number doesn't join two lists' numbers" {
     == ["missing_number", "Repeat rows 1-4 5 times"]
 }
 
+test "a missing row number isn't the first size's place" {
+  pieces = split("rows 1- (4, 5) more times", 3)
+  expect size_at(pieces, "rows 1-".size, 3) is none and size_at(pieces, "rows 1- ".size, 3) == 0
+}
+
 test "a note's number isn't taken for a row's or a stitch's" {
   (before, after) =
     each(("# Work this row ", " times"), ("# Wrap up to ", " times"), ("# co", " more"))

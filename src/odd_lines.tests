@@ -1,0 +1,67 @@
+// Lines that nobody planned, made by typing and deleting anywhere in a good pattern.
+import ./explain
+import ./pattern { Pattern }
+import ./simple_pattern
+import ./sizes
+
+const good_lines: [Str] = [
+  "Row 3 (WS): k2, (yo, k2tog) to last 2 (4, 6), k2 (4, 6)",
+  "*sl1, k1, psso; rep from * 1(2, 3) more times, p to end",
+  "Next 2(0, 1) rnds: k1 tbl, [fan, (ssk) twice] x [1, 2, 1], knit to last st, w&t",
+  "Repeat rows 1-2 3(4, 5) more times — 12 (24, 36) sts",
+  "Repeat row 2 for 10½ (11, 12.5) cm  # or 4 (5, 6) in",
+  "bind off 2 sts, m1 2(3, 4) times, k to end, cast on 3",
+]
+
+const fragments: [Str] = [
+  "", " ", ",", "(", ")", "[", "]", "*", "0", "2", "½", "é", ".", ":", "-", " twice", ", turn",
+  ", psso", "sl1, ", "k0, ", " to end",
+]
+
+type Erased = Int where 0 <= it <= 8
+data Slip { at: u8, erased: Erased, fragment: u8 }
+type Slips = List<Slip> where it.size <= 3
+
+fn mistyped(choice: u8, slips: Slips) -> Text {
+  var line = Text(good_lines[choice % good_lines.size])
+  for slip in slips {
+    before = line.first_bytes(slip.at % (line.size + 1))
+    rest = line[before.size..]
+    after = rest[rest.first_chars(slip.erased).size..]
+    line = "{before}{fragments[slip.fragment % fragments.size]}{after}"
+  }
+
+  line
+}
+
+fn ending_in(line: Str) -> Pattern {
+  start = "Sizes: S, M, L\nStitch fan: uses 1, makes 3\nco 12 (24, 36)\nRows 1-2: knit\n"
+  Pattern.new(start + line)
+}
+
+test "the good lines add up" {
+  for line in good_lines { expect ending_in(line).problem_lines().is_empty() }
+}
+
+test "any line is explained, and if it adds up, so does its export" (choice: u8, slips: Slips) {
+  for size in ending_in(mistyped(choice, slips)).sizes {
+    line = size.lines[size.lines.size - 1]
+    expect explain.describe(line) is not none
+    if line.has_problem() { continue }
+
+    exported = Pattern.new(simple_pattern.write(size)).sizes[0]
+    expect exported.first_problem() is none
+    expect exported.lines.last()?.tally.after == line.tally.after
+  }
+}
+
+test "a digit that's typed on a size's number changes no other size" (choice: u8, slips: Slips) {
+  line = mistyped(choice, slips)
+  (pieces, before) = (sizes.split(line, 3), ending_in(line))
+  for caret in 0..=line.size {
+    if not line.is_boundary(caret) { continue }
+    edited = sizes.size_at(pieces, caret, 3) else continue
+    after = ending_in("{line[..caret]}7{line[caret..]}")
+    expect every size in 0..3 { size == edited or after.sizes[size] == before.sizes[size] }
+  }
+}
