@@ -93,6 +93,7 @@ pub fn work(blocks: [Block], passes: Size, start: Needles) -> Needles fails Snag
   spec rows = rows_of(blocks)
   var now = start, done: Size = 0
   while done < passes {
+    // Skipped or not, the passes that are done have led here.
     invariant done <= passes and after_passes(rows, done, start) == now
 
     proof passes_add_up(rows, done + 1, passes - done - 1, start)
@@ -137,7 +138,6 @@ fn work_block(block: Block, start: Needles) -> Needles fails Snag | TooLarge {
   // A range is so many passes of one row.
   if block.times != 1 {
     row = Block { ..block, times: 1 }
-    prove rows_of([row]) == [block.shape]
     return work([row], block.times, start) catch Snag(snag) {
       fail Snag { ..snag, row: block.number + snag.pass - 1, pass: 1 }
     }
@@ -176,7 +176,7 @@ fn steady_run(blocks: [Block], start: Needles, limit: Size) -> (Size, Needles) {
 
   var known: Size = 1, reached = first, beyond = limit + 1
   while known + 1 < beyond {
-    invariant 1 <= known < beyond <= limit + 1
+    // Every step up to `known` works, and not just those that the search has tried.
     invariant after_passes(rows, 2 * known, start) == reached
     invariant known == 1 or is_along(start, first, 2, after_two(rows, first))
 
@@ -186,7 +186,6 @@ fn steady_run(blocks: [Block], start: Needles, limit: Size) -> (Size, Needles) {
     if from is some(before)
         and two_passes(blocks, before) is some(after)
         and after == extended(start, first, steps) {
-      prove if known == 1 { before == first }
       proof stays_steady(rows, start, before, steps - 1, steps)
       (known, reached) = (steps, after)
     } else {

@@ -137,7 +137,6 @@ pub fn read(lines: [SizedLine], heading: Heading?) -> List<Line> {
     if doubt is none and (tally.after is none or tally.trouble is some(:uneven(..))) { doubt = at }
   }
 
-  prove counted.map(line => line.meaning) == meanings
   counted
 }
 

@@ -110,10 +110,6 @@ pub fn tally(task: Task, before: Needles?) -> Tally {
     }
   }
 
-  prove if task is :row(shape, _) {
-    after_passes([shape], 1, before) == passes.after_row(shape, before)
-  }
-
   match task {
     :nothing => Tally { before, after: before }
     :unknown => Tally { before, after: none }

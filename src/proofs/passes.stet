@@ -30,10 +30,7 @@ proof fn rows_add_up(earlier: [Shape], later: [Shape], start: Needles?) {
 pub proof fn copies_are_passes(shape: Shape, times: Int, start: Needles?) {
   claim after_rows(copies(shape, times), start) == after_passes([shape], times, start)
 
-  if times > 0 {
-    copies_are_passes(shape, times - 1, start)
-    rows_add_up(copies(shape, times - 1), [shape], start)
-  }
+  if times > 0 { copies_are_passes(shape, times - 1, start) }
 }
 
 proof fn blocks_add_up(blocks: [Block], at: Int) {
@@ -52,7 +49,6 @@ proof fn one_more_block(blocks: [Block], at: Int, start: Needles?) {
   claim if after is none { after_rows(rows_of(blocks), start) is none }
 
   block = blocks[at]
-  rows_add_up(rows_of(blocks[..at]), copies(block.shape, block.times), start)
   copies_are_passes(block.shape, block.times, after_rows(rows_of(blocks[..at]), start))
   blocks_add_up(blocks, at + 1)
   rows_add_up(rows_of(blocks[..at + 1]), rows_of(blocks[at + 1..]), start)
@@ -77,10 +73,6 @@ proof fn repeats_are_linear(shape: Shape, a: Int, b: Int, steps: Int, c: Int) {
     == stitches_used(shape, from) + steps * (stitches_used(shape, to) - stitches_used(shape, from))
   claim stitches_made(shape, end)
     == stitches_made(shape, from) + steps * (stitches_made(shape, to) - stitches_made(shape, from))
-
-  if shape.stretch is :repeat(each) {
-    prove c - shape.fixed.used - shape.unworked == (from + steps * (to - from)) * each.used
-  }
 }
 
 // If a row works on the first two of some evenly spaced counts and on the last, `d`, then it works
@@ -105,7 +97,6 @@ proof fn row_is_linear(
     to = repeats_in(shape, first.ahead)
     repeats_are_linear(shape, start.ahead, first.ahead, near, middle.ahead)
     repeats_are_linear(shape, start.ahead, first.ahead, far, last.ahead)
-    lies_between(to - from, near, far)
     lies_between(first.ahead - start.ahead, near, far)
     lies_between(
       first.behind + stitches_made(shape, to) - start.behind - stitches_made(shape, from),
@@ -171,7 +162,5 @@ proof fn stays_steady(rows: [Shape], start: Needles, last: Needles, far: Int, st
       near,
       far,
     )
-    prove after_passes(rows, 2 * steps - 1, start) == after_rows(rows, now)
-    prove after_passes(rows, 2 * steps, start) == after_two(rows, now)
   }
 }

@@ -26,9 +26,4 @@ proof fn size_reads_own_lines(naming: Naming, a: [List<Piece>], b: [List<Piece>]
   }
 
   claim naming.read_size(a, size) == naming.read_size(b, size)
-
-  prove identical(
-    a.map(line => sizes.line_for(line, size, count)),
-    b.map(line => sizes.line_for(line, size, count)),
-  )
 }

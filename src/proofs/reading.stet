@@ -58,7 +58,6 @@ proof fn task_is_counted(task: Task, meaning: Meaning, above: [Meaning], counted
 
   if task is :passes([block], 1, _) {
     passes.copies_are_passes(block.shape, block.times, counted.before)
-    prove rows_of([block]) == copies(block.shape, block.times)
   }
 }
 

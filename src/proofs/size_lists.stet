@@ -61,16 +61,6 @@ pub proof fn outline_is_cut(line: [u8], at: Int) {
   require at == line.size or line[at] is not 0x80..=0xbf or (at > 0 and line[at - 1] < 0x80)
   claim outline_of(line)[..at] == outline_of(line[..at])
   claim outline_of(line)[at..] == outline_of(line[at..])
-
-  prove every i in 0..at { mark_at(line, i) == mark_at(line[..at], i) }
-  prove every i in 0..line.size - at { mark_at(line, at + i) == mark_at(line[at..], i) }
-}
-
-proof fn number_is_measured(marks: [u8], start: Int) {
-  require 0 <= start <= marks.size <= longest
-  require start == 0 or not is_in_number(marks[start - 1])
-  require every at in start..marks.size { is_in_number(marks[at]) }
-  claim number_size(marks) == marks.size - start
 }
 
 proof fn bracket_is_read(marks: [u8], open: Int, end: Int, size_count: Size) {
@@ -83,8 +73,6 @@ proof fn bracket_is_read(marks: [u8], open: Int, end: Int, size_count: Size) {
       == Place { start, lead_end, open, end }
     none => place_at(marks, open, size_count) is none
   }
-
-  prove marks[open + 1..].find_where(mark => not is_in_list(mark)) == end - open - 2
 }
 
 pub proof fn list_is_found(marks: [u8], place: Place, size_count: Size) {
@@ -92,11 +80,6 @@ pub proof fn list_is_found(marks: [u8], place: Place, size_count: Size) {
   claim place_at(marks, place.open, size_count) == place
 
   bracket_is_read(marks, place.open, place.end, size_count)
-  if place.lead_end is some(end) {
-    number_is_measured(marks[..end], place.start)
-    prove lead_of(marks[..place.open], unit_in(marks[place.end..]))
-      == Lead { size: end - place.start, gap: place.open - end }
-  }
 }
 
 // `is_list` leaves out no list that the editor accepts.
@@ -116,7 +99,6 @@ proof fn lead_ignores_earlier(before: [u8], cut: Int, unit: Unit) {
 
   stem = if before.ends_with(" ") { before[..before.size - 1] } else { before }
   start = stem.size - number_size(stem)
-  number_is_measured(stem[cut..], start - cut)
   prove needs_number(stem[cut..start]) == needs_number(stem[..start])
 }
 
@@ -125,8 +107,6 @@ pub proof fn list_ignores_earlier(marks: [u8], place: Place, cut: Int, size_coun
   require 0 < cut <= place.open and marks[cut - 1] is ')' | ']'
   claim place.is_moved(cut, place_at(marks[cut..], place.open - cut, size_count))
 
-  bracket_is_read(marks, place.open, place.end, size_count)
-  bracket_is_read(marks[cut..], place.open - cut, place.end - cut, size_count)
   lead_ignores_earlier(marks[..place.open], cut, unit_in(marks[place.end..]))
 }
 
@@ -148,8 +128,6 @@ pub proof fn list_ignores_later(marks: [u8], open: Int, later: Place, size_count
 
   if (place_at(marks, open, size_count) else place_at(marks[..later.start], open, size_count))
       is some(place) {
-    prove every at in open + 1..place.end - 1 { is_in_list(marks[at]) }
-    prove place.end <= later.start
     bracket_is_read(marks, open, place.end, size_count)
     bracket_is_read(marks[..later.start], open, place.end, size_count)
     if marks[later.start] == ' ' {
