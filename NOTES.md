@@ -59,7 +59,8 @@ For now, the editor never changes what's typed.
   can't be read, or a range or repeat that goes wrong, it stops until the next cast-on.
 - The first row of a piece is on the right side unless it's marked `(WS)`, and so is every round. A
   range is charted as its first row, and a `Repeat` as a line of text.
-- Counts above 2^56, and repeats nested about 100 deep, are reported as problems.
+- Empty needles are a problem at the start of a line, but not part way through a range or a repeat.
+- Counts above 2^56 on one needle, and repeats nested about 100 deep, are reported as problems.
 - If the sizes don't fit in three quarters of the screen, the margin shows those around the chosen one.
 - Only the chosen size's explanation is ever cut, and only if it overflows the panel by itself. Its
   name is then cut first.
