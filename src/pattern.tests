@@ -77,3 +77,7 @@ test "rows that a size doesn't work don't change the side that faces it" {
 test "any text can be read" (text: Text) {
   expect Pattern.new(text).sizes.all(size => size.lines.size == text.count("\n") + 1)
 }
+
+test "“knit, turn” knits the whole row" {
+  expect last_line(["Cast on 40", "Row 1: knit, turn"]).tally.after?.ahead == 40
+}
