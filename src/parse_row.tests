@@ -91,6 +91,24 @@ test "a short row may leave stitches unworked" {
     == Shape { fixed: ten, stretch: :repeat(Repeat { used: 1, made: 1 }), unworked: 2 }
 }
 
+type Earlier = List<u8> where it.size <= 2
+
+// No count checks how far a short row goes, so it mustn't be guessed.
+test "a row never turns after knitting or purling for a distance that it doesn't give" (
+  earlier: Earlier,
+) {
+  steps = ["sl1, ", "p2, ", "(yo, ssk) twice; ", "k to last 4, ", "k, "]
+  before = earlier.map(at => steps[at % steps.size]).join("")
+  name = each("k", "p", "Knit", "purl") + each("", " tbl")
+  ending = each(", turn", ". Turn.", ", w&t")
+  text = before + name + ending
+  if before.is_empty() and ending != ", w&t" {
+    expect shape(text) == shape("k to end")
+  } else {
+    expect shape(text) fails Unreadable { .. }
+  }
+}
+
 test "the designer's own count is read" {
   var words =
     Words.new("k4" + each(" (4 sts)", ". 4 sts.", " — 4 sts", " [4 stitches]", ", turn = 4 sts"))
