@@ -29,6 +29,8 @@ For now, the editor never changes what's typed.
 ## Other rules
 - A full row is one that doesn't end in `turn` or `w&t`. Those are short rows, which may leave
   stitches unworked but can't use more than there are.
+- `k` or `p` with no number is one stitch, or the whole row if it's the only step, as in `knit, turn`.
+  After other steps, it can't come just before a turn.
 - Sizes are written as `40 (44, 48)`, `40 [44, 48]` or `[40, 44, 48]`. A bracket that holds only
   numbers is for sizes, and any other is a repeat.
 - `(k1, p1) 3 times` is worked 3 times in all. After the word "repeat" the number counts further

@@ -10,22 +10,36 @@ const manners: [Str] = ["tbl", "wyif", "wyib", "kwise", "pwise", "knitwise", "pu
 
 // Reads to the end of the line. `own` has the pattern's own abbreviations.
 pub fn parse(edit words: Words, own: [Stitch]) -> Row {
-  // "Knit" by itself means the whole row.
-  start = words.position()
-  starts_with_name = words.sees(["k", "p", "knit", "purl"])
-  var parsed = Row {}, is_just_a_name = false
+  var parsed = Row {}, ends_in_bare_name = false
   while not is_row_over(edit words, edit parsed) {
+    name_end = end_of_bare_name(words)
     add_part(edit words, own, edit parsed)
-    is_just_a_name = starts_with_name and words.position() == start + 1
+    ends_in_bare_name = words.position() == name_end
   }
 
   if parsed == Row { stated: parsed.stated } { fail words.expected("a stitch") }
   words.finish()
-  if is_just_a_name and parsed.ending is :full and parsed.before.pop() is some(step) {
-    parsed.repeat = OpenRepeat { step, last: 0 }
+  if not ends_in_bare_name { return parsed }
+
+  // "Knit" by itself means the whole row.
+  if parsed.repeat is none and parsed.before is [step] {
+    return Row { ..parsed, before: [], repeat: OpenRepeat { step, last: 0 } }
+  }
+
+  // In a short row, no count would show that "sl1, purl" was meant to go further than one stitch.
+  if parsed.ending is not :full {
+    fail Unreadable { message: "Say how far to go before the turn, as in “k1” or “k to end”." }
   }
 
   parsed
+}
+
+// If "knit" or "purl" comes next, returns the position at which it would end if it had no number.
+fn end_of_bare_name(words: Words) -> Size? {
+  if not words.sees(["k", "p", "knit", "purl"]) { return none }
+  var ahead: Size = 1
+  while words.sees(manners, ahead) { ahead += 1 }
+  words.position() + ahead
 }
 
 fn add_part(edit words: Words, own: [Stitch], edit parsed: Row) {
