@@ -81,3 +81,7 @@ test "any text can be read" (text: Text) {
 test "“knit, turn” knits the whole row" {
   expect last_line(["Cast on 40", "Row 1: knit, turn"]).tally.after?.ahead == 40
 }
+
+test "“sl m” doesn't make a stitch" {
+  expect last_line(["Cast on 40", "k10, sl m, k to end"]).tally.after?.total() != 41
+}
