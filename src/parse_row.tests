@@ -83,6 +83,12 @@ test "every abbreviation counts as knitters expect" {
   for name in names.words() { expect counts("({name})") == (used, made, 0, 0) }
 }
 
+test "a marker, however it's written, is either pointed out or changes no count" {
+  verb = each("", "sl ", "slip ", "SL ", "s ", "p ", "pl ", "place ", "remove ", "sl1 ", "s", "p")
+  text = "k10, " + verb + each("m", "M", "m pwise", "marker", "the marker") + ", k to end"
+  expect complaint(text) != "none" or shape(text) == shape("k10, k to end")
+}
+
 test "a short row may leave stitches unworked" {
   ten = Effect { used: 10, made: 10 }
   expect shape("k10, turn") == Shape { fixed: ten, stretch: :turn }
