@@ -45,7 +45,7 @@ For now, the editor never changes what's typed.
 - A pattern with no `Sizes:` line has one size. Size names have to differ in more than case and
   punctuation, since they name files.
 - One part of a row, at most, runs "to end" or "to last", and it may fit no times. Markers are
-  accepted but not tracked, so "to marker" is a problem.
+  accepted but not tracked, so "to marker" is a problem. So is `m` with no number, as in `sl m`.
 - A stitch of your own can't take a standard stitch's name, or a word such as `turn`, `rep` or `row`.
 - `psso` passes the latest slipped stitch that has another stitch after it.
 - `bo3` uses 3 stitches and makes none. The stitch that's then on the right needle counts as the

@@ -192,6 +192,10 @@ fn one_stitch(edit words: Words, own: [Stitch]) -> Step {
   stitch = stitches.find(name, own)
     else fail Unreadable { message: "“{name}” isn't a stitch that the editor knows." }
 
+  if name == "m" and not words.sees_number() {
+    fail Unreadable { message: "Write “m1” to make a stitch, or “pm” or “sm” for a marker." }
+  }
+
   var times: Size = 1
   if stitch.takes_count and words.sees_number() and not words.sees(["time", "times"], 1) {
     times = words.number()
