@@ -85,3 +85,8 @@ test "“knit, turn” knits the whole row" {
 test "“sl m” doesn't make a stitch" {
   expect last_line(["Cast on 40", "k10, sl m, k to end"]).tally.after?.total() != 41
 }
+
+test "“Repeat rnds” passes over later rows that have the same numbers" {
+  lines = ["Cast on 40", "Rnd 1: k2tog, k to end", "Row 1: knit", "Repeat rnd 1 5 more times"]
+  expect counts(lines) == [40, 39, 39, 34]
+}
