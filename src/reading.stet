@@ -36,19 +36,20 @@ pub data Heading { line: Size, complaint: Text? }
 // the knitter afterwards.
 data Parsed { meaning: Meaning, task: Task = :nothing, turns_over: Bool = false }
 
-// The latest rows with the numbers `first` to `last`, in the order that they're worked.
-pub spec fn rows_numbered(first: Int, last: Int, above: [Meaning]) -> [Shape] {
+// The latest rows, or rounds, with the numbers `first` to `last`, in the order that they're worked.
+pub spec fn rows_numbered(first: Int, last: Int, is_round: Bool, above: [Meaning]) -> [Shape] {
   decreases (above.size, max(last - first + 1, 0))
 
   if last < first { return [] }
   latest = above.last() else return []
   if latest is :understood(:rows(label, written))
+      and label.is_round == is_round
       and label.numbers is some(numbers)
       and numbers.first <= last <= numbers.last {
     shape = exact_shape(written) else return []
-    rows_numbered(first, last - 1, above) + [shape]
+    rows_numbered(first, last - 1, is_round, above) + [shape]
   } else {
-    rows_numbered(first, last, above[..above.size - 1])
+    rows_numbered(first, last, is_round, above[..above.size - 1])
   }
 }
 
@@ -69,8 +70,8 @@ pub spec fn is_count_of(counted: Tally, meaning: Meaning, above: [Meaning]) -> B
           and stitches == counted.before?.ahead
           and misfit == count.misfit(shape, stitches)
       }
-    :understood(:repeat(numbers, passes, _)) => {
-      rows = rows_numbered(numbers.first, numbers.last, above)
+    :understood(:repeat(numbers, passes, is_round)) => {
+      rows = rows_numbered(numbers.first, numbers.last, is_round, above)
       rows.size == numbers.last - numbers.first + 1 and match passes {
         :times(times, stated) => counted.knits(rows, times, stated)
         :to_length => counted.knits_to_length(rows)
@@ -193,8 +194,8 @@ fn parse(line: SizedLine, own: [Stitch], above: [Parsed]) -> Parsed {
     :cast_on(stitches) => (Task.cast_on(stitches), false)
     :finish => (Task.finish, false)
     :rows(label, written) => (rows_task(label, written), turns(label, written, label.times))
-    :repeat(numbers, passes, _) => {
-      (blocks, is_odd) = blocks_for(numbers, above)
+    :repeat(numbers, passes, is_round) => {
+      (blocks, is_odd) = blocks_for(numbers, is_round, above)
       match passes {
         :times(times, stated) => (Task.passes(blocks, times, stated), is_odd and times % 2 == 1)
         :to_length => (Task.to_length(blocks), false)
@@ -232,15 +233,15 @@ fn turns(label: Label, written: Row, times: Size) -> Bool {
 }
 
 // Finds the latest rows with these numbers, and whether one pass of them turns the work over.
-fn blocks_for(wanted: Numbers, above: [Parsed]) -> (List<Block>, Bool) {
+fn blocks_for(wanted: Numbers, is_round: Bool, above: [Parsed]) -> (List<Block>, Bool) {
   spec meanings = above.map(earlier => earlier.meaning)
-  claim if succeeds { are_blocks_for(result.0, wanted, meanings) }
+  claim if succeeds { are_blocks_for(result.0, wanted, is_round, meanings) }
 
   var blocks = List<Block>(), last = wanted.last, turns_over = false, has_gap = false
   for at, line in reverse above {
     invariant wanted.first <= last and rows_of(blocks.reversed()).size == wanted.last - last
-    invariant rows_numbered(wanted.first, wanted.last, meanings)
-      == rows_numbered(wanted.first, last, meanings[..at]) + rows_of(blocks.reversed())
+    invariant rows_numbered(wanted.first, wanted.last, is_round, meanings)
+      == rows_numbered(wanted.first, last, is_round, meanings[..at]) + rows_of(blocks.reversed())
     invariant is_numbered_from(blocks.reversed(), last + 1)
 
     if line.meaning is :understood(:rows(label, written))
@@ -257,7 +258,7 @@ fn blocks_for(wanted: Numbers, above: [Parsed]) -> (List<Block>, Bool) {
       first = max(numbers.first, wanted.first)
       times = last - first + 1
       block = Block { number: first, shape: written.shape(), times }
-      proof one_line_of_rows(wanted.first, block, meanings[..at + 1])
+      proof one_line_of_rows(wanted.first, block, is_round, meanings[..at + 1])
       proof one_block_before(block, blocks.reversed())
       prove (blocks + [block]).reversed() == [block] + blocks.reversed()
       blocks.push(block)

@@ -20,8 +20,8 @@ spec fn is_numbered_from(blocks: [Block], first: Int) -> Bool {
   }
 }
 
-spec fn are_blocks_for(blocks: [Block], wanted: Numbers, above: [Meaning]) -> Bool {
-  rows_of(blocks) == rows_numbered(wanted.first, wanted.last, above)
+spec fn are_blocks_for(blocks: [Block], wanted: Numbers, is_round: Bool, above: [Meaning]) -> Bool {
+  rows_of(blocks) == rows_numbered(wanted.first, wanted.last, is_round, above)
     and rows_of(blocks).size == wanted.last - wanted.first + 1
     and is_numbered_from(blocks, wanted.first)
 }
@@ -35,12 +35,13 @@ spec fn is_task_for(task: Task, meaning: Meaning, above: [Meaning]) -> Bool {
     :understood(:cast_on(stitches)) => task == :cast_on(stitches)
     :understood(:finish) => task is :finish
     :understood(:rows(label, written)) => is_rows_task(task, label, written)
-    :understood(:repeat(numbers, :times(times, stated), _)) => task is :passes(blocks, passes, said)
+    :understood(:repeat(numbers, :times(times, stated), is_round)) => task
+        is :passes(blocks, passes, said)
       and passes == times
       and said == stated
-      and are_blocks_for(blocks, numbers, above)
-    :understood(:repeat(numbers, :to_length, _)) =>
-      task is :to_length(blocks) and are_blocks_for(blocks, numbers, above)
+      and are_blocks_for(blocks, numbers, is_round, above)
+    :understood(:repeat(numbers, :to_length, is_round)) =>
+      task is :to_length(blocks) and are_blocks_for(blocks, numbers, is_round, above)
   }
 }
 
@@ -67,18 +68,19 @@ proof fn one_block_before(block: Block, later: [Block]) {
   if later.size > 0 { one_block_before(block, later[..later.size - 1]) }
 }
 
-proof fn one_line_of_rows(first: Int, block: Block, above: [Meaning]) {
+proof fn one_line_of_rows(first: Int, block: Block, is_round: Bool, above: [Meaning]) {
   require first <= block.number
   require above.last() is some(:understood(:rows(label, written)))
+    and label.is_round == is_round
     and label.numbers is some(numbers)
     and numbers.first <= block.number
     and block.number + block.times - 1 <= numbers.last
     and exact_shape(written) == block.shape
-  claim rows_numbered(first, block.number + block.times - 1, above)
-    == rows_numbered(first, block.number - 1, above) + copies(block.shape, block.times)
+  claim rows_numbered(first, block.number + block.times - 1, is_round, above)
+    == rows_numbered(first, block.number - 1, is_round, above) + copies(block.shape, block.times)
   decreases block.times
 
   if block.times > 0 {
-    one_line_of_rows(first, Block { ..block, times: block.times - 1 }, above)
+    one_line_of_rows(first, Block { ..block, times: block.times - 1 }, is_round, above)
   }
 }
