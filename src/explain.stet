@@ -1,5 +1,6 @@
 // Puts what the count found into words for the designer.
 import ./count { Misfit, Shape }
+import ./instruction
 import ./pattern { Pattern }
 import ./reading { Line }
 import ./row { sts }
@@ -78,7 +79,7 @@ fn describe_trouble(trouble: Trouble, in_rounds: Bool) -> Text {
     :uneven(shape, stitches, misfit) => describe_misfit(shape, stitches, misfit)
     :snag(snag) => {
       pass = if snag.pass > 1 { ", in repeat {snag.pass}" } else { "" }
-      noun = if in_rounds { "round" } else { "row" }
+      noun = instruction.row_noun(in_rounds)
       "At {noun} {snag.row}{pass}: {describe_misfit(snag.shape, snag.stitches, snag.misfit)}"
     }
     :misstated(stated, actual) => "It says {sts(stated)}, but leaves {actual}."

@@ -37,6 +37,10 @@ pub type Instruction =
 const row_words: [Str] = ["row", "rows"]
 const round_words: [Str] = ["round", "rounds", "rnd", "rnds"]
 
+pub fn row_noun(is_round: Bool) -> Text {
+  if is_round { "round" } else { "row" }
+}
+
 // Returns a line's instruction, and the note that follows it, with its #.
 pub fn cut_note(line: Str) -> (Str, Str) {
   at = line.bytes.find_or_end('#')

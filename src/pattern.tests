@@ -90,3 +90,9 @@ test "“Repeat rnds” passes over later rows that have the same numbers" {
   lines = ["Cast on 40", "Rnd 1: k2tog, k to end", "Row 1: knit", "Repeat rnd 1 5 more times"]
   expect counts(lines) == [40, 39, 39, 34]
 }
+
+test "a round isn't repeated as a row, or a row as a round" {
+  (label, noun) = each(("Rnd", "row"), ("Row", "round"))
+  expect last_line(["Cast on 2", "{label} 1: knit", "Repeat {noun} 1"]).meaning
+    == :unreadable("There's no {noun} 1 above to repeat, or it can't be read.")
+}

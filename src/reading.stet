@@ -237,6 +237,7 @@ fn blocks_for(wanted: Numbers, is_round: Bool, above: [Parsed]) -> (List<Block>,
   spec meanings = above.map(earlier => earlier.meaning)
   claim if succeeds { are_blocks_for(result.0, wanted, is_round, meanings) }
 
+  noun = instruction.row_noun(is_round)
   var blocks = List<Block>(), last = wanted.last, turns_over = false, has_gap = false
   for at, line in reverse above {
     invariant wanted.first <= last and rows_of(blocks.reversed()).size == wanted.last - last
@@ -245,13 +246,14 @@ fn blocks_for(wanted: Numbers, is_round: Bool, above: [Parsed]) -> (List<Block>,
     invariant is_numbered_from(blocks.reversed(), last + 1)
 
     if line.meaning is :understood(:rows(label, written))
+        and label.is_round == is_round
         and label.numbers is some(numbers)
         and numbers.first <= last <= numbers.last {
       // If something else is knitted between them, it isn't clear whether that's repeated too.
       // That includes the rest of this range.
       if has_gap or (not blocks.is_empty() and last < numbers.last) {
         fail Unreadable {
-          message: "To be repeated, row {last} has to come just before row {last + 1}.",
+          message: "To be repeated, {noun} {last} has to come just before {noun} {last + 1}.",
         }
       }
 
@@ -270,5 +272,5 @@ fn blocks_for(wanted: Numbers, is_round: Bool, above: [Parsed]) -> (List<Block>,
     }
   }
 
-  fail Unreadable { message: "There's no row {last} above to repeat, or it can't be read." }
+  fail Unreadable { message: "There's no {noun} {last} above to repeat, or it can't be read." }
 }

@@ -92,7 +92,7 @@ fn write_line(line: Line, size_name: Str) -> Text? {
 }
 
 fn write_numbers(numbers: Numbers, is_rounds: Bool) -> Text {
-  noun = if is_rounds { "round" } else { "row" }
+  noun = instruction.row_noun(is_rounds)
   if numbers.first == numbers.last { "{noun} {numbers}" } else { "{noun}s {numbers}" }
 }
 
