@@ -96,3 +96,15 @@ test "a round isn't repeated as a row, or a row as a round" {
   expect last_line(["Cast on 2", "{label} 1: knit", "Repeat {noun} 1"]).meaning
     == :unreadable("There's no {noun} 1 above to repeat, or it can't be read.")
 }
+
+test "a repeat doesn't reach past a row that has been written again" {
+  lines = [
+    "Cast on 40",
+    "Row 1: knit",
+    "Row 2: purl",
+    "Row 1: k2tog, k to end",
+    "Row 3: purl",
+    "Repeat rows 1-2 5 more times",
+  ]
+  expect last_line(lines).has_problem()
+}
