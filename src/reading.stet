@@ -36,21 +36,26 @@ pub data Heading { line: Size, complaint: Text? }
 // the knitter afterwards.
 data Parsed { meaning: Meaning, task: Task = :nothing, turns_over: Bool = false }
 
-// The latest rows, or rounds, with the numbers `first` to `last`, in the order that they're worked.
-pub spec fn rows_numbered(first: Int, last: Int, is_round: Bool, above: [Meaning]) -> [Shape] {
-  decreases (above.size, max(last - first + 1, 0))
-
-  if last < first { return [] }
-  latest = above.last() else return []
+// The latest row, or round, that has this number.
+spec fn row_numbered(number: Int, is_round: Bool, above: [Meaning]) -> Shape? {
+  latest = try above.last()
   if latest is :understood(:rows(label, written))
       and label.is_round == is_round
       and label.numbers is some(numbers)
-      and numbers.first <= last <= numbers.last {
-    shape = exact_shape(written) else return []
-    rows_numbered(first, last - 1, is_round, above) + [shape]
+      and numbers.first <= number <= numbers.last {
+    exact_shape(written)
   } else {
-    rows_numbered(first, last, is_round, above[..above.size - 1])
+    row_numbered(number, is_round, above[..above.size - 1])
   }
+}
+
+// The latest row for each of the numbers `first` to `last`. It's shorter if any is missing.
+pub spec fn rows_numbered(first: Int, last: Int, is_round: Bool, above: [Meaning]) -> [Shape] {
+  decreases max(last - first + 1, 0)
+
+  if last < first { return [] }
+  shape = row_numbered(last, is_round, above) else return []
+  rows_numbered(first, last - 1, is_round, above) + [shape]
 }
 
 // Whether a line's count is the one for what was read there.
