@@ -54,8 +54,8 @@ For now, the editor never changes what's typed.
   are for all the stitches on both needles.
 - A `Cast on` line starts a new piece, so the last has to end in `Bind off`, `Fasten off` or `Hold`.
   Within a row, `co5` adds stitches.
-- `Repeat rows` takes the latest rows with those numbers, which must have nothing knitted between
-  them. It never takes rounds, and `Repeat rounds` never takes rows.
+- `Repeat rows` takes the latest rows with those numbers, which must be in order, with nothing
+  knitted between them. It never takes rounds, and `Repeat rounds` never takes rows.
 - Rows that are repeated to a length mustn't change the count, and end on the side that they began on.
 - After an uneven row, counting goes on with its left-over stitches carried along. After a line that
   can't be read, or a range or repeat that goes wrong, it stops until the next cast-on.

@@ -106,5 +106,6 @@ test "a repeat doesn't reach past a row that has been written again" {
     "Row 3: purl",
     "Repeat rows 1-2 5 more times",
   ]
-  expect last_line(lines).has_problem()
+  expect last_line(lines).meaning
+    == :unreadable("There's no row 2 after the latest row 1, or it can't be read.")
 }

@@ -250,10 +250,18 @@ fn blocks_for(wanted: Numbers, is_round: Bool, above: [Parsed]) -> (List<Block>,
       == rows_numbered(wanted.first, last, is_round, meanings[..at]) + rows_of(blocks.reversed())
     invariant is_numbered_from(blocks.reversed(), last + 1)
 
+    proof other_lines_are_passed(wanted.first, last, is_round, meanings[..at + 1])
     if line.meaning is :understood(:rows(label, written))
         and label.is_round == is_round
         and label.numbers is some(numbers)
-        and numbers.first <= last <= numbers.last {
+        and numbers.first <= last
+        and wanted.first <= numbers.last {
+      if numbers.last < last {
+        fail Unreadable {
+          message: "There's no {noun} {last} after the latest {noun} {numbers.last}, or it can't be read.",
+        }
+      }
+
       // If something else is knitted between them, it isn't clear whether that's repeated too.
       // That includes the rest of this range.
       if has_gap or (not blocks.is_empty() and last < numbers.last) {
@@ -266,6 +274,7 @@ fn blocks_for(wanted: Numbers, is_round: Bool, above: [Parsed]) -> (List<Block>,
       times = last - first + 1
       block = Block { number: first, shape: written.shape(), times }
       proof one_line_of_rows(wanted.first, block, is_round, meanings[..at + 1])
+      proof other_lines_are_passed(wanted.first, first - 1, is_round, meanings[..at + 1])
       proof one_block_before(block, blocks.reversed())
       prove (blocks + [block]).reversed() == [block] + blocks.reversed()
       blocks.push(block)

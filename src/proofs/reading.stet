@@ -84,3 +84,17 @@ proof fn one_line_of_rows(first: Int, block: Block, is_round: Bool, above: [Mean
     one_line_of_rows(first, Block { ..block, times: block.times - 1 }, is_round, above)
   }
 }
+
+// The last line above makes no difference unless it has one of these rows.
+proof fn other_lines_are_passed(first: Int, last: Int, is_round: Bool, above: [Meaning]) {
+  require above.size > 0
+  claim rows_numbered(first, last, is_round, above)
+      == rows_numbered(first, last, is_round, above[..above.size - 1])
+    or (above.last() is some(:understood(:rows(label, _)))
+      and label.is_round == is_round
+      and label.numbers is some(numbers)
+      and max(first, numbers.first) <= min(last, numbers.last))
+  decreases max(last - first + 1, 0)
+
+  if first <= last { other_lines_are_passed(first, last - 1, is_round, above) }
+}
