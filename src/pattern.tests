@@ -109,3 +109,9 @@ test "a repeat doesn't reach past a row that has been written again" {
   expect last_line(lines).meaning
     == :unreadable("There's no row 2 after the latest row 1, or it can't be read.")
 }
+
+test "an instruction after a length isn't skipped" {
+  start = "Cast on 40\nRow 1: kfb, k to end\nRow 2: p2tog, p to end\nRepeat rows 1-2 for 10 cm"
+  expect Pattern.new(start + each(", then k2tog to end", ", ending with row 1")).problem_lines()
+    == [3]
+}
