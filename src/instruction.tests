@@ -39,6 +39,46 @@ test "rows are repeated a number of times, or to a length" {
     == :repeat(rows_1_to_4, :to_length, false)
 }
 
+test "a length can be given in the usual words" {
+  length = each(
+    "for 10cm.",
+    "for about 4 1/2 inches",
+    "for a total of 4 in (10 cm)",
+    "for another 10-12 cm / 4¾”",
+    "until the left front measures 10,5 cm from the cast-on edge",
+    "until work is approx. 30 cm from underarm, ending with a WS row",
+    "until piece measures 4 in from cast on, ending after row 4",
+  )
+  expect parse("Repeat rows 1-4 {length}", []) == :repeat(rows_1_to_4, :to_length, false)
+}
+
+test "nothing that could change the count hides in a length" {
+  work = each(
+    "{each(stitches.Standard.all).name} to end",
+    each(
+      "fan",
+      "knit",
+      "k2",
+      "decrease",
+      "increasing evenly",
+      "dec every 2 cm",
+      "bind off",
+      "cast on 5",
+      "hold",
+      "turn",
+      "row 3",
+      "ending with row 1",
+      "rows 1-4",
+      "3 times",
+      "twice",
+      "40 sts",
+    ),
+  )
+  joiner = each(" ", ", ", ". ", ": ", " then ", " and ")
+  length = each("for 10 cm{joiner}{work}", "until {work}{joiner}it measures 10 cm")
+  expect complaint("Repeat rows 1-4 {length}") != "none"
+}
+
 test "a pattern can define a stitch" {
   :define(stitch) =
     parse("Stitch Fan: uses 1, makes 5  # k, yo, k, yo, k in one", []) else panic("no")
