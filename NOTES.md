@@ -57,6 +57,8 @@ For now, the editor never changes what's typed.
 - `Repeat rows` takes the latest rows with those numbers, which must be in order, with nothing
   knitted between them. It never takes rounds, and `Repeat rounds` never takes rows.
 - Rows that are repeated to a length mustn't change the count, and end on the side that they began on.
+  A length may say what's measured, from where, and that it ends on a side or on the repeat's last row.
+  Any other words are a problem.
 - After an uneven row, counting goes on with its left-over stitches carried along. After a line that
   can't be read, or a range or repeat that goes wrong, it stops until the next cast-on.
 - The first row of a piece is on the right side unless it's marked `(WS)`, and so is every round. A

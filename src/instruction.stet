@@ -1,5 +1,6 @@
 // Reads one line of a pattern, after one size's numbers have been picked for it.
 import ./count { Effect, to_count }
+import ./length
 import ./parse_row
 import ./row { Row }
 import ./stitches { Stitch }
@@ -131,12 +132,7 @@ fn repeat(edit words: Words) -> Instruction {
   numbers = parse_numbers(edit words)
   _ = words.eat([","])
   if words.eat(["for", "until"]) {
-    if not is_length(edit words) {
-      fail Unreadable {
-        message: "Give a length, as in “for 10 cm”, or a count, as in “5 more times (60 sts)”.",
-      }
-    }
-
+    length.read(edit words, numbers.last)
     return :repeat(numbers, :to_length, is_rounds)
   }
 
@@ -145,21 +141,6 @@ fn repeat(edit words: Words) -> Instruction {
   stated = parse_row.stated_count(edit words)
   words.finish()
   :repeat(numbers, :times(times, stated), is_rounds)
-}
-
-// Takes the rest of the line, which has to give a measurement and no number of stitches.
-fn is_length(edit words: Words) -> Bool {
-  var has_measurement = false
-  while not words.is_done() {
-    if words.eat_unit() { return false }
-    is_number = words.sees_number() or words.sees(["¼", "½", "¾"])
-    _ = words.skip()
-    if is_number and words.eat(["cm", "mm", "in", "inch", "inches", "\"", "”"]) {
-      has_measurement = true
-    }
-  }
-
-  has_measurement
 }
 
 // Returns true for a round.

@@ -88,7 +88,7 @@ pub fn stated_count(edit words: Words) -> Size? {
 }
 
 // Takes an opening bracket if one comes next, and returns the one that closes it.
-fn opened_bracket(edit words: Words) -> Text? {
+pub fn opened_bracket(edit words: Words) -> Text? {
   if words.eat(["("]) { ")" } else if words.eat(["["]) { "]" } else { none }
 }
 

@@ -1,0 +1,77 @@
+// Reads the length in "Repeat rows 1-4 until it measures 10 cm from the edge". None of its words
+// are counted, so it can only have those that do nothing to the stitches.
+import ./parse_row
+import ./words { Unreadable, Words }
+
+const lead_in: [Str] = [
+  "the", "it", "left", "right", "measures", "is", "a", "total", "of", "another", "further", "about",
+  "approx", "approximately", "at", "least", ".",
+]
+
+const fractions: [Str] = ["¼", "½", "¾", "⅓", "⅔", "⅛", "⅜", "⅝", "⅞"]
+const units: [Str] = ["cm", "mm", "in", "inch", "inches", "\"", "”"]
+
+// Takes the rest of the line, after "for" or "until". `last_row` is the last that's repeated.
+pub fn read(edit words: Words, last_row: Size) {
+  while words.eat(lead_in) {}
+  if words.sees(["measures", "is"], 1) { _ = words.word("the piece's name") }
+  while words.eat(lead_in) {}
+
+  measurement(edit words)
+  if words.eat(["/", "or"]) { measurement(edit words) }
+  if parse_row.opened_bracket(edit words) is some(closer) {
+    measurement(edit words)
+    words.need(closer)
+  }
+
+  _ = words.eat(["long", "more"]) or words.eat_phrase(["in", "all"])
+  if words.eat(["from"]) { starting_point(edit words) }
+  _ = words.eat([","])
+  if words.eat(["ending"]) { ending(edit words, last_row) }
+  words.finish()
+}
+
+// Reads "10 cm", "4 1/2 in" or "10-12 cm".
+fn measurement(edit words: Words) {
+  var has_number = false
+  while words.sees_number() or words.sees(fractions) {
+    has_number = true
+    _ = words.skip()
+    _ = words.eat([".", ",", "/", "-", "–", "to"])
+  }
+
+  if not has_number or not words.eat(units) {
+    fail Unreadable {
+      message: "Give a length, as in “for 10 cm”, or a count, as in “5 more times (60 sts)”.",
+    }
+  }
+}
+
+// Reads "the underarm" or "the cast-on edge".
+fn starting_point(edit words: Words) {
+  _ = words.eat(["the"])
+  if not (words.eat_phrase(["cast", "on"]) or words.eat_phrase(["cast", "-", "on"])) {
+    _ = words.word("the place that it's measured from")
+  }
+
+  _ = words.eat(["edge"])
+}
+
+// Reads "with a WS row" or "after row 4".
+fn ending(edit words: Words, last_row: Size) {
+  _ = words.eat(["with", "on", "after"])
+  _ = words.eat(["a", "the"])
+  if words.eat(["rs", "ws"])
+      or words.eat_phrase(["right", "side"])
+      or words.eat_phrase(["wrong", "side"]) {
+    _ = words.eat(["row"])
+    return
+  }
+
+  if not words.eat(["row", "round", "rnd"]) { fail words.expected("a row or a side") }
+  if words.number() != last_row {
+    fail Unreadable {
+      message: "Only whole repeats are counted, so put the rows after them on another line.",
+    }
+  }
+}
