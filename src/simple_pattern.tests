@@ -69,3 +69,8 @@ test "a repeat of one psso keeps its brackets" {
 test "a row that works no stitches is still a row" {
   expect exported("co 4\nk0, turn\nRow 2: p0", 0).lines()[2] == "Row 2: k0 (4 sts)"
 }
+
+test "a part of the first size's length isn't exported in another's" {
+  text = "Sizes: S, M, L\nco 4\nRow 1: knit\nRepeat row 1 for 4 1/2 (5, 6) in"
+  expect not (exported(text, 1) catch NotReady(_) { "" }).contains("4 5 in")
+}
