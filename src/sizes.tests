@@ -80,6 +80,21 @@ test "every fraction is a part of a number" {
   }
 }
 
+test "however a measurement is written, each size gets its own, or else none does" (
+  wholes: [u8; 3],
+) {
+  forms = ["", ".5", "½", " ½", " 1/2", " 15/16", ",5", ",200", " 200"]
+  (first, rest) = (each(forms), each(forms))
+  numbers = List.filled_by(3, size => "{wholes[size]}{if size == 0 { first } else { rest }}")
+  (before, after) = each(("Repeat row 1 for ", " in"), ("# Yarn: ", " m"), ("# Chest ", ""))
+  pieces = split("{before}{numbers[0]} ({numbers[1]}, {numbers[2]}){after}", 3)
+  lines = List.filled_by(3, size => line_for(pieces, size, 3))
+  if lines.any(line => line.problem is none) or not (first.has(' ') or (first + rest).has(',')) {
+    expect lines
+      == numbers.map(number => SizedLine { text: before + number + after, problem: none })
+  }
+}
+
 type Number = u16?
 type Numbers = List<Number> where 2 <= it.size <= 5
 
