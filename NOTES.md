@@ -38,6 +38,8 @@ For now, the editor never changes what's typed.
 - Every line is an instruction or a `#` note. Any other prose is a problem.
 - A list needs one number for each size. A lone number in brackets is left as text, unless there are
   two sizes, or it follows a number in a pattern with several.
+- A list can't come straight after another number, unless it counts times or stitches. So
+  `4 1/2 (5, 6) in` and `1,200 (900, 950) m` are problems, and need `4½` or `4.5`, and `1200`.
 - A number that's deleted is a problem for its size alone. Anything but a number in a list, or a
   changed comma, stops it being that list for every size.
 - A row's number, or one that's joined to a stitch, is never a number of times. So in

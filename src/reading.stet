@@ -214,6 +214,8 @@ fn parse(line: SizedLine, own: [Stitch], above: [Parsed]) -> Parsed {
 fn describe(problem: sizes.Problem) -> Text {
   match problem {
     :missing_number => "A number is missing."
+    :follows_number =>
+      "A list follows another number. Write the first size's as one, like 4½, 4.5 or 1200."
     :miscounted(found, 1) =>
       "A list has {found} numbers. Name the sizes first, as in “Sizes: S (M, L)”."
     :miscounted(found, expected) => "A list has {found} numbers, but there are {expected} sizes."

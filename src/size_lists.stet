@@ -174,3 +174,13 @@ fn unit_in(following: [u8]) -> Unit {
   if (word.strip_prefix("more") else word).trim_start().starts_with("time") { return :times }
   if length_units.any(unit => word.starts_with(unit)) { :length } else { :other }
 }
+
+// Whether the list between these texts may start part way through the first size's number, as in
+// "4 1/2 (5, 6) in" or "1,200 (900, 950) m". A count of times or stitches often follows a number.
+pub fn may_split_number(before: Str, after: Str) -> Bool {
+  (earlier, later) = (outline(before), outline(after))
+  (earlier.ends_with("0 ") or earlier.ends_with("0,"))
+    and not before.ends_with("/ ")
+    and unit_in(later) is not :times
+    and not later.trim_start().starts_with("st")
+}

@@ -18,7 +18,7 @@ pub data Slot { text: Text, span: Span }
 
 pub type Piece = shared(Text) | numbers(List<Slot>, Span)
 
-pub type Problem = miscounted(found: Size, expected: Size) | missing_number
+pub type Problem = miscounted(found: Size, expected: Size) | missing_number | follows_number
 
 pub fn split(line: Str, size_count: Size) -> List<Piece> {
   claim result.map(piece => cut_of(piece)) == cuts(line, outline_of(line), size_count)
@@ -70,6 +70,10 @@ fn Piece.text_for(self, size: Size) -> Text {
   }
 }
 
+fn Piece.shared_text(self) -> Text? {
+  if self is :shared(text) { text } else { none }
+}
+
 fn Piece.problem_for(self, size: Size, size_count: Size) -> Problem? {
   :numbers(slots, _) = self else return none
   if slots.size != size_count { return :miscounted(slots.size, size_count) }
@@ -82,8 +86,18 @@ pub data SizedLine { text: Text, problem: Problem? }
 pub fn line_for(pieces: [Piece], size: Size, size_count: Size) -> SizedLine {
   SizedLine {
     text: pieces.map(piece => piece.text_for(size)).join(""),
-    problem: pieces.filter_map(piece => piece.problem_for(size, size_count)).first(),
+    problem: pieces.filter_map(piece => piece.problem_for(size, size_count)).first()
+      else problem_between(pieces.filter_map(piece => piece.shared_text())),
   }
+}
+
+// There's a list between each of these texts and the next.
+fn problem_between(shared: [Text]) -> Problem? {
+  for at in 1..shared.size {
+    if size_lists.may_split_number(shared[at - 1], shared[at]) { return :follows_number }
+  }
+
+  none
 }
 
 // The size whose number is at this offset in the line.

@@ -19,6 +19,7 @@ test each_size {
   "Repeat rows 1-2 3 (4) times", 2  => ["Repeat rows 1-2 3 times", "Repeat rows 1-2 4 times"]
   "k2. [4, 6] sts", 2               => ["k2. 4 sts", "k2. 6 sts"]
   "# Length 12.5 (13½) cm", 2       => ["# Length 12.5 cm", "# Length 13½ cm"]
+  "# 10 (13) cm / 4 (5) in", 2      => ["# 10 cm / 4 in", "# 13 cm / 5 in"]
   "# By Ann (2026)", 3              => ["# By Ann (2026)", "# By Ann (2026)", "# By Ann (2026)"]
   "# US 6 (4)", 1                   => ["# US 6 (4)"]
 }
