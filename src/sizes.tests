@@ -20,6 +20,8 @@ test each_size {
   "k2. [4, 6] sts", 2               => ["k2. 4 sts", "k2. 6 sts"]
   "# Length 12.5 (13½) cm", 2       => ["# Length 12.5 cm", "# Length 13½ cm"]
   "# 10 (13) cm / 4 (5) in", 2      => ["# 10 cm / 4 in", "# 13 cm / 5 in"]
+  "# 10 (13) cm/4 (5) in", 2        => ["# 10 cm/4 in", "# 13 cm/5 in"]
+  "# Needles 4 (5)/6 (7)", 2        => ["# Needles 4/6", "# Needles 5/7"]
   "# By Ann (2026)", 3              => ["# By Ann (2026)", "# By Ann (2026)", "# By Ann (2026)"]
   "# US 6 (4)", 1                   => ["# US 6 (4)"]
 }
