@@ -98,6 +98,14 @@ test "however a measurement is written, each size gets its own, or else none doe
   }
 }
 
+// A dot that touches the second list is its decimal point, as in ".5 (1)".
+test "whatever comes between two lists is in every size's line" (numbers: [u8; 4]) {
+  unit = each("", "cm", " in", "\"", "”")
+  between = unit + each("/", " / ", "./", ". ", ", ", "; ", ":", "-", " x ", "×", " or ")
+  [a, b, c, d] = numbers
+  expect each_size("# {a} ({b}){between}{c} ({d})", 2) == ["# {a}{between}{c}", "# {b}{between}{d}"]
+}
+
 type Number = u16?
 type Numbers = List<Number> where 2 <= it.size <= 5
 
