@@ -50,7 +50,17 @@ pub fn outline(line: [u8]) -> List<u8> {
 fn mark_at(line: [u8], at: Size) -> u8 {
   require at < line.size
 
-  if line[at] is '0'..='9' | '/' or is_in_fraction(line, at) { '0' } else { line[at].lower_ascii() }
+  is_numeral = line[at].is_digit() or is_fraction_bar(line, at) or is_in_fraction(line, at)
+  if is_numeral { '0' } else { line[at].lower_ascii() }
+}
+
+// A slash after a word or a list comes between two measurements, as in "10 (13) cm/4 (5) in".
+fn is_fraction_bar(line: [u8], at: Size) -> Bool {
+  require at < line.size
+
+  line[at] == '/'
+    and at > 0
+    and line[at - 1] is not 'a'..='z' | 'A'..='Z' | ')' | ']' | '.' | '"' | 0x9d  // the end of ”
 }
 
 fn is_in_fraction(line: [u8], at: Size) -> Bool {

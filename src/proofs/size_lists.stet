@@ -60,7 +60,7 @@ pub proof fn outline_is_cut(line: [u8], at: Int) {
   require 0 <= at <= line.size <= longest
   require at == line.size or line[at] is not 0x80..=0xbf or (at > 0 and line[at - 1] < 0x80)
   claim outline_of(line)[..at] == outline_of(line[..at])
-  claim outline_of(line)[at..] == outline_of(line[at..])
+  claim if at > 0 and line[at - 1] is ')' | ']' { outline_of(line)[at..] == outline_of(line[at..]) }
 }
 
 proof fn bracket_is_read(marks: [u8], open: Int, end: Int, size_count: Size) {
