@@ -17,3 +17,47 @@ test "deleting the whole of the first size's count leaves the other sizes as the
   expect app.pattern.problem_lines() == [3] and app.pattern.sizes[1..] == others
   expect app.pattern.sizes[0].first_problem() == 3
 }
+
+const befores: [Str] = [
+  "Cast on ", "k", "k2 ", "knit 2 ", "k to last 2, k2 ", "(k1, p1)", "(k1, p1) ", "Next ",
+  "Rows 1-", "Repeat rows 1-2 ", "Repeat row 1 for ", "# use ", "# Chest:", "# é ",
+  "# 1 (2, 3) cm/", "# at. ",
+]
+
+const afters: [Str] = ["", " sts", " times", " more times", " cm", " rows: knit", " balls"]
+
+test "no other size changes while a number is deleted and retyped, or that's undone and redone" (
+  before_choice: u8,
+  after_choice: u8,
+  number: u8,
+) {
+  (before, after) = (befores[before_choice % befores.size], afters[after_choice % afters.size])
+  (edited, opening, closing) = each(
+    (0, "", "(4, 5)"),
+    (0, "", " (4, 5)"),
+    (0, "[", ", 4, 5]"),
+    (1, "3(", ", 5)"),
+    (2, "3 (4, ", ")"),
+  )
+  (head, digits, tail) = (before + opening, "{number}", closing + after)
+  line = head + digits + tail
+  key = each(tui.Key.backspace, :delete)
+  var app = editing(line, if key is :delete { head.size } else { head.size + digits.size })
+
+  // In "k3 (4, 5) times" the 3 is every size's, and so isn't in the list.
+  pieces = copy app.pattern.pieces[3]
+  if sizes.size_at(pieces, head.size, 3) != edited { return }
+
+  was = copy app.pattern.sizes
+  presses = List.filled(digits.size, (key, tui.Mods.plain))
+    + [(tui.Key.char('7'), tui.Mods.plain)]
+    + List.filled(5, (tui.Key.char('z'), tui.Mods.ctrl))
+    + List.filled(5, (tui.Key.char('r'), tui.Mods.ctrl))
+  for at, (pressed, mods) in presses {
+    app.press(pressed, mods)
+    expect every size in 0..3 { size == edited or app.pattern.sizes[size] == was[size] }
+    if at == digits.size + 5 { expect app.document.text() == start + line }
+  }
+
+  expect app.document.text().replace(" ", "") == "{start}{head}7{tail}".replace(" ", "")
+}
