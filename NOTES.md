@@ -1,16 +1,7 @@
 # Notes
 
 ## Open questions about the spec
-Should the editor put a space in the place of a deleted number? Rule 3 can't always be kept from the
-text alone, because deleting the whole of a number that comes before a bracket can leave a line that
-means something else. Until the number is typed again:
-- `k2 38(40, 42) sts` becomes the good row `k2 (40, 42) sts`, and `knit 2 3(4, 5) times` becomes
-  `knit 2 (4, 5) times`, so the other sizes change. That takes a number just before, with no comma
-  between them. Writing `38 (40, 42)` avoids it.
-- A note, a row's label or a length may lose or gain a space in the other sizes' exports, as
-  `# use 3(4, 5) balls` gives `# use4 balls`.
-
-For now, the editor never changes what's typed.
+None.
 
 ## Rules that must always hold
 1. A full row is accepted only if it uses exactly the stitches that the row before left, in every
@@ -42,6 +33,8 @@ For now, the editor never changes what's typed.
   `4 1/2 (5, 6) in` and `1,200 (900, 950) m` are problems, and need `4½` or `4.5`, and `1200`.
 - A number that's deleted is a problem for its size alone. Anything but a number in a list, or a
   changed comma, stops it being that list for every size.
+- Deleting the whole of the number before a bracket adds or removes a space there, if the other sizes
+  would otherwise change. So deleting the 38 in `k2 38(40, 42) sts` leaves two spaces, and not `k2 (40, 42)`.
 - A row's number, or one that's joined to a stitch, is never a number of times. So in
   `Repeat rows 1-2 (4, 5) more times` and `k2 (4, 5) times`, the first size's number is missing.
 - A pattern with no `Sizes:` line has one size. Size names have to differ in more than case and

@@ -41,11 +41,13 @@ pub fn App.mark_saved(edit self) { @saved_text = @document.text() }
 
 // Returns false if the event isn't one that edits text or moves the caret.
 pub fn App.handle(edit self, event: tui.Event) -> Bool {
-  before = @document.text()
+  before = copy @document
   if not @document.handle(event) { return false }
 
-  after = @document.text()
-  if after != before { @pattern = Frozen.of(Pattern.new(after)) }
+  if @document.text() != before.text() {
+    @document = keeping_sizes_apart(before, @document, event, @pattern.sizes.size)
+    @pattern = Frozen.of(Pattern.new(@document.text()))
+  }
 
   // The caret chooses the size whose number it's on. An edit may also have removed the chosen size.
   caret = @document.caret()
@@ -53,6 +55,25 @@ pub fn App.handle(edit self, event: tui.Event) -> Bool {
   @size = sizes.size_at(@pattern.pieces[caret.line], caret.offset, size_count)
     else min(@size, size_count - 1)
   true
+}
+
+// The event turned `before` into `after`. If it deleted one size's number in a way that changes the
+// others, it's done again on a line where it can't.
+fn keeping_sizes_apart(
+  take before: Document,
+  take after: Document,
+  event: tui.Event,
+  size_count: Size,
+) -> Document {
+  // Undo and redo have to bring back just the text that there was.
+  caret = after.caret()
+  if document.is_undo_or_redo(event) or caret.line != before.caret().line { return after }
+
+  change = sizes.change_before_deleting(before.line(), after.line(), caret.offset, size_count)
+    else return after
+  before.change_line(change)
+  _ = before.handle(event)
+  before
 }
 
 // Goes round from the last size to the first, or back if `step` is negative.

@@ -61,3 +61,29 @@ test "no other size changes while a number is deleted and retyped, or that's und
 
   expect app.document.text().replace(" ", "") == "{start}{head}7{tail}".replace(" ", "")
 }
+
+test "the space before a bracket is changed only if the other sizes need it" {
+  (before, after, left) = each(
+    ("Cast on 3", "(4, 5)", "Cast on  (4, 5)"),
+    ("# Chest:3", " (4, 5) cm", "# Chest:(4, 5) cm"),
+    ("Cast on 3", " (4, 5)", "Cast on  (4, 5)"),
+    ("k3", "(4, 5)", "k(4, 5)"),
+    ("Cast on 38", "(4, 5)", "Cast on 3(4, 5)"),
+  )
+  var app = editing(before + after, before.size)
+  app.press(:backspace)
+  expect app.document.line() == left and app.document.caret().offset == before.size - 1
+}
+
+test "a number that's cut can be put back" {
+  var app = editing("Cast on 38(4, 5)", "Cast on 38".size)
+  for key in "wy".chars { app.press(:char(key), :ctrl) }
+  expect app.document.line() == "Cast on 38 (4, 5)"
+}
+
+test "undoing a number that was typed before a bracket leaves just what was there" {
+  var app = editing("k2 (4, 5) sts", "k2 ".size)
+  app.press(:char('3'))
+  app.press(:char(each('z', '-', '/', '_')), :ctrl)
+  expect app.document.line() == "k2 (4, 5) sts"
+}

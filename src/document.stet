@@ -1,5 +1,6 @@
 // The text of the pattern, with its caret and its undo history.
 import extra/tui
+import ./sizes { Change }
 
 pub type Document { editor: tui.Editor }
 
@@ -29,6 +30,20 @@ pub fn Document.go_to_line(edit self, line: Size) {
   @editor.set_cursor(text.split_inclusive('\n').first_items(line).sum(above => above.size))
 }
 
+// The line that the caret is on.
+pub fn Document.line(self) -> Text {
+  before = @editor.before_cursor
+  before[before.size - @caret().offset..] + @editor.after_cursor.cut('\n').0
+}
+
+// The change is later in the caret's line, and the caret stays where it is.
+pub fn Document.change_line(edit self, change: Change) {
+  cursor = @editor.before_cursor.size
+  line_start = cursor - @caret().offset
+  _ = @editor.replace(line_start + change.span.start, line_start + change.span.end, change.text)
+  @editor.set_cursor(cursor)
+}
+
 // Returns false if the event isn't one that edits text or moves the caret.
 pub fn Document.handle(edit self, event: tui.Event) -> Bool {
   match event {
@@ -43,6 +58,11 @@ pub fn Document.handle(edit self, event: tui.Event) -> Bool {
   }
 
   true
+}
+
+// All but Ctrl-Z and Ctrl-R are tui's own keys for undo.
+pub fn is_undo_or_redo(event: tui.Event) -> Bool {
+  event is :key(:char('z' | 'r' | '-' | '/' | '_'), :ctrl)
 }
 
 const lines_per_page = 10

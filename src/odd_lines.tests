@@ -65,3 +65,20 @@ test "a digit that's typed on a size's number changes no other size" (choice: u8
     expect every size in 0..3 { size == edited or after.sizes[size] == before.sizes[size] }
   }
 }
+
+test "deleting the number before a bracket changes no other size" (choice: u8, slips: Slips) {
+  line = mistyped(choice, slips)
+  before = ending_in(line)
+  for piece in sizes.split(line, 3) {
+    :numbers([lead, _, _], list) = piece else continue
+    if lead.span.start != list.start { continue }
+
+    head = line[..list.start]
+    var tail = Text(line[lead.span.end..])
+    if sizes.change_before_deleting(line, head + tail, list.start, 3) is some(change) {
+      tail = change.text + line[change.span.end..]
+    }
+
+    expect ending_in(head + tail).sizes[1..] == before.sizes[1..]
+  }
+}

@@ -111,6 +111,33 @@ pub fn size_at(pieces: [Piece], offset: Size, size_count: Size) -> Size? {
   none
 }
 
+// Text to put at a place in a line.
+pub data Change { span: Span, text: Text }
+
+// Deleting the whole of the number before a bracket can move the start of its list, as when
+// "k2 38(40, 42) sts" becomes "k2 (40, 42) sts". If that's how `line` would become `edited`, at the
+// offset `start`, this returns the change that prevents it: a space more or less before the
+// bracket.
+pub fn change_before_deleting(line: Str, edited: Str, start: Size, size_count: Size) -> Change? {
+  pieces = split(line, size_count)
+  some(:numbers(slots, _)) =
+    pieces.first_where(piece => piece is :numbers(_, span) and span.start == start) else return none
+  lead = slots[0].span
+  if slots.size != size_count or lead.start != start { return none }
+  if edited != line[..start] + line[lead.end..] { return none }
+
+  // The second size stands for all the others.
+  if line_for(split(edited, size_count), 1, size_count) == line_for(pieces, 1, size_count) {
+    return none
+  }
+
+  if line[lead.end] == ' ' {
+    Change { span: Span { start: lead.end, end: lead.end + 1 }, text: "" }
+  } else {
+    Change { span: Span { start: lead.end, end: lead.end }, text: " " }
+  }
+}
+
 // Converts an offset in the written line to one in this size's line. An offset inside a list goes
 // to the start of the size's number.
 pub fn offset_for(pieces: [Piece], size: Size, offset: Size) -> Size {
