@@ -89,6 +89,13 @@ test "a size's export isn't replaced by that of a size with nearly its name" {
   expect Stdout.out.contains("Not exported: S-M (line 1).")
 }
 
+test "retyping one size's name as another's doesn't replace that size's export" {
+  retype = "\x1b[C".repeat("Sizes: 32".size) + "\x7f6"
+  expect edit_file("Sizes: 32 (36)\nCast on 4 (6)", [export_sizes, retype, export_sizes, quit, "n"])
+    == 0
+  expect Fs.files["hat-36.txt"] == "# Size 36\nCast on 6 sts\n"
+}
+
 test "an export that can't be written is reported" {
   Fs.free_bytes = 0
   expect edit_file(two_sizes, [export_sizes, quit]) == 0
