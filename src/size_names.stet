@@ -20,11 +20,22 @@ pub fn for_file(name: Str) -> Text {
     .join("-")
 }
 
-// Each size needs a file of its own, even on a disk that ignores case.
+// Names with the same key have the same file, on a disk that ignores case.
+fn file_key(name: Str) -> Text { unicode.name_key(for_file(name)) }
+
 pub fn complaint(names: [Text], size: Size) -> Text? {
-  key = unicode.name_key(for_file(names[size]))
+  require size < names.size
+
+  // A size that can be exported has a file that's no other size's.
+  claim if result is none {
+    every other in 0..names.size {
+      other == size or file_key(names[other]) != file_key(names[size])
+    }
+  }
+
+  key = file_key(names[size])
   if key.is_empty() { return "Size number {size + 1} needs a name." }
-  same = try names[..size].first_where(name => unicode.name_key(for_file(name)) == key)
+  same = try names[..size].first_where(name => file_key(name) == key)
   "The sizes “{same}” and “{names[size]}” need names that differ more."
 }
 
