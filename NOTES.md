@@ -38,7 +38,7 @@ None.
 - A row's number, or one that's joined to a stitch, is never a number of times. So in
   `Repeat rows 1-2 (4, 5) more times` and `k2 (4, 5) times`, the first size's number is missing.
 - A pattern with no `Sizes:` line has one size. Size names have to differ in more than case and
-  punctuation, since they name files.
+  punctuation, since they name files. If two don't, neither size is exported.
 - One part of a row, at most, runs "to end" or "to last", and it may fit no times. Markers are
   accepted but not tracked, so "to marker" is a problem. So is `m` with no number, as in `sl m`.
 - A stitch of your own can't take a standard stitch's name, or a word such as `turn`, `rep` or `row`.

@@ -83,10 +83,10 @@ test "a size that doesn't add up is named, and isn't exported" {
   expect not Fs.files.has("hat-S.txt")
 }
 
-test "a size's export isn't replaced by that of a size with nearly its name" {
+test "neither of two sizes with nearly one name is exported" {
   expect edit_file("Sizes: S/M, S-M\nCast on 4 (6)", [export_sizes, quit]) == 0
-  expect Fs.files["hat-S-M.txt"] == "# Size S/M\nCast on 4 sts\n"
-  expect Stdout.out.contains("Not exported: S-M (line 1).")
+  expect not Fs.files.has("hat-S-M.txt")
+  expect Stdout.out.contains("Not exported: S/M (line 1), S-M (line 1).")
 }
 
 test "retyping one size's name as another's doesn't replace that size's export" {

@@ -35,8 +35,14 @@ pub fn complaint(names: [Text], size: Size) -> Text? {
 
   key = file_key(names[size])
   if key.is_empty() { return "Size number {size + 1} needs a name." }
-  same = try names[..size].first_where(name => file_key(name) == key)
-  "The sizes “{same}” and “{names[size]}” need names that differ more."
+  for other, name in names {
+    if other != size and file_key(name) == key {
+      (first, second) = (names[min(size, other)], names[max(size, other)])
+      return "The sizes “{first}” and “{second}” need names that differ more."
+    }
+  }
+
+  none
 }
 
 test "each way of listing sizes is read" {
@@ -54,8 +60,8 @@ test for_file {
 }
 
 test "a size needs a name of its own" {
-  names: List<Text> = ["S/M", "", "s-m"]
-  expect complaint(names, 0) is none
+  names: List<Text> = ["S/M", "", "s-m", "L"]
+  expect complaint(names, 3) is none
   expect complaint(names, 1) == "Size number 2 needs a name."
-  expect complaint(names, 2) == "The sizes “S/M” and “s-m” need names that differ more."
+  expect complaint(names, each(0, 2)) == "The sizes “S/M” and “s-m” need names that differ more."
 }
