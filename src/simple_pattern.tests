@@ -74,3 +74,8 @@ test "a part of the first size's length isn't exported in another's" {
   text = "Sizes: S, M, L\nco 4\nRow 1: knit\nRepeat row 1 for 4 1/2 (5, 6) in"
   expect not (exported(text, 1) catch NotReady(_) { "" }).contains("4 5 in")
 }
+
+test "a note after the sizes' names is exported, with that size's numbers" {
+  text = "Sizes: 32, 36 # to fit 81 (91) cm\nco 4"
+  expect exported(text, 1).lines()[0] == "# Size 36  # to fit 91 cm"
+}
