@@ -70,6 +70,11 @@ fn write_line(line: Line, size_name: Str) -> Text? {
     says(said, found, line.text, left.total())
   }
 
+  // Every line that's exported keeps its note.
+  claim if result is some(said) {
+    said == line.text.trim_end() or said.ends_with(instruction.cut_note(line.text).1.trim_end())
+  }
+
   :understood(found) = line.meaning else return "# Size {size_name}"
   count = sts(line.tally.after?.total() else panic("only a problem loses the count"))
   text: Text = match found {
