@@ -1,4 +1,5 @@
 // A whole pattern, counted in every size.
+import ./instruction
 import ./reading { Heading, Line }
 import ./size_names
 import ./size_lists { Place }
@@ -47,9 +48,11 @@ fn naming_in(lines: [Str]) -> Naming {
   Naming { names: ["One size"], line: none }
 }
 
-// Sizes may be named by numbers, which aren't a list to pick from.
+// Sizes may be named by numbers, which aren't a list to pick from. The note after them can have
+// lists.
 fn Naming.split(self, text: Str, at: Size) -> List<Piece> {
-  if at == @line { [Piece.shared(text)] } else { sizes.split(text, @names.size) }
+  if at != @line { return sizes.split(text, @names.size) }
+  sizes.split_from(text, instruction.cut_note(text).0.size, @names.size)
 }
 
 fn Naming.read_size(self, pieces: [List<Piece>], size: Size) -> SizedPattern {

@@ -115,3 +115,10 @@ test "an instruction after a length isn't skipped" {
   expect Pattern.new(start + each(", then k2tog to end", ", ending with row 1")).problem_lines()
     == [3]
 }
+
+test "the note after the sizes' names has lists like any other" {
+  pattern = Pattern.new("Sizes: 32 (36) # to fit 81 () cm")
+  expect pattern.sizes.map(size => size.first_problem()) == [none, 0]
+  caret = "Sizes: 32 (36) # to fit 81".size
+  expect sizes.size_at(pattern.pieces[0], caret, 2) == 0
+}

@@ -159,8 +159,9 @@ fn parse_all(lines: [SizedLine], heading: Heading?) -> List<Parsed> {
     }
 
     if heading is some(found) and found.line == at {
+      complaint = found.complaint else line.problem.map(problem => describe(problem))
       parsed.push(Parsed {
-        meaning: if found.complaint is some(text) { :unreadable(text) } else { :size_names },
+        meaning: if complaint is some(text) { :unreadable(text) } else { :size_names },
       })
 
       continue

@@ -75,7 +75,7 @@ fn write_line(line: Line, size_name: Str) -> Text? {
     said == line.text.trim_end() or said.ends_with(instruction.cut_note(line.text).1.trim_end())
   }
 
-  :understood(found) = line.meaning else return "# Size {size_name}"
+  :understood(found) = line.meaning else return with_note("# Size {size_name}", line)
   count = sts(line.tally.after?.total() else panic("only a problem loses the count"))
   text: Text = match found {
     :note | :define(_) | :finish | :repeat(_, :to_length, _) => return line.text.trim_end()
@@ -92,6 +92,10 @@ fn write_line(line: Line, size_name: Str) -> Text? {
     }
   }
 
+  with_note(text, line)
+}
+
+fn with_note(text: Str, line: Line) -> Text {
   note = instruction.cut_note(line.text).1.trim_end()
   if note.is_empty() { text } else { "{text}  {note}" }
 }

@@ -13,6 +13,8 @@ pub data Span { start: Size, end: Size }
 // A caret at either edge counts as inside.
 pub fn Span.touches(self, offset: Size) -> Bool { @start <= offset <= @end }
 
+fn Span.moved(self, by: Size) -> Span { Span { start: @start + by, end: @end + by } }
+
 // One size's place in a list. Its text is empty while the number is missing.
 pub data Slot { text: Text, span: Span }
 
@@ -37,6 +39,21 @@ pub fn split(line: Str, size_count: Size) -> List<Piece> {
   }
 
   pieces.push(:shared(line[done..]))
+  pieces
+}
+
+// The text before `start` is shared, whatever it holds.
+pub fn split_from(line: Str, start: Size, size_count: Size) -> List<Piece> {
+  var pieces = split(line[start..], size_count).map(piece => match piece {
+    :shared(text) => Piece.shared(text)
+    :numbers(slots, span) => Piece.numbers(
+      slots.map(slot => Slot { ..slot, span: slot.span.moved(start) }),
+      span.moved(start),
+    )
+  })
+
+  [:shared(first), ..] = pieces else panic("a line starts with shared text")
+  pieces[0] = :shared(line[..start] + first)
   pieces
 }
 
