@@ -87,3 +87,7 @@ test "undoing a number that was typed before a bracket leaves just what was ther
   app.press(:char(each('z', '-', '/', '_')), :ctrl)
   expect app.document.line() == "k2 (4, 5) sts"
 }
+
+test "rows after a note are counted in a file whose lines end in CR" {
+  expect App.new("hat.knit", "# Hat\rCast on 4\rk3\r").pattern.problem_lines() == [2]
+}
