@@ -91,3 +91,16 @@ test "undoing a number that was typed before a bracket leaves just what was ther
 test "rows after a note are counted in a file whose lines end in CR" {
   expect App.new("hat.knit", "# Hat\rCast on 4\rk3\r").pattern.problem_lines() == [2]
 }
+
+test "whatever the screen shows as a line is counted as one" {
+  char = Char.of(u32(each(each(0..0x100), each(0x2000..0x2070)))) else panic("it's a character")
+  text = "# Hat{char}k3"
+  var app = App.new("hat.knit", "")
+  match each(0..3) {
+    0 => app = App.new("hat.knit", text)
+    1 => _ = app.handle(:paste(text))
+    else => for typed in text.chars { _ = app.handle(:key(:char(typed), :plain)) }
+  }
+
+  expect tui.wrap([tui.Run { text: app.document.text() }], 80).size == app.pattern.pieces.size
+}
