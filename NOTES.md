@@ -67,6 +67,7 @@ None.
 - Sizes with the same explanation share it, and it names as many of them as there's room for.
 - Export uses the text on the screen, and replaces earlier exports. A size with a problem is named
   and skipped, and its earlier export is left as it was.
-- Saving asks first if another program has changed the file. Lines are saved with LF ends.
+- Saving asks first if another program has changed the file. Any kind of line break ends a line, and
+  is saved as LF.
 - If the terminal closes or a signal ends the editor, unsaved changes go to NAME.unsaved in the
   export folder, and the editor mentions that file whenever it opens the pattern.

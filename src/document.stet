@@ -8,7 +8,18 @@ pub type Document { editor: tui.Editor }
 pub data Caret { line: Size, offset: Size }
 
 // A file's text as the editor holds it.
-pub fn normalized(text: Str) -> Text { text.trim_prefix("\u{feff}").replace("\r\n", "\n") }
+pub fn normalized(text: Str) -> Text {
+  with_plain_breaks(text.trim_prefix("\u{feff}")).replace("\r\n", "\n").replace("\r", "\n")
+}
+
+// The screen starts a new row at each of these too, so the count has to start a new line.
+const other_breaks = "\x0b\x0c\u{85}\u{2028}\u{2029}"
+
+fn with_plain_breaks(text: Str) -> Text {
+  var plain = Text(text)
+  for char in other_breaks.chars { plain = plain.replace("{char}", "\n") }
+  plain
+}
 
 // The caret starts at the top.
 pub fn Document.new(text: Str) -> Document {
@@ -48,6 +59,9 @@ pub fn Document.change_line(edit self, change: Change) {
 pub fn Document.handle(edit self, event: tui.Event) -> Bool {
   match event {
     :key(:enter, :plain) => _ = @editor.handle_event(:key(:enter, :shift))
+    :key(:char(char), :plain) if normalized("{char}") == "\n" =>
+      return @handle(:key(:enter, :plain))
+    :paste(text) => return @editor.handle_event(:paste(with_plain_breaks(text)))
     :key(:char('z'), :ctrl) => _ = @editor.undo()
     :key(:char('r'), :ctrl) => _ = @editor.redo()
     :key(:page_up, :plain) => @move_by_lines(:up)
