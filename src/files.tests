@@ -33,3 +33,8 @@ test "of three editors that save at once, one succeeds and the others ask" {
   expect Fs.files["hat.knit"] == winner.document.text()
   expect after.count(app => app.dialog == :changed_on_disk) == 2
 }
+
+test "a second rescue is mentioned after the first has been removed" {
+  Fs.files["hat.knit.unsaved-2"] = copy "later".bytes
+  expect hat().open().notice?.text == "Changes that weren't saved are in hat.knit.unsaved-2."
+}
