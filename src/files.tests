@@ -38,3 +38,22 @@ test "a second rescue is mentioned after the first has been removed" {
   Fs.files["hat.knit.unsaved-2"] = copy "later".bytes
   expect hat().open().notice?.text == "Changes that weren't saved are in hat.knit.unsaved-2."
 }
+
+type Mishap = terminal_closes | removes(u8)
+type Mishaps = List<Mishap> where it.size <= 12
+
+test "opening a pattern names just the files that its changes were rescued to" (mishaps: Mishaps) {
+  for other in ["cap.knit.unsaved", "hat.knit.bak"] { Fs.files[other] = [] }
+  var rescued = List<Text>()
+  for mishap in mishaps {
+    match mishap {
+      :terminal_closes => rescued.push(hat().rescue(opened_and_typed('a')))
+      :removes(at) => if not rescued.is_empty() {
+        io.remove("./{rescued.remove(at % rescued.size)}")
+      }
+    }
+
+    expected = "Changes that weren't saved are in {rescued.sorted().join(", ")}."
+    expect hat().open().notice?.text == if rescued.is_empty() { none } else { expected }
+  }
+}
