@@ -70,4 +70,4 @@ None.
 - Saving asks first if another program has changed the file. Any kind of line break ends a line, and
   is saved as LF.
 - If the terminal closes or a signal ends the editor, unsaved changes go to NAME.unsaved in the
-  export folder, and the editor mentions that file whenever it opens the pattern.
+  export folder, or to NAME.unsaved-2 and so on. The editor names them all when it opens the pattern.

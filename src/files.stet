@@ -17,11 +17,12 @@ pub fn Files.open(self) -> App {
   var app = App.new(@name(), text)
 
   // This is only a reminder, so a folder that can't be looked into doesn't stop the editor.
-  rescued = @rescue_path(1)
-  was_rescued = io.exists(rescued) catch _ { false }
-  if was_rescued {
+  names = io.list_names(@out) catch _ { List<Text>() }
+  rescued =
+    names.filter(name => name.starts_with(@rescue_name(1))).map(name => shown("{@out}/{name}"))
+  if not rescued.is_empty() {
     app.notice = Notice {
-      text: "Changes that weren't saved are in {shown(rescued)}.",
+      text: "Changes that weren't saved are in {rescued.join(", ")}.",
       is_failure: true,
     }
   }
@@ -76,9 +77,10 @@ pub fn Files.rescue(self, app: App) -> Text {
   shown(@rescue_path(number))
 }
 
-fn Files.rescue_path(self, number: Int) -> Path {
-  name = if number == 1 { "{@name()}.unsaved" } else { "{@name()}.unsaved-{number}" }
-  "{@out}/{name}"
+fn Files.rescue_path(self, number: Int) -> Path { "{@out}/{@rescue_name(number)}" }
+
+fn Files.rescue_name(self, number: Int) -> Text {
+  if number == 1 { "{@name()}.unsaved" } else { "{@name()}.unsaved-{number}" }
 }
 
 fn shown(path: Path) -> Text {
