@@ -1,3 +1,4 @@
+import file_details
 import system { FakeDisk }
 import tasks
 
@@ -56,4 +57,15 @@ test "opening a pattern names just the files that its changes were rescued to" (
     expected = "Changes that weren't saved are in {rescued.sorted().join(", ")}."
     expect hat().open().notice?.text == if rescued.is_empty() { none } else { expected }
   }
+}
+
+test "an export never replaces the pattern itself" {
+  text = "Sizes: S, M\nCast on 4 (6)"
+  io.save("hat-S.txt", text)
+  file_details.make_symlink("hat-S.txt", "hat.knit")
+  var app = hat().open()
+  hat().export_sizes(edit app)
+  expect io.read_text("hat.knit") == text
+  expect app.notice?.text
+    == "Not exported: S (its file is this pattern). Exported hat-M.txt to this folder."
 }
