@@ -97,6 +97,7 @@ pub fn Files.export_sizes(self, edit app: App) {
     name = @export_size(size) catch e {
       reason: Text = match e {
         NotReady(problem) => "line {problem.line + 1}"
+        IsThePattern(_) => "its file is this pattern"
         io.Error(error) => "{error}"
       }
 
@@ -121,6 +122,8 @@ fn Files.folder_name(self) -> Text {
   if folder == "." { "this folder" } else { folder }
 }
 
+data IsThePattern {}
+
 // Returns the file's name.
 fn Files.export_size(self, size: SizedPattern) -> Text {
   claim before io.save(_, contents, _) {
@@ -132,7 +135,9 @@ fn Files.export_size(self, size: SizedPattern) -> Text {
   text = simple_pattern.write(size)
   pattern_name = @name()
   name = "{pattern_name.cut_last('.').0}-{size_names.for_file(size.name)}.txt"
+  path: Path = "{@out}/{name}"
   io.make_folders(@out)
-  io.save("{@out}/{name}", text)
+  if io.is_same_file(path, @pattern) { fail IsThePattern {} }
+  io.save(path, text)
   name
 }
