@@ -79,3 +79,8 @@ test "a note after the sizes' names is exported, with that size's numbers" {
   text = "Sizes: 32, 36 # to fit 81 (91) cm\nco 4"
   expect exported(text, 1).lines()[0] == "# Size 36  # to fit 91 cm"
 }
+
+test "a row of the largest count can be exported" {
+  text = "co {Size.largest()}\nk{Size.largest()}, k to end"
+  expect exported(text, 0).ends_with("# k: knit\n")
+}
