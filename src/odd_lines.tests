@@ -1,4 +1,5 @@
 // Lines that nobody planned, made by typing and deleting anywhere in a good pattern.
+import ./chart { ChartRow }
 import ./explain
 import ./pattern { Pattern }
 import ./simple_pattern
@@ -80,5 +81,28 @@ test "deleting the number before a bracket changes no other size" (choice: u8, s
     }
 
     expect ending_in(head + tail).sizes[1..] == before.sizes[1..]
+  }
+}
+
+test "a row with numbers at the limit is explained and charted, and exported if it adds up" {
+  limit = Size.largest()
+  numbers = [0, 1, limit - 1, limit, limit + 1]
+  (cast_on, a, b) = (each(numbers), each(numbers), each(numbers))
+  row = each(
+    "k{a}, k{b}",
+    "k{a}, k to end, co{b}",
+    "k to last {a}, k{b}",
+    "co{a}, (co{b}, k1) to end",
+    "(k{a}, yo) {b} times, bo to end",
+    "sl{a}, k{b}, psso, turn",
+  )
+  size = Pattern.new("co {cast_on}\n{row}").sizes[0]
+  expect explain.describe(size.lines[1]) is not none
+  if ChartRow.of(size.lines[1]) is some(charted) and charted.width() > 0 {
+    expect charted.cell(charted.width() - 1) is not none
+  }
+
+  if size.first_problem() is none {
+    expect simple_pattern.write(size).starts_with("Cast on {cast_on} st")
   }
 }
