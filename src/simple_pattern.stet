@@ -200,7 +200,7 @@ fn key(lines: [Line]) -> Text {
   var meanings = Map<Text, Text>()
   for line in lines {
     if line.meaning is :understood(:rows(label, written)) and label.times > 0 {
-      add_meanings(edit meanings, simplified(written.steps()))
+      add_meanings(edit meanings, written.steps())
     }
   }
 
@@ -211,6 +211,7 @@ fn key(lines: [Line]) -> Text {
 
 fn add_meanings(edit meanings: Map<Text, Text>, steps: [Step]) {
   for step in steps {
+    if step.times == 0 { continue }
     match step.action {
       :stitch(stitch, _) => if not stitch.meaning.is_empty() {
         meanings[stitch.name] = stitch.meaning
