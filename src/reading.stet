@@ -192,6 +192,14 @@ fn parse(line: SizedLine, own: [Stitch], above: [Parsed]) -> Parsed {
     is_task_for(result.task, result.meaning, above.map(earlier => earlier.meaning))
   }
 
+  // A row whose words and steps make sense always goes on to be counted.
+  claim if line.problem is none
+      and instruction.parse(line.text, own) returns read_as
+      and read_as is :rows(_, steps)
+      and steps.shape() returns _ {
+    succeeds
+  }
+
   if line.problem is some(problem) { fail Unreadable { message: describe(problem) } }
 
   found = instruction.parse(line.text, own)

@@ -66,6 +66,11 @@ pub fn tally(task: Task, before: Needles?) -> Tally {
   claim result.before == before
   claim if task is :nothing { result.after == before and result.trouble is none }
 
+  // A new piece never drops the last one's stitches unnoticed.
+  claim if task is :cast_on(_) and before is some(start) {
+    (result.trouble is none) == (start.total() == 0)
+  }
+
   // A row that's accepted accounts for every stitch, and leaves what it made.
   claim if task is :row(shape, stated) and before is some(start) and result.trouble is none {
     comes_out_even(shape, start.ahead, result.repeats)
