@@ -44,6 +44,7 @@ test "a length can be given in the usual words" {
     "for 10cm.",
     "for about 4 1/2 inches",
     "for 4⅜ in",
+    "for 4 in. from the beginning, end with a WS row",
     "for a total of 4 in (10 cm)",
     "for another 10-12 cm / 4¾”",
     "until the left front measures 10,5 cm from the cast-on edge",

@@ -27,7 +27,7 @@ pub fn read(edit words: Words, last_row: Size) {
   _ = words.eat(["long", "more"]) or words.eat_phrase(["in", "all"])
   if words.eat(["from"]) { starting_point(edit words) }
   _ = words.eat([","])
-  if words.eat(["ending"]) { ending(edit words, last_row) }
+  if words.eat(["end", "ending"]) { ending(edit words, last_row) }
   words.finish()
 }
 
@@ -45,6 +45,8 @@ fn measurement(edit words: Words) {
       message: "Give a length, as in “for 10 cm”, or a count, as in “5 more times (60 sts)”.",
     }
   }
+
+  _ = words.eat(["."])
 }
 
 // Reads "the underarm" or "the cast-on edge".
