@@ -67,6 +67,7 @@ pub spec fn is_count_of(counted: Tally, meaning: Meaning, above: [Meaning]) -> B
     :size_names | :understood(:note | :define(_)) =>
       counted.after == counted.before and counted.trouble is none
     :understood(:cast_on(stitches)) => counted.after == Needles { ahead: stitches }
+      and if counted.before is some(start) { (counted.trouble is none) == (start.total() == 0) }
     :understood(:finish) => counted.after == Needles { ahead: 0 }
     :understood(:rows(label, written)) => exact_shape(written) is some(shape)
       and counted.knits([shape], label.times, written.stated)
