@@ -1,7 +1,21 @@
 # Notes
 
 ## Open questions about the spec
-None.
+1. Is `k1, p1 to end` rib? "To end" takes only the step or bracket before it, so that's counted and
+   exported as `k1, p to end`. The editor could ask for brackets instead.
+2. Should a row that ends in `turn` be a full row unless it's marked as short? Today
+   `k19, k2tog, k18, turn` on 40 stitches is a good short row, with one unworked. So a designer who
+   writes "turn" after every row isn't told of stitches that are left over.
+3. Should "ending with a RS row" after a length be checked? Only whole repeats are counted, so the
+   count is wrong if that side stops part way through rows that increase and then decrease.
+4. Should a length be allowed straight after a short row? Its first pass takes in the unworked
+   stitches, and it's refused as changing the count. Writing that pass out avoids it.
+5. Should a typo in one size's place, as in `k2 (3x, 4)`, be a problem for that size alone? Today it
+   stops being a list, for every size.
+6. With two sizes, is `# By Ann (2026)` a list that lacks its first number? Today it is, so the first
+   size has a problem and the second exports `# By Ann2026`.
+7. Does every export have to open in the editor with no problem? Two are right for a knitter but are
+   flagged there: a note like `# (1 (2), 3 (4))`, and a total over 2^56 across both needles.
 
 ## Rules that must always hold
 1. A full row is accepted only if it uses exactly the stitches that the row before left, in every
@@ -34,7 +48,7 @@ None.
 - A number that's deleted is a problem for its size alone. Anything but a number in a list, or a
   changed comma, stops it being that list for every size.
 - Deleting the whole of the number before a bracket adds or removes a space there, if the other sizes
-  would otherwise change. So deleting the 38 in `k2 38(40, 42) sts` leaves two spaces, and not `k2 (40, 42)`.
+  would otherwise change. So deleting the 38 in `k2 38(40, 42) sts` leaves two spaces after the `k2`.
 - A row's number, or one that's joined to a stitch, is never a number of times. So in
   `Repeat rows 1-2 (4, 5) more times` and `k2 (4, 5) times`, the first size's number is missing.
 - A pattern with no `Sizes:` line has one size. Size names have to differ in more than case and
@@ -42,7 +56,9 @@ None.
 - One part of a row, at most, runs "to end" or "to last", and it may fit no times. Markers are
   accepted but not tracked, so "to marker" is a problem. So is `m` with no number, as in `sl m`.
 - A stitch of your own can't take a standard stitch's name, or a word such as `turn`, `rep` or `row`.
-- `psso` passes the latest slipped stitch that has another stitch after it.
+  If it's defined again, later lines and the export's key take the new definition.
+- `psso` passes the latest slipped stitch that has another stitch after it. `p2sso` needs its two
+  to be written as `sl2`, and a second `psso` needs a `sl1` of its own.
 - `bo3` uses 3 stitches and makes none. The stitch that's then on the right needle counts as the
   first of the next step.
 - After a short row, the next row starts on the stitches just worked. The margin and a written count
@@ -66,7 +82,7 @@ None.
 - While a problem is left out of the panel, so is every size that adds up, but for the chosen one.
 - Sizes with the same explanation share it, and it names as many of them as there's room for.
 - Export uses the text on the screen, and replaces earlier exports. A size with a problem is named
-  and skipped, and its earlier export is left as it was.
+  and skipped, and its earlier export is left as it was. So is one whose file is the pattern itself.
 - Saving asks first if another program has changed the file. Any kind of line break ends a line, and
   is saved as LF.
 - If the terminal closes or a signal ends the editor, unsaved changes go to NAME.unsaved in the
