@@ -252,7 +252,6 @@ pub proof fn retyping_keeps_other_lines(
   line_is_cut_at_list(a, in_a, count)
   line_is_cut_at_list(b, in_b, count)
   (was, now) = (split(a, count), split(b, count))
-  prove was.size == now.size
   prove every at in 0..was.size { differs_only_for(was[at], now[at], edited) } by {
     prove cut_of(was[at]) == cuts(a, outline_of(a), count)[at]
     prove cut_of(now[at]) == cuts(b, outline_of(b), count)[at]

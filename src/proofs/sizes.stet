@@ -42,7 +42,6 @@ proof fn cuts_join(line: [u8], marks: [u8], place: Place, count: Size) {
     size_lists.list_ignores_earlier(marks, place, first.end, count)
     if place_at(marks[first.end..], place.open - first.end, count) is some(moved) {
       cuts_join(line[first.end..], marks[first.end..], moved, count)
-      prove numbers_at(line[..place.start], first) == numbers_at(line, first)
     }
   } else {
     prove first_before(marks, marks.size, count) == place
