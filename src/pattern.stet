@@ -94,8 +94,8 @@ pub proof fn retyping_keeps_other_sizes(
   prove sizes.split(a[line], count) returns _ and sizes.split(b[line], count) returns _
   prove identical(was.pieces[line], sizes.split(a[line], count))
   prove identical(now.pieces[line], sizes.split(b[line], count))
-  prove sizes.line_for(was.pieces[line], other, count) returns _
-  prove sizes.line_for(now.pieces[line], other, count) returns _
+  size_gets_line(was, a, other, line)
+  size_gets_line(now, b, other, line)
   sizes.retyping_keeps_other_lines(a[line], in_a, b[line], in_b, edited, other, count)
   size_reads_own_lines(naming_in(a), was.pieces, now.pieces, other)
 }

@@ -27,3 +27,8 @@ proof fn size_reads_own_lines(naming: Naming, a: [List<Piece>], b: [List<Piece>]
 
   claim naming.read_size(a, size) == naming.read_size(b, size)
 }
+
+proof fn size_gets_line(pattern: Pattern, lines: [Str], size: Size, line: Size) {
+  require is_pattern_of(pattern, lines) and size < pattern.sizes.size and line < lines.size
+  claim sizes.line_for(pattern.pieces[line], size, pattern.sizes.size) returns _
+}
