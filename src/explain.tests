@@ -57,3 +57,34 @@ test "sizes that have the same remark share it, and problems come first" {
   pattern = Pattern.new("Sizes: S, M, L, XL\nCast on [4, 5, 4, 6]\nk2tog to end")
   expect remarks(pattern, 2, 3).map(remark => remark.sizes) == [[1], [3], [0, 2]]
 }
+
+// Describes the last line in each size.
+fn last_in_each_size(text: Str) -> List<Text> {
+  Pattern.new(text.replace(" / ", "\n")).sizes
+    .map(size => describe(size.lines[size.lines.size - 1]) else "nothing")
+}
+
+const asks_for_brackets =
+  "Put brackets round what's repeated, as in “(k1, p1) to end” or “k1, (k2tog) to end”."
+
+test "rib needs its brackets, in every size" {
+  start = "Sizes: S (M, L) / Cast on 40 (41, 42) / Row 1: "
+  expect last_in_each_size(start + "k1, p1 to end").all(text => text == asks_for_brackets)
+  expect last_in_each_size(start + "(k1, p1) to end") == [
+    "Uses 40 in 20 repeats, leaves 40.",
+    "41 isn't a multiple of 2: 1 left over. 40 or 42 would work.",
+    "Uses 42 in 21 repeats, leaves 42.",
+  ]
+}
+
+test "after other steps, only a plain stitch runs on without brackets" {
+  for row in ["k2, yo, k2tog to last 2, k2", "k2, p2 across", "yo, k2tog around"] {
+    expect last("co 40 / {row}") == asks_for_brackets
+  }
+
+  expect last("co 40 / k2tog to end") == "Uses 40, leaves 20."
+  expect last("co 40 / k1, purl to end") == "Uses 40, leaves 40."
+  expect last("co 40 / k1, p tbl to last 3, k3") == "Uses 40, leaves 40."
+  expect last("co 40 / k5, bo to end") == "Uses 40, leaves 5."
+  expect last("co 40 / k2, yo twice, k to end") == "Uses 40, leaves 42."
+}

@@ -84,3 +84,19 @@ test "a row of the largest count can be exported" {
   text = "co {Size.largest()}\nk{Size.largest()}, k to end"
   expect exported(text, 0).ends_with("# k: knit\n")
 }
+
+test "a repeat of one stitch keeps its brackets after other steps, unless it's plain" {
+  text = """
+    Cast on 41
+    Row 1: k1, (k2tog) to end
+    Row 2: k1, *kfb; rep from * to end
+    Row 3: k1, (p1) to end
+    Bind off
+    """
+  expect exported(text, 0).lines()[1..4] == [
+    "Row 1: k1, (k2tog) to end (21 sts)",
+    "Row 2: k1, (kfb) to end (41 sts)",
+    "Row 3: k1, p to end (41 sts)",
+  ]
+  expect Pattern.new(exported(text, 0)).problem_lines().is_empty()
+}
