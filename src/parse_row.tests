@@ -144,3 +144,60 @@ test "absurd rows fail, and don't crash" {
   expect shape("(k9999999999) 9999999999 times") fails TooLarge {}
   expect shape("(".repeat(5000)) fails TooDeep {}
 }
+
+// Every way of naming one step, and whether it's a k, p, sl or bo with no number.
+fn lone_steps() -> List<(Text, Bool)> {
+  var steps = List<(Text, Bool)>()
+  for name in ["k", "Knit", "p", "purl", "sl", "slip", "bo", "bind off", "cast off"] {
+    steps.push((name, true))
+    for number in ["0", "1", " 1 st", "2"] { steps.push((name + number, false)) }
+  }
+
+  for stitch in stitches.Standard.all {
+    if stitch is not :k | :p | :sl | :bo | :m { steps.push((stitch.name, false)) }
+  }
+
+  for name in ["m1", "make 1", "cast on", "yfwd", "cdd", "fan"] { steps.push((name, false)) }
+  steps
+}
+
+// Returns whether the row is refused for want of brackets. It mustn't be for any other reason.
+fn needs_brackets(text: Str) -> Bool {
+  var words = Words.new(text)
+  fan = stitches.defined("fan", Effect { used: 1, made: 1 }, "")
+  _ = parse(edit words, [fan]) catch Unreadable { message } {
+    expect message.contains("brackets round what's repeated")
+    return true
+  }
+
+  false
+}
+
+const earlier_steps: [Str] = [
+  "k1, ", "k ", "p0, ", "pm; ", "yo twice, then ", "(k1, p1) x2, ", "sl1, k1, psso, ",
+]
+
+const distances: [Str] = [
+  " to end", " to the end of row", " to last 2, k2", " to last st, w&t", " across", " around",
+  " all sts",
+]
+
+test "a lone step runs on after others just if it's marked off, or is plain" {
+  (earlier, distance) = (each(earlier_steps), each(distances))
+  for (name, is_plain) in lone_steps() {
+    for step in [name, "{name} tbl", "{name} pwise wyif"] {
+      expect needs_brackets(earlier + step + distance) == not is_plain
+      expect not needs_brackets(step + distance)
+      for marked in ["({step})", "[{step}]", "*{step}*", "*{step}; rep from *"] {
+        expect not needs_brackets(earlier + marked + distance)
+      }
+    }
+  }
+}
+
+test "so does a step that has a number of times or a psso" {
+  step = each("yo twice", "k 2 times", "(k1, p1) x2", "sl1, k1, psso")
+  (earlier, distance) = (each(earlier_steps), each(distances))
+  expect needs_brackets(earlier + step + distance)
+  expect not needs_brackets("{earlier}({step}){distance}")
+}

@@ -1,4 +1,5 @@
 import ./pattern { Pattern }
+import ./stitches
 
 const sleeve = """
   # Sleeve, 40 (42.5) cm long
@@ -99,4 +100,14 @@ test "a repeat of one stitch keeps its brackets after other steps, unless it's p
     "Row 3: k1, p to end (41 sts)",
   ]
   expect Pattern.new(exported(text, 0)).problem_lines().is_empty()
+}
+
+test "no stitch but a k, p, sl or bo loses its brackets after another step" {
+  stitch = each(stitches.Standard.all.filter(stitch => stitch.used > 0))
+  step = stitch.name + each("", " tbl")
+  once: Text = if stitch is :k | :p | :sl | :bo { step } else { "({step})" }
+  for repeat in ["({step})", "*{step}*", "[p0, ({step}) once]"] {
+    expect exported("co 13\nk1, {repeat} to end", 0).contains("\nk1, {once} to end (")
+    expect exported("co 12\nk0, {repeat} to end", 0).contains("\n{step} to end (")
+  }
 }
