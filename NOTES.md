@@ -1,20 +1,18 @@
 # Notes
 
 ## Open questions about the spec
-1. Is `k1, p1 to end` rib? "To end" takes only the step or bracket before it, so that's counted and
-   exported as `k1, p to end`. The editor could ask for brackets instead.
-2. Should a row that ends in `turn` be a full row unless it's marked as short? Today
+1. Should a row that ends in `turn` be a full row unless it's marked as short? Today
    `k19, k2tog, k18, turn` on 40 stitches is a good short row, with one unworked. So a designer who
    writes "turn" after every row isn't told of stitches that are left over.
-3. Should "ending with a RS row" after a length be checked? Only whole repeats are counted, so the
+2. Should "ending with a RS row" after a length be checked? Only whole repeats are counted, so the
    count is wrong if that side stops part way through rows that increase and then decrease.
-4. Should a length be allowed straight after a short row? Its first pass takes in the unworked
+3. Should a length be allowed straight after a short row? Its first pass takes in the unworked
    stitches, and it's refused as changing the count. Writing that pass out avoids it.
-5. Should a typo in one size's place, as in `k2 (3x, 4)`, be a problem for that size alone? Today it
+4. Should a typo in one size's place, as in `k2 (3x, 4)`, be a problem for that size alone? Today it
    stops being a list, for every size.
-6. With two sizes, is `# By Ann (2026)` a list that lacks its first number? Today it is, so the first
+5. With two sizes, is `# By Ann (2026)` a list that lacks its first number? Today it is, so the first
    size has a problem and the second exports `# By Ann2026`.
-7. Does every export have to open in the editor with no problem? Two are right for a knitter but are
+6. Does every export have to open in the editor with no problem? Two are right for a knitter but are
    flagged there: a note like `# (1 (2), 3 (4))`, and a total over 2^56 across both needles.
 
 ## Rules that must always hold
@@ -30,6 +28,8 @@
    that size, on any terminal of at least 80 by 24.
 8. A size that adds up never pushes another size's problem off the screen, unless it's the one that
    I chose.
+9. In my pattern and in its exports, a lone step that runs to the end or "to last" after other steps
+   is always marked off, unless it's a numberless k, p, sl or bo.
 
 ## Other rules
 - A full row is one that doesn't end in `turn` or `w&t`. Those are short rows, which may leave

@@ -43,16 +43,27 @@ fn end_of_bare_name(words: Words) -> Size? {
 }
 
 fn add_part(edit words: Words, own: [Stitch], edit parsed: Row) {
-  has_repeat = parsed.repeat is not none
+  (has_repeat, follows_step) = (parsed.repeat is not none, not parsed.before.is_empty())
   edit steps = if has_repeat { parsed.after } else { parsed.before }
-  if eat_pass_over(edit words, edit steps) { return }
-
-  match step_or_repeat(edit words, own) {
-    :step(step) => steps.push(step)
-    :repeat(_) if has_repeat => fail Unreadable {
-      message: "Only one part of a row can run “to end” or “to last”.",
+  if not eat_pass_over(edit words, edit steps) {
+    match step_or_repeat(edit words, own) {
+      :step(step) => steps.push(step)
+      :repeat(..) if has_repeat => fail Unreadable {
+        message: "Only one part of a row can run “to end” or “to last”.",
+      }
+      :repeat(_, false) if follows_step => fail ask_for_brackets()
+      :repeat(repeat, _) => parsed.repeat = repeat
     }
-    :repeat(repeat) => parsed.repeat = repeat
+  }
+
+  // Nor can a psso run on, or a step that has its number of times.
+  if follows_step and until_last(edit words) is not none { fail ask_for_brackets() }
+}
+
+// "K1, p1 to end" could be rib, or one knit stitch and then purl.
+fn ask_for_brackets() -> Unreadable {
+  Unreadable {
+    message: "Put brackets round what's repeated, as in “(k1, p1) to end” or “k1, (k2tog) to end”.",
   }
 }
 
@@ -92,7 +103,8 @@ pub fn opened_bracket(edit words: Words) -> Text? {
   if words.eat(["("]) { ")" } else if words.eat(["["]) { "]" } else { none }
 }
 
-type Part = step(Step) | repeat(OpenRepeat)
+// A repeat is clear if it can't be taken to include the steps before it.
+type Part = step(Step) | repeat(OpenRepeat, is_clear: Bool)
 
 fn step_or_repeat(edit words: Words, own: [Stitch]) -> Part {
   max_depth 100  // Far beyond what a knitter could follow, and well within the stack.
@@ -100,17 +112,17 @@ fn step_or_repeat(edit words: Words, own: [Stitch]) -> Part {
   start = words.position()
   if words.eat(["*"]) { return starred(edit words, own, start) }
 
-  var once = if opened_bracket(edit words) is some(closer) {
+  (once, is_clear) = if opened_bracket(edit words) is some(closer) {
     steps = group(edit words, own, [closer])
     words.need(closer)
-    Step { action: :group(steps), times: 1, span: words.span_since(start) }
+    (Step { action: :group(steps), times: 1, span: words.span_since(start) }, true)
   } else {
     one_stitch(edit words, own)
   }
 
   if until_last(edit words) is some(last) {
-    once.span = words.span_since(start)
-    return :repeat(OpenRepeat { step: once, last })
+    step = Step { ..once, span: words.span_since(start) }
+    return :repeat(OpenRepeat { step, last }, is_clear)
   }
 
   times = times_written(edit words) else return :step(once)
@@ -133,7 +145,8 @@ fn starred(edit words: Words, own: [Stitch], start: Size) -> Part {
   }
 
   last = until_last(edit words) else 0
-  :repeat(OpenRepeat { step: Step { action, times: 1, span: words.span_since(start) }, last })
+  step = Step { action, times: 1, span: words.span_since(start) }
+  :repeat(OpenRepeat { step, last }, true)
 }
 
 // "Psso" undoes a stitch that was slipped earlier, so it becomes one stitch with the steps since
@@ -179,7 +192,8 @@ fn group(edit words: Words, own: [Stitch], closers: [Str]) -> List<Step> {
   steps
 }
 
-fn one_stitch(edit words: Words, own: [Stitch]) -> Step {
+// Also returns whether it's a plain stitch with no number.
+fn one_stitch(edit words: Words, own: [Stitch]) -> (Step, Bool) {
   start = words.position()
   name: Text = if eat_bind_off(edit words) {
     "bo"
@@ -197,14 +211,16 @@ fn one_stitch(edit words: Words, own: [Stitch]) -> Step {
   }
 
   var times: Size = 1
-  if stitch.takes_count and words.sees_number() and not words.sees(["time", "times"], 1) {
+  has_number = stitch.takes_count and words.sees_number() and not words.sees(["time", "times"], 1)
+  if has_number {
     times = words.number()
     _ = words.eat_unit()
   }
 
   var manner = ""
   while words.sees(manners) { manner.add(" {words.word("how to work it")}") }
-  Step { action: :stitch(stitch, manner), times, span: words.span_since(start) }
+  is_bare = stitch.is_plain() and not has_number
+  (Step { action: :stitch(stitch, manner), times, span: words.span_since(start) }, is_bare)
 }
 
 pub fn eat_cast_on(edit words: Words) -> Bool {

@@ -107,11 +107,12 @@ fn write_numbers(numbers: Numbers, is_rounds: Bool) -> Text {
 
 // "To last 2" stays as it is, since the row may be worked again on another number of stitches.
 fn write_row(written: Row) -> Text {
-  var parts: List<Text> = [row.written(simplified(written.before))]
+  before = simplified(written.before)
+  var parts: List<Text> = [row.written(before)]
   if written.repeat is some(repeat) {
-    // "Sl1, k1, psso" is one step, but is written as several, so it keeps its brackets.
     once: Text = match simplified([repeat.step]) {
-      [step] if step.times == 1 and not is_written_in_parts(step) => step.action.written()
+      [step] if not needs_brackets(step, follows_step: not before.is_empty()) =>
+        step.action.written()
       steps => "({row.written(steps)})"
     }
 
@@ -136,8 +137,11 @@ fn write_row(written: Row) -> Text {
   if parts.is_empty() { "k0" } else { parts.join(", ") }
 }
 
-fn is_written_in_parts(step: Step) -> Bool {
-  step.action is :stitch(stitch, _) and stitch.name.has(',')
+// Whether a repeat of just this step could be misread without them. "Sl1, k1, psso" is one step,
+// but is written as several.
+fn needs_brackets(step: Step, follows_step: Bool) -> Bool {
+  :stitch(stitch, _) = step.action else return true
+  step.times != 1 or stitch.name.has(',') or (follows_step and not stitch.is_plain())
 }
 
 // Each stitch that's worked, in order, with how it's worked.

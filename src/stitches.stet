@@ -54,6 +54,9 @@ pub fn Standard.stitch(self) -> Stitch {
   }
 }
 
+// Whether it can run to the end after other steps with no brackets, as long as it has no number.
+pub fn Stitch.is_plain(self) -> Bool { @name is "k" | "p" | "sl" | "bo" }
+
 // A stitch such as "sl1, k1, psso". `effect` is that of the steps before the slipped ones are
 // passed.
 pub fn passed_over(name: Str, effect: Effect, passed: Size) -> Stitch {
