@@ -47,3 +47,10 @@ test "a cell of a huge row is found at once" {
   found = last_row("co 1000000000001 / (yo, k2tog) to last st, p1") else panic("it's a row")
   expect found.cell(999_999_999_999)?.symbol == '/' and found.cell(1_000_000_000_000)?.symbol == '•'
 }
+
+test "the row after a length is on the opposite side to the one that it names" {
+  start = "Cast on 8 / Row 1 (RS): knit / Row 2: purl"
+  length = "{start} / Repeat rows 1-2 for 10 cm, ending with a RS row"
+  expect symbols("{length} / Row 3: p8") == symbols(start)
+  expect symbols("{length} / " + each("Row 3 (RS): p8", "Rnd 3: p8")) == "••••••••"
+}

@@ -88,3 +88,29 @@ test "after other steps, only a plain stitch runs on without brackets" {
   expect last("co 40 / k5, bo to end") == "Uses 40, leaves 5."
   expect last("co 40 / k2, yo twice, k to end") == "Uses 40, leaves 42."
 }
+
+test "a length that ends on a side can't stop on another count" {
+  start = "Cast on 40 / Row 1 (RS): k1, m1, k to end / Row 2: p2tog, p to end"
+    + " / Repeat rows 1-2 for 10 cm, ending with "
+  expect last(start + "a RS row")
+    == "It can stop after row 1, which leaves 41 sts. Try “ending with row 2”."
+  expect last(start + each("a WS row", "row 2")) == "Stays at 40 sts."
+}
+
+test "that's a problem only in the sizes where it can" {
+  start = "Sizes: S (M) / Cast on 40 (44) / Row 1 (RS): k1, m0 (1), k to end / Row 2: purl"
+    + " / Row 3: (k2tog) 0 (1) times, k to end / Row 4: purl"
+    + " / Repeat rows 1-4 for 10 cm, ending with "
+  expect last_in_each_size(start + "a WS row") == [
+    "Stays at 40 sts.",
+    "It can stop after row 2, which leaves 45 sts. Try “ending with row 4”.",
+  ]
+  expect last_in_each_size(start + "row 4") == ["Stays at 40 sts.", "Stays at 44 sts."]
+}
+
+test "a length has to have a row on the side that it ends on" {
+  expect last("co 8 / Row 1: knit / Repeat row 1 for 10 cm, ending with a {each("RS", "WS")} row")
+    == "Stays at 8 sts."
+  expect last("co 8 / Rnd 1: knit / Repeat rnd 1 for 10 cm, ending with a WS row")
+    == "No round that's repeated is on that side. Try “ending with round 1”."
+}
