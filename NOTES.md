@@ -4,8 +4,9 @@
 1. Should a row that ends in `turn` be a full row unless it's marked as short? Today
    `k19, k2tog, k18, turn` on 40 stitches is a good short row, with one unworked. So a designer who
    writes "turn" after every row isn't told of stitches that are left over.
-2. Should "ending with a RS row" after a length be checked? Only whole repeats are counted, so the
-   count is wrong if that side stops part way through rows that increase and then decrease.
+2. Should a repeated row's own `(RS)` or `(WS)` count? Today a `Repeat` line goes on from the side that
+   faces me. So after `Row 1 (RS)`, `Row 2` and `Row 3`, `Repeat rows 1-2` has row 1 on the wrong side,
+   and "ending with a RS row" stops after row 2. The editor could flag that instead.
 3. Should a length be allowed straight after a short row? Its first pass takes in the unworked
    stitches, and it's refused as changing the count. Writing that pass out avoids it.
 4. Should a typo in one size's place, as in `k2 (3x, 4)`, be a problem for that size alone? Today it
@@ -30,6 +31,7 @@
    I chose.
 9. In my pattern and in its exports, a lone step that runs to the end or "to last" after other steps
    is always marked off, unless it's a numberless k, p, sl or bo.
+10. After a length that adds up, the margin's count is right wherever the line lets the knitter stop.
 
 ## Other rules
 - A full row is one that doesn't end in `turn` or `w&t`. Those are short rows, which may leave
@@ -67,9 +69,13 @@
   Within a row, `co5` adds stitches.
 - `Repeat rows` takes the latest rows with those numbers, which must be in order, with nothing
   knitted between them. It never takes rounds, and `Repeat rounds` never takes rows.
-- Rows that are repeated to a length mustn't change the count, and end on the side that they began on.
-  A length may say what's measured, from where, and that it ends on a side or on the repeat's last row.
-  Any other words are a problem.
+- A whole pass of rows that are repeated to a length mustn't change the count, and if it does, that's
+  what is explained. A length may say what's measured, from where, and that it ends on a side or on
+  the repeat's last row. Any other words are a problem.
+- After a length that names no side, the next row is on the side that the repeat began on.
+- When a length ends on a side, its rows take turns, from the side that faces me as it begins. So if
+  they're odd in number, each can fall on either side. Its rounds are on the right side unless they're
+  marked `(WS)`.
 - After an uneven row, counting goes on with its left-over stitches carried along. After a line that
   can't be read, or a range or repeat that goes wrong, it stops until the next cast-on.
 - The first row of a piece is on the right side unless it's marked `(WS)`, and so is every round. A

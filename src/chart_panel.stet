@@ -72,7 +72,7 @@ fn band(line: Line) -> Text {
   match line.meaning {
     :understood(:repeat(_, :times(0, _), _)) => "no repeat in this size"
     :understood(:repeat(numbers, :times(times, _), _)) => "{numbers} again × {times}"
-    :understood(:repeat(numbers, :to_length, _)) => "{numbers} again, to length"
+    :understood(:repeat(numbers, :to_length(_), _)) => "{numbers} again, to length"
     :understood(:rows(label, _)) if label.times == 0 => "not worked in this size"
     else => "?"
   }

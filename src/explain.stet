@@ -4,6 +4,7 @@ import ./instruction
 import ./pattern { Pattern }
 import ./reading { Line }
 import ./row { sts }
+import ./stops { BadEnding }
 import ./tally { Trouble }
 
 // What's true of a line in some sizes, which are given by their positions.
@@ -32,7 +33,7 @@ pub fn describe(line: Line) -> Text? {
 
   if line.tally.trouble is some(trouble) {
     caveat = if line.doubt is some(at) { " Mend line {at + 1} first." } else { "" }
-    return describe_trouble(trouble, is_rounds(line)) + caveat
+    return describe_trouble(trouble, line) + caveat
   }
 
   match line.doubt {
@@ -74,12 +75,12 @@ fn is_rounds(line: Line) -> Bool {
   }
 }
 
-fn describe_trouble(trouble: Trouble, in_rounds: Bool) -> Text {
+fn describe_trouble(trouble: Trouble, line: Line) -> Text {
   match trouble {
     :uneven(shape, stitches, misfit) => describe_misfit(shape, stitches, misfit)
     :snag(snag) => {
       pass = if snag.pass > 1 { ", in repeat {snag.pass}" } else { "" }
-      noun = instruction.row_noun(in_rounds)
+      noun = instruction.row_noun(is_rounds(line))
       "At {noun} {snag.row}{pass}: {describe_misfit(snag.shape, snag.stitches, snag.misfit)}"
     }
     :misstated(stated, actual) => "It says {sts(stated)}, but leaves {actual}."
@@ -87,8 +88,28 @@ fn describe_trouble(trouble: Trouble, in_rounds: Bool) -> Text {
     :still_live(stitches) =>
       "There are still {sts(stitches)} on the needles. Bind off first, or cast on within a row."
     :length_changes_count => "These rows change the count, so say how many times to repeat them."
+    :bad_ending(ending) => describe_ending(ending, line)
     :too_large => "The count is too large to work out."
   }
+}
+
+fn describe_ending(ending: BadEnding, line: Line) -> Text {
+  :understood(:repeat(numbers, _, in_rounds)) = line.meaning else panic("only a length has one")
+  noun = instruction.row_noun(in_rounds)
+  finding = match ending {
+    :nowhere => "No {noun} that's repeated is on that side."
+    :wrong_stop(number, left) => {
+      unworked = if left.behind == line.tally.before?.behind {
+        ""
+      } else {
+        ", {left.behind} unworked"
+      }
+
+      "It can stop after {noun} {number}, which leaves {sts(left.total())}{unworked}."
+    }
+  }
+
+  "{finding} Try “ending with {noun} {numbers.last}”."
 }
 
 fn describe_misfit(shape: Shape, stitches: Size, misfit: Misfit) -> Text {

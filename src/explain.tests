@@ -114,3 +114,22 @@ test "a length has to have a row on the side that it ends on" {
   expect last("co 8 / Rnd 1: knit / Repeat rnd 1 for 10 cm, ending with a WS row")
     == "No round that's repeated is on that side. Try “ending with round 1”."
 }
+
+test "a length can't stop on a short row" {
+  start = "co 40 / Row 1: k to last 5, w&t / Row 2: purl / Repeat rows 1-2 for 10 cm, ending with "
+  expect last(start + "a RS row")
+    == "It can stop after row 1, which leaves 40 sts, 5 unworked. Try “ending with row 2”."
+  expect last(start + "a WS row") == "Stays at 40 sts."
+}
+
+test "a length that ends on a side still can't change the count from pass to pass" {
+  start = "co 6 / Row 1: knit / Row 2: pfb, p to end / Repeat rows 1-2 for 5 cm"
+  expect last("{start}, ending with a {each("RS", "WS")} row") == last(start)
+}
+
+test "where a length stops is found at once in a trillion rows" {
+  start = "co 6 / Rows 1-1000000000000: knit / Row 1000000000001: kfb, k to end"
+    + " / Row 1000000000002: ssk, k to end / Repeat rows 1-1000000000002 for 5 cm, ending with "
+  expect last(start + "a RS row").contains("row 1000000000001, which leaves 7 sts")
+  expect last(start + "a WS row") == "Stays at 6 sts."
+}

@@ -3,10 +3,9 @@ import ./count { Effect, to_count }
 import ./length
 import ./parse_row
 import ./row { Row }
+import ./sides { Side }
 import ./stitches { Stitch }
 import ./words { Unreadable, Words }
-
-pub type Side = right | wrong
 
 pub data Numbers { first: Size, last: Size } where first <= last
 
@@ -25,7 +24,12 @@ pub data Label {
   side: Side? = none,
 }
 
-pub type Passes = times(Size, stated: Size?) | to_length
+// A row that isn't marked has none, and is on whichever side faces the knitter.
+pub fn Label.own_side(self) -> Side? {
+  @side else if @is_round { :right } else { none }
+}
+
+pub type Passes = times(Size, stated: Size?) | to_length(ends_on: Side?)
 
 pub type Instruction =
   | note
@@ -132,8 +136,7 @@ fn repeat(edit words: Words) -> Instruction {
   numbers = parse_numbers(edit words)
   _ = words.eat([","])
   if words.eat(["for", "until"]) {
-    length.read(edit words, numbers.last)
-    return :repeat(numbers, :to_length, is_rounds)
+    return :repeat(numbers, :to_length(length.read(edit words, numbers.last)), is_rounds)
   }
 
   times = parse_row.times_written(edit words, is_again: true) else 1

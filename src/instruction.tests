@@ -35,8 +35,9 @@ test "rows are repeated a number of times, or to a length" {
   expect parse(each("Repeat rows 1-4 3 more times", "Rep rows 1 to 4, 3 times."), [])
     == :repeat(rows_1_to_4, :times(3, none), false)
   expect parse("Repeat rounds 1-4 (60 sts)", []) == :repeat(rows_1_to_4, :times(1, 60), true)
-  expect parse("Repeat rows 1-4 " + each("for 10½ cm", "until it measures 4.5\", ending on WS"), [])
-    == :repeat(rows_1_to_4, :to_length, false)
+  expect parse("Repeat rows 1-4 for 10½ cm", []) == :repeat(rows_1_to_4, :to_length(none), false)
+  expect parse("Repeat rows 1-4 until it measures 4.5\", ending on WS", [])
+    == :repeat(rows_1_to_4, :to_length(:wrong), false)
 }
 
 test "a length can be given in the usual words" {
@@ -51,7 +52,8 @@ test "a length can be given in the usual words" {
     "until work is approx. 30 cm from underarm, ending with a WS row",
     "until piece measures 4 in from cast on, ending after row 4",
   )
-  expect parse("Repeat rows 1-4 {length}", []) == :repeat(rows_1_to_4, :to_length, false)
+  ends_on: Side? = if length.contains("WS") { :wrong } else { none }
+  expect parse("Repeat rows 1-4 {length}", []) == :repeat(rows_1_to_4, :to_length(ends_on), false)
 }
 
 test "nothing that could change the count hides in a length" {

@@ -1,6 +1,7 @@
 // Reads the length in "Repeat rows 1-4 until it measures 10 cm from the edge". None of its words
 // are counted, so it can only have those that do nothing to the stitches.
 import ./parse_row
+import ./sides { Side }
 import ./words { Unreadable, Words }
 
 const lead_in: [Str] = [
@@ -12,7 +13,8 @@ const fractions: [Str] = ["¼", "½", "¾", "⅓", "⅔", "⅛", "⅜", "⅝", "
 const units: [Str] = ["cm", "mm", "in", "inch", "inches", "\"", "”"]
 
 // Takes the rest of the line, after "for" or "until". `last_row` is the last that's repeated.
-pub fn read(edit words: Words, last_row: Size) {
+// Returns the side that it ends on, if it names one.
+pub fn read(edit words: Words, last_row: Size) -> Side? {
   while words.eat(lead_in) {}
   if words.sees(["measures", "is"], 1) { _ = words.word("the piece's name") }
   while words.eat(lead_in) {}
@@ -27,8 +29,9 @@ pub fn read(edit words: Words, last_row: Size) {
   _ = words.eat(["long", "more"]) or words.eat_phrase(["in", "all"])
   if words.eat(["from"]) { starting_point(edit words) }
   _ = words.eat([","])
-  if words.eat(["end", "ending"]) { ending(edit words, last_row) }
+  side = if words.eat(["end", "ending"]) { ending(edit words, last_row) } else { none }
   words.finish()
+  side
 }
 
 // Reads "10 cm", "4 1/2 in" or "10-12 cm".
@@ -60,14 +63,12 @@ fn starting_point(edit words: Words) {
 }
 
 // Reads "with a WS row" or "after row 4".
-fn ending(edit words: Words, last_row: Size) {
+fn ending(edit words: Words, last_row: Size) -> Side? {
   _ = words.eat(["with", "on", "after"])
   _ = words.eat(["a", "the"])
-  if words.eat(["rs", "ws"])
-      or words.eat_phrase(["right", "side"])
-      or words.eat_phrase(["wrong", "side"]) {
+  if eat_side(edit words) is some(side) {
     _ = words.eat(["row"])
-    return
+    return side
   }
 
   if not words.eat(["row", "round", "rnd"]) { fail words.expected("a row or a side") }
@@ -76,4 +77,12 @@ fn ending(edit words: Words, last_row: Size) {
       message: "Only whole repeats are counted, so put the rows after them on another line.",
     }
   }
+
+  none
+}
+
+fn eat_side(edit words: Words) -> Side? {
+  if words.eat(["rs"]) or words.eat_phrase(["right", "side"]) { return :right }
+  if words.eat(["ws"]) or words.eat_phrase(["wrong", "side"]) { return :wrong }
+  none
 }

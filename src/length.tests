@@ -2,8 +2,8 @@
 // line lets them stop.
 import ./count { Needles }
 import ./explain
-import ./instruction { Side }
 import ./pattern { Pattern }
+import ./sides { Side }
 
 // What a row does to the count, and how many stitches it leaves unworked.
 table Kind | steps: Str         | gain: Int | unworked: Int {

@@ -1,11 +1,13 @@
 // Rows that are worked more than once, as in "Rows 3-6" and "Repeat rows 1-4 3 more times". Every
 // row of every pass has to come out even.
 import ./count { Misfit, Needles, Shape, TooLarge, comes_out_even, stitches_made, stitches_used }
+import ./sides { Side }
 
 part proofs/passes
 
-// A row that's worked `times` in succession, starting as row `number`.
-pub data Block { number: Size, shape: Shape, times: Size }
+// A row that's worked `times` in succession, starting as row `number`. In a `Repeat`, rounds keep
+// their `side`, and rows have none, since they take turns.
+pub data Block { number: Size, shape: Shape, times: Size, side: Side? = none }
 
 // The first row that doesn't come out even. `pass` counts from 1.
 pub data Snag { row: Int, pass: Int, shape: Shape, stitches: Size, misfit: Misfit }
@@ -126,7 +128,7 @@ fn work_pass(blocks: [Block], start: Needles) -> Needles fails Snag | TooLarge {
   now
 }
 
-fn work_block(block: Block, start: Needles) -> Needles fails Snag | TooLarge {
+pub fn work_block(block: Block, start: Needles) -> Needles fails Snag | TooLarge {
   claim if succeeds { after_passes([block.shape], block.times, start) == result }
   claim if fails { after_passes([block.shape], block.times, start) is none }
   claim if fails Snag(snag) {

@@ -1,4 +1,4 @@
-import ./instruction { Side }
+import ./sides { Side }
 
 // Returns what each line leaves in this size.
 fn counts(lines: [Str], size: Size = 0) -> List<Int?> {

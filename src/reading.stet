@@ -1,10 +1,12 @@
 // The pattern as one size reads it. This module never sees another size's numbers.
 import ./count { Needles, Shape, TooLarge }
-import ./instruction { Instruction, Label, Numbers, Side }
+import ./instruction { Instruction, Label, Numbers }
 import ./passes { Block, copies, rows_of }
 import ./row { Row, exact_shape }
+import ./sides { Side }
 import ./sizes { SizedLine }
 import ./stitches { Stitch }
+import ./stops { Sides }
 import ./tally { Tally, Task }
 import ./words { Unreadable }
 
@@ -34,7 +36,13 @@ pub data Heading { line: Size, complaint: Text? }
 
 // What's known of a line before anything is counted. `turns_over` is true if the other side faces
 // the knitter afterwards.
-data Parsed { meaning: Meaning, task: Task = :nothing, turns_over: Bool = false }
+data Parsed { meaning: Meaning, task: Task = :nothing, side: Side, turns_over: Bool = false }
+
+// The side that faces the knitter after these lines.
+fn side_after(lines: [Parsed]) -> Side {
+  last = lines.last() else return :right
+  if last.turns_over { last.side.opposite() } else { last.side }
+}
 
 // The latest row, or round, that has this number.
 spec fn row_numbered(number: Int, is_round: Bool, above: [Meaning]) -> Shape? {
@@ -80,7 +88,7 @@ pub spec fn is_count_of(counted: Tally, meaning: Meaning, above: [Meaning]) -> B
       rows = rows_numbered(numbers.first, numbers.last, is_round, above)
       rows.size == numbers.last - numbers.first + 1 and match passes {
         :times(times, stated) => counted.knits(rows, times, stated)
-        :to_length => counted.knits_to_length(rows)
+        :to_length(ends_on) => ends_on is not none or counted.knits_to_length(rows)
       }
     }
   }
@@ -117,7 +125,7 @@ pub fn read(lines: [SizedLine], heading: Heading?) -> List<Line> {
 
   parsed = parse_all(lines, heading)
   tallies = tally.tally_all(parsed.map(line => line.task))
-  var counted = List<Line>(), side = Side.right, doubt: Size? = none
+  var counted = List<Line>(), doubt: Size? = none
   spec meanings = parsed.map(line => line.meaning)
   prove every at in 0..parsed.size { is_count_of(tallies[at], meanings[at], meanings[..at]) } by {
     task_is_counted(parsed[at].task, meanings[at], meanings[..at], tallies[at])
@@ -130,16 +138,16 @@ pub fn read(lines: [SizedLine], heading: Heading?) -> List<Line> {
 
     invariant counted.size == at and every done in 0..at { counted[done].tally == tallies[done] }
 
-    if line.task is :cast_on(_) { (side, doubt) = (:right, none) }
-    if line.meaning is :understood(:rows(label, _)) and label.times > 0 {
-      side = label.side else if label.is_round { :right } else { side }
-    }
+    if line.task is :cast_on(_) { doubt = none }
 
     tally = tallies[at]
-    counted.push(Line { text: lines[at].text, meaning: line.meaning, side, tally, doubt })
-    if line.turns_over {
-      side = if side is :right { :wrong } else { :right }
-    }
+    counted.push(Line {
+      text: lines[at].text,
+      meaning: line.meaning,
+      side: line.side,
+      tally,
+      doubt,
+    })
 
     if doubt is none and (tally.after is none or tally.trouble is some(:uneven(..))) { doubt = at }
   }
@@ -163,6 +171,7 @@ fn parse_all(lines: [SizedLine], heading: Heading?) -> List<Parsed> {
       complaint = found.complaint else line.problem.map(problem => describe(problem))
       parsed.push(Parsed {
         meaning: if complaint is some(text) { :unreadable(text) } else { :size_names },
+        side: side_after(parsed),
       })
 
       continue
@@ -177,7 +186,8 @@ fn parse_all(lines: [SizedLine], heading: Heading?) -> List<Parsed> {
 
       // A mistake in a note can't affect the count.
       is_note = instruction.cut_note(line.text).0.is_blank() and line.text.contains("#")
-      Parsed { meaning: :unreadable(message), task: if is_note { :nothing } else { :unknown } }
+      task: Task = if is_note { :nothing } else { :unknown }
+      Parsed { meaning: :unreadable(message), task, side: side_after(parsed) }
     }
 
     if next.meaning is :understood(:define(stitch)) { own.push(stitch) }
@@ -204,6 +214,12 @@ fn parse(line: SizedLine, own: [Stitch], above: [Parsed]) -> Parsed {
   if line.problem is some(problem) { fail Unreadable { message: describe(problem) } }
 
   found = instruction.parse(line.text, own)
+  side: Side = match found {
+    :cast_on(_) => :right
+    :rows(label, _) if label.times > 0 => label.own_side() else side_after(above)
+    else => side_after(above)
+  }
+
   (task, turns_over) = match found {
     :note | :define(_) => (Task.nothing, false)
     :cast_on(stitches) => (Task.cast_on(stitches), false)
@@ -213,12 +229,14 @@ fn parse(line: SizedLine, own: [Stitch], above: [Parsed]) -> Parsed {
       (blocks, is_odd) = blocks_for(numbers, is_round, above)
       match passes {
         :times(times, stated) => (Task.passes(blocks, times, stated), is_odd and times % 2 == 1)
-        :to_length => (Task.to_length(blocks), false)
+        :to_length(none) => (Task.to_length(blocks, none), false)
+        :to_length(some(last)) =>
+          (Task.to_length(blocks, Sides { first: side, last }), last == side)
       }
     }
   }
 
-  Parsed { meaning: :understood(found), task, turns_over }
+  Parsed { meaning: :understood(found), task, side, turns_over }
 }
 
 fn describe(problem: sizes.Problem) -> Text {
@@ -284,7 +302,8 @@ fn blocks_for(wanted: Numbers, is_round: Bool, above: [Parsed]) -> (List<Block>,
 
       first = max(numbers.first, wanted.first)
       times = last - first + 1
-      block = Block { number: first, shape: written.shape(), times }
+      side = if is_round { label.own_side() } else { none }
+      block = Block { number: first, shape: written.shape(), times, side }
       proof one_line_of_rows(wanted.first, block, is_round, meanings[..at + 1])
       proof other_lines_are_passed(wanted.first, first - 1, is_round, meanings[..at + 1])
       proof one_block_before(block, blocks.reversed())

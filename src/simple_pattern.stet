@@ -39,7 +39,7 @@ spec fn is_worked_no_times(meaning: Meaning) -> Bool {
 spec fn says(text: [u8], found: Instruction, own: Str, count: Int) -> Bool {
   unit = if count == 1 { "st" } else { "sts" }
   match found {
-    :note | :define(_) | :finish | :repeat(_, :to_length, _) => text == own.trim_end()
+    :note | :define(_) | :finish | :repeat(_, :to_length(_), _) => text == own.trim_end()
     :cast_on(_) => text.starts_with("Cast on {count} {unit}")
     :rows(label, written) => {
       colon = if label.text.is_empty() { "" } else { ": " }
@@ -78,7 +78,7 @@ fn write_line(line: Line, size_name: Str) -> Text? {
   :understood(found) = line.meaning else return with_note("# Size {size_name}", line)
   count = sts(line.tally.after?.total() else panic("only a problem loses the count"))
   text: Text = match found {
-    :note | :define(_) | :finish | :repeat(_, :to_length, _) => return line.text.trim_end()
+    :note | :define(_) | :finish | :repeat(_, :to_length(_), _) => return line.text.trim_end()
     :rows(label, _) if label.times == 0 => return none
     :repeat(_, :times(0, _), _) => return none
     :cast_on(_) => "Cast on {count}"

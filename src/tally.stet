@@ -1,6 +1,7 @@
 // The running count of one size, from each line of the pattern to the next.
 import ./count { Misfit, Needles, Shape, TooLarge, comes_out_even, stitches_made, stitches_used }
 import ./passes { Block, Snag, after_passes, rows_of }
+import ./stops { BadEnding, Sides }
 
 // What a line does to the stitches. `stated` is the count that the designer wrote after it.
 pub type Task =
@@ -10,7 +11,7 @@ pub type Task =
   | finish
   | row(Shape, stated: Size?)
   | passes(List<Block>, times: Size, stated: Size?)
-  | to_length(List<Block>)  // as often as it takes
+  | to_length(List<Block>, Sides?)  // as often as it takes
 
 pub type Trouble =
   | uneven(Shape, stitches: Size, Misfit)
@@ -19,6 +20,7 @@ pub type Trouble =
   | no_stitches
   | still_live(stitches: Int)
   | length_changes_count
+  | bad_ending(BadEnding)
   | too_large
 
 // The needles are none where the count has been lost. `repeats` is for a row's "to end" part.
@@ -99,7 +101,7 @@ pub fn tally(task: Task, before: Needles?) -> Tally {
   // left.
   claim if task is :row(shape, stated) { result.knits([shape], 1, stated) }
   claim if task is :passes(blocks, times, stated) { result.knits(rows_of(blocks), times, stated) }
-  claim if task is :to_length(blocks) { result.knits_to_length(rows_of(blocks)) }
+  claim if task is :to_length(blocks, none) { result.knits_to_length(rows_of(blocks)) }
 
   // If one doesn't, the count is lost, and it's the first such row that's named.
   claim if task is :passes(blocks, times, _) and before is some(start) and start.total() > 0 {
@@ -110,7 +112,7 @@ pub fn tally(task: Task, before: Needles?) -> Tally {
   claim if result.trouble is some(:snag(snag)) {
     match task {
       :passes(blocks, times, _) => passes.is_first_snag(snag, blocks, times, before)
-      :to_length(blocks) => passes.is_first_snag(snag, blocks, 1, before)
+      :to_length(blocks, _) => passes.is_first_snag(snag, blocks, 1, before)
       else => false
     }
   }
@@ -130,15 +132,16 @@ pub fn tally(task: Task, before: Needles?) -> Tally {
     :row(shape, stated) => knit(before, stated, start => one_row(shape, start))
     :passes(blocks, times, stated) =>
       knit(before, stated, start => { Tally { before, after: passes.work(blocks, times, start) } })
-    :to_length(blocks) => knit(before, none, start => {
-      is_steady = passes.work(blocks, 1, start) == start
-      Tally {
-        before,
-        after: if is_steady { start } else { none },
-        trouble: if is_steady { none } else { :length_changes_count },
-      }
+    :to_length(blocks, sides) => knit(before, none, start => {
+      trouble = length_trouble(blocks, sides, start)
+      Tally { before, after: if trouble is none { start } else { none }, trouble }
     })
   }
+}
+
+fn length_trouble(blocks: [Block], sides: Sides?, start: Needles) -> Trouble? {
+  if passes.work(blocks, 1, start) != start { return :length_changes_count }
+  :bad_ending(try stops.check(blocks, start, try sides))
 }
 
 fn one_row(shape: Shape, start: Needles) -> Tally {

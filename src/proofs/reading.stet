@@ -40,8 +40,8 @@ spec fn is_task_for(task: Task, meaning: Meaning, above: [Meaning]) -> Bool {
       and passes == times
       and said == stated
       and are_blocks_for(blocks, numbers, is_round, above)
-    :understood(:repeat(numbers, :to_length, is_round)) =>
-      task is :to_length(blocks) and are_blocks_for(blocks, numbers, is_round, above)
+    :understood(:repeat(numbers, :to_length(_), is_round)) =>
+      task is :to_length(blocks, _) and are_blocks_for(blocks, numbers, is_round, above)
   }
 }
 
