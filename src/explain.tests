@@ -133,3 +133,10 @@ test "where a length stops is found at once in a trillion rows" {
   expect last(start + "a RS row").contains("row 1000000000001, which leaves 7 sts")
   expect last(start + "a WS row") == "Stays at 6 sts."
 }
+
+test "a length straight after a short row says that stitches are unworked" {
+  start = "Cast on 40 / Row 1: knit / Row 2: purl / Row 3: k to last 5, w&t"
+  length = "Repeat rows 1-2 for 10 cm" + each("", ", ending with a RS row")
+  expect last("{start} / {length}") == "5 sts are still unworked, so write out a full row first."
+  expect last("{start} / Row 4: purl / {length}") == "Stays at 40 sts."
+}
