@@ -111,3 +111,22 @@ test "a length that names no side is made of whole passes" (design: Design) {
     Pattern.new(design.text(ending)).sizes[0].lines else panic("it ends with those two")
   expect explain.describe(length) == "Stays at {cast_on} sts." and next.side == length.side
 }
+
+type Kinds = List<Kind> where 1 <= it.size <= 3
+
+test "a length is refused for a reason that's true of it" (repeated: Kinds, latest: Kind) {
+  var text = "Cast on {cast_on}\n"
+  for at, kind in repeated { text.add("Row {at + 1}: {kind.steps}\n") }
+  text.add("knit\n{latest.steps}\nRepeat rows 1-{repeated.size} for 10 cm")
+  [.., length] = Pattern.new(text).sizes[0].lines else panic("it ends with the length")
+  said = explain.describe(length) else panic("it's knitted")
+
+  changes_count = repeated.sum(kind => kind.gain) != 0
+  (follows_short_row, ends_short) = (latest is :short, repeated.last() == :short)
+  expect length.has_problem() == (changes_count or follows_short_row != ends_short)
+  if not length.has_problem() { return }
+
+  expect said.contains("3 sts are still unworked") == follows_short_row
+  expect said.contains("change the count") == (changes_count and not follows_short_row)
+  expect said.contains("end in a short row") == not (changes_count or follows_short_row)
+}

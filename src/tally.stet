@@ -117,6 +117,11 @@ pub fn tally(task: Task, before: Needles?) -> Tally {
     }
   }
 
+  // A length is said to change the count only if a pass does, from a full row.
+  claim if task is :to_length(blocks, _) and result.trouble == :length_changes_count {
+    before?.behind == 0 and after_passes(rows_of(blocks), 1, before)?.total() != before?.total()
+  }
+
   match task {
     :nothing => Tally { before, after: before }
     :unknown => Tally { before, after: none }
