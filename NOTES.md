@@ -7,13 +7,11 @@
 2. Should a repeated row's own `(RS)` or `(WS)` count? Today a `Repeat` line goes on from the side that
    faces me. So after `Row 1 (RS)`, `Row 2` and `Row 3`, `Repeat rows 1-2` has row 1 on the wrong side,
    and "ending with a RS row" stops after row 2. The editor could flag that instead.
-3. Should a length be allowed straight after a short row? Its first pass takes in the unworked
-   stitches, and it's refused as changing the count. Writing that pass out avoids it.
-4. Should a typo in one size's place, as in `k2 (3x, 4)`, be a problem for that size alone? Today it
+3. Should a typo in one size's place, as in `k2 (3x, 4)`, be a problem for that size alone? Today it
    stops being a list, for every size.
-5. With two sizes, is `# By Ann (2026)` a list that lacks its first number? Today it is, so the first
+4. With two sizes, is `# By Ann (2026)` a list that lacks its first number? Today it is, so the first
    size has a problem and the second exports `# By Ann2026`.
-6. Does every export have to open in the editor with no problem? Two are right for a knitter but are
+5. Does every export have to open in the editor with no problem? Two are right for a knitter but are
    flagged there: a note like `# (1 (2), 3 (4))`, and a total over 2^56 across both needles.
 
 ## Rules that must always hold
@@ -72,6 +70,8 @@
 - A whole pass of rows that are repeated to a length mustn't change the count, and if it does, that's
   what is explained. A length may say what's measured, from where, and that it ends on a side or on
   the repeat's last row. Any other words are a problem.
+- A length straight after a short row is refused, and asks for a full row first, unless a pass leaves
+  just as many stitches unworked. A length after a full row is refused if its last row is short.
 - After a length that names no side, the next row is on the side that the repeat began on.
 - When a length ends on a side, its rows take turns, from the side that faces me as it begins. So if
   they're odd in number, each can fall on either side. Its rounds are on the right side unless they're

@@ -341,12 +341,14 @@ type Verdict =
   | uneven(Working, stitches: Int)
   | misstated
   | changes_count
+  | follows_short_row(unworked: Int)
+  | ends_short
   | too_wide
 
 fn Knitter.knit_job(edit self, job: Job, size: Size) -> Verdict {
   if @total() == 0 { return :no_stitches }
 
-  start = (@left, @right)
+  start = self
   for working in job.rows {
     stitches = @left
     if stitches > widest { return :too_wide }
@@ -356,7 +358,11 @@ fn Knitter.knit_job(edit self, job: Job, size: Size) -> Verdict {
     }
   }
 
-  if job.is_to_length and (@left, @right) != start { return :changes_count }
+  if job.is_to_length and (@left, @right) != (start.left, start.right) {
+    if start.right > 0 { return :follows_short_row(start.right) }
+    return if @total() == start.total() { :ends_short } else { :changes_count }
+  }
+
   if job.stated.is_wrong_for(size) { :misstated } else { :fine }
 }
 
@@ -401,6 +407,8 @@ fn expect_outcome(line: Line, outcome: Outcome, size: Size) {
     :too_wide => {}
     :no_stitches => expect trouble == :no_stitches
     :changes_count => expect trouble == :length_changes_count
+    :follows_short_row(unworked) => expect trouble == :length_after_short_row(unworked)
+    :ends_short => expect trouble == :length_ends_short
     :misstated => expect trouble == :misstated(knitter.total() + 1, knitter.total())
     :uneven(working, stitches) => if line.meaning is :understood(:rows(label, _))
         and label.times == 1 {

@@ -20,6 +20,8 @@ pub type Trouble =
   | no_stitches
   | still_live(stitches: Int)
   | length_changes_count
+  | length_after_short_row(unworked: Size)
+  | length_ends_short
   | bad_ending(BadEnding)
   | too_large
 
@@ -145,8 +147,13 @@ pub fn tally(task: Task, before: Needles?) -> Tally {
 }
 
 fn length_trouble(blocks: [Block], sides: Sides?, start: Needles) -> Trouble? {
-  if passes.work(blocks, 1, start) != start { return :length_changes_count }
-  :bad_ending(try stops.check(blocks, start, try sides))
+  end = passes.work(blocks, 1, start)
+  if end == start {
+    return :bad_ending(try stops.check(blocks, start, try sides))
+  }
+
+  if start.behind > 0 { return :length_after_short_row(start.behind) }
+  if end.total() == start.total() { :length_ends_short } else { :length_changes_count }
 }
 
 fn one_row(shape: Shape, start: Needles) -> Tally {
