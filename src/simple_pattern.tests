@@ -111,3 +111,28 @@ test "no stitch but a k, p, sl or bo loses its brackets after another step" {
     expect exported("co 12\nk0, {repeat} to end", 0).contains("\n{step} to end (")
   }
 }
+
+// The names in an export's key, each of which has to have a meaning.
+fn explained(export: Str) -> List<Text> {
+  (_, some(entries)) = export.cut_text("# Abbreviations\n") else return []
+  entries.lines().map(entry => {
+    (name, meaning) = entry.trim_prefix("# ").cut_text(": ")
+    expect meaning is some(text) and not text.is_blank()
+    Text(name)
+  })
+}
+
+test "the key explains ways of working a stitch, wraps, and what's inside a psso" {
+  text = """
+    Cast on 40
+    Row 1: k1 tbl, sl1 wyif, sl1 kwise, k2tog, psso, k to last 5, w&t
+    Row 2: purl
+    Row 3: knit
+    Bind off
+    """
+  expect Pattern.new(text).sizes[0].lines[1..4].all(line => line.tally.after?.total() == 38)
+
+  export = exported(text, 0)
+  expect explained(export) == ["k", "k2tog", "kwise", "p", "psso", "sl", "tbl", "w&t", "wyif"]
+  expect not export.contains("wyib") and not export.contains("pwise")
+}
