@@ -136,3 +136,88 @@ test "the key explains ways of working a stitch, wraps, and what's inside a psso
   expect explained(export) == ["k", "k2tog", "kwise", "p", "psso", "sl", "tbl", "w&t", "wyif"]
   expect not export.contains("wyib") and not export.contains("pwise")
 }
+
+type Name = k | p | yo | k2tog | kfb | pm | fan | nupp
+type Way = tbl | wyif | wyib | kwise | pwise | knitwise | purlwise
+type Ways = List<Way> where it.size <= 2
+
+// How many times something is worked in each of two sizes.
+type Few = Int where 0 <= it <= 2
+data Worked { name: Name, ways: Ways, times: [Few; 2] }
+type Some = List<Worked> where it.size <= 2
+
+// A psso has a slipped stitch, the `inside` steps, and then an m1l to pass it over.
+type Around = nothing | psso(Ways) | p2sso | psso_in_psso
+data Part { inside: Some, around: Around, times: [Few; 2] }
+type Parts = List<Part> where it.size <= 2
+data DrawnRow { parts: Parts, wraps: Bool, times: [Few; 2] }
+type DrawnRows = List<DrawnRow> where it.size <= 2
+
+fn with_ways(name: Str, ways: [Way]) -> Text { name + ways.map(way => " {way.name}").join("") }
+
+fn Part.text(self) -> Text {
+  inside = @inside.map(step => {
+    "({with_ways(step.name.name, step.ways)}) x[{step.times[0]}, {step.times[1]}], "
+  })
+
+  (opening, closing) = match @around {
+    :nothing => (Text(""), "")
+    :psso(ways) => ("{with_ways("sl1", ways)}, ", ", psso")
+    :p2sso => (Text("sl2, "), ", p2sso")
+    :psso_in_psso => (Text("sl1, sl1, "), ", psso, psso")
+  }
+
+  "({opening}{inside.join("")}m1l{closing}) x[{@times[0]}, {@times[1]}], "
+}
+
+fn Part.words(self, size: Size) -> List<Text> {
+  if @times[size] == 0 { return [] }
+
+  var words: List<Text> = ["m1l"]
+  for step in @inside.filter(step => step.times[size] > 0) {
+    words += [Text(step.name.name)] + step.ways.map(way => Text(way.name))
+  }
+
+  if @around is not :nothing {
+    words += ["sl", if @around is :p2sso { "p2sso" } else { "psso" }]
+  }
+
+  if @around is :psso(ways) { words += ways.map(way => Text(way.name)) }
+  words
+}
+
+// The abbreviations that an export's rows are written with.
+fn words_in_rows(export: Str) -> Set<Text> {
+  plain_english = ["to", "end", "last", "st", "sts", "twice", "times", ""]
+  var words = Set<Text>()
+  for line in export.lines().filter(line => line.starts_with("Next")) {
+    for word in (line.cut(':').1 else "").split_in(ascii_set(" ,()")) {
+      name = word.trim_end_chars(ascii_set("0123456789"))
+      if not plain_english.has(name) { words.add(name) }
+    }
+  }
+
+  words
+}
+
+test "a size's key explains what its rows use, once each, and nothing else" (rows: DrawnRows) {
+  var text = "Sizes: S, M\nStitch fan: uses 1, makes 3  # k, yo, k\nStitch nupp: uses 1, makes 1\n"
+  for row in rows {
+    end = if row.wraps { "ssk, k to last 1, w&t" } else { "ssk, k to end" }
+    steps = row.parts.map(part => part.text()).join("")
+    text.add("Cast on 200\nNext [{row.times[0]}, {row.times[1]}] rows: {steps}{end}\nBind off\n")
+  }
+
+  for size in 0..2 {
+    var used = Set<Text>()
+    for row in rows.filter(row => row.times[size] > 0) {
+      used.extend(row.parts.flat_map(part => part.words(size)) + [Text("ssk"), Text("k")])
+      if row.wraps { used.add("w&t") }
+    }
+
+    export = exported(text, size)
+    expect explained(export) == used.keys().sorted()
+    expect words_in_rows(export) == used
+    expect Pattern.new(export).problem_lines().is_empty()
+  }
+}
