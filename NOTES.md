@@ -30,6 +30,7 @@
 9. In my pattern and in its exports, a lone step that runs to the end or "to last" after other steps
    is always marked off, unless it's a numberless k, p, sl or bo.
 10. After a length that adds up, the margin's count is right wherever the line lets the knitter stop.
+11. An export's key explains every stitch and way of working that its rows use.
 
 ## Other rules
 - A full row is one that doesn't end in `turn` or `w&t`. Those are short rows, which may leave
@@ -89,6 +90,9 @@
 - Sizes with the same explanation share it, and it names as many of them as there's room for.
 - Export uses the text on the screen, and replaces earlier exports. A size with a problem is named
   and skipped, and its earlier export is left as it was. So is one whose file is the pattern itself.
+- An export's key has each stitch, way of working it and wrap once, and none that the size doesn't
+  work. `kwise` and `knitwise` are each listed as they're written, as are `pwise` and `purlwise`. A
+  stitch of your own is explained by its note, or else by what it uses and makes.
 - Saving asks first if another program has changed the file. Any kind of line break ends a line, and
   is saved as LF.
 - If the terminal closes or a signal ends the editor, unsaved changes go to NAME.unsaved in the

@@ -2,11 +2,11 @@
 import ./count { to_count }
 import ./row { Action, OpenRepeat, Row, Step }
 import ./sizes { Span }
-import ./stitches { Stitch }
+import ./stitches { Manner, Stitch }
 import ./words { Unreadable, Words }
 
 const separators: [Str] = [",", ";", ".", "then"]
-const manners: [Str] = ["tbl", "wyif", "wyib", "kwise", "pwise", "knitwise", "purlwise"]
+const manner_names: List<Str> = Manner.all.map(manner => manner.name)
 
 // Reads to the end of the line. `own` has the pattern's own abbreviations.
 pub fn parse(edit words: Words, own: [Stitch]) -> Row {
@@ -38,7 +38,7 @@ pub fn parse(edit words: Words, own: [Stitch]) -> Row {
 fn end_of_bare_name(words: Words) -> Size? {
   if not words.sees(["k", "p", "knit", "purl"]) { return none }
   var ahead: Size = 1
-  while words.sees(manners, ahead) { ahead += 1 }
+  while words.sees(manner_names, ahead) { ahead += 1 }
   words.position() + ahead
 }
 
@@ -170,9 +170,10 @@ fn eat_pass_over(edit words: Words, edit steps: List<Step>) -> Bool {
   if merged[0].times < passed { fail nothing_to_pass }
 
   effect = row.effect_of(merged)
-  stitch = stitches.passed_over("{row.written(merged)}, {word}", effect, passed)
+  inside = row.worked(merged)
+  stitch = stitches.passed_over(row.written(inside), row.terms(inside), effect, passed)
   span = Span { start: merged[0].span.start, end: words.span_since(start).end }
-  steps.push(Step { action: :stitch(stitch, ""), times: 1, span })
+  steps.push(Step { action: :stitch(stitch, []), times: 1, span })
   true
 }
 
@@ -217,10 +218,14 @@ fn one_stitch(edit words: Words, own: [Stitch]) -> (Step, Bool) {
     _ = words.eat_unit()
   }
 
-  var manner = ""
-  while words.sees(manners) { manner.add(" {words.word("how to work it")}") }
+  var manners = List<Manner>()
+  while Manner.all.first_where(manner => words.sees([manner.name])) is some(manner) {
+    manners.push(manner)
+    _ = words.skip()
+  }
+
   is_bare = stitch.is_plain() and not has_number
-  (Step { action: :stitch(stitch, manner), times, span: words.span_since(start) }, is_bare)
+  (Step { action: :stitch(stitch, manners), times, span: words.span_since(start) }, is_bare)
 }
 
 pub fn eat_cast_on(edit words: Words) -> Bool {

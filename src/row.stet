@@ -1,11 +1,10 @@
 // A written row in one size, and the stitches that it uses and makes.
 import ./count { Effect, Repeat, Shape }
 import ./sizes { Span }
-import ./stitches { Stitch }
+import ./stitches { Manner, Stitch, Term }
 import ./words { Unreadable }
 
-// `manner` holds words such as "tbl", which don't affect the count.
-pub type Action = stitch(Stitch, manner: Text) | group(List<Step>)
+pub type Action = stitch(Stitch, List<Manner>) | group(List<Step>)
 
 pub data Step { action: Action, times: Size, span: Span }
 
@@ -153,8 +152,8 @@ pub fn Row.shape(self) -> Shape {
 pub fn written(steps: [Step]) -> Text { steps.map(step => step.written()).join(", ") }
 
 fn Step.written(self) -> Text {
-  if @action is :stitch(stitch, manner) and stitch.takes_count {
-    return "{stitch.name}{@times}{manner}"
+  if @action is :stitch(stitch, manners) and stitch.takes_count {
+    return "{stitch.name}{@times}{written_manners(manners)}"
   }
 
   once = @action.written()
@@ -163,9 +162,34 @@ fn Step.written(self) -> Text {
 
 pub fn Action.written(self) -> Text {
   match self {
-    :stitch(stitch, manner) => "{stitch.name}{manner}"
+    :stitch(stitch, manners) => "{stitch.name}{written_manners(manners)}"
     :group(steps) => "({written(steps)})"
   }
+}
+
+fn written_manners(manners: [Manner]) -> Text { manners.map(manner => " {manner.name}").join("") }
+
+// Leaves out what's worked no times.
+pub fn worked(steps: [Step]) -> List<Step> {
+  steps.filter_map(step => {
+    if step.times == 0 { return none }
+    :group(inner) = step.action else return step
+    inside = worked(inner)
+    if inside.is_empty() { none } else { Step { ..step, action: :group(inside) } }
+  })
+}
+
+// Each stitch and manner that these steps are written with, once.
+pub fn terms(steps: [Step]) -> List<Term> {
+  var found = Set<Term>()
+  for step in steps {
+    found.extend(match step.action {
+      :stitch(stitch, manners) => stitch.terms() + manners.map(manner => manner.term())
+      :group(inner) => terms(inner)
+    })
+  }
+
+  found.keys()
 }
 
 pub fn sts(count: Int) -> Text {

@@ -4,6 +4,7 @@ import ./instruction { Instruction, Numbers }
 import ./pattern { SizedPattern }
 import ./reading { Line, Meaning }
 import ./row { Action, Row, Step, sts }
+import ./stitches { Term }
 
 part proofs/simple_pattern
 
@@ -141,7 +142,7 @@ fn write_row(written: Row) -> Text {
 // but is written as several.
 fn needs_brackets(step: Step, follows_step: Bool) -> Bool {
   :stitch(stitch, _) = step.action else return true
-  step.times != 1 or stitch.name.has(',') or (follows_step and not stitch.is_plain())
+  step.times != 1 or not stitch.parts.is_empty() or (follows_step and not stitch.is_plain())
 }
 
 // Each stitch that's worked, in order, with how it's worked.
@@ -200,27 +201,20 @@ fn push_joined(edit steps: List<Step>, step: Step) {
   }
 }
 
+const wrap = Term { name: "w&t", meaning: "wrap the next stitch, and turn" }
+
 fn key(lines: [Line]) -> Text {
-  var meanings = Map<Text, Text>()
+  var meanings = Map<(Text, Bool), Text>()
   for line in lines {
-    if line.meaning is :understood(:rows(label, written)) and label.times > 0 {
-      add_meanings(edit meanings, written.steps())
-    }
+    :understood(:rows(label, written)) = line.meaning else continue
+    if label.times == 0 { continue }
+
+    var terms = row.terms(row.worked(written.steps()))
+    if written.ending is :wrap_and_turn { terms.push(wrap) }
+    for term in terms { meanings[(term.name, term.is_manner)] = term.meaning }
   }
 
   if meanings.is_empty() { return "" }
-  entries = meanings.keys().sorted().map(name => "# {name}: {meanings[name]}\n")
+  entries = meanings.keys().sorted().map(term => "# {term.0}: {meanings[term]}\n")
   "\n# Abbreviations\n{entries.join("")}"
-}
-
-fn add_meanings(edit meanings: Map<Text, Text>, steps: [Step]) {
-  for step in steps {
-    if step.times == 0 { continue }
-    match step.action {
-      :stitch(stitch, _) => if not stitch.meaning.is_empty() {
-        meanings[stitch.name] = stitch.meaning
-      }
-      :group(inner) => add_meanings(edit meanings, inner)
-    }
-  }
 }

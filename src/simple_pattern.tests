@@ -47,6 +47,8 @@ test "the larger size has its own numbers, and a key" {
     # p: purl
     # p2tog: purl 2 together
     # sl: slip
+    # w&t: wrap the next stitch, and turn
+    # wyif: with the yarn in front
     # yo: yarn over
 
     """
@@ -220,4 +222,10 @@ test "a size's key explains what its rows use, once each, and nothing else" (row
     expect words_in_rows(export) == used
     expect Pattern.new(export).problem_lines().is_empty()
   }
+}
+
+test "a stitch of the pattern's own is explained, even with no note or with a manner's name" {
+  text = "Stitch tbl: uses 1, makes 2\nco 2\nk1 tbl, tbl"
+  expect exported(text, 0)
+    .ends_with("# k: knit\n# tbl: uses 1, makes 2\n# tbl: through the back loop\n")
 }

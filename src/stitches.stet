@@ -1,8 +1,12 @@
 // The abbreviations, with the stitches that each uses and makes.
 import ./count { Effect }
 
+// An entry in an export's key. A stitch of the pattern's own may have a manner's name.
+pub data Term { name: Text, meaning: Text, is_manner: Bool = false }
+
 // A chart shows the right side of the work, so a stitch has another symbol in a wrong-side row.
-// `takes_count` is for those that are written with a number, as k2 is.
+// `takes_count` is for those that are written with a number, as k2 is. `parts` explains one that's
+// written as several, such as "sl1, k1, psso".
 pub data Stitch {
   name: Text,
   effect: Effect,
@@ -10,6 +14,7 @@ pub data Stitch {
   wrong_side_symbol: Char,
   meaning: Text,
   takes_count: Bool = false,
+  parts: List<Term> = [],
 }
 
 pub table Standard | used: Size | made: Size | front: Char | back: Char | meaning: Str {
@@ -43,6 +48,19 @@ pub table Standard | used: Size | made: Size | front: Char | back: Char | meanin
   sm               | 0          | 0          | ' '         | ' '        | "slip the marker"
 }
 
+// A way of working a stitch, which doesn't affect the count.
+pub table Manner | meaning: Str {
+  tbl            | "through the back loop"
+  wyif           | "with the yarn in front"
+  wyib           | "with the yarn at the back"
+  kwise          | "as if to knit"
+  knitwise       | "as if to knit"
+  pwise          | "as if to purl"
+  purlwise       | "as if to purl"
+}
+
+pub fn Manner.term(self) -> Term { Term { name: @name, meaning: @meaning, is_manner: true } }
+
 pub fn Standard.stitch(self) -> Stitch {
   Stitch {
     name: @name,
@@ -57,24 +75,37 @@ pub fn Standard.stitch(self) -> Stitch {
 // Whether it can run to the end after other steps with no brackets, as long as it has no number.
 pub fn Stitch.is_plain(self) -> Bool { @name is "k" | "p" | "sl" | "bo" }
 
-// A stitch such as "sl1, k1, psso". `effect` is that of the steps before the slipped ones are
-// passed.
-pub fn passed_over(name: Str, effect: Effect, passed: Size) -> Stitch {
+// A stitch such as "sl1, k1, psso". `steps`, `terms` and `effect` are for what comes before the
+// slipped ones are passed.
+pub fn passed_over(steps: Str, terms: [Term], effect: Effect, passed: Size) -> Stitch {
   require passed < effect.made
+
+  pass = if passed == 1 {
+    Term { name: "psso", meaning: "pass the slipped stitch over what was worked after it" }
+  } else {
+    Term { name: "p2sso", meaning: "pass the 2 slipped stitches over what was worked after them" }
+  }
 
   looks_like = if effect.used > 2 { Standard.sk2p } else { Standard.skp }
   Stitch {
     ..looks_like.stitch(),
-    name,
+    name: "{steps}, {pass.name}",
     effect: Effect { ..effect, made: effect.made - passed },
-    meaning: "work these, and then pass what was slipped over the rest",
+    meaning: pass.meaning,
+    parts: terms + [pass],
   }
 }
 
-// A stitch that the pattern defines. It's charted as its initial.
-pub fn defined(name: Str, effect: Effect, meaning: Str) -> Stitch {
+// What has to be explained to a knitter who meets it.
+pub fn Stitch.terms(self) -> List<Term> {
+  if @parts.is_empty() { [Term { name: @name, meaning: @meaning }] } else { @parts }
+}
+
+// A stitch that the pattern defines. It's charted as its initial, and explained by its note.
+pub fn defined(name: Str, effect: Effect, note: Str) -> Stitch {
   require name.size > 0
 
+  meaning: Text = if note.is_empty() { "uses {effect.used}, makes {effect.made}" } else { note }
   symbol = Char(name[0].upper_ascii())
   Stitch { name, effect, symbol, wrong_side_symbol: symbol, meaning }
 }
