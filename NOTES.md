@@ -1,18 +1,9 @@
 # Notes
 
 ## Open questions about the spec
-1. Should a row that ends in `turn` be a full row unless it's marked as short? Today
-   `k19, k2tog, k18, turn` on 40 stitches is a good short row, with one unworked. So a designer who
-   writes "turn" after every row isn't told of stitches that are left over.
-2. Should a repeated row's own `(RS)` or `(WS)` count? Today a `Repeat` line goes on from the side that
+1. Should a repeated row's own `(RS)` or `(WS)` count? Today a `Repeat` line goes on from the side that
    faces me. So after `Row 1 (RS)`, `Row 2` and `Row 3`, `Repeat rows 1-2` has row 1 on the wrong side,
    and "ending with a RS row" stops after row 2. The editor could flag that instead.
-3. Should a typo in one size's place, as in `k2 (3x, 4)`, be a problem for that size alone? Today it
-   stops being a list, for every size.
-4. With two sizes, is `# By Ann (2026)` a list that lacks its first number? Today it is, so the first
-   size has a problem and the second exports `# By Ann2026`.
-5. Does every export have to open in the editor with no problem? Two are right for a knitter but are
-   flagged there: a note like `# (1 (2), 3 (4))`, and a total over 2^56 across both needles.
 
 ## Rules that must always hold
 1. A full row is accepted only if it uses exactly the stitches that the row before left, in every
@@ -33,8 +24,7 @@
 11. An export's key explains every stitch and way of working that its rows use.
 
 ## Other rules
-- A full row is one that doesn't end in `turn` or `w&t`. Those are short rows, which may leave
-  stitches unworked but can't use more than there are.
+- A short row may leave stitches unworked, but can't use more than there are.
 - `k` or `p` with no number is one stitch, or the whole row if it's the only step, as in `knit, turn`.
   After other steps, it can't come just before a turn.
 - Sizes are written as `40 (44, 48)`, `40 [44, 48]` or `[40, 44, 48]`. A bracket that holds only
@@ -46,10 +36,7 @@
   two sizes, or it follows a number in a pattern with several.
 - A list can't come straight after another number, unless it counts times or stitches. So
   `4 1/2 (5, 6) in` and `1,200 (900, 950) m` are problems, and need `4½` or `4.5`, and `1200`.
-- A number that's deleted is a problem for its size alone. Anything but a number in a list, or a
-  changed comma, stops it being that list for every size.
-- Deleting the whole of the number before a bracket adds or removes a space there, if the other sizes
-  would otherwise change. So deleting the 38 in `k2 38(40, 42) sts` leaves two spaces after the `k2`.
+- A number that's deleted is a problem for its size alone.
 - A row's number, or one that's joined to a stitch, is never a number of times. So in
   `Repeat rows 1-2 (4, 5) more times` and `k2 (4, 5) times`, the first size's number is missing.
 - A pattern with no `Sizes:` line has one size. Size names have to differ in more than case and
