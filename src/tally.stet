@@ -49,6 +49,20 @@ pub spec fn Tally.knits_to_length(self, rows: [Shape]) -> Bool {
   (@trouble is none) == is_steady and if is_steady { @after == start }
 }
 
+// The same, for a length that ends on a side. The needles also have to be as they were after every
+// row that can be the last, in any pass, and there has to be such a row.
+pub spec fn Tally.knits_to_side(self, blocks: [Block], sides: Sides) -> Bool {
+  start = @before else return @after is none
+  if start.total() == 0 { return @trouble == :no_stitches }
+  if after_passes(rows_of(blocks), 1, start) != start { return @trouble is not none }
+
+  match @trouble {
+    none => @after == start and stops.is_verdict(none, blocks, start, sides)
+    some(:bad_ending(found)) => stops.is_verdict(found, blocks, start, sides)
+    else => false
+  }
+}
+
 pub fn tally_all(tasks: [Task]) -> List<Tally> {
   // Each line starts with what the line before it left, and none is skipped.
   claim result.size == tasks.size
@@ -104,6 +118,7 @@ pub fn tally(task: Task, before: Needles?) -> Tally {
   claim if task is :row(shape, stated) { result.knits([shape], 1, stated) }
   claim if task is :passes(blocks, times, stated) { result.knits(rows_of(blocks), times, stated) }
   claim if task is :to_length(blocks, none) { result.knits_to_length(rows_of(blocks)) }
+  claim if task is :to_length(blocks, some(sides)) { result.knits_to_side(blocks, sides) }
 
   // If one doesn't, the count is lost, and it's the first such row that's named.
   claim if task is :passes(blocks, times, _) and before is some(start) and start.total() > 0 {

@@ -13,7 +13,7 @@ spec fn is_along(start: Needles?, first: Needles?, steps: Int, end: Needles?) ->
     and c.behind == a.behind + steps * (b.behind - a.behind)
 }
 
-proof fn passes_add_up(rows: [Shape], earlier: Int, later: Int, start: Needles?) {
+pub proof fn passes_add_up(rows: [Shape], earlier: Int, later: Int, start: Needles?) {
   require earlier >= 0 and later >= 0
   claim after_passes(rows, earlier + later, start)
     == after_passes(rows, later, after_passes(rows, earlier, start))
@@ -40,7 +40,7 @@ proof fn blocks_add_up(blocks: [Block], at: Int) {
   if at < blocks.size { blocks_add_up(blocks[..blocks.size - 1], at) }
 }
 
-proof fn one_more_block(blocks: [Block], at: Int, start: Needles?) {
+pub proof fn one_more_block(blocks: [Block], at: Int, start: Needles?) {
   require 0 <= at < blocks.size
 
   spec after = after_rows(rows_of(blocks[..at + 1]), start)
