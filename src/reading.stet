@@ -66,8 +66,21 @@ pub spec fn rows_numbered(first: Int, last: Int, is_round: Bool, above: [Meaning
   rows_numbered(first, last - 1, is_round, above) + [shape]
 }
 
-// Whether a line's count is the one for what was read there.
-pub spec fn is_count_of(counted: Tally, meaning: Meaning, above: [Meaning]) -> Bool {
+// The side of the latest round that has this number.
+spec fn round_side(number: Int, above: [Meaning]) -> Side? {
+  latest = try above.last()
+  if latest is :understood(:rows(label, _))
+      and label.is_round
+      and label.numbers is some(numbers)
+      and numbers.first <= number <= numbers.last {
+    label.side else :right
+  } else {
+    round_side(number, above[..above.size - 1])
+  }
+}
+
+// Whether a line's count is the one for what was read there. It begins with `side` facing.
+pub spec fn is_count_of(counted: Tally, meaning: Meaning, side: Side, above: [Meaning]) -> Bool {
   opaque
 
   match meaning {
@@ -88,7 +101,11 @@ pub spec fn is_count_of(counted: Tally, meaning: Meaning, above: [Meaning]) -> B
       rows = rows_numbered(numbers.first, numbers.last, is_round, above)
       rows.size == numbers.last - numbers.first + 1 and match passes {
         :times(times, stated) => counted.knits(rows, times, stated)
-        :to_length(ends_on) => ends_on is not none or counted.knits_to_length(rows)
+        :to_length(none) => counted.knits_to_length(rows)
+        :to_length(some(last)) => any blocks: List<Block> {
+          are_blocks_for(blocks, numbers, is_round, above)
+            and counted.knits_to_side(blocks, Sides { first: side, last })
+        }
       }
     }
   }
@@ -108,7 +125,7 @@ pub spec fn is_counted(lines: [Line]) -> Bool {
   meanings = lines.map(line => line.meaning)
   every at, line in lines {
     line.tally.before == (if at == 0 { Needles { ahead: 0 } } else { lines[at - 1].tally.after })
-      and is_count_of(line.tally, line.meaning, meanings[..at])
+      and is_count_of(line.tally, line.meaning, line.side, meanings[..at])
   }
 }
 
@@ -127,13 +144,19 @@ pub fn read(lines: [SizedLine], heading: Heading?) -> List<Line> {
   tallies = tally.tally_all(parsed.map(line => line.task))
   var counted = List<Line>(), doubt: Size? = none
   spec meanings = parsed.map(line => line.meaning)
-  prove every at in 0..parsed.size { is_count_of(tallies[at], meanings[at], meanings[..at]) } by {
-    task_is_counted(parsed[at].task, meanings[at], meanings[..at], tallies[at])
+  spec facing = parsed.map(line => line.side)
+  prove every at in 0..parsed.size {
+    is_count_of(tallies[at], meanings[at], facing[at], meanings[..at])
+  } by {
+    task_is_counted(parsed[at].task, meanings[at], facing[at], meanings[..at], tallies[at])
   }
 
   for at, line in take parsed {
     invariant every done, earlier in counted {
-      done < at and earlier.meaning == meanings[done] and earlier.text == lines[done].text
+      done < at
+        and earlier.meaning == meanings[done]
+        and earlier.text == lines[done].text
+        and earlier.side == facing[done]
     }
 
     invariant counted.size == at and every done in 0..at { counted[done].tally == tallies[done] }
@@ -200,7 +223,7 @@ fn parse_all(lines: [SizedLine], heading: Heading?) -> List<Parsed> {
 fn parse(line: SizedLine, own: [Stitch], above: [Parsed]) -> Parsed {
   claim if succeeds { is_read_from(result.meaning, line) }
   claim if succeeds {
-    is_task_for(result.task, result.meaning, above.map(earlier => earlier.meaning))
+    is_task_for(result.task, result.meaning, result.side, above.map(earlier => earlier.meaning))
   }
 
   // A row whose words and steps make sense always goes on to be counted.
@@ -279,6 +302,12 @@ fn blocks_for(wanted: Numbers, is_round: Bool, above: [Parsed]) -> (List<Block>,
     invariant rows_numbered(wanted.first, wanted.last, is_round, meanings)
       == rows_numbered(wanted.first, last, is_round, meanings[..at]) + rows_of(blocks.reversed())
     invariant is_numbered_from(blocks.reversed(), last + 1)
+    invariant every block in blocks { has_right_side(block, is_round, meanings) }
+    invariant every number in wanted.first..last + 1 {
+      if is_round {
+        round_side(number, meanings) == round_side(number, meanings[..at])
+      }
+    }
 
     proof other_lines_are_passed(wanted.first, last, is_round, meanings[..at + 1])
     if line.meaning is :understood(:rows(label, written))
@@ -304,6 +333,7 @@ fn blocks_for(wanted: Numbers, is_round: Bool, above: [Parsed]) -> (List<Block>,
       times = last - first + 1
       side = if is_round { label.own_side() } else { none }
       block = Block { number: first, shape: written.shape(), times, side }
+      prove has_right_side(block, is_round, meanings)
       proof one_line_of_rows(wanted.first, block, is_round, meanings[..at + 1])
       proof other_lines_are_passed(wanted.first, first - 1, is_round, meanings[..at + 1])
       proof one_block_before(block, blocks.reversed())

@@ -20,13 +20,21 @@ spec fn is_numbered_from(blocks: [Block], first: Int) -> Bool {
   }
 }
 
+spec fn has_right_side(block: Block, is_round: Bool, above: [Meaning]) -> Bool {
+  if not is_round { return block.side is none }
+  every number in block.number..block.number + block.times {
+    block.side == round_side(number, above)
+  }
+}
+
 spec fn are_blocks_for(blocks: [Block], wanted: Numbers, is_round: Bool, above: [Meaning]) -> Bool {
   rows_of(blocks) == rows_numbered(wanted.first, wanted.last, is_round, above)
     and rows_of(blocks).size == wanted.last - wanted.first + 1
     and is_numbered_from(blocks, wanted.first)
+    and every block in blocks { has_right_side(block, is_round, above) }
 }
 
-spec fn is_task_for(task: Task, meaning: Meaning, above: [Meaning]) -> Bool {
+spec fn is_task_for(task: Task, meaning: Meaning, side: Side, above: [Meaning]) -> Bool {
   opaque
 
   match meaning {
@@ -40,22 +48,30 @@ spec fn is_task_for(task: Task, meaning: Meaning, above: [Meaning]) -> Bool {
       and passes == times
       and said == stated
       and are_blocks_for(blocks, numbers, is_round, above)
-    :understood(:repeat(numbers, :to_length(_), is_round)) =>
-      task is :to_length(blocks, _) and are_blocks_for(blocks, numbers, is_round, above)
+    :understood(:repeat(numbers, :to_length(ends_on), is_round)) => task
+        is :to_length(blocks, sides)
+      and sides == ends_on.map(last => Sides { first: side, last })
+      and are_blocks_for(blocks, numbers, is_round, above)
   }
 }
 
 spec fn has_right_tasks(lines: [Parsed]) -> Bool {
   every at, line in lines {
-    is_task_for(line.task, line.meaning, lines[..at].map(earlier => earlier.meaning))
+    is_task_for(line.task, line.meaning, line.side, lines[..at].map(earlier => earlier.meaning))
   }
 }
 
-proof fn task_is_counted(task: Task, meaning: Meaning, above: [Meaning], counted: Tally) {
-  require is_task_for(task, meaning, above)
+proof fn task_is_counted(
+  task: Task,
+  meaning: Meaning,
+  side: Side,
+  above: [Meaning],
+  counted: Tally,
+) {
+  require is_task_for(task, meaning, side, above)
   require tally.tally(task, counted.before) returns _
   require counted == tally.tally(task, counted.before)
-  claim is_count_of(counted, meaning, above)
+  claim is_count_of(counted, meaning, side, above)
 
   if task is :passes([block], 1, _) {
     passes.copies_are_passes(block.shape, block.times, counted.before)
