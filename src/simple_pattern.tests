@@ -229,3 +229,24 @@ test "a stitch of the pattern's own is explained, even with no note or with a ma
   expect exported(text, 0)
     .ends_with("# k: knit\n# tbl: uses 1, makes 2\n# tbl: through the back loop\n")
 }
+
+test "rib without brackets is exported in no size" {
+  text = "Sizes: S (M, L)\nCast on 40 (41, 42)\nRow 1: k1, p1 to end"
+  expect exported(text, each(0, 1, 2)) fails NotReady { line: 2 }
+}
+
+test "a length is exported in just the sizes that can end on its side" {
+  length = "Repeat rows 1-4 for 10 cm, ending with a WS row"
+  text = """
+    Sizes: S (M)
+    Cast on 40 (44)
+    Row 1 (RS): k1, m0 (1), k to end
+    Row 2: purl
+    Row 3: (k2tog) 0 (1) times, k to end
+    Row 4: purl
+    {length}
+    """
+  expect exported(text, 0).lines()[6] == length
+  expect Pattern.new(exported(text, 0)).problem_lines().is_empty()
+  expect exported(text, 1) fails NotReady { line: 6 }
+}
