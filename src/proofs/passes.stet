@@ -13,7 +13,7 @@ spec fn is_along(start: Needles?, first: Needles?, steps: Int, end: Needles?) ->
     and c.behind == a.behind + steps * (b.behind - a.behind)
 }
 
-pub proof fn passes_add_up(rows: [Shape], earlier: Int, later: Int, start: Needles?) {
+proof fn passes_add_up(rows: [Shape], earlier: Int, later: Int, start: Needles?) {
   require earlier >= 0 and later >= 0
   claim after_passes(rows, earlier + later, start)
     == after_passes(rows, later, after_passes(rows, earlier, start))

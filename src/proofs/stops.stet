@@ -36,11 +36,7 @@ proof fn every_second_row(shape: Shape, before: Needles?, first: Int, done: Int)
   require after_passes([shape], first + 1, before) == after_passes([shape], first + 3, before)
   claim after_passes([shape], done + 1, before) == after_passes([shape], first + 1, before)
 
-  if done > first {
-    every_second_row(shape, before, first, done - 2)
-    passes.passes_add_up([shape], done - 1, 2, before)
-    passes.passes_add_up([shape], first + 1, 2, before)
-  }
+  if done > first { every_second_row(shape, before, first, done - 2) }
 }
 
 proof fn sides_repeat(blocks: [Block], sides: Sides, pass: Int, at: Int, done: Int) {
@@ -67,13 +63,9 @@ proof fn stop_is_right(
   if is_stop(blocks, sides, pass, at, done) {
     sides_repeat(blocks, sides, pass, at, done)
     passes_are_alike(rows_of(blocks), start, pass)
-    prove may_stop(blocks, sides, at, done)
-    prove are_right(blocks, start, sides, at, 4)
     if done >= 4 {
       first = done % 2
       prove may_stop(blocks, sides, at, first) and may_stop(blocks, sides, at, first + 2)
-      prove left_by(blocks, start, 0, at, first) == start
-        and left_by(blocks, start, 0, at, first + 2) == start
       every_second_row(blocks[at].shape, after_rows(rows_of(blocks[..at]), start), first, done)
     }
   }
@@ -109,6 +101,4 @@ proof fn wrong_stop_is_true(
   claim every row: Int {
     if row == blocks[at].number + done { is_verdict(:wrong_stop(row, left), blocks, start, sides) }
   }
-
-  prove left_by(blocks, start, 1, at, done) == left
 }
