@@ -1,9 +1,10 @@
 # Notes
 
 ## Open questions about the spec
-1. Should a repeated row's own `(RS)` or `(WS)` count? Today a `Repeat` line goes on from the side that
-   faces me. So after `Row 1 (RS)`, `Row 2` and `Row 3`, `Repeat rows 1-2` has row 1 on the wrong side,
-   and "ending with a RS row" stops after row 2. The editor could flag that instead.
+1. Should a repeated row's own `(RS)` or `(WS)` count? Today a `Repeat` line goes on from the side
+   that faces me. So after `Row 1 (RS)`, `Row 2` and `Row 3`, `Repeat rows 1-2` has row 1 on the wrong
+   side, and "ending with a RS row" stops after row 2. The editor could flag that instead. Nor does
+   `Repeat rnds 1-2 twice` turn to the right side, so a flat row after it may need its mark.
 
 ## Rules that must always hold
 1. A full row is accepted only if it uses exactly the stitches that the row before left, in every
@@ -59,7 +60,7 @@
   what is explained. A length may say what's measured, from where, and that it ends on a side or on
   the repeat's last row. Any other words are a problem.
 - A length straight after a short row is refused, and asks for a full row first, unless a pass leaves
-  just as many stitches unworked. A length after a full row is refused if its last row is short.
+  the needles as they were. After a full row, it's refused if its last row leaves stitches unworked.
 - After a length that names no side, the next row is on the side that the repeat began on.
 - When a length ends on a side, its rows take turns, from the side that faces me as it begins. So if
   they're odd in number, each can fall on either side. Its rounds are on the right side unless they're

@@ -88,7 +88,10 @@ fn describe_trouble(trouble: Trouble, line: Line) -> Text {
     :still_live(stitches) =>
       "There are still {sts(stitches)} on the needles. Bind off first, or cast on within a row."
     :length_changes_count => "These rows change the count, so say how many times to repeat them."
-    :length_after_short_row(unworked) => "{sts(unworked)} {if unworked == 1 { "is" } else { "are" }} still unworked, so write out a full row first."
+    :length_after_short_row(unworked) => {
+      verb = if unworked == 1 { "is" } else { "are" }
+      "{sts(unworked)} {verb} still unworked, so write out a full row first."
+    }
     :length_ends_short => "These rows end in a short row, so say how many times to repeat them."
     :bad_ending(ending) => describe_ending(ending, line)
     :too_large => "The count is too large to work out."
