@@ -21,7 +21,17 @@ pub spec fn is_stop(blocks: [Block], sides: Sides, pass: Int, at: Int, done: Int
   (blocks[at].side else facing) == sides.last
 }
 
-// What that row leaves, when every row up to it has been worked.
+// Whether the row is a stop in either of the first two passes.
+spec fn may_stop(blocks: [Block], sides: Sides, at: Int, done: Int) -> Bool {
+  is_stop(blocks, sides, 0, at, done) or is_stop(blocks, sides, 1, at, done)
+}
+
+// Whether any of a block's first `rows` may be a stop.
+spec fn has_one(blocks: [Block], sides: Sides, at: Int, rows: Int) -> Bool {
+  any done in 0..rows { may_stop(blocks, sides, at, done) }
+}
+
+// What a row leaves, when every row up to it has been worked.
 pub spec fn left_by(blocks: [Block], start: Needles, pass: Int, at: Int, done: Int) -> Needles? {
   block = try blocks.get(at)
   before = after_rows(rows_of(blocks[..at]), after_passes(rows_of(blocks), pass, start))
@@ -33,7 +43,7 @@ pub spec fn is_verdict(found: BadEnding?, blocks: [Block], start: Needles, sides
   opaque
 
   match found {
-    none => (any pass: Int, at: Int, done: Int { is_stop(blocks, sides, pass, at, done) })
+    none => (any at in 0..blocks.size { has_one(blocks, sides, at, blocks[at].times) })
       and every pass: Int, at: Int, done: Int {
         if is_stop(blocks, sides, pass, at, done) {
           left_by(blocks, start, pass, at, done) == start
@@ -42,10 +52,9 @@ pub spec fn is_verdict(found: BadEnding?, blocks: [Block], start: Needles, sides
     some(:nowhere) => every pass: Int, at: Int, done: Int {
       not is_stop(blocks, sides, pass, at, done)
     }
-    some(:wrong_stop(row, left)) => left != start and any pass: Int, at: Int, done: Int {
-      is_stop(blocks, sides, pass, at, done)
-        and row == blocks[at].number + done
-        and left_by(blocks, start, pass, at, done) == left
+    some(:wrong_stop(row, left)) => left != start and any at, block in blocks {
+      may_stop(blocks, sides, at, row - block.number)
+        and left_by(blocks, start, 0, at, row - block.number) == left
     }
   }
 }

@@ -1,17 +1,7 @@
 // Why the first rows of one pass show what happens wherever a knitter stops.
 part of stops
 
-// Whether the row is a stop in either of the first two passes.
-spec fn may_stop(blocks: [Block], sides: Sides, at: Int, done: Int) -> Bool {
-  is_stop(blocks, sides, 0, at, done) or is_stop(blocks, sides, 1, at, done)
-}
-
-// Whether any of a block's first `rows` may be a stop.
-spec fn has_one(blocks: [Block], sides: Sides, at: Int, rows: Int) -> Bool {
-  any done in 0..rows { may_stop(blocks, sides, at, done) }
-}
-
-// Whether those that may all leave the needles as they were, in the first pass.
+// Whether each of a block's first `rows` that may be a stop leaves the needles as they were.
 spec fn are_right(blocks: [Block], start: Needles, sides: Sides, at: Int, rows: Int) -> Bool {
   every done in 0..rows {
     if may_stop(blocks, sides, at, done) { left_by(blocks, start, 0, at, done) == start }
