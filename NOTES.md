@@ -1,14 +1,15 @@
 # Notes
 
 ## Open questions about the spec
-1. Should a repeated row's own `(RS)` or `(WS)` count? Today a `Repeat` line goes on from the side
-   that faces me. So after `Row 1 (RS)`, `Row 2` and `Row 3`, `Repeat rows 1-2` has row 1 on the wrong
-   side, and "ending with a RS row" stops after row 2. The editor could flag that instead. Nor does
-   `Repeat rnds 1-2 twice` turn to the right side, so a flat row after it may need its mark.
+1. Does `w&t` slip a marker that's just been reached? Today it doesn't, since the wrapped stitch goes
+   back to the left needle. So after `k to m, w&t`, the next row's `p to m` runs to the marker before.
+2. Should a round, or a marked row, be flagged if a short row leaves the other side facing? Today it
+   works back over the markers, as a knitter has to, but is still charted on its own side.
 
 ## Rules that must always hold
 1. A full row is accepted only if it uses exactly the stitches that the row before left, in every
-   size, and a row that does so is never refused.
+   size. A row that does so is never refused, unless it has a problem at a marker or is beyond the
+   limits for markers.
 2. When a repeat doesn't divide evenly, I'm told the true remainder, and the counts I'm offered are
    the nearest that work.
 3. Editing one size's number never changes another size's counts, chart or exported pattern.
@@ -19,10 +20,15 @@
    that size, on any terminal of at least 80 by 24.
 8. A size that adds up never pushes another size's problem off the screen, unless it's the one that
    I chose.
-9. In my pattern and in its exports, a lone step that runs to the end or "to last" after other steps
-   is always marked off, unless it's a numberless k, p, sl or bo.
+9. In my pattern and in its exports, a lone step that runs to the end, "to last" or to a marker after
+   other steps is always marked off, unless it's a numberless k, p, sl or bo.
 10. After a length that adds up, the margin's count is right wherever the line lets the knitter stop.
 11. An export's key explains every stitch and way of working that its rows use.
+12. After a line that adds up, every stitch and marker is where a knitter who followed it would have it.
+13. A remainder at a marker is true, and the counts that I'm offered are the nearest at which that part
+    comes out even.
+14. An export leaves the same stitches between the same markers as its size does.
+15. No number freezes the editor.
 
 ## Other rules
 - A short row may leave stitches unworked, but can't use more than there are.
@@ -42,9 +48,19 @@
   `Repeat rows 1-2 (4, 5) more times` and `k2 (4, 5) times`, the first size's number is missing.
 - A pattern with no `Sizes:` line has one size. Size names have to differ in more than case and
   punctuation, since they name files. If two don't, neither size is exported.
-- One part of a row, at most, runs "to end" or "to last", and it may fit no times. Markers are
-  accepted but not tracked, so "to marker" is a problem. So is `m` with no number, as in `sl m`.
-- A stitch of your own can't take a standard stitch's name, or a word such as `turn`, `rep` or `row`.
+- One part of a row, at most, runs "to end" or "to last", and it may fit no times, as may a part that
+  runs to a marker. As a step, `m` with no number is a problem, as in `sl m`.
+- The first step inside a bracket can run to a marker with no brackets of its own.
+- A row numbers the markers that are on the left needle as it begins, from 1. That includes those it
+  removes, and not those it places. The counts that it offers are for the stitches as it found them.
+- 0 is offered for a section, unless that would empty the needles. No count is offered for a part that
+  follows another to the same marker, as none would change its remainder.
+- If a row works to a marker and then ends in fixed steps that are uneven, the counts are for the
+  stitches beyond that marker. A row that works to none is explained by its total.
+- A line's first problem is the first that a knitter meets. So `k2tog to end` spans a marker before it
+  has a stitch left over.
+- A marker stays when the stitches beside it are bound off. A wrong written count doesn't lose it.
+- A stitch of your own can't take a standard name, such as `rm`, or a word such as `turn`, `rep` or `row`.
   If it's defined again, later lines and the export's key take the new definition.
 - `psso` passes the latest slipped stitch that has another stitch after it. `p2sso` needs its two
   to be written as `sl2`, and a second `psso` needs a `sl1` of its own.
@@ -61,12 +77,19 @@
   the repeat's last row. Any other words are a problem.
 - A length straight after a short row is refused, and asks for a full row first, unless a pass leaves
   the needles as they were. After a full row, it's refused if its last row leaves stitches unworked.
-- After a length that names no side, the next row is on the side that the repeat began on.
+- Repeated rows take turns, whatever their `(RS)` or `(WS)`, and so do rounds that end in a turn.
+  Repeated full rounds keep their own side and leave it facing, even in a length that ends on a side.
+- After a length that names no side and has no full round, the next row is on the side that the repeat
+  began on.
+- A length that ends on a side may move a marker, if it's back wherever the knitter can stop.
+- While stitches are unworked, a row works back over the markers whatever its label says. Unmarked rows
+  then take turns from that one.
 - When a length ends on a side, its rows take turns, from the side that faces me as it begins. So if
   they're odd in number, each can fall on either side. Its rounds are on the right side unless they're
   marked `(WS)`.
-- After an uneven row, counting goes on with its left-over stitches carried along. After a line that
-  can't be read, or a range or repeat that goes wrong, it stops until the next cast-on.
+- After an uneven row with no markers, counting goes on with its left-over stitches carried along.
+  After one with markers, a problem at a marker, a line that can't be read, or a range or repeat that
+  goes wrong, it stops until the next cast-on.
 - The first row of a piece is on the right side unless it's marked `(WS)`, and so is every round. A
   range is charted as its first row, and a `Repeat` as a line of text.
 - Empty needles are a problem at the start of a line, but not part way through a range or a repeat.
