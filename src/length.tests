@@ -81,7 +81,7 @@ fn Design.stops(self, begins_on: Side, side: Side) -> List<Stop> {
 test "a length adds up just if the count is right wherever it lets the knitter stop" (
   design: Design,
 ) {
-  (side, next_side, words) = each(
+  (side, other_side, words) = each(
     (Side.right, Side.wrong, "a RS row"),
     (Side.right, Side.wrong, "the right side"),
     (Side.wrong, Side.right, "a WS row"),
@@ -96,7 +96,8 @@ test "a length adds up just if the count is right wherever it lets the knitter s
   if stops.is_empty() or wrong is not none {
     expect length.has_problem() and said.contains("ending with {design.noun()} {design.last_row()}")
   } else {
-    expect not length.has_problem() and next.side == next_side
+    expect not length.has_problem()
+      and next.side == if design.in_rounds { side } else { other_side }
     expect stops.all(stop => length.tally.after == stop.needles)
   }
 
@@ -109,7 +110,12 @@ test "a length that names no side is made of whole passes" (design: Design) {
   ending = each("", ", ending with row {design.last_row()}")
   [.., length, next] =
     Pattern.new(design.text(ending)).sizes[0].lines else panic("it ends with those two")
-  expect explain.describe(length) == "Stays at {cast_on} sts." and next.side == length.side
+  expect explain.describe(length) == "Stays at {cast_on} sts."
+  if design.in_rounds {
+    expect next.side == (design.repeated().last()?.mark else :right)
+  } else {
+    expect next.side == length.side
+  }
 }
 
 type Kinds = List<Kind> where 1 <= it.size <= 3

@@ -71,6 +71,8 @@ data Design {
 // One working of a row. `pass` counts from 1.
 data Working { row: WrittenRow, is_round: Bool, number: Int, pass: Int = 1 }
 
+fn Working.is_full_round(self) -> Bool { @is_round and @row.ending is :full }
+
 // All that a line asks of one size.
 data Job { rows: List<Working>, stated: Stated = :no, is_to_length: Bool = false }
 
@@ -353,9 +355,7 @@ fn Knitter.knit_job(edit self, job: Job, size: Size) -> Verdict {
     stitches = @left
     if stitches > widest { return :too_wide }
     if not @knit_row(working.row, size) { return :uneven(working, stitches) }
-    if not working.is_round or working.row.ending is not :full {
-      @faces_right_side = not @faces_right_side
-    }
+    @faces_right_side = working.is_full_round() or not @faces_right_side
   }
 
   if job.is_to_length and (@left, @right) != (start.left, start.right) {
@@ -379,7 +379,10 @@ fn knit_size(design: Design, size: Size) -> List<Outcome> {
 
     starts_on_right_side = knitter.faces_right_side
     verdict = knitter.knit_job(job, size)
-    if job.is_to_length { knitter.faces_right_side = starts_on_right_side }
+    if job.is_to_length and not job.rows.any(working => working.is_full_round()) {
+      knitter.faces_right_side = starts_on_right_side
+    }
+
     outcomes.push(Outcome { starts_on_right_side, verdict, after: knitter })
     if verdict is not :fine { break }
   }

@@ -69,6 +69,19 @@ test "rows turn the work over, and rounds don't" {
     == [Side.right, :wrong, :right, :wrong, :right, :right, :right]
 }
 
+test "repeated rows take turns, whatever they're marked" {
+  lines = ["Cast on 2", "Row 1 (RS): knit", "Repeat row 1", "knit"]
+  expect last_line(lines).side == :right
+}
+
+test "repeated full rounds leave their own side facing" {
+  (mark, other, side) = each(("RS", "WS", Side.right), ("WS", "RS", Side.wrong))
+  again = each("once", "twice", "for 5 cm", "for 5 cm, ending with a {mark} row")
+  start = "Cast on 2\nRnd 1 ({other}): knit\nRnd 2 ({mark}): knit\nRow 3: knit\nRepeat rnds 1-2"
+  expect Pattern.new("{start} {again}\nknit").sizes[0].lines[5].side == side
+  expect Pattern.new("{start}, 0 times\nknit").sizes[0].lines[5].side == side.opposite()
+}
+
 test "rows that a size doesn't work don't change the side that faces it" {
   expect last_line(["Cast on 2", "Next 0 rows (WS): purl", "knit"]).side == :right
   expect last_line(["Cast on 2", "knit", "Next 0 rnds: purl", "knit"]).side == :wrong

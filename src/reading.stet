@@ -1,9 +1,9 @@
 // The pattern as one size reads it. This module never sees another size's numbers.
 import ./count { Needles, Shape, TooLarge }
-import ./instruction { Instruction, Label, Numbers }
+import ./instruction { Instruction, Label, Numbers, Passes }
 import ./passes { Block, copies, rows_of }
 import ./row { Row, exact_shape }
-import ./sides { Side }
+import ./sides { Side, Turn }
 import ./sizes { SizedLine }
 import ./stitches { Stitch }
 import ./stops { Sides }
@@ -34,14 +34,13 @@ pub fn Line.is_knitted(self) -> Bool {
 // The line that names the sizes, and what's wrong with this size's name.
 pub data Heading { line: Size, complaint: Text? }
 
-// What's known of a line before anything is counted. `turns_over` is true if the other side faces
-// the knitter afterwards.
-data Parsed { meaning: Meaning, task: Task = :nothing, side: Side, turns_over: Bool = false }
+// What's known of a line before anything is counted.
+data Parsed { meaning: Meaning, task: Task = :nothing, side: Side, turn: Turn = :stays }
 
 // The side that faces the knitter after these lines.
 fn side_after(lines: [Parsed]) -> Side {
   last = lines.last() else return :right
-  if last.turns_over { last.side.opposite() } else { last.side }
+  last.side.after(last.turn)
 }
 
 // The latest row, or round, that has this number.
@@ -243,23 +242,24 @@ fn parse(line: SizedLine, own: [Stitch], above: [Parsed]) -> Parsed {
     else => side_after(above)
   }
 
-  (task, turns_over) = match found {
-    :note | :define(_) => (Task.nothing, false)
-    :cast_on(stitches) => (Task.cast_on(stitches), false)
-    :finish => (Task.finish, false)
-    :rows(label, written) => (rows_task(label, written), turns(label, written, label.times))
+  (task, turn) = match found {
+    :note | :define(_) => (Task.nothing, Turn.stays)
+    :cast_on(stitches) => (Task.cast_on(stitches), Turn.stays)
+    :finish => (Task.finish, Turn.stays)
+    :rows(label, written) => (rows_task(label, written), turn_of(label, written).times(label.times))
     :repeat(numbers, passes, is_round) => {
-      (blocks, is_odd) = blocks_for(numbers, is_round, above)
-      match passes {
-        :times(times, stated) => (Task.passes(blocks, times, stated), is_odd and times % 2 == 1)
-        :to_length(none) => (Task.to_length(blocks, none), false)
-        :to_length(some(last)) =>
-          (Task.to_length(blocks, Sides { first: side, last }), last == side)
+      (blocks, turns) = blocks_for(numbers, is_round, above)
+      repeated: Task = match passes {
+        :times(times, stated) => :passes(blocks, times, stated)
+        :to_length(none) => :to_length(blocks, none)
+        :to_length(some(last)) => :to_length(blocks, Sides { first: side, last })
       }
+
+      (repeated, turn_of_repeat(turns, passes))
     }
   }
 
-  Parsed { meaning: :understood(found), task, side, turns_over }
+  Parsed { meaning: :understood(found), task, side, turn }
 }
 
 fn describe(problem: sizes.Problem) -> Text {
@@ -285,18 +285,29 @@ fn rows_task(label: Label, written: Row) -> Task {
   )
 }
 
-// Whether working a row this many times leaves the other side facing.
-fn turns(label: Label, written: Row, times: Size) -> Bool {
-  times % 2 == 1 and not (label.is_round and written.ending is :full)
+// A full round leaves its own side facing, and anything else turns the work over.
+fn turn_of(label: Label, written: Row) -> Turn {
+  if label.is_round and written.ending is :full { :to(label.side else :right) } else { :over }
 }
 
-// Finds the latest rows with these numbers, and whether one pass of them turns the work over.
-fn blocks_for(wanted: Numbers, is_round: Bool, above: [Parsed]) -> (List<Block>, Bool) {
+// `turns` are those of one pass.
+fn turn_of_repeat(turns: [Turn], repeated: Passes) -> Turn {
+  var pass = Turn.stays
+  for turn in turns { pass = pass.then(turn) }
+  match repeated {
+    :times(times, _) => pass.times(times)
+    :to_length(none) => if pass is :over { :stays } else { pass }
+    :to_length(some(last)) => :to(if turns.has(:to(last)) { last } else { last.opposite() })
+  }
+}
+
+// Finds the latest rows with these numbers, and how each block of them turns the work.
+fn blocks_for(wanted: Numbers, is_round: Bool, above: [Parsed]) -> (List<Block>, List<Turn>) {
   spec meanings = above.map(earlier => earlier.meaning)
   claim if succeeds { are_blocks_for(result.0, wanted, is_round, meanings) }
 
   noun = instruction.row_noun(is_round)
-  var blocks = List<Block>(), last = wanted.last, turns_over = false, has_gap = false
+  var blocks = List<Block>(), turns = List<Turn>(), last = wanted.last, has_gap = false
   for at, line in reverse above {
     invariant wanted.first <= last and rows_of(blocks.reversed()).size == wanted.last - last
     invariant rows_numbered(wanted.first, wanted.last, is_round, meanings)
@@ -339,8 +350,8 @@ fn blocks_for(wanted: Numbers, is_round: Bool, above: [Parsed]) -> (List<Block>,
       proof one_block_before(block, blocks.reversed())
       prove (blocks + [block]).reversed() == [block] + blocks.reversed()
       blocks.push(block)
-      turns_over = turns_over != turns(label, written, times)
-      if first == wanted.first { return (blocks.reversed(), turns_over) }
+      turns.push(turn_of(label, written).times(times))
+      if first == wanted.first { return (blocks.reversed(), turns.reversed()) }
       last = first - 1
     } else if not blocks.is_empty() and line.task is not :nothing {
       has_gap = true
