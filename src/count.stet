@@ -62,9 +62,13 @@ pub spec fn comes_out_even(shape: Shape, stitches: Int, repeats: Int) -> Bool {
 
 // Returns how many whole repeats fit, and how many stitches are then over.
 fn divide(shape: Shape, stitches: Size) -> (Size, Int) {
-  spare = stitches - shape.fixed.used - shape.unworked
+  shape.stretch.take_up(stitches - shape.fixed.used - shape.unworked)
+}
+
+// The same, for the stitches that nothing else needs.
+pub fn Stretch.take_up(self, spare: Int) -> (Size, Int) {
   if spare < 0 { return (0, spare) }
-  match shape.stretch {
+  match self {
     :fixed => (0, spare)
     :repeat(each) => (spare / each.used, spare % each.used)
     :turn => (0, 0)

@@ -171,7 +171,8 @@ fn eat_pass_over(edit words: Words, edit steps: List<Step>) -> Bool {
 
   effect = row.effect_of(merged)
   inside = row.worked(merged)
-  stitch = stitches.passed_over(row.written(inside), row.terms(inside), effect, passed)
+  var stitch = stitches.passed_over(row.written(inside), row.terms(inside), effect, passed)
+  if row.has_markers(inside) { stitch.marking = :inside }
   span = Span { start: merged[0].span.start, end: words.span_since(start).end }
   steps.push(Step { action: :stitch(stitch, []), times: 1, span })
   true

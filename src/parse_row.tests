@@ -78,7 +78,7 @@ test "every abbreviation counts as knitters expect" {
     ("c4f c4b", 4, 4),
     ("c6f c6b", 6, 6),
     ("bo1", 1, 0),
-    ("pm sm", 0, 0),
+    ("pm sm rm", 0, 0),
   )
   for name in names.words() { expect counts("({name})") == (used, made, 0, 0) }
 }

@@ -179,6 +179,16 @@ pub fn worked(steps: [Step]) -> List<Step> {
   })
 }
 
+// Whether any step that's worked does something with a marker.
+pub fn has_markers(steps: [Step]) -> Bool {
+  steps.any(
+    step => step.times > 0 and match step.action {
+      :stitch(stitch, _) => stitch.marking is not none
+      :group(inner) => has_markers(inner)
+    }
+  )
+}
+
 // Each stitch and manner that these steps are written with, once.
 pub fn terms(steps: [Step]) -> List<Term> {
   var found = Set<Term>()

@@ -4,6 +4,9 @@ import ./count { Effect }
 // An entry in an export's key. A stitch of the pattern's own may have a manner's name.
 pub data Term { name: Text, meaning: Text, is_manner: Bool = false }
 
+// What a step does with a marker. A psso may have such a step `inside` it, which can't be worked.
+pub type Marking = place | slip | remove | inside
+
 // A chart shows the right side of the work, so a stitch has another symbol in a wrong-side row.
 // `takes_count` is for those that are written with a number, as k2 is. `parts` explains one that's
 // written as several, such as "sl1, k1, psso".
@@ -15,6 +18,7 @@ pub data Stitch {
   meaning: Text,
   takes_count: Bool = false,
   parts: List<Term> = [],
+  marking: Marking? = none,
 }
 
 pub table Standard | used: Size | made: Size | front: Char | back: Char | meaning: Str {
@@ -46,6 +50,7 @@ pub table Standard | used: Size | made: Size | front: Char | back: Char | meanin
   bo               | 1          | 0          | '∩'         | '∩'        | "bind off"
   pm               | 0          | 0          | ' '         | ' '        | "place a marker"
   sm               | 0          | 0          | ' '         | ' '        | "slip the marker"
+  rm               | 0          | 0          | ' '         | ' '        | "remove the marker"
 }
 
 // A way of working a stitch, which doesn't affect the count.
@@ -69,7 +74,15 @@ pub fn Standard.stitch(self) -> Stitch {
     wrong_side_symbol: @back,
     meaning: @meaning,
     takes_count: self is :k | :p | :sl | :m | :co | :bo,
+    marking: marking_of(self),
   }
+}
+
+table marking_of(stitch: Standard) -> Marking? {
+  :pm  => :place
+  :sm  => :slip
+  :rm  => :remove
+  else => none
 }
 
 // Whether it can run to the end after other steps with no brackets, as long as it has no number.

@@ -1,0 +1,159 @@
+// Works one row past its markers, in the order that a knitter would. The stitches between two
+// markers are worked all at once, so the time doesn't depend on how many there are.
+import ./count { Effect, Misfit, Needles, Shape, to_count }
+import ./markers { Fabric, Markers, seen_from }
+import ./row { Row, Step }
+import ./stitches { Marking, Stitch }
+
+pub const max_markers = 200
+
+// Why a row can't be worked. Markers are numbered from 1, as the row meets them.
+pub type Mishap =
+  | uneven(Shape, stitches: Size, Misfit)
+  | no_marker(step: Text)
+  | early(step: Text, marker: Int, distance: Int)
+  | spans(stitch: Text, marker: Int)
+  | marker_inside(stitch: Text)
+
+// There are too many markers, or rows with markers, to follow at every key.
+pub data OverLimit {}
+
+// `repeats` is for the row's "to end" part.
+pub data Worked { after: Fabric, repeats: Size }
+
+// Turns the work afterwards. `shape` is the row's own.
+pub fn work(written: Row, shape: Shape, before: Fabric) -> Worked {
+  var hands = Hands.new(before)
+  repeats = hands.work_row(written, shape)
+  Worked { after: hands.turned(is_full: written.ending is :full), repeats }
+}
+
+// A row that's under way. Stitches and places are counted from the edge that it works away from.
+type Hands {
+  start: read Fabric,
+  // The stitches and markers that the row found, and how many of each are off the left needle.
+  stitches: Size,
+  found: List<Size>,
+  used: Size,
+  passed: Size,
+  // The stitches and markers on the right needle.
+  made: Size,
+  kept: List<Size>,
+}
+
+fn Hands.new(start: Fabric) -> Hands {
+  stitches = to_count(start.needles.total())
+  found = seen_from(start.markers.facing, start.markers.places, stitches)
+  Hands {
+    start,
+    stitches,
+    used: start.needles.behind,
+    passed: start.markers.behind,
+    made: start.needles.behind,
+    kept: found[..start.markers.behind],
+    found,
+  }
+}
+
+// The stitches between the needle's tip and the next marker, if there is one.
+fn Hands.distance(self) -> Int? { (try @found.get(@passed)) - @used }
+
+fn Hands.next_number(self) -> Int { @passed - @start.markers.behind + 1 }
+
+// A row goes on when its stitches run out, to find how many it's short.
+fn Hands.has_run_out(self) -> Bool { @used > @stitches }
+
+// Returns how many times the "to end" part was worked.
+fn Hands.work_row(edit self, written: Row, shape: Shape) -> Size {
+  @work_steps(written.before)
+  needed = @used + (written.repeat?.last else shape.unworked)
+  (repeats, over) = shape.stretch.take_up(@stitches - needed)
+  if written.repeat is some(repeat) { @work_group([repeat.step], repeats) }
+  if over != 0 {
+    ahead = @start.needles.ahead
+    fail Mishap.uneven(shape, ahead, count.misfit(shape, ahead) else panic("it's the row's shape"))
+  }
+
+  @work_steps(written.after)
+  repeats
+}
+
+fn Hands.work_steps(edit self, steps: [Step]) {
+  for step in steps {
+    match step.action {
+      :stitch(stitch, _) => @work_stitch(stitch, step.times)
+      :group(inner) => @work_group(inner, step.times)
+    }
+  }
+}
+
+fn Hands.work_group(edit self, steps: [Step], times: Size) {
+  (each, has_markers) = (row.effect_of(steps), row.has_markers(steps))
+  var left = times
+  while left > 0 {
+    if not has_markers or @has_run_out() { left -= @work_until_marker(each, left) }
+    if left == 0 { return }
+    @work_steps(steps)
+    left -= 1
+  }
+}
+
+fn Hands.work_stitch(edit self, stitch: Stitch, times: Size) {
+  if stitch.marking is some(marking) and not @has_run_out() {
+    for _ in 0..times { @mark(marking, stitch.name) }
+    return
+  }
+
+  var left = times - @work_until_marker(stitch.effect, times)
+  while left > 0 {
+    if @distance() != 0 { fail Mishap.spans(stitch.name, @next_number()) }
+    @slip_marker()
+    left -= @work_until_marker(stitch.effect, left)
+  }
+}
+
+// Works something as many of these `times` as need no stitch beyond a marker, and returns how many.
+fn Hands.work_until_marker(edit self, each: Effect, times: Size) -> Size {
+  var done = times
+  if each.used > 0 and @distance() is some(distance) { done = min(times, distance / each.used) }
+  reached = Effect { used: @used, made: @made }.then(each.times(done))
+  (@used, @made) = (reached.used, reached.made)
+  done
+}
+
+fn Hands.mark(edit self, marking: Marking, name: Str) {
+  if marking is :slip | :remove {
+    distance = @distance() else fail Mishap.no_marker(name)
+    if distance > 0 { fail Mishap.early(name, @next_number(), distance) }
+  }
+
+  match marking {
+    :place if @kept.size >= max_markers => fail OverLimit {}
+    :place => @kept.push(@made)
+    :slip => @slip_marker()
+    :remove => @passed += 1
+    :inside => fail Mishap.marker_inside(name)
+  }
+}
+
+fn Hands.slip_marker(edit self) {
+  @kept.push(@made)
+  @passed += 1
+}
+
+// A full row slips the markers that are left, and a short row leaves them behind.
+fn Hands.turned(self, is_full: Bool) -> Fabric {
+  needles = Needles { ahead: @made, behind: @stitches - @used }
+  unmet = @found[@passed..].map(place => to_count(@made + place - @used))
+  if @kept.size + unmet.size > max_markers { fail OverLimit {} }
+
+  side = @start.markers.facing
+  Fabric {
+    needles,
+    markers: Markers {
+      places: seen_from(side, @kept + unmet, to_count(needles.total())),
+      facing: side.opposite(),
+      behind: if is_full { 0 } else { unmet.size },
+    },
+  }
+}

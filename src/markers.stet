@@ -1,0 +1,25 @@
+// Where a piece's markers are. They stay put in the fabric, whichever side it's worked from.
+import ./count { Needles }
+import ./sides { Side }
+
+// A place is the number of stitches before a marker, in right-side order. The next row is worked on
+// the side that's `facing`. After a short row, it begins with some markers `behind`, on the right
+// needle.
+pub data Markers { places: List<Size> = [], facing: Side = :right, behind: Size = 0 }
+
+pub data Fabric { needles: Needles, markers: Markers }
+
+// The stitches between each marker and the next, across both needles, in right-side order.
+pub fn Fabric.sections(self) -> List<Int> {
+  places = @markers.places
+  List.filled_by(places.size + 1, at => {
+    (if at < places.size { places[at] } else { @needles.total() })
+      - if at > 0 { places[at - 1] } else { 0 }
+  })
+}
+
+// Converts places in right-side order to the order in which `side` meets them, or back.
+pub fn seen_from(side: Side, places: [Size], stitches: Size) -> List<Size> {
+  if side is :right { return places }
+  List.filled_by(places.size, at => Size(stitches - places[places.size - 1 - at]))
+}
