@@ -1,11 +1,14 @@
 // Puts what the count found into words for the designer.
 import ./count { Misfit, Shape }
 import ./instruction
+import ./marked_row { Mishap, max_markers }
+import ./marked_tally { max_rows }
+import ./markers { Fabric }
 import ./pattern { Pattern }
 import ./reading { Line }
 import ./row { sts }
 import ./stops { BadEnding }
-import ./tally { Trouble }
+import ./tally { RowOfPass, Trouble }
 
 // What's true of a line in some sizes, which are given by their positions.
 pub data Remark { sizes: List<Size>, text: Text, is_problem: Bool }
@@ -38,9 +41,18 @@ pub fn describe(line: Line) -> Text? {
 
   match line.doubt {
     some(at) if line.tally.before is none => "Can't be counted until line {at + 1} is mended."
-    some(at) => "{describe_counts(line)} That may change with line {at + 1}."
-    none => describe_counts(line)
+    some(at) =>
+      "{describe_counts(line)} That may change with line {at + 1}.{describe_sections(line)}"
+    none => describe_counts(line) + describe_sections(line)
   }
+}
+
+fn describe_sections(line: Line) -> Text {
+  if line.markers_after.places.is_empty() { return "" }
+
+  needles = line.tally.after else panic("markers are lost with the count")
+  sections = Fabric { needles, markers: line.markers_after }.sections()
+  " Sections: {sections.map(stitches => "{stitches}").join(" | ")}."
 }
 
 // The line has no problem, and its count is known.
@@ -95,6 +107,26 @@ fn describe_trouble(trouble: Trouble, line: Line) -> Text {
     :length_ends_short => "These rows end in a short row, so say how many times to repeat them."
     :bad_ending(ending) => describe_ending(ending, line)
     :too_large => "The count is too large to work out."
+    :mishap(mishap, none) => describe_mishap(mishap)
+    :mishap(mishap, some(at)) => "{describe_row(at, line)}: {describe_mishap(mishap)}"
+    :over_marker_limit => "This is too large to work out: over {max_markers} markers, "
+      + "or over {max_rows.with_commas()} rows with markers."
+  }
+}
+
+fn describe_row(at: RowOfPass, line: Line) -> Text {
+  pass = if line.meaning is :understood(:repeat(..)) { ", in repeat {at.pass}" } else { "" }
+  "At {instruction.row_noun(is_rounds(line))} {at.row}{pass}"
+}
+
+fn describe_mishap(mishap: Mishap) -> Text {
+  match mishap {
+    :uneven(shape, stitches, misfit) => describe_misfit(shape, stitches, misfit)
+    :no_marker(step) => "There's no marker ahead for “{step}”."
+    :early(step, marker, distance) =>
+      "“{step}” comes early: marker {marker} is {sts(distance)} further on."
+    :spans(stitch, marker) => "“{stitch}” spans marker {marker}."
+    :marker_inside(stitch) => "“{stitch}” is one stitch, with a marker step inside it."
   }
 }
 

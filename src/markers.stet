@@ -7,6 +7,11 @@ import ./sides { Side }
 // needle.
 pub data Markers { places: List<Size> = [], facing: Side = :right, behind: Size = 0 }
 
+// While stitches are unworked, a row has to work back over the last one, whatever its own side.
+pub fn Markers.face(edit self, side: Side, needles: Needles) {
+  if needles.behind == 0 and side != @facing { (@facing, @behind) = (side, 0) }
+}
+
 pub data Fabric { needles: Needles, markers: Markers }
 
 // The stitches between each marker and the next, across both needles, in right-side order.
@@ -22,4 +27,13 @@ pub fn Fabric.sections(self) -> List<Int> {
 pub fn seen_from(side: Side, places: [Size], stitches: Size) -> List<Size> {
   if side is :right { return places }
   List.filled_by(places.size, at => Size(stitches - places[places.size - 1 - at]))
+}
+
+// A full round leaves its own side facing, and a marker before its first stitch is after its last.
+pub fn Fabric.close_round(edit self, side: Side) {
+  stitches = @needles.ahead
+  places = seen_from(side, @markers.places, stitches)
+  var closed = places.filter(place => place > 0)
+  closed.grow_to(places.size, stitches)
+  @markers = Markers { places: seen_from(side, closed, stitches), facing: side }
 }

@@ -225,7 +225,7 @@ fn Typist.row(edit self, row: WrittenRow) -> Text {
 
   for part in row.after { steps.push(@part(part)) }
   match row.ending {
-    :full => if steps.is_empty() { steps.push("pm") }
+    :full => if steps.is_empty() { steps.push("k0") }
     :turn(_) => steps.push("turn")
     :wrap(_) => steps.push("w&t")
   }

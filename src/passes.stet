@@ -6,8 +6,9 @@ import ./sides { Side }
 part proofs/passes
 
 // A row that's worked `times` in succession, starting as row `number`. In a `Repeat`, rounds keep
-// their `side`, and rows have none, since they take turns.
-pub data Block { number: Size, shape: Shape, times: Size, side: Side? = none }
+// their `side`, and rows have none, since they take turns. `line` is where a repeated row is
+// written.
+pub data Block { number: Size, shape: Shape, times: Size, side: Side? = none, line: Size? = none }
 
 // The first row that doesn't come out even. `pass` counts from 1.
 pub data Snag { row: Int, pass: Int, shape: Shape, stitches: Size, misfit: Misfit }

@@ -1,6 +1,8 @@
 // The pattern as one size reads it. This module never sees another size's numbers.
 import ./count { Needles, Shape, TooLarge }
 import ./instruction { Instruction, Label, Numbers, Passes }
+import ./marked_tally { Source }
+import ./markers { Fabric, Markers }
 import ./passes { Block, copies, rows_of }
 import ./row { Row, exact_shape }
 import ./sides { Side, Turn }
@@ -20,6 +22,8 @@ pub data Line {
   // The side that faces the knitter as the line begins.
   side: Side,
   tally: Tally,
+  markers_before: Markers,
+  markers_after: Markers,
   // The earlier line whose problem makes this one's count a guess, or loses it.
   doubt: Size?,
 }
@@ -140,41 +144,71 @@ pub fn read(lines: [SizedLine], heading: Heading?) -> List<Line> {
   }
 
   parsed = parse_all(lines, heading)
-  tallies = tally.tally_all(parsed.map(line => line.task))
   var counted = List<Line>(), doubt: Size? = none
-  spec meanings = parsed.map(line => line.meaning)
-  spec facing = parsed.map(line => line.side)
-  prove every at in 0..parsed.size {
-    is_count_of(tallies[at], meanings[at], facing[at], meanings[..at])
-  } by {
-    task_is_counted(parsed[at].task, meanings[at], facing[at], meanings[..at], tallies[at])
-  }
-
+  var needles: Needles? = tally.empty, markers_left = Markers {}
   for at, line in take parsed {
-    invariant every done, earlier in counted {
-      done < at
-        and earlier.meaning == meanings[done]
-        and earlier.text == lines[done].text
-        and earlier.side == facing[done]
-    }
-
-    invariant counted.size == at and every done in 0..at { counted[done].tally == tallies[done] }
-
     if line.task is :cast_on(_) { doubt = none }
 
-    tally = tallies[at]
+    markers_before = as_line_begins(markers_left, line.meaning, needles)
+    (found, markers_after) = count_line(line, counted, needles, markers_before)
+    (needles, markers_left) = (found.after, markers_after)
+    is_in_doubt = found.after is none or found.trouble is some(:uneven(..))
     counted.push(Line {
       text: lines[at].text,
       meaning: line.meaning,
       side: line.side,
-      tally,
+      tally: found,
+      markers_before,
+      markers_after,
       doubt,
     })
 
-    if doubt is none and (tally.after is none or tally.trouble is some(:uneven(..))) { doubt = at }
+    if doubt is none and is_in_doubt { doubt = at }
   }
 
   counted
+}
+
+// Turns to a row's own side, if it has one.
+fn as_line_begins(take left: Markers, meaning: Meaning, before: Needles?) -> Markers {
+  if meaning is :understood(:rows(label, _)) and label.times > 0 {
+    if label.own_side() is some(side) and before is some(needles) { left.face(side, needles) }
+  }
+
+  left
+}
+
+// Also returns the markers that the line leaves.
+fn count_line(line: Parsed, above: [Line], before: Needles?, found: Markers) -> (Tally, Markers) {
+  if line.task is :row(..) | :passes(..) and before is some(needles) and needles.total() > 0 {
+    sources = sources_of(line, above)
+    if not found.places.is_empty() or sources.any(source => source.written.has_markers()) {
+      return marked_tally.follow(line.task, sources, Fabric { needles, markers: found })
+    }
+  }
+
+  left = match line.task {
+    :nothing => found
+    :cast_on(_) => Markers {}
+    else => Markers { facing: found.facing.after(line.turn) }
+  }
+
+  (tally.tally(line.task, before), left)
+}
+
+// The line's own row, or those that it repeats.
+fn sources_of(line: Parsed, above: [Line]) -> List<Source> {
+  match line.task {
+    :passes(blocks, _, _) | :to_length(blocks, _) => blocks.map(block => {
+      source_in(if block.line is some(at) { above[at].meaning } else { line.meaning })
+    })
+    else => [source_in(line.meaning)]
+  }
+}
+
+fn source_in(meaning: Meaning) -> Source {
+  :understood(:rows(label, written)) = meaning else panic("only rows are worked")
+  Source { written, turn: turn_of(label, written) }
 }
 
 fn parse_all(lines: [SizedLine], heading: Heading?) -> List<Parsed> {
@@ -343,7 +377,7 @@ fn blocks_for(wanted: Numbers, is_round: Bool, above: [Parsed]) -> (List<Block>,
       first = max(numbers.first, wanted.first)
       times = last - first + 1
       side = if is_round { label.own_side() } else { none }
-      block = Block { number: first, shape: written.shape(), times, side }
+      block = Block { number: first, shape: written.shape(), times, side, line: at }
       prove has_right_side(block, is_round, meanings)
       proof one_line_of_rows(wanted.first, block, is_round, meanings[..at + 1])
       proof other_lines_are_passed(wanted.first, first - 1, is_round, meanings[..at + 1])

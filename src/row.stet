@@ -179,14 +179,19 @@ pub fn worked(steps: [Step]) -> List<Step> {
   })
 }
 
+pub fn Row.has_markers(self) -> Bool {
+  has_markers(@before) or (@repeat is some(open) and open.step.has_markers()) or has_markers(@after)
+}
+
 // Whether any step that's worked does something with a marker.
-pub fn has_markers(steps: [Step]) -> Bool {
-  steps.any(
-    step => step.times > 0 and match step.action {
-      :stitch(stitch, _) => stitch.marking is not none
-      :group(inner) => has_markers(inner)
-    }
-  )
+pub fn has_markers(steps: [Step]) -> Bool { steps.any(step => step.has_markers()) }
+
+fn Step.has_markers(self) -> Bool {
+  if @times == 0 { return false }
+  match @action {
+    :stitch(stitch, _) => stitch.marking is not none
+    :group(inner) => has_markers(inner)
+  }
 }
 
 // Each stitch and manner that these steps are written with, once.

@@ -211,10 +211,18 @@ test "a size's key explains what its rows use, once each, and nothing else" (row
   }
 
   for size in 0..2 {
-    var used = Set<Text>()
+    var used = Set<Text>(), has_marker_in_psso = false
     for row in rows.filter(row => row.times[size] > 0) {
       used.extend(row.parts.flat_map(part => part.words(size)) + [Text("ssk"), Text("k")])
       if row.wraps { used.add("w&t") }
+      if row.parts.any(part => part.around is not :nothing and part.words(size).has("pm")) {
+        has_marker_in_psso = true
+      }
+    }
+
+    if has_marker_in_psso {
+      expect exported(text, size) fails NotReady { .. }
+      continue
     }
 
     export = exported(text, size)

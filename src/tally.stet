@@ -1,5 +1,6 @@
 // The running count of one size, from each line of the pattern to the next.
 import ./count { Misfit, Needles, Shape, TooLarge, comes_out_even, stitches_made, stitches_used }
+import ./marked_row { Mishap }
 import ./passes { Block, Snag, after_passes, rows_of }
 import ./stops { BadEnding, Sides }
 
@@ -24,11 +25,16 @@ pub type Trouble =
   | length_ends_short
   | bad_ending(BadEnding)
   | too_large
+  | mishap(Mishap, RowOfPass?)  // in a row with markers
+  | over_marker_limit
+
+// A row of a range or a repeat. `pass` counts from 1.
+pub data RowOfPass { row: Int, pass: Int }
 
 // The needles are none where the count has been lost. `repeats` is for a row's "to end" part.
 pub data Tally { before: Needles?, after: Needles?, repeats: Size = 0, trouble: Trouble? = none }
 
-const empty = Needles { ahead: 0 }
+pub const empty = Needles { ahead: 0 }
 
 // Whether the line is accepted just when these passes come out even and any written count is right,
 // and then leaves what they do. It has a problem or no count if there's nothing to knit on.
@@ -61,23 +67,6 @@ pub spec fn Tally.knits_to_side(self, blocks: [Block], sides: Sides) -> Bool {
     some(:bad_ending(found)) => stops.is_verdict(found, blocks, start, sides)
     else => false
   }
-}
-
-pub fn tally_all(tasks: [Task]) -> List<Tally> {
-  // Each line starts with what the line before it left, and none is skipped.
-  claim result.size == tasks.size
-  claim every at in 1..result.size { result[at].before == result[at - 1].after }
-  claim every at in 0..tasks.size {
-    result[at] == tally(tasks[at], if at == 0 { empty } else { result[at - 1].after })
-  }
-
-  var tallies = List<Tally>()
-  for task in tasks {
-    before: Needles? = if tallies.last() is some(previous) { previous.after } else { empty }
-    tallies.push(tally(task, before))
-  }
-
-  tallies
 }
 
 pub fn tally(task: Task, before: Needles?) -> Tally {
@@ -199,9 +188,12 @@ fn knit(
     return Tally { before, after: none, trouble }
   }
 
-  if knitted.trouble is none and stated is some(said) and knitted.after is some(end) {
-    if said != end.total() { knitted.trouble = :misstated(said, end.total()) }
-  }
-
+  knitted.check_stated(stated)
   knitted
+}
+
+pub fn Tally.check_stated(edit self, stated: Size?) {
+  if @trouble is none and stated is some(said) and @after is some(end) and said != end.total() {
+    @trouble = :misstated(said, end.total())
+  }
 }

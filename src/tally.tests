@@ -4,6 +4,15 @@ import ./count { Effect, Repeat }
 const crown = Shape { fixed: Effect {}, stretch: :repeat(Repeat { used: 5, made: 4 }) }
 const plain = Shape { fixed: Effect {}, stretch: :repeat(Repeat { used: 1, made: 1 }) }
 
+fn tally_all(tasks: [Task]) -> List<Tally> {
+  var tallies = List<Tally>()
+  for task in tasks {
+    tallies.push(tally(task, if tallies.last() is some(previous) { previous.after } else { empty }))
+  }
+
+  tallies
+}
+
 fn counts(tasks: List<Task>) -> List<Int?> { tally_all(tasks).map(line => line.after?.total()) }
 
 fn last_trouble(tasks: List<Task>) -> Trouble? { tally_all(tasks).last()?.trouble }

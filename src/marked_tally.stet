@@ -1,0 +1,71 @@
+// Counts a line that has markers, or finds some on the needles. Its rows are worked one at a time.
+import ./count { Shape, TooLarge }
+import ./marked_row { Mishap, OverLimit }
+import ./markers { Fabric, Markers }
+import ./passes { Block }
+import ./row { Row }
+import ./sides { Turn }
+import ./tally { RowOfPass, Tally, Task, Trouble }
+
+pub const max_rows = 1000
+
+// A row as it was written.
+pub data Source { written: read Row, turn: Turn }
+
+// `sources` has the task's row, or one for each of its blocks. Also returns the markers it leaves.
+pub fn follow(task: Task, sources: [Source], start: Fabric) -> (Tally, Markers) {
+  knit(task, sources, start) catch e {
+    trouble: Trouble = match e {
+      Trouble(found) => found
+      TooLarge(_) => :too_large
+      OverLimit(_) => :over_marker_limit
+    }
+
+    (Tally { before: start.needles, after: none, trouble }, Markers {})
+  }
+}
+
+fn knit(task: Task, sources: [Source], start: Fabric) -> (Tally, Markers) {
+  var fabric = start, repeats: Size = 0
+  stated: Size? = match task {
+    :row(shape, said) => {
+      repeats = work_row(edit fabric, sources[0], shape, none)
+      said
+    }
+    :passes(blocks, times, said) => {
+      work_passes(edit fabric, blocks, sources, times)
+      said
+    }
+    else => panic("the line has rows")
+  }
+
+  var counted = Tally { before: start.needles, after: fabric.needles, repeats }
+  counted.check_stated(stated)
+  (counted, fabric.markers)
+}
+
+// Returns how many times its "to end" part is worked.
+fn work_row(edit fabric: Fabric, source: Source, shape: Shape, at: RowOfPass?) -> Size {
+  if source.turn is :to(side) { fabric.markers.face(side, fabric.needles) }
+  worked = marked_row.work(source.written, shape, fabric) catch Mishap(mishap) {
+    fail Trouble.mishap(mishap, at)
+  }
+
+  fabric = worked.after
+  if source.turn is :to(side) { fabric.close_round(side) }
+  worked.repeats
+}
+
+// The limit comes last, so that a mistyped number of times still shows where the stitches run out.
+fn work_passes(edit fabric: Fabric, blocks: [Block], sources: [Source], times: Size) {
+  var rows = 0
+  for pass in 1..=times {
+    for at, block in blocks {
+      for number in block.number..block.number + block.times {
+        rows += 1
+        if rows > max_rows { fail OverLimit {} }
+        _ = work_row(edit fabric, sources[at], block.shape, RowOfPass { row: number, pass })
+      }
+    }
+  }
+}

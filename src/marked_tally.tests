@@ -1,0 +1,103 @@
+import ./explain
+import ./pattern { Pattern }
+
+// Describes each line of a pattern whose lines are separated by " / ".
+fn described(text: Str, size: Size = 0) -> List<Text> {
+  lines = Pattern.new(text.replace(" / ", "\n")).sizes[size].lines
+  lines.map(line => explain.describe(line) else "nothing")
+}
+
+fn last(text: Str, size: Size = 0) -> Text {
+  described(text, size).last() else panic("it has a line")
+}
+
+// The sections that the last line leaves, or else all that's said of it.
+fn sections(text: Str, size: Size = 0) -> Text {
+  said = last(text, size)
+  (said.cut_text("Sections: ").1 else said).trim_suffix(".")
+}
+
+const round = "Cast on 20 / Rnd 1: k5, pm, k to end"
+const flat = "Cast on 20 / Row 1 (RS): k5, pm, k to end"
+
+test "a row, range or repeat that leaves markers counts its sections" {
+  expect last("{round} / Rnd 2: k3, k2tog, ssk, k to end")
+    == "Uses 20, leaves 18. Sections: 4 | 14."
+  expect last("{round} / # note / Rnds 2-4: m1, k to end")
+    == "Goes from 20 to 23 sts. Sections: 8 | 15."
+  expect last("{flat} / Row 2: purl / Repeat row 2 twice") == "Stays at 20 sts. Sections: 5 | 15."
+  expect last("{round} / Rnd 2: k5, rm, k to end") == "Uses 20, leaves 20."
+}
+
+test "a piece starts with no markers" {
+  expect last("{round} / Bind off") == "Ends with 20 sts."
+  expect last(round + each(" / Bind off", "") + " / Cast on 8 / knit") == "Uses 8, leaves 8."
+}
+
+test "a step that misses its marker is a problem, though the total is right" {
+  (steps, said) = each(
+    ("k3, sm, k to end", "“sm” comes early: marker 1 is 2 sts further on."),
+    ("k6, rm, k to end", "There's no marker ahead for “rm”."),
+    ("k2tog to end", "“k2tog” spans marker 1."),
+    ("k2, c4f, k to end", "“c4f” spans marker 1."),
+    ("k4, sl1, k1, psso, k to end", "“sl1, k1, psso” spans marker 1."),
+    (
+      "k4, sl1, sm, k1, psso, k to end",
+      "“sl1, sm, k1, psso” is one stitch, with a marker step inside it.",
+    ),
+    ("(k1, p2) to end", "20 isn't a multiple of 3: 2 left over. 18 or 21 would work."),
+  )
+  expect described("{round} / Rnd 2: {steps} / knit / Cast on 4 / knit")[2..]
+    == [said, "Can't be counted until line 3 is mended.", "Starts with 4 sts.", "Uses 4, leaves 4."]
+}
+
+test "counting goes on after a wrong written count, or an uneven row once the markers are gone" {
+  expect described("{round} / knit (19 sts) / knit")[2..]
+    == ["It says 19 sts, but leaves 20.", "Uses 20, leaves 20. Sections: 5 | 15."]
+  expect last("{round} / Rnd 2: k5, rm, k15 / k19 / knit").ends_with("That may change with line 4.")
+  expect last("Cast on 20 / k5, pm, k14 / knit") == "Can't be counted until line 2 is mended."
+}
+
+test "a round with fixed numbers misses its marker when it's repeated" {
+  steps = "k5, m1, sm, k to end"
+  early = "“sm” comes early: marker 1 is 1 st further on."
+  expect last("{round} / Rnd 2: {steps} / Repeat rnd 2 twice") == "At round 2, in repeat 1: {early}"
+  expect last("{round} / Rnds 2-5: {steps}") == "At round 3: {early}"
+}
+
+test "the wrong side meets the markers in reverse" {
+  expect sections("{flat} / Row 2: m1, p to end") == "5 | 16"
+  expect sections("{flat} / " + each("Row 2 (RS)", "Rnd 2") + ": m1, k to end") == "6 | 15"
+  expect sections("{round} / Rnds 2-3 (WS): m1, p to end") == "5 | 17"
+  expect sections("Cast on 20 / knit / p5, pm, p to end") == "15 | 5"
+}
+
+test "repeated rows take turns, and repeated rounds keep their side" {
+  expect sections("{flat} / Row 2 (WS): m1, p to end / Repeat row 2, 3 times") == "7 | 17"
+  expect sections("{round} / Rnd 2: m1, k to end / knit / Repeat rnd 2, 3 times / m1, k to end")
+    == "10 | 15"
+}
+
+test "a round works back over a short row, even before there are markers" {
+  expect sections("{round} / Rnd 2: k8, w&t / Rnd 3: p3, sm, m1, p5") == "6 | 15"
+  expect sections("Cast on 20 / Rnd 1: k8, w&t / Rnd 2: p3, w&t / k1, pm, k to end") == "6 | 14"
+}
+
+test "a marker before a full round's first stitch is after its last" {
+  expect sections("Cast on 30 / Rnd 1: " + each("(pm, k10)", "(k10, pm)") + " to end")
+    == "10 | 10 | 10 | 0"
+  expect sections("Cast on 30 / Row 1: (pm, k10) to end") == "0 | 10 | 10 | 10"
+  expect sections("Cast on 30 / Rnd 1 (WS): pm, p to end") == "0 | 30"
+  expect sections("{round} / Rnd 2: bo5, k to end") == "15 | 0"
+}
+
+const over_limit =
+  "This is too large to work out: over 200 markers, or over 1,000 rows with markers."
+
+test "a line with markers can work 1,000 rows" {
+  start = "{round} / Rnds 2-3: m1, k to end / Repeat rnds 2-3"
+  expect sections("{start} 500 times") == "1007 | 15"
+  expect last("{start} {each(501, Size.largest())} times") == over_limit
+  expect last("Cast on 201 / (k1, pm) to end") == over_limit
+  expect last("{round} / Rnds 2-99: kfb to end") == "The count is too large to work out."
+}
