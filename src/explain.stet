@@ -109,6 +109,18 @@ fn describe_trouble(trouble: Trouble, line: Line) -> Text {
     :too_large => "The count is too large to work out."
     :mishap(mishap, none) => describe_mishap(mishap)
     :mishap(mishap, some(at)) => "{describe_row(at, line)}: {describe_mishap(mishap)}"
+    :length_changes_markers(at, left) => {
+      found = line.markers_before.places.size
+      change = if left == found {
+        "moves"
+      } else if left > found {
+        "is added"
+      } else {
+        "is removed"
+      }
+
+      "{describe_row(at, line)}: It can stop after a marker {change}, so say how many times to repeat."
+    }
     :over_marker_limit => "This is too large to work out: over {max_markers} markers, "
       + "or over {max_rows.with_commas()} rows with markers."
   }

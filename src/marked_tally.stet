@@ -4,7 +4,7 @@ import ./marked_row { Mishap, OverLimit }
 import ./markers { Fabric, Markers }
 import ./passes { Block }
 import ./row { Row }
-import ./sides { Turn }
+import ./sides { Side, Turn }
 import ./tally { RowOfPass, Tally, Task, Trouble }
 
 pub const max_rows = 1000
@@ -35,6 +35,10 @@ fn knit(task: Task, sources: [Source], start: Fabric) -> (Tally, Markers) {
     :passes(blocks, times, said) => {
       work_passes(edit fabric, blocks, sources, times)
       said
+    }
+    :to_length(blocks, sides) => {
+      fabric = work_to_length(start, blocks, sources, sides?.last)
+      none
     }
     else => panic("the line has rows")
   }
@@ -68,4 +72,48 @@ fn work_passes(edit fabric: Fabric, blocks: [Block], sources: [Source], times: S
       }
     }
   }
+}
+
+// Markers can make a pass differ from the one before it, so this works passes until one would begin
+// as an earlier one did. It returns the fabric at a place where the knitter can stop.
+fn work_to_length(start: Fabric, blocks: [Block], sources: [Source], ends_on: Side?) -> Fabric {
+  var fabric = start, begun = List<Fabric>(), stopped: Fabric? = none, rows = 0
+  while not begun.has(fabric) {
+    begun.push(fabric)
+    var wrong_stop: Trouble? = none
+    for at, block in blocks {
+      for done in 0..block.times {
+        // The sides come round every two passes, so a steady length has shown it by the fourth.
+        rows += 1
+        if rows > 4 * max_rows { fail OverLimit {} }
+
+        can_stop = match ends_on {
+          some(side) => (block.side else fabric.markers.facing) == side
+          none => at == blocks.size - 1 and done == block.times - 1
+        }
+
+        here = RowOfPass { row: block.number + done, pass: begun.size }
+        _ = work_row(edit fabric, sources[at], block.shape, here) catch Trouble(later) {
+          fail wrong_stop else later
+        }
+
+        if not can_stop or wrong_stop is not none { continue }
+        wrong_stop = stop_trouble(start, fabric, here)
+
+        // If either side can be left facing, it's the one that the repeat began on.
+        if stopped is none or fabric.markers.facing == start.markers.facing { stopped = fabric }
+      }
+    }
+
+    if fabric.needles != start.needles { fail tally.unsteady(start.needles, fabric.needles) }
+    if wrong_stop is some(trouble) { fail trouble }
+  }
+
+  stopped else fail Trouble.bad_ending(:nowhere)
+}
+
+fn stop_trouble(start: Fabric, left: Fabric, at: RowOfPass) -> Trouble? {
+  if left.needles != start.needles { return :bad_ending(:wrong_stop(at.row, left.needles)) }
+  if left.markers.places == start.markers.places { return none }
+  :length_changes_markers(at, left.markers.places.size)
 }

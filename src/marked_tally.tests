@@ -91,6 +91,35 @@ test "a marker before a full round's first stitch is after its last" {
   expect sections("{round} / Rnd 2: bo5, k to end") == "15 | 0"
 }
 
+const moves = "It can stop after a marker moves, so say how many times to repeat."
+
+test "a length can't move, add or remove a marker" {
+  length = "Repeat rnd 2 for 10 cm"
+  expect last("{round} / Rnd 2: ssk, k to end, m1 / {length}") == "At round 2, in repeat 1: {moves}"
+  expect last("{round} / Rnd 2: k1, pm, k to end / {length}").contains("a marker is added")
+  expect last("co 9 / Rnd 1: k5, pm, pm, k4 / Rnd 2: k5, rm, k4 / {length}").contains("is removed")
+  expect last("{round} / Rnd 2: ssk, k to end / {length}").contains("change the count")
+}
+
+test "a length's rows have to work on each side that they fall on" {
+  start = "{flat} / Row 2: k15, sm, k5 / Row 3: knit"
+  expect last("{start} / Repeat row 3 for 10 cm") == "Stays at 20 sts. Sections: 5 | 15."
+  expect sections("{start} / Repeat row 3 for 10 cm / m1, p to end") == "5 | 16"
+  expect last("{start} / Repeat row 2 for 10 cm")
+    == "At row 2, in repeat 2: There's no marker ahead for “sm”."
+}
+
+test "a length that ends on a side is checked wherever it can stop, in any pass" {
+  start = "{flat} / Row 2: purl / Row 3: ssk, k to end, m1"
+  ending = "for 10 cm, ending with a"
+  expect last("{start} / Repeat rows 2-3 {ending} WS row") == "At row 2, in repeat 2: {moves}"
+  expect last("{start} / Repeat row 3 {ending} WS row") == "At row 3, in repeat 1: {moves}"
+
+  // Each right-side row moves the marker back.
+  expect sections("{start} / Repeat row 3 {ending} RS row / m1, p to end") == "4 | 17"
+  expect last("{round} / Rnd 2: knit / Repeat rnd 2 {ending} WS row").starts_with("No round")
+}
+
 const over_limit =
   "This is too large to work out: over 200 markers, or over 1,000 rows with markers."
 
@@ -100,4 +129,10 @@ test "a line with markers can work 1,000 rows" {
   expect last("{start} {each(501, Size.largest())} times") == over_limit
   expect last("Cast on 201 / (k1, pm) to end") == over_limit
   expect last("{round} / Rnds 2-99: kfb to end") == "The count is too large to work out."
+}
+
+test "so can each pass of a length" {
+  expect sections("{flat} / Rows 2-1000: knit / Repeat rows 2-1000 for 9 cm") == "5 | 15"
+  huge = "Cast on 20 / Rows 1-1000000000000: knit / k5, pm, k15"
+  expect last("{huge} / Repeat rows 1-1000000000000 for 9 cm") == over_limit
 }

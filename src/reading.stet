@@ -180,7 +180,9 @@ fn as_line_begins(take left: Markers, meaning: Meaning, before: Needles?) -> Mar
 
 // Also returns the markers that the line leaves.
 fn count_line(line: Parsed, above: [Line], before: Needles?, found: Markers) -> (Tally, Markers) {
-  if line.task is :row(..) | :passes(..) and before is some(needles) and needles.total() > 0 {
+  if line.task is :row(..) | :passes(..) | :to_length(..)
+      and before is some(needles)
+      and needles.total() > 0 {
     sources = sources_of(line, above)
     if not found.places.is_empty() or sources.any(source => source.written.has_markers()) {
       return marked_tally.follow(line.task, sources, Fabric { needles, markers: found })

@@ -25,7 +25,8 @@ pub type Trouble =
   | length_ends_short
   | bad_ending(BadEnding)
   | too_large
-  | mishap(Mishap, RowOfPass?)  // in a row with markers
+  | mishap(Mishap, RowOfPass?)                     // in a row with markers
+  | length_changes_markers(RowOfPass, left: Size)  // It can stop there, with that many markers.
   | over_marker_limit
 
 // A row of a range or a repeat. `pass` counts from 1.
@@ -156,6 +157,11 @@ fn length_trouble(blocks: [Block], sides: Sides?, start: Needles) -> Trouble? {
     return :bad_ending(try stops.check(blocks, start, try sides))
   }
 
+  unsteady(start, end)
+}
+
+// What's wrong with a length if a pass leaves other needles than it found.
+pub fn unsteady(start: Needles, end: Needles) -> Trouble {
   if start.behind > 0 { return :length_after_short_row(start.behind) }
   if end.total() == start.total() { :length_ends_short } else { :length_changes_count }
 }
