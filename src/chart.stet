@@ -24,7 +24,7 @@ pub type ChartRow { side: Side, behind: Int, blocks: List<Block>, over: Int, bey
 pub fn ChartRow.of(line: Line) -> ChartRow? {
   :understood(:rows(label, written)) = line.meaning else return none
   before = try line.tally.before
-  if label.times == 0 or before.total() == 0 { return none }
+  if label.times == 0 or before.total() == 0 or row.runs_to_marker(written.before) { return none }
 
   // The line's remark reports a count that's too large.
   {
@@ -49,6 +49,7 @@ fn blocks_of(steps: [Step], side: Side) -> List<Block> {
         BlockShape.symbol(if side is :right { stitch.symbol } else { stitch.wrong_side_symbol }),
         Int(if stitch.effect.made > 0 { stitch.effect.made } else { stitch.effect.used }),
       )
+      :to_marker(..) => (BlockShape.group([]), 0)  // It's in a repeat that's worked no times.
       :group(inner) => {
         blocks = blocks_of(inner, side)
         (BlockShape.group(blocks), width_of(blocks))

@@ -65,7 +65,9 @@ fn describe_counts(line: Line) -> Text {
     :understood(:finish) => "Ends with {sts(before.total())}."
     :understood(:rows(label, written)) if label.times == 1 => {
       used = before.ahead - after.behind
-      repeats = if written.repeat is some(repeat) and repeat.step.action is :group(_) {
+      repeats = if written.repeat is some(repeat)
+          and repeat.step.action is :group(_)
+          and not row.runs_to_marker(written.before) {
         " in {line.tally.repeats.with_noun("repeat", "repeats")}"
       } else {
         ""
@@ -134,12 +136,23 @@ fn describe_row(at: RowOfPass, line: Line) -> Text {
 fn describe_mishap(mishap: Mishap) -> Text {
   match mishap {
     :uneven(shape, stitches, misfit) => describe_misfit(shape, stitches, misfit)
+    :uneven_at(marker, stitches, misfit) =>
+      describe_remainder("at marker {marker}, in a section of {sts(stitches)}", misfit)
+    :uneven_beyond(marker, stitches, misfit) =>
+      describe_remainder("beyond marker {marker}, which has {sts(stitches)} after it", misfit)
     :no_marker(step) => "There's no marker ahead for “{step}”."
+    :runs_out(short) => "The stitches run out, at least {short} short, with no marker ahead."
+    :endless => "The repeat uses no stitches, so it would never get to the marker."
     :early(step, marker, distance) =>
       "“{step}” comes early: marker {marker} is {sts(distance)} further on."
     :spans(stitch, marker) => "“{stitch}” spans marker {marker}."
     :marker_inside(stitch) => "“{stitch}” is one stitch, with a marker step inside it."
   }
+}
+
+fn describe_remainder(place: Str, misfit: Misfit) -> Text {
+  remainder = if misfit.over < 0 { "{-misfit.over} short" } else { "{misfit.over} left over" }
+  with_nearest("{remainder} {place}.", misfit)
 }
 
 fn describe_ending(ending: BadEnding, line: Line) -> Text {
@@ -162,7 +175,6 @@ fn describe_ending(ending: BadEnding, line: Line) -> Text {
 }
 
 fn describe_misfit(shape: Shape, stitches: Size, misfit: Misfit) -> Text {
-  nearest = [misfit.fewer, misfit.more].filter_map(count => count.map(n => "{n}")).join(" or ")
   finding = if misfit.over < 0 {
     least = if shape.stretch is :fixed { "" } else { "at least " }
     "Needs {least}{sts(stitches - misfit.over)} but has {stitches}: {-misfit.over} short."
@@ -174,5 +186,10 @@ fn describe_misfit(shape: Shape, stitches: Size, misfit: Misfit) -> Text {
     "Uses {shape.fixed.used} of {sts(stitches)}: {misfit.over} left over."
   }
 
+  with_nearest(finding, misfit)
+}
+
+fn with_nearest(finding: Str, misfit: Misfit) -> Text {
+  nearest = [misfit.fewer, misfit.more].filter_map(count => count.map(n => "{n}")).join(" or ")
   if nearest.is_empty() { finding } else { "{finding} {nearest} would work." }
 }

@@ -1,8 +1,9 @@
 // Works one row past its markers, in the order that a knitter would. The stitches between two
 // markers are worked all at once, so the time doesn't depend on how many there are.
-import ./count { Effect, Misfit, Needles, Shape, to_count }
+import ./count { Effect, Misfit, Needles, Repeat, Shape, Stretch, to_count }
 import ./markers { Fabric, Markers, seen_from }
 import ./row { Row, Step }
+import ./section
 import ./stitches { Marking, Stitch }
 
 pub const max_markers = 200
@@ -10,7 +11,12 @@ pub const max_markers = 200
 // Why a row can't be worked. Markers are numbered from 1, as the row meets them.
 pub type Mishap =
   | uneven(Shape, stitches: Size, Misfit)
+  // The stitches are those since the marker before.
+  | uneven_at(marker: Int, stitches: Size, Misfit)
+  | uneven_beyond(marker: Int, stitches: Size, Misfit)
   | no_marker(step: Text)
+  | runs_out(short: Int)  // before a part that runs to a marker
+  | endless               // Such a part uses no stitches.
   | early(step: Text, marker: Int, distance: Int)
   | spans(stitch: Text, marker: Int)
   | marker_inside(stitch: Text)
@@ -39,6 +45,8 @@ type Hands {
   // The stitches and markers on the right needle.
   made: Size,
   kept: List<Size>,
+  // Which of those that were found the latest part has run to.
+  worked_to: Size? = none,
 }
 
 fn Hands.new(start: Fabric) -> Hands {
@@ -58,10 +66,12 @@ fn Hands.new(start: Fabric) -> Hands {
 // The stitches between the needle's tip and the next marker, if there is one.
 fn Hands.distance(self) -> Int? { (try @found.get(@passed)) - @used }
 
-fn Hands.next_number(self) -> Int { @passed - @start.markers.behind + 1 }
+fn Hands.number(self, marker: Size) -> Int { marker - @start.markers.behind + 1 }
 
 // A row goes on when its stitches run out, to find how many it's short.
 fn Hands.has_run_out(self) -> Bool { @used > @stitches }
+
+fn Hands.progress(self) -> (Size, Size, Size) { (@used, @passed, @kept.size) }
 
 // Returns how many times the "to end" part was worked.
 fn Hands.work_row(edit self, written: Row, shape: Shape) -> Size {
@@ -69,13 +79,27 @@ fn Hands.work_row(edit self, written: Row, shape: Shape) -> Size {
   needed = @used + (written.repeat?.last else shape.unworked)
   (repeats, over) = shape.stretch.take_up(@stitches - needed)
   if written.repeat is some(repeat) { @work_group([repeat.step], repeats) }
-  if over != 0 {
-    ahead = @start.needles.ahead
-    fail Mishap.uneven(shape, ahead, count.misfit(shape, ahead) else panic("it's the row's shape"))
-  }
+  if over != 0 { fail @uneven_end(shape, needed) }
 
   @work_steps(written.after)
   repeats
+}
+
+// Without its "to end" part, the row would get as far as `needed`.
+fn Hands.uneven_end(self, shape: Shape, needed: Int) -> Mishap {
+  marker = @worked_to else {
+    ahead = @start.needles.ahead
+    return :uneven(shape, ahead, count.misfit(shape, ahead) else panic("the row is uneven"))
+  }
+
+  beyond = @stitches - @found[marker]
+  :uneven_beyond(@number(marker), beyond, @misfit(shape.stretch, needed - @found[marker], beyond))
+}
+
+// A count that would empty the needles isn't offered.
+fn Hands.misfit(self, stretch: Stretch, edges: Int, stitches: Size) -> Misfit {
+  least = if stitches == @stitches { 1 } else { 0 }
+  section.misfit(stretch, edges, stitches, least) else panic("the part is uneven")
 }
 
 fn Hands.work_steps(edit self, steps: [Step]) {
@@ -83,18 +107,54 @@ fn Hands.work_steps(edit self, steps: [Step]) {
     match step.action {
       :stitch(stitch, _) => @work_stitch(stitch, step.times)
       :group(inner) => @work_group(inner, step.times)
+      :to_marker(inner, gap) => @work_to_marker(inner, gap)
     }
   }
+}
+
+fn Hands.work_to_marker(edit self, steps: [Step], gap: Size) {
+  if @has_run_out() { fail Mishap.runs_out(@used - @stitches) }
+
+  spare = (@distance() else fail Mishap.no_marker("to marker")) - gap
+  each = row.effect_of(steps)
+  if each.used == 0 { fail Mishap.endless }
+
+  stretch = Stretch.repeat(Repeat { used: each.used, made: each.made })
+  (repeats, over) = stretch.take_up(spare)
+  marker = @passed
+  @work_group(steps, repeats)
+  if over != 0 { fail @uneven_at(marker, stretch, spare) }
+  @worked_to = marker
+}
+
+// A part had `spare` stitches to work on its way to this marker.
+fn Hands.uneven_at(self, marker: Size, stretch: Stretch, spare: Int) -> Mishap {
+  from = if marker > @start.markers.behind { @found[marker - 1] } else { @start.needles.behind }
+  stitches = @found[marker] - from
+  var misfit = @misfit(stretch, stitches - spare, stitches)
+
+  // An earlier part that ran to this marker would take up any change in the count.
+  if @worked_to == marker { (misfit.fewer, misfit.more) = (none, none) }
+  :uneven_at(@number(marker), stitches, misfit)
 }
 
 fn Hands.work_group(edit self, steps: [Step], times: Size) {
   (each, has_markers) = (row.effect_of(steps), row.has_markers(steps))
   var left = times
   while left > 0 {
-    if not has_markers or @has_run_out() { left -= @work_until_marker(each, left) }
-    if left == 0 { return }
+    if not has_markers or (@has_run_out() and not row.runs_to_marker(steps)) {
+      left -= @work_until_marker(each, left)
+      if left == 0 { return }
+    }
+
+    (was, made) = (@progress(), @made)
     @work_steps(steps)
     left -= 1
+
+    // If it got no further, as "(k to m, yo)" doesn't the second time, the rest will do the same.
+    if @progress() == was {
+      left -= @work_until_marker(Effect { made: @made - made }, left)
+    }
   }
 }
 
@@ -106,7 +166,7 @@ fn Hands.work_stitch(edit self, stitch: Stitch, times: Size) {
 
   var left = times - @work_until_marker(stitch.effect, times)
   while left > 0 {
-    if @distance() != 0 { fail Mishap.spans(stitch.name, @next_number()) }
+    if @distance() != 0 { fail Mishap.spans(stitch.name, @number(@passed)) }
     @slip_marker()
     left -= @work_until_marker(stitch.effect, left)
   }
@@ -124,7 +184,7 @@ fn Hands.work_until_marker(edit self, each: Effect, times: Size) -> Size {
 fn Hands.mark(edit self, marking: Marking, name: Str) {
   if marking is :slip | :remove {
     distance = @distance() else fail Mishap.no_marker(name)
-    if distance > 0 { fail Mishap.early(name, @next_number(), distance) }
+    if distance > 0 { fail Mishap.early(name, @number(@passed), distance) }
   }
 
   match marking {

@@ -33,6 +33,7 @@ test "a row that can't be worked fails at the first thing that a knitter would m
   expect sections("k5, turn / sm, p5") fails :no_marker("sm")
   expect sections("k3tog to end") fails :spans("k3tog", 1)
   expect sections("sl1, pm, k1, psso, k to end") fails :marker_inside("sl1, pm, k1, psso")
+  expect sections("yo to m, k to end") fails :endless
   expect sections("k30, sm, k5") fails :uneven(_, 20, Misfit { over: -15, .. })
 }
 
@@ -52,4 +53,38 @@ test "huge numbers take no time" {
 test "a row can leave 200 markers, and no more" {
   expect sections("pm x200, k5, rm, k15").size == 201
   expect sections("pm x200, k20") fails OverLimit {}
+}
+
+test "a part runs to the next marker, even if it's no stitches away" {
+  expect sections("k to m, yo, k to m, yo, k1, k to end") == [7, 15]
+  expect sections("(k to m, yo) x1000000000000, k to end") == [1_000_000_000_005, 15]
+  expect sections("(".repeat(40) + "k to m" + ") x2".repeat(40) + ", k to end") == [5, 15]
+}
+
+test "the counts that are offered are for a section" {
+  expect sections("k6 to m, k to end") fails :uneven_at(1, 5, Misfit {
+    over: 5,
+    fewer: some(0),
+    more: some(6),
+  })
+
+  expect sections("k to 3 sts before m, (ssk) to m, k to end") fails :uneven_at(1, 5, Misfit {
+    over: 1,
+    fewer: none,
+    more: none,
+  })
+
+  expect sections("k to 2 sts before m, (k4) to end") fails :uneven_beyond(1, 15, Misfit {
+    over: 1,
+    fewer: some(14),
+    more: some(18),
+  })
+
+  expect sections("k to m, sm, k17") fails :uneven_beyond(1, 15, Misfit {
+    over: -2,
+    fewer: none,
+    more: some(17),
+  })
+
+  expect sections("k23, (k to m, k1) x1000000000000") fails :runs_out(3)
 }

@@ -1,5 +1,6 @@
 import ./explain
 import ./pattern { Pattern }
+import ./simple_pattern { NotReady }
 
 // Describes each line of a pattern whose lines are separated by " / ".
 fn described(text: Str, size: Size = 0) -> List<Text> {
@@ -135,4 +136,96 @@ test "so can each pass of a length" {
   expect sections("{flat} / Rows 2-1000: knit / Repeat rows 2-1000 for 9 cm") == "5 | 15"
   huge = "Cast on 20 / Rows 1-1000000000000: knit / k5, pm, k15"
   expect last("{huge} / Repeat rows 1-1000000000000 for 9 cm") == over_limit
+}
+
+fn exported(text: Str, size: Size) -> Text {
+  simple_pattern.write(Pattern.new(text.replace(" / ", "\n")).sizes[size])
+}
+
+test "a raglan is shaped at its markers, in every size and its export" {
+  raglan = """
+    Sizes: S (M, L)
+    Cast on 80 (88, 96)
+    Rnd 1: k30 (32, 34), pm, k10 (12, 14), pm, k30 (32, 34), pm, k to end
+    Rnd 2: (k1, m1l, k to 1 st before m, m1r, k1, sm) 3 times, k1, m1l, k to last st, m1r, k1
+    Rnd 3: knit
+    Repeat rnds 2-3 19 (22, 25) more times
+    """
+  (size, second_round, repeat) = each(
+    (0, "leaves 88. Sections: 32 | 12 | 32 | 12.", "to 240 sts. Sections: 70 | 50 | 70 | 50."),
+    (1, "leaves 96. Sections: 34 | 14 | 34 | 14.", "to 272 sts. Sections: 78 | 58 | 78 | 58."),
+    (2, "leaves 104. Sections: 36 | 16 | 36 | 16.", "to 304 sts. Sections: 86 | 66 | 86 | 66."),
+  )
+  said = described(raglan, size)
+  expect said[3].ends_with(second_round) and said[5].ends_with(repeat)
+
+  export = exported(raglan, size)
+  expect export.lines()[3].contains("k to 1 st before marker")
+  expect described(export)[..6] == said and Pattern.new(export).problem_lines().is_empty()
+}
+
+test "rows and rounds work to a marker from either side" {
+  var text = Text(flat)
+  for (line, left) in [
+    ("Row 2: p to m, m1p, sm, p to end", "5 | 16"),
+    ("Row 3: k to marker, yo, k to end", "6 | 16"),
+    ("Rnd 4: k to m, sm, m1, k to end", "6 | 17"),
+    ("Rnd 5: k to m, rm, k to end", "Uses 23, leaves 23"),
+    ("Rnd 6: k to m, k to end", "There's no marker ahead for “to marker”"),
+  ] {
+    text += " / {line}"
+    expect sections(text) == left
+  }
+}
+
+test "a remainder at a marker is a problem for its size alone" {
+  start = "Sizes: S (M, L) / Cast on 40 / Rnd 1: k5, pm, k18 (19, 1), pm, k to end"
+    + " / Rnd 2: k to m, sm, k1, (k2, p2) to 1 st before m, k1, sm, "
+  text = start + "k to end"
+  expect sections(text, 0) == "5 | 18 | 17" and exported(text, 0).contains("(40 sts)")
+  expect last(text, 1) == "1 left over at marker 2, in a section of 19 sts. 18 or 22 would work."
+  expect last(text, 2) == "1 short at marker 2, in a section of 1 st. 2 would work."
+  expect exported(text, each(1, 2)) fails NotReady { line: 3 }
+  expect last(start + "(k2, p2) to end")
+    == "1 left over beyond marker 2, which has 17 sts after it. 16 or 20 would work."
+}
+
+test "a part that could be misread is pointed out" {
+  expect last("{round} / Rnd 2: k1, p1 to m, k to end").starts_with("Put brackets")
+  expect last("{round} / Rnd 2: (k to m, sm) to end").contains("needs a number of times")
+}
+
+test "a repeat names the pass in which a section runs short" {
+  start = "Sizes: S (M) / Cast on 40 / Rnd 1: k10 (14), pm, k to end"
+    + " / Rnd 2: ssk, k to 2 sts before m, k2tog, sm, k to end / Repeat rnd 2,"
+  expect last("{start} 4 more times", 1) == "Goes from 38 to 30 sts. Sections: 4 | 26."
+  expect last("{start} {each(4, 4_000_000)} more times", 0)
+    == "At round 2, in repeat 4: 2 short at marker 1, in a section of 2 sts. 4 would work."
+}
+
+test "a round that moves a marker can be counted, but not repeated to a length" {
+  start = "Cast on 20 / Rnd 1: k10, pm, k to end"
+    + " / Rnd 2: k to 2 sts before m, k2tog, sm, m1, k to end"
+  expect sections("{start} / Repeat rnd 2, 3 more times") == "6 | 14"
+  expect last("{start} / Repeat rnd 2 for 10 cm") == "At round 2, in repeat 1: {moves}"
+}
+
+test "after a short row, the sections cover both needles" {
+  start = "Cast on 20 / Row 1 (RS): k4, pm, k10, pm, k to end / Row 2: p to m, sm, p3, w&t"
+  expect described(
+    "{start} / Row 3: k to m, m1, sm, k to end / Row 4: (p to m, sm) twice, m1p, p to end"
+  )[1..]
+    == [
+      "Uses 20, leaves 20. Sections: 4 | 10 | 6.",
+      "Uses 9, leaves 9. 11 unworked. Sections: 4 | 10 | 6.",
+      "Uses 9, leaves 10. Sections: 4 | 11 | 6.",
+      "Uses 21, leaves 22. Sections: 5 | 11 | 6.",
+    ]
+}
+
+test "a crown is decreased at every marker" {
+  start = "Cast on 30 / Rnd 1: {each("(pm, k10)", "(k10, pm)")} to end"
+    + " / Rnd 2: *k to 2 sts before next marker, k2tog, sm; rep from * 2 more times"
+  expect last(start) == "Uses 30, leaves 27. Sections: 9 | 9 | 9 | 0."
+  expect sections("{start} / Repeat rnd 2, 8 more times") == "1 | 1 | 1 | 0"
 }

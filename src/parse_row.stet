@@ -46,7 +46,10 @@ fn add_part(edit words: Words, own: [Stitch], edit parsed: Row) {
   (has_repeat, follows_step) = (parsed.repeat is not none, not parsed.before.is_empty())
   edit steps = if has_repeat { parsed.after } else { parsed.before }
   if not eat_pass_over(edit words, edit steps) {
-    match step_or_repeat(edit words, own) {
+    match step_or_repeat(edit words, own, follows_step) {
+      :step(step) if has_repeat and row.runs_to_marker([step]) => fail Unreadable {
+        message: "The part that runs “to end” or “to last” has to come after those that run to a marker.",
+      }
       :step(step) => steps.push(step)
       :repeat(..) if has_repeat => fail Unreadable {
         message: "Only one part of a row can run “to end” or “to last”.",
@@ -57,7 +60,7 @@ fn add_part(edit words: Words, own: [Stitch], edit parsed: Row) {
   }
 
   // Nor can a psso run on, or a step that has its number of times.
-  if follows_step and until_last(edit words) is not none { fail ask_for_brackets() }
+  if follows_step and run_on(edit words) is not none { fail ask_for_brackets() }
 }
 
 // "K1, p1 to end" could be rib, or one knit stitch and then purl.
@@ -106,7 +109,7 @@ pub fn opened_bracket(edit words: Words) -> Text? {
 // A repeat is clear if it can't be taken to include the steps before it.
 type Part = step(Step) | repeat(OpenRepeat, is_clear: Bool)
 
-fn step_or_repeat(edit words: Words, own: [Stitch]) -> Part {
+fn step_or_repeat(edit words: Words, own: [Stitch], follows_step: Bool) -> Part {
   max_depth 100  // Far beyond what a knitter could follow, and well within the stack.
 
   start = words.position()
@@ -120,9 +123,9 @@ fn step_or_repeat(edit words: Words, own: [Stitch]) -> Part {
     one_stitch(edit words, own)
   }
 
-  if until_last(edit words) is some(last) {
-    step = Step { ..once, span: words.span_since(start) }
-    return :repeat(OpenRepeat { step, last }, is_clear)
+  if run_on(edit words) is some(stop) {
+    if stop is :before_marker(_) and follows_step and not is_clear { fail ask_for_brackets() }
+    return running_to(stop, Step { ..once, span: words.span_since(start) }, is_clear)
   }
 
   times = times_written(edit words) else return :step(once)
@@ -144,9 +147,23 @@ fn starred(edit words: Words, own: [Stitch], start: Size) -> Part {
     return :step(Step { action, times: in_all, span: words.span_since(start) })
   }
 
-  last = until_last(edit words) else 0
-  step = Step { action, times: 1, span: words.span_since(start) }
-  :repeat(OpenRepeat { step, last }, true)
+  stop = run_on(edit words) else Stop.before_end(0)
+  running_to(stop, Step { action, times: 1, span: words.span_since(start) }, is_clear: true)
+}
+
+// A part that runs to a marker is a step, so a row can have several, and can count them.
+fn running_to(stop: Stop, take step: Step, is_clear: Bool) -> Part {
+  if step.action is :group(inner) and row.runs_to_marker(inner) {
+    fail Unreadable {
+      message: "A repeat that works to a marker needs a number of times, as in “(k to m, sm) 3 times”.",
+    }
+  }
+
+  match stop {
+    :before_end(last) => :repeat(OpenRepeat { step, last }, is_clear)
+    :before_marker(gap) =>
+      :step(Step { span: step.span, times: 1, action: :to_marker([step], gap) })
+  }
 }
 
 // "Psso" undoes a stitch that was slipped earlier, so it becomes one stitch with the steps since
@@ -169,6 +186,10 @@ fn eat_pass_over(edit words: Words, edit steps: List<Step>) -> Bool {
   merged = steps.split_off(slip)
   if merged[0].times < passed { fail nothing_to_pass }
 
+  if row.runs_to_marker(merged) {
+    fail Unreadable { message: "“{word}” can't pass a stitch over a part that runs to a marker." }
+  }
+
   effect = row.effect_of(merged)
   inside = row.worked(merged)
   var stitch = stitches.passed_over(row.written(inside), row.terms(inside), effect, passed)
@@ -182,13 +203,17 @@ fn eat_pass_over(edit words: Words, edit steps: List<Step>) -> Bool {
 fn group(edit words: Words, own: [Stitch], closers: [Str]) -> List<Step> {
   var steps = List<Step>()
   while steps.is_empty() or not (words.sees(closers) or words.is_done()) {
-    :step(step) = step_or_repeat(edit words, own) else fail Unreadable {
-      message: "“To end” and “to last” can't be used inside another repeat.",
+    follows_step = not steps.is_empty()
+    if not eat_pass_over(edit words, edit steps) {
+      :step(step) = step_or_repeat(edit words, own, follows_step) else fail Unreadable {
+        message: "“To end” and “to last” can't be used inside another repeat.",
+      }
+
+      steps.push(step)
     }
 
-    steps.push(step)
+    if follows_step and run_on(edit words) is not none { fail ask_for_brackets() }
     skip_separators(edit words)
-    while eat_pass_over(edit words, edit steps) { skip_separators(edit words) }
   }
 
   steps
@@ -214,10 +239,7 @@ fn one_stitch(edit words: Words, own: [Stitch]) -> (Step, Bool) {
 
   var times: Size = 1
   has_number = stitch.takes_count and words.sees_number() and not words.sees(["time", "times"], 1)
-  if has_number {
-    times = words.number()
-    _ = words.eat_unit()
-  }
+  if has_number { times = number_of_stitches(edit words) }
 
   var manners = List<Manner>()
   while Manner.all.first_where(manner => words.sees([manner.name])) is some(manner) {
@@ -237,25 +259,44 @@ pub fn eat_bind_off(edit words: Words) -> Bool {
   words.eat(["bo"]) or words.eat_phrase(["bind", "off"]) or words.eat_phrase(["cast", "off"])
 }
 
-// Reads "to last 2 sts" or "to end", and returns how many stitches it stops short.
-fn until_last(edit words: Words) -> Size? {
+// Where a part that runs on stops, and how many stitches short of there.
+type Stop = before_end(Size) | before_marker(Size)
+
+// Reads "to end", "to last 2 sts", "to m" or "to 2 sts before m".
+fn run_on(edit words: Words) -> Stop? {
   if words.eat(["across", "around", "all"]) {
     _ = words.eat_unit()
-    return 0
+    return :before_end(0)
   }
 
   if not words.eat(["to"]) { return none }
   _ = words.eat(["the"])
   if words.eat(["end"]) {
     _ = ["row", "round", "rnd"].any(name => words.eat_phrase(["of", name]))
-    return 0
+    return :before_end(0)
   }
 
-  if not words.eat(["last"]) { fail words.expected("“end” or “last”") }
-  if words.eat_unit() { return 1 }
-  last = words.number()
+  if words.eat(["last"]) {
+    return :before_end(if words.eat_unit() { 1 } else { number_of_stitches(edit words) })
+  }
+
+  if eat_marker(edit words) { return :before_marker(0) }
+  if not words.sees_number() { fail words.expected("“end”, “last” or “marker”") }
+  gap = number_of_stitches(edit words)
+  words.need("before")
+  _ = words.eat(["the"])
+  if not eat_marker(edit words) { fail words.expected("“marker”") }
+  :before_marker(gap)
+}
+
+fn number_of_stitches(edit words: Words) -> Size {
+  number = words.number()
   _ = words.eat_unit()
-  last
+  number
+}
+
+fn eat_marker(edit words: Words) -> Bool {
+  ["m", "marker"].any(name => words.eat([name]) or words.eat_phrase(["next", name]))
 }
 
 // Reads "3 times", "x3" or "twice". After the word "repeat", it may be "3 more times".

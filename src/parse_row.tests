@@ -128,7 +128,10 @@ test complaint {
   "(k1, p1] twice"        => "Expected a stitch, but found “]”."
   "*k1, p1"               => "Expected “rep from *”, but the line ends."
   "k2tog 3"               => "Expected “sts” after the count 3, but the line ends."
-  "k to marker"           => "Expected “end” or “last”, but found “marker”."
+  "k to edge"             => "Expected “end”, “last” or “marker”, but found “edge”."
+  "k to 2 sts"            => "Expected “before”, but the line ends."
+  "k to 2 sts before end" => "Expected “marker”, but found “end”."
+  "sl1, k1, k to m, psso" => "“psso” can't pass a stitch over a part that runs to a marker."
   "k3, turn, k2"          => "Expected the end of the line, but found “k”."
   "k to last 2, k3"       => "The repeat stops with 2 sts to go, but the rest of the row uses 3 sts."
   "k to last 2, k1"       => "The repeat stops with 2 sts to go, but the rest of the row uses 1 st."
@@ -178,8 +181,15 @@ const earlier_steps: [Str] = [
 ]
 
 const distances: [Str] = [
-  " to end", " to the end of row", " to last 2, k2", " to last st, w&t", " across", " around",
+  " to end",
+  " to the end of row",
+  " to last 2, k2",
+  " to last st, w&t",
+  " across",
+  " around",
   " all sts",
+  " to m",
+  " to 2 sts before next marker",
 ]
 
 test "a lone step runs on after others just if it's marked off, or is plain" {
@@ -200,4 +210,31 @@ test "so does a step that has a number of times or a psso" {
   (earlier, distance) = (each(earlier_steps), each(distances))
   expect needs_brackets(earlier + step + distance)
   expect not needs_brackets("{earlier}({step}){distance}")
+}
+
+test "a part that runs to a marker has the same rule inside a counted repeat" {
+  step = each("p1", "k2tog", "yo twice", "sl1, k1, psso")
+  expect needs_brackets("(k1, {step} to m, sm) twice")
+  expect not needs_brackets("(k1, ({step}, k1) to m, sm) twice")
+  expect not needs_brackets("k1, (k2tog to m, sm) twice")
+}
+
+fn standard(text: Str) -> Text {
+  var words = Words.new(text)
+  row.written(parse(edit words, []).before)
+}
+
+test "there are several ways to run to a marker" {
+  marker = each("m", "M", "marker", "next marker", "the next marker", "the marker")
+  expect standard("knit to {marker}") == "k to marker"
+  expect standard("p to 1 st before {marker}") == "p to 1 st before marker"
+  expect standard("*k1, p1; rep from * to 2 sts before {marker}")
+    .ends_with(") to 2 sts before marker")
+}
+
+test "a part that runs to a marker can't be inside or after one that runs on" {
+  inside = each("(k to m, sm) to end", "*k to m, sm; rep from *", "[(k to m, sm) twice] to m")
+  expect complaint(inside).contains("needs a number of times")
+  expect complaint("k to last 4, " + each("k to m", "(k to m, sm) twice"))
+    .contains("has to come after")
 }

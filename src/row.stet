@@ -4,7 +4,11 @@ import ./sizes { Span }
 import ./stitches { Manner, Stitch, Term }
 import ./words { Unreadable }
 
-pub type Action = stitch(Stitch, List<Manner>) | group(List<Step>)
+pub type Action =
+  | stitch(Stitch, List<Manner>)
+  | group(List<Step>)
+  // They're worked until the next marker is `gap` stitches away.
+  | to_marker(List<Step>, gap: Size)
 
 pub data Step { action: Action, times: Size, span: Span }
 
@@ -30,12 +34,14 @@ pub fn Row.steps(self, repeats: Size = 1) -> List<Step> {
     + @after
 }
 
-// What a step uses and makes, however deep its repeats go.
+// What a step uses and makes, however deep its repeats go. That leaves out any part that runs to a
+// marker, which only marked_row can count.
 pub spec fn exact_effect(step: Step) -> (Int, Int) {
   (used, made) = match step.action {
     :stitch(stitch, _) => (Int(stitch.effect.used), Int(stitch.effect.made))
     :group(steps) =>
       (steps.sum(inner => exact_effect(inner).0), steps.sum(inner => exact_effect(inner).1))
+    :to_marker(..) => (0, 0)
   }
 
   (used * step.times, made * step.times)
@@ -49,6 +55,7 @@ pub fn Step.effect(self) -> Effect {
   once = match @action {
     :stitch(stitch, _) => stitch.effect
     :group(steps) => effect_of(steps)
+    :to_marker(..) => Effect {}
   }
 
   once.times(@times)
@@ -149,22 +156,43 @@ pub fn Row.shape(self) -> Shape {
 }
 
 // Writes steps in a standard form, which reads back the same.
-pub fn written(steps: [Step]) -> Text { steps.map(step => step.written()).join(", ") }
+pub fn written(steps: [Step]) -> Text {
+  List.filled_by(steps.size, at => steps[at].written(follows_step: at > 0)).join(", ")
+}
 
-fn Step.written(self) -> Text {
+fn Step.written(self, follows_step: Bool) -> Text {
   if @action is :stitch(stitch, manners) and stitch.takes_count {
     return "{stitch.name}{@times}{written_manners(manners)}"
   }
 
-  once = @action.written()
+  once = @action.written(follows_step)
   if @times == 1 { once } else if @times == 2 { "{once} twice" } else { "{once} {@times} times" }
 }
 
-pub fn Action.written(self) -> Text {
+fn Action.written(self, follows_step: Bool) -> Text {
   match self {
     :stitch(stitch, manners) => "{stitch.name}{written_manners(manners)}"
     :group(steps) => "({written(steps)})"
+    :to_marker(steps, gap) => {
+      stop = if gap == 0 { "marker" } else { "{sts(gap)} before marker" }
+      "{written_to_run_on(steps, follows_step)} to {stop}"
+    }
   }
+}
+
+// Writes steps that "to end", "to last" or "to marker" will follow.
+pub fn written_to_run_on(steps: [Step], follows_step: Bool) -> Text {
+  match steps {
+    [step] if not needs_brackets(step, follows_step) => step.action.written(follows_step)
+    else => "({written(steps)})"
+  }
+}
+
+// Whether a repeat of just this step could be misread without them. "Sl1, k1, psso" is one step,
+// but is written as several.
+fn needs_brackets(step: Step, follows_step: Bool) -> Bool {
+  :stitch(stitch, _) = step.action else return true
+  step.times != 1 or not stitch.parts.is_empty() or (follows_step and not stitch.is_plain())
 }
 
 fn written_manners(manners: [Manner]) -> Text { manners.map(manner => " {manner.name}").join("") }
@@ -173,6 +201,10 @@ fn written_manners(manners: [Manner]) -> Text { manners.map(manner => " {manner.
 pub fn worked(steps: [Step]) -> List<Step> {
   steps.filter_map(step => {
     if step.times == 0 { return none }
+    if step.action is :to_marker(part, gap) {
+      return Step { ..step, action: :to_marker(worked(part), gap) }
+    }
+
     :group(inner) = step.action else return step
     inside = worked(inner)
     if inside.is_empty() { none } else { Step { ..step, action: :group(inside) } }
@@ -191,7 +223,16 @@ fn Step.has_markers(self) -> Bool {
   match @action {
     :stitch(stitch, _) => stitch.marking is not none
     :group(inner) => has_markers(inner)
+    :to_marker(..) => true
   }
+}
+
+// Whether any part that's worked runs to a marker.
+pub fn runs_to_marker(steps: [Step]) -> Bool {
+  steps.any(step => {
+    if step.times == 0 { return false }
+    step.action is :to_marker(..) or (step.action is :group(inner) and runs_to_marker(inner))
+  })
 }
 
 // Each stitch and manner that these steps are written with, once.
@@ -200,7 +241,7 @@ pub fn terms(steps: [Step]) -> List<Term> {
   for step in steps {
     found.extend(match step.action {
       :stitch(stitch, manners) => stitch.terms() + manners.map(manner => manner.term())
-      :group(inner) => terms(inner)
+      :group(inner) | :to_marker(inner, _) => terms(inner)
     })
   }
 

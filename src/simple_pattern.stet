@@ -106,17 +106,13 @@ fn write_numbers(numbers: Numbers, is_rounds: Bool) -> Text {
   if numbers.first == numbers.last { "{noun} {numbers}" } else { "{noun}s {numbers}" }
 }
 
-// "To last 2" stays as it is, since the row may be worked again on another number of stitches.
+// "To last 2" and "to marker" stay as they are, since the row may be worked again on another number
+// of stitches.
 fn write_row(written: Row) -> Text {
   before = simplified(written.before)
   var parts: List<Text> = [row.written(before)]
   if written.repeat is some(repeat) {
-    once: Text = match simplified([repeat.step]) {
-      [step] if not needs_brackets(step, follows_step: not before.is_empty()) =>
-        step.action.written()
-      steps => "({row.written(steps)})"
-    }
-
+    once = row.written_to_run_on(simplified([repeat.step]), follows_step: not before.is_empty())
     stop: Text = match repeat.last {
       0 => "end"
       1 => "last st"
@@ -136,13 +132,6 @@ fn write_row(written: Row) -> Text {
   // A row that works nothing still turns the work, and may be repeated, so it can't be left out.
   parts.retain(part => not part.is_empty())
   if parts.is_empty() { "k0" } else { parts.join(", ") }
-}
-
-// Whether a repeat of just this step could be misread without them. "Sl1, k1, psso" is one step,
-// but is written as several.
-fn needs_brackets(step: Step, follows_step: Bool) -> Bool {
-  :stitch(stitch, _) = step.action else return true
-  step.times != 1 or not stitch.parts.is_empty() or (follows_step and not stitch.is_plain())
 }
 
 // Each stitch that's worked, in order, with how it's worked.
@@ -168,6 +157,11 @@ fn simplified(steps: [Step]) -> List<Step> {
 
     proof spelling_adds_up(steps[..at], [step])
     if step.times == 0 { continue }
+    if step.action is :to_marker(repeated, gap) {
+      kept.push(Step { ..step, action: :to_marker(simplified(repeated), gap) })
+      continue
+    }
+
     :group(inner) = step.action else {
       push_joined(edit kept, step)
       continue

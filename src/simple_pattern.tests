@@ -258,3 +258,19 @@ test "a length is exported in just the sizes that can end on its side" {
   expect Pattern.new(exported(text, 0)).problem_lines().is_empty()
   expect exported(text, 1) fails NotReady { line: 6 }
 }
+
+test "an export keeps the parts that run to markers, and explains rm" {
+  text = """
+    Cast on 12
+    Rnd 1: (k4, pm) twice, k4
+    Rnd 2: k1, ((k1, k1, p0) to 1 st before m, k1) once, rm, (k1) to m, k to end
+    Rnd 3: *k2, (k2tog to m) x1, sm* once, k to end
+    """
+  export = exported(text, 0)
+  expect export.lines()[2..4] == [
+    "Rnd 2: k1, (k2) to 1 st before marker, k1, rm, k to marker, k to end (12 sts)",
+    "Rnd 3: k2, (k2tog) to marker, sm, k to end (9 sts)",
+  ]
+  expect explained(export) == ["k", "k2tog", "pm", "rm", "sm"]
+  expect export.contains("# rm: remove the marker")
+}
