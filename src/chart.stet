@@ -1,8 +1,10 @@
 // The symbols of one row, as a chart shows them: from the right side of the work, with the first
 // column at the right edge. A row can be any length, so each cell is worked out when it's drawn.
 import ./count { Effect }
+import ./marked_row { Record }
+import ./markers { Fabric }
 import ./reading { Line }
-import ./row { Action, Step }
+import ./row { Action, Row, Step }
 import ./sides { Side }
 import ./sizes { Span }
 
@@ -24,20 +26,31 @@ pub type ChartRow { side: Side, behind: Int, blocks: List<Block>, over: Int, bey
 pub fn ChartRow.of(line: Line) -> ChartRow? {
   :understood(:rows(label, written)) = line.meaning else return none
   before = try line.tally.before
-  if label.times == 0 or before.total() == 0 or row.runs_to_marker(written.before) { return none }
+  if label.times == 0 or before.total() == 0 { return none }
 
   // The line's remark reports a count that's too large.
   {
-    worked = count.work(written.shape(), before)
+    worked = record_of(written, Fabric { needles: before, markers: line.markers_before })
     ChartRow {
       side: line.side,
       behind: before.behind,
-      blocks: blocks_of(written.steps(worked.repeats), line.side),
-      over: max(worked.misfit?.over else 0, 0),
-      beyond: worked.after.behind,
+      blocks: blocks_of(worked.steps, line.side),
+      over: worked.over,
+      beyond: worked.unworked,
     }
   } catch _ {
     none
+  }
+}
+
+fn record_of(written: Row, before: Fabric) -> Record {
+  if row.runs_to_marker(written.before) { return marked_row.record(written, before) }
+
+  worked = count.work(written.shape(), before.needles)
+  Record {
+    steps: written.steps(worked.repeats),
+    over: max(worked.misfit?.over else 0, 0),
+    unworked: worked.after.behind,
   }
 }
 

@@ -54,3 +54,35 @@ test "the row after a length is on the opposite side to the one that it names" {
   expect symbols("{length} / Row 3: p8") == symbols(start)
   expect symbols("{length} / " + each("Row 3 (RS): p8", "Rnd 3: p8")) == "••••••••"
 }
+
+test "a part that runs to a marker is shown as often as it's worked" {
+  start = "co 10 / Rnd 1: k2, pm, k5, pm, k3 / "
+  expect symbols(start + "(p to m, yo, sm) twice, k to end") == "│││O•••••O••"
+  expect symbols(start + "Rows 2-3 (WS): k to m, yo, p to end") == "•••O│││││││"
+  expect symbols(start + "p to m, (k1, p1) to end") == "•│•│•│•│••"
+  expect symbols(start + "(p to m, yo) 3 times, w&t") == "········OOO••"
+  expect symbols(start + "k4, turn / k to m, turn") == "······••··"
+}
+
+test "such a row is shown as far as its problem" {
+  start = "co 10 / Rnd 1: k2, pm, k5, pm, k3 / "
+  expect symbols(start + "(k2tog to m, sm) twice, k to end") == "···!///"
+  expect symbols(start + "p to m, k1, sm, k to end") == "·······│••"
+  expect symbols(start + "p to m, k6") == "!!││││││••"
+}
+
+test "a yarn over at a marker is charted before it" {
+  text = "Cast on 20 / Row 1 (RS): k5, pm, k to end / Row 2: p to m, m1p, sm, p to end"
+  expect symbols("{text} / Row 3: k to marker, yo, k to end") == "│".repeat(16) + "O│││││"
+}
+
+test "the caret picks out a part where it's first worked" {
+  line = "k1, (p to m, yo, sm) twice, k to end"
+  found = last_row("co 10 / Rnd 1: k2, pm, k5, pm, k3 / {line}") else panic("it's a row")
+  (offset, written, column) =
+    each((8, "p to m", 1), (14, "yo", 2), (22, "(p to m, yo, sm) twice", 1), (30, "k to end", 9))
+
+  focus = found.focus(offset)
+  expect focus.span.map(span => Text(line[span.start..span.end])) == written
+  expect focus.column == column
+}

@@ -4,6 +4,7 @@ import ./count { Effect, Misfit, Needles, Repeat, Shape, Stretch, to_count }
 import ./markers { Fabric, Markers, seen_from }
 import ./row { Row, Step }
 import ./section
+import ./sizes { Span }
 import ./stitches { Marking, Stitch }
 
 pub const max_markers = 200
@@ -34,6 +35,21 @@ pub fn work(written: Row, shape: Shape, before: Fabric) -> Worked {
   Worked { after: hands.turned(is_full: written.ending is :full), repeats }
 }
 
+// What a knitter does in a row, up to any problem. The `steps` have each part as often as it's
+// worked. Of the stitches that they don't use, some may be left `over`.
+pub data Record { steps: List<Step>, over: Int, unworked: Int }
+
+pub fn record(written: Row, before: Fabric) -> Record {
+  var hands = Hands { ..Hands.new(before), is_recording: true }, over = 0
+  _ = hands.work_row(written, written.shape()) catch Mishap(mishap) {
+    if mishap is :uneven(_, _, misfit) | :uneven_at(_, _, misfit) | :uneven_beyond(_, _, misfit) {
+      over = max(misfit.over, 0)
+    }
+  }
+
+  Record { over, unworked: max(hands.stitches - hands.used - over, 0), steps: hands.recorded }
+}
+
 // A row that's under way. Stitches and places are counted from the edge that it works away from.
 type Hands {
   start: read Fabric,
@@ -47,6 +63,8 @@ type Hands {
   kept: List<Size>,
   // Which of those that were found the latest part has run to.
   worked_to: Size? = none,
+  is_recording: Bool = false,
+  recorded: List<Step> = [],
 }
 
 fn Hands.new(start: Fabric) -> Hands {
@@ -78,7 +96,7 @@ fn Hands.work_row(edit self, written: Row, shape: Shape) -> Size {
   @work_steps(written.before)
   needed = @used + (written.repeat?.last else shape.unworked)
   (repeats, over) = shape.stretch.take_up(@stitches - needed)
-  if written.repeat is some(repeat) { @work_group([repeat.step], repeats) }
+  if written.repeat is some(repeat) { @work_group([repeat.step], repeats, repeat.step.span) }
   if over != 0 { fail @uneven_end(shape, needed) }
 
   @work_steps(written.after)
@@ -105,14 +123,14 @@ fn Hands.misfit(self, stretch: Stretch, edges: Int, stitches: Size) -> Misfit {
 fn Hands.work_steps(edit self, steps: [Step]) {
   for step in steps {
     match step.action {
-      :stitch(stitch, _) => @work_stitch(stitch, step.times)
-      :group(inner) => @work_group(inner, step.times)
-      :to_marker(inner, gap) => @work_to_marker(inner, gap)
+      :stitch(stitch, _) => @work_stitch(stitch, step)
+      :group(inner) => @work_group(inner, step.times, step.span)
+      :to_marker(inner, gap) => @work_to_marker(inner, gap, step.span)
     }
   }
 }
 
-fn Hands.work_to_marker(edit self, steps: [Step], gap: Size) {
+fn Hands.work_to_marker(edit self, steps: [Step], gap: Size, span: Span) {
   if @has_run_out() { fail Mishap.runs_out(@used - @stitches) }
 
   spare = (@distance() else fail Mishap.no_marker("to marker")) - gap
@@ -122,7 +140,7 @@ fn Hands.work_to_marker(edit self, steps: [Step], gap: Size) {
   stretch = Stretch.repeat(Repeat { used: each.used, made: each.made })
   (repeats, over) = stretch.take_up(spare)
   marker = @passed
-  @work_group(steps, repeats)
+  @work_group(steps, repeats, span)
   if over != 0 { fail @uneven_at(marker, stretch, spare) }
   @worked_to = marker
 }
@@ -138,37 +156,55 @@ fn Hands.uneven_at(self, marker: Size, stretch: Stretch, spare: Int) -> Mishap {
   :uneven_at(@number(marker), stitches, misfit)
 }
 
-fn Hands.work_group(edit self, steps: [Step], times: Size) {
+fn Hands.work_group(edit self, steps: [Step], times: Size, span: Span) {
   (each, has_markers) = (row.effect_of(steps), row.has_markers(steps))
   var left = times
   while left > 0 {
     if not has_markers or (@has_run_out() and not row.runs_to_marker(steps)) {
-      left -= @work_until_marker(each, left)
-      if left == 0 { return }
+      done = @work_until_marker(each, left)
+      if @is_recording {
+        @recorded.push(Step { action: :group(steps), times: done, span })
+      }
+
+      left -= done
     }
 
-    (was, made) = (@progress(), @made)
-    @work_steps(steps)
-    left -= 1
-
-    // If it got no further, as "(k to m, yo)" doesn't the second time, the rest will do the same.
-    if @progress() == was {
-      left -= @work_until_marker(Effect { made: @made - made }, left)
-    }
+    if left > 0 { left -= @work_step_by_step(steps, left, span) }
   }
 }
 
-fn Hands.work_stitch(edit self, stitch: Stitch, times: Size) {
+// Works the steps once, and returns 1. But if that gets no further, as "(k to m, yo)" doesn't at
+// its marker, the rest of the `times` would do the same, so it works and returns them all.
+fn Hands.work_step_by_step(edit self, steps: [Step], times: Size, span: Span) -> Size {
+  (was, made, earlier) = (@progress(), @made, @recorded.size)
+  @work_steps(steps)
+  var done: Size = 1
+  if @progress() == was {
+    done += @work_until_marker(Effect { made: @made - made }, times - 1)
+  }
+
+  if @is_recording {
+    once = @recorded.split_off(earlier)
+    @recorded.push(Step { action: :group(once), times: done, span })
+  }
+
+  done
+}
+
+fn Hands.work_stitch(edit self, stitch: Stitch, step: Step) {
   if stitch.marking is some(marking) and not @has_run_out() {
-    for _ in 0..times { @mark(marking, stitch.name) }
+    for _ in 0..step.times { @mark(marking, stitch.name) }
     return
   }
 
-  var left = times - @work_until_marker(stitch.effect, times)
-  while left > 0 {
+  var left = step.times
+  loop {
+    done = @work_until_marker(stitch.effect, left)
+    if @is_recording { @recorded.push(Step { ..step, times: done }) }
+    left -= done
+    if left == 0 { return }
     if @distance() != 0 { fail Mishap.spans(stitch.name, @number(@passed)) }
     @slip_marker()
-    left -= @work_until_marker(stitch.effect, left)
   }
 }
 
