@@ -22,8 +22,7 @@ pub type Mishap =
   | spans(stitch: Text, marker: Int)
   | marker_inside(stitch: Text)
 
-// There are too many markers, or rows with markers, to follow at every key.
-pub data OverLimit {}
+pub data TooManyMarkers {}
 
 // `repeats` is for the row's "to end" part.
 pub data Worked { after: Fabric, repeats: Size }
@@ -224,7 +223,7 @@ fn Hands.mark(edit self, marking: Marking, name: Str) {
   }
 
   match marking {
-    :place if @kept.size >= max_markers => fail OverLimit {}
+    :place if @kept.size >= max_markers => fail TooManyMarkers {}
     :place => @kept.push(@made)
     :slip => @slip_marker()
     :remove => @passed += 1
@@ -241,7 +240,7 @@ fn Hands.slip_marker(edit self) {
 fn Hands.turned(self, is_full: Bool) -> Fabric {
   needles = Needles { ahead: @made, behind: @stitches - @used }
   unmet = @found[@passed..].map(place => to_count(@made + place - @used))
-  if @kept.size + unmet.size > max_markers { fail OverLimit {} }
+  if @kept.size + unmet.size > max_markers { fail TooManyMarkers {} }
 
   side = @start.markers.facing
   Fabric {

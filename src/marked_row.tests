@@ -47,12 +47,12 @@ test "huge numbers take no time" {
   expect sections("(k0, (pm) x0) x1000000000000, (yo) x1000000000000, k20")
     == [1_000_000_000_005, 15]
   expect sections("k21, (bo1, sm) x1000000000000") fails :uneven(..)
-  expect sections(each("pm", "(pm, yo)") + " x1000000000000") fails OverLimit {}
+  expect sections(each("pm", "(pm, yo)") + " x1000000000000") fails TooManyMarkers {}
 }
 
 test "a row can leave 200 markers, and no more" {
   expect sections("pm x200, k5, rm, k15").size == 201
-  expect sections("pm x200, k20") fails OverLimit {}
+  expect sections("pm x200, k20") fails TooManyMarkers {}
 }
 
 test "a part runs to the next marker, even if it's no stitches away" {

@@ -1,6 +1,6 @@
 // Counts a line that has markers, or finds some on the needles. Its rows are worked one at a time.
 import ./count { Shape, TooLarge }
-import ./marked_row { Mishap, OverLimit }
+import ./marked_row { Mishap, TooManyMarkers }
 import ./markers { Fabric, Markers }
 import ./passes { Block }
 import ./row { Row }
@@ -14,13 +14,7 @@ pub data Source { written: read Row, turn: Turn }
 
 // `sources` has the task's row, or one for each of its blocks. Also returns the markers it leaves.
 pub fn follow(task: Task, sources: [Source], start: Fabric) -> (Tally, Markers) {
-  knit(task, sources, start) catch e {
-    trouble: Trouble = match e {
-      Trouble(found) => found
-      TooLarge(_) => :too_large
-      OverLimit(_) => :over_marker_limit
-    }
-
+  knit(task, sources, start) catch trouble {
     (Tally { before: start.needles, after: none, trouble }, Markers {})
   }
 }
@@ -51,8 +45,12 @@ fn knit(task: Task, sources: [Source], start: Fabric) -> (Tally, Markers) {
 // Returns how many times its "to end" part is worked.
 fn work_row(edit fabric: Fabric, source: Source, shape: Shape, at: RowOfPass?) -> Size {
   if source.turn is :to(side) { fabric.markers.face(side, fabric.needles) }
-  worked = marked_row.work(source.written, shape, fabric) catch Mishap(mishap) {
-    fail Trouble.mishap(mishap, at)
+  worked = marked_row.work(source.written, shape, fabric) catch e {
+    fail match e {
+      Mishap(found) => Trouble.mishap(found, at)
+      TooLarge(_) => Trouble.too_large
+      TooManyMarkers(_) => Trouble.over_marker_limit
+    }
   }
 
   fabric = worked.after
@@ -67,7 +65,7 @@ fn work_passes(edit fabric: Fabric, blocks: [Block], sources: [Source], times: S
     for at, block in blocks {
       for number in block.number..block.number + block.times {
         rows += 1
-        if rows > max_rows { fail OverLimit {} }
+        if rows > max_rows { fail Trouble.over_marker_limit }
         _ = work_row(edit fabric, sources[at], block.shape, RowOfPass { row: number, pass })
       }
     }
@@ -85,7 +83,7 @@ fn work_to_length(start: Fabric, blocks: [Block], sources: [Source], ends_on: Si
       for done in 0..block.times {
         // The sides come round every two passes, so a steady length has shown it by the fourth.
         rows += 1
-        if rows > 4 * max_rows { fail OverLimit {} }
+        if rows > 4 * max_rows { fail Trouble.over_marker_limit }
 
         can_stop = match ends_on {
           some(side) => (block.side else fabric.markers.facing) == side
@@ -93,7 +91,7 @@ fn work_to_length(start: Fabric, blocks: [Block], sources: [Source], ends_on: Si
         }
 
         here = RowOfPass { row: block.number + done, pass: begun.size }
-        _ = work_row(edit fabric, sources[at], block.shape, here) catch Trouble(later) {
+        _ = work_row(edit fabric, sources[at], block.shape, here) catch later {
           fail wrong_stop else later
         }
 
@@ -107,6 +105,9 @@ fn work_to_length(start: Fabric, blocks: [Block], sources: [Source], ends_on: Si
 
     if fabric.needles != start.needles { fail tally.unsteady(start.needles, fabric.needles) }
     if wrong_stop is some(trouble) { fail trouble }
+
+    // By now, each row has been on every side that it can fall on.
+    if begun.size == 2 and stopped is none { break }
   }
 
   stopped else fail Trouble.bad_ending(:nowhere)

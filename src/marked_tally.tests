@@ -118,7 +118,8 @@ test "a length that ends on a side is checked wherever it can stop, in any pass"
 
   // Each right-side row moves the marker back.
   expect sections("{start} / Repeat row 3 {ending} RS row / m1, p to end") == "4 | 17"
-  expect last("{round} / Rnd 2: knit / Repeat rnd 2 {ending} WS row").starts_with("No round")
+  steps = each("knit", "(k1, pm) to end")
+  expect last("{round} / Rnd 2: {steps} / Repeat rnd 2 {ending} WS row").starts_with("No round")
 }
 
 const over_limit =
@@ -132,7 +133,12 @@ test "a line with markers can work 1,000 rows" {
   expect last("{round} / Rnds 2-99: kfb to end") == "The count is too large to work out."
 }
 
-test "so can each pass of a length" {
+test "a length's wrong stop comes before a later row's problem" {
+  expect last("Cast on 60 / Rows 1-2: (k1, pm) to end / Repeat rows 1-2 for 9 cm, ending on RS")
+    .starts_with("At row 1, in repeat 1: It can stop after a marker is added")
+}
+
+test "each pass of a length can have 1,000 rows" {
   expect sections("{flat} / Rows 2-1000: knit / Repeat rows 2-1000 for 9 cm") == "5 | 15"
   huge = "Cast on 20 / Rows 1-1000000000000: knit / k5, pm, k15"
   expect last("{huge} / Repeat rows 1-1000000000000 for 9 cm") == over_limit
@@ -188,6 +194,12 @@ test "a remainder at a marker is a problem for its size alone" {
   expect exported(text, each(1, 2)) fails NotReady { line: 3 }
   expect last(start + "(k2, p2) to end")
     == "1 left over beyond marker 2, which has 17 sts after it. 16 or 20 would work."
+}
+
+test "an empty section is offered, unless it would empty the needles" {
+  rounds = "Rnd 1: k3, pm, k to end / Rnd 2: (k2, p2) to m, k to end"
+  expect last("Cast on 4 / {rounds}").ends_with(". 0 or 4 would work.")
+  expect last("Cast on 3 / {rounds}").ends_with(". 4 would work.")
 }
 
 test "a part that could be misread is pointed out" {
