@@ -17,6 +17,13 @@ const lines = """
   # A note                          can also end any line
   """
 
+const markers = """
+  k10, pm, k to end                 pm places, sm slips, rm removes
+  k to m, m1, sm, k to end          or "to marker", "to next marker"
+  (k to 2 sts before m, k2tog, sm) 3 times, k to end
+  32 | 12 | 32 | 12                 the sections, from the right side
+  """
+
 const marks = """
   In the margin, 41! is a problem and 41? rests on an earlier one.
   In the chart, ! is a stitch left over and · is one left unworked.
@@ -31,6 +38,7 @@ const keys = """
 
 pub fn show() {
   section("Lines", lines)
+  section("Markers", markers)
   section("Marks", marks)
   section("Keys", keys)
   section("Stitches, with their symbols on the right and the wrong side", stitch_table())

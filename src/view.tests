@@ -91,6 +91,8 @@ test "the chart follows the caret down the pattern" {
 
 test "F1 shows the help, and keys don't reach the text behind it" {
   expect shows(frame_after("", f1), "names the sizes")
+  expect shows(frame_after("", f1 + down.repeat(10)), "k to 2 sts before m")
+  expect shows(frame_after("", f1 + down.repeat(60)), "remove the marker")
   expect shows(frame_after("", f1 + down.repeat(60)), "1 → 0   bind off")
   closed = frame_after("", f1 + "zig" + f1)
   expect shows(closed, "A pattern has lines like these") and not shows(closed, "not saved")
@@ -134,6 +136,8 @@ const typed: [Str] = [
   "*",
   " to last 2",
   " to end",
+  " to m",
+  "pm, ",
   " 3 times",
   "99999999999",
   "yo",
@@ -262,6 +266,21 @@ test "when every explanation fits, nothing says that a size is left out" {
     == "S: 41 isn't a multiple of 2 plus 4: 1 left over. 40 or 42 would work. "
       + "M: 43 isn't a multiple of 2 plus 4: 1 left over. 42 or 44 would work. "
       + "L: 45 isn't a multiple of 2 plus 4: 1 left over. 44 or 46 would work."
+}
+
+test "the panel has the sections or a whole problem at a marker, and the margin has totals" {
+  text = """
+    Sizes: S (M)
+    Cast on 40
+    Rnd 1: k10 (14), pm, k to end
+    Rnd 2: ssk, k to 2 sts before m, k2tog, sm, k to end
+    Repeat rnd 2, 4 more times
+    """
+  frame = frame_after(text, "\x07")
+  expect shows(frame, " 5    ! 30 │")
+  expect Panel.of(frame).text()
+    == "S: At round 2, in repeat 4: 2 short at marker 1, in a section of 2 sts. 4 would work. "
+      + "M: Goes from 38 to 30 sts. Sections: 4 | 26."
 }
 
 // Spaces are dropped before texts are compared, since a row may end inside a word.
