@@ -14,6 +14,8 @@ pub data Source { written: read Row, turn: Turn }
 
 // `sources` has the task's row, or one for each of its blocks. Also returns the markers it leaves.
 pub fn follow(task: Task, sources: [Source], start: Fabric) -> (Tally, Markers) {
+  claim result.0.before == start.needles
+
   knit(task, sources, start) catch trouble {
     (Tally { before: start.needles, after: none, trouble }, Markers {})
   }

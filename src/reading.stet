@@ -123,12 +123,41 @@ pub spec fn is_read_from(meaning: Meaning, line: SizedLine) -> Bool {
   }
 }
 
+// Whether the line works rows that find markers, or may have marker steps of their own.
+spec fn may_meet_markers(meaning: Meaning, found: Markers, above: [Meaning]) -> Bool {
+  match meaning {
+    :understood(:rows(..)) => found.places.size > 0 or has_marker_steps(meaning)
+    :understood(:repeat(..)) => found.places.size > 0
+      or any earlier in above { has_marker_steps(earlier) }
+    else => false
+  }
+}
+
+spec fn has_marker_steps(meaning: Meaning) -> Bool {
+  meaning is :understood(:rows(_, written)) and row.is_marked_row(written)
+}
+
+// Any other line is counted by its totals, and places no marker. So in a pattern with no marker
+// steps, every line is. marked_tally has the claims for the lines that this leaves out.
+spec fn is_line_counted(line: Line, above: [Meaning]) -> Bool {
+  opaque
+
+  may_meet_markers(line.meaning, line.markers_before, above)
+    or (is_count_of(line.tally, line.meaning, line.side, above)
+      and line.markers_after.places.size <= line.markers_before.places.size)
+}
+
 // Whether each line is counted as it was read, from the stitches that the one before it left.
 pub spec fn is_counted(lines: [Line]) -> Bool {
   meanings = lines.map(line => line.meaning)
   every at, line in lines {
     line.tally.before == (if at == 0 { Needles { ahead: 0 } } else { lines[at - 1].tally.after })
-      and is_count_of(line.tally, line.meaning, line.side, meanings[..at])
+      and (if at == 0 {
+        line.markers_before.places.size == 0
+      } else {
+        line.markers_before.places == lines[at - 1].markers_after.places
+      })
+      and is_line_counted(line, meanings[..at])
   }
 }
 
@@ -145,46 +174,81 @@ pub fn read(lines: [SizedLine], heading: Heading?) -> List<Line> {
 
   parsed = parse_all(lines, heading)
   var counted = List<Line>(), doubt: Size? = none
-  var needles: Needles? = tally.empty, markers_left = Markers {}
+  spec meanings = parsed.map(line => line.meaning)
   for at, line in take parsed {
+    invariant counted.size == at and is_counted(counted)
+    invariant every done, earlier in counted {
+      earlier.meaning == meanings[done] and earlier.text == lines[done].text
+    }
+
     if line.task is :cast_on(_) { doubt = none }
 
-    markers_before = as_line_begins(markers_left, line.meaning, needles)
-    (found, markers_after) = count_line(line, counted, needles, markers_before)
-    (needles, markers_left) = (found.after, markers_after)
-    is_in_doubt = found.after is none or found.trouble is some(:uneven(..))
-    counted.push(Line {
-      text: lines[at].text,
-      meaning: line.meaning,
-      side: line.side,
-      tally: found,
-      markers_before,
-      markers_after,
-      doubt,
-    })
+    prove counted.map(earlier => earlier.meaning) == meanings[..at]
+    next = count_next(lines[at].text, line, counted, doubt)
+    if doubt is none and (next.tally.after is none or next.tally.trouble is some(:uneven(..))) {
+      doubt = at
+    }
 
-    if doubt is none and is_in_doubt { doubt = at }
+    counted.push(next)
   }
 
   counted
 }
 
-// Turns to a row's own side, if it has one.
-fn as_line_begins(take left: Markers, meaning: Meaning, before: Needles?) -> Markers {
-  if meaning is :understood(:rows(label, _)) and label.times > 0 {
-    if label.own_side() is some(side) and before is some(needles) { left.face(side, needles) }
+fn count_next(text: Str, take line: Parsed, above: [Line], doubt: Size?) -> Line {
+  spec meanings = above.map(earlier => earlier.meaning)
+  claim result.text == text and result.meaning == old line.meaning
+  claim if is_task_for(old line.task, old line.meaning, old line.side, meanings)
+      and is_counted(above) {
+    is_counted(above + [result])
   }
 
-  left
+  var before: Needles? = tally.empty, found = Markers {}
+  if above.last() is some(previous) {
+    (before, found) = (previous.tally.after, previous.markers_after)
+  }
+
+  if own_side(line.meaning) is some(side) and before is some(needles) { found.face(side, needles) }
+
+  (counted, left) = count_line(line, above, before, found)
+  Line {
+    text,
+    meaning: line.meaning,
+    side: line.side,
+    tally: counted,
+    markers_before: found,
+    markers_after: left,
+    doubt,
+  }
+}
+
+fn own_side(meaning: Meaning) -> Side? {
+  if meaning is :understood(:rows(label, _)) and label.times > 0 { label.own_side() } else { none }
 }
 
 // Also returns the markers that the line leaves.
 fn count_line(line: Parsed, above: [Line], before: Needles?, found: Markers) -> (Tally, Markers) {
+  spec meanings = above.map(earlier => earlier.meaning)
+  claim result.0.before == before
+  claim if is_task_for(line.task, line.meaning, line.side, meanings)
+      and not may_meet_markers(line.meaning, found, meanings) {
+    is_count_of(result.0, line.meaning, line.side, meanings)
+      and result.1.places.size <= found.places.size
+  }
+
   if line.task is :row(..) | :passes(..) | :to_length(..)
       and before is some(needles)
       and needles.total() > 0 {
     sources = sources_of(line, above)
     if not found.places.is_empty() or sources.any(source => source.written.has_markers()) {
+      prove if is_task_for(line.task, line.meaning, line.side, meanings) {
+        line.meaning is :understood(:rows(..) | :repeat(..))
+      }
+
+      prove if line.meaning is :understood(:rows(..) | :repeat(..)) {
+        may_meet_markers(line.meaning, found, meanings)
+      }
+
       return marked_tally.follow(line.task, sources, Fabric { needles, markers: found })
     }
   }
@@ -195,16 +259,33 @@ fn count_line(line: Parsed, above: [Line], before: Needles?, found: Markers) -> 
     else => Markers { facing: found.facing.after(line.turn) }
   }
 
-  (tally.tally(line.task, before), left)
+  counted = tally.tally(line.task, before)
+  prove if is_task_for(line.task, line.meaning, line.side, meanings) {
+    is_count_of(counted, line.meaning, line.side, meanings)
+  } by {
+    task_is_counted(line.task, line.meaning, line.side, meanings, counted)
+  }
+
+  (counted, left)
 }
 
 // The line's own row, or those that it repeats.
 fn sources_of(line: Parsed, above: [Line]) -> List<Source> {
+  claim every source in result {
+    if row.is_marked_row(source.written) {
+      if line.meaning is :understood(:rows(..)) {
+        has_marker_steps(line.meaning)
+      } else {
+        any earlier in above { has_marker_steps(earlier.meaning) }
+      }
+    }
+  }
+
+  if line.meaning is :understood(:rows(..)) { return [source_in(line.meaning)] }
   match line.task {
-    :passes(blocks, _, _) | :to_length(blocks, _) => blocks.map(block => {
-      source_in(if block.line is some(at) { above[at].meaning } else { line.meaning })
-    })
-    else => [source_in(line.meaning)]
+    :passes(blocks, _, _) | :to_length(blocks, _) =>
+      blocks.map(block => source_in(above[block.line else panic("it's repeated")].meaning))
+    else => panic("the line has rows")
   }
 }
 

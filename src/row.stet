@@ -211,14 +211,37 @@ pub fn worked(steps: [Step]) -> List<Step> {
   })
 }
 
+// Whether the step is worked, and does something with a marker.
+pub spec fn is_marked(step: Step) -> Bool {
+  if step.times == 0 { return false }
+  match step.action {
+    :stitch(stitch, _) => stitch.marking is not none
+    :group(steps) => any inner in steps { is_marked(inner) }
+    :to_marker(..) => true
+  }
+}
+
+pub spec fn is_marked_row(row: Row) -> Bool {
+  (any step in row.before { is_marked(step) })
+    or (row.repeat is some(open) and is_marked(open.step))
+    or any step in row.after { is_marked(step) }
+}
+
 pub fn Row.has_markers(self) -> Bool {
+  claim result == is_marked_row(self)
+
   has_markers(@before) or (@repeat is some(open) and open.step.has_markers()) or has_markers(@after)
 }
 
-// Whether any step that's worked does something with a marker.
-pub fn has_markers(steps: [Step]) -> Bool { steps.any(step => step.has_markers()) }
+pub fn has_markers(steps: [Step]) -> Bool {
+  claim result == any step in steps { is_marked(step) }
+
+  steps.any(step => step.has_markers())
+}
 
 fn Step.has_markers(self) -> Bool {
+  claim result == is_marked(self)
+
   if @times == 0 { return false }
   match @action {
     :stitch(stitch, _) => stitch.marking is not none

@@ -134,14 +134,22 @@ fn write_row(written: Row) -> Text {
   if parts.is_empty() { "k0" } else { parts.join(", ") }
 }
 
-// Each stitch that's worked, in order, with how it's worked.
-spec fn spelled_out(steps: [Step]) -> [Action] {
+// A part that runs to a marker has its stitches between a `begin_part` and an `end_part`.
+spec type Spelled = stitch(Action) | begin_part | end_part(gap: Size)
+
+// Each stitch and marker step that's worked, in order, with how it's worked.
+spec fn spelled_out(steps: [Step]) -> [Spelled] {
   last = steps.last() else return []
-  once = if last.action is :group(inner) { spelled_out(inner) } else { [last.action] }
+  once: [Spelled] = match last.action {
+    :stitch(..) => [:stitch(last.action)]
+    :group(inner) => spelled_out(inner)
+    :to_marker(inner, gap) => [Spelled.begin_part] + spelled_out(inner) + [Spelled.end_part(gap)]
+  }
+
   spelled_out(steps[..steps.size - 1]) + over_and_over(once, last.times)
 }
 
-spec fn over_and_over(once: [Action], times: Int) -> [Action] {
+spec fn over_and_over(once: [Spelled], times: Int) -> [Spelled] {
   claim if once.size == 0 { result.size == 0 }
 
   if times <= 0 { [] } else { over_and_over(once, times - 1) + once }
@@ -188,7 +196,7 @@ fn push_joined(edit steps: List<Step>, step: Step) {
 
   is_counted = step.action is :stitch(stitch, _) and stitch.takes_count
   if is_counted and edit steps.last() is some(previous) and previous.action == step.action {
-    proof times_add_up([step.action], previous.times, step.times)
+    proof times_add_up([:stitch(step.action)], previous.times, step.times)
     previous.times += step.times
   } else {
     steps.push(step)

@@ -7,7 +7,7 @@ proof fn spelling_adds_up(earlier: [Step], later: [Step]) {
   if later.size > 0 { spelling_adds_up(earlier, later[..later.size - 1]) }
 }
 
-proof fn times_add_up(once: [Action], earlier: Int, later: Int) {
+proof fn times_add_up(once: [Spelled], earlier: Int, later: Int) {
   require earlier >= 0 and later >= 0
   claim over_and_over(once, earlier + later)
     == over_and_over(once, earlier) + over_and_over(once, later)
