@@ -1,5 +1,6 @@
 // Works one row past its markers, in the order that a knitter would. The stitches between two
 // markers are worked all at once, so the time doesn't depend on how many there are.
+import ./by_hand { Grip, after_repeats, after_steps, after_stitches, are_fixed, used_by }
 import ./count { Effect, Misfit, Needles, Repeat, Shape, Stretch, to_count }
 import ./markers { Fabric, Markers, seen_from }
 import ./row { Row, Step }
@@ -29,6 +30,11 @@ pub data Worked { after: Fabric, repeats: Size }
 
 // Turns the work afterwards. `shape` is the row's own.
 pub fn work(written: Row, shape: Shape, before: Fabric) -> Worked {
+  // Every stitch and marker is where a knitter who followed the row would have it.
+  claim if succeeds and by_hand.has_shape(written, shape) {
+    by_hand.leads_to(before, written, result.after)
+  }
+
   var hands = Hands.new(before)
   repeats = hands.work_row(written, shape)
   Worked { after: hands.turned(is_full: written.ending is :full), repeats }
@@ -54,16 +60,32 @@ type Hands {
   start: read Fabric,
   // The stitches and markers that the row found, and how many of each are off the left needle.
   stitches: Size,
-  found: List<Size>,
+  found: List<Int>,
   used: Size,
   passed: Size,
   // The stitches and markers on the right needle.
   made: Size,
-  kept: List<Size>,
+  kept: List<Int>,
   // Which of those that were found the latest part has run to.
   worked_to: Size? = none,
   is_recording: Bool = false,
   recorded: List<Step> = [],
+}
+
+spec fn Hands.grip(self) -> Grip {
+  Grip { used: @used, passed: @passed, made: @made, kept: @kept }
+}
+
+// Whether they're further along the same row, and where they should be unless it has run out.
+spec fn Hands.follows(self, earlier: Hands, expected: Grip?) -> Bool {
+  @is_past(earlier) and (@used > @stitches or expected == @grip())
+}
+
+spec fn Hands.is_past(self, earlier: Hands) -> Bool {
+  @start == earlier.start
+    and @stitches == earlier.stitches
+    and @found == earlier.found
+    and @used >= earlier.used
 }
 
 fn Hands.new(start: Fabric) -> Hands {
@@ -92,6 +114,11 @@ fn Hands.progress(self) -> (Size, Size, Size) { (@used, @passed, @kept.size) }
 
 // Returns how many times the "to end" part was worked.
 fn Hands.work_row(edit self, written: Row, shape: Shape) -> Size {
+  claim if succeeds { @is_past(old self) }
+  claim if succeeds and by_hand.has_shape(written, shape) {
+    by_hand.after_row(@found, @stitches, written, (old self).grip()) == @grip()
+  }
+
   @work_steps(written.before)
   needed = @used + (written.repeat?.last else shape.unworked)
   (repeats, over) = shape.stretch.take_up(@stitches - needed)
@@ -120,7 +147,16 @@ fn Hands.misfit(self, stretch: Stretch, edges: Int, stitches: Size) -> Misfit {
 }
 
 fn Hands.work_steps(edit self, steps: [Step]) {
-  for step in steps {
+  claim if succeeds {
+    @follows(old self, after_steps(@found, steps, (old self).grip()))
+  }
+
+  claim if succeeds and are_fixed(steps) { @used == old @used + used_by(steps) }
+
+  for at, step in steps {
+    invariant if are_fixed(steps) { @used == old @used + used_by(steps[..at]) }
+    invariant @follows(old self, after_steps(@found, steps[..at], (old self).grip()))
+
     match step.action {
       :stitch(stitch, _) => @work_stitch(stitch, step)
       :group(inner) => @work_group(inner, step.times, step.span)
@@ -130,6 +166,17 @@ fn Hands.work_steps(edit self, steps: [Step]) {
 }
 
 fn Hands.work_to_marker(edit self, steps: [Step], gap: Size, span: Span) {
+  claim if succeeds {
+    @follows(
+      old self,
+      by_hand.after_step(
+        @found,
+        Step { action: :to_marker(steps, gap), times: 1, span },
+        (old self).grip(),
+      ),
+    )
+  }
+
   if @has_run_out() { fail Mishap.runs_out(@used - @stitches) }
 
   spare = (@distance() else fail Mishap.no_marker("to marker")) - gap
@@ -156,15 +203,31 @@ fn Hands.uneven_at(self, marker: Size, stretch: Stretch, spare: Int) -> Mishap {
 }
 
 fn Hands.work_group(edit self, steps: [Step], times: Size, span: Span) {
+  claim if succeeds {
+    @follows(old self, after_repeats(@found, steps, times, (old self).grip()))
+  }
+
+  claim if succeeds and (times == 0 or are_fixed(steps)) {
+    @used == old @used + used_by(steps) * times
+  }
+
   (each, has_markers) = (row.effect_of(steps), row.has_markers(steps))
   var left = times
   while left > 0 {
+    invariant if times == 0 or are_fixed(steps) { @used == old @used + each.used * (times - left) }
+    invariant @is_past(old self)
+    invariant @has_run_out()
+      or after_repeats(@found, steps, left, @grip())
+        == after_repeats(@found, steps, times, (old self).grip())
+
+    spec grip = @grip()
     if not has_markers or (@has_run_out() and not row.runs_to_marker(steps)) {
       done = @work_until_marker(each, left)
       if @is_recording {
         @recorded.push(Step { action: :group(steps), times: done, span })
       }
 
+      proof if not has_markers { by_hand.clear_repeats(@found, steps, done, left, grip) }
       left -= done
     }
 
@@ -175,10 +238,22 @@ fn Hands.work_group(edit self, steps: [Step], times: Size, span: Span) {
 // Works the steps once, and returns 1. But if that gets no further, as "(k to m, yo)" doesn't at
 // its marker, the rest of the `times` would do the same, so it works and returns them all.
 fn Hands.work_step_by_step(edit self, steps: [Step], times: Size, span: Span) -> Size {
+  require times > 0
+  claim if succeeds and are_fixed(steps) { @used == old @used + used_by(steps) * result }
+  claim if succeeds { result <= times and @is_past(old self) }
+  claim if succeeds and not @has_run_out() {
+    after_repeats(@found, steps, times - result, @grip())
+      == after_repeats(@found, steps, times, (old self).grip())
+  }
+
   (was, made, earlier) = (@progress(), @made, @recorded.size)
   @work_steps(steps)
   var done: Size = 1
   if @progress() == was {
+    proof if not @has_run_out() {
+      by_hand.standing_still(@found, steps, times, (old self).grip(), @grip())
+    }
+
     done += @work_until_marker(Effect { made: @made - made }, times - 1)
   }
 
@@ -191,15 +266,41 @@ fn Hands.work_step_by_step(edit self, steps: [Step], times: Size, span: Span) ->
 }
 
 fn Hands.work_stitch(edit self, stitch: Stitch, step: Step) {
+  claim if succeeds {
+    @follows(old self, after_stitches(@found, stitch, step.times, (old self).grip()))
+  }
+
+  claim if succeeds
+      and step.action is :stitch(same, _)
+      and same == stitch
+      and by_hand.is_fixed(step) {
+    @used == old @used + stitch.effect.used * step.times
+  }
+
+  spec expected = after_stitches(@found, stitch, step.times, @grip())
   if stitch.marking is some(marking) and not @has_run_out() {
-    for _ in 0..step.times { @mark(marking, stitch.name) }
+    for done in 0..step.times {
+      invariant @used == old @used and (done == 0 or marking is not :inside)
+      invariant @is_past(old self)
+        and after_stitches(@found, stitch, step.times - done, @grip()) == expected
+
+      @mark(marking, stitch.name)
+    }
+
     return
   }
 
   var left = step.times
   loop {
+    invariant @used == old @used + stitch.effect.used * (step.times - left)
+    invariant @is_past(old self)
+    invariant stitch.marking is not none
+      or after_stitches(@found, stitch, left, @grip()) == expected
+
+    spec grip = @grip()
     done = @work_until_marker(stitch.effect, left)
     if @is_recording { @recorded.push(Step { ..step, times: done }) }
+    proof if stitch.marking is none { by_hand.clear_stitches(@found, stitch, done, left, grip) }
     left -= done
     if left == 0 { return }
     if @distance() != 0 { fail Mishap.spans(stitch.name, @number(@passed)) }
@@ -209,6 +310,13 @@ fn Hands.work_stitch(edit self, stitch: Stitch, step: Step) {
 
 // Works something as many of these `times` as need no stitch beyond a marker, and returns how many.
 fn Hands.work_until_marker(edit self, each: Effect, times: Size) -> Size {
+  claim if succeeds {
+    result <= times
+      and by_hand.is_clear(@found, (old self).grip(), each.used * result)
+      and @is_past(old self)
+      and @grip() == (old self).grip().moved(each.used * result, each.made * result)
+  }
+
   var done = times
   if each.used > 0 and @distance() is some(distance) { done = min(times, distance / each.used) }
   reached = Effect { used: @used, made: @made }.then(each.times(done))
@@ -219,7 +327,7 @@ fn Hands.work_until_marker(edit self, each: Effect, times: Size) -> Size {
 fn Hands.mark(edit self, marking: Marking, name: Str) {
   if marking is :slip | :remove {
     distance = @distance() else fail Mishap.no_marker(name)
-    if distance > 0 { fail Mishap.early(name, @number(@passed), distance) }
+    if distance != 0 { fail Mishap.early(name, @number(@passed), distance) }
   }
 
   match marking {
@@ -239,7 +347,7 @@ fn Hands.slip_marker(edit self) {
 // A full row slips the markers that are left, and a short row leaves them behind.
 fn Hands.turned(self, is_full: Bool) -> Fabric {
   needles = Needles { ahead: @made, behind: @stitches - @used }
-  unmet = @found[@passed..].map(place => to_count(@made + place - @used))
+  unmet = @found[@passed..].map(place => @made + place - @used)
   if @kept.size + unmet.size > max_markers { fail TooManyMarkers {} }
 
   side = @start.markers.facing

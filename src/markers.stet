@@ -5,7 +5,7 @@ import ./sides { Side }
 // A place is the number of stitches before a marker, in right-side order. The next row is worked on
 // the side that's `facing`. After a short row, it begins with some markers `behind`, on the right
 // needle.
-pub data Markers { places: List<Size> = [], facing: Side = :right, behind: Size = 0 }
+pub data Markers { places: List<Int> = [], facing: Side = :right, behind: Size = 0 }
 
 // While stitches are unworked, a row has to work back over the last one, whatever its own side.
 pub fn Markers.face(edit self, side: Side, needles: Needles) {
@@ -24,9 +24,9 @@ pub fn Fabric.sections(self) -> List<Int> {
 }
 
 // Converts places in right-side order to the order in which `side` meets them, or back.
-pub fn seen_from(side: Side, places: [Size], stitches: Size) -> List<Size> {
+pub fn seen_from(side: Side, places: [Int], stitches: Size) -> List<Int> {
   if side is :right { return places }
-  List.filled_by(places.size, at => Size(stitches - places[places.size - 1 - at]))
+  List.filled_by(places.size, at => stitches - places[places.size - 1 - at])
 }
 
 // A full round leaves its own side facing, and a marker before its first stitch is after its last.

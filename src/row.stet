@@ -7,7 +7,7 @@ import ./words { Unreadable }
 pub type Action =
   | stitch(Stitch, List<Manner>)
   | group(List<Step>)
-  // They're worked until the next marker is `gap` stitches away.
+  // They're worked until the next marker is `gap` stitches away. Such a step's `times` is always 1.
   | to_marker(List<Step>, gap: Size)
 
 pub data Step { action: Action, times: Size, span: Span }
@@ -37,6 +37,8 @@ pub fn Row.steps(self, repeats: Size = 1) -> List<Step> {
 // What a step uses and makes, however deep its repeats go. That leaves out any part that runs to a
 // marker, which only marked_row can count.
 pub spec fn exact_effect(step: Step) -> (Int, Int) {
+  claim result.0 >= 0
+
   (used, made) = match step.action {
     :stitch(stitch, _) => (Int(stitch.effect.used), Int(stitch.effect.made))
     :group(steps) =>
@@ -213,10 +215,9 @@ pub fn worked(steps: [Step]) -> List<Step> {
 
 // Whether the step is worked, and does something with a marker.
 pub spec fn is_marked(step: Step) -> Bool {
-  if step.times == 0 { return false }
   match step.action {
-    :stitch(stitch, _) => stitch.marking is not none
-    :group(steps) => any inner in steps { is_marked(inner) }
+    :stitch(stitch, _) => step.times > 0 and stitch.marking is not none
+    :group(steps) => step.times > 0 and any inner in steps { is_marked(inner) }
     :to_marker(..) => true
   }
 }
@@ -242,10 +243,9 @@ pub fn has_markers(steps: [Step]) -> Bool {
 fn Step.has_markers(self) -> Bool {
   claim result == is_marked(self)
 
-  if @times == 0 { return false }
   match @action {
-    :stitch(stitch, _) => stitch.marking is not none
-    :group(inner) => has_markers(inner)
+    :stitch(stitch, _) => @times > 0 and stitch.marking is not none
+    :group(inner) => @times > 0 and has_markers(inner)
     :to_marker(..) => true
   }
 }
