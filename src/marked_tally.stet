@@ -16,6 +16,14 @@ pub data Source { written: read Row, turn: Turn }
 pub fn follow(task: Task, sources: [Source], start: Fabric) -> (Tally, Markers) {
   claim result.0.before == start.needles
 
+  // Nothing is guessed after a problem.
+  claim result.0.trouble is none | some(:misstated(..)) or result.0.after is none
+
+  // A length that adds up changes neither the needles nor the markers' places.
+  claim if task is :to_length(..) and result.0.trouble is none {
+    result.0.after == start.needles and result.1.places == start.markers.places
+  }
+
   knit(task, sources, start) catch trouble {
     (Tally { before: start.needles, after: none, trouble }, Markers {})
   }
@@ -74,15 +82,28 @@ fn work_passes(edit fabric: Fabric, blocks: [Block], sources: [Source], times: S
   }
 }
 
+spec fn is_unchanged(stopped: Fabric?, start: Fabric) -> Bool {
+  left = stopped else return true
+  left.needles == start.needles and left.markers.places == start.markers.places
+}
+
 // Markers can make a pass differ from the one before it, so this works passes until one would begin
 // as an earlier one did. It returns the fabric at a place where the knitter can stop.
 fn work_to_length(start: Fabric, blocks: [Block], sources: [Source], ends_on: Side?) -> Fabric {
+  claim if succeeds { is_unchanged(result, start) }
+
   var fabric = start, begun = List<Fabric>(), stopped: Fabric? = none, rows = 0
   while not begun.has(fabric) {
+    invariant is_unchanged(stopped, start)
+
     begun.push(fabric)
     var wrong_stop: Trouble? = none
     for at, block in blocks {
+      invariant wrong_stop is not none or is_unchanged(stopped, start)
+
       for done in 0..block.times {
+        invariant wrong_stop is not none or is_unchanged(stopped, start)
+
         // The sides come round every two passes, so a steady length has shown it by the fourth.
         rows += 1
         if rows > 4 * max_rows { fail Trouble.over_marker_limit }

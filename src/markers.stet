@@ -31,6 +31,12 @@ pub fn seen_from(side: Side, places: [Int], stitches: Size) -> List<Int> {
 
 // A full round leaves its own side facing, and a marker before its first stitch is after its last.
 pub fn Fabric.close_round(edit self, side: Side) {
+  // No marker is lost, and the next round meets none before it has worked a stitch.
+  claim @markers.places.size == (old @markers.places).size and @needles == old @needles
+  claim @needles.ahead == 0 or every place in @markers.places {
+    if side is :right { place > 0 } else { place < @needles.ahead }
+  }
+
   stitches = @needles.ahead
   places = seen_from(side, @markers.places, stitches)
   var closed = places.filter(place => place > 0)
