@@ -23,8 +23,8 @@ type Erased = Int where 0 <= it <= 8
 data Slip { at: u8, erased: Erased, fragment: u8 }
 type Slips = List<Slip> where it.size <= 3
 
-fn mistyped(choice: u8, slips: Slips) -> Text {
-  var line = Text(good_lines[choice % good_lines.size])
+fn mistyped(choice: u8, slips: Slips, lines: [Str] = good_lines) -> Text {
+  var line = Text(lines[choice % lines.size])
   for slip in slips {
     before = line.first_bytes(slip.at % (line.size + 1))
     rest = line[before.size..]
@@ -104,5 +104,61 @@ test "a row with numbers at the limit is explained and charted, and exported if 
 
   if size.first_problem() is none {
     expect simple_pattern.write(size).starts_with("Cast on {cast_on} st")
+  }
+}
+
+const marker_lines: [Str] = [
+  "Rnd 3: (k1, m1l, k to 1 (2, 3) sts before m, k1 (2, 3), sm) twice, k to end",
+  "Rows 3-4 (WS): *k1, p1; rep from * to next marker, pm, [k2tog, yo] to m, rm, p to last st, k1",
+  "*sl1, k1, psso, k to the marker, sm; rep from * 0(1, 1) more times, w&t",
+]
+
+const two_markers = "(k4 (8, 12), pm) twice, k to end"
+
+test "the lines with markers add up" {
+  for line in marker_lines {
+    expect ending_in("{two_markers}\n{line}").problem_lines().is_empty()
+  }
+}
+
+test "any line with markers is explained and charted, and its export has its markers" (
+  choice: u8,
+  slips: Slips,
+) {
+  for size in ending_in("{two_markers}\n{mistyped(choice, slips, marker_lines)}").sizes {
+    line = size.lines[size.lines.size - 1]
+    expect explain.describe(line) is not none
+    if ChartRow.of(line) is some(charted) and charted.width() > 0 {
+      expect charted.cell(0) is not none
+    }
+
+    if line.has_problem() { continue }
+
+    exported = Pattern.new(simple_pattern.write(size)).sizes[0]
+    expect exported.first_problem() is none
+    expect exported.lines.last()?.tally.after == line.tally.after
+    expect exported.lines.last()?.markers_after == line.markers_after
+  }
+}
+
+test "a row with markers and numbers at the limit is explained and charted at once" {
+  numbers = [0, 1, 5001, Size.largest() - 1, Size.largest()]
+  (cast_on, a, b) = (each(numbers), each(numbers), each(numbers))
+  for row in [
+    "k{a} to {b} sts before m, k to end",
+    "(k to m, co{a}) {b} times, k to end",
+    "((k to m) {a} times, pm) {b} times, k to end",
+    "k to m, sm, (k{a}, k{b}) to end",
+    "k{a}, (bo1, sm, (k to m) 0 times) {b} times, turn",
+  ] {
+    size = Pattern.new("co {cast_on}\nRnd 1: k1, pm, k to end\nRnd 2: {row}").sizes[0]
+    expect explain.describe(size.lines[2]) is not none
+    if ChartRow.of(size.lines[2]) is some(charted) and charted.width() > 0 {
+      expect charted.cell(charted.width() - 1) is not none
+    }
+
+    if size.first_problem() is none {
+      expect Pattern.new(simple_pattern.write(size)).problem_lines().is_empty()
+    }
   }
 }
