@@ -215,7 +215,6 @@ fn Hands.work_group(edit self, steps: [Step], times: Size, span: Span) {
   var left = times
   while left > 0 {
     invariant if times == 0 or are_fixed(steps) { @used == old @used + each.used * (times - left) }
-    invariant @is_past(old self)
     invariant @has_run_out()
       or after_repeats(@found, steps, left, @grip())
         == after_repeats(@found, steps, times, (old self).grip())
@@ -280,7 +279,6 @@ fn Hands.work_stitch(edit self, stitch: Stitch, step: Step) {
   spec expected = after_stitches(@found, stitch, step.times, @grip())
   if stitch.marking is some(marking) and not @has_run_out() {
     for done in 0..step.times {
-      invariant @used == old @used and (done == 0 or marking is not :inside)
       invariant @is_past(old self)
         and after_stitches(@found, stitch, step.times - done, @grip()) == expected
 
@@ -293,7 +291,6 @@ fn Hands.work_stitch(edit self, stitch: Stitch, step: Step) {
   var left = step.times
   loop {
     invariant @used == old @used + stitch.effect.used * (step.times - left)
-    invariant @is_past(old self)
     invariant stitch.marking is not none
       or after_stitches(@found, stitch, left, @grip()) == expected
 

@@ -94,16 +94,12 @@ fn work_to_length(start: Fabric, blocks: [Block], sources: [Source], ends_on: Si
 
   var fabric = start, begun = List<Fabric>(), stopped: Fabric? = none, rows = 0
   while not begun.has(fabric) {
-    invariant is_unchanged(stopped, start)
-
     begun.push(fabric)
     var wrong_stop: Trouble? = none
     for at, block in blocks {
       invariant wrong_stop is not none or is_unchanged(stopped, start)
 
       for done in 0..block.times {
-        invariant wrong_stop is not none or is_unchanged(stopped, start)
-
         // The sides come round every two passes, so a steady length has shown it by the fourth.
         rows += 1
         if rows > 4 * max_rows { fail Trouble.over_marker_limit }

@@ -177,6 +177,8 @@ pub fn read(lines: [SizedLine], heading: Heading?) -> List<Line> {
   spec meanings = parsed.map(line => line.meaning)
   for at, line in take parsed {
     invariant counted.size == at and is_counted(counted)
+
+    // Counting a line doesn't change what it was read as.
     invariant every done, earlier in counted {
       earlier.meaning == meanings[done] and earlier.text == lines[done].text
     }
@@ -241,14 +243,6 @@ fn count_line(line: Parsed, above: [Line], before: Needles?, found: Markers) -> 
       and needles.total() > 0 {
     sources = sources_of(line, above)
     if not found.places.is_empty() or sources.any(source => source.written.has_markers()) {
-      prove if is_task_for(line.task, line.meaning, line.side, meanings) {
-        line.meaning is :understood(:rows(..) | :repeat(..))
-      }
-
-      prove if line.meaning is :understood(:rows(..) | :repeat(..)) {
-        may_meet_markers(line.meaning, found, meanings)
-      }
-
       return marked_tally.follow(line.task, sources, Fabric { needles, markers: found })
     }
   }
@@ -302,6 +296,8 @@ fn parse_all(lines: [SizedLine], heading: Heading?) -> List<Parsed> {
   var parsed = List<Parsed>(), own = List<Stitch>()
   for at, line in lines {
     invariant parsed.size == at and has_right_tasks(parsed)
+
+    // Only the heading isn't read as an instruction.
     invariant every done, earlier in parsed {
       done == heading?.line or is_read_from(earlier.meaning, lines[done])
     }

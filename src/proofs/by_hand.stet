@@ -25,7 +25,6 @@ pub proof fn clear_stitches(found: [Int], stitch: Stitch, done: Int, times: Int,
   decreases done
 
   if done > 0 {
-    prove is_clear(found, grip, stitch.effect.used)
     clear_stitches(
       found,
       stitch,
@@ -74,7 +73,6 @@ pub proof fn clear_repeats(found: [Int], steps: [Step], done: Int, times: Int, g
   decreases (size_of_all(steps), 2 + done)
 
   if done > 0 {
-    prove used_by(steps) >= 0
     clear_steps(found, steps, grip)
     clear_repeats(found, steps, done - 1, times - 1, grip.moved(used_by(steps), made_by(steps)))
   }
@@ -124,11 +122,6 @@ proof fn shift_step(found: [Int], step: Step, grip: Grip, more: Int) {
 
   if step.action is :stitch(stitch, _) { shift_stitches(found, stitch, step.times, grip, more) }
   if step.action is :group(inner) { shift_repeats(found, inner, step.times, grip, more) }
-  if step.action is :to_marker(inner, gap)
-      and found.get(grip.passed) is some(place)
-      and repeats_in(inner, place - grip.used - gap) is some(times) {
-    shift_repeats(found, inner, times, grip, more)
-  }
 }
 
 proof fn shift_steps(found: [Int], steps: [Step], grip: Grip, more: Int) {
