@@ -59,6 +59,7 @@
   stitches beyond that marker. A row that works to none is explained by its total.
 - A line's first problem is the first that a knitter meets. So `k2tog to end` spans a marker before it
   has a stitch left over.
+- A problem at a marker in a `Repeat` line always names its pass, as "in repeat 1".
 - A marker stays when the stitches beside it are bound off. A wrong written count doesn't lose it.
 - A stitch of your own can't take a standard name, such as `rm`, or a word such as `turn`, `rep` or `row`.
   If it's defined again, later lines and the export's key take the new definition.
