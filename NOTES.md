@@ -1,10 +1,9 @@
 # Notes
 
 ## Open questions about the spec
-1. Does `w&t` slip a marker that's just been reached? Today it doesn't, since the wrapped stitch goes
-   back to the left needle. So after `k to m, w&t`, the next row's `p to m` runs to the marker before.
-2. Should a round, or a marked row, be flagged if a short row leaves the other side facing? Today it
-   works back over the markers, as a knitter has to, but is still charted on its own side.
+1. Should an export say which side to stop on, after a length such as `Repeat row 2 for 10 cm`? Today
+   the length is copied, and the next row is taken to be on the side that the repeat began on. A row
+   that works to a marker has its count and its number of times for that side.
 
 ## Rules that must always hold
 1. A full row is accepted only if it uses exactly the stitches that the row before left, in every
@@ -29,6 +28,7 @@
     comes out even.
 14. An export leaves the same stitches between the same markers as its size does.
 15. No number freezes the editor.
+16. A number of times in an export is right for that size, every time that its row is worked.
 
 ## Other rules
 - A short row may leave stitches unworked, but can't use more than there are.
@@ -102,6 +102,11 @@
 - Sizes with the same explanation share it, and it names as many of them as there's room for.
 - Export uses the text on the screen, and replaces earlier exports. A size with a problem is named
   and skipped, and its earlier export is left as it was. So is one whose file is the pattern itself.
+- A `Repeat` that a size works no times has no bearing on that size's numbers of times.
+- A lone stitch that's given its number of times has brackets only if I gave it brackets, stars or a
+  number. So `k2 to end` is exported as `(k2) 5 times`.
+- A part that an export leaves running to the end, "to last" or to a marker stays in its row and in the
+  key, even if it fits no times.
 - An export's key has each stitch, way of working it and wrap once, and none that the size doesn't
   work. `kwise` and `knitwise` are each listed as they're written, as are `pwise` and `purlwise`. A
   stitch of your own is explained by its note, or else by what it uses and makes.
