@@ -12,6 +12,11 @@ pub const max_rows = 1000
 // A row as it was written.
 pub data Source { written: read Row, turn: Turn }
 
+// A line that has none is counted by its totals instead.
+pub fn has_markers(sources: [Source], found: Markers) -> Bool {
+  not found.places.is_empty() or sources.any(source => source.written.has_markers())
+}
+
 // `sources` has the task's row, or one for each of its blocks. Also returns the markers it leaves.
 pub fn follow(task: Task, sources: [Source], start: Fabric) -> (Tally, Markers) {
   claim result.0.before == start.needles
@@ -136,4 +141,25 @@ fn stop_trouble(start: Fabric, left: Fabric, at: RowOfPass) -> Trouble? {
   if left.needles != start.needles { return :bad_ending(:wrong_stop(at.row, left.needles)) }
   if left.markers.places == start.markers.places { return none }
   :length_changes_markers(at, left.markers.places.size)
+}
+
+// How many times each block's "to end" part goes, or none if that varies. The line has to add up,
+// which limits its rows. A length has no number of `passes`.
+pub fn steady_repeats(
+  blocks: [Block],
+  sources: [Source],
+  passes: Size?,
+  start: Fabric,
+) -> List<Size?> {
+  var fabric = start, begun = List<Fabric>(), seen = List.filled(blocks.size, Set<Size>())
+  while begun.size != passes and not begun.has(fabric) {
+    begun.push(fabric)
+    for at, block in blocks {
+      for _ in 0..block.times {
+        seen[at].add(work_row(edit fabric, sources[at], block.shape, none))
+      }
+    }
+  }
+
+  seen.map(numbers => if numbers.keys() is [only] { only } else { none })
 }

@@ -21,6 +21,7 @@ pub data Line {
   meaning: Meaning,
   // The side that faces the knitter as the line begins.
   side: Side,
+  task: Task,
   tally: Tally,
   markers_before: Markers,
   markers_after: Markers,
@@ -217,6 +218,7 @@ fn count_next(text: Str, take line: Parsed, above: [Line], doubt: Size?) -> Line
     text,
     meaning: line.meaning,
     side: line.side,
+    task: line.task,
     tally: counted,
     markers_before: found,
     markers_after: left,
@@ -241,8 +243,8 @@ fn count_line(line: Parsed, above: [Line], before: Needles?, found: Markers) -> 
   if line.task is :row(..) | :passes(..) | :to_length(..)
       and before is some(needles)
       and needles.total() > 0 {
-    sources = sources_of(line, above)
-    if not found.places.is_empty() or sources.any(source => source.written.has_markers()) {
+    sources = sources_of(line.meaning, line.task, above)
+    if marked_tally.has_markers(sources, found) {
       return marked_tally.follow(line.task, sources, Fabric { needles, markers: found })
     }
   }
@@ -263,20 +265,20 @@ fn count_line(line: Parsed, above: [Line], before: Needles?, found: Markers) -> 
   (counted, left)
 }
 
-// The line's own row, or those that it repeats.
-fn sources_of(line: Parsed, above: [Line]) -> List<Source> {
+// A line's own row, or those that it repeats.
+pub fn sources_of(meaning: Meaning, task: Task, above: [Line]) -> List<Source> {
   claim every source in result {
     if row.is_marked_row(source.written) {
-      if line.meaning is :understood(:rows(..)) {
-        has_marker_steps(line.meaning)
+      if meaning is :understood(:rows(..)) {
+        has_marker_steps(meaning)
       } else {
         any earlier in above { has_marker_steps(earlier.meaning) }
       }
     }
   }
 
-  if line.meaning is :understood(:rows(..)) { return [source_in(line.meaning)] }
-  match line.task {
+  if meaning is :understood(:rows(..)) { return [source_in(meaning)] }
+  match task {
     :passes(blocks, _, _) | :to_length(blocks, _) =>
       blocks.map(block => source_in(above[block.line else panic("it's repeated")].meaning))
     else => panic("the line has rows")
