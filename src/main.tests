@@ -67,8 +67,8 @@ const two_sizes = "Sizes: S, M/L\nCast on 4 (6)\nk2tog to end\n"
 
 test "each size is exported to a file of its own" {
   expect edit_file(two_sizes, [export_sizes, quit]) == 0
-  expect Fs.files["hat-S.txt"].starts_with("# Size S\nCast on 4 sts\nk2tog to end (2 sts)\n")
-  expect Fs.files["hat-M-L.txt"].starts_with("# Size M/L\nCast on 6 sts\nk2tog to end (3 sts)\n")
+  expect Fs.files["hat-S.txt"].starts_with("# Size S\nCast on 4 sts\nk2tog twice (2 sts)\n")
+  expect Fs.files["hat-M-L.txt"].starts_with("# Size M/L\nCast on 6 sts\nk2tog 3 times (3 sts)\n")
 }
 
 test "--out chooses the folder, which is made" {

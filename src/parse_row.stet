@@ -129,8 +129,7 @@ fn step_or_repeat(edit words: Words, own: [Stitch], follows_step: Bool) -> Part 
   }
 
   times = times_written(edit words) else return :step(once)
-  action: Action = if once.times == 1 { once.action } else { :group([once]) }
-  :step(Step { action, times, span: words.span_since(start) })
+  :step(Step { ..once.repeated(times), span: words.span_since(start) })
 }
 
 // Reads the rest of "*k1, p1; rep from * to end" or "*k1, p1* 3 times".

@@ -11,9 +11,9 @@ import ./reading { Line }
 pub fn find(lines: [Line]) -> List<Size?> {
   var numbers = List<Size?>.filled(lines.size, none)
   for at, line in lines {
-    (blocks, times): (List<Block>, Size?) = match line.task {
-      :nothing | :unknown | :cast_on(_) | :finish | :passes(_, 0, _) => continue
-      :row(shape, _) => ([Block { number: 1, shape, times: 1 }], 1)
+    if line.task is :row(..) { numbers[at] = line.tally.repeats }
+    (blocks, times): ([Block], Size?) = match line.task {
+      :nothing | :unknown | :cast_on(_) | :finish | :row(..) | :passes(_, 0, _) => continue
       :passes(rows, times, _) => (rows, times)
       :to_length(rows, _) => (rows, none)
     }

@@ -12,6 +12,12 @@ pub type Action =
 
 pub data Step { action: Action, times: Size, span: Span }
 
+// The step with "3 times" after it. One that has a number already, as k2 does, gets brackets.
+pub fn Step.repeated(take self, times: Size) -> Step {
+  if @times == 1 { return Step { ..self, times } }
+  Step { span: @span, times, action: :group([self]) }
+}
+
 // A step that's worked again and again until `last` stitches remain.
 pub data OpenRepeat { step: Step, last: Size }
 

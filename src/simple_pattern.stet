@@ -1,8 +1,10 @@
-// Writes one size's pattern for a knitter: one number everywhere, nothing that's worked no times, a
-// count after every row, and a key to the abbreviations. The editor can read it back.
+// Writes one size's pattern for a knitter: one number everywhere, how many times a repeat goes,
+// nothing that's worked no times, a count after every row, and a key to the abbreviations. The
+// editor can read it back.
 import ./instruction { Instruction, Numbers }
 import ./pattern { SizedPattern }
 import ./reading { Line, Meaning }
+import ./repeat_times
 import ./row { Action, Row, Step, sts }
 import ./stitches { Term }
 
@@ -20,14 +22,40 @@ pub fn write(size: SizedPattern) -> Text {
   // It begins with each line that's written for this size, in order.
   claim if succeeds {
     result.starts_with(
-      size.lines.filter_map(line => write_line(line, size.name)).join("\n").trim_end()
+      with_numbers(size.lines).filter_map(line => write_line(line, size.name)).join("\n").trim_end()
     )
   }
 
   if size.first_problem() is some(line) { fail NotReady { line } }
 
-  lines = size.lines.filter_map(line => write_line(line, size.name))
-  "{lines.join("\n").trim_end()}\n{key(size.lines)}"
+  numbered = with_numbers(size.lines)
+  lines = numbered.filter_map(line => write_line(line, size.name))
+  "{lines.join("\n").trim_end()}\n{key(numbered)}"
+}
+
+// The lines as they'd be read if the designer had typed how many times each repeat goes.
+fn with_numbers(lines: [Line]) -> List<Line> {
+  numbers = repeat_times.find(lines)
+  List.filled_by(lines.size, at => {
+    line = lines[at]
+    :understood(:rows(label, written)) = line.meaning else return line
+    times = numbers[at] else return line
+    Line { ..line, meaning: :understood(:rows(label, with_number(written, times))) }
+  })
+}
+
+fn with_number(written: Row, times: Size) -> Row {
+  repeat = written.repeat else return written
+  if is_plain(repeat.step) { return written }
+
+  steps = written.before + [repeat.step.repeated(times)] + written.after
+  Row { ..written, before: steps, repeat: none, after: [] }
+}
+
+// Whether it's written as a k, p, sl or bo with no number, which nobody wants to count.
+fn is_plain(step: Step) -> Bool {
+  [only] = simplified([step]) else return false
+  only.times == 1 and only.action is :stitch(stitch, _) and stitch.is_plain()
 }
 
 spec fn is_worked_no_times(meaning: Meaning) -> Bool {
@@ -106,8 +134,6 @@ fn write_numbers(numbers: Numbers, is_rounds: Bool) -> Text {
   if numbers.first == numbers.last { "{noun} {numbers}" } else { "{noun}s {numbers}" }
 }
 
-// "To last 2" and "to marker" stay as they are, since the row may be worked again on another number
-// of stitches.
 fn write_row(written: Row) -> Text {
   before = simplified(written.before)
   var parts: List<Text> = [row.written(before)]

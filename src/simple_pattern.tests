@@ -1,3 +1,4 @@
+import ./explain
 import ./pattern { Pattern }
 import ./stitches
 
@@ -20,7 +21,7 @@ test "the small size leaves out what it doesn't work" {
     "# Sleeve, 40 cm long",
     "# Size S",
     "Cast on 8 sts  # long tail",
-    "Row 1 (RS): k2, (yo, k2tog) to last 2 sts, k2 (8 sts)",
+    "Row 1 (RS): k2, (yo, k2tog) twice, k2 (8 sts)",
     "Row 2: p4, p to last st, p1 (8 sts)",
     "Bind off loosely.",
     "",
@@ -34,7 +35,7 @@ test "the larger size has its own numbers, and a key" {
     # Sleeve, 42.5 cm long
     # Size M
     Cast on 12 sts  # long tail
-    Row 1 (RS): k2, (yo, k2tog) to last 2 sts, k2 (12 sts)
+    Row 1 (RS): k2, (yo, k2tog) 4 times, k2 (12 sts)
     Row 2: p2, p2tog, p3, p to last st, m1, p1 (12 sts)
     Repeat rows 1-2, 3 more times (12 sts)
     Next 2 rows: sl1 wyif, k to last 3 sts, w&t (12 sts)
@@ -61,12 +62,14 @@ test "an exported pattern can be read back" {
 
 test "a size with a problem isn't exported, and the others are" {
   text = "Sizes: S, M\nCast on 4 (5)\nk2tog to end"
-  expect exported(text, 0).contains("k2tog to end (2 sts)")
+  expect exported(text, 0).contains("k2tog twice (2 sts)")
   expect exported(text, 1) fails NotReady { line: 2 }
 }
 
 test "a repeat of one psso keeps its brackets" {
-  expect exported("co 4\n(sl1, k1, psso) to end", 0).lines()[1] == "(sl1, k1, psso) to end (2 sts)"
+  expect exported("co 4\n(sl1, k1, psso) to end", 0).lines()[1] == "(sl1, k1, psso) twice (2 sts)"
+  expect exported("co 4\nRows 1-2: (sl1, k1, psso) to end", 0).lines()[1]
+    == "Rows 1-2: (sl1, k1, psso) to end (1 st)"
 }
 
 test "a row that works no stitches is still a row" {
@@ -97,11 +100,19 @@ test "a repeat of one stitch keeps its brackets after other steps, unless it's p
     Bind off
     """
   expect exported(text, 0).lines()[1..4] == [
+    "Row 1: k1, (k2tog) 20 times (21 sts)",
+    "Row 2: k1, (kfb) 20 times (41 sts)",
+    "Row 3: k1, p to end (41 sts)",
+  ]
+
+  reworked = "{text}\nCast on 21\nRepeat rows 1-3"
+  expect exported(reworked, 0).lines()[1..4] == [
     "Row 1: k1, (k2tog) to end (21 sts)",
     "Row 2: k1, (kfb) to end (41 sts)",
     "Row 3: k1, p to end (41 sts)",
   ]
   expect Pattern.new(exported(text, 0)).problem_lines().is_empty()
+  expect Pattern.new(exported(reworked, 0)).problem_lines().is_empty()
 }
 
 test "no stitch but a k, p, sl or bo loses its brackets after another step" {
@@ -109,8 +120,11 @@ test "no stitch but a k, p, sl or bo loses its brackets after another step" {
   step = stitch.name + each("", " tbl")
   once: Text = if stitch is :k | :p | :sl | :bo { step } else { "({step})" }
   for repeat in ["({step})", "*{step}*", "[p0, ({step}) once]"] {
-    expect exported("co 13\nk1, {repeat} to end", 0).contains("\nk1, {once} to end (")
-    expect exported("co 12\nk0, {repeat} to end", 0).contains("\n{step} to end (")
+    // Each row is worked again on a wider piece, so that it has no one number of times.
+    expect lines_of("co 13 / Row 1: k1, {repeat} to end / Hold / co 25 / Repeat row 1")[1]
+      .starts_with("Row 1: k1, {once} to end (")
+    expect lines_of("co 12 / Row 1: k0, {repeat} to end / Hold / co 24 / Repeat row 1")[1]
+      .starts_with("Row 1: {step} to end (")
   }
 }
 
@@ -273,4 +287,104 @@ test "an export keeps the parts that run to markers, and explains rm" {
   ]
   expect explained(export) == ["k", "k2tog", "pm", "rm", "sm"]
   expect export.contains("# rm: remove the marker")
+}
+
+fn lines_of(text: Str, size: Size = 0) -> List<Text> {
+  exported(text.replace(" / ", "\n"), size).lines().map(line => Text(line))
+}
+
+test "a repeat is given its number of times in each size" {
+  text = "Sizes: S (M, L) / Cast on 80 (90, 100) / Rnd 1: (k8, k2tog) to end / Rnd 2: knit"
+    + " / Rnd 3: *k7, k2tog; rep from * around"
+  (size, times, first, last) = each((0, 8, 72, 64), (1, 9, 81, 72), (2, 10, 90, 80))
+  expect lines_of(text, size)[2..5] == [
+    "Rnd 1: (k8, k2tog) {times} times ({first} sts)",
+    "Rnd 2: k to end ({first} sts)",
+    "Rnd 3: (k7, k2tog) {times} times ({last} sts)",
+  ]
+}
+
+test "a repeat that goes no times is left out, and one that goes once loses its brackets" {
+  text = "Sizes: S (M, L)\nCast on 4 (6, 8)\nRow 1: k2, (yo, k2tog) to last 2, k2"
+  expect lines_of(text, 0)[2] == "Row 1: k4 (4 sts)" and explained(exported(text, 0)) == ["k"]
+  expect lines_of(text, 1)[2] == "Row 1: k2, yo, k2tog, k2 (6 sts)"
+  expect lines_of(text, 2)[2] == "Row 1: k2, (yo, k2tog) twice, k2 (8 sts)"
+  expect lines_of("co 7 / k2, (k1, p1, k1) to last 2, k2")[1] == "k3, p1, k3 (7 sts)"
+  expect lines_of("co 4 / (k1, p1) to last 4, w&t")[1] == "w&t (4 sts)"
+}
+
+test "a lone stitch is counted, unless it's plain" {
+  text = "Cast on 6 / Row 1: kfb across / Row 2: p to last 2, k2"
+    + " / Row 3: k1, (k2tog) to last st, k1  # gather / Row 4: k tbl to end"
+  expect lines_of(text)[1..5] == [
+    "Row 1: kfb 6 times (12 sts)",
+    "Row 2: p to last 2 sts, k2 (12 sts)",
+    "Row 3: k1, (k2tog) 5 times, k1 (7 sts)  # gather",
+    "Row 4: k tbl to end (7 sts)",
+  ]
+}
+
+test "a plain part stays in the row and the key, even if it fits no times" {
+  export = exported("co 2\np to last 2, k2", 0)
+  expect export.lines()[1] == "p to last 2 sts, k2 (2 sts)" and explained(export) == ["k", "p"]
+}
+
+test "ranges and rounds that are repeated to a length are counted" {
+  text = "Cast on 40 / Rnds 1-8: (k2, p2) to end / Rnd 9: (yo, k2tog) to end / Rnd 10: knit"
+    + " / Repeat rnds 9-10 for 10 cm"
+  expect lines_of(text)[1..5] == [
+    "Rnds 1-8: (k2, p2) 10 times (40 sts)",
+    "Rnd 9: (yo, k2tog) 20 times (40 sts)",
+    "Rnd 10: k to end (40 sts)",
+    "Repeat rnds 9-10 for 10 cm",
+  ]
+}
+
+test "short rows are counted" {
+  text = "Cast on 20 / Row 1: (k1, p1) to last 4, w&t / Row 2: (p1, k1) to end"
+    + " / Row 3: (k1, p1) to end"
+  expect lines_of(text)[1..4] == [
+    "Row 1: (k1, p1) 8 times, w&t (20 sts)",
+    "Row 2: (p1, k1) 8 times (20 sts)",
+    "Row 3: (k1, p1) 10 times (20 sts)",
+  ]
+}
+
+test "a repeat beyond a marker is counted, and one that runs to it isn't" {
+  text = "Cast on 20 / Rnd 1: k8, pm, k to end / Rnd 2: (k1, p1) to m, sm, (k2, p2) to end"
+  expect lines_of(text)[2] == "Rnd 2: (k1, p1) to marker, sm, (k2, p2) 3 times (20 sts)"
+}
+
+test "a size whose repeat is uneven gets its nearest counts, and no export" {
+  text = "Sizes: S (M)\nCast on 40 (41)\nRow 1: (k2, p2) to end"
+  expect lines_of(text, 0)[2] == "Row 1: (k2, p2) 10 times (40 sts)"
+  expect exported(text, 1) fails NotReady { line: 2 }
+  expect explain.describe(Pattern.new(text).sizes[1].lines[2])
+    == "41 isn't a multiple of 4: 1 left over. 40 or 44 would work."
+}
+
+test "a repeat still runs to the end in a size where no one number is right" {
+  text = "Sizes: S (M) / Cast on 16 / Rnd 1: k2tog to end / Repeat rnd 1 [0, 2] more times"
+  expect lines_of(text, 0)[2] == "Rnd 1: k2tog 8 times (8 sts)"
+  expect lines_of(text, 1)[2] == "Rnd 1: k2tog to end (8 sts)"
+
+  export = exported("co 2\nRows 1-3: kfb, (yo, ssk) to last st, kfb", 0)
+  expect export.lines()[1] == "Rows 1-3: kfb, (yo, ssk) to last st, kfb (8 sts)"
+  expect explained(export) == ["kfb", "ssk", "yo"]
+}
+
+test "a number is exported just as if it had been typed" {
+  (once, stride) = each(
+    ("kfb", 1),
+    ("k2tog tbl", 2),
+    ("k2", 2),
+    ("(k1, k1)", 2),
+    ("*kfb*", 1),
+    ("[(k1) twice]", 2),
+    ("(sl1, k1, psso)", 2),
+    ("(k1, pm, p0, k2)", 3),
+  )
+  times = each(0..4)
+  start = "co {stride * times + 2}\n{once}"
+  expect exported("{start} to last 2, k2", 0) == exported("{start} {times} times, k2", 0)
 }

@@ -20,7 +20,7 @@ with tempfile.TemporaryDirectory() as elsewhere:
     editor.quit()
     assert pattern.read_text() == "Sizes: S (M)\nCast on 40 (46)\nk2, (yo, k2tog) to last 2, k2"
     assert (out / "cowl-S.txt").read_text() == small
-    assert "k2, (yo, k2tog) to last 2 sts, k2 (46 sts)" in (out / "cowl-M.txt").read_text()
+    assert "k2, (yo, k2tog) 21 times, k2 (46 sts)" in (out / "cowl-M.txt").read_text()
 
     editor = Editor(pattern)
     editor.type("", until="Adds up")
