@@ -43,7 +43,8 @@ pub type Fault =
 pub type Loop = stitch | marker(Int)
 
 // The tip of each needle is at the end of its list. The other fields are about the latest row: how
-// many stitches it lacked, the markers that its parts came out even at, and its chart's cells.
+// many stitches it lacked, the markers that its parts came out even at, its chart's cells, and how
+// many times its last part to run on was worked.
 pub data Knitter {
   left: List<Loop>,
   right: List<Loop> = [],
@@ -51,6 +52,7 @@ pub data Knitter {
   lacked: Int = 0,
   reached: List<Int> = [],
   cells: List<Name> = [],
+  repeats: Int = 0,
   overlooks_markers: Bool = false,
 }
 
@@ -116,9 +118,11 @@ fn Knitter.work(edit self, name: Name) {
 fn Knitter.run_on(edit self, names: [Name], last: Int) -> Int {
   var to_go = @to_go()
   stride = names.sum(name => name.takes)
+  @repeats = 0
   while to_go - stride >= last {
     for name in names { @work(name) }
     to_go -= stride
+    @repeats += 1
   }
 
   @to_go() - last

@@ -8,6 +8,7 @@ import ./pattern { Pattern }
 import ./reading { Line }
 import ./simple_pattern
 import ./tally { RowOfPass }
+import ./typed_times { TimesWorked }
 
 type Few = Int where 0 <= it <= 3
 type Names = List<Name> where 1 <= it.size <= 2
@@ -175,7 +176,7 @@ fn expect_chart(line: Line, row: Knitted) {
 }
 
 // The lines that have added up so far, and a knitter who has followed them.
-data Piece { text: Text, hands: Knitter }
+data Piece { text: Text, hands: Knitter, times: TimesWorked = TimesWorked {} }
 
 fn Piece.read(self, text: Str) -> Line {
   Pattern.new("{@text}\n{text}").sizes[0].lines.last() else panic("it has a line")
@@ -194,6 +195,13 @@ fn Piece.add(edit self, text: Str, rows: [Knitted]) -> Bool {
 
     if line.meaning is :understood(:rows(..)) { expect_chart(line, rows[0]) }
     @hands = row.end
+
+    // A repeat's rows are on the lines just before it.
+    here = @text.lines().size
+    for done in rows.filter(done => done.moves.middle is not [] | [:k | :p | :bo]) {
+      back = if line.meaning is :understood(:rows(..)) { 0 } else { row.at.row - done.at.row + 1 }
+      @times.note(here - back, done.end.repeats)
+    }
   }
 
   expect_fabric(line, @hands)
@@ -303,6 +311,7 @@ test "sections, problems, nearest counts, charts and exports agree with a knitte
     }
   }
 
+  piece.times.expect_in_export(piece.text.lines())
   export = Pattern.new(simple_pattern.write(Pattern.new(piece.text).sizes[0])).sizes[0]
   expect export.first_problem() is none
   expect_fabric(

@@ -5,6 +5,7 @@ import ./count { Misfit, Needles }
 import ./pattern { Pattern, SizedPattern }
 import ./reading { Line }
 import ./simple_pattern
+import ./typed_times { TimesWorked }
 
 table Name | takes: Int | gives: Int {
   k        | 1          | 1
@@ -282,7 +283,8 @@ fn counted(design: Design, retyping: Retyping? = none) -> Pattern {
   Pattern.new(typist.write(design))
 }
 
-data Knitter { left: Int, right: Int = 0, faces_right_side: Bool = true }
+// `repeats` is how many times the latest row's middle was worked.
+data Knitter { left: Int, right: Int = 0, faces_right_side: Bool = true, repeats: Int = 0 }
 
 fn Knitter.total(self) -> Int { @left + @right }
 
@@ -302,8 +304,10 @@ fn Knitter.knit_row(edit self, row: WrittenRow, size: Size) -> Bool {
   if not @knit(spelled_out(row.before, size)) { return false }
   if row.middle is not :nothing {
     (once, last) = (moves(row.repeated(), size), row.last(size))
+    @repeats = 0
     while @left > last {
       if not @knit(once) { return false }
+      @repeats += 1
     }
 
     if @left != last { return false }
@@ -467,5 +471,36 @@ test "an exported size adds up, and knits the same fabric" (design: Design) {
   for size in counted(design).sizes.filter(size => size.first_problem() is none) {
     [exported] = Pattern.new(simple_pattern.write(size)).sizes else panic("it has one size")
     expect exported.first_problem() is none and fabric(exported) == fabric(size)
+  }
+}
+
+// Whether it has a middle that's more than one k, p, sl or bo.
+fn WrittenRow.is_worth_counting(self, size: Size) -> Bool {
+  moves(@repeated(), size) is not [] | [Move { takes: 1, gives: 0 | 1 }]
+}
+
+test "an export gives the numbers of times that a knitter works" (design: Design) {
+  for size, sized in counted(design).sizes {
+    jobs = design.jobs(size)[..knit_size(design, size).count(line => line.verdict is :fine)]
+    var knitter = Knitter { left: design.cast_on[size] }, worked = TimesWorked {}
+    for at, job in jobs {
+      is_repeat = design.later.get(at - design.numbered.size) is some(:repeat(..) | :to_length(_))
+      for working in job.rows {
+        expect knitter.knit_row(working.row, size)
+        if not working.row.is_worth_counting(size) { continue }
+
+        written_in = if is_repeat {
+          jobs.find_where(earlier => earlier.rows.any(row => row.number == working.number))
+            else panic("it's one of the numbered rows")
+        } else {
+          at
+        }
+
+        worked.note(written_in + 1, knitter.repeats)
+      }
+    }
+
+    // These are the cast-on, and the lines before the first problem.
+    worked.expect_in_export(sized.lines[1..jobs.size + 2].map(line => line.text[..]))
   }
 }

@@ -1,3 +1,4 @@
+import ./instruction
 import ./pattern { Pattern }
 
 // The number for each row that has a bracket.
@@ -84,4 +85,54 @@ test "a trillion rows and passes are settled at once" {
   // The count grows in every pass, but only among the stitches that row 2 leaves unworked.
   rows = "co 8 / Row 1: co2, (k1, p1) to end / Row 2: p8, turn"
   expect numbers("{rows} / Repeat rows 1-2, {many} times") == [4]
+}
+
+// Returns none if a row is uneven.
+fn row_by_row(blocks: [Block], times: Size, start: Needles) -> List<Size?>? {
+  var now = start, seen = List.filled(blocks.size, Set<Size>())
+  for _ in 0..times {
+    for at, block in blocks {
+      for _ in 0..block.times {
+        worked = count.work(block.shape, now)
+        if worked.misfit is not none { return none }
+        seen[at].add(worked.repeats)
+        now = worked.after
+      }
+    }
+  }
+
+  seen.map(found => if found.size == 1 { found.keys().first() } else { none })
+}
+
+test "the first few rows and passes agree with working them all, for every small pair of rows" {
+  shapes = [
+    "(k1, p1) to end",
+    "k2tog to end",
+    "bo to end",
+    "co2, k to end",
+    "co8, bo to end",
+    "k8",
+    "k8, turn",
+    "co4, turn",
+    "k to last 4, turn",
+    "k2tog to last 4, turn",
+    "co2, k to last 2, turn",
+  ].map(text => {
+    :rows(_, written) = instruction.parse(text, []) else panic("it's a row")
+    written.shape()
+  })
+
+  (first, second) = (each(shapes), each(shapes))
+  for (ahead, behind) in [(8, 0), (8, 4), (8, 8), (12, 4), (64, 0)] {
+    for (rows, later_rows) in [(1, 0), (6, 0), (1, 1), (1, 2), (5, 1), (4, 4)] {
+      blocks = [
+        Block { number: 1, shape: first, times: rows },
+        Block { number: 9, shape: second, times: later_rows },
+      ]
+      for times in 1..=7 {
+        expected = row_by_row(blocks, times, Needles { ahead, behind }) else break
+        expect in_passes(blocks, times, Needles { ahead, behind }) == expected
+      }
+    }
+  }
 }
