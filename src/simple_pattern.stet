@@ -35,6 +35,16 @@ pub fn write(size: SizedPattern) -> Text {
 
 // The lines as they'd be read if the designer had typed how many times each repeat goes.
 fn with_numbers(lines: [Line]) -> List<Line> {
+  // Nothing changes but a row's steps, and only by the number that was found for that row.
+  claim result.size == lines.size and every at, line in lines {
+    if line.meaning is :understood(:rows(label, written))
+        and repeat_times.find(lines)[at] is some(times) {
+      result[at] == Line { ..line, meaning: :understood(:rows(label, with_number(written, times))) }
+    } else {
+      result[at] == line
+    }
+  }
+
   numbers = repeat_times.find(lines)
   List.filled_by(lines.size, at => {
     line = lines[at]
@@ -45,11 +55,23 @@ fn with_numbers(lines: [Line]) -> List<Line> {
 }
 
 fn with_number(written: Row, times: Size) -> Row {
+  // The knitter works the same stitches in the same order, and turns as before.
+  claim if written.repeat is some(open) and not is_plain(open.step) {
+    result == Row { before: result.before, ending: written.ending, stated: written.stated }
+      and spelled_out(result.before)
+        == spelled_out(written.before)
+          + over_and_over(spelled_out([open.step]), times)
+          + spelled_out(written.after)
+  } else {
+    result == written
+  }
+
   repeat = written.repeat else return written
   if is_plain(repeat.step) { return written }
 
-  steps = written.before + [repeat.step.repeated(times)] + written.after
-  Row { ..written, before: steps, repeat: none, after: [] }
+  counted = repeat.step.repeated(times)
+  proof spelling_adds_up(written.before + [counted], written.after)
+  Row { ..written, before: written.before + [counted] + written.after, repeat: none, after: [] }
 }
 
 // Whether it's written as a k, p, sl or bo with no number, which nobody wants to count.
