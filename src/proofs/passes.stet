@@ -13,7 +13,7 @@ spec fn is_along(start: Needles?, first: Needles?, steps: Int, end: Needles?) ->
     and c.behind == a.behind + steps * (b.behind - a.behind)
 }
 
-proof fn passes_add_up(rows: [Shape], earlier: Int, later: Int, start: Needles?) {
+pub proof fn passes_add_up(rows: [Shape], earlier: Int, later: Int, start: Needles?) {
   require earlier >= 0 and later >= 0
   claim after_passes(rows, earlier + later, start)
     == after_passes(rows, later, after_passes(rows, earlier, start))
@@ -21,7 +21,7 @@ proof fn passes_add_up(rows: [Shape], earlier: Int, later: Int, start: Needles?)
   if later > 0 { passes_add_up(rows, earlier, later - 1, start) }
 }
 
-proof fn rows_add_up(earlier: [Shape], later: [Shape], start: Needles?) {
+pub proof fn rows_add_up(earlier: [Shape], later: [Shape], start: Needles?) {
   claim after_rows(earlier + later, start) == after_rows(later, after_rows(earlier, start))
 
   if later.size > 0 { rows_add_up(earlier, later[..later.size - 1], start) }
@@ -33,7 +33,7 @@ pub proof fn copies_are_passes(shape: Shape, times: Int, start: Needles?) {
   if times > 0 { copies_are_passes(shape, times - 1, start) }
 }
 
-proof fn blocks_add_up(blocks: [Block], at: Int) {
+pub proof fn blocks_add_up(blocks: [Block], at: Int) {
   require 0 <= at <= blocks.size
   claim rows_of(blocks) == rows_of(blocks[..at]) + rows_of(blocks[at..])
 
