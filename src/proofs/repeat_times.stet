@@ -9,11 +9,6 @@ spec fn agrees(a: Needles?, b: Needles?, c: Needles?) -> Bool {
     and (first.behind != second.behind or later.behind == first.behind)
 }
 
-proof fn row_keeps_agreement(shape: Shape, a: Needles?, b: Needles?, c: Needles?) {
-  require agrees(a, b, c)
-  claim agrees(after_row(shape, a), after_row(shape, b), after_row(shape, c))
-}
-
 proof fn rows_keep_agreement(rows: [Shape], a: Needles?, b: Needles?, c: Needles?) {
   require agrees(a, b, c)
   claim agrees(after_rows(rows, a), after_rows(rows, b), after_rows(rows, c))
@@ -21,7 +16,6 @@ proof fn rows_keep_agreement(rows: [Shape], a: Needles?, b: Needles?, c: Needles
   if rows.last() is some(last) {
     rest = rows[..rows.size - 1]
     rows_keep_agreement(rest, a, b, c)
-    row_keeps_agreement(last, after_rows(rest, a), after_rows(rest, b), after_rows(rest, c))
   }
 }
 
@@ -36,7 +30,6 @@ proof fn next_midway(earlier: [Shape], later: [Shape], start: Needles?, pass: In
     == after_rows(later + earlier, midway(earlier, later, start, pass))
 
   passes.rows_add_up(earlier, later, after_passes(earlier + later, pass, start))
-  passes.rows_add_up(later, earlier, midway(earlier, later, start, pass))
 }
 
 proof fn three_times_settle_it(earlier: [Shape], later: [Shape], start: Needles?, pass: Int) {
@@ -51,6 +44,8 @@ proof fn three_times_settle_it(earlier: [Shape], later: [Shape], start: Needles?
   if pass > 0 {
     three_times_settle_it(earlier, later, start, pass - 1)
     rows_keep_agreement(later + earlier, first, second, midway(earlier, later, start, pass - 1))
+
+    // Those rows take each of the three on by one pass.
     next_midway(earlier, later, start, 0)
     next_midway(earlier, later, start, 1)
     next_midway(earlier, later, start, pass - 1)
@@ -87,14 +82,6 @@ proof fn three_rows_settle_it(block: Block, start: Needles, number: Int) {
     }
 
   claim if is_settled { block_goes(block, start, number) }
-
-  if is_settled {
-    prove every done in 0..block.times {
-      goes(block.shape, after_passes([block.shape], done, start), number)
-    } by {
-      goes_on([], [block.shape], start, block.shape, number, done, block.times)
-    }
-  }
 }
 
 proof fn copies_add_up(shape: Shape, earlier: Int, later: Int) {
@@ -140,7 +127,6 @@ proof fn row_goes_on(
     passes.copies_are_passes(shape, done, found_by(blocks, start, other, at))
   }
 
-  prove every other in 0..enough { goes(shape, midway(earlier, later, start, other), number) }
   goes_on(earlier, later, start, shape, number, pass, times)
 }
 
