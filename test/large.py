@@ -28,4 +28,8 @@ editor.quit()
 
 for size in sizes:
     last_count = 100 + 2 * size + 2000 * 1000000001
-    assert f"({last_count} sts)" in Path(f"shawl-Z{size}.txt").read_text()
+    export = Path(f"shawl-Z{size}.txt").read_text()
+    assert f"({last_count} sts)" in export
+
+    # Every pass is wider than the last, so no row has one number of times.
+    assert export.count("(yo, k2tog) to last 3 sts") == 1000

@@ -36,7 +36,7 @@ for number in range(1, 400, 2):
     )
     raglan.append(f"Rnd {number + 1}: (k1, p1) to end")
 type_and_export("raglan", raglan, "430 | 410")
-assert "(1744 sts)" in Path("raglan-Z8.txt").read_text()
+assert "Rnd 400: (k1, p1) 872 times (1744 sts)" in Path("raglan-Z8.txt").read_text()
 
 blanket = [
     "Cast on 5000",
@@ -45,3 +45,4 @@ blanket = [
     "Repeat rnd 2, 1000 more times",
 ]
 type_and_export("blanket", blanket, "Stays at 5000 sts. Sections: 25 | 25")
+assert "Rnd 1: (k25, pm) 200 times (5000 sts)" in Path("blanket-Z8.txt").read_text()
