@@ -73,3 +73,81 @@ README.md or NOTES.md allows each of these, but it could hurt a knitter.
    though many designers end full rows with "turn".
 7. **Exports drop whatever follows a name's last dot, and replace files unasked.** A pattern called
    `Sweater v1.5` exports to `Sweater v1-One-size.txt`, the name that `Sweater v1.6` would use too.
+
+## 2027-01-08, second review, at f8e5aef
+The code is as it was above, so those findings stand, and aren't repeated. I ran the built program on a
+terminal, and tried:
+- About 45 hand-written patterns, on side labels, the chart, psso, binding off after a short row, size
+  names, and signs and units around a list.
+- 728 random lists in notes, with one size's number deleted, retyped and undone, and an export after every
+  key. Five changed another size, each by a fraction that touches the text before it, as in bug 3.
+- 40 runs of random edits, cuts and pastes. Undoing and redoing them all gave back the exact text.
+- 4,022 random patterns with numbers up to 2^56, many with markers. None panicked, and the slowest opened
+  and exported in a tenth of a second.
+- Two editors on one file, two patterns of one name, a hard link, missing folders, wide characters in
+  wrapped lines, and screens from 0 by 0 to 900 by 300.
+
+### Bugs, worst first
+1. **Two full rows running on the same side aren't flagged, and the second meets its markers in the wrong
+   order.** There's no length, `Repeat` or short row here:
+
+       Cast on 20
+       Setup row: p8, pm, p to end
+       Row 1 (RS): k to m, sm, (k2, p2) to end
+
+   The knitter turns, works 12 to the marker, and has 8 left. So by rules 12 and 16 in NOTES.md, the export
+   should say `(k2, p2) twice`, as it does without the `(RS)`, or else the line should be a problem. It
+   "Adds up" and says `3 times`, so the knitter runs out. The correct `Row 1 (RS): k12, sm, k8` is refused
+   there, with "There's no marker ahead". It can also go wrong in just one size:
+
+       Sizes: S (M)
+       Cast on 20
+       Row 1 (RS): k8, pm, k to end
+       Next 3 (4) rows: knit
+       Next row (RS): k to m, sm, (k2tog) to end
+
+   M's knitter has the wrong side facing, and gets 4 decreases and 16 stitches. M "Adds up", and its export
+   says `(k2tog) 6 times (14 sts)`. A test in src/marked_tally.tests expects this order for `Row 2 (RS)`
+   after `Row 1 (RS)`, but neither README.md nor NOTES.md says that the knitter doesn't turn there.
+
+2. **Unsaved changes are lost if the terminal closes while the export folder can't be written.** Run
+   `tmp/main hat.knit --out notes`, where `notes` is a file. Type a line, and close the terminal. Rule 6 says
+   that the typing isn't lost, and the pattern's own folder could be written. No file has it, and nothing
+   warned of that beforehand. The same happens with no `--out`, if the current folder has been deleted.
+
+3. **The first size's minus sign goes to the other sizes.** These three notes have `Sizes: S (M, L)`,
+   and are new inputs of the same kind as the first review's bug 1.
+   - `# Ease: -2 (0, 2) cm` should give L `2 cm`, or be a problem. It "Adds up", and L's export says `-2 cm`,
+     and M's `-0 cm`. Retyping S's number as `0` changes L's to `2 cm`, which SPEC.md rules out.
+   - `# 4 (5, 6)″/10 (13, 15) cm`, with the inch mark U+2033, should give M `5″/13 cm`. It gives `5″13 cm`.
+   - In `# x1/2 [1/2, 3]`, deleting S's first digit changes L's `x3` to `x/3`. Few patterns would meet this.
+
+4. **A half size's ½ isn't counted as part of its name.** `Sizes: 7 (7½, 8)` should be accepted, since
+   NOTES.md asks only that names differ in more than case and punctuation. Both 7 and 7½ are told that they
+   "need names that differ more", and aren't exported. With `Sizes: 6½ (8, 9½)`, `p.knit` exports size 6½
+   as `p-6.txt` and 9½ as `p-9.txt`, which name other sizes.
+
+5. **`psso` is wrongly refused after `sl2`.** Each of these, on 20 stitches, is accepted and leaves 19 if
+   it's written with `sl1, sl1`. NOTES.md says that `psso` passes the latest slipped stitch that has another
+   after it, so `sl2` should do the same.
+   - `Row 1: sl2, psso, k to end` is told "“psso” needs sl1 before it".
+   - After `Rnd 1: k1, pm, k to end`, `Rnd 2: sl2, k1, psso, k to end` is told that it "spans marker 1",
+     though the passed stitch and the k1 are both beyond the marker.
+
+### For the owner to decide
+No document rules these out, but each could mislead a designer or a knitter.
+
+1. **`Bind off` after a short row also ends the stitches that weren't worked.** One shoulder, written as
+   `Cast on 20`, `Row 1: k10, turn`, `Row 2: purl`, `Row 3: k10, turn`, `Bind off`, `Cast on 30`, "Adds up",
+   with the other 10 stitches never mentioned. With `bo to end`, they stay, and the cast-on is flagged.
+2. **The chart can show another stitch than the row has.** `k2tog tbl` leans left, but has k2tog's `/`, so
+   `k2tog tbl, k2, k2tog` is charted with both leaning right. The mock cable `sl1, k1, yo, k1, psso`, which
+   keeps its 3 stitches, is charted `Λ Λ Λ`: three double decreases, and no yarn over.
+3. **An export joins stitches that a knitter may work differently once they're joined.**
+   `sl1 kwise, sl1 kwise` becomes `sl2 kwise`, which is often read as slipping both together, and `m1, m1`
+   becomes `m2`. The key says only "slip" and "make a stitch".
+4. **A length can carry every size's number into every export, unflagged.** With two sizes,
+   `Repeat row 1 for 10 cm (12 cm)` is copied whole to both. So is `for 10/12/14 cm` with three.
+5. **Rescues and exports go by the current folder, and the pattern's name alone.** After a hang-up in `a/`,
+   opening `a/hat.knit` from the folder above doesn't mention `a/hat.knit.unsaved`. From there,
+   `a/hat.knit` and `b/hat.knit` also replace each other's exports, unasked.
