@@ -241,3 +241,40 @@ test "a crown is decreased at every marker" {
   expect last(start) == "Uses 30, leaves 27. Sections: 9 | 9 | 9 | 0."
   expect sections("{start} / Repeat rnd 2, 8 more times") == "1 | 1 | 1 | 0"
 }
+
+const rib = "k to m, sm, (k2, p2) to end"
+const wrong_side_faces = "This is marked (RS), but the wrong side is facing."
+const right_side_faces = "This is marked (WS), but the right side is facing."
+
+test "with markers, two rows running can't be on the same side" {
+  setup = "p8, pm, p to end" + each("", ", turn")
+  text = "Cast on 20 / Setup row: {setup} / Row 1 (RS): {rib}"
+  expect described("{text} / knit")[2..]
+    == [wrong_side_faces, "Can't be counted until line 3 is mended."]
+  expect exported(text, 0) fails NotReady { line: 2 }
+  expect exported(text.replace("Setup row", "Setup row (WS)"), 0).contains("(k2, p2) twice")
+}
+
+test "that's a problem only in the sizes where they are" {
+  text = "Sizes: S (M) / Cast on 20 / Row 1 (RS): k8, pm, k to end / Next 3 (4) rows: knit"
+    + " / Next row (RS): k to m, sm, (k2tog) to end"
+  expect exported(text, 0).contains("(k2tog) 6 times (14 sts)")
+  expect last(text, 1) == wrong_side_faces and exported(text, 1) fails NotReady { line: 4 }
+}
+
+test "a range's first row takes its turn, and so does the row after a repeat" {
+  expect last("{flat} / Rows 2-5 (RS): knit") == wrong_side_faces
+  repeat =
+    each("Repeat row 2 twice", "Repeat rows 2-3 for 9 cm", "Repeat row 2 for 9 cm, end on WS")
+  start = "Cast on 20 / Row 2: knit / Row 3: knit / k5, pm, k15 / knit / {repeat} / # note"
+  expect last("{start} / Row 4 (WS): purl") == right_side_faces
+  expect sections("{start} / Row 4 (RS): m1, k to end") == "6 | 15"
+}
+
+test "a side needn't change without markers, after a full round or while stitches are unworked" {
+  expect last("Cast on 20 / Row 1 (RS): knit / Row 2 (RS): knit") == "Uses 20, leaves 20."
+  expect sections("{round} / Row 2 (RS): m1, k to end") == "6 | 15"
+  expect sections("{round} / Row 2 (WS): m1, p to end") == "5 | 16"
+  expect sections("{flat} / Row 2 (WS): p17, turn / Row 3 (WS): m1, k to end") == "6 | 15"
+  expect sections("{flat} / Next 0 rows (RS): knit / Row 2 (WS): m1, p to end") == "5 | 16"
+}
