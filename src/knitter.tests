@@ -49,6 +49,7 @@ pub data Knitter {
   left: List<Loop>,
   right: List<Loop> = [],
   faces_right_side: Bool = true,
+  is_in_the_round: Bool = false,
   lacked: Int = 0,
   reached: List<Int> = [],
   cells: List<Name> = [],
@@ -169,6 +170,16 @@ pub fn Knitter.knit(edit self, moves: Moves) {
   if moves.ending is :full { @slip_markers() }
   if @sections().size > 201 and not @overlooks_markers { fail Fault.too_many_markers }
   (@left, @right, @faces_right_side) = (@right, @left, not @faces_right_side)
+  @is_in_the_round = false
+}
+
+// Whether a row can be worked as one on this side. After a turn, the yarn is at just one edge. That
+// only shows if there are markers, and a row works back over a short row whatever it's called.
+pub fn Knitter.can_begin_row(self, right_side: Bool) -> Bool {
+  right_side == @faces_right_side
+    or @is_in_the_round
+    or @sections().size == 1
+    or stitches_in(@right) > 0
 }
 
 // Starts from the other edge if need be, which can't be done while stitches are unworked.
@@ -181,7 +192,7 @@ pub fn Knitter.face(edit self, right_side: Bool) {
 pub fn Knitter.close_round(edit self, right_side: Bool) {
   @face(right_side)
   @slip_markers()
-  (@left, @right) = (@right + @left, [])
+  (@left, @right, @is_in_the_round) = (@right + @left, [], true)
 }
 
 // Tries the row with other numbers of stitches just before this marker, or else beyond it. Returns

@@ -182,6 +182,15 @@ fn Piece.read(self, text: Str) -> Line {
   Pattern.new("{@text}\n{text}").sizes[0].lines.last() else panic("it has a line")
 }
 
+// The line can't be begun, for this reason.
+fn Piece.expect_refusal(self, text: Str, reason: Str) {
+  if @hands.needles() == (0, 0) { return }
+
+  line = @read(text)
+  expect line.has_problem() and line.tally.after is none
+  expect explain.describe(line) is some(said) and said.contains(reason)
+}
+
 // Checks a line against the rows that it asks for, and keeps it if they all work.
 fn Piece.add(edit self, text: Str, rows: [Knitted]) -> Bool {
   if @hands.needles() == (0, 0) { return false }
@@ -211,6 +220,15 @@ fn Piece.add(edit self, text: Str, rows: [Knitted]) -> Bool {
 
 fn Piece.add_range(edit self, label: Str, row: Drawn, in_rounds: Bool, times: Int) -> Bool {
   var hands = @hands
+  if times > 0
+      and not in_rounds
+      and row.is_right_side is some(side)
+      and not hands.can_begin_row(side) {
+    facing = if hands.faces_right_side { "right" } else { "wrong" }
+    @expect_refusal(row.line(label), "the {facing} side is facing")
+    return false
+  }
+
   if times > 0 and (in_rounds or row.is_right_side is not none) {
     hands.face(row.is_right_side else true)
   }
