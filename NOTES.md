@@ -29,6 +29,7 @@
 14. An export leaves the same stitches between the same markers as its size does.
 15. No number freezes the editor.
 16. A number of times in an export is right for that size, every time that its row is worked.
+17. After a turn, markers come in the order that the knitter meets them.
 
 ## Other rules
 - A short row may leave stitches unworked, but can't use more than there are.
@@ -84,7 +85,7 @@
   began on.
 - A length that ends on a side may move a marker, if it's back wherever the knitter can stop.
 - While stitches are unworked, a row works back over the markers whatever its label says. Unmarked rows
-  then take turns from that one.
+  then take turns from that one, and with markers, so must marked rows.
 - When a length ends on a side, its rows take turns, from the side that faces me as it begins. So if
   they're odd in number, each can fall on either side. Its rounds are on the right side unless they're
   marked `(WS)`.

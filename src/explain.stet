@@ -123,6 +123,8 @@ fn describe_trouble(trouble: Trouble, line: Line) -> Text {
 
       "{describe_row(at, line)}: It can stop after a marker {change}, so say how many times to repeat."
     }
+    :other_side_faces(:right) => "This is marked (WS), but the right side is facing."
+    :other_side_faces(:wrong) => "This is marked (RS), but the wrong side is facing."
     :over_marker_limit => "This is too large to work out: over {max_markers} markers, "
       + "or over {max_rows.with_commas()} rows with markers."
   }

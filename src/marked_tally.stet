@@ -17,9 +17,15 @@ pub fn has_markers(sources: [Source], found: Markers) -> Bool {
   not found.places.is_empty() or sources.any(source => source.written.has_markers())
 }
 
-// `sources` has the task's row, or one for each of its blocks. Also returns the markers it leaves.
-pub fn follow(task: Task, sources: [Source], start: Fabric) -> (Tally, Markers) {
+// `sources` has the task's row, or one for each of its blocks, and `own_side` is what its label
+// gives. Also returns the markers it leaves.
+pub fn follow(task: Task, sources: [Source], own_side: Side?, start: Fabric) -> (Tally, Markers) {
   claim result.0.before == start.needles
+
+  // Unless stitches are unworked, a line is counted only on the side that its label gives.
+  claim if own_side is some(side) and start.needles.behind == 0 and result.0.after is not none {
+    side == start.markers.facing
+  }
 
   // Nothing is guessed after a problem.
   claim result.0.trouble is none | some(:misstated(..)) or result.0.after is none
@@ -29,12 +35,17 @@ pub fn follow(task: Task, sources: [Source], start: Fabric) -> (Tally, Markers) 
     result.0.after == start.needles and result.1.places == start.markers.places
   }
 
-  knit(task, sources, start) catch trouble {
+  knit(task, sources, own_side, start) catch trouble {
     (Tally { before: start.needles, after: none, trouble }, Markers {})
   }
 }
 
-fn knit(task: Task, sources: [Source], start: Fabric) -> (Tally, Markers) {
+fn knit(task: Task, sources: [Source], own_side: Side?, start: Fabric) -> (Tally, Markers) {
+  facing = start.markers.facing
+  if own_side == facing.opposite() and start.needles.behind == 0 {
+    fail Trouble.other_side_faces(facing)
+  }
+
   var fabric = start, repeats: Size = 0
   stated: Size? = match task {
     :row(shape, said) => {

@@ -68,7 +68,7 @@ test "a round with fixed numbers misses its marker when it's repeated" {
 
 test "the wrong side meets the markers in reverse" {
   expect sections("{flat} / Row 2: m1, p to end") == "5 | 16"
-  expect sections("{flat} / " + each("Row 2 (RS)", "Rnd 2") + ": m1, k to end") == "6 | 15"
+  expect sections("{flat} / Rnd 2: m1, k to end") == "6 | 15"
   expect sections("{round} / Rnds 2-3 (WS): m1, p to end") == "5 | 17"
   expect sections("Cast on 20 / knit / p5, pm, p to end") == "15 | 5"
 }

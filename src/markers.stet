@@ -5,7 +5,18 @@ import ./sides { Side }
 // A place is the number of stitches before a marker, in right-side order. The next row is worked on
 // the side that's `facing`. After a short row, it begins with some markers `behind`, on the right
 // needle.
-pub data Markers { places: List<Int> = [], facing: Side = :right, behind: Size = 0 }
+pub data Markers {
+  places: List<Int> = [],
+  facing: Side = :right,
+  behind: Size = 0,
+  follows: Follows = :turn,
+}
+
+// What left that side facing.
+pub type Follows = turn | full_round
+
+// Whether a row has to be on the side that's facing, to meet its markers as the knitter does.
+pub fn Markers.fixes_side(self) -> Bool { @follows is :turn and not @places.is_empty() }
 
 // While stitches are unworked, a row has to work back over the last one, whatever its own side.
 pub fn Markers.face(edit self, side: Side, needles: Needles) {
@@ -41,5 +52,9 @@ pub fn Fabric.close_round(edit self, side: Side) {
   places = seen_from(side, @markers.places, stitches)
   var closed = places.filter(place => place > 0)
   closed.grow_to(places.size, stitches)
-  @markers = Markers { places: seen_from(side, closed, stitches), facing: side }
+  @markers = Markers {
+    places: seen_from(side, closed, stitches),
+    facing: side,
+    follows: :full_round,
+  }
 }

@@ -206,12 +206,24 @@ fn count_next(text: Str, take line: Parsed, above: [Line], doubt: Size?) -> Line
     is_counted(above + [result])
   }
 
+  // After a turn, a row meets the markers from the edge that the knitter is at, whatever its label.
+  claim if above.last()?.markers_after is some(left)
+      and left.places.size > 0
+      and left.follows is :turn
+      and result.meaning is :understood(:rows(label, _))
+      and not label.is_round {
+    result.markers_before == left
+  }
+
   var before: Needles? = tally.empty, found = Markers {}
   if above.last() is some(previous) {
     (before, found) = (previous.tally.after, previous.markers_after)
   }
 
-  if own_side(line.meaning) is some(side) and before is some(needles) { found.face(side, needles) }
+  if own_side(line.meaning) is some(side) and before is some(needles) {
+    is_round = line.meaning is :understood(:rows(label, _)) and label.is_round
+    if is_round or not found.fixes_side() { found.face(side, needles) }
+  }
 
   (counted, left) = count_line(line, above, before, found)
   Line {
@@ -245,7 +257,8 @@ fn count_line(line: Parsed, above: [Line], before: Needles?, found: Markers) -> 
       and needles.total() > 0 {
     sources = sources_of(line.meaning, line.task, above)
     if marked_tally.has_markers(sources, found) {
-      return marked_tally.follow(line.task, sources, Fabric { needles, markers: found })
+      start = Fabric { needles, markers: found }
+      return marked_tally.follow(line.task, sources, own_side(line.meaning), start)
     }
   }
 
