@@ -278,3 +278,51 @@ test "a side needn't change without markers, after a full round or while stitche
   expect sections("{flat} / Row 2 (WS): p17, turn / Row 3 (WS): m1, k to end") == "6 | 15"
   expect sections("{flat} / Next 0 rows (RS): knit / Row 2 (WS): m1, p to end") == "5 | 16"
 }
+
+const garter = "Cast on 20 / Row 1: k8, pm, k to end / Row 2: knit / Repeat row 2 for 10 cm"
+
+const asks_for_side =
+  "Either side can be facing after the length, so mark the next row (RS) or (WS)."
+
+test "after a length that can stop on either side, a row with markers has to say which" {
+  start = garter + each("", ", ending with row 2", " / # note / Next 0 rows (WS): knit")
+  expect last("{start} / Row 3: {rib}") == asks_for_side
+  expect exported("{start} / Row 3: {rib}", 0) fails NotReady { .. }
+  expect exported("{start} / Row 3 (RS): {rib}", 0).contains("(k2, p2) 3 times")
+  expect exported("{start} / Row 3 (WS): {rib}", 0).contains("(k2, p2) twice")
+}
+
+test "a length that ends on a side, or has an even number of rows, leaves one side facing" {
+  sided = "{garter}, ending with a WS row"
+  expect exported("{sided} / Row 3: {rib}", 0).contains("(k2, p2) 3 times")
+  expect last("{sided} / Row 3 (WS): {rib}") == right_side_faces
+
+  even = garter.replace("Repeat row 2", "Row 3: knit / Repeat rows 2-3")
+  expect exported("{even} / Row 4: {rib}", 0).contains("(k2, p2) twice")
+  expect last("{even} / Row 4 (RS): {rib}") == wrong_side_faces
+}
+
+test "repeated rows can't follow a length that can stop on either side" {
+  start = garter.replace("Repeat row 2", "Row 3: knit / Repeat row 3")
+  expect last("{start} / Repeat row 2" + each("", " for 5 cm, ending with a RS row"))
+    == "At row 2, in repeat 1: {asks_for_side}"
+  expect last("{start} / Repeat row 2, 0 times") == "Stays at 20 sts. Sections: 8 | 12."
+}
+
+test "rounds, binding off and needles with no markers need no side after a length" {
+  expect last("{garter} / Bind off") == "Ends with 20 sts."
+  expect exported("{garter} / Rnd 3: {rib} / knit", 0).contains("(k2, p2) 3 times")
+  expect sections("{round} / Row 2: knit / Repeat row 2 for 9 cm / Rnd 3: knit / Repeat rnd 3")
+    == "5 | 15"
+  expect sections("{round} / Rnd 2: knit / Row 3: knit / Repeat row 3 for 9 cm / Repeat rnd 2")
+    == "5 | 15"
+  expect last("Cast on 20 / Row 1: knit / Repeat row 1 for 9 cm / knit") == "Uses 20, leaves 20."
+}
+
+test "a length of short rows stops on the side that the next row is marked with" {
+  start = "Cast on 20 / k2, pm, k6, pm, k to end / Rows 2-3: k to last 5, turn"
+    + " / Repeat row 3 for 9 cm"
+  expect last("{start} / knit") == asks_for_side
+  expect sections("{start} / Row 4 (RS): k to m, m1, sm, k to end") == "2 | 7 | 12"
+  expect sections("{start} / Row 4 (WS): k to m, m1, sm, k to end") == "2 | 6 | 13"
+}
