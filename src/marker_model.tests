@@ -175,8 +175,14 @@ fn expect_chart(line: Line, row: Knitted) {
   expect symbols.map(symbol => symbol == 'O') == row.end.cells.map(name => name is :yo)
 }
 
-// The lines that have added up so far, and a knitter who has followed them.
-data Piece { text: Text, hands: Knitter, times: TimesWorked = TimesWorked {} }
+// The lines that have added up so far, and a knitter who has followed them. If a length has just
+// let them stop with either side facing, `other_hands` stopped with the other.
+data Piece {
+  text: Text,
+  hands: Knitter,
+  other_hands: Knitter? = none,
+  times: TimesWorked = TimesWorked {},
+}
 
 fn Piece.read(self, text: Str) -> Line {
   Pattern.new("{@text}\n{text}").sizes[0].lines.last() else panic("it has a line")
@@ -203,7 +209,7 @@ fn Piece.add(edit self, text: Str, rows: [Knitted]) -> Bool {
     }
 
     if line.meaning is :understood(:rows(..)) { expect_chart(line, rows[0]) }
-    @hands = row.end
+    (@hands, @other_hands) = (row.end, none)
 
     // A repeat's rows are on the lines just before it.
     here = @text.lines().size
@@ -220,6 +226,15 @@ fn Piece.add(edit self, text: Str, rows: [Knitted]) -> Bool {
 
 fn Piece.add_range(edit self, label: Str, row: Drawn, in_rounds: Bool, times: Int) -> Bool {
   var hands = @hands
+  if times > 0 and @other_hands is some(other) {
+    if not in_rounds and row.is_right_side is none {
+      @expect_refusal(row.line(label), "Either side can be facing")
+      return false
+    }
+
+    if other.faces_right_side == (row.is_right_side else true) { hands = other }
+  }
+
   if times > 0
       and not in_rounds
       and row.is_right_side is some(side)
@@ -238,7 +253,7 @@ fn Piece.add_range(edit self, label: Str, row: Drawn, in_rounds: Bool, times: In
 
 // Knits up to six passes, one more at a time, and looks at each place where the knitter can stop.
 fn Piece.add_length(edit self, text: Str, rows: [Drawn], in_rounds: Bool, ends_on: Bool?) {
-  var last_stop = List<Knitted>()
+  var stops = List<Knitted>()
   for passes in 1..=6 {
     done = knit(@hands, rows, in_rounds, passes)
     end = done.last() else panic("a pass has rows")
@@ -272,16 +287,18 @@ fn Piece.add_length(edit self, text: Str, rows: [Drawn], in_rounds: Bool, ends_o
         return
       }
 
-      last_stop = [row]
+      stops.push(row)
     }
 
-    if passes == 2 and last_stop.is_empty() {
+    if passes == 2 and stops.is_empty() {
       expect @read(text).tally.trouble == :bad_ending(:nowhere)
       return
     }
   }
 
-  expect @add(text, last_stop)
+  expect @add(text, stops.last_items(1))
+  facing = @hands.faces_right_side
+  @other_hands = stops.last_where(stop => stop.end.faces_right_side != facing)?.end
 }
 
 fn Piece.add_passage(edit self, passage: Passage, in_rounds: Bool) {
