@@ -1,9 +1,7 @@
 # Notes
 
 ## Open questions about the spec
-1. Should an export say which side to stop on, after a length such as `Repeat row 2 for 10 cm`? Today
-   the length is copied, and the next row is taken to be on the side that the repeat began on. A row
-   that works to a marker has its count and its number of times for that side.
+None.
 
 ## Rules that must always hold
 1. A full row is accepted only if it uses exactly the stitches that the row before left, in every
@@ -28,7 +26,8 @@
     comes out even.
 14. An export leaves the same stitches between the same markers as its size does.
 15. No number freezes the editor.
-16. A number of times in an export is right for that size, every time that its row is worked.
+16. A number of times in an export is right for that size, every time that its row is worked, and
+    wherever its pattern lets the knitter stop.
 17. After a turn, markers come in the order that the knitter meets them.
 
 ## Other rules
@@ -81,8 +80,11 @@
   the needles as they were. After a full row, it's refused if its last row leaves stitches unworked.
 - Repeated rows take turns, whatever their `(RS)` or `(WS)`, and so do rounds that end in a turn.
   Repeated full rounds keep their own side and leave it facing, even in a length that ends on a side.
-- After a length that names no side and has no full round, the next row is on the side that the repeat
-  began on.
+- After a length that can leave either side facing, with no markers, an unmarked row is charted and
+  counted on the side that the repeat began on.
+- With markers, a round that ends in a turn counts as a row, both in a length and in a `Repeat` just
+  after one, since it takes turns. So the side is asked for whenever either can be facing.
+- A line that a size works no times neither needs the side after a length nor gives it.
 - A length that ends on a side may move a marker, if it's back wherever the knitter can stop.
 - While stitches are unworked, a row works back over the markers whatever its label says. Unmarked rows
   then take turns from that one, and with markers, so must marked rows.

@@ -149,6 +149,8 @@ fn describe_mishap(mishap: Mishap) -> Text {
       "“{step}” comes early: marker {marker} is {sts(distance)} further on."
     :spans(stitch, marker) => "“{stitch}” spans marker {marker}."
     :marker_inside(stitch) => "“{stitch}” is one stitch, with a marker step inside it."
+    :side_unknown =>
+      "Either side can be facing after the length, so mark the next row (RS) or (WS)."
   }
 }
 

@@ -22,6 +22,7 @@ pub type Mishap =
   | early(step: Text, marker: Int, distance: Int)
   | spans(stitch: Text, marker: Int)
   | marker_inside(stitch: Text)
+  | side_unknown
 
 pub data TooManyMarkers {}
 
@@ -35,6 +36,10 @@ pub fn work(written: Row, shape: Shape, before: Fabric) -> Worked {
     by_hand.leads_to(before, written, result.after)
   }
 
+  // No row is worked on a guess at where a length stopped.
+  claim if succeeds { before.markers.follows is not :open_length(_) }
+
+  if before.markers.follows is :open_length(_) { fail Mishap.side_unknown }
   var hands = Hands.new(before)
   repeats = hands.work_row(written, shape)
   Worked { after: hands.turned(is_full: written.ending is :full), repeats }

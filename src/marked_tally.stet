@@ -108,12 +108,15 @@ spec fn is_unchanged(stopped: Fabric?, start: Fabric) -> Bool {
 fn work_to_length(start: Fabric, blocks: [Block], sources: [Source], ends_on: Side?) -> Fabric {
   claim if succeeds { is_unchanged(result, start) }
 
-  var fabric = start, begun = List<Fabric>(), stopped: Fabric? = none, rows = 0
+  // The latest stops that leave the same side facing as at the start, and the other side.
+  var stopped: Fabric? = none, turned: Fabric? = none
+  var fabric = start, begun = List<Fabric>(), rows = 0
   while not begun.has(fabric) {
     begun.push(fabric)
     var wrong_stop: Trouble? = none
     for at, block in blocks {
-      invariant wrong_stop is not none or is_unchanged(stopped, start)
+      invariant wrong_stop is not none
+        or (is_unchanged(stopped, start) and is_unchanged(turned, start))
 
       for done in 0..block.times {
         // The sides come round every two passes, so a steady length has shown it by the fourth.
@@ -132,9 +135,11 @@ fn work_to_length(start: Fabric, blocks: [Block], sources: [Source], ends_on: Si
 
         if not can_stop or wrong_stop is not none { continue }
         wrong_stop = stop_trouble(start, fabric, here)
-
-        // If either side can be left facing, it's the one that the repeat began on.
-        if stopped is none or fabric.markers.facing == start.markers.facing { stopped = fabric }
+        if fabric.markers.facing == start.markers.facing {
+          stopped = fabric
+        } else {
+          turned = fabric
+        }
       }
     }
 
@@ -142,10 +147,15 @@ fn work_to_length(start: Fabric, blocks: [Block], sources: [Source], ends_on: Si
     if wrong_stop is some(trouble) { fail trouble }
 
     // By now, each row has been on every side that it can fall on.
-    if begun.size == 2 and stopped is none { break }
+    if begun.size == 2 and stopped is none and turned is none { break }
   }
 
-  stopped else fail Trouble.bad_ending(:nowhere)
+  var left = stopped else return turned else fail Trouble.bad_ending(:nowhere)
+  if turned is some(other) and not left.markers.places.is_empty() {
+    left.markers.follows = :open_length(other.markers.behind)
+  }
+
+  left
 }
 
 fn stop_trouble(start: Fabric, left: Fabric, at: RowOfPass) -> Trouble? {

@@ -105,7 +105,7 @@ test "a length can't move, add or remove a marker" {
 test "a length's rows have to work on each side that they fall on" {
   start = "{flat} / Row 2: k15, sm, k5 / Row 3: knit"
   expect last("{start} / Repeat row 3 for 10 cm") == "Stays at 20 sts. Sections: 5 | 15."
-  expect sections("{start} / Repeat row 3 for 10 cm / m1, p to end") == "5 | 16"
+  expect sections("{start} / Repeat row 3 for 10 cm / Row 4 (WS): m1, p to end") == "5 | 16"
   expect last("{start} / Repeat row 2 for 10 cm")
     == "At row 2, in repeat 2: There's no marker ahead for “sm”."
 }
