@@ -136,3 +136,19 @@ test "the first few rows and passes agree with working them all, for every small
     }
   }
 }
+
+test "markers that are placed after a length that can stop on either side may be either way round" {
+  rib = "k to m, sm, (k2, p2) to end"
+  start = "co 20 / Row 1: knit / Repeat row 1 for 5 cm"
+  expect numbers("{start} / k8, pm, k to end / Rnd 2: {rib}") == [none]
+  expect numbers("{start} / k8, pm, k to end / Rnd 2: k2tog to m, k to end / (k1, p1) to end")
+    == [none]
+
+  // These don't depend on the side that the knitter stops on.
+  expect numbers("{start} / k8, pm, k to end / {rib}") == [2]
+  expect numbers("{start} / k8, pm, k to end / Rnd 2: (k2, p2) to end") == [5]
+  expect numbers("{start} / k4, pm, k12, pm, k4 / Rnd 2: {rib}") == [4]
+  expect numbers("{start}, ending on WS / k8, pm, k to end / Rnd 2: {rib}") == [3]
+  expect numbers("{start} / k8, pm, k to end / Rnd 2: {rib} / Hold / co 8 / (k2, p2) to end")
+    == [none, 2]
+}
