@@ -1,7 +1,10 @@
 # Notes
 
 ## Open questions about the spec
-None.
+1. Should a row that places markers have to say its side, if a length with no markers has left either
+   side facing? Today it needn't, and is counted on the side that the repeat began on. If a round or a
+   length then goes by the sides, the markers could be either way round. The export gives no numbers of
+   times that rest on that (rule 16), but its counts and the sections are for the one side.
 
 ## Rules that must always hold
 1. A full row is accepted only if it uses exactly the stitches that the row before left, in every

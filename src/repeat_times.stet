@@ -1,6 +1,7 @@
 // How many times each row's "to end" or "to last" part goes. A range or a `Repeat` can work a row
 // again on other stitches, so a row has such a number only if it's the same every time.
 import ./count { Needles, Shape, comes_out_even }
+import ./guesses
 import ./marked_tally
 import ./markers { Fabric }
 import ./passes { Block, after_passes, after_row, after_rows, rows_of }
@@ -12,8 +13,9 @@ part proofs/repeat_times
 // to add up.
 pub fn find(lines: [Line]) -> List<Size?> {
   var numbers = List<Size?>.filled(lines.size, none)
+  is_guess = guesses.affected(lines)
   for at, line in lines {
-    if line.task is :row(..) { numbers[at] = line.tally.repeats }
+    if line.task is :row(..) and not is_guess[at] { numbers[at] = line.tally.repeats }
     (blocks, times): ([Block], Size?) = match line.task {
       :nothing | :unknown | :cast_on(_) | :finish | :row(..) | :passes(_, 0, _) => continue
       :passes(rows, times, _) => (rows, times)
@@ -22,9 +24,10 @@ pub fn find(lines: [Line]) -> List<Size?> {
 
     found = in_line(line, lines[..at], blocks, times) catch _ { panic("the line adds up") }
     for index, block in blocks {
+      number = if is_guess[at] { none } else { found[index] }
       match block.line {
-        none => numbers[at] = found[index]
-        some(earlier) => if numbers[earlier] != found[index] { numbers[earlier] = none }
+        none => numbers[at] = number
+        some(earlier) => if numbers[earlier] != number { numbers[earlier] = none }
       }
     }
   }
