@@ -135,3 +135,22 @@ test "the note after the sizes' names has lists like any other" {
   caret = "Sizes: 32 (36) # to fit 81".size
   expect sizes.size_at(pattern.pieces[0], caret, 2) == 0
 }
+
+const three_sizes = "Sizes: S (M, L)\nCast on 20\nRow 1: knit\n"
+
+// Each size's text for a line that comes after a row, or else what's wrong with it.
+fn in_each_size(line: Str) -> List<Text> {
+  Pattern.new(three_sizes + line).sizes.map(size => {
+    if size.lines[3].meaning is :unreadable(message) { message } else { size.lines[3].text }
+  })
+}
+
+test "a no-break space or a tab is a space" {
+  space = each("\u{a0}", "\t", "\u{202f}")
+  expect List.filled_by(3, size => counts(["Sizes: S (M, L)", "Cast on 40{space}(42, 44)"], size))
+    == [[0, 40], [0, 42], [0, 44]]
+  expect in_each_size("# 10{space}(12,{space}14){space}cm")
+    == ["# 10{space}cm", "# 12{space}cm", "# 14{space}cm"]
+  expect in_each_size("Repeat row 1 for 4{space}1/2 (5, 6) in")
+    .all(said => said.starts_with("A list follows another number."))
+}
