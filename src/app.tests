@@ -35,6 +35,7 @@ test "no other size changes while a number is deleted and retyped, or that's und
   (edited, opening, closing) = each(
     (0, "", "(4, 5)"),
     (0, "", " (4, 5)"),
+    (0, "", "\u{a0}(4, 5)"),
     (0, "[", ", 4, 5]"),
     (1, "3(", ", 5)"),
     (2, "3 (4, ", ")"),
@@ -59,13 +60,16 @@ test "no other size changes while a number is deleted and retyped, or that's und
     if at == digits.size + 5 { expect app.document.text() == start + line }
   }
 
-  expect app.document.text().replace(" ", "") == "{start}{head}7{tail}".replace(" ", "")
+  expect without_spaces(app.document.text()) == without_spaces("{start}{head}7{tail}")
 }
+
+fn without_spaces(text: Str) -> Text { text.replace(" ", "").replace("\u{a0}", "") }
 
 test "the space before a bracket is changed only if the other sizes need it" {
   (before, after, left) = each(
     ("Cast on 3", "(4, 5)", "Cast on  (4, 5)"),
     ("# Chest:3", " (4, 5) cm", "# Chest:(4, 5) cm"),
+    ("# Chest:3", "\u{a0}(4, 5) cm", "# Chest:(4, 5) cm"),
     ("Cast on 3", " (4, 5)", "Cast on  (4, 5)"),
     ("k3", "(4, 5)", "k(4, 5)"),
     ("Cast on 38", "(4, 5)", "Cast on 3(4, 5)"),

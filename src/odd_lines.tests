@@ -15,8 +15,29 @@ const good_lines: [Str] = [
 ]
 
 const fragments: [Str] = [
-  "", " ", ",", "(", ")", "[", "]", "*", "0", "2", "½", "é", ".", ":", "-", " twice", ", turn",
-  ", psso", "sl1, ", "k0, ", " to end",
+  "",
+  " ",
+  ",",
+  "(",
+  ")",
+  "[",
+  "]",
+  "*",
+  "0",
+  "2",
+  "½",
+  "é",
+  ".",
+  ":",
+  "-",
+  " twice",
+  ", turn",
+  ", psso",
+  "sl1, ",
+  "k0, ",
+  " to end",
+  "\u{a0}",
+  "\t",
 ]
 
 type Erased = Int where 0 <= it <= 8

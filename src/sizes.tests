@@ -138,3 +138,33 @@ test "an offset in the written line is found in a size's line" {
   (written, sized) = each((0, 0), (1, 1), (5, 1), (10, 3), (13, 6))
   expect offset_for(split("k2 (3, 14), p1", 3), 2, written) == sized
 }
+
+const spaces: [Str] = [" ", "\t", "\u{a0}", "\u{2007}", "\u{2009}", "\u{202f}"]
+
+fn with_plain_spaces(text: Str) -> Text {
+  var plain = Text(text)
+  for space in spaces { plain = plain.replace(space, " ") }
+  plain
+}
+
+test "every kind of space is read as a plain one is, wherever it's typed" (choices: [u8; 16]) {
+  line = each(
+    "Cast on 40 (42, 44)",
+    "Cast on  (42, 44)",
+    "k [ 2 , , 4 ] tog",
+    "Repeat rows 1 - 2 [3, 4, 5] more times",
+    "Repeat rows 1 to 2 (4, 5) more times",
+    "Repeat row 1 (4, 5) times",
+    "Repeat row 1 3 (4, 5) times",
+    "Next (2, 3) rows: k2 38 (40, 42) sts",
+    "# 4 1/2 (5, 6) in",
+    "# 10 (13, 15) cm / 4 (5, 6) in",
+  )
+  var typed = ""
+  for at, word in line.split(' ').list() {
+    if at > 0 { typed.add(spaces[choices[at] % spaces.size]) }
+    typed.add(word)
+  }
+
+  expect each_size(typed, 3).map(text => with_plain_spaces(text)) == each_size(line, 3)
+}
