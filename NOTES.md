@@ -46,6 +46,7 @@
   two sizes, or it follows a number in a pattern with several.
 - A list can't come straight after another number, unless it counts times or stitches. So
   `4 1/2 (5, 6) in` and `1,200 (900, 950) m` are problems, and need `4½` or `4.5`, and `1200`.
+- In and around a list, a tab, a no-break space or a thin space counts as a space.
 - A number that's deleted is a problem for its size alone.
 - A row's number, or one that's joined to a stitch, is never a number of times. So in
   `Repeat rows 1-2 (4, 5) more times` and `k2 (4, 5) times`, the first size's number is missing.

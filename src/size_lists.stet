@@ -17,7 +17,8 @@ pub spec fn is_list(marks: [u8], place: Place, size_count: Size) -> Bool {
   entries = inside.count(mark => mark == ',') + 1
   unit = unit_in(marks[place.end..])
   lead_end = place.lead_end else {
-    follows_number = before.ends_with("0") or (before.ends_with("0 ") and unit is not :times)
+    follows_number = before.ends_with("0")
+      or (before_space(before) is some(stem) and stem.ends_with("0") and unit is not :times)
     return place.start == place.open and entries == size_count >= 2 and not follows_number
   }
 
@@ -29,18 +30,20 @@ pub spec fn is_list(marks: [u8], place: Place, size_count: Size) -> Bool {
 // Whether `number` is the first size's, when a `gap` and a bracket follow it.
 spec fn can_lead(before: [u8], number: [u8], gap: [u8], unit: Unit) -> Bool {
   if before.size > longest or number_size(before) > 0 { return false }
-  if not number.all(mark => is_in_number(mark)) or (gap != "" and gap != " ") { return false }
+  if not number.all(mark => is_in_number(mark)) or gap.size != space_size(gap) { return false }
   if number.size > 0 {
-    return not (gap == " " and unit is :times and needs_number(before))
+    return not (gap.size > 0 and unit is :times and needs_number(before))
   }
 
   // A missing number that has a space on just one side could have been on the other side of it.
-  if gap == " " { return not keeps_space(before, unit) }
-  not before.ends_with(" ") or keeps_space(before[..before.size - 1], unit)
+  if gap.size > 0 { return not keeps_space(before, unit) }
+  stem = before_space(before) else return true
+  keeps_space(stem, unit)
 }
 
 // Lists are found in this copy of a line, which is in lower case, and has a 0 for each byte of a
-// digit or a fraction. Fractions and decimals are for measurements in notes.
+// digit or a fraction. Fractions and decimals are for measurements in notes. Every kind of space
+// is a plain one, with a tab for each further byte that it has.
 pub fn outline(line: [u8]) -> List<u8> {
   claim result == outline_of(line)
 
@@ -49,6 +52,9 @@ pub fn outline(line: [u8]) -> List<u8> {
 
 fn mark_at(line: [u8], at: Size) -> u8 {
   require at < line.size
+
+  if line[at] == '\t' or typeset_space_size(line, at) > 0 { return ' ' }
+  if typeset_space_size(line, at - 1) > 1 or typeset_space_size(line, at - 2) > 2 { return '\t' }
 
   is_numeral = line[at].is_digit() or is_fraction_bar(line, at) or is_in_fraction(line, at)
   if is_numeral { '0' } else { line[at].lower_ascii() }
@@ -77,9 +83,43 @@ fn fraction_size(line: [u8], at: Int) -> Size {
   }
 }
 
+// The same, for a space that isn't ASCII.
+fn typeset_space_size(line: [u8], at: Int) -> Size {
+  if not 0 <= at < line.size { return 0 }
+  match line[at..] {
+    [0xc2, 0xa0, ..] => 2                      // no-break
+    [0xe2, 0x80, 0x80..=0x8a | 0xaf, ..] => 3  // thin, figure, narrow no-break and the like
+    else => 0
+  }
+}
+
+// The size of the one space that `marks` ends in, or 0 if there's none.
+fn space_size(marks: [u8]) -> Size {
+  match marks {
+    [.., ' '] => 1
+    [.., ' ', '\t'] => 2
+    [.., ' ', '\t', '\t'] => 3
+    else => 0
+  }
+}
+
+fn before_space(marks: [u8]) -> [u8]? {
+  size = space_size(marks)
+  if size > 0 { marks[..marks.size - size] } else { none }
+}
+
+// Where the number is in one of a list's entries, without the spaces around it.
+pub fn number_in(entry: [u8]) -> (Size, Size) {
+  claim result.0 <= result.1 <= entry.size
+
+  marks = outline(entry)
+  end = marks.trim_end().size
+  (end - marks[..end].trim_start().size, end)
+}
+
 fn is_in_number(mark: u8) -> Bool { mark is '0' | '.' }
 
-fn is_in_list(mark: u8) -> Bool { is_in_number(mark) or mark is ',' | ' ' }
+fn is_in_list(mark: u8) -> Bool { is_in_number(mark) or mark is ',' | ' ' | '\t' }
 
 table closer_for(opener: u8) -> u8? {
   '('  => ')'
@@ -141,11 +181,11 @@ data Lead { size: Size, gap: Size }
 // Only one space is skipped, so that deleting the number doesn't bring an earlier one into the
 // list.
 fn lead_of(before: [u8], unit: Unit) -> Lead {
-  stem = before.strip_suffix(" ") else return Lead { size: number_size(before), gap: 0 }
+  stem = before_space(before) else return Lead { size: number_size(before), gap: 0 }
   if keeps_space(stem, unit) {
     Lead { size: 0, gap: 0 }
   } else {
-    Lead { size: number_size(stem), gap: 1 }
+    Lead { size: number_size(stem), gap: before.size - stem.size }
   }
 }
 
@@ -161,13 +201,20 @@ fn keeps_space(stem: [u8], unit: Unit) -> Bool {
 
 // Whether a number that comes next belongs to a stitch, as in "k2", or names a row.
 fn needs_number(marks: [u8]) -> Bool {
-  marks.last() is some('a'..='z') or before_row_numbers.any(phrase => marks.ends_with(phrase))
+  if marks.last() is some('a'..='z') or marks.ends_with("-") or marks.ends_with("–") { return true }
+
+  stem = before_space(marks) else return false
+  ["-", "–", "to"].any(link => ends_with_words(stem, "0", link))
+    or ["row", "rnd", "round"].any(
+      noun => ends_with_words(stem, "rep", noun) or ends_with_words(stem, "repeat", noun)
+    )
 }
 
-const before_row_numbers: [Str] = [
-  "-", "–", "0 - ", "0 – ", "0 to ", "rep row ", "rep rnd ", "rep round ", "repeat row ",
-  "repeat rnd ", "repeat round ",
-]
+fn ends_with_words(marks: [u8], earlier: Str, last: Str) -> Bool {
+  marks.strip_suffix(last) is some(rest)
+    and before_space(rest) is some(stem)
+    and stem.ends_with(earlier)
+}
 
 // The size of the number that `marks` ends in.
 fn number_size(marks: [u8]) -> Size {
@@ -189,8 +236,9 @@ fn unit_in(following: [u8]) -> Unit {
 // "4 1/2 (5, 6) in" or "1,200 (900, 950) m". A count of times or stitches often follows a number.
 pub fn may_split_number(before: Str, after: Str) -> Bool {
   (earlier, later) = (outline(before), outline(after))
-  (earlier.ends_with("0 ") or earlier.ends_with("0,"))
-    and not before.ends_with("/ ")
+  stem = before_space(earlier) else earlier.strip_suffix(",") else return false
+  stem.ends_with("0")
+    and before[stem.size - 1] != '/'
     and unit_in(later) is not :times
     and not later.trim_start().starts_with("st")
 }

@@ -73,7 +73,8 @@ fn slots_in(inside: Str, offset: Size) -> List<Slot> {
 
   var slots = List<Slot>(), start = offset
   for entry in inside.split(',') {
-    slots.push(Slot { text: entry.trim(), span: Span { start, end: start + entry.size } })
+    (from, to) = size_lists.number_in(entry)
+    slots.push(Slot { text: entry[from..to], span: Span { start, end: start + entry.size } })
     start += entry.size + 1
   }
 
@@ -148,11 +149,8 @@ pub fn change_before_deleting(line: Str, edited: Str, start: Size, size_count: S
     return none
   }
 
-  if line[lead.end] == ' ' {
-    Change { span: Span { start: lead.end, end: lead.end + 1 }, text: "" }
-  } else {
-    Change { span: Span { start: lead.end, end: lead.end }, text: " " }
-  }
+  open = slots[1].span.start - 1
+  Change { span: Span { start: lead.end, end: open }, text: if lead.end < open { "" } else { " " } }
 }
 
 // Converts an offset in the written line to one in this size's line. An offset inside a list goes
@@ -203,7 +201,12 @@ pub proof fn other_sizes_are_unchanged(
   claim line_for(a, other, count) == line_for(b, other, count)
 }
 
-spec fn entries_in(inside: [u8]) -> [[u8]] { inside.parts(',').map(entry => entry.trim()) }
+spec fn entries_in(inside: [u8]) -> [[u8]] {
+  inside.parts(',').map(entry => {
+    (from, to) = size_lists.number_in(entry)
+    entry[from..to]
+  })
+}
 
 // Each size's number in the list at this place.
 pub spec fn numbers_at(line: [u8], place: Place) -> [[u8]] {
