@@ -154,3 +154,8 @@ test "a no-break space or a tab is a space" {
   expect in_each_size("Repeat row 1 for 4{space}1/2 (5, 6) in")
     .all(said => said.starts_with("A list follows another number."))
 }
+
+test "a slash after an inch mark comes between two measurements" {
+  expect in_each_size("# 4 (5, 6)\u{2033}/10 (13, 15) cm")
+    == ["# 4\u{2033}/10 cm", "# 5\u{2033}/13 cm", "# 6\u{2033}/15 cm"]
+}
