@@ -100,8 +100,23 @@ test "however a measurement is written, each size gets its own, or else none doe
 
 // A dot that touches the second list is its decimal point, as in ".5 (1)".
 test "whatever comes between two lists is in every size's line" (numbers: [u8; 4]) {
-  unit = each("", "cm", " in", "\"", "”")
-  between = unit + each("/", " / ", "./", ". ", ", ", "; ", ":", "-", " x ", "×", " or ")
+  unit = each("", "cm", " in", "\"", "”", "“", "\u{2033}", "\u{2032}", "''", "’’")
+  between = unit + each(
+    "/",
+    "\u{2044}",
+    "\u{2215}",
+    "\u{ff0f}",
+    " / ",
+    "./",
+    ". ",
+    ", ",
+    "; ",
+    ":",
+    "-",
+    " x ",
+    "×",
+    " or ",
+  )
   [a, b, c, d] = numbers
   expect each_size("# {a} ({b}){between}{c} ({d})", 2) == ["# {a}{between}{c}", "# {b}{between}{d}"]
 }
