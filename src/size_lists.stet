@@ -60,13 +60,16 @@ fn mark_at(line: [u8], at: Size) -> u8 {
   if is_numeral { '0' } else { line[at].lower_ascii() }
 }
 
-// A slash after a word or a list comes between two measurements, as in "10 (13) cm/4 (5) in".
+// A slash after a word, a unit's mark or a list comes between two measurements, as in
+// "10 (13) cm/4 (5) in".
 fn is_fraction_bar(line: [u8], at: Size) -> Bool {
   require at < line.size
 
   line[at] == '/'
     and at > 0
-    and line[at - 1] is not 'a'..='z' | 'A'..='Z' | ')' | ']' | '.' | '"' | 0x9d  // the end of ”
+    and line[at - 1] is not 'a'..='z' | 'A'..='Z' | ')' | ']' | '.' | '"' | '\''
+    // curly quotes, primes
+    and line[..at] is not [.., 0xe2, 0x80, 0x99 | 0x9c | 0x9d | 0xb2 | 0xb3]
 }
 
 fn is_in_fraction(line: [u8], at: Size) -> Bool {
