@@ -159,3 +159,22 @@ test "a slash after an inch mark comes between two measurements" {
   expect in_each_size("# 4 (5, 6)\u{2033}/10 (13, 15) cm")
     == ["# 4\u{2033}/10 cm", "# 5\u{2033}/13 cm", "# 6\u{2033}/15 cm"]
 }
+
+test "a fraction after a whole number is a problem in every size, whatever follows its list" {
+  line = each(
+    "Repeat row 1 for 14-1/2 (16, 18) in",
+    "Repeat row 1 for 14-½ (16, 18) in",
+    "# 4 1\u{2044}2 (5, 6) in",
+    "# Work 2 1/2 (3, 4) stripes",
+    "# Leave a tail 2 1/2 (3, 4) times the width",
+    "# Leave a tail 2-1/2 (3, 4) times the width",
+  )
+  expect in_each_size(line).all(said => said.starts_with("A list follows another number."))
+}
+
+test "one number with its fraction, or the end of a range, is the first size's" {
+  expect in_each_size("Repeat row 1 for 14½ (16, 18) in")[1] == "Repeat row 1 for 16 in"
+  expect in_each_size("# 1\u{2044}2 (1, 3\u{2044}2) in")[1..] == ["# 1 in", "# 3\u{2044}2 in"]
+  expect in_each_size("Rows 2-10 (12, 14): knit")[1] == "Rows 2-12: knit"
+  expect in_each_size("# 3-4½ (5, 6) in")[1] == "# 3-5 in"
+}
