@@ -89,12 +89,26 @@ test "however a measurement is written, each size gets its own, or else none doe
   forms = ["", ".5", "½", " ½", " 1/2", " 15/16", ",5", ",200", " 200"]
   (first, rest) = (each(forms), each(forms))
   numbers = List.filled_by(3, size => "{wholes[size]}{if size == 0 { first } else { rest }}")
-  (before, after) = each(("Repeat row 1 for ", " in"), ("# Yarn: ", " m"), ("# Chest ", ""))
+  (before, after) =
+    each(("Repeat row 1 for ", " in"), ("# Yarn: ", " m"), ("# Chest ", ""), ("# Cut ", " strands"))
   pieces = split("{before}{numbers[0]} ({numbers[1]}, {numbers[2]}){after}", 3)
   lines = List.filled_by(3, size => line_for(pieces, size, 3))
   if lines.any(line => line.problem is none) or not (first.has(' ') or (first + rest).has(',')) {
     expect lines
       == numbers.map(number => SizedLine { text: before + number + after, problem: none })
+  }
+}
+
+test "no size is given a part of a number that ends in a fraction" (wholes: [u8; 3]) {
+  link = each("", " ", "  ", "\u{a0}", "-", "–", "\u{2011}")
+  fraction = each("½", "⅜", "1/2", "15/16", "1/", "1\u{2044}2", "1\u{2215}2", "1\u{ff0f}2")
+  (gap, after) = (each("", " "), each("", " in", " sts", " stripes", " times", " more times"))
+  [small, medium, large] = wholes
+  lines = each_size("# {small}{link}{fraction}{gap}({medium}, {large}){after}", 3)
+  if link.is_empty() {
+    expect lines == ["# {small}{fraction}{after}", "# {medium}{after}", "# {large}{after}"]
+  } else {
+    expect lines.all(line => line == "follows_number")
   }
 }
 
