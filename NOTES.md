@@ -12,7 +12,8 @@
    limits for markers.
 2. When a repeat doesn't divide evenly, I'm told the true remainder, and the counts I'm offered are
    the nearest that work.
-3. Editing one size's number never changes another size's counts, chart or exported pattern.
+3. Editing one size's number never changes another size's counts, chart or exported pattern. The one
+   exception is that a first size's number such as `14-1/2` is a problem in every size until it's mended.
 4. An exported pattern adds up, and knits the same as that size of my pattern.
 5. A line that the editor can't understand is pointed out, and never skipped.
 6. What I've typed isn't lost without my say.
@@ -45,7 +46,8 @@
 - A list needs one number for each size. A lone number in brackets is left as text, unless there are
   two sizes, or it follows a number in a pattern with several.
 - A list can't come straight after another number, unless it counts times or stitches. So
-  `4 1/2 (5, 6) in` and `1,200 (900, 950) m` are problems, and need `4½` or `4.5`, and `1200`.
+  `4 1/2 (5, 6) in` and `1,200 (900, 950) m` are problems, and need `4½` or `4.5`, and `1200`. A
+  fraction after a whole number and a space or hyphen is a problem in every size, whatever it counts.
 - In and around a list, a tab, a no-break space or a thin space counts as a space.
 - A number that's deleted is a problem for its size alone.
 - A row's number, or one that's joined to a stitch, is never a number of times. So in

@@ -65,7 +65,7 @@ fn Naming.read_size(self, pieces: [List<Piece>], size: Size) -> SizedPattern {
 
 // Retyping one size's number, on any line but the one that names the sizes, changes nothing in
 // another size: not its lines, its counts or its problems, which are all that its chart and its
-// export are made from.
+// export are made from. The exception is a split fraction, which is a problem in every size.
 pub proof fn retyping_keeps_other_sizes(
   a: [Str],
   in_a: Place,
@@ -85,6 +85,8 @@ pub proof fn retyping_keeps_other_sizes(
   require other < was.sizes.size and other != edited
   require sizes.is_retyped(a[line], in_a, b[line], in_b, edited, was.sizes.size)
   require a[line].is_boundary(in_a.start) and b[line].is_boundary(in_b.start)
+  require edited > 0
+    or sizes.has_split_fraction(was.pieces[line]) == sizes.has_split_fraction(now.pieces[line])
 
   claim now.sizes.get(other) == was.sizes[other]
 

@@ -56,8 +56,7 @@ fn mark_at(line: [u8], at: Size) -> u8 {
   if line[at] == '\t' or typeset_space_size(line, at) > 0 { return ' ' }
   if typeset_space_size(line, at - 1) > 1 or typeset_space_size(line, at - 2) > 2 { return '\t' }
 
-  is_numeral = line[at].is_digit() or is_fraction_bar(line, at) or is_in_fraction(line, at)
-  if is_numeral { '0' } else { line[at].lower_ascii() }
+  if line[at].is_digit() or is_in_fraction(line, at) { '0' } else { line[at].lower_ascii() }
 }
 
 // A slash after a word, a unit's mark or a list comes between two measurements, as in
@@ -65,8 +64,7 @@ fn mark_at(line: [u8], at: Size) -> u8 {
 fn is_fraction_bar(line: [u8], at: Size) -> Bool {
   require at < line.size
 
-  line[at] == '/'
-    and at > 0
+  at > 0
     and line[at - 1] is not 'a'..='z' | 'A'..='Z' | ')' | ']' | '.' | '"' | '\''
     // curly quotes, primes
     and line[..at] is not [.., 0xe2, 0x80, 0x99 | 0x9c | 0x9d | 0xb2 | 0xb3]
@@ -76,12 +74,22 @@ fn is_in_fraction(line: [u8], at: Size) -> Bool {
   fraction_size(line, at) > 0 or fraction_size(line, at - 1) > 1 or fraction_size(line, at - 2) > 2
 }
 
-// The number of bytes in the fraction that starts here, or 0 if none does.
+// The number of bytes in the fraction, or fraction's bar, that starts here, or 0 if none does.
 fn fraction_size(line: [u8], at: Int) -> Size {
   if not 0 <= at < line.size { return 0 }
   match line[at..] {
     [0xc2, 0xbc..=0xbe, ..] => 2        // ¼ to ¾
     [0xe2, 0x85, 0x90..=0x9e, ..] => 3  // ⅐ to ⅞
+    ['/', ..] if is_fraction_bar(line, at) => 1
+
+    // These are the fraction, division and full-width slashes.
+    [0xe2, 0x81, 0x84, ..] | [0xe2, 0x88, 0x95, ..] | [0xef, 0xbc, 0x8f, ..] => if is_fraction_bar(
+      line, at,
+    ) {
+      3
+    } else {
+      0
+    }
     else => 0
   }
 }
@@ -198,7 +206,7 @@ fn keeps_space(stem: [u8], unit: Unit) -> Bool {
   size = number_size(stem)
   if unit is :times and needs_number(stem[..stem.size - size]) { return true }
   size == 0
-    and unit is not :other
+    and unit is :times | :length
     and stem.last() is none | some('a'..='z' | ':' | ',' | ')' | ']' | '*' | '#')
 }
 
@@ -225,23 +233,21 @@ fn number_size(marks: [u8]) -> Size {
 }
 
 // What a list's numbers count. A length may be in rows.
-type Unit = times | length | other
+pub type Unit = times | length | stitches | other
 
 const length_units: [Str] = ["cm", "mm", "in", "\"", "”", "row", "rnd", "round"]
 
-fn unit_in(following: [u8]) -> Unit {
+pub fn unit_in(following: [u8]) -> Unit {
   word = following.trim_start()
   if (word.strip_prefix("more") else word).trim_start().starts_with("time") { return :times }
+  if after_stitches(word) is not none { return :stitches }
   if length_units.any(unit => word.starts_with(unit)) { :length } else { :other }
 }
 
-// Whether the list between these texts may start part way through the first size's number, as in
-// "4 1/2 (5, 6) in" or "1,200 (900, 950) m". A count of times or stitches often follows a number.
-pub fn may_split_number(before: Str, after: Str) -> Bool {
-  (earlier, later) = (outline(before), outline(after))
-  stem = before_space(earlier) else earlier.strip_suffix(",") else return false
-  stem.ends_with("0")
-    and before[stem.size - 1] != '/'
-    and unit_in(later) is not :times
-    and not later.trim_start().starts_with("st")
+// What's left if `marks` begins with a word for stitches.
+fn after_stitches(marks: [u8]) -> [u8]? {
+  rest = try marks.strip_prefix("st")
+  after =
+    rest.strip_prefix("itches") else rest.strip_prefix("itch") else rest.strip_prefix("s") else rest
+  if after.first() is some('a'..='z') { none } else { after }
 }

@@ -3,6 +3,7 @@
 // A line is split into shared text and lists of numbers before anything else reads it. Each size
 // then gets a line of its own, with only its numbers, and is parsed, counted and exported from that
 // alone. This is what keeps one size's edits away from the others.
+import ./misreading { list_mark }
 import ./size_lists { Place, first_before, is_list, longest, outline_of, place_at }
 
 part proofs/sizes
@@ -61,6 +62,7 @@ pub fn split_from(line: Str, start: Size, size_count: Size) -> List<Piece> {
 fn slots_at(rest: Str, place: Place, offset: Size) -> List<Slot> {
   proved require place.fits(rest.size)
   claim texts_of(result) == numbers_at(rest, place)
+  claim (result.first()?.span.start == offset + place.start) == (place.lead_end is not none)
 
   inside = slots_in(rest[place.open + 1..place.end - 1], offset + place.open + 1)
   end = place.lead_end else return inside
@@ -70,6 +72,7 @@ fn slots_at(rest: Str, place: Place, offset: Size) -> List<Slot> {
 
 fn slots_in(inside: Str, offset: Size) -> List<Slot> {
   claim texts_of(result) == entries_in(inside)
+  claim every slot in result { slot.span.start >= offset }
 
   var slots = List<Slot>(), start = offset
   for entry in inside.split(',') {
@@ -92,6 +95,13 @@ fn Piece.shared_text(self) -> Text? {
   if self is :shared(text) { text } else { none }
 }
 
+// The first size's number, if it's written before the bracket. It's empty while it's missing.
+fn Piece.lead(self) -> Text? {
+  :numbers(slots, span) = self else return none
+  first = try slots.first()
+  if first.span.start == span.start { first.text } else { none }
+}
+
 fn Piece.problem_for(self, size: Size, size_count: Size) -> Problem? {
   :numbers(slots, _) = self else return none
   if slots.size != size_count { return :miscounted(slots.size, size_count) }
@@ -104,15 +114,32 @@ pub data SizedLine { text: Text, problem: Problem? }
 pub fn line_for(pieces: [Piece], size: Size, size_count: Size) -> SizedLine {
   SizedLine {
     text: pieces.map(piece => piece.text_for(size)).join(""),
-    problem: pieces.filter_map(piece => piece.problem_for(size, size_count)).first()
-      else problem_between(pieces.filter_map(piece => piece.shared_text())),
+    problem: if has_split_fraction(pieces) {
+      :follows_number
+    } else {
+      pieces.filter_map(piece => piece.problem_for(size, size_count)).first()
+        else problem_between(pieces.filter_map(piece => piece.shared_text()))
+    },
   }
+}
+
+// This is the one problem that the first size's number can give the other sizes, as the editor
+// can't tell how much of "14-1/2" is that number.
+pub fn has_split_fraction(pieces: [Piece]) -> Bool {
+  pieces.size > 1
+    and misreading.has_split_fraction(pieces.map(piece => piece.sketch_with_lead()).join(""))
+}
+
+fn Piece.sketch_with_lead(self) -> Text {
+  if self is :shared(text) { return misreading.sketch(text) }
+  "{misreading.sketch(@lead() else "")}{list_mark}"
 }
 
 // There's a list between each of these texts and the next.
 fn problem_between(shared: [Text]) -> Problem? {
   for at in 1..shared.size {
-    if size_lists.may_split_number(shared[at - 1], shared[at]) { return :follows_number }
+    (before, after) = (misreading.sketch(shared[at - 1]), misreading.sketch(shared[at]))
+    if misreading.follows_number(before, after) { return :follows_number }
   }
 
   none
@@ -181,6 +208,7 @@ pub spec fn differs_only_for(a: Piece, b: Piece, edited: Size) -> Bool {
   match (a, b) {
     (:shared(old_text), :shared(new_text)) => old_text == new_text
     (:numbers(old_slots, _), :numbers(new_slots, _)) => old_slots.size == new_slots.size
+      and (a.lead() is none) == (b.lead() is none)
       and every size in 0..old_slots.size {
         size == edited or old_slots[size].text == new_slots[size].text
       }
@@ -197,6 +225,7 @@ pub proof fn other_sizes_are_unchanged(
 ) {
   require other != edited and a.size == b.size
   require every at in 0..a.size { differs_only_for(a[at], b[at], edited) }
+  require edited > 0 or has_split_fraction(a) == has_split_fraction(b)
 
   claim line_for(a, other, count) == line_for(b, other, count)
 }
@@ -230,11 +259,13 @@ pub spec fn is_retyped(
     and is_list(outline_of(b), in_b, count)
     and a[..in_a.start] == b[..in_b.start]
     and a[in_a.end..] == b[in_b.end..]
+    and (in_a.lead_end is none) == (in_b.lead_end is none)
     and was.size == now.size
     and every size in 0..was.size { size == edited or was[size] == now[size] }
 }
 
-// Retyping one size's number doesn't change the line that another size is given.
+// Retyping one size's number doesn't change the line that another size is given, unless it's the
+// first size's, and that makes or mends a split fraction.
 pub proof fn retyping_keeps_other_lines(
   a: Str,
   in_a: Place,
@@ -249,6 +280,7 @@ pub proof fn retyping_keeps_other_lines(
   require split(a, count) returns _ and split(b, count) returns _
   require line_for(split(a, count), other, count) returns _
   require line_for(split(b, count), other, count) returns _
+  require edited > 0 or has_split_fraction(split(a, count)) == has_split_fraction(split(b, count))
 
   claim line_for(split(a, count), other, count) == line_for(split(b, count), other, count)
 

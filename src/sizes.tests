@@ -40,6 +40,7 @@ test "a missing number is a problem for its own size alone" {
   expect each_size("k (3, 4)", 3) == ["missing_number", "k3", "k4"]
   expect each_size("k2 (, 4)", 3) == ["k2", "missing_number", "k4"]
   expect each_size("k2 ()", 2) == ["k2", "missing_number"]
+  expect each_size("# 10 /  (5) in", 2) == ["missing_number", "# 10 / 5 in"]
 }
 
 test "deleting a number that touches its bracket leaves the other sizes' lines as they were" {

@@ -2,15 +2,19 @@
 part of sizes
 
 // A piece, without its place in the line.
-spec type Cut = shared([u8]) | numbers([[u8]])
+spec type Cut = shared([u8]) | numbers([[u8]], has_lead: Bool)
 
 spec fn texts_of(slots: [Slot]) -> [[u8]] { slots.map(slot => slot.text.bytes) }
 
 spec fn cut_of(piece: Piece) -> Cut {
   match piece {
     :shared(text) => :shared(text.bytes)
-    :numbers(slots, _) => :numbers(texts_of(slots))
+    :numbers(slots, _) => :numbers(texts_of(slots), piece.lead() is not none)
   }
+}
+
+spec fn cut_at(line: [u8], place: Place) -> Cut {
+  :numbers(numbers_at(line, place), place.lead_end is not none)
 }
 
 spec fn cuts(line: [u8], marks: [u8], count: Size) -> [Cut] {
@@ -18,7 +22,7 @@ spec fn cuts(line: [u8], marks: [u8], count: Size) -> [Cut] {
 
   if line.size != marks.size { return [] }
   place = first_before(marks, marks.size, count) else return [Cut.shared(line)]
-  [Cut.shared(line[..place.start]), Cut.numbers(numbers_at(line, place))]
+  [Cut.shared(line[..place.start]), cut_at(line, place)]
     + cuts(line[place.end..], marks[place.end..], count)
 }
 
@@ -26,7 +30,7 @@ proof fn cuts_join(line: [u8], marks: [u8], place: Place, count: Size) {
   require line.size == marks.size and place_at(marks, place.open, count) == place
   claim cuts(line, marks, count)
     == cuts(line[..place.start], marks[..place.start], count)
-      + [Cut.numbers(numbers_at(line, place))]
+      + [cut_at(line, place)]
       + cuts(line[place.end..], marks[place.end..], count)
   decreases marks.size
 
@@ -56,7 +60,7 @@ proof fn line_is_cut_at_list(line: [u8], place: Place, count: Size) {
   spec after = line[place.end..]
   claim cuts(line, outline_of(line), count)
     == cuts(before, outline_of(before), count)
-      + [Cut.numbers(numbers_at(line, place))]
+      + [cut_at(line, place)]
       + cuts(after, outline_of(after), count)
 
   size_lists.list_is_found(outline_of(line), place, count)
