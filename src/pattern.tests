@@ -178,3 +178,29 @@ test "one number with its fraction, or the end of a range, is the first size's" 
   expect in_each_size("Rows 2-10 (12, 14): knit")[1] == "Rows 2-12: knit"
   expect in_each_size("# 3-4½ (5, 6) in")[1] == "# 3-5 in"
 }
+
+test "a minus sign on the first size's number is a problem in every size" {
+  line = each(
+    "# Ease: -2 (0, 2) cm",
+    "# Ease: -2 (-1, 0) cm",
+    "# Ease: [-2, 0, 2] cm",
+    "# Bust 80 (90, 100) -2 (0, 2) cm",
+    "Row 2: knit  # -2 (0, 2) sts",
+    "Repeat row 1 for -2 (1, 2) cm",
+  )
+  expect in_each_size(line).all(said => said.starts_with("A list can't begin with a minus sign."))
+}
+
+test "a dash that's no minus sign stays as it is" {
+  (line, medium) = each(
+    ("Rows 2 -10 (12, 14): knit", "Rows 2 -12: knit"),
+    ("# Rnds 2 (3, 4) –10 (12, 14)", "# Rnds 3 –12"),
+    ("k to end -20 (20, 20) sts", "k to end -20 sts"),
+    ("# Chest - 40 (44, 48)", "# Chest - 44"),
+    ("# Within +/-2 (3, 4) cm", "# Within +/-3 cm"),
+    ("# Ease: -[2, 4, 6] cm", "# Ease: -4 cm"),
+    ("# Ease: -2 cm, or 3 (4, 5) in", "# Ease: -2 cm, or 4 in"),
+    ("# Warm to -5 (-10)", "# Warm to -5 (-10)"),
+  )
+  expect in_each_size(line)[1] == medium
+}
