@@ -113,6 +113,16 @@ test "no size is given a part of a number that ends in a fraction" (wholes: [u8;
   }
 }
 
+test "however a list with a minus sign first is written, no size is given it" (numbers: [i8; 3]) {
+  minus = each("-", "–", "\u{2212}", "\u{2011}")
+  [small, medium, large] = numbers
+  (first, rest) = ("{minus}{Int(small).abs()}", "{medium}, {large}".replace("-", minus))
+  list = each("{first} ({rest})", "{first}.5[{rest}]", "[{first}, {rest}]")
+  before = each("#", "# Ease: ", "# Ease:", "# Size 2 ", "# (", "# \"", "# 1 (2, 3) in/", "# ≈")
+  after = each("", " cm", " sts", " times", " rows")
+  expect each_size(before + list + after, 3).all(line => line == "minus_sign")
+}
+
 // A dot that touches the second list is its decimal point, as in ".5 (1)".
 test "whatever comes between two lists is in every size's line" (numbers: [u8; 4]) {
   unit = each("", "cm", " in", "\"", "”", "“", "\u{2033}", "\u{2032}", "''", "’’")
