@@ -48,6 +48,9 @@
 - A list can't come straight after another number, unless it counts times or stitches. So
   `4 1/2 (5, 6) in` and `1,200 (900, 950) m` are problems, and need `4½` or `4.5`, and `1200`. A
   fraction after a whole number and a space or hyphen is a problem in every size, whatever it counts.
+- A minus sign on a list's first number is a problem in every size. A dash isn't one if it's joined to
+  the word or number before it, has a space after it, or is in a range of rows or before a written count.
+  `-[2, 4, 6]` gives every size the sign.
 - In and around a list, a tab, a no-break space or a thin space counts as a space.
 - A number that's deleted is a problem for its size alone.
 - A row's number, or one that's joined to a stitch, is never a number of times. So in

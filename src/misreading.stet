@@ -1,8 +1,11 @@
 // Finds the lists that would be misread because of the text around them. It looks at a sketch of
 // the line, in which each list is just a mark.
+import unicode
 import ./size_lists { unit_in }
 
+// A list that's all inside its bracket, as [40, 44] is, has the second mark.
 pub const list_mark = 'L'
+pub const bare_list_mark = 'B'
 
 // A sketch is in lower case, with one way to write each kind of character that matters here.
 pub fn sketch(text: Str) -> Text {
@@ -12,8 +15,10 @@ pub fn sketch(text: Str) -> Text {
       '0'..='9' => '0'
       '¼'..='¾' | '⅐'..='⅞' => 'F'
       '\u{2044}' | '\u{2215}' | '\u{ff0f}' => '/'
-      '\u{2010}'..='\u{2013}' => '-'
+      '\u{2010}'..='\u{2013}' | '\u{2212}' => '-'
+      '\'' | '’' | '“' | '”' | '\u{2032}' | '\u{2033}' | '°' | '%' => '"'
       _ if char.is_space() => ' '
+      _ if char.utf8_size() > 1 and unicode.is_letter(char) => 'x'
       else => char.lower_ascii()
     })
   }
@@ -43,4 +48,50 @@ fn ends_in_split_fraction(before: Str) -> Bool {
 pub fn follows_number(before: Str, after: Str) -> Bool {
   ["0 ", "0,", "F ", "F,"].any(end => before.ends_with(end))
     and unit_in(after) is not :times | :stitches
+}
+
+// Whether the first size's number in a list has a minus sign, which the other sizes would get too.
+pub fn has_minus_sign(line: Str, size_count: Size) -> Bool {
+  note = line.bytes.find_or_end('#')
+  for at, mark in line.bytes {
+    if mark != '-' { continue }
+
+    (before, after) = (line[..at], line[at + 1..])
+    is_before_count = at < note and unit_in(after.trim_prefix("{list_mark}")) is :stitches
+    if begins_list(before, after, size_count) and not is_before_count and not is_joined(before) {
+      return true
+    }
+  }
+
+  false
+}
+
+// Whether the dash between these texts is on a list's first number. If other numbers have one too,
+// as in "-2 (-1, 0)", the list has no mark.
+fn begins_list(before: Str, after: Str, size_count: Size) -> Bool {
+  rest = after.trim_start_chars(ascii_set("0F/."))
+  if rest.size == after.size { return after.get(0) == list_mark }
+
+  next = rest.trim_start()
+  if next.get(0) == list_mark { return true }
+  if next.get(0) is some('(' | '[') { return entries_in(next[1..]) == size_count - 1 }
+  size_count > 1
+    and before.trim_end().bytes.last() is some('(' | '[')
+    and entries_in(after) == size_count
+}
+
+// Returns none unless there are only numbers up to a closing bracket.
+fn entries_in(text: Str) -> Int? {
+  end = text.bytes.skip(0, ascii_set("0F/.-, "))
+  if text.get(end) is some(')' | ']') { text[..end].count(",") + 1 } else { none }
+}
+
+// Whether a dash after this text joins it to a number, as in "10 cm-12 cm", "+/-2" or "rows 2 -10".
+fn is_joined(before: Str) -> Bool {
+  last = before.trim_end_chars(ascii_set("\".)]-")).bytes.last()
+  if last is some('a'..='z' | '0' | 'A'..='Z') or before.ends_with("+/") { return true }
+
+  noun = before.trim_end_chars(ascii_set("0LB "))
+  noun.size < before.trim_end().size
+    and ["row", "rnd", "round"].any(word => noun.trim_suffix("s").ends_with(word))
 }

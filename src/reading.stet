@@ -395,6 +395,8 @@ fn describe(problem: sizes.Problem) -> Text {
     :missing_number => "A number is missing."
     :follows_number =>
       "A list follows another number. Write the first size's as one, like 4½, 4.5 or 1200."
+    :minus_sign =>
+      "A list can't begin with a minus sign. Say it in words, as in “2 (1, 0) cm less”."
     :miscounted(found, 1) =>
       "A list has {found} numbers. Name the sizes first, as in “Sizes: S (M, L)”."
     :miscounted(found, expected) => "A list has {found} numbers, but there are {expected} sizes."

@@ -3,7 +3,7 @@
 // A line is split into shared text and lists of numbers before anything else reads it. Each size
 // then gets a line of its own, with only its numbers, and is parsed, counted and exported from that
 // alone. This is what keeps one size's edits away from the others.
-import ./misreading { list_mark }
+import ./misreading { bare_list_mark, list_mark }
 import ./size_lists { Place, first_before, is_list, longest, outline_of, place_at }
 
 part proofs/sizes
@@ -21,7 +21,11 @@ pub data Slot { text: Text, span: Span }
 
 pub type Piece = shared(Text) | numbers(List<Slot>, Span)
 
-pub type Problem = miscounted(found: Size, expected: Size) | missing_number | follows_number
+pub type Problem =
+  | miscounted(found: Size, expected: Size)
+  | missing_number
+  | follows_number
+  | minus_sign
 
 pub fn split(line: Str, size_count: Size) -> List<Piece> {
   claim result.map(piece => cut_of(piece)) == cuts(line, outline_of(line), size_count)
@@ -112,10 +116,13 @@ fn Piece.problem_for(self, size: Size, size_count: Size) -> Problem? {
 pub data SizedLine { text: Text, problem: Problem? }
 
 pub fn line_for(pieces: [Piece], size: Size, size_count: Size) -> SizedLine {
+  sketch = pieces.map(piece => piece.sketch()).join("")
   SizedLine {
     text: pieces.map(piece => piece.text_for(size)).join(""),
     problem: if has_split_fraction(pieces) {
       :follows_number
+    } else if misreading.has_minus_sign(sketch, size_count) {
+      :minus_sign
     } else {
       pieces.filter_map(piece => piece.problem_for(size, size_count)).first()
         else problem_between(pieces.filter_map(piece => piece.shared_text()))
@@ -128,6 +135,11 @@ pub fn line_for(pieces: [Piece], size: Size, size_count: Size) -> SizedLine {
 pub fn has_split_fraction(pieces: [Piece]) -> Bool {
   pieces.size > 1
     and misreading.has_split_fraction(pieces.map(piece => piece.sketch_with_lead()).join(""))
+}
+
+fn Piece.sketch(self) -> Text {
+  if self is :shared(text) { return misreading.sketch(text) }
+  if @lead() is none { "{bare_list_mark}" } else { "{list_mark}" }
 }
 
 fn Piece.sketch_with_lead(self) -> Text {
