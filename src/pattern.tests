@@ -204,3 +204,23 @@ test "a dash that's no minus sign stays as it is" {
   )
   expect in_each_size(line)[1] == medium
 }
+
+test "a number for every size after a row's last stitch is its written count" {
+  start = "Sizes: S (M, L)\nCast on 40 (42, 44)\nRow 1: k to last 2, k2 "
+  expect Pattern.new("{start}(40, 42, 44) sts").problem_lines().is_empty()
+  expect Pattern.new("{start}(40, 43, 44) sts").sizes.map(size => size.lines[2].tally.trouble)
+    == [none, some(:misstated(43, 42)), none]
+}
+
+test "anywhere else, that's one number too many" {
+  line = each(
+    "Cast on 40 (42, 44, 46) sts",
+    "co40 (42, 44, 46) sts",
+    "k2 (3, 4, 5) sts, k to end",
+    "k2 (3, 4, 5) sts k6 (7, 8)",
+    "k to last 2, k2 (3, 4, 5)",
+    "k to last 2, k2(20, 20, 20) sts",
+    "knit  # k2 (3, 4, 5) sts",
+  )
+  expect in_each_size(line).all(said => said == "A list has 4 numbers, but there are 3 sizes.")
+}
