@@ -224,3 +224,15 @@ test "anywhere else, that's one number too many" {
   )
   expect in_each_size(line).all(said => said == "A list has 4 numbers, but there are 3 sizes.")
 }
+
+test "a count for every size is read after any last step, and each size has its own" (
+  stated: [u8; 3],
+) {
+  step = each("k2", "P2", "sl2", "bo2", "k2, m1", "k2, co3", "k2tog", "k2 tbl", "(k1) x2", "k2,")
+  list = each("({stated[0]}, {stated[1]}, {stated[2]})", "[{stated[0]},{stated[1]},{stated[2]}]")
+  ending = each(" sts", "sts.", " Stitches", " st  # or 1 (2, 3) more")
+  line = "k1 (2, 3), k to last 2, {step} {list}{ending}"
+  for at, size in Pattern.new(three_sizes + line).sizes {
+    expect size.lines[3].meaning is :understood(:rows(_, written)) and written.stated == stated[at]
+  }
+}
