@@ -51,6 +51,8 @@
 - A minus sign on a list's first number is a problem in every size. A dash isn't one if it's joined to
   the word or number before it, has a space after it, or is in a range of rows or before a written count.
   `-[2, 4, 6]` gives every size the sign.
+- At a row's end, after a space and a stitch that's joined to its number, a number for every size and
+  then "sts" is the written count, as in `k2 (40, 42, 44) sts`. Anywhere else, it's one number too many.
 - In and around a list, a tab, a no-break space or a thin space counts as a space.
 - A number that's deleted is a problem for its size alone.
 - A row's number, or one that's joined to a stitch, is never a number of times. So in

@@ -1,7 +1,7 @@
 // Finds the lists that would be misread because of the text around them. It looks at a sketch of
 // the line, in which each list is just a mark.
 import unicode
-import ./size_lists { unit_in }
+import ./size_lists { after_stitches, unit_in }
 
 // A list that's all inside its bracket, as [40, 44] is, has the second mark.
 pub const list_mark = 'L'
@@ -45,9 +45,32 @@ fn ends_in_split_fraction(before: Str) -> Bool {
 
 // Whether a list may start part way through the first size's number, as in "1,200 (900, 950) m". A
 // count of times or stitches often follows a number.
-pub fn follows_number(before: Str, after: Str) -> Bool {
-  ["0 ", "0,", "F ", "F,"].any(end => before.ends_with(end))
-    and unit_in(after) is not :times | :stitches
+pub fn follows_number(line: Str) -> Bool {
+  for at, mark in line.bytes {
+    if (mark == list_mark or mark == bare_list_mark)
+        and line.bytes[..at] is [.., '0' | 'F', ' ' | ',']
+        and unit_in(line[at + 1..]) is not :times | :stitches {
+      return true
+    }
+  }
+
+  false
+}
+
+// "k2 (40, 42) sts" is a stitch and a written count only at a row's end. Anywhere else, the 2 is
+// the first size's number, and the list has one too many.
+pub fn has_misplaced_count(line: Str) -> Bool {
+  note = line.bytes.find_or_end('#')
+  for at, mark in line.bytes {
+    if mark != bare_list_mark or line.bytes[..at] is not [.., '0' | 'F', ' '] { continue }
+
+    rest = after_stitches(line[at + 1..].trim_start()) else continue
+    is_cast_on = line[..at].trim_end_chars(ascii_set("0 ")).trim_start() == "co"
+    ends_row = at < note and rest.cut('#').0.trim() is [] | ['.']
+    if is_cast_on or not ends_row { return true }
+  }
+
+  false
 }
 
 // Whether the first size's number in a list has a minus sign, which the other sizes would get too.

@@ -18,7 +18,9 @@ pub spec fn is_list(marks: [u8], place: Place, size_count: Size) -> Bool {
   unit = unit_in(marks[place.end..])
   lead_end = place.lead_end else {
     follows_number = before.ends_with("0")
-      or (before_space(before) is some(stem) and stem.ends_with("0") and unit is not :times)
+      or (before_space(before) is some(stem)
+        and stem.ends_with("0")
+        and not stands_apart(stem, unit))
     return place.start == place.open and entries == size_count >= 2 and not follows_number
   }
 
@@ -177,13 +179,19 @@ fn start_of(before: [u8], entries: Int, unit: Unit, size_count: Size) -> (Size, 
   // A lone number in brackets, such as a year, is usually just text.
   if entries == 1 and size_count != 2 and (size_count == 1 or not has_lead) { return none }
 
-  // In "rows 1-2 [3, 4, 5] times", the 2 isn't a size's number.
-  is_complete = entries == size_count and lead.gap > 0 and unit is :times
+  is_complete = entries == size_count and lead.gap > 0 and stands_apart(before[..end], unit)
   if entries == size_count - 1 or (has_lead and not is_complete) {
     (end - lead.size, end)
   } else {
     (before.size, none)
   }
+}
+
+// Whether the number that `stem` ends in is no size's, if a space and a whole list follow it.
+// That's so of the 2 in "rows 1-2 [3, 4, 5] times", and in "k2 (40, 42, 44) sts".
+fn stands_apart(stem: [u8], unit: Unit) -> Bool {
+  unit is :times
+    or (unit is :stitches and stem[..stem.size - number_size(stem)].last() is some('a'..='z'))
 }
 
 // The bytes in the number before a bracket, and in the gap between the two.
@@ -245,7 +253,7 @@ pub fn unit_in(following: [u8]) -> Unit {
 }
 
 // What's left if `marks` begins with a word for stitches.
-fn after_stitches(marks: [u8]) -> [u8]? {
+pub fn after_stitches(marks: [u8]) -> [u8]? {
   rest = try marks.strip_prefix("st")
   after =
     rest.strip_prefix("itches") else rest.strip_prefix("itch") else rest.strip_prefix("s") else rest

@@ -95,10 +95,6 @@ fn Piece.text_for(self, size: Size) -> Text {
   }
 }
 
-fn Piece.shared_text(self) -> Text? {
-  if self is :shared(text) { text } else { none }
-}
-
 // The first size's number, if it's written before the bracket. It's empty while it's missing.
 fn Piece.lead(self) -> Text? {
   :numbers(slots, span) = self else return none
@@ -116,18 +112,23 @@ fn Piece.problem_for(self, size: Size, size_count: Size) -> Problem? {
 pub data SizedLine { text: Text, problem: Problem? }
 
 pub fn line_for(pieces: [Piece], size: Size, size_count: Size) -> SizedLine {
-  sketch = pieces.map(piece => piece.sketch()).join("")
   SizedLine {
     text: pieces.map(piece => piece.text_for(size)).join(""),
-    problem: if has_split_fraction(pieces) {
-      :follows_number
-    } else if misreading.has_minus_sign(sketch, size_count) {
-      :minus_sign
-    } else {
-      pieces.filter_map(piece => piece.problem_for(size, size_count)).first()
-        else problem_between(pieces.filter_map(piece => piece.shared_text()))
-    },
+    problem: problem_in(pieces, size, size_count),
   }
+}
+
+fn problem_in(pieces: [Piece], size: Size, size_count: Size) -> Problem? {
+  if has_split_fraction(pieces) { return :follows_number }
+
+  sketch = pieces.map(piece => piece.sketch()).join("")
+  if misreading.has_minus_sign(sketch, size_count) { return :minus_sign }
+  if pieces.filter_map(piece => piece.problem_for(size, size_count)).first() is some(problem) {
+    return problem
+  }
+
+  if misreading.has_misplaced_count(sketch) { return :miscounted(size_count + 1, size_count) }
+  if misreading.follows_number(sketch) { :follows_number } else { none }
 }
 
 // This is the one problem that the first size's number can give the other sizes, as the editor
@@ -145,16 +146,6 @@ fn Piece.sketch(self) -> Text {
 fn Piece.sketch_with_lead(self) -> Text {
   if self is :shared(text) { return misreading.sketch(text) }
   "{misreading.sketch(@lead() else "")}{list_mark}"
-}
-
-// There's a list between each of these texts and the next.
-fn problem_between(shared: [Text]) -> Problem? {
-  for at in 1..shared.size {
-    (before, after) = (misreading.sketch(shared[at - 1]), misreading.sketch(shared[at]))
-    if misreading.follows_number(before, after) { return :follows_number }
-  }
-
-  none
 }
 
 // The size whose number is at this offset in the line.
