@@ -51,6 +51,28 @@ test "changes are rescued after a signal, beside any that were rescued before" {
   expect Fs.files["hat.knit"] == "b" and Terminal.mode is :normal
 }
 
+const warning = "Unsaved changes can't be rescued"
+
+test "the first screen says if the export folder can't take a rescue, and saving still works" {
+  Env.arguments = ["hat.knit", "--out", "notes"]
+  Fs.files["notes"] = []
+  expect edit_file("b", ["a", save, quit]) == 0 and Fs.files["hat.knit"] == "ab"
+  expect Stdout.out.cut_bytes("not saved").0.contains("{warning} to notes")
+}
+
+test "an export folder that doesn't exist yet gets no warning, and isn't made by opening" {
+  Env.arguments = ["hat.knit", "--out", "new"]
+  expect edit_file("b", [quit]) == 0
+  expect not Stdout.out.contains(warning) and io.list_names(".") == ["hat.knit"]
+}
+
+test "that folder is made for a rescue" {
+  Env.arguments = ["hat.knit", "--out", "new"]
+  Signals.after(2s, :hup)
+  _ = edit_file("b", ["a"])
+  expect Fs.files["new/hat.knit.unsaved"] == "ab"
+}
+
 test "changes that can't be rescued are printed" {
   Fs.free_bytes = 0
   Signals.after(2s, :term)
