@@ -69,3 +69,36 @@ test "an export never replaces the pattern itself" {
   expect app.notice?.text
     == "Not exported: S (its file is this pattern). Exported hat-M.txt to this folder."
 }
+
+fn everything_on_disk() -> List<Text> { io.walk(".", _ => true).map(entry => entry.path.display()) }
+
+test "opening warns just when a rescue would fail, and leaves nothing new" {
+  for folder in ["open", "locked"] { io.make_folders("./{folder}") }
+  io.save("notes", "")
+  io.save("locked/hat.knit.unsaved", "earlier")
+  file_details.make_symlink("nowhere", "broken")
+  file_details.chmod("locked", 0o555)
+  if each(false, true) { file_details.chmod(".", 0o555) }
+
+  place: Setting = each(".", "open", "./open", "new", "locked", "notes", "broken", "/tmp")
+  below: Setting = each("", "/", "/sizes")
+  out: Setting = "{place}{below}"
+  files = Files.new("hat.knit", "{out}")
+  before = everything_on_disk()
+  app = files.open()
+  expect everything_on_disk() == before
+
+  var is_rescued = true
+  _ = files.rescue(app) catch _ { is_rescued = false }
+  said = app.notice?.text else ""
+  expect said.contains("can't be rescued") == not is_rescued
+  expect said.contains("are in locked/") == (place == "locked" and below != "/sizes")
+}
+
+test "editors that open at once, with one new folder, don't warn or leave it behind" {
+  notices = simulate(only: [], () => tasks.map([1, 2, 3], _ => {
+    Files.new("hat.knit", "new/sizes").open().notice
+  }))
+
+  expect notices.all(notice => notice is none) and everything_on_disk().is_empty()
+}
