@@ -128,3 +128,5 @@
   is saved as LF.
 - If the terminal closes or a signal ends the editor, unsaved changes go to NAME.unsaved in the
   export folder, or to NAME.unsaved-2 and so on. The editor names them all when it opens the pattern.
+- If that folder can't be made or written, the editor says so as it opens, until the first key. Editing
+  and saving still work, and opening leaves nothing new on disk.

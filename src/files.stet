@@ -7,24 +7,30 @@ import ./simple_pattern { NotReady }
 import ./size_names
 
 // `out` is the folder for exported patterns and rescued changes.
-pub type Files { pattern: Path, out: Path }
+pub type Files { pattern: Path, out: Path, out_as_given: Setting }
 
-pub fn Files.new(pattern: Path, out: Path) -> Files { Files { pattern, out } }
+pub fn Files.new(pattern: Path, out: Setting) -> Files {
+  Files { pattern, out: "{out}", out_as_given: out }
+}
 
 // A file that doesn't exist yet is opened empty, and is only made when it's saved.
 pub fn Files.open(self) -> App {
   text = io.read_text(@pattern) catch io.Error { reason: :missing, .. } { "" }
-  var app = App.new(@name(), text)
+  var app = App.new(@name(), text), warnings = List<Text>()
+  @try_rescue() catch e {
+    warnings.push("Careful: unsaved changes can't be rescued to {@folder_name()} ({e.reason}).")
+  }
 
   // This is only a reminder, so a folder that can't be looked into doesn't stop the editor.
   names = io.list_names(@out) catch _ { List<Text>() }
   rescued =
     names.filter(name => name.starts_with(@rescue_name(1))).map(name => shown("{@out}/{name}"))
   if not rescued.is_empty() {
-    app.notice = Notice {
-      text: "Changes that weren't saved are in {rescued.join(", ")}.",
-      is_failure: true,
-    }
+    warnings.push("Changes that weren't saved are in {rescued.join(", ")}.")
+  }
+
+  if not warnings.is_empty() {
+    app.notice = Notice { text: warnings.join(" "), is_failure: true }
   }
 
   app
@@ -71,10 +77,40 @@ fn holds(bytes: [u8], text: Str) -> Bool {
 // Neither the pattern nor an earlier rescue is replaced.
 pub fn Files.rescue(self, app: App) -> Text {
   io.make_folders(@out)
+  path = @free_rescue_path()
+  io.save_new(path, app.document.text())
+  shown(path)
+}
+
+// Fails if a rescue couldn't make the first file or folder that it needs. This makes neither, so it
+// can't get in the way of another editor.
+fn Files.try_rescue(self) {
+  // The limits let the editor look above the folder only if it's inside the current one.
+  is_absolute = @out_as_given.starts_with("/")
+  names = @out_as_given.split_settings("/").filter(name => name != "" and name != ".")
+  can_look_above = not is_absolute and not names.has("..")
+  var folder: Setting = if is_absolute { "/" } else { "." }
+  for name in names {
+    folder = folder.join_path(name)
+    if can_look_above and not io.exists("{folder}") { return try_making("{folder}") }
+  }
+
+  if io.exists("{folder}") { return try_making(@free_rescue_path()) }
+
+  // If the folder above is missing too, there's no telling.
+  try_making("{folder}") catch io.Error { reason: :missing, .. } {}
+}
+
+data Abandoned {}
+
+fn try_making(path: Path) {
+  io.save_with(path, durable: false, _ => fail Abandoned {}) catch Abandoned(_) {}
+}
+
+fn Files.free_rescue_path(self) -> Path {
   var number = 1
   while io.exists(@rescue_path(number)) { number += 1 }
-  io.save_new(@rescue_path(number), app.document.text())
-  shown(@rescue_path(number))
+  @rescue_path(number)
 }
 
 fn Files.rescue_path(self, number: Int) -> Path { "{@out}/{@rescue_name(number)}" }

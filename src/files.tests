@@ -81,7 +81,7 @@ test "opening warns just when a rescue would fail, and leaves nothing new" {
   if each(false, true) { file_details.chmod(".", 0o555) }
 
   place: Setting = each(".", "open", "./open", "new", "locked", "notes", "broken", "/tmp")
-  below: Setting = each("", "/", "/sizes")
+  below: Setting = each("", "/", "/.", "/sizes")
   out: Setting = "{place}{below}"
   files = Files.new("hat.knit", "{out}")
   before = everything_on_disk()

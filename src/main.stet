@@ -42,7 +42,7 @@ fn run_on_screen(edit app: App, files: Files) -> ui.Ending {
 
 fn main() -> u8 {
   options = cli.read<Options>("knit") catch e { return cli.report(e) }
-  out: Path = if options.out is some(folder) { folder.path() } else { "." }
+  out: Setting = if options.out is some(folder) { folder.setting() } else { "." }
   files = Files.new(options.file.path(), out)
   var app = files.open() catch e { return io.report(1, "knit: {e}") }
   ending = run_on_screen(edit app, files) catch e {

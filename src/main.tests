@@ -51,7 +51,7 @@ test "changes are rescued after a signal, beside any that were rescued before" {
   expect Fs.files["hat.knit"] == "b" and Terminal.mode is :normal
 }
 
-const warning = "Unsaved changes can't be rescued"
+const warning = "unsaved changes can't be rescued"
 
 test "the first screen says if the export folder can't take a rescue, and saving still works" {
   Env.arguments = ["hat.knit", "--out", "notes"]

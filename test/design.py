@@ -27,3 +27,16 @@ with tempfile.TemporaryDirectory() as elsewhere:
     editor.type("#", until="not saved")
     editor.hang_up()
     assert Path("cowl.knit.unsaved").read_text() == "#" + pattern.read_text()
+
+    # Opening makes no folder, even above the export folder, where it couldn't remove one.
+    for new in ["new", "new/sizes", f"{elsewhere}/new/", f"{elsewhere}/new/sizes"]:
+        editor = Editor(pattern, "--out", new)
+        editor.type("", until="f1 help")
+        editor.quit()
+        assert not Path("new").exists() and not Path(elsewhere, "new").exists()
+
+    Path("notes").touch()
+    editor = Editor(pattern, "--out", "notes")
+    editor.type("", until="unsaved changes can't be rescued to notes")
+    editor.type("#\x13", until="Saved")
+    editor.quit()
