@@ -140,3 +140,12 @@ test "a length straight after a short row says that stitches are unworked" {
   expect last("{start} / {length}") == "5 sts are still unworked, so write out a full row first."
   expect last("{start} / Row 4: purl / {length}") == "Stays at 40 sts."
 }
+
+test "a line that can't be counted names the first that stopped the count in its piece" {
+  (first_row, stopped_by) = each(("k2", 3), ("yyy", 2))
+  start = "Cast on 40 / Row 1: {first_row} / Row 2: zzz / Row 3: knit"
+  expect last(start) == "Can't be counted until line {stopped_by} is mended."
+  expect last("{start} / Bind off / Cast on x / Row 1: knit")
+    == "Can't be counted until line 6 is mended."
+  expect last("{start} / Cast on x / Row 1: knit") == "Can't be counted until line 5 is mended."
+}
