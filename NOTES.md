@@ -105,6 +105,8 @@
 - After an uneven row with no markers, counting goes on with its left-over stitches carried along.
   After one with markers, a problem at a marker, a line that can't be read, or a range or repeat that
   goes wrong, it stops until the next cast-on.
+- A line that can't be counted names the first that stopped the count in its piece. A cast-on that can't
+  be read begins a piece too, unless a comma after its number makes it a row.
 - The first row of a piece is on the right side unless it's marked `(WS)`, and so is every round. A
   range is charted as its first row, and a `Repeat` as a line of text.
 - Empty needles are a problem at the start of a line, but not part way through a range or a repeat.

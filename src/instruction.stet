@@ -116,6 +116,15 @@ fn cast_on(take words: Words) -> Size? {
   if words.is_at_full_stop() { stitches } else { none }
 }
 
+// For a line that can't be read. One that goes on after a comma is taken for a row.
+pub fn is_meant_as_cast_on(line: Str) -> Bool {
+  var words = Words.new(cut_note(line).0)
+  if not parse_row.eat_cast_on(edit words) { return false }
+
+  while not words.is_done() and not words.sees(["(", "[", ",", ";"]) { _ = words.skip() }
+  not words.sees([",", ";"])
+}
+
 const finishing_words: [Str] = ["all", "the", "remaining", "rem", "loosely", "knitwise", "purlwise"]
 
 fn is_finish(take words: Words) -> Bool {

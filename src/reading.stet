@@ -25,7 +25,7 @@ pub data Line {
   tally: Tally,
   markers_before: Markers,
   markers_after: Markers,
-  // The earlier line whose problem makes this one's count a guess, or loses it.
+  // The first line of its piece that lost the count, or else the first that made it a guess.
   doubt: Size?,
 }
 
@@ -184,18 +184,29 @@ pub fn read(lines: [SizedLine], heading: Heading?) -> List<Line> {
       earlier.meaning == meanings[done] and earlier.text == lines[done].text
     }
 
-    if line.task is :cast_on(_) { doubt = none }
+    if line.task is :cast_on(_)
+        or (line.task is :unknown and instruction.is_meant_as_cast_on(lines[at].text)) {
+      doubt = none
+    }
 
     prove counted.map(earlier => earlier.meaning) == meanings[..at]
     next = count_next(lines[at].text, line, counted, doubt)
-    if doubt is none and (next.tally.after is none or next.tally.trouble is some(:uneven(..))) {
-      doubt = at
-    }
-
+    doubt = doubt_after(next, at)
     counted.push(next)
   }
 
   counted
+}
+
+// The line to blame for the count that this one leaves. This one is `at` that place in the pattern.
+fn doubt_after(line: Line, at: Size) -> Size? {
+  if line.task is :finish { return none }
+  if line.tally.before is not none and line.tally.after is none { return at }
+  if line.tally.after is none or line.tally.trouble is some(:uneven(..)) {
+    line.doubt else at
+  } else {
+    line.doubt
+  }
 }
 
 fn count_next(text: Str, take line: Parsed, above: [Line], doubt: Size?) -> Line {
