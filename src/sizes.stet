@@ -228,9 +228,21 @@ pub proof fn other_sizes_are_unchanged(
 ) {
   require other != edited and a.size == b.size
   require every at in 0..a.size { differs_only_for(a[at], b[at], edited) }
+  require line_for(a, other, count) returns _ and line_for(b, other, count) returns _
   require edited > 0 or has_split_fraction(a) == has_split_fraction(b)
 
   claim line_for(a, other, count) == line_for(b, other, count)
+
+  prove a.map(piece => piece.sketch()) == b.map(piece => piece.sketch())
+
+  prove if edited > 0 {
+    a.map(piece => piece.sketch_with_lead()) == b.map(piece => piece.sketch_with_lead())
+  }
+
+  prove has_split_fraction(a) == has_split_fraction(b)
+  prove a.map(piece => piece.text_for(other)) == b.map(piece => piece.text_for(other))
+  prove a.filter_map(piece => piece.problem_for(other, count))
+    == b.filter_map(piece => piece.problem_for(other, count))
 }
 
 spec fn entries_in(inside: [u8]) -> [[u8]] {

@@ -97,9 +97,35 @@ proof fn lead_ignores_earlier(before: [u8], cut: Int, unit: Unit) {
   require 0 < cut <= before.size <= longest and before[cut - 1] is ')' | ']'
   claim lead_of(before[cut..], unit) == lead_of(before, unit)
 
-  stem = if before.ends_with(" ") { before[..before.size - 1] } else { before }
-  start = stem.size - number_size(stem)
-  prove needs_number(stem[cut..start]) == needs_number(stem[..start])
+  prove space_size(before[cut..]) == space_size(before)
+
+  stem = before[..before.size - space_size(before)]
+  prove number_size(stem[cut..]) == number_size(stem)
+  need_ignores_earlier(stem[..stem.size - number_size(stem)], cut)
+}
+
+proof fn need_ignores_earlier(marks: [u8], cut: Int) {
+  require 0 < cut <= marks.size <= longest and marks[cut - 1] is ')' | ']'
+  claim needs_number(marks[cut..]) == needs_number(marks)
+
+  prove space_size(marks[cut..]) == space_size(marks)
+
+  stem = marks[..marks.size - space_size(marks)]
+  words_ignore_earlier(stem, cut, "0", "-")
+  words_ignore_earlier(stem, cut, "0", "–")
+  words_ignore_earlier(stem, cut, "0", "to")
+  words_ignore_earlier(stem, cut, "rep", "row")
+  words_ignore_earlier(stem, cut, "rep", "rnd")
+  words_ignore_earlier(stem, cut, "rep", "round")
+  words_ignore_earlier(stem, cut, "repeat", "row")
+  words_ignore_earlier(stem, cut, "repeat", "rnd")
+  words_ignore_earlier(stem, cut, "repeat", "round")
+}
+
+proof fn words_ignore_earlier(marks: [u8], cut: Int, earlier: Str, last: Str) {
+  require 0 < cut <= marks.size <= longest and marks[cut - 1] is ')' | ']'
+  require not earlier.bytes.has(marks[cut - 1]) and not last.bytes.has(marks[cut - 1])
+  claim ends_with_words(marks[cut..], earlier, last) == ends_with_words(marks, earlier, last)
 }
 
 pub proof fn list_ignores_earlier(marks: [u8], place: Place, cut: Int, size_count: Size) {
@@ -113,7 +139,8 @@ pub proof fn list_ignores_earlier(marks: [u8], place: Place, cut: Int, size_coun
 // Nothing from the next list on matters to a unit.
 proof fn unit_ignores_later(following: [u8], cut: Int) {
   require 0 <= cut < following.size <= longest
-  require following[cut] is '0' | '.' | '(' | '[' or following[cut..] == " "
+  require following[cut] is '0' | '.' | '(' | '['
+    or space_size(following[cut..]) == following.size - cut
   claim unit_in(following[..cut]) == unit_in(following)
 }
 
@@ -123,7 +150,7 @@ pub proof fn list_ignores_later(marks: [u8], open: Int, later: Place, size_count
 
   bracket_is_read(marks, later.open, later.end, size_count)
   prove every at in later.start..later.open {
-    is_in_number(marks[at]) or (marks[at] == ' ' and at == later.open - 1)
+    is_in_number(marks[at]) or at >= later.open - space_size(marks[later.start..later.open])
   }
 
   if (place_at(marks, open, size_count) else place_at(marks[..later.start], open, size_count))
