@@ -239,7 +239,6 @@ pub proof fn other_sizes_are_unchanged(
     a.map(piece => piece.sketch_with_lead()) == b.map(piece => piece.sketch_with_lead())
   }
 
-  prove has_split_fraction(a) == has_split_fraction(b)
   prove a.map(piece => piece.text_for(other)) == b.map(piece => piece.text_for(other))
   prove a.filter_map(piece => piece.problem_for(other, count))
     == b.filter_map(piece => piece.problem_for(other, count))

@@ -100,15 +100,12 @@ proof fn lead_ignores_earlier(before: [u8], cut: Int, unit: Unit) {
   prove space_size(before[cut..]) == space_size(before)
 
   stem = before[..before.size - space_size(before)]
-  prove number_size(stem[cut..]) == number_size(stem)
   need_ignores_earlier(stem[..stem.size - number_size(stem)], cut)
 }
 
 proof fn need_ignores_earlier(marks: [u8], cut: Int) {
   require 0 < cut <= marks.size <= longest and marks[cut - 1] is ')' | ']'
   claim needs_number(marks[cut..]) == needs_number(marks)
-
-  prove space_size(marks[cut..]) == space_size(marks)
 
   stem = marks[..marks.size - space_size(marks)]
   words_ignore_earlier(stem, cut, "0", "-")
