@@ -58,7 +58,7 @@ pub fn follows_number(line: Str) -> Bool {
 }
 
 // "k2 (40, 42) sts" is a stitch and a written count only at a row's end. Anywhere else, the 2 is
-// the first size's number, and the list has one too many.
+// the first size's number, and the list has one too many. So it has in a line that's just a "co40".
 pub fn has_misplaced_count(line: Str) -> Bool {
   note = line.bytes.find_or_end('#')
   for at, mark in line.bytes {
