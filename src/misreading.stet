@@ -29,9 +29,13 @@ pub fn sketch(text: Str) -> Text {
 const numerals = ascii_set("0F/")
 
 // Whether a list comes just after the likes of "14-1/2" or "2 ½", so that the other sizes would get
-// the 14 or the 2. This sketch has each list's first number too, if that's before the bracket.
+// the 14 or the 2.
 pub fn has_split_fraction(line: Str) -> Bool {
-  line.cut_last(list_mark).0.split(list_mark).any(before => ends_in_split_fraction(before))
+  for at, mark in line.bytes {
+    if mark == list_mark and ends_in_split_fraction(line[..at]) { return true }
+  }
+
+  false
 }
 
 fn ends_in_split_fraction(before: Str) -> Bool {

@@ -119,9 +119,10 @@ pub fn line_for(pieces: [Piece], size: Size, size_count: Size) -> SizedLine {
 }
 
 fn problem_in(pieces: [Piece], size: Size, size_count: Size) -> Problem? {
-  if has_split_fraction(pieces) { return :follows_number }
-
   sketch = pieces.map(piece => piece.sketch()).join("")
+
+  // The fraction may be the first size's number, or come before it, where deleting it would show.
+  if has_split_fraction(pieces) or misreading.has_split_fraction(sketch) { return :follows_number }
   if misreading.has_minus_sign(sketch, size_count) { return :minus_sign }
   if pieces.filter_map(piece => piece.problem_for(size, size_count)).first() is some(problem) {
     return problem

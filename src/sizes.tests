@@ -113,6 +113,12 @@ test "no size is given a part of a number that ends in a fraction" (wholes: [u8;
   }
 }
 
+test "a split fraction before the first size's number is a problem, with that number or without" {
+  before = each("bind off 2 ½1 ", "# Wind 2 1/2 ", "# Wind 2-1/2 ")
+  list = each("2(3, 4)", "2 (3, 4)", "(3, 4)", " (3, 4)")
+  expect each_size("{before}{list} times", 3).all(line => line == "follows_number")
+}
+
 test "however a list with a minus sign first is written, no size is given it" (numbers: [i8; 3]) {
   minus = each("-", "–", "\u{2212}", "\u{2011}")
   [small, medium, large] = numbers
