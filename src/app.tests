@@ -72,11 +72,13 @@ test "the space before a bracket is changed only if the other sizes need it" {
     ("# Chest:3", "\u{a0}(4, 5) cm", "# Chest:(4, 5) cm"),
     ("Cast on 3", " (4, 5)", "Cast on  (4, 5)"),
     ("k3", "(4, 5)", "k(4, 5)"),
+    ("# 2  ½", " (4, 5) cm", "# 2   (4, 5) cm"),
     ("Cast on 38", "(4, 5)", "Cast on 3(4, 5)"),
   )
   var app = editing(before + after, before.size)
   app.press(:backspace)
-  expect app.document.line() == left and app.document.caret().offset == before.size - 1
+  expect app.document.line() == left
+    and app.document.caret().offset == before.first_bytes(before.size - 1).size
 }
 
 test "a number that's cut can be put back" {

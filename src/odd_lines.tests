@@ -77,6 +77,31 @@ test "any line is explained, and if it adds up, so does its export" (choice: u8,
   }
 }
 
+// Only the size that's `edited` may differ. But a split fraction is a problem in every size, so an
+// edit to the first size that makes or mends one just leaves the others their text.
+fn expect_others_unchanged(before: Pattern, after: Pattern, edited: Size) {
+  last = before.pieces.size - 1
+  was_split = sizes.has_split_fraction(before.pieces[last])
+  is_excused = edited == 0 and was_split != sizes.has_split_fraction(after.pieces[last])
+  for size in 0..3 {
+    if size == edited { continue }
+
+    (was, now) = (before.sizes[size], after.sizes[size])
+    if is_excused {
+      expect was.lines[last].text == now.lines[last].text
+      expect (if was_split { was } else { now }).lines[last].has_problem()
+    } else {
+      expect was == now
+    }
+  }
+}
+
+test "deleting a split fraction mends every other size" {
+  (before, after) = (ending_in("# Wind 2 1/2 (3, 4) times"), ending_in("# Wind 2  (3, 4) times"))
+  expect_others_unchanged(before, after, 0)
+  expect after.sizes.map(size => size.first_problem()) == [4, none, none]
+}
+
 test "a digit that's typed on a size's number changes no other size" (choice: u8, slips: Slips) {
   line = mistyped(choice, slips)
   (pieces, before) = (sizes.split(line, 3), ending_in(line))
@@ -84,7 +109,7 @@ test "a digit that's typed on a size's number changes no other size" (choice: u8
     if not line.is_boundary(caret) { continue }
     edited = sizes.size_at(pieces, caret, 3) else continue
     after = ending_in("{line[..caret]}7{line[caret..]}")
-    expect every size in 0..3 { size == edited or after.sizes[size] == before.sizes[size] }
+    expect_others_unchanged(before, after, edited)
   }
 }
 
@@ -101,7 +126,7 @@ test "deleting the number before a bracket changes no other size" (choice: u8, s
       tail = change.text + line[change.span.end..]
     }
 
-    expect ending_in(head + tail).sizes[1..] == before.sizes[1..]
+    expect_others_unchanged(before, ending_in(head + tail), 0)
   }
 }
 

@@ -176,7 +176,8 @@ pub fn change_before_deleting(line: Str, edited: Str, start: Size, size_count: S
   if edited != line[..start] + line[lead.end..] { return none }
 
   // The second size stands for all the others.
-  if line_for(split(edited, size_count), 1, size_count) == line_for(pieces, 1, size_count) {
+  if line_for(split(edited, size_count), 1, size_count).text
+      == line_for(pieces, 1, size_count).text {
     return none
   }
 
