@@ -93,9 +93,8 @@ pub proof fn retyping_keeps_other_sizes(
   count = was.sizes.size
   prove naming_in(a) == naming_in(b)
   prove naming_in(a).line != line
-  prove sizes.split(a[line], count) returns _ and sizes.split(b[line], count) returns _
-  prove identical(was.pieces[line], sizes.split(a[line], count))
-  prove identical(now.pieces[line], sizes.split(b[line], count))
+  line_is_split(was, a, line)
+  line_is_split(now, b, line)
   size_gets_line(was, a, other, line)
   size_gets_line(now, b, other, line)
   sizes.retyping_keeps_other_lines(a[line], in_a, b[line], in_b, edited, other, count)
