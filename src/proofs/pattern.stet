@@ -32,6 +32,7 @@ proof fn size_gets_line(pattern: Pattern, lines: [Str], size: Size, line: Size) 
   require is_pattern_of(pattern, lines) and size < pattern.sizes.size and line < lines.size
   claim sizes.line_for(pattern.pieces[line], size, pattern.sizes.size) returns _
 
+  // Reading the size picked its numbers from every line. Without these steps, the search is long.
   naming = naming_in(lines)
   prove naming.read_size(pattern.pieces, size) returns _
   prove pattern.sizes.size == naming.names.size
@@ -42,6 +43,4 @@ proof fn line_is_split(pattern: Pattern, lines: [Str], line: Size) {
   require is_pattern_of(pattern, lines) and line < lines.size and naming_in(lines).line != line
   claim sizes.split(lines[line], pattern.sizes.size) returns _
   claim identical(pattern.pieces[line], sizes.split(lines[line], pattern.sizes.size))
-
-  prove naming_in(lines).split(lines[line], line) returns _
 }
