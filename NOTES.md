@@ -33,6 +33,7 @@
 16. A number of times in an export is right for that size, every time that its row is worked, and
     wherever its pattern lets the knitter stop.
 17. After a turn, markers come in the order that the knitter meets them.
+18. No export has part of another size's number, outside README.md's limits.
 
 ## Other rules
 - A short row may leave stitches unworked, but can't use more than there are.
