@@ -1,20 +1,16 @@
 # Notes
 
-## Open questions about the spec
-1. Should a row that places markers have to say its side, if a length with no markers has left either
-   side facing? Today it needn't, and is counted on the side that the repeat began on. If a round or a
-   length then goes by the sides, the markers could be either way round. The export gives no numbers of
-   times that rest on that (rule 16), but its counts and the sections are for the one side.
-
 ## Rules that must always hold
 1. A full row is accepted only if it uses exactly the stitches that the row before left, in every
    size. A row that does so is never refused, unless it has a problem at a marker or is beyond the
    limits for markers.
-2. When a repeat doesn't divide evenly, I'm told the true remainder, and the counts I'm offered are
-   the nearest that work.
+2. When a repeat doesn't divide evenly, in a whole row or at a marker, I'm told the true remainder, and
+   the counts that I'm offered are the nearest at which it comes out even.
 3. Editing one size's number never changes another size's counts, chart or exported pattern. The one
    exception is that a first size's number such as `14-1/2` is a problem in every size until it's mended.
-4. An exported pattern adds up, and knits the same as that size of my pattern.
+4. An exported pattern adds up, and knits the same as that size of my pattern, with the same stitches
+   between the same markers. A number of times in it is right every time that its row is worked, and
+   wherever the pattern lets the knitter stop.
 5. A line that the editor can't understand is pointed out, and never skipped.
 6. What I've typed isn't lost without my say.
 7. For any size of an uneven row, I can read its remainder and nearest counts in full by choosing
@@ -23,100 +19,99 @@
    I chose.
 9. In my pattern and in its exports, a lone step that runs to the end, "to last" or to a marker after
    other steps is always marked off, unless it's a numberless k, p, sl or bo.
-10. After a length that adds up, the margin's count is right wherever the line lets the knitter stop.
+10. After a line that adds up, the margin's count is right, and every stitch and marker is where a knitter
+    who followed it would have it, wherever a length lets them stop. After a turn, markers come in the
+    order that the knitter meets them.
 11. An export's key explains every stitch and way of working that its rows use.
-12. After a line that adds up, every stitch and marker is where a knitter who followed it would have it.
-13. A remainder at a marker is true, and the counts that I'm offered are the nearest at which that part
-    comes out even.
-14. An export leaves the same stitches between the same markers as its size does.
-15. No number freezes the editor.
-16. A number of times in an export is right for that size, every time that its row is worked, and
-    wherever its pattern lets the knitter stop.
-17. After a turn, markers come in the order that the knitter meets them.
-18. No export has part of another size's number, outside README.md's limits.
+12. No number freezes the editor.
+13. No export has part of another size's number, outside README.md's limits.
 
 ## Other rules
-- A short row may leave stitches unworked, but can't use more than there are.
-- `k` or `p` with no number is one stitch, or the whole row if it's the only step, as in `knit, turn`.
-  After other steps, it can't come just before a turn.
-- Sizes are written as `40 (44, 48)`, `40 [44, 48]` or `[40, 44, 48]`. A bracket that holds only
-  numbers is for sizes, and any other is a repeat.
-- `(k1, p1) 3 times` is worked 3 times in all. After the word "repeat" the number counts further
-  times, with or without "more".
-- Every line is an instruction or a `#` note. Any other prose is a problem.
-- A list needs one number for each size. A lone number in brackets is left as text, unless there are
-  two sizes, or it follows a number in a pattern with several.
+### Sizes
+- Sizes are also written as `40 [44, 48]` or `[40, 44, 48]`. A bracket that holds only numbers is for
+  sizes, and any other is a repeat. In and around it, a tab, a no-break space or a thin space is a space.
+- A list needs one number for each size, and one that's deleted is a problem for its size alone. A lone
+  number in brackets is left as text, unless there are two sizes, or it follows a number in a pattern with
+  several.
 - A list can't come straight after another number, unless it counts times or stitches. So
-  `4 1/2 (5, 6) in` and `1,200 (900, 950) m` are problems, and need `4½` or `4.5`, and `1200`. A
-  fraction after a whole number and a space or hyphen is a problem in every size, whatever it counts.
-- A minus sign on a list's first number is a problem in every size. A dash isn't one if it's joined to
-  the word or number before it, has a space after it, or is in a range of rows or before a written count.
-  `-[2, 4, 6]` gives every size the sign.
+  `1,200 (900, 950) m` is a problem, and needs `1200`. A split fraction is one whatever it counts.
+- A dash isn't a minus sign if it's an em dash, is joined to the word or number before it, has a space after
+  it, or is in a range of rows or before a written count. `-[2, 4, 6]` gives every size the sign.
 - At a row's end, after a space and a stitch that's joined to its number, a number for every size and
-  then "sts" is the written count, as in `k2 (40, 42, 44) sts`. Anywhere else, it's one number too many.
-- In and around a list, a tab, a no-break space or a thin space counts as a space.
-- A number that's deleted is a problem for its size alone.
+  then "sts" is the written count. Anywhere else, it's one number too many.
 - A row's number, or one that's joined to a stitch, is never a number of times. So in
   `Repeat rows 1-2 (4, 5) more times` and `k2 (4, 5) times`, the first size's number is missing.
 - A pattern with no `Sizes:` line has one size. Size names have to differ in more than case and
   punctuation, since they name files. If two don't, neither size is exported.
-- One part of a row, at most, runs "to end" or "to last", and it may fit no times, as may a part that
-  runs to a marker. As a step, `m` with no number is a problem, as in `sl m`.
-- The first step inside a bracket can run to a marker with no brackets of its own.
-- A row numbers the markers that are on the left needle as it begins, from 1. That includes those it
-  removes, and not those it places. The counts that it offers are for the stitches as it found them.
-- 0 is offered for a section, unless that would empty the needles. No count is offered for a part that
-  follows another to the same marker, as none would change its remainder.
-- If a row works to a marker and then ends in fixed steps that are uneven, the counts are for the
-  stitches beyond that marker. A row that works to none is explained by its total.
-- A line's first problem is the first that a knitter meets. So `k2tog to end` spans a marker before it
-  has a stitch left over.
-- A problem at a marker in a `Repeat` line always names its pass, as "in repeat 1".
-- A marker stays when the stitches beside it are bound off. A wrong written count doesn't lose it.
+
+### Rows
+- Every line is an instruction or a `#` note. Any other prose is a problem.
+- `k` or `p` with no number is one stitch, or the whole row if it's the only step, as in `knit, turn`.
+  After other steps, it can't come just before a turn. `m` with no number is a problem, as in `sl m`.
+- `(k1, p1) 3 times` is worked 3 times in all. After the word "repeat" the number counts further
+  times, with or without "more".
+- One part of a row, at most, runs "to end" or "to last". It may fit no times, as may a part that runs to
+  a marker. The first step inside a bracket can run to a marker with no brackets of its own.
 - A stitch of your own can't take a standard name, such as `rm`, or a word such as `turn`, `rep` or `row`.
   If it's defined again, later lines and the export's key take the new definition.
 - `psso` passes the latest slipped stitch that has another stitch after it. `p2sso` needs its two
   to be written as `sl2`, and a second `psso` needs a `sl1` of its own.
 - `bo3` uses 3 stitches and makes none. The stitch that's then on the right needle counts as the
   first of the next step.
-- After a short row, the next row starts on the stitches just worked. The margin and a written count
-  are for all the stitches on both needles.
+- A short row may leave stitches unworked, but can't use more than there are. The next row starts on the
+  stitches just worked. The margin and a written count are for all the stitches on both needles.
 - A `Cast on` line starts a new piece, so the last has to end in `Bind off`, `Fasten off` or `Hold`.
   Within a row, `co5` adds stitches.
-- `Repeat rows` takes the latest rows with those numbers, which must be in order, with nothing
-  knitted between them. It never takes rounds, and `Repeat rounds` never takes rows.
+
+### Repeated rows
+- `Repeat rows` takes the latest rows with those numbers, as they were read there. They must be in order,
+  with nothing knitted between them. It never takes rounds, and `Repeat rounds` never takes rows.
 - A whole pass of rows that are repeated to a length mustn't change the count, and if it does, that's
   what is explained. A length may say what's measured, from where, and that it ends on a side or on
-  the repeat's last row. Any other words are a problem.
+  the repeat's last row. Any other words are a problem, and so is a fraction such as ⅕, which isn't in
+  halves, thirds, quarters or eighths.
 - A length straight after a short row is refused, and asks for a full row first, unless a pass leaves
   the needles as they were. After a full row, it's refused if its last row leaves stitches unworked.
-- Repeated rows take turns, whatever their `(RS)` or `(WS)`, and so do rounds that end in a turn.
-  Repeated full rounds keep their own side and leave it facing, even in a length that ends on a side.
-- After a length that can leave either side facing, with no markers, an unmarked row is charted and
-  counted on the side that the repeat began on.
-- With markers, a round that ends in a turn counts as a row, both in a length and in a `Repeat` just
-  after one, since it takes turns. So the side is asked for whenever either can be facing.
-- A line that a size works no times neither needs the side after a length nor gives it.
+
+### Sides
+- A piece's first row, and every round, is on the right side unless it's marked `(WS)`. From there, rows
+  take turns, and a line that a size works no times neither needs a side nor gives one. In a repeat, they
+  take turns from the side that's facing as it begins, so if they're odd in number, each can fall on either
+  side. A repeated round that ends in a turn takes turns too, but counts as on its own side when a length
+  ends on one. With markers, the side is then asked for whenever either can be facing. Unmarked rows take
+  their turns from the latest label, even one that worked back over a short row, and with markers, so must
+  marked rows.
+
+### Markers
+- A row numbers the markers that are on the left needle as it begins, from 1. That includes those it
+  removes, and not those it places. The counts that it offers are for the stitches as it found them.
+- 0 is offered for a section, unless that would empty the needles. No count is offered for a part that
+  follows another to the same marker, as none would change its remainder.
+- A row that works to no marker is explained by its total.
+- A marker stays when the stitches beside it are bound off. A wrong written count doesn't lose it.
 - A length that ends on a side may move a marker, if it's back wherever the knitter can stop.
-- While stitches are unworked, a row works back over the markers whatever its label says. Unmarked rows
-  then take turns from that one, and with markers, so must marked rows.
-- When a length ends on a side, its rows take turns, from the side that faces me as it begins. So if
-  they're odd in number, each can fall on either side. Its rounds are on the right side unless they're
-  marked `(WS)`.
+
+### Problems
+- A line's first problem is the first that a knitter meets. So `k2tog to end` spans a marker before it
+  has a stitch left over.
+- With markers, a row's problem in a `Repeat` line always names its pass, as "in repeat 1".
 - After an uneven row with no markers, counting goes on with its left-over stitches carried along.
-  After one with markers, a problem at a marker, a line that can't be read, or a range or repeat that
-  goes wrong, it stops until the next cast-on.
+  After one with markers, a line that can't be read, or a range or repeat that goes wrong, it stops until
+  the next cast-on.
 - A line that can't be counted names the first that stopped the count in its piece. A cast-on that can't
   be read begins a piece too, unless a comma after its number makes it a row.
-- The first row of a piece is on the right side unless it's marked `(WS)`, and so is every round. A
-  range is charted as its first row, and a `Repeat` as a line of text.
 - Empty needles are a problem at the start of a line, but not part way through a range or a repeat.
 - Counts above 2^56 on one needle, and repeats nested about 100 deep, are reported as problems.
+
+### The screen
 - If the sizes don't fit in three quarters of the screen, the margin shows those around the chosen one.
+- A range is charted as its first row, and a `Repeat` as a line of text.
 - Only the chosen size's explanation is ever cut, and only if it overflows the panel by itself. Its
   name is then cut first.
 - While a problem is left out of the panel, so is every size that adds up, but for the chosen one.
 - Sizes with the same explanation share it, and it names as many of them as there's room for.
+
+### Exports and files
 - Export uses the text on the screen, and replaces earlier exports. A size with a problem is named
   and skipped, and its earlier export is left as it was. So is one whose file is the pattern itself.
 - A `Repeat` that a size works no times has no bearing on that size's numbers of times.
@@ -131,5 +126,4 @@
   is saved as LF.
 - If the terminal closes or a signal ends the editor, unsaved changes go to NAME.unsaved in the
   export folder, or to NAME.unsaved-2 and so on. The editor names them all when it opens the pattern.
-- If that folder can't be made or written, the editor says so as it opens, until the first key. Editing
-  and saving still work, and opening leaves nothing new on disk.
+  It warns then if that folder can't be made or written, but leaves nothing new on disk.
