@@ -1,8 +1,6 @@
-import ./pattern { Pattern }
+import ./pattern_helpers { last_line }
 
-fn last_row(text: Str) -> ChartRow? {
-  ChartRow.of(try Pattern.new(text.replace(" / ", "\n")).sizes[0].lines.last())
-}
+fn last_row(text: Str) -> ChartRow? { ChartRow.of(last_line(text)) }
 
 // Returns the last line's symbols, from left to right.
 fn symbols(text: Str) -> Text {

@@ -1,8 +1,4 @@
-// Describes the last line of a pattern whose lines are separated by " / ".
-fn last(text: Str) -> Text {
-  lines = Pattern.new(text.replace(" / ", "\n")).sizes[0].lines
-  describe(lines[lines.size - 1]) else "nothing"
-}
+import ./pattern_helpers { last, last_in_each_size }
 
 test "a row that doesn't come out even is explained" {
   expect last("co 41 / k2, (yo, k2tog) to last 2, k2")
@@ -56,12 +52,6 @@ test "a count that rests on a problem says so" {
 test "sizes that have the same remark share it, and problems come first" {
   pattern = Pattern.new("Sizes: S, M, L, XL\nCast on [4, 5, 4, 6]\nk2tog to end")
   expect remarks(pattern, 2, 3).map(remark => remark.sizes) == [[1], [3], [0, 2]]
-}
-
-// Describes the last line in each size.
-fn last_in_each_size(text: Str) -> List<Text> {
-  Pattern.new(text.replace(" / ", "\n")).sizes
-    .map(size => describe(size.lines[size.lines.size - 1]) else "nothing")
 }
 
 const asks_for_brackets =

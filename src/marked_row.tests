@@ -1,10 +1,11 @@
 import ./parse_row
+import ./pattern_helpers { with_line_breaks }
 import ./words { Words }
 
-// Works rows that are separated by " / " back and forth, from the right side of 5 | 15.
+// Works the rows back and forth, from the right side of 5 | 15.
 fn sections(rows: Str) -> List<Int> {
   var fabric = Fabric { needles: Needles { ahead: 20 }, markers: Markers { places: [5] } }
-  for text in rows.split_text(" / ") {
+  for text in with_line_breaks(rows).lines() {
     var words = Words.new(text)
     written = parse_row.parse(edit words, [])
     fabric = work(written, written.shape(), fabric).after

@@ -1,16 +1,6 @@
-import ./explain
 import ./pattern { Pattern }
+import ./pattern_helpers { described, exported, last }
 import ./simple_pattern { NotReady }
-
-// Describes each line of a pattern whose lines are separated by " / ".
-fn described(text: Str, size: Size = 0) -> List<Text> {
-  lines = Pattern.new(text.replace(" / ", "\n")).sizes[size].lines
-  lines.map(line => explain.describe(line) else "nothing")
-}
-
-fn last(text: Str, size: Size = 0) -> Text {
-  described(text, size).last() else panic("it has a line")
-}
 
 // The sections that the last line leaves, or else all that's said of it.
 fn sections(text: Str, size: Size = 0) -> Text {
@@ -142,10 +132,6 @@ test "each pass of a length can have 1,000 rows" {
   expect sections("{flat} / Rows 2-1000: knit / Repeat rows 2-1000 for 9 cm") == "5 | 15"
   huge = "Cast on 20 / Rows 1-1000000000000: knit / k5, pm, k15"
   expect last("{huge} / Repeat rows 1-1000000000000 for 9 cm") == over_limit
-}
-
-fn exported(text: Str, size: Size) -> Text {
-  simple_pattern.write(Pattern.new(text.replace(" / ", "\n")).sizes[size])
 }
 
 test "a raglan is shaped at its markers, in every size and its export" {

@@ -5,8 +5,8 @@ import ./count { Misfit }
 import ./explain
 import ./knitter { Ending, Fault, Knitter, Move, Moves, Name }
 import ./pattern { Pattern }
+import ./pattern_helpers { exported, last_line }
 import ./reading { Line }
-import ./simple_pattern
 import ./tally { RowOfPass }
 import ./typed_times { TimesWorked }
 
@@ -184,9 +184,7 @@ data Piece {
   times: TimesWorked = TimesWorked {},
 }
 
-fn Piece.read(self, text: Str) -> Line {
-  Pattern.new("{@text}\n{text}").sizes[0].lines.last() else panic("it has a line")
-}
+fn Piece.read(self, text: Str) -> Line { last_line("{@text}\n{text}") }
 
 // The line can't be begun, for this reason.
 fn Piece.expect_refusal(self, text: Str, reason: Str) {
@@ -347,7 +345,7 @@ test "sections, problems, nearest counts, charts and exports agree with a knitte
   }
 
   piece.times.expect_in_export(piece.text.lines())
-  export = Pattern.new(simple_pattern.write(Pattern.new(piece.text).sizes[0])).sizes[0]
+  export = Pattern.new(exported(piece.text)).sizes[0]
   expect export.first_problem() is none
   expect_fabric(
     export.lines.last_where(line => line.is_knitted()) else panic("it has rows"),

@@ -1,28 +1,22 @@
+import ./pattern_helpers { counts, last_line, pattern_of }
 import ./sides { Side }
 
-// Returns what each line leaves in this size.
-fn counts(lines: [Str], size: Size = 0) -> List<Int?> {
-  Pattern.new(lines.join("\n")).sizes[size].lines.map(line => line.tally.after?.total())
-}
-
-fn last_line(lines: [Str]) -> Line { Pattern.new(lines.join("\n")).sizes[0].lines[lines.size - 1] }
-
 test "every size is counted" {
-  lines = [
-    "Sizes: 32 (36, 40)",
-    "Cast on 40 (44, 48)",
-    "Row 1: k2, (yo, k2tog) to last 2, k2",
-    "Row 2: p1, p2tog 1 (2, 3) times, p to end",
-    "Row 3: k1, m1, k to last 1, m1, k1",
-    "# Keep going",
-    "Rows 4-6: k1, ssk, k to end",
-    "Repeat rows 3-5 [2, 0, 1] more times",
-    "Repeat row 6 twice",
-    "Bind off",
-  ]
-  expect counts(lines, 0) == [0, 40, 40, 39, 41, 41, 38, 38, 36, 0]
-  expect counts(lines, 2) == [0, 48, 48, 45, 47, 47, 44, 44, 42, 0]
-  expect Pattern.new(lines.join("\n")).sizes.all(size => size.first_problem() is none)
+  text = """
+    Sizes: 32 (36, 40)
+    Cast on 40 (44, 48)
+    Row 1: k2, (yo, k2tog) to last 2, k2
+    Row 2: p1, p2tog 1 (2, 3) times, p to end
+    Row 3: k1, m1, k to last 1, m1, k1
+    # Keep going
+    Rows 4-6: k1, ssk, k to end
+    Repeat rows 3-5 [2, 0, 1] more times
+    Repeat row 6 twice
+    Bind off
+    """
+  expect counts(text, 0) == [0, 40, 40, 39, 41, 41, 38, 38, 36, 0]
+  expect counts(text, 2) == [0, 48, 48, 45, 47, 47, 44, 44, 42, 0]
+  expect pattern_of(text).sizes.all(size => size.first_problem() is none)
 }
 
 test "a row can be even in one size and not in another" {
@@ -33,45 +27,49 @@ test "a row can be even in one size and not in another" {
 }
 
 test "a mistake in a note doesn't lose the count, and one in a row does" {
-  expect counts(["Sizes: S, M", "Cast on 4", "# 1 (2, 3) cm", "knit"]) == [0, 4, 4, 4]
-  expect counts(["Sizes: S, M", "Cast on 4", "k1 (2, 3)", "knit"]) == [0, 4, none, none]
+  expect counts("Sizes: S, M / Cast on 4 / # 1 (2, 3) cm / knit") == [0, 4, 4, 4]
+  expect counts("Sizes: S, M / Cast on 4 / k1 (2, 3) / knit") == [0, 4, none, none]
 }
 
 test "a stitch can be used once it's defined" {
-  expect counts(["Cast on 2", "Stitch fan: uses 1, makes 5", "fan to end"]) == [2, 2, 10]
-  expect last_line(["Cast on 2", "fan to end"]).has_problem()
+  expect counts("Cast on 2 / Stitch fan: uses 1, makes 5 / fan to end") == [2, 2, 10]
+  expect last_line("Cast on 2 / fan to end").has_problem()
 }
 
 test "a repeat takes the latest rows with its numbers" {
-  expect counts(["Cast on 9", "Row 1: kfb, k to end", "Row 1: ssk, k to end", "Repeat row 1"])
+  expect counts("Cast on 9 / Row 1: kfb, k to end / Row 1: ssk, k to end / Repeat row 1")
     == [9, 10, 9, 8]
 }
 
 test "a repeat needs its rows in succession" {
-  expect last_line(["Cast on 2", "Row 2: knit", "Repeat rows 1-2"]).meaning
+  expect last_line("Cast on 2 / Row 2: knit / Repeat rows 1-2").meaning
     == :unreadable("There's no row 1 above to repeat, or it can't be read.")
-  expect last_line([
-    "Cast on 2", "Row 1: knit", "kfb, k1", "Row 2: knit", "Repeat rows 1-2",
-  ]).meaning == :unreadable("To be repeated, row 1 has to come just before row 2.")
+  expect last_line("Cast on 2 / Row 1: knit / kfb, k1 / Row 2: knit / Repeat rows 1-2").meaning
+    == :unreadable("To be repeated, row 1 has to come just before row 2.")
 }
 
 test "the rest of a range can't come between repeated rows" {
-  expect last_line(["Cast on 2", "Rows 1-4: knit", "Row 3: purl", "Repeat rows 1-3"]).meaning
+  expect last_line("Cast on 2 / Rows 1-4: knit / Row 3: purl / Repeat rows 1-3").meaning
     == :unreadable("To be repeated, row 2 has to come just before row 3.")
 }
 
 test "rows turn the work over, and rounds don't" {
-  lines = [
-    "Cast on 2", "Row 1 (WS): purl", "Rows 2-4: knit", "Repeat row 2", "knit", "Rnd 1: knit",
-    "knit",
-  ]
-  expect Pattern.new(lines.join("\n")).sizes[0].lines.map(line => line.side)
+  text = """
+    Cast on 2
+    Row 1 (WS): purl
+    Rows 2-4: knit
+    Repeat row 2
+    knit
+    Rnd 1: knit
+    knit
+    """
+  expect pattern_of(text).sizes[0].lines.map(line => line.side)
     == [Side.right, :wrong, :right, :wrong, :right, :right, :right]
 }
 
 test "repeated rows take turns, whatever they're marked" {
-  lines = ["Cast on 2", "Row 1 (RS): knit", "Repeat row 1", "knit"]
-  expect last_line(lines).side == :right
+  text = "Cast on 2 / Row 1 (RS): knit / Repeat row 1 / knit"
+  expect last_line(text).side == :right
 }
 
 test "repeated full rounds leave their own side facing" {
@@ -83,8 +81,8 @@ test "repeated full rounds leave their own side facing" {
 }
 
 test "rows that a size doesn't work don't change the side that faces it" {
-  expect last_line(["Cast on 2", "Next 0 rows (WS): purl", "knit"]).side == :right
-  expect last_line(["Cast on 2", "knit", "Next 0 rnds: purl", "knit"]).side == :wrong
+  expect last_line("Cast on 2 / Next 0 rows (WS): purl / knit").side == :right
+  expect last_line("Cast on 2 / knit / Next 0 rnds: purl / knit").side == :wrong
 }
 
 test "any text can be read" (text: Text) {
@@ -92,34 +90,34 @@ test "any text can be read" (text: Text) {
 }
 
 test "“knit, turn” knits the whole row" {
-  expect last_line(["Cast on 40", "Row 1: knit, turn"]).tally.after?.ahead == 40
+  expect last_line("Cast on 40 / Row 1: knit, turn").tally.after?.ahead == 40
 }
 
 test "“sl m” doesn't make a stitch" {
-  expect last_line(["Cast on 40", "k10, sl m, k to end"]).tally.after?.total() != 41
+  expect last_line("Cast on 40 / k10, sl m, k to end").tally.after?.total() != 41
 }
 
 test "“Repeat rnds” passes over later rows that have the same numbers" {
-  lines = ["Cast on 40", "Rnd 1: k2tog, k to end", "Row 1: knit", "Repeat rnd 1 5 more times"]
-  expect counts(lines) == [40, 39, 39, 34]
+  text = "Cast on 40 / Rnd 1: k2tog, k to end / Row 1: knit / Repeat rnd 1 5 more times"
+  expect counts(text) == [40, 39, 39, 34]
 }
 
 test "a round isn't repeated as a row, or a row as a round" {
   (label, noun) = each(("Rnd", "row"), ("Row", "round"))
-  expect last_line(["Cast on 2", "{label} 1: knit", "Repeat {noun} 1"]).meaning
+  expect last_line("Cast on 2 / {label} 1: knit / Repeat {noun} 1").meaning
     == :unreadable("There's no {noun} 1 above to repeat, or it can't be read.")
 }
 
 test "a repeat doesn't reach past a row that has been written again" {
-  lines = [
-    "Cast on 40",
-    "Row 1: knit",
-    "Row 2: purl",
-    "Row 1: k2tog, k to end",
-    "Row 3: purl",
-    "Repeat rows 1-2 5 more times",
-  ]
-  expect last_line(lines).meaning
+  text = """
+    Cast on 40
+    Row 1: knit
+    Row 2: purl
+    Row 1: k2tog, k to end
+    Row 3: purl
+    Repeat rows 1-2 5 more times
+    """
+  expect last_line(text).meaning
     == :unreadable("There's no row 2 after the latest row 1, or it can't be read.")
 }
 
@@ -147,7 +145,7 @@ fn in_each_size(line: Str) -> List<Text> {
 
 test "a no-break space or a tab is a space" {
   space = each("\u{a0}", "\t", "\u{202f}")
-  expect List.filled_by(3, size => counts(["Sizes: S (M, L)", "Cast on 40{space}(42, 44)"], size))
+  expect List.filled_by(3, size => counts("Sizes: S (M, L) / Cast on 40{space}(42, 44)", size))
     == [[0, 40], [0, 42], [0, 44]]
   expect in_each_size("# 10{space}(12,{space}14){space}cm")
     == ["# 10{space}cm", "# 12{space}cm", "# 14{space}cm"]

@@ -1,9 +1,9 @@
 import ./instruction
-import ./pattern { Pattern }
+import ./pattern_helpers { pattern_of }
 
 // The number for each row that has a bracket.
 fn numbers(text: Str) -> List<Size?> {
-  size = Pattern.new(text.replace(" / ", "\n")).sizes[0]
+  size = pattern_of(text).sizes[0]
   expect size.first_problem() is none
 
   var found = List<Size?>()

@@ -1,5 +1,6 @@
 import ./explain
 import ./pattern { Pattern }
+import ./pattern_helpers { exported }
 import ./stitches
 
 const sleeve = """
@@ -13,8 +14,6 @@ const sleeve = """
   Bind off loosely.
 
   """
-
-fn exported(text: Str, size: Size) -> Text { write(Pattern.new(text).sizes[size]) }
 
 test "the small size leaves out what it doesn't work" {
   expect exported(sleeve, 0).lines()[..8] == [
@@ -290,7 +289,7 @@ test "an export keeps the parts that run to markers, and explains rm" {
 }
 
 fn lines_of(text: Str, size: Size = 0) -> List<Text> {
-  exported(text.replace(" / ", "\n"), size).lines().map(line => Text(line))
+  exported(text, size).lines().map(line => Text(line))
 }
 
 test "a repeat is given its number of times in each size" {

@@ -1,8 +1,8 @@
 // An export's numbers of times are checked against every knitter who could be following it,
 // wherever each has chosen to stop its lengths. The piece has 20 stitches, and one marker at most.
 import ./pattern { Pattern }
+import ./pattern_helpers { exported }
 import ./sides { Side }
-import ./simple_pattern
 
 table Steps | text: Str {
   plain     | "knit"
@@ -67,7 +67,7 @@ fn Knitter.follow(self, line: Drawn) -> List<Knitter> {
 
 // Returns the number of times for the rib on the pattern's last line, if the export gives one.
 fn exported_times(text: Str) -> Int? {
-  export = simple_pattern.write(Pattern.new(text).sizes[0])
+  export = exported(text)
   rib = export.lines()[text.count("\n")]
   if rib.contains("twice") { 2 } else if rib.contains("3 times") { 3 } else { none }
 }

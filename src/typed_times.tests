@@ -1,6 +1,5 @@
 // What both models expect of an export's numbers of times.
-import ./pattern { Pattern }
-import ./simple_pattern
+import ./pattern_helpers { exported }
 
 // The numbers of times that a knitter worked each line's "to end" part. Plain parts aren't noted.
 pub data TimesWorked { by_line: Map<Int, Set<Int>> = Map() }
@@ -24,8 +23,6 @@ pub fn TimesWorked.expect_in_export(self, lines: [Str]) {
   expect export.lines().count(line => runs_on(line))
     == typed.count(line => runs_on(line) and not line.starts_with("Next 0 "))
 }
-
-fn exported(text: Str) -> Text { simple_pattern.write(Pattern.new(text).sizes[0]) }
 
 fn runs_on(line: Str) -> Bool { line.contains(" to end") or line.contains(" to last") }
 

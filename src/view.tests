@@ -11,12 +11,20 @@ const f1 = "\x1bOP"
 const end = "\x1b[F"
 const last_line = "\x1b[1;5F"
 
+// Handles the keys that have been sent, and draws the screen.
+fn render_with(edit session: ui.Session, edit app: App, perform: fn(Command, edit App)) -> Frame {
+  session.render((edit provider) => with ui.View = edit provider { show(edit app, perform) })
+}
+
+// The same, with no files to save or export to.
+fn render(edit session: ui.Session, edit app: App) -> Frame {
+  render_with(edit session, edit app, (_, edit _app) => {})
+}
+
 fn frame_after(text: Str, keys: Str, size: (Int, Int) = (80, 24)) -> Frame {
   var app = App.new("hat.knit", text), session = ui.Session.new(size)
   session.send_keys(keys)
-  session.render((edit provider) => with ui.View = edit provider {
-    show(edit app, (_, edit _app) => {})
-  })
+  render(edit session, edit app)
 }
 
 // Returns the character under the terminal's cursor.
@@ -103,10 +111,7 @@ test "a file that has changed is overwritten only after o" {
   var app = App.new("hat.knit", ""), session = ui.Session.new((80, 24)), commands = List<Command>()
   app.dialog = :changed_on_disk
   session.send_keys(keys)
-  _ = session.render((edit provider) => with ui.View = edit provider {
-    show(edit app, (command, edit _app) => commands.push(command))
-  })
-
+  _ = render_with(edit session, edit app, (command, edit _app) => commands.push(command))
   expect commands == if keys == "o" { [Command.overwrite] } else { [] }
 }
 
@@ -172,10 +177,7 @@ test "any keys can be typed on any screen" (keys: Keys, columns: u8, rows: u8) {
   var app = App.new("hat.knit", cowl), session = ui.Session.new((columns % 100, rows % 30))
   for key in keys {
     session.send_keys(typed[key % typed.size])
-    _ = session.render((edit provider) => with ui.View = edit provider {
-      show(edit app, (_, edit _app) => {})
-    })
-
+    _ = render(edit session, edit app)
     expect app.size < app.pattern.sizes.size
   }
 }
@@ -325,10 +327,7 @@ fn check_each_size(text: Str, screen: (Int, Int)) {
   problems = all.filter(size => pattern.sizes[size].lines[line].has_problem())
   session.send_keys(last_line)
   for chosen in all {
-    panel = Panel.of(session.render((edit provider) => with ui.View = edit provider {
-      show(edit app, (_, edit _app) => {})
-    }))
-
+    panel = Panel.of(render(edit session, edit app))
     explained = panel.explained(pattern, line)
     expect explained.has(chosen)
     expect panel.says_some_are_left_out() == (explained.size < all.size)
@@ -419,10 +418,11 @@ test "the panel is shared out again when the screen shrinks, or a long notice ta
   for (screen, keys, room_for) in steps {
     session.resize(screen)
     session.send_keys(keys)
-    panel = Panel.of(session.render((edit provider) => with ui.View = edit provider {
-      show(edit app, (_, edit current) => current.notice = Notice { text: "word ".repeat(70) })
-    }))
-
+    panel = Panel.of(
+      render_with(edit session, edit app, (_, edit current) => current.notice = Notice {
+        text: "word ".repeat(70),
+      })
+    )
     expect panel.explained(app.pattern, 2).size == room_for
     expect panel.says_some_are_left_out() == (room_for < 9)
   }

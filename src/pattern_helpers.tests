@@ -1,0 +1,36 @@
+// Helpers for tests that write a whole pattern on one line, with " / " between its lines.
+import ./explain
+import ./pattern { Pattern }
+import ./reading { Line }
+import ./simple_pattern
+
+pub fn with_line_breaks(text: Str) -> Text { text.replace(" / ", "\n") }
+
+pub fn pattern_of(text: Str) -> Pattern { Pattern.new(with_line_breaks(text)) }
+
+pub fn last_line(text: Str, size: Size = 0) -> Line {
+  pattern_of(text).sizes[size].lines.last() else panic("every pattern has a line")
+}
+
+// The stitches that each line leaves.
+pub fn counts(text: Str, size: Size = 0) -> List<Int?> {
+  pattern_of(text).sizes[size].lines.map(line => line.tally.after?.total())
+}
+
+// What the editor says of each line.
+pub fn described(text: Str, size: Size = 0) -> List<Text> {
+  pattern_of(text).sizes[size].lines.map(line => explain.describe(line) else "nothing")
+}
+
+// What it says of the last line.
+pub fn last(text: Str, size: Size = 0) -> Text {
+  explain.describe(last_line(text, size)) else "nothing"
+}
+
+pub fn last_in_each_size(text: Str) -> List<Text> {
+  List.filled_by(pattern_of(text).sizes.size, size => last(text, size))
+}
+
+pub fn exported(text: Str, size: Size = 0) -> Text {
+  simple_pattern.write(pattern_of(text).sizes[size])
+}
