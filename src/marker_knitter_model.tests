@@ -1,5 +1,5 @@
-// A knitter who moves one stitch or marker at a time from one needle to the other, and shares no
-// code or table with the program. marker_model.tests compares the two.
+// A model knitter, who moves one stitch or marker at a time from one needle to the other, and
+// shares no code or table with the program. markers_against_model.tests compares the two.
 
 pub table Name | text: Str           | takes: Int | gives: Int {
   k            | "k1"                | 1          | 1

@@ -1,14 +1,14 @@
-// Generated patterns with markers are checked against the knitter in knitter.tests. A line that has
-// a problem is checked and then dropped, so that later lines still get counted.
+// Generated patterns with markers are checked against the knitter in marker_knitter_model.tests. A
+// line that has a problem is checked and then dropped, so that later lines still get counted.
 import ./chart { ChartRow }
 import ./count { Misfit }
 import ./explain
-import ./knitter { Ending, Fault, Knitter, Move, Moves, Name }
+import ./export_times_helpers { TimesWorked }
+import ./marker_knitter_model { Ending, Fault, Knitter, Move, Moves, Name }
 import ./pattern { Pattern }
 import ./pattern_helpers { exported, last_line }
 import ./reading { Line }
 import ./tally { RowOfPass }
-import ./typed_times { TimesWorked }
 
 type Few = Int where 0 <= it <= 3
 type Names = List<Name> where 1 <= it.size <= 2

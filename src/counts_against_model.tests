@@ -1,11 +1,11 @@
-// Generated patterns are checked against a knitter who works one stitch at a time. The knitter
-// shares no code or table with the program.
+// Generated patterns with no markers are checked against a model knitter, who works one stitch at a
+// time, and shares no code or table with the program.
 import ./chart { ChartRow }
 import ./count { Misfit, Needles }
+import ./export_times_helpers { TimesWorked }
 import ./pattern { Pattern, SizedPattern }
 import ./reading { Line }
 import ./simple_pattern
-import ./typed_times { TimesWorked }
 
 table Name | takes: Int | gives: Int {
   k        | 1          | 1

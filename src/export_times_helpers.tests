@@ -1,4 +1,4 @@
-// What both models expect of an export's numbers of times.
+// Helps counts_against_model and markers_against_model to check an export's numbers of times.
 import ./pattern_helpers { exported }
 
 // The numbers of times that a knitter worked each line's "to end" part. Plain parts aren't noted.
