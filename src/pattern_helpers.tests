@@ -1,8 +1,10 @@
-// Helpers for tests that write a whole pattern on one line, with " / " between its lines.
+// Helpers for tests that read patterns. A whole pattern can be written on one line, with " / "
+// between its lines.
 import ./explain
 import ./pattern { Pattern }
 import ./reading { Line }
 import ./simple_pattern
+import ./sizes { line_for, split }
 
 pub fn with_line_breaks(text: Str) -> Text { text.replace(" / ", "\n") }
 
@@ -33,4 +35,12 @@ pub fn last_in_each_size(text: Str) -> List<Text> {
 
 pub fn exported(text: Str, size: Size = 0) -> Text {
   simple_pattern.write(pattern_of(text).sizes[size])
+}
+
+// Each size's text for one line, which may have a " / " of its own, or else its problem's name.
+pub fn each_size(line: Str, size_count: Size) -> List<Text> {
+  List.filled_by(size_count, size => {
+    sized = line_for(split(line, size_count), size, size_count)
+    if sized.problem is some(problem) { "{problem}" } else { sized.text }
+  })
 }

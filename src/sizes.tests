@@ -1,9 +1,4 @@
-fn each_size(line: Str, size_count: Size) -> List<Text> {
-  List.filled_by(size_count, size => {
-    sized = line_for(split(line, size_count), size, size_count)
-    if sized.problem is some(problem) { "{problem}" } else { sized.text }
-  })
-}
+import ./pattern_helpers { each_size }
 
 test "each way of writing a list is read" {
   line =
@@ -82,74 +77,6 @@ test "every fraction is a part of a number" {
     expect each_size("# 1{fraction} (2{fraction}, 7/2) in", 3)
       == ["# 1{fraction} in", "# 2{fraction} in", "# 7/2 in"]
   }
-}
-
-test "however a measurement is written, each size gets its own, or else none does" (
-  wholes: [u8; 3],
-) {
-  forms = ["", ".5", "½", " ½", " 1/2", " 15/16", ",5", ",200", " 200"]
-  (first, rest) = (each(forms), each(forms))
-  numbers = List.filled_by(3, size => "{wholes[size]}{if size == 0 { first } else { rest }}")
-  (before, after) =
-    each(("Repeat row 1 for ", " in"), ("# Yarn: ", " m"), ("# Chest ", ""), ("# Cut ", " strands"))
-  pieces = split("{before}{numbers[0]} ({numbers[1]}, {numbers[2]}){after}", 3)
-  lines = List.filled_by(3, size => line_for(pieces, size, 3))
-  if lines.any(line => line.problem is none) or not (first.has(' ') or (first + rest).has(',')) {
-    expect lines
-      == numbers.map(number => SizedLine { text: before + number + after, problem: none })
-  }
-}
-
-test "no size is given a part of a number that ends in a fraction" (wholes: [u8; 3]) {
-  link = each("", " ", "  ", "\u{a0}", "-", "–", "\u{2011}")
-  fraction = each("½", "⅜", "1/2", "15/16", "1/", "1\u{2044}2", "1\u{2215}2", "1\u{ff0f}2")
-  (gap, after) = (each("", " "), each("", " in", " sts", " stripes", " times", " more times"))
-  [small, medium, large] = wholes
-  lines = each_size("# {small}{link}{fraction}{gap}({medium}, {large}){after}", 3)
-  if link.is_empty() {
-    expect lines == ["# {small}{fraction}{after}", "# {medium}{after}", "# {large}{after}"]
-  } else {
-    expect lines.all(line => line == "follows_number")
-  }
-}
-
-test "a split fraction before the first size's number is a problem, with that number or without" {
-  before = each("bind off 2 ½1 ", "# Wind 2 1/2 ", "# Wind 2-1/2 ")
-  list = each("2(3, 4)", "2 (3, 4)", "(3, 4)", " (3, 4)")
-  expect each_size("{before}{list} times", 3).all(line => line == "follows_number")
-}
-
-test "however a list with a minus sign first is written, no size is given it" (numbers: [i8; 3]) {
-  minus = each("-", "–", "\u{2212}", "\u{2011}")
-  [small, medium, large] = numbers
-  (first, rest) = ("{minus}{Int(small).abs()}", "{medium}, {large}".replace("-", minus))
-  list = each("{first} ({rest})", "{first}.5[{rest}]", "[{first}, {rest}]")
-  before = each("#", "# Ease: ", "# Ease:", "# Size 2 ", "# (", "# \"", "# 1 (2, 3) in/", "# ≈")
-  after = each("", " cm", " sts", " times", " rows")
-  expect each_size(before + list + after, 3).all(line => line == "minus_sign")
-}
-
-// A dot that touches the second list is its decimal point, as in ".5 (1)".
-test "whatever comes between two lists is in every size's line" (numbers: [u8; 4]) {
-  unit = each("", "cm", " in", "\"", "”", "“", "\u{2033}", "\u{2032}", "''", "’’")
-  between = unit + each(
-    "/",
-    "\u{2044}",
-    "\u{2215}",
-    "\u{ff0f}",
-    " / ",
-    "./",
-    ". ",
-    ", ",
-    "; ",
-    ":",
-    "-",
-    " x ",
-    "×",
-    " or ",
-  )
-  [a, b, c, d] = numbers
-  expect each_size("# {a} ({b}){between}{c} ({d})", 2) == ["# {a}{between}{c}", "# {b}{between}{d}"]
 }
 
 type Number = u16?
