@@ -29,6 +29,8 @@ test "other problems are explained" {
   expect last("co 6 / Rows 1-99: kfb across") == "The count is too large to work out."
   expect last("co 6 / (k9999999999) 9999999999 times") == "These numbers are too large to count."
   expect last("(".repeat(200)) == "There are too many repeats inside one another."
+  expect last("Cast on 40 (44, 48)")
+    == "A list has 3 numbers. Name the sizes first, as in “Sizes: S (M, L)”."
   expect last("co 6 / yo") == "Uses 0 of 6 sts: 6 left over."
 }
 

@@ -70,6 +70,14 @@ test "an export never replaces the pattern itself" {
     == "Not exported: S (its file is this pattern). Exported hat-M.txt to this folder."
 }
 
+test "an export is named by what comes before the last dot in the pattern's name" {
+  io.save("Sweater v1.5", "Cast on 2")
+  files = Files.new("Sweater v1.5", ".")
+  var app = files.open()
+  files.export_sizes(edit app)
+  expect Fs.files.has("Sweater v1-One-size.txt")
+}
+
 fn everything_on_disk() -> List<Text> { io.walk(".", _ => true).map(entry => entry.path.display()) }
 
 test "opening warns just when a rescue would fail, and leaves nothing new" {

@@ -1,5 +1,5 @@
 import ./pattern { Pattern }
-import ./pattern_helpers { described, exported, last }
+import ./pattern_helpers { described, exported, last, pattern_of }
 import ./simple_pattern { NotReady }
 
 // The sections that the last line leaves, or else all that's said of it.
@@ -54,6 +54,13 @@ test "a round with fixed numbers misses its marker when it's repeated" {
   early = "“sm” comes early: marker 1 is 1 st further on."
   expect last("{round} / Rnd 2: {steps} / Repeat rnd 2 twice") == "At round 2, in repeat 1: {early}"
   expect last("{round} / Rnds 2-5: {steps}") == "At round 3: {early}"
+}
+
+test "an uneven row in a repeat's first pass names that pass only if there are markers" {
+  repeat = "Rnd 2: bo1, k19 / Repeat rnd 2"
+  short = "Needs 20 sts but has 19: 1 short. 20 would work."
+  expect last("{round} / {repeat}") == "At round 2, in repeat 1: {short}"
+  expect last("Cast on 20 / {repeat}") == "At round 2: {short}"
 }
 
 test "the wrong side meets the markers in reverse" {
@@ -311,4 +318,19 @@ test "a length of short rows stops on the side that the next row is marked with"
   expect last("{start} / knit") == asks_for_side
   expect sections("{start} / Row 4 (RS): k to m, m1, sm, k to end") == "2 | 7 | 12"
   expect sections("{start} / Row 4 (WS): k to m, m1, sm, k to end") == "2 | 6 | 13"
+}
+
+test "a round that ends in a turn counts as a row, in a length and in a repeat after it" {
+  text = "Cast on 20 / Rnd 1: k8, pm, k to end / Rnd 2: k to end, turn / Repeat rnd 2 for 10 cm"
+    + " / Repeat rnd 2"
+  expect last(text) == "At round 2, in repeat 1: {asks_for_side}"
+  expect pattern_of(text.replace(", turn", "")).problem_lines().is_empty()
+}
+
+test "a row that places markers after a length needn't say its side" {
+  text = "Cast on 20 / Row 1: knit / Repeat row 1 for 5 cm / Row 2: k8, pm, k to end"
+    + " / Rnd 3: k2tog to m, k to end / Rnd 4: (k1, p1) to end"
+  expect exported(text).lines()[5] == "Rnd 4: (k1, p1) to end (14 sts)"
+  expect exported(text.replace("Row 2", "Row 2 (RS)")).lines()[5]
+    == "Rnd 4: (k1, p1) 8 times (16 sts)"
 }

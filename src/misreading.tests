@@ -28,6 +28,22 @@ test "a slash after an inch mark comes between two measurements" {
     == ["# 4\u{2033}/10 cm", "# 5\u{2033}/13 cm", "# 6\u{2033}/15 cm"]
 }
 
+test "a list can have fractions and inch marks that a length can't" {
+  expect in_each_size("# 4⅕ (5, 6) in") == ["# 4⅕ in", "# 5 in", "# 6 in"]
+
+  fifths = in_each_size("Repeat row 1 for 4⅕ (5, 6) in")
+  expect fifths[0].starts_with("Give a length")
+  expect fifths[1..] == ["Repeat row 1 for 5 in", "Repeat row 1 for 6 in"]
+
+  expect Pattern.new("{three_sizes}Repeat row 1 for 4 (5, 6)”").problem_lines().is_empty()
+  expect in_each_size("Repeat row 1 for 4 (5, 6)\u{2033}")
+    .all(said => said.starts_with("Give a length"))
+}
+
+test "a slash after a percent sign is a part of the next number, as README.md's limits say" {
+  expect in_each_size("# 4 (5, 6)%/10 (13, 15)")[1] == "# 5%13"
+}
+
 test "a fraction after a whole number is a problem in every size, whatever follows its list" {
   line = each(
     "Repeat row 1 for 14-1/2 (16, 18) in",
@@ -51,6 +67,7 @@ test "a minus sign on the first size's number is a problem in every size" {
   line = each(
     "# Ease: -2 (0, 2) cm",
     "# Ease: -2 (-1, 0) cm",
+    "# Chest –40 (44, 48)",
     "# Ease: [-2, 0, 2] cm",
     "# Bust 80 (90, 100) -2 (0, 2) cm",
     "Row 2: knit  # -2 (0, 2) sts",
@@ -59,12 +76,19 @@ test "a minus sign on the first size's number is a problem in every size" {
   expect in_each_size(line).all(said => said.starts_with("A list can't begin with a minus sign."))
 }
 
+test "a split fraction is pointed out before a minus sign, and that before too few numbers" {
+  expect in_each_size("# Ease: -2 1/2 (0) cm")
+    .all(said => said.starts_with("A list follows another"))
+  expect in_each_size("# Ease: -2 (0) cm").all(said => said.starts_with("A list can't begin with"))
+}
+
 test "a dash that's no minus sign stays as it is" {
   (line, medium) = each(
     ("Rows 2 -10 (12, 14): knit", "Rows 2 -12: knit"),
     ("# Rnds 2 (3, 4) –10 (12, 14)", "# Rnds 3 –12"),
     ("k to end -20 (20, 20) sts", "k to end -20 sts"),
     ("# Chest - 40 (44, 48)", "# Chest - 44"),
+    ("# Chest —40 (44, 48)", "# Chest —44"),
     ("# Within +/-2 (3, 4) cm", "# Within +/-3 cm"),
     ("# Ease: -[2, 4, 6] cm", "# Ease: -4 cm"),
     ("# Ease: -2 cm, or 3 (4, 5) in", "# Ease: -2 cm, or 4 in"),

@@ -1,6 +1,6 @@
 import ./explain
 import ./pattern { Pattern }
-import ./pattern_helpers { exported }
+import ./pattern_helpers { counts, exported }
 import ./stitches
 
 const sleeve = """
@@ -249,6 +249,13 @@ test "a stitch of the pattern's own is explained, even with no note or with a ma
   text = "Stitch tbl: uses 1, makes 2\nco 2\nk1 tbl, tbl"
   expect exported(text, 0)
     .ends_with("# k: knit\n# tbl: uses 1, makes 2\n# tbl: through the back loop\n")
+}
+
+test "a stitch that's defined again keeps its count in earlier rows, but not its entry in the key" {
+  text = "Stitch fan: uses 1, makes 3  # k, yo, k / Cast on 2 / Row 1: fan, k to end"
+    + " / Stitch fan: uses 1, makes 2 / Row 2: fan, k to end / Repeat row 1"
+  expect counts(text) == [0, 2, 4, 4, 5, 7]
+  expect exported(text).ends_with("# Abbreviations\n# fan: uses 1, makes 2\n# k: knit\n")
 }
 
 test "rib without brackets is exported in no size" {

@@ -3,6 +3,7 @@ import extra/tui { Frame, Run }
 import ./app { Notice }
 import ./explain
 import ./pattern { Pattern }
+import ./pattern_helpers { with_line_breaks }
 
 const up = "\x1b[A"
 const down = "\x1b[B"
@@ -60,6 +61,16 @@ test "Ctrl-G goes to a problem, which is explained" {
   expect at_cursor(frame) == 'R'
 }
 
+test "Ctrl-G goes round the problems, and chooses a size that has each" {
+  text = with_line_breaks(
+    "Sizes: S (M) / Cast on 40 (41) / (k1, p1) to end / Bind off / Cast on 41 (40) / (k1, p1) to end"
+  )
+  (presses, line, size) = each((1, 3, "M"), (2, 6, "S"), (3, 3, "M"))
+  frame = frame_after(text, "\x07".repeat(presses))
+  expect shows(frame, "2 lines to mend")
+  expect shows(frame, "Line {line}") and shows(frame, "Chart: {size}")
+}
+
 test "the counts follow each key" {
   frame = frame_after(cowl, down + end + left.repeat(5) + "\x7f4")
   expect shows(frame, " 3  40  44  42 │") and shows(frame, "Adds up")
@@ -69,6 +80,11 @@ test "sizes that don't fit in the margin are reached by Tab" {
   text = "Sizes: A, B, C, D, E, F\nCast on [101, 102, 103, 104, 105, 106]"
   expect shows(frame_after(text, "", (30, 24)), "101  102  103  104 │")
   expect shows(frame_after(text, "\x1b[Z", (30, 24)), "103  104  105  106 │")
+}
+
+test "the margin says how many sizes it leaves out" {
+  text = frame_after("Sizes: A, B, C, D, E, F, G, H, I\nCast on 10000", "").text()
+  expect text.lines()[1].words().list().join(" ") == "A B C D E F G H │ 1 more by Tab"
 }
 
 test "the chart shows the size whose number the caret is on, or the one that Tab chose" {
@@ -95,6 +111,27 @@ test "the chart follows the caret down the pattern" {
   expect shows(frame_after(text, ""), "• │ 6") and not shows(frame_after(text, ""), "• │ 7")
   expect shows(frame_after(text, last_line), "• │ 30")
     and shows(frame_after(text, last_line), "1-2 again × 2")
+}
+
+// The rows inside the chart's border, from the top, without the stitch numbers.
+fn chart_rows(frame: Frame) -> List<Text> {
+  text = frame.text()
+  rows = text.lines()
+    .filter_map(line => line.cut_text("││").1.map(row => Text(row.trim_suffix("│").trim())))
+  rows[..rows.size - 1].filter(row => not row.is_empty())
+}
+
+test "a line with no symbols is charted in words" {
+  text = with_line_breaks(
+    "Sizes: S (M) / Cast on 6 / Rows 1-100: knit / Repeat row 100 0 (2) more times"
+      + " / Next 0 (1) rows: knit / Repeat row 100 for 5 cm"
+  )
+  (length, knit) = ("100 again, to length", "│ │ │ │ │ │")
+  expect chart_rows(frame_after(text, last_line))
+    == [length, "not worked in this size", "no repeat in this size", "{knit} 1+"]
+  expect chart_rows(frame_after(text, last_line + "\t"))
+    == [length, knit, "100 again × 2", "{knit} 1+"]
+  expect shows(frame_after(text, "\x07"), "Every row adds up, in every size.")
 }
 
 test "F1 shows the help, and keys don't reach the text behind it" {
