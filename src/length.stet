@@ -1,5 +1,6 @@
 // Reads the length in "Repeat rows 1-4 until it measures 10 cm from the edge". None of its words
 // are counted, so it can only have those that do nothing to the stitches.
+import ./alphabet { inch_marks }
 import ./parse_row
 import ./sides { Side }
 import ./words { Unreadable, Words }
@@ -9,8 +10,7 @@ const lead_in: [Str] = [
   "approx", "approximately", "at", "least", ".",
 ]
 
-const fractions: [Str] = ["¼", "½", "¾", "⅓", "⅔", "⅛", "⅜", "⅝", "⅞"]
-const units: [Str] = ["cm", "mm", "in", "inch", "inches", "\"", "”"]
+const units: List<Str> = inch_marks + ["cm", "mm", "in", "inch", "inches"]
 
 // Takes the rest of the line, after "for" or "until". `last_row` is the last that's repeated.
 // Returns the side that it ends on, if it names one.
@@ -37,7 +37,7 @@ pub fn read(edit words: Words, last_row: Size) -> Side? {
 // Reads "10 cm", "4 1/2 in" or "10-12 cm".
 fn measurement(edit words: Words) {
   var has_number = false
-  while words.sees_number() or words.sees(fractions) {
+  while words.sees_number() or words.sees_common_fraction() {
     has_number = true
     _ = words.skip()
     _ = words.eat([".", ",", "/", "-", "–", "to"])

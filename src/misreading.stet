@@ -1,6 +1,7 @@
 // Finds the lists that would be misread because of the text around them. It looks at a sketch of
 // the line, in which each list is just a mark.
 import unicode
+import ./alphabet { kind_of }
 import ./size_lists { after_stitches, unit_in }
 
 // A list that's all inside its bracket, as [40, 44] is, has the second mark.
@@ -11,15 +12,15 @@ pub const bare_list_mark = 'B'
 pub fn sketch(text: Str) -> Text {
   var sketched = ""
   for char in text.chars {
-    sketched.push_char(match char {
-      '0'..='9' => '0'
-      '¼'..='¾' | '⅐'..='⅞' => 'F'
-      '\u{2044}' | '\u{2215}' | '\u{ff0f}' => '/'
-      '\u{2010}'..='\u{2013}' | '\u{2212}' => '-'
-      '\'' | '’' | '“' | '”' | '\u{2032}' | '\u{2033}' | '°' | '%' => '"'
-      _ if char.is_space() => ' '
-      _ if char.utf8_size() > 1 and unicode.is_letter(char) => 'x'
-      else => char.lower_ascii()
+    sketched.push_char(match kind_of(char) {
+      :digit => '0'
+      :common_fraction | :rare_fraction => 'F'
+      :slash => '/'
+      :dash => '-'
+      :quote | :unit_sign => '"'
+      :space | :rare_space => ' '
+      :other if char.utf8_size() > 1 and unicode.is_letter(char) => 'x'
+      :other => char.lower_ascii()
     })
   }
 

@@ -1,5 +1,7 @@
 // Finds a line's lists of sizes, such as "40 (44, 48)". A list has to be found in the same place
 // whatever its numbers are, or one size's edit would change the text around another's number.
+import ./alphabet { Kind, inch_marks, kind_of }
+
 part proofs/size_lists
 
 // Offsets of a list. Its lead is the first size's number, if that's written before the bracket.
@@ -44,8 +46,8 @@ spec fn can_lead(before: [u8], number: [u8], gap: [u8], unit: Unit) -> Bool {
 }
 
 // Lists are found in this copy of a line, which is in lower case, and has a 0 for each byte of a
-// digit or a fraction. Fractions and decimals are for measurements in notes. Every kind of space
-// is a plain one, with a tab for each further byte that it has.
+// digit or a fraction. Fractions and decimals are for measurements in notes. A space is a plain
+// one, with a tab for each further byte that it has, so that offsets in the copy are the line's.
 pub fn outline(line: [u8]) -> List<u8> {
   claim result == outline_of(line)
 
@@ -55,55 +57,37 @@ pub fn outline(line: [u8]) -> List<u8> {
 fn mark_at(line: [u8], at: Size) -> u8 {
   require at < line.size
 
-  if line[at] == '\t' or typeset_space_size(line, at) > 0 { return ' ' }
-  if typeset_space_size(line, at - 1) > 1 or typeset_space_size(line, at - 2) > 2 { return '\t' }
-
-  if line[at].is_digit() or is_in_fraction(line, at) { '0' } else { line[at].lower_ascii() }
+  start = start_of_character(line, at)
+  match kind_at(line, start) {
+    :digit | :common_fraction | :rare_fraction => '0'
+    :slash if is_fraction_bar(line[..start]) => '0'
+    :space => if at == start { ' ' } else { '\t' }
+    :slash | :dash | :quote | :unit_sign | :rare_space | :other => line[at].lower_ascii()
+  }
 }
 
-// A slash after a word, a unit's mark or a list comes between two measurements, as in
+// A slash after a word, a quote or a list comes between two measurements, as in
 // "10 (13) cm/4 (5) in".
-fn is_fraction_bar(line: [u8], at: Size) -> Bool {
+fn is_fraction_bar(before: [u8]) -> Bool {
+  last = before.last() else return false
+  last is not 'a'..='z' | 'A'..='Z' | ')' | ']' | '.'
+    and kind_at(before, start_of_character(before, before.size - 1)) is not :quote
+}
+
+// Where the character with this byte starts. Of those that matter, none has over three bytes.
+fn start_of_character(line: [u8], at: Size) -> Size {
   require at < line.size
 
-  at > 0
-    and line[at - 1] is not 'a'..='z' | 'A'..='Z' | ')' | ']' | '.' | '"' | '\''
-    // curly quotes, primes
-    and line[..at] is not [.., 0xe2, 0x80, 0x99 | 0x9c | 0x9d | 0xb2 | 0xb3]
-}
-
-fn is_in_fraction(line: [u8], at: Size) -> Bool {
-  fraction_size(line, at) > 0 or fraction_size(line, at - 1) > 1 or fraction_size(line, at - 2) > 2
-}
-
-// The number of bytes in the fraction, or fraction's bar, that starts here, or 0 if none does.
-fn fraction_size(line: [u8], at: Int) -> Size {
-  if not 0 <= at < line.size { return 0 }
-  match line[at..] {
-    [0xc2, 0xbc..=0xbe, ..] => 2        // ¼ to ¾
-    [0xe2, 0x85, 0x90..=0x9e, ..] => 3  // ⅐ to ⅞
-    ['/', ..] if is_fraction_bar(line, at) => 1
-
-    // These are the fraction, division and full-width slashes.
-    [0xe2, 0x81, 0x84, ..] | [0xe2, 0x88, 0x95, ..] | [0xef, 0xbc, 0x8f, ..] => if is_fraction_bar(
-      line, at,
-    ) {
-      3
-    } else {
-      0
-    }
-    else => 0
+  match line[..at + 1] {
+    [.., 0xe0..=0xef, 0x80..=0xbf, 0x80..=0xbf] => at - 2
+    [.., 0xc0..=0xef, 0x80..=0xbf] => at - 1
+    else => at
   }
 }
 
-// The same, for a space that isn't ASCII.
-fn typeset_space_size(line: [u8], at: Int) -> Size {
-  if not 0 <= at < line.size { return 0 }
-  match line[at..] {
-    [0xc2, 0xa0, ..] => 2                      // no-break
-    [0xe2, 0x80, 0x80..=0x8a | 0xaf, ..] => 3  // thin, figure, narrow no-break and the like
-    else => 0
-  }
+fn kind_at(line: [u8], start: Size) -> Kind {
+  (char, _) = line.decode_char(start) else return :other
+  kind_of(char)
 }
 
 // The size of the one space that `marks` ends in, or 0 if there's none.
@@ -243,7 +227,7 @@ fn number_size(marks: [u8]) -> Size {
 // What a list's numbers count. A length may be in rows.
 pub type Unit = times | length | stitches | other
 
-const length_units: [Str] = ["cm", "mm", "in", "\"", "”", "row", "rnd", "round"]
+const length_units: List<Str> = inch_marks + ["cm", "mm", "in", "row", "rnd", "round"]
 
 pub fn unit_in(following: [u8]) -> Unit {
   word = following.trim_start()

@@ -1,4 +1,5 @@
 // Splits a line into words, numbers and punctuation, and steps through them.
+import ./alphabet
 import ./sizes { Span }
 
 // Why a line can't be understood, in words for the designer.
@@ -44,6 +45,12 @@ pub fn Words.sees(self, choices: [Str], ahead: Size = 0) -> Bool {
 
 pub fn Words.sees_number(self, ahead: Size = 0) -> Bool {
   @tokens.get(@at + ahead)?.kind == :number
+}
+
+pub fn Words.sees_common_fraction(self) -> Bool {
+  @tokens.get(@at) is some(token)
+    and token.text.decode_char(0) is some((first, _))
+    and alphabet.kind_of(first) is :common_fraction
 }
 
 // Takes one of `choices` if it comes next.
