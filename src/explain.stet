@@ -1,12 +1,12 @@
 // Puts what the count found into words for the designer.
 import ./count { Misfit, Shape }
-import ./instruction
 import ./marked_row { Mishap, max_markers }
 import ./marked_tally { max_rows }
 import ./markers { Fabric }
 import ./pattern { Pattern }
 import ./reading { Line }
 import ./row { sts }
+import ./row_words
 import ./stops { BadEnding }
 import ./tally { RowOfPass, Trouble }
 
@@ -94,7 +94,7 @@ fn describe_trouble(trouble: Trouble, line: Line) -> Text {
     :uneven(shape, stitches, misfit) => describe_misfit(shape, stitches, misfit)
     :snag(snag) => {
       pass = if snag.pass > 1 { ", in repeat {snag.pass}" } else { "" }
-      noun = instruction.row_noun(is_rounds(line))
+      noun = row_words.noun(is_rounds(line))
       "At {noun} {snag.row}{pass}: {describe_misfit(snag.shape, snag.stitches, snag.misfit)}"
     }
     :misstated(stated, actual) => "It says {sts(stated)}, but leaves {actual}."
@@ -132,7 +132,7 @@ fn describe_trouble(trouble: Trouble, line: Line) -> Text {
 
 fn describe_row(at: RowOfPass, line: Line) -> Text {
   pass = if line.meaning is :understood(:repeat(..)) { ", in repeat {at.pass}" } else { "" }
-  "At {instruction.row_noun(is_rounds(line))} {at.row}{pass}"
+  "At {row_words.noun(is_rounds(line))} {at.row}{pass}"
 }
 
 fn describe_mishap(mishap: Mishap) -> Text {
@@ -161,7 +161,7 @@ fn describe_remainder(place: Str, misfit: Misfit) -> Text {
 
 fn describe_ending(ending: BadEnding, line: Line) -> Text {
   :understood(:repeat(numbers, _, in_rounds)) = line.meaning else panic("only a length has one")
-  noun = instruction.row_noun(in_rounds)
+  noun = row_words.noun(in_rounds)
   finding = match ending {
     :nowhere => "No {noun} that's repeated is on that side."
     :wrong_stop(number, left) => {

@@ -3,6 +3,7 @@ import ./count { Effect, to_count }
 import ./length
 import ./parse_row
 import ./row { Row }
+import ./row_words
 import ./sides { Side }
 import ./stitches { Stitch }
 import ./words { Unreadable, Words }
@@ -39,13 +40,6 @@ pub type Instruction =
   | rows(Label, Row)
   | repeat(Numbers, Passes, is_rounds: Bool)
 
-const row_words: [Str] = ["row", "rows"]
-const round_words: [Str] = ["round", "rounds", "rnd", "rnds"]
-
-pub fn row_noun(is_round: Bool) -> Text {
-  if is_round { "round" } else { "row" }
-}
-
 // Returns a line's instruction, and the note that follows it, with its #.
 pub fn cut_note(line: Str) -> (Str, Str) {
   at = line.bytes.find_or_end('#')
@@ -63,7 +57,7 @@ pub fn parse(line: Str, own: [Stitch]) -> Instruction {
   if is_finish(words) { return :finish }
 
   (label_text, steps) = text.cut(':')
-  if steps is none and not words.sees(row_words) and not words.sees(round_words) {
+  if steps is none and not words.sees(row_words.all) {
     return :rows(Label {}, parse_row.parse(edit words, own))
   }
 
@@ -79,8 +73,7 @@ pub fn parse(line: Str, own: [Stitch]) -> Instruction {
 // A stitch with such a name would be misread wherever an export put it first, or out of brackets.
 fn is_reserved(name: Str) -> Bool {
   name is "stitch" | "rep" | "repeat" | "then" | "turn" | "w&t" | "psso" | "p2sso"
-    or row_words.has(name)
-    or round_words.has(name)
+    or row_words.all.has(name)
 }
 
 // Reads the rest of "Stitch nupp: uses 1, makes 1".
@@ -157,8 +150,8 @@ fn repeat(edit words: Words) -> Instruction {
 
 // Returns true for a round.
 fn eat_row_or_round(edit words: Words) -> Bool {
-  if words.eat(round_words) { return true }
-  if not words.eat(row_words) { fail words.expected("“row” or “round”") }
+  if words.eat(row_words.for_rounds) { return true }
+  if not words.eat(row_words.for_rows) { fail words.expected("“row” or “round”") }
   false
 }
 
@@ -181,7 +174,7 @@ fn parse_label(text: Str) -> Label {
   if words.eat(row_names) or words.eat_phrase(["set", "-", "up"]) {
     if words.sees_number() { label.times = words.number() }
     label.is_round = eat_row_or_round(edit words)
-  } else if words.sees(row_words) or words.sees(round_words) {
+  } else if words.sees(row_words.all) {
     label.is_round = eat_row_or_round(edit words)
     numbers = parse_numbers(edit words)
     label.numbers = numbers

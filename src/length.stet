@@ -2,6 +2,7 @@
 // are counted, so it can only have those that do nothing to the stitches.
 import ./alphabet { inch_marks }
 import ./parse_row
+import ./row_words
 import ./sides { Side }
 import ./words { Unreadable, Words }
 
@@ -67,11 +68,11 @@ fn ending(edit words: Words, last_row: Size) -> Side? {
   _ = words.eat(["with", "on", "after"])
   _ = words.eat(["a", "the"])
   if eat_side(edit words) is some(side) {
-    _ = words.eat(["row"])
+    _ = words.eat(row_words.row)  // Even for rounds, it has to be "a RS row".
     return side
   }
 
-  if not words.eat(["row", "round", "rnd"]) { fail words.expected("a row or a side") }
+  if not words.eat(row_words.singular) { fail words.expected("a row or a side") }
   if words.number() != last_row {
     fail Unreadable {
       message: "Only whole repeats are counted, so put the rows after them on another line.",

@@ -2,6 +2,7 @@
 // the line, in which each list is just a mark.
 import unicode
 import ./alphabet { kind_of }
+import ./row_words
 import ./size_lists { after_stitches, unit_in }
 
 // A list that's all inside its bracket, as [40, 44] is, has the second mark.
@@ -120,6 +121,5 @@ fn is_joined(before: Str) -> Bool {
   if last is some('a'..='z' | '0' | 'A'..='Z') or before.ends_with("+/") { return true }
 
   noun = before.trim_end_chars(ascii_set("0LB "))
-  noun.size < before.trim_end().size
-    and ["row", "rnd", "round"].any(word => noun.trim_suffix("s").ends_with(word))
+  noun.size < before.trim_end().size and row_words.all.any(word => noun.ends_with(word))
 }

@@ -1,6 +1,7 @@
 // Reads the steps of a row, such as "k2, (yo, k2tog) to last 2, k2".
 import ./count { to_count }
 import ./row { Action, OpenRepeat, Row, Step }
+import ./row_words
 import ./sizes { Span }
 import ./stitches { Manner, Stitch }
 import ./words { Unreadable, Words }
@@ -271,7 +272,7 @@ fn run_on(edit words: Words) -> Stop? {
   if not words.eat(["to"]) { return none }
   _ = words.eat(["the"])
   if words.eat(["end"]) {
-    _ = ["row", "round", "rnd"].any(name => words.eat_phrase(["of", name]))
+    _ = row_words.singular.any(name => words.eat_phrase(["of", name]))
     return :before_end(0)
   }
 

@@ -5,6 +5,7 @@ import ./marked_tally { Source }
 import ./markers { Fabric, Markers }
 import ./passes { Block, copies, rows_of }
 import ./row { Row, exact_shape }
+import ./row_words
 import ./sides { Side, Turn }
 import ./sizes { SizedLine }
 import ./stitches { Stitch }
@@ -447,7 +448,7 @@ fn blocks_for(wanted: Numbers, is_round: Bool, above: [Parsed]) -> (List<Block>,
   spec meanings = above.map(earlier => earlier.meaning)
   claim if succeeds { are_blocks_for(result.0, wanted, is_round, meanings) }
 
-  noun = instruction.row_noun(is_round)
+  noun = row_words.noun(is_round)
   var blocks = List<Block>(), turns = List<Turn>(), last = wanted.last, has_gap = false
   for at, line in reverse above {
     invariant wanted.first <= last and rows_of(blocks.reversed()).size == wanted.last - last

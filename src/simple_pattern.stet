@@ -6,6 +6,7 @@ import ./pattern { SizedPattern }
 import ./reading { Line, Meaning }
 import ./repeat_times
 import ./row { Action, Row, Step, sts }
+import ./row_words
 import ./stitches { Term }
 
 part proofs/simple_pattern
@@ -152,7 +153,7 @@ fn with_note(text: Str, line: Line) -> Text {
 }
 
 fn write_numbers(numbers: Numbers, is_rounds: Bool) -> Text {
-  noun = instruction.row_noun(is_rounds)
+  noun = row_words.noun(is_rounds)
   if numbers.first == numbers.last { "{noun} {numbers}" } else { "{noun}s {numbers}" }
 }
 

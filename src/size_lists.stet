@@ -1,6 +1,7 @@
 // Finds a line's lists of sizes, such as "40 (44, 48)". A list has to be found in the same place
 // whatever its numbers are, or one size's edit would change the text around another's number.
 import ./alphabet { Kind, inch_marks, kind_of }
+import ./row_words
 
 part proofs/size_lists
 
@@ -208,7 +209,7 @@ fn needs_number(marks: [u8]) -> Bool {
 
   stem = before_space(marks) else return false
   ["-", "–", "to"].any(link => ends_with_words(stem, "0", link))
-    or ["row", "rnd", "round"].any(
+    or row_words.singular.any(
       noun => ends_with_words(stem, "rep", noun) or ends_with_words(stem, "repeat", noun)
     )
 }
@@ -227,7 +228,7 @@ fn number_size(marks: [u8]) -> Size {
 // What a list's numbers count. A length may be in rows.
 pub type Unit = times | length | stitches | other
 
-const length_units: List<Str> = inch_marks + ["cm", "mm", "in", "row", "rnd", "round"]
+const length_units: List<Str> = inch_marks + ["cm", "mm", "in"] + row_words.singular
 
 pub fn unit_in(following: [u8]) -> Unit {
   word = following.trim_start()

@@ -111,12 +111,13 @@ proof fn need_ignores_earlier(marks: [u8], cut: Int) {
   words_ignore_earlier(stem, cut, "0", "-")
   words_ignore_earlier(stem, cut, "0", "–")
   words_ignore_earlier(stem, cut, "0", "to")
-  words_ignore_earlier(stem, cut, "rep", "row")
-  words_ignore_earlier(stem, cut, "rep", "rnd")
-  words_ignore_earlier(stem, cut, "rep", "round")
-  words_ignore_earlier(stem, cut, "repeat", "row")
-  words_ignore_earlier(stem, cut, "repeat", "rnd")
-  words_ignore_earlier(stem, cut, "repeat", "round")
+  prove every noun in row_words.singular {
+    ends_with_words(stem[cut..], "rep", noun) == ends_with_words(stem, "rep", noun)
+      and ends_with_words(stem[cut..], "repeat", noun) == ends_with_words(stem, "repeat", noun)
+  } by {
+    words_ignore_earlier(stem, cut, "rep", noun)
+    words_ignore_earlier(stem, cut, "repeat", noun)
+  }
 }
 
 proof fn words_ignore_earlier(marks: [u8], cut: Int, earlier: Str, last: Str) {
