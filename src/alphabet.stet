@@ -28,8 +28,8 @@ pub fn kind_of(char: Char) -> Kind {
     '-' | '\u{2010}'..='\u{2013}' | '\u{2212}' => :dash  // hyphens, the en dash and the minus sign
     '"' | '\'' | '’' | '“' | '”' | '\u{2032}' | '\u{2033}' => :quote  // The last two are primes.
     '°' | '%' => :unit_sign
-    // also no-break and thin
-    ' ' | '\t' | '\u{a0}' | '\u{2000}'..='\u{200a}' | '\u{202f}' => :space
+    ' ' | '\t' => :space
+    '\u{a0}' | '\u{2000}'..='\u{200a}' | '\u{202f}' => :space  // no-break, thin and the like
     _ if char.is_space() => :rare_space
     else => :other
   }

@@ -31,13 +31,13 @@ pub fn sketch(text: Str) -> Text {
 const numerals = ascii_set("0F/")
 
 // Whether a list comes just after the likes of "14-1/2" or "2 ½", so that the other sizes would get
-// the 14 or the 2.
-pub fn has_split_fraction(line: Str) -> Bool {
-  for at, mark in line.bytes {
-    if mark == list_mark and ends_in_split_fraction(line[..at]) { return true }
-  }
-
-  false
+// the 14 or the 2. `text` comes before the list, and `lead` is its number before the bracket. The
+// fraction may end in that number, or else just before it, where deleting the number would show it.
+//
+// This is the one check that sees a size's number, so it takes text, and not the line's sketch.
+pub fn is_split_fraction(text: Str, lead: Str) -> Bool {
+  before = sketch(text)
+  ends_in_split_fraction(before) or ends_in_split_fraction(before + sketch(lead))
 }
 
 fn ends_in_split_fraction(before: Str) -> Bool {

@@ -119,10 +119,9 @@ pub fn line_for(pieces: [Piece], size: Size, size_count: Size) -> SizedLine {
 }
 
 fn problem_in(pieces: [Piece], size: Size, size_count: Size) -> Problem? {
-  sketch = pieces.map(piece => piece.sketch()).join("")
+  if has_split_fraction(pieces) { return :follows_number }
 
-  // The fraction may be the first size's number, or come before it, where deleting it would show.
-  if has_split_fraction(pieces) or misreading.has_split_fraction(sketch) { return :follows_number }
+  sketch = pieces.map(piece => piece.sketch()).join("")
   if misreading.has_minus_sign(sketch, size_count) { return :minus_sign }
   if pieces.filter_map(piece => piece.problem_for(size, size_count)).first() is some(problem) {
     return problem
@@ -135,18 +134,15 @@ fn problem_in(pieces: [Piece], size: Size, size_count: Size) -> Problem? {
 // This is the one problem that the first size's number can give the other sizes, as the editor
 // can't tell how much of "14-1/2" is that number.
 pub fn has_split_fraction(pieces: [Piece]) -> Bool {
-  pieces.size > 1
-    and misreading.has_split_fraction(pieces.map(piece => piece.sketch_with_lead()).join(""))
+  any at in 1..pieces.size {
+    pieces[at - 1] is :shared(text)
+      and misreading.is_split_fraction(text, pieces[at].lead() else "")
+  }
 }
 
 fn Piece.sketch(self) -> Text {
   if self is :shared(text) { return misreading.sketch(text) }
   if @lead() is none { "{bare_list_mark}" } else { "{list_mark}" }
-}
-
-fn Piece.sketch_with_lead(self) -> Text {
-  if self is :shared(text) { return misreading.sketch(text) }
-  "{misreading.sketch(@lead() else "")}{list_mark}"
 }
 
 // The size whose number is at this offset in the line.
@@ -236,11 +232,6 @@ pub proof fn other_sizes_are_unchanged(
   claim line_for(a, other, count) == line_for(b, other, count)
 
   prove a.map(piece => piece.sketch()) == b.map(piece => piece.sketch())
-
-  prove if edited > 0 {
-    a.map(piece => piece.sketch_with_lead()) == b.map(piece => piece.sketch_with_lead())
-  }
-
   prove a.map(piece => piece.text_for(other)) == b.map(piece => piece.text_for(other))
   prove a.filter_map(piece => piece.problem_for(other, count))
     == b.filter_map(piece => piece.problem_for(other, count))
