@@ -7,6 +7,7 @@ import ./pattern { Pattern }
 import ./reading { Line }
 import ./row { sts }
 import ./row_words
+import ./side_rules { Conflict }
 import ./stops { BadEnding }
 import ./tally { RowOfPass, Trouble }
 
@@ -109,8 +110,7 @@ fn describe_trouble(trouble: Trouble, line: Line) -> Text {
     :length_ends_short => "These rows end in a short row, so say how many times to repeat them."
     :bad_ending(ending) => describe_ending(ending, line)
     :too_large => "The count is too large to work out."
-    :mishap(mishap, none) => describe_mishap(mishap)
-    :mishap(mishap, some(at)) => "{describe_row(at, line)}: {describe_mishap(mishap)}"
+    :mishap(mishap, at) => place_of(at, line) + describe_mishap(mishap)
     :length_changes_markers(at, left) => {
       found = line.markers_before.places.size
       change = if left == found {
@@ -121,18 +121,25 @@ fn describe_trouble(trouble: Trouble, line: Line) -> Text {
         "is removed"
       }
 
-      "{describe_row(at, line)}: It can stop after a marker {change}, so say how many times to repeat."
+      "{place_of(at, line)}It can stop after a marker {change}, so say how many times to repeat."
     }
-    :other_side_faces(:right) => "This is marked (WS), but the right side is facing."
-    :other_side_faces(:wrong) => "This is marked (RS), but the wrong side is facing."
+    :side(conflict, at) => place_of(at, line) + describe_conflict(conflict)
     :over_marker_limit => "This is too large to work out: over {max_markers} markers, "
       + "or over {max_rows.with_commas()} rows with markers."
   }
 }
 
-fn describe_row(at: RowOfPass, line: Line) -> Text {
+// Names the row that a problem is in, if the line has several.
+fn place_of(place: RowOfPass?, line: Line) -> Text {
+  at = place else return ""
   pass = if line.meaning is :understood(:repeat(..)) { ", in repeat {at.pass}" } else { "" }
-  "At {row_words.noun(is_rounds(line))} {at.row}{pass}"
+  "At {row_words.noun(is_rounds(line))} {at.row}{pass}: "
+}
+
+table describe_conflict(conflict: Conflict) -> Str {
+  :other_side_faces(:right) => "This is marked (WS), but the right side is facing."
+  :other_side_faces(:wrong) => "This is marked (RS), but the wrong side is facing."
+  :side_unknown             => "Either side can be facing after the length, so mark the next row (RS) or (WS)."
 }
 
 fn describe_mishap(mishap: Mishap) -> Text {
@@ -149,8 +156,6 @@ fn describe_mishap(mishap: Mishap) -> Text {
       "“{step}” comes early: marker {marker} is {sts(distance)} further on."
     :spans(stitch, marker) => "“{stitch}” spans marker {marker}."
     :marker_inside(stitch) => "“{stitch}” is one stitch, with a marker step inside it."
-    :side_unknown =>
-      "Either side can be facing after the length, so mark the next row (RS) or (WS)."
   }
 }
 

@@ -34,9 +34,7 @@ fn works_rows(line: Line) -> Bool {
 // `sources` are the line's rows.
 fn Guessed.after(self, line: Line, sources: [Source]) -> Guessed {
   has_round = sources.any(source => source.turn is :to(_))
-  is_open = line.task is :to_length(blocks, none)
-    and blocks.sum(block => block.times) % 2 == 1
-    and not has_round
+  is_open = line.leaves_either_side
   has_markers = not line.markers_before.places.is_empty()
   var guessed = if self is :order_of_markers and not has_markers { :nothing } else { self }
 

@@ -25,11 +25,6 @@ pub data Label {
   side: Side? = none,
 }
 
-// A row that isn't marked has none, and is on whichever side faces the knitter.
-pub fn Label.own_side(self) -> Side? {
-  @side else if @is_round { :right } else { none }
-}
-
 pub type Passes = times(Size, stated: Size?) | to_length(ends_on: Side?)
 
 pub type Instruction =

@@ -5,6 +5,7 @@ import ./count { Effect, Misfit, Needles, Repeat, Shape, Stretch, to_count }
 import ./markers { Fabric, Markers, seen_from }
 import ./row { Row, Step }
 import ./section
+import ./side_rules
 import ./sizes { Span }
 import ./stitches { Marking, Stitch }
 
@@ -22,7 +23,6 @@ pub type Mishap =
   | early(step: Text, marker: Int, distance: Int)
   | spans(stitch: Text, marker: Int)
   | marker_inside(stitch: Text)
-  | side_unknown
 
 pub data TooManyMarkers {}
 
@@ -39,7 +39,7 @@ pub fn work(written: Row, shape: Shape, before: Fabric) -> Worked {
   // No row is worked on a guess at where a length stopped.
   claim if succeeds { before.markers.follows is not :open_length(_) }
 
-  if before.markers.follows is :open_length(_) { fail Mishap.side_unknown }
+  side_rules.check_side_is_known(before.markers)
   var hands = Hands.new(before)
   repeats = hands.work_row(written, shape)
   Worked { after: hands.turned(is_full: written.ending is :full), repeats }

@@ -1,9 +1,10 @@
 // Counts a line that has markers, or finds some on the needles. Its rows are worked one at a time.
-import ./count { Shape, TooLarge }
+import ./count { Needles, Shape, TooLarge }
 import ./marked_row { Mishap, TooManyMarkers }
 import ./markers { Fabric, Markers }
 import ./passes { Block }
 import ./row { Row }
+import ./side_rules { Conflict }
 import ./sides { Side, Turn }
 import ./tally { RowOfPass, Tally, Task, Trouble }
 
@@ -17,15 +18,9 @@ pub fn has_markers(sources: [Source], found: Markers) -> Bool {
   not found.places.is_empty() or sources.any(source => source.written.has_markers())
 }
 
-// `sources` has the task's row, or one for each of its blocks, and `own_side` is what its label
-// gives. Also returns the markers it leaves.
-pub fn follow(task: Task, sources: [Source], own_side: Side?, start: Fabric) -> (Tally, Markers) {
+// `sources` has the task's row, or one for each of its blocks. Also returns the markers it leaves.
+pub fn follow(task: Task, sources: [Source], start: Fabric) -> (Tally, Markers) {
   claim result.0.before == start.needles
-
-  // Unless stitches are unworked, a line is counted only on the side that its label gives.
-  claim if own_side is some(side) and start.needles.behind == 0 and result.0.after is not none {
-    side == start.markers.facing
-  }
 
   // Nothing is guessed after a problem.
   claim result.0.trouble is none | some(:misstated(..)) or result.0.after is none
@@ -35,17 +30,15 @@ pub fn follow(task: Task, sources: [Source], own_side: Side?, start: Fabric) -> 
     result.0.after == start.needles and result.1.places == start.markers.places
   }
 
-  knit(task, sources, own_side, start) catch trouble {
-    (Tally { before: start.needles, after: none, trouble }, Markers {})
-  }
+  knit(task, sources, start) catch trouble { refused(start.needles, trouble) }
 }
 
-fn knit(task: Task, sources: [Source], own_side: Side?, start: Fabric) -> (Tally, Markers) {
-  facing = start.markers.facing
-  if own_side == facing.opposite() and start.needles.behind == 0 {
-    fail Trouble.other_side_faces(facing)
-  }
+// A line that's refused loses the count and the markers.
+pub fn refused(before: Needles, trouble: Trouble) -> (Tally, Markers) {
+  (Tally { before, after: none, trouble }, Markers {})
+}
 
+fn knit(task: Task, sources: [Source], start: Fabric) -> (Tally, Markers) {
   var fabric = start, repeats: Size = 0
   stated: Size? = match task {
     :row(shape, said) => {
@@ -70,10 +63,11 @@ fn knit(task: Task, sources: [Source], own_side: Side?, start: Fabric) -> (Tally
 
 // Returns how many times its "to end" part is worked.
 fn work_row(edit fabric: Fabric, source: Source, shape: Shape, at: RowOfPass?) -> Size {
-  if source.turn is :to(side) { fabric.markers.face(side, fabric.needles) }
+  if source.turn is :to(side) { side_rules.face(edit fabric.markers, side, fabric.needles) }
   worked = marked_row.work(source.written, shape, fabric) catch e {
     fail match e {
       Mishap(found) => Trouble.mishap(found, at)
+      Conflict(found) => Trouble.side(found, at)
       TooLarge(_) => Trouble.too_large
       TooManyMarkers(_) => Trouble.over_marker_limit
     }
@@ -151,10 +145,7 @@ fn work_to_length(start: Fabric, blocks: [Block], sources: [Source], ends_on: Si
   }
 
   var left = stopped else return turned else fail Trouble.bad_ending(:nowhere)
-  if turned is some(other) and not left.markers.places.is_empty() {
-    left.markers.follows = :open_length(other.markers.behind)
-  }
-
+  if turned is some(other) { side_rules.leave_side_open(edit left.markers, other.markers) }
   left
 }
 

@@ -3,8 +3,8 @@ import ./count { Needles }
 import ./sides { Side }
 
 // A place is the number of stitches before a marker, in right-side order. The next row is worked on
-// the side that's `facing`. After a short row, it begins with some markers `behind`, on the right
-// needle.
+// the side that's `facing`, which side_rules.stet compares with `Line.side`. After a short row, it
+// begins with some markers `behind`, on the right needle.
 pub data Markers {
   places: List<Int> = [],
   facing: Side = :right,
@@ -15,20 +15,6 @@ pub data Markers {
 // What left that side facing. An `open_length` lets the knitter stop with the other side facing
 // instead, and then that many markers are `behind`.
 pub type Follows = turn | full_round | open_length(behind: Size)
-
-// Whether a row has to be on the side that's facing, to meet its markers as the knitter does.
-pub fn Markers.fixes_side(self) -> Bool { @follows is :turn and not @places.is_empty() }
-
-// While stitches are unworked, a row has to work back over the last one, whatever its own side. But
-// after an open length, its side says where the knitter stops.
-pub fn Markers.face(edit self, side: Side, needles: Needles) {
-  if @follows is :open_length(behind) {
-    if side != @facing { (@facing, @behind) = (side, behind) }
-    @follows = :turn
-  } else if needles.behind == 0 and side != @facing {
-    (@facing, @behind) = (side, 0)
-  }
-}
 
 pub data Fabric { needles: Needles, markers: Markers }
 

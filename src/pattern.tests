@@ -1,5 +1,4 @@
 import ./pattern_helpers { counts, last_line, pattern_of }
-import ./sides { Side }
 
 test "every size is counted" {
   text = """
@@ -51,38 +50,6 @@ test "a repeat needs its rows in succession" {
 test "the rest of a range can't come between repeated rows" {
   expect last_line("Cast on 2 / Rows 1-4: knit / Row 3: purl / Repeat rows 1-3").meaning
     == :unreadable("To be repeated, row 2 has to come just before row 3.")
-}
-
-test "rows turn the work over, and rounds don't" {
-  text = """
-    Cast on 2
-    Row 1 (WS): purl
-    Rows 2-4: knit
-    Repeat row 2
-    knit
-    Rnd 1: knit
-    knit
-    """
-  expect pattern_of(text).sizes[0].lines.map(line => line.side)
-    == [Side.right, :wrong, :right, :wrong, :right, :right, :right]
-}
-
-test "repeated rows take turns, whatever they're marked" {
-  text = "Cast on 2 / Row 1 (RS): knit / Repeat row 1 / knit"
-  expect last_line(text).side == :right
-}
-
-test "repeated full rounds leave their own side facing" {
-  (mark, other, side) = each(("RS", "WS", Side.right), ("WS", "RS", Side.wrong))
-  again = each("once", "twice", "for 5 cm", "for 5 cm, ending with a {mark} row")
-  start = "Cast on 2\nRnd 1 ({other}): knit\nRnd 2 ({mark}): knit\nRow 3: knit\nRepeat rnds 1-2"
-  expect Pattern.new("{start} {again}\nknit").sizes[0].lines[5].side == side
-  expect Pattern.new("{start}, 0 times\nknit").sizes[0].lines[5].side == side.opposite()
-}
-
-test "rows that a size doesn't work don't change the side that faces it" {
-  expect last_line("Cast on 2 / Next 0 rows (WS): purl / knit").side == :right
-  expect last_line("Cast on 2 / knit / Next 0 rnds: purl / knit").side == :wrong
 }
 
 test "any text can be read" (text: Text) {

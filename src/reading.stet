@@ -1,11 +1,12 @@
 // The pattern as one size reads it. This module never sees another size's numbers.
 import ./count { Needles, Shape, TooLarge }
-import ./instruction { Instruction, Label, Numbers, Passes }
+import ./instruction { Instruction, Label, Numbers }
 import ./marked_tally { Source }
 import ./markers { Fabric, Markers }
 import ./passes { Block, copies, rows_of }
 import ./row { Row, exact_shape }
 import ./row_words
+import ./side_rules { turn_of }
 import ./sides { Side, Turn }
 import ./sizes { SizedLine }
 import ./stitches { Stitch }
@@ -20,8 +21,10 @@ pub type Meaning = size_names | understood(Instruction) | unreadable(Text)
 pub data Line {
   text: Text,
   meaning: Meaning,
-  // The side that faces the knitter as the line begins.
+  // The side that it begins on by the labels. side_rules.stet compares it with `Markers.facing`.
   side: Side,
+  // Whether it's a length that the knitter can stop with either side facing.
+  leaves_either_side: Bool,
   task: Task,
   tally: Tally,
   markers_before: Markers,
@@ -41,7 +44,13 @@ pub fn Line.is_knitted(self) -> Bool {
 pub data Heading { line: Size, complaint: Text? }
 
 // What's known of a line before anything is counted.
-data Parsed { meaning: Meaning, task: Task = :nothing, side: Side, turn: Turn = :stays }
+data Parsed {
+  meaning: Meaning,
+  task: Task = :nothing,
+  side: Side,
+  turn: Turn = :stays,
+  leaves_either_side: Bool = false,
+}
 
 // The side that faces the knitter after these lines.
 fn side_after(lines: [Parsed]) -> Side {
@@ -227,31 +236,43 @@ fn count_next(text: Str, take line: Parsed, above: [Line], doubt: Size?) -> Line
     result.markers_before == left
   }
 
+  // A line that has all the stitches ahead of it is counted only on the side that its label gives.
+  claim if result.meaning is :understood(:rows(label, _))
+      and side_rules.own_side(label) is some(side)
+      and result.tally.before is some(start)
+      and start.behind == 0
+      and start.ahead > 0
+      and result.tally.after is not none {
+    side == result.markers_before.facing
+  }
+
+  // Nothing is guessed after a row that's refused for its side.
+  claim if result.tally.trouble is some(:side(..)) { result.tally.after is none }
+
   var before: Needles? = tally.empty, found = Markers {}
   if above.last() is some(previous) {
     (before, found) = (previous.tally.after, previous.markers_after)
   }
 
-  if own_side(line.meaning) is some(side) and before is some(needles) {
-    is_round = line.meaning is :understood(:rows(label, _)) and label.is_round
-    if is_round or not found.fixes_side() { found.face(side, needles) }
+  (counted, left) = if line.meaning is :understood(:rows(label, _))
+      and before is some(needles)
+      and side_rules.face_label(edit found, label, needles) is some(conflict) {
+    marked_tally.refused(needles, :side(conflict, none))
+  } else {
+    count_line(line, above, before, found)
   }
 
-  (counted, left) = count_line(line, above, before, found)
   Line {
     text,
     meaning: line.meaning,
     side: line.side,
+    leaves_either_side: line.leaves_either_side,
     task: line.task,
     tally: counted,
     markers_before: found,
     markers_after: left,
     doubt,
   }
-}
-
-fn own_side(meaning: Meaning) -> Side? {
-  if meaning is :understood(:rows(label, _)) and label.times > 0 { label.own_side() } else { none }
 }
 
 // Also returns the markers that the line leaves.
@@ -270,7 +291,7 @@ fn count_line(line: Parsed, above: [Line], before: Needles?, found: Markers) -> 
     sources = sources_of(line.meaning, line.task, above)
     if marked_tally.has_markers(sources, found) {
       start = Fabric { needles, markers: found }
-      return marked_tally.follow(line.task, sources, own_side(line.meaning), start)
+      return marked_tally.follow(line.task, sources, start)
     }
   }
 
@@ -376,30 +397,30 @@ fn parse(line: SizedLine, own: [Stitch], above: [Parsed]) -> Parsed {
   if line.problem is some(problem) { fail Unreadable { message: describe(problem) } }
 
   found = instruction.parse(line.text, own)
-  side: Side = match found {
-    :cast_on(_) => :right
-    :rows(label, _) if label.times > 0 => label.own_side() else side_after(above)
-    else => side_after(above)
-  }
-
-  (task, turn) = match found {
-    :note | :define(_) => (Task.nothing, Turn.stays)
-    :cast_on(stitches) => (Task.cast_on(stitches), Turn.stays)
-    :finish => (Task.finish, Turn.stays)
-    :rows(label, written) => (rows_task(label, written), turn_of(label, written).times(label.times))
+  side = side_rules.side_of(found, side_after(above))
+  var parsed = Parsed { meaning: :understood(found), side }
+  match found {
+    :note | :define(_) => {}
+    :cast_on(stitches) => parsed.task = :cast_on(stitches)
+    :finish => parsed.task = :finish
+    :rows(label, written) => {
+      parsed.task = rows_task(label, written)
+      parsed.turn = turn_of(label, written).times(label.times)
+    }
     :repeat(numbers, passes, is_round) => {
       (blocks, turns) = blocks_for(numbers, is_round, above)
-      repeated: Task = match passes {
+      parsed.task = match passes {
         :times(times, stated) => :passes(blocks, times, stated)
         :to_length(none) => :to_length(blocks, none)
         :to_length(some(last)) => :to_length(blocks, Sides { first: side, last })
       }
 
-      (repeated, turn_of_repeat(turns, passes))
+      parsed.turn = side_rules.turn_of_repeat(turns, passes)
+      parsed.leaves_either_side = side_rules.leaves_either_side(turns, passes)
     }
   }
 
-  Parsed { meaning: :understood(found), task, side, turn }
+  parsed
 }
 
 fn describe(problem: sizes.Problem) -> Text {
@@ -425,22 +446,6 @@ fn rows_task(label: Label, written: Row) -> Task {
     1,
     written.stated,
   )
-}
-
-// A full round leaves its own side facing, and anything else turns the work over.
-fn turn_of(label: Label, written: Row) -> Turn {
-  if label.is_round and written.ending is :full { :to(label.side else :right) } else { :over }
-}
-
-// `turns` are those of one pass.
-fn turn_of_repeat(turns: [Turn], repeated: Passes) -> Turn {
-  var pass = Turn.stays
-  for turn in turns { pass = pass.then(turn) }
-  match repeated {
-    :times(times, _) => pass.times(times)
-    :to_length(none) => if pass is :over { :stays } else { pass }
-    :to_length(some(last)) => :to(if turns.has(:to(last)) { last } else { last.opposite() })
-  }
 }
 
 // Finds the latest rows with these numbers, and how each block of them turns the work.
@@ -484,7 +489,7 @@ fn blocks_for(wanted: Numbers, is_round: Bool, above: [Parsed]) -> (List<Block>,
 
       first = max(numbers.first, wanted.first)
       times = last - first + 1
-      side = if is_round { label.own_side() } else { none }
+      side = if is_round { side_rules.side_of_round(label) } else { none }
       block = Block { number: first, shape: written.shape(), times, side, line: at }
       prove has_right_side(block, is_round, meanings)
       proof one_line_of_rows(wanted.first, block, is_round, meanings[..at + 1])

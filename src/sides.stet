@@ -1,4 +1,4 @@
-// The two sides of the fabric.
+// The two sides of the fabric. side_rules.stet says which one faces the knitter.
 
 pub type Side = right | wrong
 

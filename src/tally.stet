@@ -2,7 +2,7 @@
 import ./count { Misfit, Needles, Shape, TooLarge, comes_out_even, stitches_made, stitches_used }
 import ./marked_row { Mishap }
 import ./passes { Block, Snag, after_passes, rows_of }
-import ./sides { Side }
+import ./side_rules { Conflict }
 import ./stops { BadEnding, Sides }
 
 // What a line does to the stitches. `stated` is the count that the designer wrote after it.
@@ -26,9 +26,9 @@ pub type Trouble =
   | length_ends_short
   | bad_ending(BadEnding)
   | too_large
-  | mishap(Mishap, RowOfPass?)  // in a row with markers
+  | mishap(Mishap, RowOfPass?)                     // in a row with markers
   | length_changes_markers(RowOfPass, left: Size)  // It can stop there, with that many markers.
-  | other_side_faces(Side)  // A row with markers is marked with its opposite.
+  | side(Conflict, RowOfPass?)
   | over_marker_limit
 
 // A row of a range or a repeat. `pass` counts from 1.
