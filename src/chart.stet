@@ -1,9 +1,9 @@
 // The symbols of one row, as a chart shows them: from the right side of the work, with the first
 // column at the right edge. A row can be any length, so each cell is worked out when it's drawn.
 import ./count { Effect }
+import ./line { Line }
 import ./marked_row { Record }
 import ./markers { Fabric }
-import ./reading { Line }
 import ./row { Action, Row, Step }
 import ./sides { Side }
 import ./sizes { Span }

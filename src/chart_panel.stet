@@ -2,7 +2,7 @@
 // row's number on the side where the row starts.
 import extra/tui { Frame, Style }
 import ./chart { ChartRow, Focus }
-import ./reading { Line }
+import ./line { Line }
 
 const label_width = 4
 const cell_width = 2

@@ -3,8 +3,8 @@
 import ./chart { ChartRow }
 import ./count { Misfit, Needles }
 import ./export_times_helpers { TimesWorked }
+import ./line { Line }
 import ./pattern { Pattern, SizedPattern }
-import ./reading { Line }
 import ./simple_pattern
 
 table Name | takes: Int | gives: Int {

@@ -1,10 +1,10 @@
 // Puts what the count found into words for the designer.
 import ./count { Misfit, Shape }
+import ./line { Line }
 import ./marked_row { Mishap, max_markers }
 import ./marked_tally { max_rows }
 import ./markers { Fabric }
 import ./pattern { Pattern }
-import ./reading { Line }
 import ./row { sts }
 import ./row_words
 import ./side_rules { Conflict }

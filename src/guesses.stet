@@ -1,8 +1,9 @@
 // With no markers, a length can leave either side facing, and the next row needn't say which. So
 // the count guesses. This finds the lines whose stitches could be different after the other guess.
+import ./line { Line }
 import ./marked_tally { Source }
 import ./markers { Fabric }
-import ./reading { Line }
+import ./reading
 import ./row
 
 // What rests on the guess. Each can lead to the next.

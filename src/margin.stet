@@ -1,7 +1,7 @@
 // Draws the margin: each line's number, and the stitches that it leaves in every size.
 import extra/tui { Frame, Style }
+import ./line { Line }
 import ./pattern { Pattern }
-import ./reading { Line }
 
 const chosen_style = Style { color: :cyan, bold: true, underline: true }
 const muted = Style { dim: true }

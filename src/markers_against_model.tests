@@ -4,10 +4,10 @@ import ./chart { ChartRow }
 import ./count { Misfit }
 import ./explain
 import ./export_times_helpers { TimesWorked }
+import ./line { Line }
 import ./marker_knitter_model { Ending, Fault, Knitter, Move, Moves, Name }
 import ./pattern { Pattern }
 import ./pattern_helpers { exported, last_line }
-import ./reading { Line }
 import ./tally { RowOfPass }
 
 type Few = Int where 0 <= it <= 3

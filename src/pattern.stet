@@ -1,6 +1,7 @@
 // A whole pattern, counted in every size.
 import ./instruction
-import ./reading { Heading, Line }
+import ./line { Line }
+import ./reading { Heading }
 import ./size_names
 import ./size_lists { Place }
 import ./sizes { Piece }

@@ -1,8 +1,8 @@
 // Helpers for tests that read patterns. A whole pattern can be written on one line, with " / "
 // between its lines.
 import ./explain
+import ./line { Line }
 import ./pattern { Pattern }
-import ./reading { Line }
 import ./simple_pattern
 import ./sizes { line_for, split }
 

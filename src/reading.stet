@@ -1,11 +1,12 @@
 // The pattern as one size reads it. This module never sees another size's numbers.
 import ./count { Needles, Shape, TooLarge }
-import ./instruction { Instruction, Label, Numbers }
+import ./instruction { Instruction, Label }
+import ./line { Line, Meaning, Parsed }
 import ./marked_tally { Source }
 import ./markers { Fabric, Markers }
-import ./passes { Block, copies, rows_of }
+import ./passes { Block }
+import ./repeated_rows { are_blocks_for, blocks_for, rows_numbered }
 import ./row { Row, exact_shape }
-import ./row_words
 import ./side_rules { turn_of }
 import ./sides { Side, Turn }
 import ./sizes { SizedLine }
@@ -16,81 +17,13 @@ import ./words { Unreadable }
 
 part proofs/reading
 
-pub type Meaning = size_names | understood(Instruction) | unreadable(Text)
-
-pub data Line {
-  text: Text,
-  meaning: Meaning,
-  // The side that it begins on by the labels. side_rules.stet compares it with `Markers.facing`.
-  side: Side,
-  // Whether it's a length that the knitter can stop with either side facing.
-  leaves_either_side: Bool,
-  task: Task,
-  tally: Tally,
-  markers_before: Markers,
-  markers_after: Markers,
-  // The first line of its piece that lost the count, or else the first that made it a guess.
-  doubt: Size?,
-}
-
-pub fn Line.has_problem(self) -> Bool { @meaning is :unreadable(_) or @tally.trouble is not none }
-
-// Whether it's understood, and does something to the stitches.
-pub fn Line.is_knitted(self) -> Bool {
-  @meaning is :understood(:cast_on(_) | :finish | :rows(..) | :repeat(..))
-}
-
 // The line that names the sizes, and what's wrong with this size's name.
 pub data Heading { line: Size, complaint: Text? }
-
-// What's known of a line before anything is counted.
-data Parsed {
-  meaning: Meaning,
-  task: Task = :nothing,
-  side: Side,
-  turn: Turn = :stays,
-  leaves_either_side: Bool = false,
-}
 
 // The side that faces the knitter after these lines.
 fn side_after(lines: [Parsed]) -> Side {
   last = lines.last() else return :right
   last.side.after(last.turn)
-}
-
-// The latest row, or round, that has this number.
-spec fn row_numbered(number: Int, is_round: Bool, above: [Meaning]) -> Shape? {
-  latest = try above.last()
-  if latest is :understood(:rows(label, written))
-      and label.is_round == is_round
-      and label.numbers is some(numbers)
-      and numbers.first <= number <= numbers.last {
-    exact_shape(written)
-  } else {
-    row_numbered(number, is_round, above[..above.size - 1])
-  }
-}
-
-// The latest row for each of the numbers `first` to `last`. It's shorter if any is missing.
-pub spec fn rows_numbered(first: Int, last: Int, is_round: Bool, above: [Meaning]) -> [Shape] {
-  decreases max(last - first + 1, 0)
-
-  if last < first { return [] }
-  shape = row_numbered(last, is_round, above) else return []
-  rows_numbered(first, last - 1, is_round, above) + [shape]
-}
-
-// The side of the latest round that has this number.
-spec fn round_side(number: Int, above: [Meaning]) -> Side? {
-  latest = try above.last()
-  if latest is :understood(:rows(label, _))
-      and label.is_round
-      and label.numbers is some(numbers)
-      and numbers.first <= number <= numbers.last {
-    label.side else :right
-  } else {
-    round_side(number, above[..above.size - 1])
-  }
 }
 
 // Whether a line's count is the one for what was read there. It begins with `side` facing.
@@ -446,64 +379,4 @@ fn rows_task(label: Label, written: Row) -> Task {
     1,
     written.stated,
   )
-}
-
-// Finds the latest rows with these numbers, and how each block of them turns the work.
-fn blocks_for(wanted: Numbers, is_round: Bool, above: [Parsed]) -> (List<Block>, List<Turn>) {
-  spec meanings = above.map(earlier => earlier.meaning)
-  claim if succeeds { are_blocks_for(result.0, wanted, is_round, meanings) }
-
-  noun = row_words.noun(is_round)
-  var blocks = List<Block>(), turns = List<Turn>(), last = wanted.last, has_gap = false
-  for at, line in reverse above {
-    invariant wanted.first <= last and rows_of(blocks.reversed()).size == wanted.last - last
-    invariant rows_numbered(wanted.first, wanted.last, is_round, meanings)
-      == rows_numbered(wanted.first, last, is_round, meanings[..at]) + rows_of(blocks.reversed())
-    invariant is_numbered_from(blocks.reversed(), last + 1)
-    invariant every block in blocks { has_right_side(block, is_round, meanings) }
-    invariant every number in wanted.first..last + 1 {
-      if is_round {
-        round_side(number, meanings) == round_side(number, meanings[..at])
-      }
-    }
-
-    proof other_lines_are_passed(wanted.first, last, is_round, meanings[..at + 1])
-    if line.meaning is :understood(:rows(label, written))
-        and label.is_round == is_round
-        and label.numbers is some(numbers)
-        and numbers.first <= last
-        and wanted.first <= numbers.last {
-      if numbers.last < last {
-        fail Unreadable {
-          message: "There's no {noun} {last} after the latest {noun} {numbers.last}, or it can't be read.",
-        }
-      }
-
-      // If something else is knitted between them, it isn't clear whether that's repeated too.
-      // That includes the rest of this range.
-      if has_gap or (not blocks.is_empty() and last < numbers.last) {
-        fail Unreadable {
-          message: "To be repeated, {noun} {last} has to come just before {noun} {last + 1}.",
-        }
-      }
-
-      first = max(numbers.first, wanted.first)
-      times = last - first + 1
-      side = if is_round { side_rules.side_of_round(label) } else { none }
-      block = Block { number: first, shape: written.shape(), times, side, line: at }
-      prove has_right_side(block, is_round, meanings)
-      proof one_line_of_rows(wanted.first, block, is_round, meanings[..at + 1])
-      proof other_lines_are_passed(wanted.first, first - 1, is_round, meanings[..at + 1])
-      proof one_block_before(block, blocks.reversed())
-      prove (blocks + [block]).reversed() == [block] + blocks.reversed()
-      blocks.push(block)
-      turns.push(turn_of(label, written).times(times))
-      if first == wanted.first { return (blocks.reversed(), turns.reversed()) }
-      last = first - 1
-    } else if not blocks.is_empty() and line.task is not :nothing {
-      has_gap = true
-    }
-  }
-
-  fail Unreadable { message: "There's no {noun} {last} above to repeat, or it can't be read." }
 }

@@ -2,10 +2,11 @@
 // again on other stitches, so a row has such a number only if it's the same every time.
 import ./count { Needles, Shape, comes_out_even }
 import ./guesses
+import ./line { Line }
 import ./marked_tally
 import ./markers { Fabric }
 import ./passes { Block, after_passes, after_row, after_rows, rows_of }
-import ./reading { Line }
+import ./reading
 
 part proofs/repeat_times
 

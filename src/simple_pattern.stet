@@ -2,8 +2,8 @@
 // nothing that's worked no times, a count after every row, and a key to the abbreviations. The
 // editor can read it back.
 import ./instruction { Instruction, Numbers }
+import ./line { Line, Meaning }
 import ./pattern { SizedPattern }
-import ./reading { Line, Meaning }
 import ./repeat_times
 import ./row { Action, Row, Step, sts }
 import ./row_words
