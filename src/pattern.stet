@@ -1,7 +1,8 @@
 // A whole pattern, counted in every size.
 import ./instruction
 import ./line { Line }
-import ./reading { Heading }
+import ./parsing { Heading }
+import ./reading
 import ./size_names
 import ./size_lists { Place }
 import ./sizes { Piece }

@@ -1,30 +1,21 @@
-// The pattern as one size reads it. This module never sees another size's numbers.
-import ./count { Needles, Shape, TooLarge }
-import ./instruction { Instruction, Label }
+// Reads one size's lines, and keeps its count and its markers from each line to the next. This
+// module never sees another size's numbers.
+import ./count { Needles }
+import ./instruction
 import ./line { Line, Meaning, Parsed }
 import ./marked_tally { Source }
 import ./markers { Fabric, Markers }
+import ./parsing { Heading, is_read_from, is_task_for }
 import ./passes { Block }
-import ./repeated_rows { are_blocks_for, blocks_for, rows_numbered }
-import ./row { Row, exact_shape }
+import ./repeated_rows { are_blocks_for, rows_numbered }
+import ./row { exact_shape }
 import ./side_rules { turn_of }
-import ./sides { Side, Turn }
+import ./sides { Side }
 import ./sizes { SizedLine }
-import ./stitches { Stitch }
 import ./stops { Sides }
 import ./tally { Tally, Task }
-import ./words { Unreadable }
 
 part proofs/reading
-
-// The line that names the sizes, and what's wrong with this size's name.
-pub data Heading { line: Size, complaint: Text? }
-
-// The side that faces the knitter after these lines.
-fn side_after(lines: [Parsed]) -> Side {
-  last = lines.last() else return :right
-  last.side.after(last.turn)
-}
 
 // Whether a line's count is the one for what was read there. It begins with `side` facing.
 pub spec fn is_count_of(counted: Tally, meaning: Meaning, side: Side, above: [Meaning]) -> Bool {
@@ -55,15 +46,6 @@ pub spec fn is_count_of(counted: Tally, meaning: Meaning, side: Side, above: [Me
         }
       }
     }
-  }
-}
-
-pub spec fn is_read_from(meaning: Meaning, line: SizedLine) -> Bool {
-  opaque
-
-  :understood(found) = meaning else return meaning is :unreadable(_)
-  line.problem is none and any own: List<Stitch> {
-    instruction.parse(line.text, own) returns same and same == found
   }
 }
 
@@ -116,7 +98,7 @@ pub fn read(lines: [SizedLine], heading: Heading?) -> List<Line> {
     line.text == lines[at].text and (at == heading?.line or is_read_from(line.meaning, lines[at]))
   }
 
-  parsed = parse_all(lines, heading)
+  parsed = parsing.parse_all(lines, heading)
   var counted = List<Line>(), doubt: Size? = none
   spec meanings = parsed.map(line => line.meaning)
   for at, line in take parsed {
@@ -267,116 +249,4 @@ pub fn sources_of(meaning: Meaning, task: Task, above: [Line]) -> List<Source> {
 fn source_in(meaning: Meaning) -> Source {
   :understood(:rows(label, written)) = meaning else panic("only rows are worked")
   Source { written, turn: turn_of(label, written) }
-}
-
-fn parse_all(lines: [SizedLine], heading: Heading?) -> List<Parsed> {
-  claim result.size == lines.size
-  claim has_right_tasks(result)
-  claim every at, line in result { at == heading?.line or is_read_from(line.meaning, lines[at]) }
-
-  var parsed = List<Parsed>(), own = List<Stitch>()
-  for at, line in lines {
-    invariant parsed.size == at and has_right_tasks(parsed)
-
-    // Only the heading isn't read as an instruction.
-    invariant every done, earlier in parsed {
-      done == heading?.line or is_read_from(earlier.meaning, lines[done])
-    }
-
-    if heading is some(found) and found.line == at {
-      complaint = found.complaint else line.problem.map(problem => describe(problem))
-      parsed.push(Parsed {
-        meaning: if complaint is some(text) { :unreadable(text) } else { :size_names },
-        side: side_after(parsed),
-      })
-
-      continue
-    }
-
-    next = parse(line, own, parsed) catch e {
-      message: Text = match e {
-        Unreadable(reason) => reason.message
-        TooLarge(_) => "These numbers are too large to count."
-        TooDeep(_) => "There are too many repeats inside one another."
-      }
-
-      // A mistake in a note can't affect the count.
-      is_note = instruction.cut_note(line.text).0.is_blank() and line.text.contains("#")
-      task: Task = if is_note { :nothing } else { :unknown }
-      Parsed { meaning: :unreadable(message), task, side: side_after(parsed) }
-    }
-
-    if next.meaning is :understood(:define(stitch)) { own.push(stitch) }
-    parsed.push(next)
-  }
-
-  parsed
-}
-
-fn parse(line: SizedLine, own: [Stitch], above: [Parsed]) -> Parsed {
-  claim if succeeds { is_read_from(result.meaning, line) }
-  claim if succeeds {
-    is_task_for(result.task, result.meaning, result.side, above.map(earlier => earlier.meaning))
-  }
-
-  // A row whose words and steps make sense always goes on to be counted.
-  claim if line.problem is none
-      and instruction.parse(line.text, own) returns read_as
-      and read_as is :rows(_, steps)
-      and steps.shape() returns _ {
-    succeeds
-  }
-
-  if line.problem is some(problem) { fail Unreadable { message: describe(problem) } }
-
-  found = instruction.parse(line.text, own)
-  side = side_rules.side_of(found, side_after(above))
-  var parsed = Parsed { meaning: :understood(found), side }
-  match found {
-    :note | :define(_) => {}
-    :cast_on(stitches) => parsed.task = :cast_on(stitches)
-    :finish => parsed.task = :finish
-    :rows(label, written) => {
-      parsed.task = rows_task(label, written)
-      parsed.turn = turn_of(label, written).times(label.times)
-    }
-    :repeat(numbers, passes, is_round) => {
-      (blocks, turns) = blocks_for(numbers, is_round, above)
-      parsed.task = match passes {
-        :times(times, stated) => :passes(blocks, times, stated)
-        :to_length(none) => :to_length(blocks, none)
-        :to_length(some(last)) => :to_length(blocks, Sides { first: side, last })
-      }
-
-      parsed.turn = side_rules.turn_of_repeat(turns, passes)
-      parsed.leaves_either_side = side_rules.leaves_either_side(turns, passes)
-    }
-  }
-
-  parsed
-}
-
-fn describe(problem: sizes.Problem) -> Text {
-  match problem {
-    :missing_number => "A number is missing."
-    :follows_number =>
-      "A list follows another number. Write the first size's as one, like 4½, 4.5 or 1200."
-    :minus_sign =>
-      "A list can't begin with a minus sign. Say it in words, as in “2 (1, 0) cm less”."
-    :miscounted(found, 1) =>
-      "A list has {found} numbers. Name the sizes first, as in “Sizes: S (M, L)”."
-    :miscounted(found, expected) => "A list has {found} numbers, but there are {expected} sizes."
-  }
-}
-
-fn rows_task(label: Label, written: Row) -> Task {
-  claim if succeeds { is_rows_task(result, label, written) }
-
-  shape = written.shape()
-  if label.times == 1 { return :row(shape, written.stated) }
-  :passes(
-    [Block { number: label.numbers?.first else 1, shape, times: label.times }],
-    1,
-    written.stated,
-  )
 }

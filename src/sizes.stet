@@ -27,6 +27,19 @@ pub type Problem =
   | follows_number
   | minus_sign
 
+pub fn Problem.message(self) -> Text {
+  match self {
+    :missing_number => "A number is missing."
+    :follows_number =>
+      "A list follows another number. Write the first size's as one, like 4½, 4.5 or 1200."
+    :minus_sign =>
+      "A list can't begin with a minus sign. Say it in words, as in “2 (1, 0) cm less”."
+    :miscounted(found, 1) =>
+      "A list has {found} numbers. Name the sizes first, as in “Sizes: S (M, L)”."
+    :miscounted(found, expected) => "A list has {found} numbers, but there are {expected} sizes."
+  }
+}
+
 pub fn split(line: Str, size_count: Size) -> List<Piece> {
   claim result.map(piece => cut_of(piece)) == cuts(line, outline_of(line), size_count)
 
