@@ -26,7 +26,7 @@ pub data Line {
   tally: Tally,
   markers_before: Markers,
   markers_after: Markers,
-  // The first line of its piece that lost the count, or else the first that made it a guess.
+  // The line to blame if the count that it finds is lost, or is only a guess.
   doubt: Size?,
 }
 

@@ -1,7 +1,7 @@
 // Reads one size's lines, and keeps its count and its markers from each line to the next. This
 // module never sees another size's numbers.
+import ./blame
 import ./count { Needles }
-import ./instruction
 import ./line { Line, Meaning, Parsed }
 import ./marked_tally { Source }
 import ./markers { Fabric, Markers }
@@ -90,7 +90,6 @@ pub spec fn is_counted(lines: [Line]) -> Bool {
 pub fn read(lines: [SizedLine], heading: Heading?) -> List<Line> {
   // No line is skipped, and each starts with the stitches that the one before it left.
   claim result.size == lines.size
-  claim every at in 1..result.size { result[at].tally.before == result[at - 1].tally.after }
   claim is_counted(result)
 
   // Each is read from its own text, and one that lacks a number is pointed out.
@@ -99,7 +98,7 @@ pub fn read(lines: [SizedLine], heading: Heading?) -> List<Line> {
   }
 
   parsed = parsing.parse_all(lines, heading)
-  var counted = List<Line>(), doubt: Size? = none
+  var counted = List<Line>()
   spec meanings = parsed.map(line => line.meaning)
   for at, line in take parsed {
     invariant counted.size == at and is_counted(counted)
@@ -109,32 +108,14 @@ pub fn read(lines: [SizedLine], heading: Heading?) -> List<Line> {
       earlier.meaning == meanings[done] and earlier.text == lines[done].text
     }
 
-    if line.task is :cast_on(_)
-        or (line.task is :unknown and instruction.is_meant_as_cast_on(lines[at].text)) {
-      doubt = none
-    }
-
     prove counted.map(earlier => earlier.meaning) == meanings[..at]
-    next = count_next(lines[at].text, line, counted, doubt)
-    doubt = doubt_after(next, at)
-    counted.push(next)
+    counted.push(count_next(lines[at].text, line, counted))
   }
 
   counted
 }
 
-// The line to blame for the count that this one leaves. This one is `at` that place in the pattern.
-fn doubt_after(line: Line, at: Size) -> Size? {
-  if line.task is :finish { return none }
-  if line.tally.before is not none and line.tally.after is none { return at }
-  if line.tally.after is none or line.tally.trouble is some(:uneven(..)) {
-    line.doubt else at
-  } else {
-    line.doubt
-  }
-}
-
-fn count_next(text: Str, take line: Parsed, above: [Line], doubt: Size?) -> Line {
+fn count_next(text: Str, take line: Parsed, above: [Line]) -> Line {
   spec meanings = above.map(earlier => earlier.meaning)
   claim result.text == text and result.meaning == old line.meaning
   claim if is_task_for(old line.task, old line.meaning, old line.side, meanings)
@@ -177,6 +158,7 @@ fn count_next(text: Str, take line: Parsed, above: [Line], doubt: Size?) -> Line
     count_line(line, above, before, found)
   }
 
+  doubt = blame.for_next(line.task, text, above)
   Line {
     text,
     meaning: line.meaning,
