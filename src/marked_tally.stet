@@ -1,25 +1,18 @@
 // Counts a line that has markers, or finds some on the needles. Its rows are worked one at a time.
 import ./count { Needles, Shape, TooLarge }
+import ./marked_line { MarkedLine, Source }
 import ./marked_row { Mishap, TooManyMarkers }
 import ./markers { Fabric, Markers }
 import ./passes { Block }
-import ./row { Row }
 import ./side_rules { Conflict }
-import ./sides { Side, Turn }
+import ./sides { Side }
 import ./tally { RowOfPass, Tally, Task, Trouble }
 
 pub const max_rows = 1000
 
-// A row as it was written.
-pub data Source { written: read Row, turn: Turn }
-
-// A line that has none is counted by its totals instead.
-pub fn has_markers(sources: [Source], found: Markers) -> Bool {
-  not found.places.is_empty() or sources.any(source => source.written.has_markers())
-}
-
-// `sources` has the task's row, or one for each of its blocks. Also returns the markers it leaves.
-pub fn follow(task: Task, sources: [Source], start: Fabric) -> (Tally, Markers) {
+// Also returns the markers that the line leaves.
+pub fn follow(task: Task, line: MarkedLine) -> (Tally, Markers) {
+  spec start = line.start
   claim result.0.before == start.needles
 
   // Nothing is guessed after a problem.
@@ -30,7 +23,7 @@ pub fn follow(task: Task, sources: [Source], start: Fabric) -> (Tally, Markers) 
     result.0.after == start.needles and result.1.places == start.markers.places
   }
 
-  knit(task, sources, start) catch trouble { refused(start.needles, trouble) }
+  knit(task, line.sources, line.start) catch trouble { refused(line.start.needles, trouble) }
 }
 
 // A line that's refused loses the count and the markers.
@@ -157,18 +150,13 @@ fn stop_trouble(start: Fabric, left: Fabric, at: RowOfPass) -> Trouble? {
 
 // How many times each block's "to end" part goes, or none if that varies. The line has to add up,
 // which limits its rows. A length has no number of `passes`.
-pub fn steady_repeats(
-  blocks: [Block],
-  sources: [Source],
-  passes: Size?,
-  start: Fabric,
-) -> List<Size?> {
-  var fabric = start, begun = List<Fabric>(), seen = List.filled(blocks.size, Set<Size>())
+pub fn steady_repeats(line: MarkedLine, blocks: [Block], passes: Size?) -> List<Size?> {
+  var fabric = line.start, begun = List<Fabric>(), seen = List.filled(blocks.size, Set<Size>())
   while begun.size != passes and not begun.has(fabric) {
     begun.push(fabric)
     for at, block in blocks {
       for _ in 0..block.times {
-        seen[at].add(work_row(edit fabric, sources[at], block.shape, none))
+        seen[at].add(work_row(edit fabric, line.sources[at], block.shape, none))
       }
     }
   }

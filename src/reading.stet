@@ -3,13 +3,14 @@
 import ./blame
 import ./count { Needles }
 import ./line { Line, Meaning, Parsed }
-import ./marked_tally { Source }
-import ./markers { Fabric, Markers }
+import ./marked_line { MarkedLine, may_meet_markers }
+import ./marked_tally
+import ./markers { Markers }
 import ./parsing { Heading, is_read_from, is_task_for }
 import ./passes { Block }
 import ./repeated_rows { are_blocks_for, rows_numbered }
 import ./row { exact_shape }
-import ./side_rules { turn_of }
+import ./side_rules
 import ./sides { Side }
 import ./sizes { SizedLine }
 import ./stops { Sides }
@@ -49,22 +50,8 @@ pub spec fn is_count_of(counted: Tally, meaning: Meaning, side: Side, above: [Me
   }
 }
 
-// Whether the line works rows that find markers, or may have marker steps of their own.
-spec fn may_meet_markers(meaning: Meaning, found: Markers, above: [Meaning]) -> Bool {
-  match meaning {
-    :understood(:rows(..)) => found.places.size > 0 or has_marker_steps(meaning)
-    :understood(:repeat(..)) => found.places.size > 0
-      or any earlier in above { has_marker_steps(earlier) }
-    else => false
-  }
-}
-
-spec fn has_marker_steps(meaning: Meaning) -> Bool {
-  meaning is :understood(:rows(_, written)) and row.is_marked_row(written)
-}
-
-// Any other line is counted by its totals, and places no marker. So in a pattern with no marker
-// steps, every line is. marked_tally has the claims for the lines that this leaves out.
+// A line that meets no markers is counted by its totals, and places none. So in a pattern with no
+// marker steps, every line is. marked_tally has the claims for the others.
 spec fn is_line_counted(line: Line, above: [Meaning]) -> Bool {
   opaque
 
@@ -182,14 +169,8 @@ fn count_line(line: Parsed, above: [Line], before: Needles?, found: Markers) -> 
       and result.1.places.size <= found.places.size
   }
 
-  if line.task is :row(..) | :passes(..) | :to_length(..)
-      and before is some(needles)
-      and needles.total() > 0 {
-    sources = sources_of(line.meaning, line.task, above)
-    if marked_tally.has_markers(sources, found) {
-      start = Fabric { needles, markers: found }
-      return marked_tally.follow(line.task, sources, start)
-    }
+  if MarkedLine.of(line.meaning, line.task, above, before, found) is some(marked) {
+    return marked_tally.follow(line.task, marked)
   }
 
   left = match line.task {
@@ -206,29 +187,4 @@ fn count_line(line: Parsed, above: [Line], before: Needles?, found: Markers) -> 
   }
 
   (counted, left)
-}
-
-// A line's own row, or those that it repeats.
-pub fn sources_of(meaning: Meaning, task: Task, above: [Line]) -> List<Source> {
-  claim every source in result {
-    if row.is_marked_row(source.written) {
-      if meaning is :understood(:rows(..)) {
-        has_marker_steps(meaning)
-      } else {
-        any earlier in above { has_marker_steps(earlier.meaning) }
-      }
-    }
-  }
-
-  if meaning is :understood(:rows(..)) { return [source_in(meaning)] }
-  match task {
-    :passes(blocks, _, _) | :to_length(blocks, _) =>
-      blocks.map(block => source_in(above[block.line else panic("it's repeated")].meaning))
-    else => panic("the line has rows")
-  }
-}
-
-fn source_in(meaning: Meaning) -> Source {
-  :understood(:rows(label, written)) = meaning else panic("only rows are worked")
-  Source { written, turn: turn_of(label, written) }
 }

@@ -3,10 +3,9 @@
 import ./count { Needles, Shape, comes_out_even }
 import ./guesses
 import ./line { Line }
+import ./marked_line { MarkedLine }
 import ./marked_tally
-import ./markers { Fabric }
 import ./passes { Block, after_passes, after_row, after_rows, rows_of }
-import ./reading
 
 part proofs/repeat_times
 
@@ -38,15 +37,13 @@ pub fn find(lines: [Line]) -> List<Size?> {
 
 // Has an entry for each of the line's blocks. A length has no number of `times`.
 fn in_line(line: Line, above: [Line], blocks: [Block], times: Size?) -> List<Size?> {
-  needles = line.tally.before else panic("only a problem loses the count")
-  sources = reading.sources_of(line.meaning, line.task, above)
-  if marked_tally.has_markers(sources, line.markers_before) {
-    start = Fabric { needles, markers: line.markers_before }
-    return marked_tally.steady_repeats(blocks, sources, times, start)
+  before = line.tally.before
+  if MarkedLine.of(line.meaning, line.task, above, before, line.markers_before) is some(marked) {
+    return marked_tally.steady_repeats(marked, blocks, times)
   }
 
   // Without markers, every pass of a length begins as the first does.
-  in_passes(blocks, times else 1, needles)
+  in_passes(blocks, times else 1, before else panic("only a problem loses the count"))
 }
 
 // Whether a row that finds these needles comes out even with this many repeats.
