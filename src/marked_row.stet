@@ -4,7 +4,6 @@ import ./by_hand { Grip, after_repeats, after_steps, after_stitches, are_fixed, 
 import ./count { Effect, Misfit, Needles, Repeat, Shape, Stretch, to_count }
 import ./markers { Fabric, Markers, seen_from }
 import ./row { Row, Step }
-import ./section
 import ./side_rules
 import ./sizes { Span }
 import ./stitches { Marking, Stitch }
@@ -148,7 +147,7 @@ fn Hands.uneven_end(self, shape: Shape, needed: Int) -> Mishap {
 // A count that would empty the needles isn't offered.
 fn Hands.misfit(self, stretch: Stretch, edges: Int, stitches: Size) -> Misfit {
   least = if stitches == @stitches { 1 } else { 0 }
-  section.misfit(stretch, edges, stitches, least) else panic("the part is uneven")
+  stretch.misfit(edges, stitches, least) else panic("the part is uneven")
 }
 
 fn Hands.work_steps(edit self, steps: [Step]) {
