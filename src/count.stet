@@ -43,6 +43,9 @@ pub fn Needles.total(self) -> Int { @ahead + @behind }
 // `more` are the nearest counts that would work.
 pub data Misfit { over: Int, fewer: Int?, more: Int? }
 
+// A row that doesn't come out even on the stitches that it finds, with markers or without.
+pub data Uneven { shape: Shape, stitches: Size, misfit: Misfit }
+
 // After a misfit, `after` is a guess, in which the stitches that were left over are carried along.
 pub data Worked { repeats: Size, after: Needles, misfit: Misfit? }
 

@@ -4,6 +4,7 @@ import ./chart { ChartRow }
 import ./count { Misfit, Needles }
 import ./export_times_helpers { TimesWorked }
 import ./line { Line }
+import ./passes { RowOfPass }
 import ./pattern { Pattern, SizedPattern }
 import ./simple_pattern
 
@@ -417,15 +418,13 @@ fn expect_outcome(line: Line, outcome: Outcome, size: Size) {
     :follows_short_row(unworked) => expect trouble == :length_after_short_row(unworked)
     :ends_short => expect trouble == :length_ends_short
     :misstated => expect trouble == :misstated(knitter.total() + 1, knitter.total())
-    :uneven(working, stitches) => if line.meaning is :understood(:rows(label, _))
-        and label.times == 1 {
-      some(:uneven(_, found, misfit)) = trouble else panic("the row should be refused")
-      expect found == stitches
-      expect_misfit(misfit, working.row, size, stitches)
-    } else {
-      some(:snag(snag)) = trouble else panic("the rows should be refused")
-      expect snag.row == working.number and snag.pass == working.pass and snag.stitches == stitches
-      expect_misfit(snag.misfit, working.row, size, stitches)
+    :uneven(working, stitches) => {
+      some(:uneven(found, at)) = trouble else panic("the line should be refused")
+      is_one_row = line.meaning is :understood(:rows(label, _)) and label.times == 1
+      expect at
+        == if is_one_row { none } else { RowOfPass { row: working.number, pass: working.pass } }
+      expect found.stitches == stitches
+      expect_misfit(found.misfit, working.row, size, stitches)
     }
   }
 }

@@ -1,15 +1,16 @@
 // Puts what the count found into words for the designer.
-import ./count { Misfit, Shape }
+import ./count { Misfit, Uneven }
 import ./line { Line }
 import ./marked_row { Mishap, max_markers }
 import ./marked_tally { max_rows }
 import ./markers { Fabric }
+import ./passes { RowOfPass }
 import ./pattern { Pattern }
 import ./row { sts }
 import ./row_words
 import ./side_rules { Conflict }
 import ./stops { BadEnding }
-import ./tally { RowOfPass, Trouble }
+import ./tally { Trouble }
 
 // What's true of a line in some sizes, which are given by their positions.
 pub data Remark { sizes: List<Size>, text: Text, is_problem: Bool }
@@ -92,12 +93,7 @@ fn is_rounds(line: Line) -> Bool {
 
 fn describe_trouble(trouble: Trouble, line: Line) -> Text {
   match trouble {
-    :uneven(shape, stitches, misfit) => describe_misfit(shape, stitches, misfit)
-    :snag(snag) => {
-      pass = if snag.pass > 1 { ", in repeat {snag.pass}" } else { "" }
-      noun = row_words.noun(is_rounds(line))
-      "At {noun} {snag.row}{pass}: {describe_misfit(snag.shape, snag.stitches, snag.misfit)}"
-    }
+    :uneven(uneven, at) => place_of(at, line) + describe_uneven(uneven)
     :misstated(stated, actual) => "It says {sts(stated)}, but leaves {actual}."
     :no_stitches => "There are no stitches on the needles. Cast on first."
     :still_live(stitches) =>
@@ -132,7 +128,15 @@ fn describe_trouble(trouble: Trouble, line: Line) -> Text {
 // Names the row that a problem is in, if the line has several.
 fn place_of(place: RowOfPass?, line: Line) -> Text {
   at = place else return ""
-  pass = if line.meaning is :understood(:repeat(..)) { ", in repeat {at.pass}" } else { "" }
+
+  // A `Repeat` names its first pass only if it has markers.
+  is_repeat = line.meaning is :understood(:repeat(..))
+  pass = if is_repeat and (at.pass > 1 or line.tally.is_by_markers) {
+    ", in repeat {at.pass}"
+  } else {
+    ""
+  }
+
   "At {row_words.noun(is_rounds(line))} {at.row}{pass}: "
 }
 
@@ -144,7 +148,6 @@ table describe_conflict(conflict: Conflict) -> Str {
 
 fn describe_mishap(mishap: Mishap) -> Text {
   match mishap {
-    :uneven(shape, stitches, misfit) => describe_misfit(shape, stitches, misfit)
     :uneven_at(marker, stitches, misfit) =>
       describe_remainder("at marker {marker}, in a section of {sts(stitches)}", misfit)
     :uneven_beyond(marker, stitches, misfit) =>
@@ -183,7 +186,8 @@ fn describe_ending(ending: BadEnding, line: Line) -> Text {
   "{finding} Try “ending with {noun} {numbers.last}”."
 }
 
-fn describe_misfit(shape: Shape, stitches: Size, misfit: Misfit) -> Text {
+fn describe_uneven(uneven: Uneven) -> Text {
+  Uneven { shape, stitches, misfit } = uneven
   finding = if misfit.over < 0 {
     least = if shape.stretch is :fixed { "" } else { "at least " }
     "Needs {least}{sts(stitches - misfit.over)} but has {stitches}: {-misfit.over} short."

@@ -1,7 +1,7 @@
 // Works one row past its markers, in the order that a knitter would. The stitches between two
 // markers are worked all at once, so the time doesn't depend on how many there are.
 import ./by_hand { Grip, after_repeats, after_steps, after_stitches, are_fixed, used_by }
-import ./count { Effect, Misfit, Needles, Repeat, Shape, Stretch, to_count }
+import ./count { Effect, Misfit, Needles, Repeat, Shape, Stretch, Uneven, to_count }
 import ./markers { Fabric, Markers, seen_from }
 import ./row { Row, Step }
 import ./side_rules
@@ -10,9 +10,8 @@ import ./stitches { Marking, Stitch }
 
 pub const max_markers = 200
 
-// Why a row can't be worked. Markers are numbered from 1, as the row meets them.
+// What goes wrong in a row because of a marker. Markers are numbered from 1, as the row meets them.
 pub type Mishap =
-  | uneven(Shape, stitches: Size, Misfit)
   // The stitches are those since the marker before.
   | uneven_at(marker: Int, stitches: Size, Misfit)
   | uneven_beyond(marker: Int, stitches: Size, Misfit)
@@ -50,9 +49,12 @@ pub data Record { steps: List<Step>, over: Int, unworked: Int }
 
 pub fn record(written: Row, before: Fabric) -> Record {
   var hands = Hands { ..Hands.new(before), is_recording: true }, over = 0
-  _ = hands.work_row(written, written.shape()) catch Mishap(mishap) {
-    if mishap is :uneven(_, _, misfit) | :uneven_at(_, _, misfit) | :uneven_beyond(_, _, misfit) {
-      over = max(misfit.over, 0)
+  _ = hands.work_row(written, written.shape()) catch e {
+    match e {
+      Uneven { misfit, .. } | Mishap(:uneven_at(_, _, misfit) | :uneven_beyond(_, _, misfit)) =>
+        over = max(misfit.over, 0)
+      Mishap(_) => {}
+      else => fail e
     }
   }
 
@@ -127,21 +129,25 @@ fn Hands.work_row(edit self, written: Row, shape: Shape) -> Size {
   needed = @used + (written.repeat?.last else shape.unworked)
   (repeats, over) = shape.stretch.take_up(@stitches - needed)
   if written.repeat is some(repeat) { @work_group([repeat.step], repeats, repeat.step.span) }
-  if over != 0 { fail @uneven_end(shape, needed) }
+  if over != 0 {
+    marker = @worked_to else fail @uneven_row(shape)
+    fail @uneven_beyond(marker, shape.stretch, needed)
+  }
 
   @work_steps(written.after)
   repeats
 }
 
-// Without its "to end" part, the row would get as far as `needed`.
-fn Hands.uneven_end(self, shape: Shape, needed: Int) -> Mishap {
-  marker = @worked_to else {
-    ahead = @start.needles.ahead
-    return :uneven(shape, ahead, count.misfit(shape, ahead) else panic("the row is uneven"))
-  }
+// A row that works to no marker is explained by its total.
+fn Hands.uneven_row(self, shape: Shape) -> Uneven {
+  stitches = @start.needles.ahead
+  Uneven { shape, stitches, misfit: count.misfit(shape, stitches) else panic("the row is uneven") }
+}
 
+// Without its "to end" part, the row would get as far as `needed`.
+fn Hands.uneven_beyond(self, marker: Size, stretch: Stretch, needed: Int) -> Mishap {
   beyond = @stitches - @found[marker]
-  :uneven_beyond(@number(marker), beyond, @misfit(shape.stretch, needed - @found[marker], beyond))
+  :uneven_beyond(@number(marker), beyond, @misfit(stretch, needed - @found[marker], beyond))
 }
 
 // A count that would empty the needles isn't offered.

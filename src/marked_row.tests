@@ -35,7 +35,7 @@ test "a row that can't be worked fails at the first thing that a knitter would m
   expect sections("k3tog to end") fails :spans("k3tog", 1)
   expect sections("sl1, pm, k1, psso, k to end") fails :marker_inside("sl1, pm, k1, psso")
   expect sections("yo to m, k to end") fails :endless
-  expect sections("k30, sm, k5") fails :uneven(_, 20, Misfit { over: -15, .. })
+  expect sections("k30, sm, k5") fails Uneven { stitches: 20, misfit: Misfit { over: -15, .. }, .. }
 }
 
 test "markers are numbered as the row meets them" {
@@ -47,7 +47,7 @@ test "markers are numbered as the row meets them" {
 test "huge numbers take no time" {
   expect sections("(k0, (pm) x0) x1000000000000, (yo) x1000000000000, k20")
     == [1_000_000_000_005, 15]
-  expect sections("k21, (bo1, sm) x1000000000000") fails :uneven(..)
+  expect sections("k21, (bo1, sm) x1000000000000") fails Uneven { .. }
   expect sections(each("pm", "(pm, yo)") + " x1000000000000") fails TooManyMarkers {}
 }
 

@@ -1,12 +1,12 @@
 // Counts a line that has markers, or finds some on the needles. Its rows are worked one at a time.
-import ./count { Needles, Shape, TooLarge }
+import ./count { Needles, Shape, TooLarge, Uneven }
 import ./marked_line { MarkedLine, Source }
 import ./marked_row { Mishap, TooManyMarkers }
 import ./markers { Fabric, Markers }
-import ./passes { Block }
+import ./passes { Block, RowOfPass }
 import ./side_rules { Conflict }
 import ./sides { Side }
-import ./tally { RowOfPass, Tally, Task, Trouble }
+import ./tally { Tally, Task, Trouble }
 
 pub const max_rows = 1000
 
@@ -28,7 +28,7 @@ pub fn follow(task: Task, line: MarkedLine) -> (Tally, Markers) {
 
 // A line that's refused loses the count and the markers.
 pub fn refused(before: Needles, trouble: Trouble) -> (Tally, Markers) {
-  (Tally { before, after: none, trouble }, Markers {})
+  (Tally { before, after: none, trouble, is_by_markers: true }, Markers {})
 }
 
 fn knit(task: Task, sources: [Source], start: Fabric) -> (Tally, Markers) {
@@ -49,7 +49,7 @@ fn knit(task: Task, sources: [Source], start: Fabric) -> (Tally, Markers) {
     else => panic("the line has rows")
   }
 
-  var counted = Tally { before: start.needles, after: fabric.needles, repeats }
+  var counted = Tally { before: start.needles, after: fabric.needles, repeats, is_by_markers: true }
   counted.check_stated(stated)
   (counted, fabric.markers)
 }
@@ -59,6 +59,7 @@ fn work_row(edit fabric: Fabric, source: Source, shape: Shape, at: RowOfPass?) -
   if source.turn is :to(side) { side_rules.face(edit fabric.markers, side, fabric.needles) }
   worked = marked_row.work(source.written, shape, fabric) catch e {
     fail match e {
+      Uneven(found) => Trouble.uneven(found, at)
       Mishap(found) => Trouble.mishap(found, at)
       Conflict(found) => Trouble.side(found, at)
       TooLarge(_) => Trouble.too_large

@@ -6,9 +6,9 @@ import ./explain
 import ./export_times_helpers { TimesWorked }
 import ./line { Line }
 import ./marker_knitter_model { Ending, Fault, Knitter, Move, Moves, Name }
+import ./passes { RowOfPass }
 import ./pattern { Pattern }
 import ./pattern_helpers { exported, last_line }
-import ./tally { RowOfPass }
 
 type Few = Int where 0 <= it <= 3
 type Names = List<Name> where 1 <= it.size <= 2
@@ -123,17 +123,25 @@ fn Knitted.misfit(self, marker: Int, is_beyond: Bool, over: Int) -> (Int, Misfit
 }
 
 fn expect_fault(line: Line, row: Knitted, fault: Fault) {
-  some(:mishap(found, at)) = line.tally.trouble else {
-    if fault is :too_many_markers {
-      expect line.tally.trouble == :over_marker_limit
-      return
-    }
-
-    expect fault is :uneven_end(_) and row.start.sections().size == 1
-    expect line.tally.trouble is some(:uneven(..) | :snag(_))
+  if fault is :too_many_markers {
+    expect line.tally.trouble == :over_marker_limit
     return
   }
 
+  // A row that has worked to no marker is explained by its total.
+  if fault is :uneven_end(over) and row.end.reached.is_empty() {
+    some(:uneven(found, at)) = line.tally.trouble else panic("the row should be uneven")
+    expect found.misfit.over == over and (at is none or at == row.at)
+    expect if line.tally.is_by_markers {
+      line.tally.after is none
+    } else {
+      row.start.sections().size == 1
+    }
+
+    return
+  }
+
+  some(:mishap(found, at)) = line.tally.trouble else panic("the row should go wrong at a marker")
   expect line.tally.after is none and (at is none or at == row.at)
   match fault {
     :too_many_markers => panic("the line is over the limit")
@@ -147,11 +155,10 @@ fn expect_fault(line: Line, row: Knitted, fault: Fault) {
       (stitches, misfit) = row.misfit(marker, false, over)
       expect found == :uneven_at(marker, stitches, misfit)
     }
-    :uneven_end(over) => if row.end.reached.last() is some(marker) {
+    :uneven_end(over) => {
+      marker = row.end.reached.last() else panic("it has worked to one")
       (stitches, misfit) = row.misfit(marker, true, over)
       expect found == :uneven_beyond(marker, stitches, misfit)
-    } else {
-      expect found is :uneven(_, _, misfit) and misfit.over == over
     }
   }
 }

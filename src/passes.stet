@@ -1,6 +1,6 @@
 // Rows that are worked more than once, as in "Rows 3-6" and "Repeat rows 1-4 3 more times". Every
 // row of every pass has to come out even.
-import ./count { Misfit, Needles, Shape, TooLarge, comes_out_even, stitches_made, stitches_used }
+import ./count { Needles, Shape, TooLarge, Uneven, comes_out_even, stitches_made, stitches_used }
 import ./sides { Side }
 
 part proofs/passes
@@ -10,8 +10,11 @@ part proofs/passes
 // written.
 pub data Block { number: Size, shape: Shape, times: Size, side: Side? = none, line: Size? = none }
 
-// The first row that doesn't come out even. `pass` counts from 1.
-pub data Snag { row: Int, pass: Int, shape: Shape, stitches: Size, misfit: Misfit }
+// A row of a range or a repeat. `pass` counts from 1.
+pub data RowOfPass { row: Int, pass: Int }
+
+// The first of a line's rows that doesn't come out even.
+pub data Snag { uneven: Uneven, at: RowOfPass }
 
 // What a row leaves. It's none unless the row accounts for every stitch that it finds, and what it
 // makes can be counted.
@@ -65,15 +68,15 @@ pub spec fn copies(shape: Shape, times: Int) -> [Shape] {
 
 // Whether the block's rows come out even up to the snag's, which finds the snag's stitches.
 spec fn block_reaches(block: Block, start: Needles?, snag: Snag) -> Bool {
-  done = snag.row - block.number
+  done = snag.at.row - block.number
   0 <= done < block.times
-    and snag.shape == block.shape
-    and after_passes([block.shape], done, start)?.ahead == snag.stitches
+    and snag.uneven.shape == block.shape
+    and after_passes([block.shape], done, start)?.ahead == snag.uneven.stitches
 }
 
 // The same, for the snag's pass and all those before it.
 spec fn reaches(blocks: [Block], start: Needles?, snag: Snag) -> Bool {
-  before = after_passes(rows_of(blocks), snag.pass - 1, start)
+  before = after_passes(rows_of(blocks), snag.at.pass - 1, start)
   any at in 0..blocks.size {
     block_reaches(blocks[at], after_rows(rows_of(blocks[..at]), before), snag)
   }
@@ -81,9 +84,9 @@ spec fn reaches(blocks: [Block], start: Needles?, snag: Snag) -> Bool {
 
 // Whether it names the first row that goes wrong, with its true remainder and nearest counts.
 pub spec fn is_first_snag(snag: Snag, blocks: [Block], passes: Int, start: Needles?) -> Bool {
-  1 <= snag.pass <= passes
+  1 <= snag.at.pass <= passes
     and reaches(blocks, start, snag)
-    and snag.misfit == count.misfit(snag.shape, snag.stitches)
+    and snag.uneven.misfit == count.misfit(snag.uneven.shape, snag.uneven.stitches)
 }
 
 // Fails with a Snag at the first row that doesn't come out even.
@@ -100,7 +103,10 @@ pub fn work(blocks: [Block], passes: Size, start: Needles) -> Needles fails Snag
     invariant done <= passes and after_passes(rows, done, start) == now
 
     proof passes_add_up(rows, done + 1, passes - done - 1, start)
-    now = work_pass(blocks, now) catch Snag(snag) { fail Snag { ..snag, pass: done + 1 } }
+    now = work_pass(blocks, now) catch Snag(snag) {
+      fail Snag { ..snag, at: RowOfPass { row: snag.at.row, pass: done + 1 } }
+    }
+
     done += 1
 
     // Short rows can swap the needles' counts, so the steady change is taken over two passes.
@@ -133,23 +139,24 @@ pub fn work_block(block: Block, start: Needles) -> Needles fails Snag | TooLarge
   claim if succeeds { after_passes([block.shape], block.times, start) == result }
   claim if fails { after_passes([block.shape], block.times, start) is none }
   claim if fails Snag(snag) {
-    snag.pass == 1
+    snag.at.pass == 1
       and block_reaches(block, start, snag)
-      and snag.misfit == count.misfit(snag.shape, snag.stitches)
+      and snag.uneven.misfit == count.misfit(snag.uneven.shape, snag.uneven.stitches)
   }
 
   // A range is so many passes of one row.
   if block.times != 1 {
     row = Block { ..block, times: 1 }
     return work([row], block.times, start) catch Snag(snag) {
-      fail Snag { ..snag, row: block.number + snag.pass - 1, pass: 1 }
+      fail Snag { ..snag, at: RowOfPass { row: block.number + snag.at.pass - 1, pass: 1 } }
     }
   }
 
   prove after_passes([block.shape], 1, start) == after_row(block.shape, start)
   worked = count.work(block.shape, start)
   misfit = worked.misfit else return worked.after
-  fail Snag { row: block.number, pass: 1, shape: block.shape, stitches: start.ahead, misfit }
+  uneven = Uneven { shape: block.shape, stitches: start.ahead, misfit }
+  fail Snag { uneven, at: RowOfPass { row: block.number, pass: 1 } }
 }
 
 // Returns none if a row doesn't work.

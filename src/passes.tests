@@ -25,7 +25,7 @@ type Outcome = finished(Needles) | snagged(row: Int, pass: Int, stitches: Int) |
 fn outcome(blocks: [Block], passes: Size, stitches: Size) -> Outcome {
   :finished(work(blocks, passes, Needles { ahead: stitches })) catch e {
     match e {
-      Snag(snag) => :snagged(snag.row, snag.pass, snag.stitches)
+      Snag(snag) => :snagged(snag.at.row, snag.at.pass, snag.uneven.stitches)
       TooLarge(_) => :too_large
     }
   }

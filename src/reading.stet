@@ -31,10 +31,10 @@ pub spec fn is_count_of(counted: Tally, meaning: Meaning, side: Side, above: [Me
     :understood(:finish) => counted.after == Needles { ahead: 0 }
     :understood(:rows(label, written)) => exact_shape(written) is some(shape)
       and counted.knits([shape], label.times, written.stated)
-      and if counted.trouble is some(:uneven(named, stitches, misfit)) {
-        named == shape
-          and stitches == counted.before?.ahead
-          and misfit == count.misfit(shape, stitches)
+      and if counted.trouble is some(:uneven(found, none)) {
+        found.shape == shape
+          and found.stitches == counted.before?.ahead
+          and found.misfit == count.misfit(shape, found.stitches)
       }
     :understood(:repeat(numbers, passes, is_round)) => {
       rows = rows_numbered(numbers.first, numbers.last, is_round, above)

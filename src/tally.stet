@@ -1,7 +1,7 @@
 // The running count of one size, from each line of the pattern to the next.
-import ./count { Misfit, Needles, Shape, TooLarge, comes_out_even, stitches_made, stitches_used }
+import ./count { Needles, Shape, TooLarge, Uneven, comes_out_even, stitches_made, stitches_used }
 import ./marked_row { Mishap }
-import ./passes { Block, Snag, after_passes, rows_of }
+import ./passes { Block, RowOfPass, Snag, after_passes, rows_of }
 import ./side_rules { Conflict }
 import ./stops { BadEnding, Sides }
 
@@ -15,9 +15,9 @@ pub type Task =
   | passes(List<Block>, times: Size, stated: Size?)
   | to_length(List<Block>, Sides?)  // as often as it takes
 
+// A row is named only if the line has several.
 pub type Trouble =
-  | uneven(Shape, stitches: Size, Misfit)
-  | snag(Snag)
+  | uneven(Uneven, RowOfPass?)
   | misstated(stated: Size, actual: Int)
   | no_stitches
   | still_live(stitches: Int)
@@ -31,11 +31,14 @@ pub type Trouble =
   | side(Conflict, RowOfPass?)
   | over_marker_limit
 
-// A row of a range or a repeat. `pass` counts from 1.
-pub data RowOfPass { row: Int, pass: Int }
-
 // The needles are none where the count has been lost. `repeats` is for a row's "to end" part.
-pub data Tally { before: Needles?, after: Needles?, repeats: Size = 0, trouble: Trouble? = none }
+pub data Tally {
+  before: Needles?,
+  after: Needles?,
+  repeats: Size = 0,
+  trouble: Trouble? = none,
+  is_by_markers: Bool = false,  // It was counted by marked_tally, and not here.
+}
 
 pub const empty = Needles { ahead: 0 }
 
@@ -95,8 +98,9 @@ pub fn tally(task: Task, before: Needles?) -> Tally {
       and before is some(start)
       and result.trouble is some(trouble) {
     match trouble {
-      :uneven(named, stitches, misfit) =>
-        named == shape and stitches == start.ahead and misfit == count.misfit(shape, stitches)
+      :uneven(found, none) => found.shape == shape
+        and found.stitches == start.ahead
+        and found.misfit == count.misfit(shape, found.stitches)
       :misstated(said, actual) =>
         said == stated and said != actual and result.after?.total() == actual
       :no_stitches => start.total() == 0
@@ -115,10 +119,11 @@ pub fn tally(task: Task, before: Needles?) -> Tally {
   // If one doesn't, the count is lost, and it's the first such row that's named.
   claim if task is :passes(blocks, times, _) and before is some(start) and start.total() > 0 {
     after_passes(rows_of(blocks), times, start) is not none
-      or (result.after is none and result.trouble is some(:snag(_) | :too_large))
+      or (result.after is none and result.trouble is some(:uneven(_, some(_)) | :too_large))
   }
 
-  claim if result.trouble is some(:snag(snag)) {
+  claim if result.trouble is some(:uneven(uneven, some(at))) {
+    snag = Snag { uneven, at }
     match task {
       :passes(blocks, times, _) => passes.is_first_snag(snag, blocks, times, before)
       :to_length(blocks, _) => passes.is_first_snag(snag, blocks, 1, before)
@@ -174,7 +179,9 @@ fn one_row(shape: Shape, start: Needles) -> Tally {
     before: start,
     after: worked.after,
     repeats: worked.repeats,
-    trouble: worked.misfit.map(misfit => Trouble.uneven(shape, start.ahead, misfit)),
+    trouble: worked.misfit.map(
+      misfit => Trouble.uneven(Uneven { shape, stitches: start.ahead, misfit }, none)
+    ),
   }
 }
 
@@ -189,7 +196,7 @@ fn knit(
 
   var knitted = work(start) catch e {
     trouble: Trouble = match e {
-      Snag(snag) => :snag(snag)
+      Snag(snag) => :uneven(snag.uneven, snag.at)
       TooLarge(_) => :too_large
     }
 

@@ -39,7 +39,7 @@ test "each kind of trouble is found" {
   expect last_trouble([:cast_on(5), :row(crown, 5)]) == :misstated(5, 4)
   expect last_trouble([:cast_on(25), :passes(once(crown), 2, 15)]) == :misstated(15, 16)
   expect last_trouble([:cast_on(25), :passes(once(crown), 3, none)])
-    is some(:snag(Snag { pass: 3, stitches: 16, .. }))
+    is some(:uneven(Uneven { stitches: 16, .. }, some(RowOfPass { pass: 3, .. })))
   expect last_trouble([:cast_on(5), :to_length(once(crown), none)]) == :length_changes_count
   expect last_trouble([:cast_on(5), :to_length(once(plain), none)]) is none
 }
