@@ -1,8 +1,8 @@
 // Puts what the count found into words for the designer.
 import ./count { Misfit, Uneven }
 import ./line { Line }
+import ./marked_passes { max_rows }
 import ./marked_row { Mishap, max_markers }
-import ./marked_tally { max_rows }
 import ./markers { Fabric }
 import ./passes { RowOfPass }
 import ./pattern { Pattern }

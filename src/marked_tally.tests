@@ -135,6 +135,15 @@ test "a length's wrong stop comes before a later row's problem" {
     .starts_with("At row 1, in repeat 1: It can stop after a marker is added")
 }
 
+test "a length's limit on rows, and a pass that changes the count, come before its wrong stop" {
+  rows = "Cast on 20 / Row 1: k5, pm, k15 / Row 2: k15, rm, k5"
+  length = "for 9 cm, ending on RS"
+  expect last("{rows} / Rows 3-4: knit / Repeat rows 1-4 {length}").contains("a marker is added")
+  expect last("{rows} / Rows 3-5000: knit / Repeat rows 1-5000 {length}") == over_limit
+  expect last("{rows} / Rows 3-4: m1, k to end / Hold / co 20 / Repeat rows 1-4 {length}")
+    .contains("change the count")
+}
+
 test "each pass of a length can have 1,000 rows" {
   expect sections("{flat} / Rows 2-1000: knit / Repeat rows 2-1000 for 9 cm") == "5 | 15"
   huge = "Cast on 20 / Rows 1-1000000000000: knit / k5, pm, k15"

@@ -4,7 +4,7 @@ import ./count { Needles, Shape, comes_out_even }
 import ./guesses
 import ./line { Line }
 import ./marked_line { MarkedLine }
-import ./marked_tally
+import ./marked_passes
 import ./passes { Block, after_passes, after_row, after_rows, rows_of }
 
 part proofs/repeat_times
@@ -39,7 +39,7 @@ pub fn find(lines: [Line]) -> List<Size?> {
 fn in_line(line: Line, above: [Line], blocks: [Block], times: Size?) -> List<Size?> {
   before = line.tally.before
   if MarkedLine.of(line.meaning, line.task, above, before, line.markers_before) is some(marked) {
-    return marked_tally.steady_repeats(marked, blocks, times)
+    return marked_passes.steady_repeats(marked, blocks, times)
   }
 
   // Without markers, every pass of a length begins as the first does.
