@@ -1,4 +1,5 @@
-// The running count of one size, from each line of the pattern to the next.
+// Counts one line by its totals, from the stitches that it finds. reading.stet carries the count
+// from line to line.
 import ./count { Needles, Shape, TooLarge, Uneven, comes_out_even, stitches_made, stitches_used }
 import ./marked_row { Mishap }
 import ./passes { Block, RowOfPass, Snag, after_passes, rows_of }
