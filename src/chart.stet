@@ -15,12 +15,12 @@ const unworked = Cell { symbol: '·' }
 pub const left_over = Cell { symbol: '!' }
 
 // A step and the cells that one working of it covers.
-type Block { shape: BlockShape, once: Int, times: Int, span: Span }
-type BlockShape = symbol(Char) | group(List<Block>)
+type ChartStep { drawing: Drawing, once: Int, times: Int, span: Span }
+type Drawing = symbol(Char) | group(List<ChartStep>)
 
-// In the order of knitting, a row has stitches that were `behind` as it began, its blocks, stitches
+// In the order of knitting, a row has stitches that were `behind` as it began, its steps, stitches
 // that it didn't account for, and stitches that it turned before.
-pub type ChartRow { side: Side, behind: Int, blocks: List<Block>, over: Int, beyond: Int }
+pub type ChartRow { side: Side, behind: Int, steps: List<ChartStep>, over: Int, beyond: Int }
 
 // Returns none unless the line is a row whose count is known. A range shows its first row.
 pub fn ChartRow.of(line: Line) -> ChartRow? {
@@ -34,7 +34,7 @@ pub fn ChartRow.of(line: Line) -> ChartRow? {
     ChartRow {
       side: line.side,
       behind: before.behind,
-      blocks: blocks_of(worked.steps, line.side),
+      steps: charted(worked.steps, line.side),
       over: worked.over,
       beyond: worked.unworked,
     }
@@ -55,27 +55,27 @@ fn record_of(written: Row, before: Fabric) -> Record {
 }
 
 // A stitch has a cell for each stitch that it makes, or else for each that it binds off.
-fn blocks_of(steps: [Step], side: Side) -> List<Block> {
-  steps.map(step => {
-    (shape, once) = match step.action {
+fn charted(written: [Step], side: Side) -> List<ChartStep> {
+  written.map(step => {
+    (drawing, once) = match step.action {
       :stitch(stitch, _) => (
-        BlockShape.symbol(if side is :right { stitch.symbol } else { stitch.wrong_side_symbol }),
+        Drawing.symbol(if side is :right { stitch.symbol } else { stitch.wrong_side_symbol }),
         Int(if stitch.effect.made > 0 { stitch.effect.made } else { stitch.effect.used }),
       )
-      :to_marker(..) => (BlockShape.group([]), 0)  // It's in a repeat that's worked no times.
+      :to_marker(..) => (Drawing.group([]), 0)  // It's in a repeat that's worked no times.
       :group(inner) => {
-        blocks = blocks_of(inner, side)
-        (BlockShape.group(blocks), width_of(blocks))
+        steps = charted(inner, side)
+        (Drawing.group(steps), width_of(steps))
       }
     }
 
-    Block { shape, once, times: step.times, span: step.span }
+    ChartStep { drawing, once, times: step.times, span: step.span }
   })
 }
 
-fn width_of(blocks: [Block]) -> Int { blocks.sum(block => block.once * block.times) }
+fn width_of(steps: [ChartStep]) -> Int { steps.sum(step => step.once * step.times) }
 
-pub fn ChartRow.width(self) -> Int { @behind + width_of(@blocks) + @over + @beyond }
+pub fn ChartRow.width(self) -> Int { @behind + width_of(@steps) + @over + @beyond }
 
 // A wrong-side row is knitted from the chart's left. This converts either way.
 fn ChartRow.mirrored(self, position: Int) -> Int {
@@ -87,25 +87,25 @@ pub fn ChartRow.cell(self, column: Int) -> Cell? {
   if not 0 <= column < @width() { return none }
 
   position = @mirrored(column) - @behind
-  worked = width_of(@blocks)
-  if 0 <= position < worked { return cell_in(@blocks, position) }
+  worked = width_of(@steps)
+  if 0 <= position < worked { return cell_in(@steps, position) }
   if worked <= position < worked + @over { left_over } else { unworked }
 }
 
-fn cell_in(blocks: [Block], position: Int) -> Cell {
+fn cell_in(steps: [ChartStep], position: Int) -> Cell {
   var left = position
-  for block in blocks {
-    if left < block.once * block.times {
-      return match block.shape {
-        :symbol(symbol) => Cell { symbol, span: block.span }
-        :group(inner) => cell_in(inner, left % block.once)
+  for step in steps {
+    if left < step.once * step.times {
+      return match step.drawing {
+        :symbol(symbol) => Cell { symbol, span: step.span }
+        :group(inner) => cell_in(inner, left % step.once)
       }
     }
 
-    left -= block.once * block.times
+    left -= step.once * step.times
   }
 
-  panic("the position is within the blocks")
+  panic("the position is within the steps")
 }
 
 // The part of the row that's written at the caret, and the column where it's first worked.
@@ -114,25 +114,25 @@ pub data Focus { span: Span?, column: Int }
 // `offset` is in the size's line. Before the first step, it's the start of the row that's in focus,
 // and after the last, its end.
 pub fn ChartRow.focus(self, offset: Size) -> Focus {
-  (span, position) = focus_in(@blocks, offset)
+  (span, position) = focus_in(@steps, offset)
   worked = if span is none and position > 0 { position + @over } else { position }
   Focus { span, column: @mirrored(min(@behind + worked, @width() - 1)) }
 }
 
-fn focus_in(blocks: [Block], offset: Size) -> (Span?, Int) {
+fn focus_in(steps: [ChartStep], offset: Size) -> (Span?, Int) {
   var position = 0
-  for block in blocks {
-    if offset < block.span.start { break }
-    if block.span.touches(offset) {
+  for step in steps {
+    if offset < step.span.start { break }
+    if step.span.touches(offset) {
       // On a repeat's brackets or its "to end", the whole repeat is in focus.
-      if block.shape is :group(inner) and focus_in(inner, offset) is (some(span), within) {
+      if step.drawing is :group(inner) and focus_in(inner, offset) is (some(span), within) {
         return (span, position + within)
       }
 
-      return (block.span, position)
+      return (step.span, position)
     }
 
-    position += block.once * block.times
+    position += step.once * step.times
   }
 
   (none, position)
