@@ -6,12 +6,13 @@ import ./pattern { SizedPattern }
 import ./simple_pattern { NotReady }
 import ./size_names
 
-// `out` is the folder for exported patterns and rescued changes.
-pub type Files { pattern: Path, out: Path, out_as_given: Setting }
+// `out` is the folder for exported patterns and rescued changes. It's kept as it was typed, since
+// `try_rescue` has to take it apart, which can't be done with a Path.
+pub type Files { pattern: Path, out: Setting }
 
-pub fn Files.new(pattern: Path, out: Setting) -> Files {
-  Files { pattern, out: "{out}", out_as_given: out }
-}
+pub fn Files.new(pattern: Path, out: Setting) -> Files { Files { pattern, out } }
+
+fn Files.folder(self) -> Path { "{@out}" }
 
 // A file that doesn't exist yet is opened empty, and is only made when it's saved.
 pub fn Files.open(self) -> App {
@@ -22,9 +23,9 @@ pub fn Files.open(self) -> App {
   }
 
   // This is only a reminder, so a folder that can't be looked into doesn't stop the editor.
-  names = io.list_names(@out) catch _ { List<Text>() }
+  names = io.list_names(@folder()) catch _ { List<Text>() }
   rescued =
-    names.filter(name => name.starts_with(@rescue_name(1))).map(name => shown("{@out}/{name}"))
+    names.filter(name => name.starts_with(@rescue_name(1))).map(name => shown("{@folder()}/{name}"))
   if not rescued.is_empty() {
     warnings.push("Changes that weren't saved are in {rescued.join(", ")}.")
   }
@@ -76,7 +77,7 @@ fn holds(bytes: [u8], text: Str) -> Bool {
 // Keeps changes that nobody can be asked about, as when the terminal has closed, and says where.
 // Neither the pattern nor an earlier rescue is replaced.
 pub fn Files.rescue(self, app: App) -> Text {
-  io.make_folders(@out)
+  io.make_folders(@folder())
   path = @free_rescue_path()
   io.save_new(path, app.document.text())
   shown(path)
@@ -86,24 +87,26 @@ pub fn Files.rescue(self, app: App) -> Text {
 // can't get in the way of another editor.
 fn Files.try_rescue(self) {
   // The limits let the editor look above the folder only if it's inside the current one.
-  is_absolute = @out_as_given.starts_with("/")
-  names = @out_as_given.split_settings("/").filter(name => name != "" and name != ".")
+  is_absolute = @out.starts_with("/")
+  names = @out.split_settings("/").filter(name => name != "" and name != ".")
   can_look_above = not is_absolute and not names.has("..")
   var folder: Setting = if is_absolute { "/" } else { "." }
   for name in names {
     folder = folder.join_path(name)
-    if can_look_above and not io.exists("{folder}") { return try_making("{folder}") }
+    if can_look_above and not io.exists("{folder}") { return check_can_create("{folder}") }
   }
 
-  if io.exists("{folder}") { return try_making(@free_rescue_path()) }
+  if io.exists("{folder}") { return check_can_create(@free_rescue_path()) }
 
   // If the folder above is missing too, there's no telling.
-  try_making("{folder}") catch io.Error { reason: :missing, .. } {}
+  check_can_create("{folder}") catch io.Error { reason: :missing, .. } {}
 }
 
 data Abandoned {}
 
-fn try_making(path: Path) {
+// Fails if nothing could be made at this path. Permissions alone wouldn't show that, so this begins
+// a real save there. It gives up before the file is put in place, which leaves nothing behind.
+fn check_can_create(path: Path) {
   io.save_with(path, durable: false, _ => fail Abandoned {}) catch Abandoned(_) {}
 }
 
@@ -113,7 +116,7 @@ fn Files.free_rescue_path(self) -> Path {
   @rescue_path(number)
 }
 
-fn Files.rescue_path(self, number: Int) -> Path { "{@out}/{@rescue_name(number)}" }
+fn Files.rescue_path(self, number: Int) -> Path { "{@folder()}/{@rescue_name(number)}" }
 
 fn Files.rescue_name(self, number: Int) -> Text {
   if number == 1 { "{@name()}.unsaved" } else { "{@name()}.unsaved-{number}" }
@@ -154,7 +157,7 @@ pub fn Files.export_sizes(self, edit app: App) {
 }
 
 fn Files.folder_name(self) -> Text {
-  folder = @out.display()
+  folder = @folder().display()
   if folder == "." { "this folder" } else { folder }
 }
 
@@ -171,8 +174,8 @@ fn Files.export_size(self, size: SizedPattern) -> Text {
   text = simple_pattern.write(size)
   pattern_name = @name()
   name = "{pattern_name.cut_last('.').0}-{size_names.for_file(size.name)}.txt"
-  path: Path = "{@out}/{name}"
-  io.make_folders(@out)
+  path: Path = "{@folder()}/{name}"
+  io.make_folders(@folder())
   if io.is_same_file(path, @pattern) { fail IsThePattern {} }
   io.save(path, text)
   name
