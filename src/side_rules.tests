@@ -1,3 +1,4 @@
+// What's said of a row whose side is wrong or unknown is tested in marked_tally.tests.
 import ./pattern { Pattern }
 import ./pattern_helpers { last_line, pattern_of }
 
