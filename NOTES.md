@@ -35,8 +35,9 @@
   several.
 - A list can't come straight after another number, unless it counts times or stitches. So
   `1,200 (900, 950) m` is a problem, and needs `1200`. A split fraction is one whatever it counts.
-- A dash isn't a minus sign if it's an em dash, is joined to the word or number before it, has a space after
-  it, or is in a range of rows or before a written count. `-[2, 4, 6]` gives every size the sign.
+- A minus sign on a list's first number is a problem in every size. A dash isn't one if it's an em dash, is
+  joined to the word or number before it, has a space after it, or is in a range of rows or before a written
+  count. `-[2, 4, 6]` gives every size the sign.
 - At a row's end, after a space and a stitch that's joined to its number, a number for every size and
   then "sts" is the written count. Anywhere else, it's one number too many.
 - A row's number, or one that's joined to a stitch, is never a number of times. So in
@@ -53,9 +54,8 @@
 - One part of a row, at most, runs "to end" or "to last". It may fit no times, as may a part that runs to
   a marker. The first step inside a bracket can run to a marker with no brackets of its own.
 - A stitch of your own can't take a standard name, such as `rm`, or a word such as `turn`, `rep` or `row`.
-  If it's defined again, later lines and the export's key take the new definition.
-- `psso` passes the latest slipped stitch that has another stitch after it. `p2sso` needs its two
-  to be written as `sl2`, and a second `psso` needs a `sl1` of its own.
+- `psso` passes the latest slipped stitch that has another stitch after it, within README.md's limits.
+  `p2sso` needs its two to be written as `sl2`, and a second `psso` needs a `sl1` of its own.
 - `bo3` uses 3 stitches and makes none. The stitch that's then on the right needle counts as the
   first of the next step.
 - A short row may leave stitches unworked, but can't use more than there are. The next row starts on the
@@ -74,13 +74,14 @@
   the needles as they were. After a full row, it's refused if its last row leaves stitches unworked.
 
 ### Sides
-- A piece's first row, and every round, is on the right side unless it's marked `(WS)`. From there, rows
-  take turns, and a line that a size works no times neither needs a side nor gives one. In a repeat, they
-  take turns from the side that's facing as it begins, so if they're odd in number, each can fall on either
-  side. A repeated round that ends in a turn takes turns too, but counts as on its own side when a length
-  ends on one. With markers, the side is then asked for whenever either can be facing. Unmarked rows take
-  their turns from the latest label, even one that worked back over a short row, and with markers, so must
-  marked rows.
+- A piece's first row, and every round, is on the right side unless it's marked `(WS)`, and rows then take
+  turns. A line that a size works no times neither needs a side nor gives one. After a row that works back
+  over a short row, later rows meet the markers in turn from that one, whatever its label, and a marked row
+  that finds markers has to agree. Repeated rows start from the side that's facing, so if they're odd in
+  number, each can fall on either side. With no markers, an unmarked row after such a length is charted and
+  counted on the side that the repeat began on. A repeated round that ends in a turn takes turns too, but a
+  length that names a side can stop after it whenever that's the round's own. With markers, the side is then
+  asked for if either can be facing.
 
 ### Markers
 - A row numbers the markers that are on the left needle as it begins, from 1. That includes those it
@@ -112,8 +113,8 @@
 - Sizes with the same explanation share it, and it names as many of them as there's room for.
 
 ### Exports and files
-- Export uses the text on the screen, and replaces earlier exports. A size with a problem is named
-  and skipped, and its earlier export is left as it was. So is one whose file is the pattern itself.
+- Export uses the text on the screen. A size with a problem is named and skipped, and so is one whose file
+  is the pattern itself.
 - A `Repeat` that a size works no times has no bearing on that size's numbers of times.
 - A lone stitch that's given its number of times has brackets only if I gave it brackets, stars or a
   number. So `k2 to end` is exported as `(k2) 5 times`.

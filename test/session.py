@@ -43,7 +43,7 @@ class Editor:
         self.output = b""
 
     def type(self, keys, until):
-        """Types the keys, and waits until the screen shows the text `until`."""
+        """Types the keys, and returns the screen once it shows the text `until`."""
         os.write(self.keyboard, keys.encode())
         deadline = time.monotonic() + 40
         while until not in (screen := screen_after(self.output.decode(errors="ignore"))):
@@ -51,9 +51,10 @@ class Editor:
                 self.program.kill()
                 raise AssertionError(f"it didn't show {until!r}, but:\n{screen}")
             self.output += os.read(self.keyboard, 65536)
+        return screen
 
-    def quit(self):
-        os.write(self.keyboard, b"\x11")
+    def quit(self, key="\x11"):
+        os.write(self.keyboard, key.encode())
         try:
             while os.read(self.keyboard, 65536):
                 pass
