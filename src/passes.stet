@@ -152,7 +152,6 @@ pub fn work_block(block: Block, start: Needles) -> Needles fails Snag | TooLarge
     }
   }
 
-  prove after_passes([block.shape], 1, start) == after_row(block.shape, start)
   worked = count.work(block.shape, start)
   misfit = worked.misfit else return worked.after
   uneven = Uneven { shape: block.shape, stitches: start.ahead, misfit }

@@ -88,6 +88,7 @@ pub fn read(lines: [SizedLine], heading: Heading?) -> List<Line> {
   var counted = List<Line>()
   spec meanings = parsed.map(line => line.meaning)
   for at, line in take parsed {
+    // The lines so far are counted.
     invariant counted.size == at and is_counted(counted)
 
     // Counting a line doesn't change what it was read as.

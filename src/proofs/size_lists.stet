@@ -61,6 +61,21 @@ pub proof fn outline_is_cut(line: [u8], at: Int) {
   require at == line.size or line[at] is not 0x80..=0xbf or (at > 0 and line[at - 1] < 0x80)
   claim outline_of(line)[..at] == outline_of(line[..at])
   claim if at > 0 and line[at - 1] is ')' | ']' { outline_of(line)[at..] == outline_of(line[at..]) }
+
+  // A byte's mark goes by its own character and the one before, so it looks no further back than
+  // a bracket.
+  prove every later in at..line.size {
+    if at > 0 and line[at - 1] is ')' | ']' {
+      mark_at(line, later) == mark_at(line[at..], later - at)
+    }
+  } by {
+    if at > 0 and line[at - 1] is ')' | ']' {
+      start = start_of_character(line, later)
+      prove start == at + start_of_character(line[at..], later - at)
+      prove kind_at(line, start) == kind_at(line[at..], start - at)
+      prove is_fraction_bar(line[..start]) == is_fraction_bar(line[at..start])
+    }
+  }
 }
 
 proof fn bracket_is_read(marks: [u8], open: Int, end: Int, size_count: Size) {
@@ -115,6 +130,7 @@ proof fn need_ignores_earlier(marks: [u8], cut: Int) {
     ends_with_words(stem[cut..], "rep", noun) == ends_with_words(stem, "rep", noun)
       and ends_with_words(stem[cut..], "repeat", noun) == ends_with_words(stem, "repeat", noun)
   } by {
+    // None of these words has a bracket in it.
     words_ignore_earlier(stem, cut, "rep", noun)
     words_ignore_earlier(stem, cut, "repeat", noun)
   }
